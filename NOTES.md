@@ -1,0 +1,23 @@
+# Notes
+
+## Open questions
+- **What should happen when there are more senders than the table holds?** The spec is silent. To
+  drop a sender would let its old messages be called new, so senders are never dropped, and a
+  message from one sender too many fails with `TooManySenders`. It isn't called too old, since a
+  consumer that discards those would lose every message of that sender without noticing.
+- **Whose time is "the time"?** It's taken to be the consumer's clock when a message arrives, since
+  a retry may carry a new timestamp. It only decides when stragglers are forgotten.
+- **How few are "a few bytes"?** A sender's id and both ends of its run are kept whole, as 64 bits
+  each, which comes to 29 bytes with the table's slack. A fingerprint of the id would be smaller,
+  but could call a message a duplicate that was never seen.
+
+## Rules that must always hold
+1. A message that has been accepted is never called new again.
+2. A message is called a duplicate only if it was really accepted before.
+3. "Too old" is only said when something was really forgotten. A number higher than any that its
+   sender has used is always new.
+4. A late message is still accepted until the window has passed since it was overtaken, unless
+   stragglers fill a generation.
+5. Memory is fixed when the detector is made, whatever arrives later.
+6. A sender whose numbers come in order takes no room among the stragglers, and closing a gap gives
+   back the room of the numbers that waited behind it.

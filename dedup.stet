@@ -1,0 +1,3 @@
+// Recognizes redelivered messages, in a fixed amount of memory.
+
+pub module
