@@ -1,7 +1,60 @@
-// A sender's unbroken run of numbers.
+// A sender's unbroken run of numbers, and how it absorbs the numbers that wait beside it.
+//
+// Waiting numbers come in blocks of 64, as a word with a bit for each.
 
 // Every number from first to last was accepted. Both ends are included, so that a run can reach the
 // largest u64.
 pub data Run { first: u64, last: u64 }
 
+pub type Offset = Int where 0 <= it < 64
+
+pub fn block_of(number: u64) -> u64 { number / 64 }
+
+pub fn offset_of(number: u64) -> Offset { Offset(number % 64) }
+
+pub fn bit_of(number: u64) -> u64 { u64(1) << offset_of(number) }
+
 pub fn Run.only(number: u64) -> Run { Run { first: number, last: number } }
+
+// Given the block that holds the number after the run, grows the run over the waiting numbers that
+// continue it. Returns their bits.
+pub fn Run.absorb_above(edit self, waiting: u64) -> u64 {
+  require @last < u64.max_value()
+  spec start = (Int(old @last) + 1) / 64 * 64
+
+  // Bit i stands for the number start + i.
+  claim @first == old @first and old @last <= @last < start + 64
+  claim every i in 0..64 { has_bit(result, i) == (old @last < start + i <= @last) }
+
+  // The run never takes in a number that wasn't seen, and stops only at a gap or the block's end.
+  claim (result & ~waiting) == 0
+  claim not has_bit(waiting, Int(@last) + 1 - start)
+
+  offset = offset_of(@last + 1)
+  count = (~(waiting >> offset)).trailing_zeros()
+  @last += u64(count)
+  span(offset, count)
+}
+
+// The same, for the block that holds the number before the run.
+pub fn Run.absorb_below(edit self, waiting: u64) -> u64 {
+  require @first > 0
+  spec start = (Int(old @first) - 1) / 64 * 64
+
+  claim @last == old @last and start <= @first <= old @first
+  claim every i in 0..64 { has_bit(result, i) == (@first <= start + i < old @first) }
+  claim (result & ~waiting) == 0
+  claim not has_bit(waiting, Int(@first) - 1 - start)
+
+  offset = offset_of(@first - 1)
+  count = (~(waiting <<% (63 - offset))).leading_zeros()
+  @first -= u64(count)
+  span(offset + 1 - count, count)
+}
+
+// Returns a word with `count` bits set, from bit `low` upward.
+fn span(low: Int, count: Int) -> u64 {
+  require 0 <= low, 0 <= count, low + count <= 64
+
+  if count == 0 { 0 } else { (u64.max_value() >> (64 - count)) << low }
+}
