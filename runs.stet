@@ -14,6 +14,13 @@ pub fn offset_of(number: u64) -> Offset { Offset(number % 64) }
 
 pub fn bit_of(number: u64) -> u64 { u64(1) << offset_of(number) }
 
+pub fn highest_in(block: u64, bits: u64) -> u64 {
+  require bits != 0
+  claim block_of(result) == block and (bits >> offset_of(result)) == 1
+
+  block * 64 + u64(63 - bits.leading_zeros())
+}
+
 pub fn Run.only(number: u64) -> Run { Run { first: number, last: number } }
 
 // Given the block that holds the number after the run, grows the run over the waiting numbers that

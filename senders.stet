@@ -26,6 +26,8 @@ pub type Senders {
   // A byte for each slot: 0 if it's vacant, or else a high bit and seven bits of the sender's hash.
   tags: List<u64>,
   entries: List<Entry>,
+  // A bit for each slot. It's kept apart because only a number below a run needs it.
+  forgotten: List<u8>,
   seed: u64,
   pub readonly capacity: SenderCount,
   pub readonly size: Size,
@@ -36,6 +38,7 @@ pub fn Senders.new(capacity: SenderCount, seed: u64) -> Senders {
   Senders {
     tags: List.filled(groups, u64(0)),
     entries: List.filled(groups * group_size, Entry { sender: 0, run: Run.only(0) }),
+    forgotten: List.filled(groups, u8(0)),
     seed,
     capacity,
     size: 0,
@@ -45,6 +48,15 @@ pub fn Senders.new(capacity: SenderCount, seed: u64) -> Senders {
 pub fn Senders.slot_count(self) -> Size { @entries.size }
 
 pub fn Senders.run(self, slot: Slot) -> edit Run { @entries[slot].run }
+
+// Whether any number that was accepted from this sender has been forgotten.
+pub fn Senders.has_forgotten(self, slot: Slot) -> Bool {
+  ((@forgotten[slot / group_size] >> Int(slot % group_size)) & 1) == 1
+}
+
+pub fn Senders.mark_forgotten(edit self, slot: Slot) {
+  @forgotten[slot / group_size] |= u8(1) << Int(slot % group_size)
+}
 
 pub fn Senders.find(self, sender: u64) -> Slot? {
   hash = hashing.mix(sender, @seed)

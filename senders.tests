@@ -44,3 +44,10 @@ test "evenly spaced ids don't crowd into a few groups" {
   // A random hash displaces about 15% from a full table.
   expect displaced < 7000 / 5
 }
+
+test "each slot has its own mark for having forgotten" {
+  marked = each(0..16)
+  var senders = Senders(14, 0)
+  senders.mark_forgotten(Slot(marked))
+  for slot in 0..16 { expect senders.has_forgotten(Slot(slot)) == (slot == marked) }
+}

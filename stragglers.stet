@@ -5,8 +5,8 @@
 
 import ./generation { BlockCount, Generation, Key }
 import ./hashing
-import ./runs { Run, bit_of, block_of, offset_of }
-import ./senders { Slot }
+import ./runs { Run, bit_of, block_of, highest_in, offset_of }
+import ./senders { Senders, Slot }
 
 pub const generation_count = 4
 
@@ -69,6 +69,30 @@ pub fn Stragglers.absorb_below(edit self, sender: Slot, edit run: Run) {
     if absorbed == 0 { return }
     @remove(key, absorbed)
     if offset_of(run.first) != 0 { return }
+  }
+}
+
+// Clears the oldest generation, and makes it the current one.
+//
+// A sender's run moves up to the highest of its numbers that's cleared, so whatever is forgotten
+// lies below the run. That's why a number above the run, if it isn't a straggler, is surely new.
+pub fn Stragglers.rotate(edit self, edit senders: Senders) {
+  @current = (@current + 1) % generation_count
+
+  // Every run moves before any absorbs. Otherwise one could take in younger stragglers and then
+  // move again, which would forget them early.
+  for position in 0..@generations[@current].size {
+    (key, bits) = @generations[@current].entry(position)
+    highest = highest_in(key.block, bits)
+    senders.mark_forgotten(key.sender)
+    if highest > senders.run(key.sender).last { senders.run(key.sender) = Run.only(highest) }
+  }
+
+  while @generations[@current].size > 0 {
+    (key, bits) = @generations[@current].entry(@generations[@current].size - 1)
+    @absorb_above(key.sender, edit senders.run(key.sender))
+    @absorb_below(key.sender, edit senders.run(key.sender))
+    @remove(key, bits)
   }
 }
 

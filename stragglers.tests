@@ -42,3 +42,39 @@ test "a run doesn't wrap around the ends of the numbers" {
   stragglers.absorb_below(1, edit low)
   expect low.first == 0 and stragglers.has(1, top)
 }
+
+// Puts each list of numbers in a generation, and rotates until the first list has been cleared.
+fn after_clearing_oldest(run: Run, arrivals: [List<u64>]) -> (Stragglers, Senders, Slot) {
+  var senders = Senders(1, 0), stragglers = Stragglers(8, 0)
+  senders.add(7, run)
+  slot = senders.find(7) else panic("it was just added")
+  for age in 0..generation_count {
+    expect senders.run(slot) == run and not senders.has_forgotten(slot)
+    if arrivals.get(age) is some(numbers) {
+      for number in numbers { stragglers.add(slot, number) }
+    }
+
+    stragglers.rotate(edit senders)
+  }
+
+  (stragglers, senders, slot)
+}
+
+test "a run moves past a gap that never closed, and takes in the stragglers around it" {
+  (stragglers, senders, slot) = after_clearing_oldest(Run.only(1), [[3, 63, 65], [64, 66], [68]])
+  expect senders.run(slot) == Run { first: 63, last: 66 } and senders.has_forgotten(slot)
+  expect not stragglers.has(slot, 3) and stragglers.has(slot, 68)
+  expect stragglers.block_count() == 1
+}
+
+test "forgetting a straggler below a run leaves the run alone" {
+  (stragglers, senders, slot) = after_clearing_oldest(Run { first: 10, last: 20 }, [[5]])
+  expect senders.run(slot) == Run { first: 10, last: 20 } and senders.has_forgotten(slot)
+  expect not stragglers.may_have(slot)
+}
+
+test "a younger straggler outlives the cleared one beside it" {
+  oldest: List<u64> = each([100, 200], [200, 100])
+  (stragglers, senders, slot) = after_clearing_oldest(Run.only(1), [oldest, [101]])
+  expect senders.run(slot) == Run.only(200) and stragglers.has(slot, 101)
+}
