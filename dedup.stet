@@ -1,3 +1,127 @@
 // Recognizes redelivered messages, in a fixed amount of memory.
+//
+// Each sender has one unbroken run of accepted numbers. A number that doesn't touch the run is a
+// straggler, and waits in one of four generations until the gap closes or its generation is
+// cleared.
 
 pub module
+
+import ./generation
+import ./runs { Run }
+import ./senders { Senders, Slot }
+import ./stragglers { Stragglers }
+
+pub type BlockCount = generation.BlockCount
+
+pub type SenderCount = senders.SenderCount
+
+pub type Verdict =
+  | new        // It was never accepted before.
+  | duplicate  // It was certainly accepted before.
+  | too_old    // It may have been accepted, and then forgotten.
+
+pub data Options {
+  // How many different senders there can be in the detector's whole life.
+  max_senders: SenderCount,
+  // How many blocks of stragglers each generation holds. A block is up to 64 neighboring numbers
+  // from one sender.
+  generation_size: BlockCount = 4096,
+  // No answer depends on this. Make it random if senders could pick ids or numbers that collide on
+  // purpose, to slow the detector down.
+  seed: u64 = 0,
+}
+
+// The message's sender is unknown, and there's no room for another. The message wasn't accepted.
+pub data TooManySenders { max_senders: Int }
+
+TooManySenders is Shown {
+  fn text(self) -> Text {
+    "no room for another sender, since max_senders is {@max_senders}"
+  }
+}
+
+// It's unique because a copy would accept the same message a second time.
+pub unique type Detector {
+  senders: Senders,
+  stragglers: Stragglers,
+  // How often a generation filled up, so that the oldest was cleared before its time.
+  pub readonly early_rotations: Int,
+}
+
+// Allocates all the memory that the detector will ever use.
+pub fn Detector.new(options: Options) -> Detector {
+  Detector {
+    senders: Senders(options.max_senders, options.seed),
+    stragglers: Stragglers(options.generation_size, options.seed),
+    early_rotations: 0,
+  }
+}
+
+pub fn Detector.sender_count(self) -> Size { @senders.size }
+
+// How many blocks of stragglers are held, in all the generations.
+pub fn Detector.straggler_blocks(self) -> Int { @stragglers.block_count() }
+
+// Judges a message, and accepts it if it's new.
+pub fn Detector.receive(edit self, sender: u64, number: u64) -> Verdict fails TooManySenders {
+  claim never allocates
+
+  slot = @senders.find(sender) else {
+    @check_room()
+    @senders.add(sender, Run.only(number))
+    return :new
+  }
+
+  // The next number in order needs no lookup. Had it been waiting, the run would have absorbed it.
+  edit run = @senders.run(slot)
+  if number > 0 and number - 1 == run.last {
+    run.last = number
+    @stragglers.absorb_above(slot, edit run)
+    return :new
+  }
+
+  verdict = @judge(slot, number)
+  if verdict is :new { @accept_out_of_order(slot, number) }
+  verdict
+}
+
+// Judges a message without accepting it.
+pub fn Detector.peek(self, sender: u64, number: u64) -> Verdict fails TooManySenders {
+  claim never allocates
+
+  slot = @senders.find(sender) else {
+    @check_room()
+    return :new
+  }
+
+  @judge(slot, number)
+}
+
+fn Detector.check_room(self) {
+  if @senders.size == @senders.capacity { fail TooManySenders { max_senders: @senders.capacity } }
+}
+
+fn Detector.judge(self, slot: Slot, number: u64) -> Verdict {
+  run = @senders.run(slot)
+  if run.first <= number <= run.last or @stragglers.has(slot, number) { return :duplicate }
+
+  // Whatever has been forgotten lies below the run.
+  if number < run.first and @senders.has_forgotten(slot) { :too_old } else { :new }
+}
+
+fn Detector.accept_out_of_order(edit self, slot: Slot, number: u64) {
+  // The first message to arrive needn't be the first that was sent, so a run can grow downward.
+  edit run = @senders.run(slot)
+  if run.first > 0 and number == run.first - 1 {
+    run.first = number
+    @stragglers.absorb_below(slot, edit run)
+    return
+  }
+
+  // Making room afterward means that no run moves between judging a number and storing it.
+  @stragglers.add(slot, number)
+  if @stragglers.is_current_full() {
+    @stragglers.rotate(edit @senders)
+    @early_rotations += 1
+  }
+}
