@@ -8,10 +8,13 @@ pub module
 
 import ./generation
 import ./runs { Run }
+import ./schedule { Schedule }
 import ./senders { Senders, Slot }
 import ./stragglers { Stragglers }
 
 pub type BlockCount = generation.BlockCount
+
+pub type Window = schedule.Window
 
 pub type SenderCount = senders.SenderCount
 
@@ -23,6 +26,8 @@ pub type Verdict =
 pub data Options {
   // How many different senders there can be in the detector's whole life.
   max_senders: SenderCount,
+  // How long a gap is kept open for a late message. It may stay open for a third longer.
+  window: Window,
   // How many blocks of stragglers each generation holds. A block is up to 64 neighboring numbers
   // from one sender.
   generation_size: BlockCount = 4096,
@@ -44,6 +49,7 @@ TooManySenders is Shown {
 pub unique type Detector {
   senders: Senders,
   stragglers: Stragglers,
+  schedule: Schedule,
   // How often a generation filled up, so that the oldest was cleared before its time.
   pub readonly early_rotations: Int,
 }
@@ -53,6 +59,7 @@ pub fn Detector.new(options: Options) -> Detector {
   Detector {
     senders: Senders(options.max_senders, options.seed),
     stragglers: Stragglers(options.generation_size, options.seed),
+    schedule: Schedule(options.window),
     early_rotations: 0,
   }
 }
@@ -62,9 +69,13 @@ pub fn Detector.sender_count(self) -> Size { @senders.size }
 // How many blocks of stragglers are held, in all the generations.
 pub fn Detector.straggler_blocks(self) -> Int { @stragglers.block_count() }
 
-// Judges a message, and accepts it if it's new.
-pub fn Detector.receive(edit self, sender: u64, number: u64) -> Verdict fails TooManySenders {
+// Judges a message, and accepts it if it's new. `now` only decides when stragglers are forgotten,
+// so a wrong time can't make a message new twice.
+pub fn Detector.receive(edit self, sender: u64, number: u64, now: MonotonicTime) -> Verdict
+    fails TooManySenders {
   claim never allocates
+
+  for _ in 0..@schedule.advance(now) { @stragglers.rotate(edit @senders) }
 
   slot = @senders.find(sender) else {
     @check_room()
@@ -81,11 +92,11 @@ pub fn Detector.receive(edit self, sender: u64, number: u64) -> Verdict fails To
   }
 
   verdict = @judge(slot, number)
-  if verdict is :new { @accept_out_of_order(slot, number) }
+  if verdict is :new { @accept_out_of_order(slot, number, now) }
   verdict
 }
 
-// Judges a message without accepting it.
+// Judges a message without accepting it, and without letting any time pass.
 pub fn Detector.peek(self, sender: u64, number: u64) -> Verdict fails TooManySenders {
   claim never allocates
 
@@ -109,7 +120,7 @@ fn Detector.judge(self, slot: Slot, number: u64) -> Verdict {
   if number < run.first and @senders.has_forgotten(slot) { :too_old } else { :new }
 }
 
-fn Detector.accept_out_of_order(edit self, slot: Slot, number: u64) {
+fn Detector.accept_out_of_order(edit self, slot: Slot, number: u64, now: MonotonicTime) {
   // The first message to arrive needn't be the first that was sent, so a run can grow downward.
   edit run = @senders.run(slot)
   if run.first > 0 and number == run.first - 1 {
@@ -122,6 +133,7 @@ fn Detector.accept_out_of_order(edit self, slot: Slot, number: u64) {
   @stragglers.add(slot, number)
   if @stragglers.is_current_full() {
     @stragglers.rotate(edit @senders)
+    @schedule.restart(now)
     @early_rotations += 1
   }
 }

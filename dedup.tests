@@ -1,24 +1,28 @@
-fn small() -> Detector { Detector(Options { max_senders: 2, generation_size: 4 }) }
+fn at(time: Duration) -> MonotonicTime { MonotonicTime.distant_past() + 24h + time }
+
+fn small() -> Detector {
+  Detector(Options { max_senders: 2, window: 30s, generation_size: 4 })
+}
 
 // Sends numbers from sender 1, and returns the verdicts' names.
-fn Detector.send(edit self, numbers: [u64]) -> Text {
-  numbers.map(number => @receive(1, number).name).join(" ")
+fn Detector.send(edit self, numbers: [u64], time: Duration = 0s) -> Text {
+  numbers.map(number => @receive(1, number, at(time)).name).join(" ")
 }
 
 test "a retry is a duplicate, and another sender's same number isn't" {
   var detector = small()
   expect detector.send([1, 2, 2, 1, 3]) == "new new duplicate duplicate new"
-  expect detector.receive(2, 2) == :new
+  expect detector.receive(2, 2, at(0s)) == :new
 }
 
 test "a sender that's in order takes no room among the stragglers, wherever it starts" {
   start: u64 = each(0, 1, 5_000_000_000, u64.max_value() - 999)
   var detector = small()
   for n in 0..1000 {
-    expect detector.receive(1, start + u64(n)) == :new and detector.straggler_blocks() == 0
+    expect detector.receive(1, start + u64(n), at(0s)) == :new and detector.straggler_blocks() == 0
   }
 
-  expect detector.receive(1, start) == :duplicate
+  expect detector.receive(1, start, at(0s)) == :duplicate
 }
 
 test "closing a gap absorbs the numbers behind it" {
@@ -44,7 +48,7 @@ test "the largest number isn't next to 0" {
 
 test "a flood of stragglers makes the oldest too old, and never new" {
   var detector = small()
-  for n in 0..=16 { expect detector.receive(1, u64(n * 100)) == :new }
+  for n in 0..=16 { expect detector.receive(1, u64(n * 100), at(0s)) == :new }
   expect detector.early_rotations == 4
   expect detector.send([0, 100, 399, 400, 500, 450])
     == "too_old too_old too_old duplicate duplicate new"
@@ -52,8 +56,8 @@ test "a flood of stragglers makes the oldest too old, and never new" {
 
 test "one sender too many is refused, and the others carry on" {
   var detector = small()
-  expect detector.receive(1, 1) == :new and detector.receive(2, 1) == :new
-  expect detector.receive(3, 1) fails TooManySenders { max_senders: 2 }
+  expect detector.receive(1, 1, at(0s)) == :new and detector.receive(2, 1, at(0s)) == :new
+  expect detector.receive(3, 1, at(0s)) fails TooManySenders { max_senders: 2 }
   expect detector.peek(3, 1) fails TooManySenders { max_senders: 2 }
   expect detector.sender_count() == 2 and detector.send([1, 2]) == "duplicate new"
 }
@@ -66,4 +70,50 @@ test "peeking accepts nothing" {
   expect detector.send([5]) == "new"
   expect detector.peek(1, 5) == :duplicate and detector.peek(1, 6) == :new
   expect detector.send([6]) == "new"
+}
+
+test "a gap stays open for the whole window, even one that opens just before a rotation" {
+  var detector = small()
+  expect detector.send([1], 0s) == "new" and detector.send([3], 10s - 1us) == "new"
+  expect detector.send([3, 2, 1], 40s - 1us) == "duplicate new duplicate"
+}
+
+test "a gap that never closes is given up, and the sender is in order again" {
+  var detector = small()
+  expect detector.send([1, 3, 4], 0s) == "new new new" and detector.send([5], 35s) == "new"
+  expect detector.send([1, 2, 3, 5, 6], 40s) == "too_old too_old duplicate duplicate new"
+  expect detector.straggler_blocks() == 0 and detector.early_rotations == 0
+}
+
+test "a younger gap stays open when an older one is given up" {
+  var detector = small()
+  expect detector.send([1, 3], 0s) == "new new" and detector.send([5], 20s) == "new"
+  expect detector.send([2, 4, 3, 5], 40s) == "too_old new duplicate duplicate"
+}
+
+test "a forgotten straggler below the run closes only what's below the run" {
+  var detector = small()
+  expect detector.send([10, 5], 0s) == "new new"
+  expect detector.send([5, 9, 10, 12, 11], 40s) == "too_old too_old duplicate new new"
+}
+
+test "an unbroken run never expires, even when another sender's stragglers do" {
+  var detector = small()
+  expect detector.send([5, 6]) == "new new"
+  expect detector.receive(2, 1, at(0s)) == :new and detector.receive(2, 9, at(0s)) == :new
+  expect detector.send([5, 4, 7], 10_000h) == "duplicate new new"
+  expect detector.peek(2, 1) == :too_old
+}
+
+test "a number far ahead of the others makes them too old once it's forgotten" {
+  var detector = small()
+  expect detector.send([1, 1_000_000, 2], 0s) == "new new new"
+  expect detector.send([3, 1_000_001], 40s) == "too_old new"
+}
+
+test "a clock that leaps ahead and back makes nothing new twice" {
+  var detector = small()
+  expect detector.send([1, 3]) == "new new"
+  expect detector.receive(1, 5, MonotonicTime.distant_future()) == :new
+  expect detector.send([1, 3, 5, 4], -1h) == "too_old duplicate duplicate new"
 }

@@ -1,0 +1,43 @@
+// Says when the generations are due to rotate.
+
+import ./stragglers { generation_count }
+
+pub type Window = Duration where it > 0s
+
+// `opened` is when the current generation began to take stragglers.
+pub type Schedule { period: Window, opened: MonotonicTime }
+
+pub fn Schedule.new(window: Window) -> Schedule {
+  // A straggler that arrives as its generation closes has only the other generations' periods left.
+  claim result.period.micros() * (generation_count - 1) >= window.micros()
+
+  period = window.micros().ceil_div(generation_count - 1) * 1us
+  Schedule { period, opened: MonotonicTime.distant_past() }
+}
+
+// Moves on to `now`, and returns how many rotations that takes. A time in the past takes none.
+pub fn Schedule.advance(edit self, now: MonotonicTime) -> Int {
+  claim 0 <= result <= generation_count and @period == old @period
+
+  // Each rotation uses up a whole period that has really passed, and none is left overdue.
+  claim (@opened - old @opened).micros() >= result * @period.micros()
+  claim @opened <= now or @opened == old @opened
+  claim now - @opened < @period
+
+  elapsed = now - @opened
+  if elapsed < @period { return 0 }
+
+  periods = elapsed / @period
+  if periods >= generation_count {
+    @opened = now
+    return generation_count
+  }
+
+  @opened += @period * periods
+  periods
+}
+
+// Gives a whole period to a generation that was opened early.
+pub fn Schedule.restart(edit self, now: MonotonicTime) {
+  if now > @opened { @opened = now }
+}

@@ -1,0 +1,33 @@
+fn at(time: Duration) -> MonotonicTime { MonotonicTime.distant_past() + 24h + time }
+
+fn started() -> Schedule {
+  var schedule = Schedule(30s)
+  _ = schedule.advance(at(0s))
+  schedule
+}
+
+test "a rotation is due every third of the window, however late the calls come" {
+  var schedule = started()
+  times = [9s, 19s, 20s, 55s, 59s, 60s, 1h]
+  expect times.map(time => schedule.advance(at(time))) == [0, 1, 1, 3, 0, 1, 4]
+}
+
+test "a time in the past doesn't bring the next rotation nearer" {
+  var schedule = started()
+  expect schedule.advance(at(-1h)) == 0
+  schedule.restart(at(-1h))
+  expect schedule.advance(at(9s)) == 0 and schedule.advance(at(10s)) == 1
+}
+
+test "a restart begins a whole period" {
+  var schedule = started()
+  schedule.restart(at(7s))
+  expect schedule.advance(at(16s)) == 0 and schedule.advance(at(17s)) == 1
+}
+
+test "the shortest and longest windows work to the end of time" {
+  (past, future) = (MonotonicTime.distant_past(), MonotonicTime.distant_future())
+  var shortest = Schedule(1us), longest = Schedule(future - past)
+  expect shortest.advance(future) == 4 and shortest.advance(future) == 0
+  expect longest.advance(future) == 2 and longest.advance(future) == 0
+}
