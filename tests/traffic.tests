@@ -1,0 +1,73 @@
+// Makes deliveries for the other tests: short lists of any kind, and long lifelike ones.
+
+import dedup { Options }
+import random
+
+pub data Delivery { sender: u64, number: u64, now: MonotonicTime }
+
+pub data Scene { options: Options, deliveries: List<Delivery> }
+
+const window = 30s
+
+fn start() -> MonotonicTime { MonotonicTime.distant_past() + 1000h }
+
+// Numbers gather at both ends of their range and at a block's edge, so that they often touch.
+pub table Region | base: u64 {
+  bottom         | 0
+  block_edge     | 60
+  top            | 0xffff_ffff_ffff_fff8
+}
+
+pub type SenderId = u64 where it < 3
+pub type Nearby = u64 where it < 8
+pub type Seconds = Int where -15 <= it <= 45
+pub type GenerationSize = Int where 1 <= it <= 8
+pub type Step = deliver(SenderId, Region, Nearby) | wait(Seconds)
+
+// There's room for two of the three senders.
+pub fn scripted(steps: [Step], generation_size: GenerationSize, seed: u64) -> Scene {
+  var deliveries = List<Delivery>(), now = start()
+  for step in steps {
+    match step {
+      :deliver(sender, region, n) =>
+        deliveries.push(Delivery { sender, number: region.base + n, now })
+      :wait(seconds) => now += seconds * 1s
+    }
+  }
+
+  Scene { options: Options { max_senders: 2, window, generation_size, seed }, deliveries }
+}
+
+// Senders count upward, while their messages are lost, delayed and repeated, and the clock now and
+// then jumps either way. The seed also picks how rough the traffic is.
+pub fn lifelike(seed: u64, count: Size) -> Scene {
+  var rng = random.new(seed)
+  sender_count = [1, 3, 12][rng.below(3)]
+  generation_size = [1, 3, 10, 1000][rng.below(4)]
+  loss = [0.0, 0.01, 0.3][rng.below(3)]
+  max_delay = [3, 40, 400][rng.below(3)]
+  tick = [1ms, 100ms, 1s][rng.below(3)]
+
+  bases = [0, 1 << 32, u64.max_value() - u64(count)]
+  var next = List.filled_by(sender_count, _ => bases[rng.below(3)])
+  var in_flight = List<(Int, u64, u64)>()
+  for sent_at in 0..count {
+    sender = rng.below(sender_count)
+    copies = if rng.chance(loss) { 0 } else if rng.chance(0.3) { 2 } else { 1 }
+    for _ in 0..copies {
+      delay = if rng.chance(0.3) { rng.below(max_delay) } else { 0 }
+      in_flight.push((sent_at + delay, u64(sender), next[sender]))
+    }
+
+    next[sender] += 1
+  }
+
+  in_flight.sort_by(((arrival, _, _)) => arrival)
+  var deliveries = List<Delivery>(), now = start()
+  for (_, sender, number) in in_flight {
+    now += if rng.chance(0.005) { rng.between(-20, 60) * 1s } else { tick }
+    deliveries.push(Delivery { sender, number, now })
+  }
+
+  Scene { options: Options { max_senders: 11, window, generation_size, seed }, deliveries }
+}
