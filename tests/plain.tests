@@ -1,0 +1,124 @@
+// A slow, plain detector, made of Maps and Sets. The real one has to give exactly its answers.
+
+import dedup { Detector, Options, TooManySenders, Verdict }
+import ./traffic { Delivery, GenerationSize, Scene, Step }
+
+// The numbers are i128s so that one past either end is an ordinary number.
+data Sender { first: i128, last: i128, has_forgotten: Bool = false }
+
+type Message = (u64, i128)
+
+type Plain {
+  options: Options,
+  senders: Map<u64, Sender> = Map(),
+  generations: List<Set<Message>> = [Set(), Set(), Set(), Set()],  // The oldest is first.
+  opened: MonotonicTime = MonotonicTime.distant_past(),
+  early_rotations: Int = 0,
+}
+
+fn block_count(messages: Set<Message>) -> Int {
+  Set.of(messages.map(((id, number)) => (id, number / 64))).size
+}
+
+fn Plain.is_waiting(self, message: Message) -> Bool {
+  @generations.any(generation => generation.has(message))
+}
+
+fn Plain.absorb(edit self, id: u64) {
+  var sender = @senders.get(id) else panic("only a known sender has stragglers")
+  while @is_waiting((id, sender.last + 1)) { sender.last += 1 }
+  while @is_waiting((id, sender.first - 1)) { sender.first -= 1 }
+  for edit generation in @generations {
+    generation.retain(((other, number)) => other != id or not sender.first <= number <= sender.last)
+  }
+
+  @senders[id] = sender
+}
+
+fn Plain.rotate(edit self) {
+  var ids = Set<u64>()
+  for (id, number) in @generations[0] {
+    edit sender = @senders.get(id) else panic("only a known sender has stragglers")
+    if number > sender.last { (sender.first, sender.last) = (number, number) }
+    sender.has_forgotten = true
+    ids.add(id)
+  }
+
+  for id in ids { @absorb(id) }
+  _ = @generations.remove(0)
+  @generations.push(Set())
+}
+
+fn Plain.pass_time(edit self, now: MonotonicTime) {
+  for _ in 0..4 {
+    if now - @opened < @options.window / 3 { return }
+    @rotate()
+    @opened += @options.window / 3
+  }
+
+  @opened = now
+}
+
+// Returns none if there's no room for the sender.
+fn Plain.receive(edit self, delivery: Delivery) -> Verdict? {
+  (id, number) = (delivery.sender, i128(delivery.number))
+  @pass_time(delivery.now)
+  sender = @senders.get(id) else {
+    if @senders.size == @options.max_senders { return none }
+    @senders[id] = Sender { first: number, last: number }
+    return :new
+  }
+
+  if sender.first <= number <= sender.last or @is_waiting((id, number)) { return :duplicate }
+  if number < sender.first and sender.has_forgotten { return :too_old }
+
+  @generations[3].add((id, number))
+  @absorb(id)
+  if block_count(@generations[3]) == @options.generation_size {
+    @rotate()
+    @opened = max(@opened, delivery.now)
+    @early_rotations += 1
+  }
+
+  :new
+}
+
+// Returns the verdicts that came up.
+fn compare(scene: Scene) -> Set<Verdict> {
+  var detector = Detector(scene.options), plain = Plain { options: scene.options }
+  var verdicts = Set<Verdict>()
+  for delivery in scene.deliveries {
+    if plain.receive(delivery) is some(verdict) {
+      expect detector.receive(delivery.sender, delivery.number, delivery.now) == verdict
+      verdicts.add(verdict)
+    } else {
+      expect detector.receive(delivery.sender, delivery.number, delivery.now) fails TooManySenders {
+        ..,
+      }
+    }
+
+    expect detector.sender_count() == plain.senders.size
+    expect detector.straggler_blocks() == plain.generations.sum(messages => block_count(messages))
+    expect detector.early_rotations == plain.early_rotations
+  }
+
+  verdicts
+}
+
+test "it agrees with the plain version for any steps" (
+  steps: List<Step>,
+  size: GenerationSize,
+  seed: u64,
+) {
+  _ = compare(traffic.scripted(steps, size, seed))
+}
+
+test "it agrees with the plain version on long lifelike traffic" (seed: u64) {
+  _ = compare(traffic.lifelike(seed, 500))
+}
+
+test "lifelike traffic brings out all three verdicts" {
+  var verdicts = Set<Verdict>()
+  for seed in 0..10 { verdicts.add_all(compare(traffic.lifelike(u64(seed), 500))) }
+  expect verdicts.size == 3
+}
