@@ -45,8 +45,6 @@ pub fn Senders.new(capacity: SenderCount, seed: u64) -> Senders {
   }
 }
 
-pub fn Senders.slot_count(self) -> Size { @entries.size }
-
 pub fn Senders.run(self, slot: Slot) -> edit Run { @entries[slot].run }
 
 // Whether any number that was accepted from this sender has been forgotten.
