@@ -108,6 +108,10 @@ pub fn Detector.peek(self, sender: u64, number: u64) -> Verdict fails TooManySen
   @judge(slot, number)
 }
 
+// A hint that a message from this sender is coming, which changes no answer. With more senders than
+// fit in the processor's cache, call it about eight messages ahead.
+pub fn Detector.prefetch(self, sender: u64) { @senders.prefetch(sender) }
+
 fn Detector.check_room(self) {
   if @senders.size == @senders.capacity { fail TooManySenders { max_senders: @senders.capacity } }
 }

@@ -117,3 +117,11 @@ test "a clock that leaps ahead and back makes nothing new twice" {
   expect detector.receive(1, 5, MonotonicTime.distant_future()) == :new
   expect detector.send([1, 3, 5, 4], -1h) == "too_old duplicate duplicate new"
 }
+
+test "a prefetch is harmless, whether or not the sender is known" (sender: u64) {
+  var detector = small()
+  expect detector.send([5]) == "new"
+  detector.prefetch(1)
+  detector.prefetch(sender)
+  expect detector.sender_count() == 1 and detector.send([5, 6]) == "duplicate new"
+}

@@ -73,6 +73,13 @@ pub fn Senders.find(self, sender: u64) -> Slot? {
   }
 }
 
+// Starts to load the entry that `find` will most likely read first.
+pub fn Senders.prefetch(self, sender: u64) {
+  hash = hashing.mix(sender, @seed)
+  group = hashing.place(hash, @tags.size)
+  @entries.prefetch(group * group_size + matching(@tags[group], tag_of(hash)).trailing_zeros() / 8)
+}
+
 // Adds a sender that `find` didn't find.
 pub fn Senders.add(edit self, sender: u64, run: Run) {
   require @size < @capacity

@@ -41,23 +41,28 @@ fn generate(traffic: Traffic, sender_count: Size) -> List<Message> {
   messages
 }
 
-fn measure(traffic: Traffic, sender_count: dedup.SenderCount) {
-  messages = generate(traffic, sender_count)
-  var detector = Detector(Options { max_senders: sender_count, window: 1s }), accepted = 0
+// Returns the nanoseconds that a message takes, and how many were new.
+fn measure(messages: [Message], max_senders: dedup.SenderCount, prefetches: Bool) -> (Text, Int) {
+  var detector = Detector(Options { max_senders, window: 1s }), accepted = 0
   start = Clock.monotonic()
   for at, message in messages {
+    if prefetches and messages.get(at + 8) is some(later) { detector.prefetch(later.sender) }
     accepted += Int(detector.receive(message.sender, message.number, start + at * 1us) is :new)
   }
 
   nanoseconds = F64((Clock.monotonic() - start).micros()) * 1000.0 / F64(messages.size)
-  Console.print(
-    "  {traffic.title.pad_end(22)}{nanoseconds.to_fixed(1).pad_start(6)} ns a message, {accepted.with_commas()} new"
-  )
+  (nanoseconds.to_fixed(1).pad_start(6), accepted)
 }
 
 fn main() {
   for sender_count in [1000, 1_000_000] {
     Console.print("{sender_count.with_commas()} senders")
-    for traffic in Traffic.all { measure(traffic, sender_count) }
+    for traffic in Traffic.all {
+      messages = generate(traffic, sender_count)
+      (plain, accepted) = measure(messages, sender_count, false)
+      (ahead, _) = measure(messages, sender_count, true)
+      times = "{plain} ns a message, {ahead} ns with prefetch"
+      Console.print("  {traffic.title.pad_end(22)}{times}, {accepted.with_commas()} new")
+    }
   }
 }
