@@ -21,3 +21,15 @@
 5. Memory is fixed when the detector is made, whatever arrives later.
 6. A sender whose numbers come in order takes no room among the stragglers, and closing a gap gives
    back the room of the numbers that waited behind it.
+
+## Other rules
+- An unbroken run never expires, however long its sender is silent.
+- Until one of a sender's stragglers is forgotten, unseen numbers below its run are new. After
+  that they're too old.
+- When a run moves past a gap, the run that it leaves is too old, even a part that has just arrived.
+- Each early rotation takes up to a third of the window from every gap that's open, whoever's it is.
+- Numbers don't wrap: 0 doesn't follow the largest `u64`.
+- A time that's earlier than one already given counts as no time passing. So after a time far in
+  the future, generations rotate only when they fill.
+- Time passes only in `receive`, even one that fails. So what `peek` calls new or a duplicate may be
+  too old by the next `receive`.
