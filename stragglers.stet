@@ -24,7 +24,13 @@ pub type Stragglers {
 pub fn Stragglers.new(generation_size: BlockCount, seed: u64) -> Stragglers {
   tally_count = 1 << (generation_count * generation_size - 1).bit_width()
   Stragglers {
-    generations: [Generation(generation_size); generation_count],
+    // Repeating one generation would briefly take the memory of a fifth.
+    generations: [
+      Generation(generation_size),
+      Generation(generation_size),
+      Generation(generation_size),
+      Generation(generation_size),
+    ],
     current: 0,
     tallies: List.filled(tally_count, u32(0)),
     seed,
