@@ -77,17 +77,19 @@ pub fn Detector.receive(edit self, sender: u64, number: u64, now: MonotonicTime)
 
   for _ in 0..@schedule.advance(now) { @stragglers.rotate(edit @senders) }
 
-  slot = @senders.find(sender) else {
+  slot = @senders.locate(sender)
+  if @senders.is_vacant(slot) {
     @check_room()
-    @senders.add(sender, Run.only(number))
+    @senders.add(slot, sender, Run.only(number))
     return :new
   }
 
   // The next number in order needs no lookup. Had it been waiting, the run would have absorbed it.
-  edit run = @senders.run(slot)
+  var run = @senders.run(slot)
   if number > 0 and number - 1 == run.last {
     run.last = number
     @stragglers.absorb_above(slot, edit run)
+    @senders.set_run(slot, run)
     return :new
   }
 
@@ -100,7 +102,8 @@ pub fn Detector.receive(edit self, sender: u64, number: u64, now: MonotonicTime)
 pub fn Detector.peek(self, sender: u64, number: u64) -> Verdict fails TooManySenders {
   claim never allocates
 
-  slot = @senders.find(sender) else {
+  slot = @senders.locate(sender)
+  if @senders.is_vacant(slot) {
     @check_room()
     return :new
   }
@@ -126,10 +129,11 @@ fn Detector.judge(self, slot: Slot, number: u64) -> Verdict {
 
 fn Detector.accept_out_of_order(edit self, slot: Slot, number: u64, now: MonotonicTime) {
   // The first message to arrive needn't be the first that was sent, so a run can grow downward.
-  edit run = @senders.run(slot)
+  var run = @senders.run(slot)
   if run.first > 0 and number == run.first - 1 {
     run.first = number
     @stragglers.absorb_below(slot, edit run)
+    @senders.set_run(slot, run)
     return
   }
 

@@ -1,7 +1,8 @@
 // The flat table that holds each sender's run.
 //
-// Its slots come in groups of eight, and each group has a word of one-byte tags, so a lookup tests
-// eight slots at once and usually reads just one entry. Senders are never removed or moved.
+// A sender is in the first slot that was vacant, from the one that its hash picks. There's no index
+// in front of the slots, since with many senders it would be a second wait for memory. Senders are
+// never removed or moved.
 
 import ./hashing
 import ./runs { Run }
@@ -12,109 +13,91 @@ pub type SenderCount = Int where 1 <= it <= 1 << 31
 // A sender's place in the table, which stands for the sender everywhere else.
 pub type Slot = u32
 
-const group_size = 8
+// There's a spare slot for this many senders, which keeps searches short and makes sure that they
+// end.
+const senders_per_spare = 5
 
-// One slot in eight stays vacant, which keeps searches short and makes sure that they end.
-const senders_per_group = 7
+// `next` is the number after the run. `state` has two flags, and below them the low 62 bits of the
+// run's first number. The other two follow from `next`, since a run takes a call of `receive` for
+// each of its numbers, and 2^62 calls would take centuries. A vacant entry is all zeros.
+type Entry { sender: u64, next: u64, state: u64 }
 
-const low_bits: u64 = 0x0101_0101_0101_0101
-const high_bits: u64 = 0x8080_8080_8080_8080
-
-type Entry { sender: u64, run: Run }
+const occupied_flag: u64 = 1 << 63
+const forgotten_flag: u64 = 1 << 62
+const first_mask: u64 = forgotten_flag - 1
 
 pub type Senders {
-  // A byte for each slot: 0 if it's vacant, or else a high bit and seven bits of the sender's hash.
-  tags: List<u64>,
   entries: List<Entry>,
-  // A bit for each slot. It's kept apart because only a number below a run needs it.
-  forgotten: List<u8>,
   seed: u64,
   pub readonly capacity: SenderCount,
   pub readonly size: Size,
 }
 
 pub fn Senders.new(capacity: SenderCount, seed: u64) -> Senders {
-  groups = capacity.ceil_div(senders_per_group)
+  slots = capacity + capacity.ceil_div(senders_per_spare)
   Senders {
-    tags: List.filled(groups, u64(0)),
-    entries: List.filled(groups * group_size, Entry { sender: 0, run: Run.only(0) }),
-    forgotten: List.filled(groups, u8(0)),
+    entries: List.filled(slots, Entry { sender: 0, next: 0, state: 0 }),
     seed,
     capacity,
     size: 0,
   }
 }
 
-pub fn Senders.run(self, slot: Slot) -> edit Run { @entries[slot].run }
-
-// Whether any number that was accepted from this sender has been forgotten.
-pub fn Senders.has_forgotten(self, slot: Slot) -> Bool {
-  ((@forgotten[slot / group_size] >> Int(slot % group_size)) & 1) == 1
-}
-
-pub fn Senders.mark_forgotten(edit self, slot: Slot) {
-  @forgotten[slot / group_size] |= u8(1) << Int(slot % group_size)
-}
-
-pub fn Senders.find(self, sender: u64) -> Slot? {
-  hash = hashing.mix(sender, @seed)
-  var group = hashing.place(hash, @tags.size)
-  loop {
-    tags = @tags[group]
-    var candidates = matching(tags, tag_of(hash))
-    while candidates != 0 {
-      slot = group * group_size + candidates.trailing_zeros() / 8
-      if @entries[slot].sender == sender { return Slot(slot) }
-      candidates &= candidates - 1
-    }
-
-    if vacant(tags) != 0 { return none }
-    group = @group_after(group)
+// Returns the sender's slot, or else the vacant one that it would take.
+pub inline fn Senders.locate(self, sender: u64) -> Slot {
+  var slot = @home_of(sender)
+  @prefetch_after(slot)
+  while @entries[slot].sender != sender and @entries[slot].state != 0 {
+    slot = if slot + 1 == @entries.size { 0 } else { slot + 1 }
   }
+
+  Slot(slot)
 }
 
-// Starts to load the entry that `find` will most likely read first.
+// Starts to load the entries that `locate` will most likely read.
 pub fn Senders.prefetch(self, sender: u64) {
-  hash = hashing.mix(sender, @seed)
-  group = hashing.place(hash, @tags.size)
-  @entries.prefetch(group * group_size + matching(@tags[group], tag_of(hash)).trailing_zeros() / 8)
+  home = @home_of(sender)
+  @entries.prefetch(home)
+  @prefetch_after(home)
 }
 
-// Adds a sender that `find` didn't find.
-pub fn Senders.add(edit self, sender: u64, run: Run) {
+pub fn Senders.is_vacant(self, slot: Slot) -> Bool { @entries[slot].state == 0 }
+
+// Puts a sender in the vacant slot that `locate` returned for it.
+pub fn Senders.add(edit self, slot: Slot, sender: u64, run: Run) {
   require @size < @capacity
 
-  hash = hashing.mix(sender, @seed)
-  var group = hashing.place(hash, @tags.size)
-  while vacant(@tags[group]) == 0 { group = @group_after(group) }
-
-  position = vacant(@tags[group]).trailing_zeros() / 8
-  @tags[group] |= u64(tag_of(hash)) << (position * 8)
-  @entries[group * group_size + position] = Entry { sender, run }
+  @entries[slot].sender = sender
+  @set_run(slot, run)
   @size += 1
 }
 
-fn Senders.group_after(self, group: Size) -> Size {
-  if group + 1 == @tags.size { 0 } else { group + 1 }
+pub fn Senders.run(self, slot: Slot) -> Run {
+  last = @entries[slot].next -% 1
+  Run { first: last - ((last -% @entries[slot].state) & first_mask), last }
 }
 
-type Tag = u8 where it >= 0x80
+pub fn Senders.set_run(edit self, slot: Slot, run: Run) {
+  require run.last - run.first <= first_mask
 
-fn tag_of(hash: u64) -> Tag { u8.wrap(hash >> 24) | 0x80 }
+  edit entry = @entries[slot]
+  entry.next = run.last +% 1
+  entry.state = occupied_flag | (entry.state & forgotten_flag) | (run.first & first_mask)
+}
 
-// Returns the high bit of each byte that's vacant.
-fn vacant(tags: u64) -> u64 { ~tags & high_bits }
+// Whether any number that was accepted from this sender has been forgotten.
+pub fn Senders.has_forgotten(self, slot: Slot) -> Bool {
+  (@entries[slot].state & forgotten_flag) != 0
+}
 
-// Returns the high bit of each byte that equals the tag, and now and then of another that's in use.
-fn matching(tags: u64, tag: Tag) -> u64 {
-  // To miss a sender would make its old messages new.
-  claim every i in 0..8 {
-    if ((tags >> (i * 8)) & 0xff) == tag { ((result >> (i * 8)) & 0xff) == 0x80 }
-  }
+pub fn Senders.mark_forgotten(edit self, slot: Slot) { @entries[slot].state |= forgotten_flag }
 
-  // A vacant slot's entry would pass for sender 0.
-  claim (result & vacant(tags)) == 0
+inline fn Senders.home_of(self, sender: u64) -> Size {
+  hashing.place(hashing.mix(sender, @seed), @entries.size)
+}
 
-  differences = tags ^ (u64(tag) * low_bits)
-  (differences -% low_bits) & ~differences & high_bits
+// A search that leaves its first cache line would otherwise wait for memory again.
+inline fn Senders.prefetch_after(self, home: Size) {
+  @entries.prefetch(home + 3)
+  @entries.prefetch(home + 5)
 }

@@ -1,11 +1,18 @@
 type SmallCount = Int where 1 <= it <= 30
 
+fn Senders.find(self, sender: u64) -> Run? {
+  slot = @locate(sender)
+  if @is_vacant(slot) { none } else { @run(slot) }
+}
+
+fn Senders.insert(edit self, sender: u64, run: Run) { @add(@locate(sender), sender, run) }
+
 test "the table agrees with a Map" (capacity: SmallCount, seed: u64, ids: List<u64>) {
   var senders = Senders(capacity, seed), model = Map<u64, Run>()
   for at, id in ids {
-    expect senders.find(id).map(slot => senders.run(slot)) == model.get(id)
+    expect senders.find(id) == model.get(id)
     if not model.has(id) and model.size < capacity {
-      senders.add(id, Run.only(u64(at)))
+      senders.insert(id, Run.only(u64(at)))
       model[id] = Run.only(u64(at))
     }
   }
@@ -17,32 +24,30 @@ test "a vacant slot isn't taken for sender 0" (seed: u64) {
   expect Senders(10, seed).find(0) is none
 }
 
-test "senders that share a tag and the last group spill into the first, and are told apart" {
+test "senders that all hash to the last slot spill into the first, and are told apart" {
   var senders = Senders(21, 0), ids = List<u64>(), id: u64 = 0
   while ids.size < 22 {
-    hash = hashing.mix(id, 0)
-    if hashing.place(hash, 3) == 2 and tag_of(hash) == 0x80 { ids.push(id) }
+    if senders.home_of(id) == senders.entries.size - 1 { ids.push(id) }
     id += 1
   }
 
-  for added in ids[..21] { senders.add(added, Run.only(added)) }
-  expect ids[..21].all(added => senders.find(added).map(slot => senders.run(slot).last) == added)
-  expect senders.find(ids[8]) == 0
+  for added in ids[..21] { senders.insert(added, Run.only(added)) }
+  expect ids[..21].all(added => senders.find(added) == Run.only(added))
+  expect senders.locate(ids[1]) == 0
   expect senders.find(ids[21]) is none
 }
 
-test "evenly spaced ids don't crowd into a few groups" {
+test "evenly spaced ids don't crowd together" {
   shift = each(0, 8, 16, 32, 48)
-  var senders = Senders(7000, 0), displaced = 0
+  var senders = Senders(7000, 0), steps = 0
   for n in 0..7000 {
     id = u64(n) << shift
-    senders.add(id, Run.only(0))
-    slot = senders.find(id) else panic("it was just added")
-    displaced += Int(Int(slot) / group_size != hashing.place(hashing.mix(id, 0), 1000))
+    senders.insert(id, Run.only(0))
+    steps += (Int(senders.locate(id)) - senders.home_of(id)).floor_mod(senders.entries.size)
   }
 
-  // A random hash displaces about 15% from a full table.
-  expect displaced < 7000 / 5
+  // With a random hash, a full table takes about 2.5 steps for each sender.
+  expect steps < 7000 * 10 / 3
 }
 
 test "each slot has its own mark for having forgotten" {
@@ -50,4 +55,17 @@ test "each slot has its own mark for having forgotten" {
   var senders = Senders(14, 0)
   senders.mark_forgotten(Slot(marked))
   for slot in 0..16 { expect senders.has_forgotten(Slot(slot)) == (slot == marked) }
+}
+
+test "a run and the mark are kept whole, wherever the run's ends are" {
+  last: u64 = each(0, 5, 1 << 62, (1 << 63) + 1, 3 << 62, u64.max_value())
+  length: u64 = each(0, 1, 5, 1 << 40, first_mask)
+  run = Run { first: last - min(last, length), last }
+  var senders = Senders(1, 0)
+  senders.insert(0, run)
+  slot = senders.locate(0)
+  expect senders.find(0) == run and not senders.has_forgotten(slot)
+  senders.mark_forgotten(slot)
+  senders.set_run(slot, run)
+  expect senders.find(0) == run and senders.has_forgotten(slot)
 }

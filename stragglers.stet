@@ -91,13 +91,15 @@ pub fn Stragglers.rotate(edit self, edit senders: Senders) {
     (key, bits) = @generations[@current].entry(position)
     highest = highest_in(key.block, bits)
     senders.mark_forgotten(key.sender)
-    if highest > senders.run(key.sender).last { senders.run(key.sender) = Run.only(highest) }
+    if highest > senders.run(key.sender).last { senders.set_run(key.sender, Run.only(highest)) }
   }
 
   while @generations[@current].size > 0 {
     (key, bits) = @generations[@current].entry(@generations[@current].size - 1)
-    @absorb_above(key.sender, edit senders.run(key.sender))
-    @absorb_below(key.sender, edit senders.run(key.sender))
+    var run = senders.run(key.sender)
+    @absorb_above(key.sender, edit run)
+    @absorb_below(key.sender, edit run)
+    senders.set_run(key.sender, run)
     @remove(key, bits)
   }
 }

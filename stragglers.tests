@@ -46,8 +46,8 @@ test "a run doesn't wrap around the ends of the numbers" {
 // Puts each list of numbers in a generation, and rotates until the first list has been cleared.
 fn after_clearing_oldest(run: Run, arrivals: [List<u64>]) -> (Stragglers, Senders, Slot) {
   var senders = Senders(1, 0), stragglers = Stragglers(8, 0)
-  senders.add(7, run)
-  slot = senders.find(7) else panic("it was just added")
+  slot = senders.locate(7)
+  senders.add(slot, 7, run)
   for age in 0..generation_count {
     expect senders.run(slot) == run and not senders.has_forgotten(slot)
     if arrivals.get(age) is some(numbers) {
