@@ -7,7 +7,7 @@
 pub module
 
 import ./generation
-import ./runs { Run }
+import ./runs { Run, offset_of }
 import ./schedule { Schedule }
 import ./senders { Senders, Slot }
 import ./stragglers { Stragglers }
@@ -58,7 +58,7 @@ pub unique type Detector {
 pub fn Detector.new(options: Options) -> Detector {
   Detector {
     senders: Senders(options.max_senders, options.seed),
-    stragglers: Stragglers(options.generation_size, options.seed),
+    stragglers: Stragglers(options.generation_size, options.max_senders, options.seed),
     schedule: Schedule(options.window),
     early_rotations: 0,
   }
@@ -77,25 +77,14 @@ pub fn Detector.receive(edit self, sender: u64, number: u64, now: MonotonicTime)
 
   for _ in 0..@schedule.advance(now) { @stragglers.rotate(edit @senders) }
 
+  // A sender's next number needs no lookup, even behind a gap, unless it begins a block.
   slot = @senders.locate(sender)
-  if @senders.is_vacant(slot) {
-    @check_room()
-    @senders.add(slot, sender, Run.only(number))
+  if number == @senders.next(slot) and offset_of(number) != 0 {
+    @senders.next(slot) = number +% 1
     return :new
   }
 
-  // The next number in order needs no lookup. Had it been waiting, the run would have absorbed it.
-  var run = @senders.run(slot)
-  if number > 0 and number - 1 == run.last {
-    run.last = number
-    @stragglers.absorb_above(slot, edit run)
-    @senders.set_run(slot, run)
-    return :new
-  }
-
-  verdict = @judge(slot, number)
-  if verdict is :new { @accept_out_of_order(slot, number, now) }
-  verdict
+  @receive_other(slot, sender, number, now)
 }
 
 // Judges a message without accepting it, and without letting any time pass.
@@ -119,29 +108,40 @@ fn Detector.check_room(self) {
   if @senders.size == @senders.capacity { fail TooManySenders { max_senders: @senders.capacity } }
 }
 
-fn Detector.judge(self, slot: Slot, number: u64) -> Verdict {
-  run = @senders.run(slot)
-  if run.first <= number <= run.last or @stragglers.has(slot, number) { return :duplicate }
-
-  // Whatever has been forgotten lies below the run.
-  if number < run.first and @senders.has_forgotten(slot) { :too_old } else { :new }
-}
-
-fn Detector.accept_out_of_order(edit self, slot: Slot, number: u64, now: MonotonicTime) {
-  // The first message to arrive needn't be the first that was sent, so a run can grow downward.
-  var run = @senders.run(slot)
-  if run.first > 0 and number == run.first - 1 {
-    run.first = number
-    @stragglers.absorb_below(slot, edit run)
-    @senders.set_run(slot, run)
-    return
+// Receives any message but the next in a block.
+fn Detector.receive_other(
+  edit self,
+  slot: Slot,
+  sender: u64,
+  number: u64,
+  now: MonotonicTime,
+) -> Verdict {
+  if number == @senders.next(slot) and number != 0 {
+    @senders.next(slot) = number + 1
+    @stragglers.count_tail_blocks(Int(@senders.has_track(slot)))
+  } else if @senders.is_vacant(slot) {
+    @check_room()
+    @senders.add(slot, sender, Run.only(number))
+  } else {
+    verdict = @judge(slot, number)
+    if verdict is not :new { return verdict }
+    @stragglers.accept(edit @senders, slot, number)
   }
 
   // Making room afterward means that no run moves between judging a number and storing it.
-  @stragglers.add(slot, number)
   if @stragglers.is_current_full() {
     @stragglers.rotate(edit @senders)
     @schedule.restart(now)
     @early_rotations += 1
   }
+
+  :new
+}
+
+fn Detector.judge(self, slot: Slot, number: u64) -> Verdict {
+  run = @stragglers.run_of(@senders, slot)
+  if run.has(number) or @stragglers.has(@senders, slot, number) { return :duplicate }
+
+  // Whatever has been forgotten lies below the run.
+  if number < run.first and @senders.has_forgotten(slot) { :too_old } else { :new }
 }

@@ -32,8 +32,6 @@ pub fn Generation.new(capacity: BlockCount) -> Generation {
   }
 }
 
-pub fn Generation.is_full(self) -> Bool { @size == @entries.size }
-
 // Returns the key and the bits of an entry. Removing one moves the last entry into its position.
 pub fn Generation.entry(self, position: Size) -> (Key, u64) {
   require position < @size
@@ -46,9 +44,9 @@ pub fn Generation.bits(self, key: Key) -> u64 {
   @entries[position].bits
 }
 
-// Sets some bits of a block. Returns true if that took a new entry.
+// Sets some bits of a block. Returns true if that took a new entry, for which there must be room.
 pub fn Generation.add(edit self, key: Key, bits: u64) -> Bool {
-  require bits != 0, not @is_full()
+  require bits != 0
 
   if @find(key) is some(position) {
     @entries[position].bits |= bits
@@ -76,6 +74,11 @@ pub fn Generation.remove(edit self, key: Key, bits: u64) -> Bool {
   }
 
   true
+}
+
+pub fn Generation.clear(edit self) {
+  for position in 0..@size { @buckets[@bucket_of(@entries[position].key)] = no_entry }
+  @size = 0
 }
 
 fn Generation.bucket_of(self, key: Key) -> Size {

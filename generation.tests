@@ -1,6 +1,6 @@
 type KeyNumber = u32 where it < 12
 type SomeBits = u64 where 1 <= it <= 7
-type Step = add(KeyNumber, SomeBits) | remove(KeyNumber, SomeBits)
+type Step = add(KeyNumber, SomeBits) | remove(KeyNumber, SomeBits) | clear
 
 // The twelve keys have two hashes between them, so their chains are long.
 fn crowded_key(n: KeyNumber) -> Key {
@@ -22,9 +22,13 @@ test "a generation agrees with a Map" (steps: List<Step>) {
         expect generation.remove(key, bits) == (model.has(key) and left == 0)
         if left == 0 { _ = model.swap_remove(key) } else { model[key] = left }
       }
+      :clear => {
+        generation.clear()
+        model.clear()
+      }
     }
 
-    expect generation.is_full() == (model.size == 8)
+    expect generation.size == model.size
     expect Map.of_pairs(List.filled_by(generation.size, at => generation.entry(at))) == model
     for n in 0..12 {
       key = crowded_key(KeyNumber(n))

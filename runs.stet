@@ -23,6 +23,22 @@ pub fn highest_in(block: u64, bits: u64) -> u64 {
 
 pub fn Run.only(number: u64) -> Run { Run { first: number, last: number } }
 
+pub fn Run.has(self, number: u64) -> Bool { @first <= number <= @last }
+
+pub fn Run.is_just_below(self, number: u64) -> Bool { number > 0 and number - 1 == @last }
+
+pub fn Run.is_just_above(self, number: u64) -> Bool { @first > 0 and number == @first - 1 }
+
+// How many blocks the run has a number in.
+pub fn Run.block_count(self) -> Int { Int(block_of(@last) - block_of(@first)) + 1 }
+
+// The bits of the run's numbers in one of those blocks.
+pub fn Run.bits_in(self, block: u64) -> u64 {
+  low = if block == block_of(@first) { offset_of(@first) } else { 0 }
+  high = if block == block_of(@last) { offset_of(@last) } else { 63 }
+  span(low, high + 1 - low)
+}
+
 // Given the block that holds the number after the run, grows the run over the waiting numbers that
 // continue it. Returns their bits.
 pub fn Run.absorb_above(edit self, waiting: u64) -> u64 {

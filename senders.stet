@@ -17,14 +17,22 @@ pub type Slot = u32
 // end.
 const senders_per_spare = 5
 
-// `next` is the number after the run. `state` has two flags, and below them the low 62 bits of the
-// run's first number. The other two follow from `next`, since a run takes a call of `receive` for
-// each of its numbers, and 2^62 calls would take centuries. A vacant entry is all zeros.
+// Where a sender that has stragglers is in the list of tracks.
+pub type TrackNumber = u32
+
+// `next` is a number that's surely new, and is accepted just by counting on from it. It's 0 if
+// there's none. For a sender with no stragglers, it's the number after the run.
+//
+// `state` has two flags, and below them one more than the sender's track number, or else the low 62
+// bits of its run's first number. The other two follow from `next`, since a run takes a call of
+// `receive` for each of its numbers, and 2^62 calls would take centuries.
+//
+// A vacant entry is all zeros.
 type Entry { sender: u64, next: u64, state: u64 }
 
-const occupied_flag: u64 = 1 << 63
+const unbroken_flag: u64 = 1 << 63
 const forgotten_flag: u64 = 1 << 62
-const first_mask: u64 = forgotten_flag - 1
+const value_mask: u64 = forgotten_flag - 1
 
 pub type Senders {
   entries: List<Entry>,
@@ -72,17 +80,32 @@ pub fn Senders.add(edit self, slot: Slot, sender: u64, run: Run) {
   @size += 1
 }
 
-pub fn Senders.run(self, slot: Slot) -> Run {
-  last = @entries[slot].next -% 1
-  Run { first: last - ((last -% @entries[slot].state) & first_mask), last }
+pub fn Senders.next(self, slot: Slot) -> edit u64 { @entries[slot].next }
+
+// A sender that has stragglers has a track, which holds its run for it.
+pub fn Senders.has_track(self, slot: Slot) -> Bool { @entries[slot].state < unbroken_flag }
+
+pub fn Senders.track(self, slot: Slot) -> TrackNumber {
+  TrackNumber((@entries[slot].state & value_mask) - 1)
 }
 
+pub fn Senders.set_track(edit self, slot: Slot, track: TrackNumber) {
+  @entries[slot].state = (@entries[slot].state & forgotten_flag) | (u64(track) + 1)
+}
+
+// The run of a sender that has no track.
+pub fn Senders.run(self, slot: Slot) -> Run {
+  last = @entries[slot].next -% 1
+  Run { first: last - ((last -% @entries[slot].state) & value_mask), last }
+}
+
+// Sets a sender's run, in place of any track.
 pub fn Senders.set_run(edit self, slot: Slot, run: Run) {
-  require run.last - run.first <= first_mask
+  require run.last - run.first <= value_mask
 
   edit entry = @entries[slot]
   entry.next = run.last +% 1
-  entry.state = occupied_flag | (entry.state & forgotten_flag) | (run.first & first_mask)
+  entry.state = unbroken_flag | (entry.state & forgotten_flag) | (run.first & value_mask)
 }
 
 // Whether any number that was accepted from this sender has been forgotten.

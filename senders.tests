@@ -59,7 +59,7 @@ test "each slot has its own mark for having forgotten" {
 
 test "a run and the mark are kept whole, wherever the run's ends are" {
   last: u64 = each(0, 5, 1 << 62, (1 << 63) + 1, 3 << 62, u64.max_value())
-  length: u64 = each(0, 1, 5, 1 << 40, first_mask)
+  length: u64 = each(0, 1, 5, 1 << 40, value_mask)
   run = Run { first: last - min(last, length), last }
   var senders = Senders(1, 0)
   senders.insert(0, run)
@@ -68,4 +68,17 @@ test "a run and the mark are kept whole, wherever the run's ends are" {
   senders.mark_forgotten(slot)
   senders.set_run(slot, run)
   expect senders.find(0) == run and senders.has_forgotten(slot)
+}
+
+test "a track takes the place of a run, and gives it back" {
+  track: TrackNumber = each(0, 1, u32.max_value())
+  var senders = Senders(1, 0)
+  senders.insert(0, Run.only(0))
+  slot = senders.locate(0)
+  senders.set_track(slot, track)
+  expect not senders.is_vacant(slot) and senders.has_track(slot) and senders.track(slot) == track
+  senders.mark_forgotten(slot)
+  expect senders.has_track(slot) and senders.track(slot) == track
+  senders.set_run(slot, Run.only(9))
+  expect not senders.has_track(slot) and senders.has_forgotten(slot)
 }

@@ -2,27 +2,54 @@
 //
 // A number is in just one generation, the one that was current when it arrived, though its block
 // may have an entry in several.
+//
+// Most stragglers just follow the one before, since a sender carries on in order behind a gap.
+// Those are the sender's tail, and `receive` accepts them by counting on in the table of senders. A
+// tail takes its room in the current generation as it grows, but isn't written there until it's
+// settled.
 
 import ./generation { BlockCount, Generation, Key }
 import ./hashing
 import ./runs { Run, bit_of, block_of, highest_in, offset_of }
-import ./senders { Senders, Slot }
+import ./senders { SenderCount, Senders, Slot, TrackNumber }
 
 pub const generation_count = 4
 
 type Position = Int where 0 <= it < generation_count
 
+// What's known about a sender, for as long as it has stragglers.
+type Track {
+  run: Run,
+  // Nothing above this is in the run or written in a generation. The tail begins just above it.
+  top: u64,
+  sender: Slot,
+  // How many blocks are written for the sender, in all the generations.
+  blocks: u32,
+  // A bit for each generation that may have one of those.
+  written: u8,
+  // Whether the sender's highest number is a straggler of the current generation. Its tail then
+  // ends just before `Senders.next`, and may be empty.
+  has_tail: Bool,
+}
+
 pub type Stragglers {
   generations: [Generation; generation_count],
-  current: Position,
-  // Counts the entries of all the senders whose slots have the same low bits. Where it's 0, a
-  // sender can skip the generations, and it doesn't cost each sender a counter of its own.
-  tallies: List<u32>,
+  generation_size: BlockCount,
+  current: Position = 0,
+  // The blocks that the current generation will gain when every tail is settled.
+  tail_blocks: Int = 0,
+  // The tracks in use are packed at the front, so that a rotation only visits those.
+  tracks: List<Track>,
+  track_count: Size = 0,
   seed: u64,
 }
 
-pub fn Stragglers.new(generation_size: BlockCount, seed: u64) -> Stragglers {
-  tally_count = 1 << (generation_count * generation_size - 1).bit_width()
+pub fn Stragglers.new(
+  generation_size: BlockCount,
+  max_senders: SenderCount,
+  seed: u64,
+) -> Stragglers {
+  unused = Track { run: Run.only(0), top: 0, sender: 0, blocks: 0, written: 0, has_tail: false }
   Stragglers {
     // Repeating one generation would briefly take the memory of a fifth.
     generations: [
@@ -31,51 +58,109 @@ pub fn Stragglers.new(generation_size: BlockCount, seed: u64) -> Stragglers {
       Generation(generation_size),
       Generation(generation_size),
     ],
-    current: 0,
-    tallies: List.filled(tally_count, u32(0)),
+    generation_size,
+    // Each track's sender takes at least one block.
+    tracks: List.filled(min(max_senders, generation_count * generation_size), unused),
     seed,
   }
 }
 
-// The entries in use, in all the generations.
-pub fn Stragglers.block_count(self) -> Int { @generations.sum(generation => generation.size) }
-
-pub fn Stragglers.is_current_full(self) -> Bool { @generations[@current].is_full() }
-
-// False only if the sender has no stragglers.
-pub fn Stragglers.may_have(self, sender: Slot) -> Bool { @tallies[@tally_of(sender)] != 0 }
-
-pub fn Stragglers.has(self, sender: Slot, number: u64) -> Bool {
-  @may_have(sender) and (@bits(@key_of(sender, number)) & bit_of(number)) != 0
+// The blocks in use, in all the generations.
+pub fn Stragglers.block_count(self) -> Int {
+  @tail_blocks + @generations.sum(generation => generation.size)
 }
 
-// The current generation must have room.
-pub fn Stragglers.add(edit self, sender: Slot, number: u64) {
-  if @generations[@current].add(@key_of(sender, number), bit_of(number)) {
-    @tallies[@tally_of(sender)] += 1
-  }
+pub fn Stragglers.is_current_full(self) -> Bool {
+  @generations[@current].size + @tail_blocks == @generation_size
 }
 
-// Moves the stragglers that continue a sender's run upward into it.
-pub fn Stragglers.absorb_above(edit self, sender: Slot, edit run: Run) {
-  while run.last < u64.max_value() and @may_have(sender) {
-    key = @key_of(sender, run.last + 1)
-    absorbed = run.absorb_above(@bits(key))
-    if absorbed == 0 { return }
-    @remove(key, absorbed)
-    if offset_of(run.last) != 63 { return }
-  }
+// Takes the room for blocks that a tail has grown into.
+pub fn Stragglers.count_tail_blocks(edit self, count: Int) { @tail_blocks += count }
+
+pub fn Stragglers.run_of(self, senders: Senders, sender: Slot) -> Run {
+  if senders.has_track(sender) { @tracks[senders.track(sender)].run } else { senders.run(sender) }
 }
 
-// Moves the stragglers that continue a sender's run downward into it.
-pub fn Stragglers.absorb_below(edit self, sender: Slot, edit run: Run) {
-  while run.first > 0 and @may_have(sender) {
-    key = @key_of(sender, run.first - 1)
-    absorbed = run.absorb_below(@bits(key))
-    if absorbed == 0 { return }
-    @remove(key, absorbed)
-    if offset_of(run.first) != 0 { return }
+pub fn Stragglers.has(self, senders: Senders, sender: Slot, number: u64) -> Bool {
+  if not senders.has_track(sender) { return false }
+
+  track = @tracks[senders.track(sender)]
+  if number > track.top {
+    return track.has_tail and number <= senders.next(sender) -% 1
   }
+
+  key = @key_of(sender, block_of(number))
+  for position, generation in @generations {
+    if track.is_written_in(position) and (generation.bits(key) & bit_of(number)) != 0 {
+      return true
+    }
+  }
+
+  false
+}
+
+// Accepts a new number from a known sender, into its run or else as a straggler. The current
+// generation must have room.
+pub fn Stragglers.accept(edit self, edit senders: Senders, sender: Slot, number: u64) {
+  if not senders.has_track(sender) {
+    var run = senders.run(sender)
+    if run.is_just_below(number) {
+      senders.set_run(sender, Run { ..run, last: number })
+      return
+    }
+
+    if run.is_just_above(number) {
+      senders.set_run(sender, Run { ..run, first: number })
+      return
+    }
+
+    at = @start_track(edit senders, sender, run)
+    if number > run.last {
+      @tracks[at].top = number - 1
+      @tracks[at].has_tail = true
+      senders.next(sender) = number +% 1
+      @tail_blocks += 1
+    } else {
+      @write(at, Run.only(number))
+    }
+
+    return
+  }
+
+  // A lone gap of one number, which is the usual kind, closes without its tail being written.
+  at = senders.track(sender)
+  if @tracks[at].blocks == 0
+      and number == @tracks[at].top
+      and @tracks[at].run.is_just_below(number) {
+    tail = Run { first: number + 1, last: senders.next(sender) -% 1 }
+    @tail_blocks -= tail.block_count()
+    @tracks[at].run.last = tail.last
+    @end_track(edit senders, at)
+    return
+  }
+
+  @settle(senders, at)
+  if @tracks[at].run.is_just_below(number) {
+    @tracks[at].run.last = number
+    @absorb_above(at)
+    if @tracks[at].run.last >= @tracks[at].top {
+      @tracks[at].top = @tracks[at].run.last
+      @end_tail(edit senders, at)
+    }
+  } else if @tracks[at].run.is_just_above(number) {
+    // The first message to arrive needn't be the first that was sent, so a run can grow downward.
+    @tracks[at].run.first = number
+    @absorb_below(at)
+  } else {
+    @write(at, Run.only(number))
+    if number > @tracks[at].top {
+      @tracks[at].top = number
+      @tracks[at].has_tail = true
+      senders.next(sender) = number +% 1
+    }
+  }
+
+  if @tracks[at].blocks == 0 { @end_track(edit senders, at) }
 }
 
 // Clears the oldest generation, and makes it the current one.
@@ -83,6 +168,13 @@ pub fn Stragglers.absorb_below(edit self, sender: Slot, edit run: Run) {
 // A sender's run moves up to the highest of its numbers that's cleared, so whatever is forgotten
 // lies below the run. That's why a number above the run, if it isn't a straggler, is surely new.
 pub fn Stragglers.rotate(edit self, edit senders: Senders) {
+  for at in 0..@track_count {
+    if @tracks[at].has_tail {
+      @settle(senders, TrackNumber(at))
+      @end_tail(edit senders, TrackNumber(at))
+    }
+  }
+
   @current = (@current + 1) % generation_count
 
   // Every run moves before any absorbs. Otherwise one could take in younger stragglers and then
@@ -91,36 +183,116 @@ pub fn Stragglers.rotate(edit self, edit senders: Senders) {
     (key, bits) = @generations[@current].entry(position)
     highest = highest_in(key.block, bits)
     senders.mark_forgotten(key.sender)
-    if highest > senders.run(key.sender).last { senders.set_run(key.sender, Run.only(highest)) }
+    edit run = @tracks[senders.track(key.sender)].run
+    if highest > run.last { run = Run.only(highest) }
   }
 
-  while @generations[@current].size > 0 {
-    (key, bits) = @generations[@current].entry(@generations[@current].size - 1)
-    var run = senders.run(key.sender)
-    @absorb_above(key.sender, edit run)
-    @absorb_below(key.sender, edit run)
-    senders.set_run(key.sender, run)
-    @remove(key, bits)
+  for at in 0..@track_count {
+    if @tracks[at].is_written_in(@current) {
+      @absorb_above(TrackNumber(at))
+      @absorb_below(TrackNumber(at))
+      @tracks[at].written &= ~(u8(1) << @current)
+    }
+  }
+
+  for position in 0..@generations[@current].size {
+    (key, _) = @generations[@current].entry(position)
+    @tracks[senders.track(key.sender)].blocks -= 1
+  }
+
+  @generations[@current].clear()
+  for at in reverse 0..@track_count {
+    if @tracks[at].blocks == 0 { @end_track(edit senders, TrackNumber(at)) }
   }
 }
 
-fn Stragglers.tally_of(self, sender: Slot) -> Int { Int(sender) & (@tallies.size - 1) }
+fn Track.is_written_in(self, position: Position) -> Bool { ((@written >> position) & 1) == 1 }
 
-fn Stragglers.key_of(self, sender: Slot, number: u64) -> Key {
-  block = block_of(number)
+fn Stragglers.start_track(edit self, edit senders: Senders, sender: Slot, run: Run) -> TrackNumber {
+  at = TrackNumber(@track_count)
+  @track_count += 1
+  @tracks[at] = Track { run, top: run.last, sender, blocks: 0, written: 0, has_tail: false }
+  senders.set_track(sender, at)
+  senders.next(sender) = 0
+  at
+}
+
+// Gives a sender its run back, and moves the last track into the place of its own.
+fn Stragglers.end_track(edit self, edit senders: Senders, at: TrackNumber) {
+  senders.set_run(@tracks[at].sender, @tracks[at].run)
+  @track_count -= 1
+  if at != @track_count {
+    @tracks[at] = @tracks[@track_count]
+    senders.set_track(@tracks[at].sender, at)
+  }
+}
+
+// Writes any tail into the current generation, which leaves the tail empty.
+fn Stragglers.settle(edit self, senders: Senders, at: TrackNumber) {
+  last = senders.next(@tracks[at].sender) -% 1
+  if not @tracks[at].has_tail or last == @tracks[at].top { return }
+
+  before = @generations[@current].size
+  @write(at, Run { first: @tracks[at].top + 1, last })
+  @tail_blocks -= @generations[@current].size - before
+  @tracks[at].top = last
+}
+
+fn Stragglers.end_tail(edit self, edit senders: Senders, at: TrackNumber) {
+  @tracks[at].has_tail = false
+  senders.next(@tracks[at].sender) = 0
+}
+
+fn Stragglers.write(edit self, at: TrackNumber, numbers: Run) {
+  @tracks[at].written |= u8(1) << @current
+  for block in block_of(numbers.first)..=block_of(numbers.last) {
+    key = @key_of(@tracks[at].sender, block)
+    if @generations[@current].add(key, numbers.bits_in(block)) { @tracks[at].blocks += 1 }
+  }
+}
+
+// Moves the stragglers that continue a sender's run upward into it.
+fn Stragglers.absorb_above(edit self, at: TrackNumber) {
+  while @tracks[at].run.last < u64.max_value() {
+    key = @key_of(@tracks[at].sender, block_of(@tracks[at].run.last + 1))
+    bits = @bits(at, key)
+    absorbed = @tracks[at].run.absorb_above(bits)
+    if absorbed == 0 { return }
+    @remove(at, key, absorbed)
+    if offset_of(@tracks[at].run.last) != 63 { return }
+  }
+}
+
+// Moves the stragglers that continue a sender's run downward into it.
+fn Stragglers.absorb_below(edit self, at: TrackNumber) {
+  while @tracks[at].run.first > 0 {
+    key = @key_of(@tracks[at].sender, block_of(@tracks[at].run.first - 1))
+    bits = @bits(at, key)
+    absorbed = @tracks[at].run.absorb_below(bits)
+    if absorbed == 0 { return }
+    @remove(at, key, absorbed)
+    if offset_of(@tracks[at].run.first) != 0 { return }
+  }
+}
+
+fn Stragglers.key_of(self, sender: Slot, block: u64) -> Key {
   Key { block, sender, hash: u32(hashing.mix(block, hashing.mix(sender, @seed)) >> 32) }
 }
 
 // A block's bits from all the generations.
-fn Stragglers.bits(self, key: Key) -> u64 {
+fn Stragglers.bits(self, at: TrackNumber, key: Key) -> u64 {
   var bits: u64 = 0
-  for generation in @generations { bits |= generation.bits(key) }
+  for position, generation in @generations {
+    if @tracks[at].is_written_in(position) { bits |= generation.bits(key) }
+  }
+
   bits
 }
 
-fn Stragglers.remove(edit self, key: Key, bits: u64) {
-  tally = @tally_of(key.sender)
-  for edit generation in @generations {
-    if generation.remove(key, bits) { @tallies[tally] -= 1 }
+fn Stragglers.remove(edit self, at: TrackNumber, key: Key, bits: u64) {
+  for position in 0..generation_count {
+    if @tracks[at].is_written_in(position) and @generations[position].remove(key, bits) {
+      @tracks[at].blocks -= 1
+    }
   }
 }

@@ -1,80 +1,100 @@
-fn holding(sender: Slot, numbers: [u64]) -> Stragglers {
-  var stragglers = Stragglers(8, 0)
-  for number in numbers { stragglers.add(sender, number) }
-  stragglers
+// Stragglers with the table that they work on, which holds senders 1 and 2.
+type Pair { stragglers: Stragglers, senders: Senders }
+
+// Sender 1 has this run and these stragglers, and sender 2 has only sent 0.
+fn holding(run: Run, numbers: [u64]) -> Pair {
+  var pair = Pair { stragglers: Stragglers(64, 2, 0), senders: Senders(2, 0) }
+  pair.senders.add(pair.senders.locate(1), 1, run)
+  pair.senders.add(pair.senders.locate(2), 2, Run.only(0))
+  pair.accept(numbers)
+  pair
 }
+
+fn Pair.accept(edit self, numbers: [u64], sender: u64 = 1) {
+  slot = @senders.locate(sender)
+  for number in numbers { @stragglers.accept(edit @senders, slot, number) }
+}
+
+fn Pair.has(self, number: u64, sender: u64 = 1) -> Bool {
+  @stragglers.has(@senders, @senders.locate(sender), number)
+}
+
+fn Pair.run(self) -> Run { @stragglers.run_of(@senders, @senders.locate(1)) }
+
+fn Pair.has_track(self) -> Bool { @senders.has_track(@senders.locate(1)) }
+
+fn Pair.has_forgotten(self) -> Bool { @senders.has_forgotten(@senders.locate(1)) }
 
 fn numbers_from(first: u64, count: Size) -> List<u64> { List.filled_by(count, i => first + u64(i)) }
 
-test "a straggler is found under its own sender and number only" {
-  stragglers = holding(1, [70])
-  expect stragglers.has(1, 70)
-  expect not stragglers.has(1, 71) and not stragglers.has(1, 6) and not stragglers.has(2, 70)
+test "a straggler is found under its own sender and number only, in a tail or written" {
+  numbers: List<u64> = each([70], [70, 900])
+  var pair = holding(Run.only(0), numbers)
+  expect pair.has(70)
+  expect not pair.has(69) and not pair.has(71) and not pair.has(6) and not pair.has(70, sender: 2)
 
-  // Slot 33 shares its tally with slot 1.
-  expect stragglers.may_have(33) and not stragglers.has(33, 70)
+  pair.accept([72, 900], sender: 2)
+  expect not pair.has(70, sender: 2) and not pair.has(72)
 }
 
 test "a run absorbs across blocks in both directions, and stops at a gap" {
-  var stragglers = holding(1, [8] + numbers_from(10, 190) + numbers_from(201, 150) + [352])
-  var run = Run.only(200)
-  stragglers.absorb_above(1, edit run)
-  expect run == Run { first: 200, last: 350 }
-  stragglers.absorb_below(1, edit run)
-  expect run == Run { first: 10, last: 350 }
-  expect stragglers.has(1, 8) and stragglers.has(1, 352) and stragglers.block_count() == 2
+  var pair = holding(Run.only(200), [8] + numbers_from(10, 189) + numbers_from(202, 149) + [352])
+  pair.accept([201])
+  expect pair.run() == Run { first: 200, last: 350 }
+  pair.accept([199])
+  expect pair.run() == Run { first: 10, last: 350 }
+  expect pair.has(8) and pair.has(352) and pair.stragglers.block_count() == 2
 }
 
 test "a sender whose stragglers were all absorbed skips the generations again" {
-  var stragglers = holding(1, numbers_from(2, 100)), run = Run.only(1)
-  stragglers.absorb_above(1, edit run)
-  expect stragglers.block_count() == 0 and not stragglers.may_have(1)
+  var pair = holding(Run.only(0), numbers_from(2, each(1, 100)))
+  pair.accept([1])
+  expect pair.stragglers.block_count() == 0 and not pair.has_track()
+}
+
+test "a track still belongs to its sender when it moves into the place of one that ended" {
+  var pair = holding(Run.only(0), [2])
+  pair.accept([5], sender: 2)
+  pair.accept([1, 9])
+  expect pair.has(5, sender: 2) and pair.has(9) and not pair.has(9, sender: 2)
 }
 
 test "a run doesn't wrap around the ends of the numbers" {
   top = u64.max_value()
-  var stragglers = holding(1, [0, top]), high = Run.only(top - 1)
-  stragglers.absorb_above(1, edit high)
-  expect high.last == top and stragglers.has(1, 0)
+  high = holding(Run.only(top - 2), [0, top, top - 1])
+  expect high.run().last == top and high.has(0)
 
-  stragglers.add(1, top)
-  var low = Run.only(1)
-  stragglers.absorb_below(1, edit low)
-  expect low.first == 0 and stragglers.has(1, top)
+  low = holding(Run.only(2), [0, top, 1])
+  expect low.run().first == 0 and low.has(top)
 }
 
 // Puts each list of numbers in a generation, and rotates until the first list has been cleared.
-fn after_clearing_oldest(run: Run, arrivals: [List<u64>]) -> (Stragglers, Senders, Slot) {
-  var senders = Senders(1, 0), stragglers = Stragglers(8, 0)
-  slot = senders.locate(7)
-  senders.add(slot, 7, run)
+fn after_clearing_oldest(run: Run, arrivals: [List<u64>]) -> Pair {
+  var pair = holding(run, [])
   for age in 0..generation_count {
-    expect senders.run(slot) == run and not senders.has_forgotten(slot)
-    if arrivals.get(age) is some(numbers) {
-      for number in numbers { stragglers.add(slot, number) }
-    }
-
-    stragglers.rotate(edit senders)
+    expect pair.run() == run and not pair.has_forgotten()
+    if arrivals.get(age) is some(numbers) { pair.accept(numbers) }
+    pair.stragglers.rotate(edit pair.senders)
   }
 
-  (stragglers, senders, slot)
+  pair
 }
 
 test "a run moves past a gap that never closed, and takes in the stragglers around it" {
-  (stragglers, senders, slot) = after_clearing_oldest(Run.only(1), [[3, 63, 65], [64, 66], [68]])
-  expect senders.run(slot) == Run { first: 63, last: 66 } and senders.has_forgotten(slot)
-  expect not stragglers.has(slot, 3) and stragglers.has(slot, 68)
-  expect stragglers.block_count() == 1
+  pair = after_clearing_oldest(Run.only(1), [[3, 63, 65], [64, 66], [68]])
+  expect pair.run() == Run { first: 63, last: 66 } and pair.has_forgotten()
+  expect not pair.has(3) and pair.has(68)
+  expect pair.stragglers.block_count() == 1
 }
 
 test "forgetting a straggler below a run leaves the run alone" {
-  (stragglers, senders, slot) = after_clearing_oldest(Run { first: 10, last: 20 }, [[5]])
-  expect senders.run(slot) == Run { first: 10, last: 20 } and senders.has_forgotten(slot)
-  expect not stragglers.may_have(slot)
+  pair = after_clearing_oldest(Run { first: 10, last: 20 }, [[5]])
+  expect pair.run() == Run { first: 10, last: 20 } and pair.has_forgotten()
+  expect not pair.has_track()
 }
 
 test "a younger straggler outlives the cleared one beside it" {
   oldest: List<u64> = each([100, 200], [200, 100])
-  (stragglers, senders, slot) = after_clearing_oldest(Run.only(1), [oldest, [101]])
-  expect senders.run(slot) == Run.only(200) and stragglers.has(slot, 101)
+  pair = after_clearing_oldest(Run.only(1), [oldest, [101]])
+  expect pair.run() == Run.only(200) and pair.has(101)
 }
