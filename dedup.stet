@@ -6,13 +6,13 @@
 
 pub module
 
-import ./generation
+import ./blocks
 import ./runs { Run, offset_of }
 import ./schedule { Schedule }
 import ./senders { Senders, Slot }
 import ./stragglers { Stragglers }
 
-pub type BlockCount = generation.BlockCount
+pub type BlockCount = blocks.BlockCount
 
 pub type Window = schedule.Window
 

@@ -8,8 +8,7 @@
 // tail takes its room in the current generation as it grows, but isn't written there until it's
 // settled.
 
-import ./generation { BlockCount, Generation, Key }
-import ./hashing
+import ./blocks { BlockCount, Blocks, Key }
 import ./runs { Run, bit_of, block_of, highest_in, offset_of }
 import ./senders { SenderCount, Senders, Slot, TrackNumber }
 
@@ -33,7 +32,7 @@ type Track {
 }
 
 pub type Stragglers {
-  generations: [Generation; generation_count],
+  generations: [Blocks; generation_count],
   generation_size: BlockCount,
   current: Position = 0,
   // The blocks that the current generation will gain when every tail is settled.
@@ -41,7 +40,6 @@ pub type Stragglers {
   // The tracks in use are packed at the front, so that a rotation only visits those.
   tracks: List<Track>,
   track_count: Size = 0,
-  seed: u64,
 }
 
 pub fn Stragglers.new(
@@ -53,15 +51,14 @@ pub fn Stragglers.new(
   Stragglers {
     // Repeating one generation would briefly take the memory of a fifth.
     generations: [
-      Generation(generation_size),
-      Generation(generation_size),
-      Generation(generation_size),
-      Generation(generation_size),
+      Blocks(generation_size, seed),
+      Blocks(generation_size, seed),
+      Blocks(generation_size, seed),
+      Blocks(generation_size, seed),
     ],
     generation_size,
     // Each track's sender takes at least one block.
     tracks: List.filled(min(max_senders, generation_count * generation_size), unused),
-    seed,
   }
 }
 
@@ -89,7 +86,7 @@ pub fn Stragglers.has(self, senders: Senders, sender: Slot, number: u64) -> Bool
     return track.has_tail and number <= senders.next(sender) -% 1
   }
 
-  key = @key_of(sender, block_of(number))
+  key = Key { block: block_of(number), sender }
   for position, generation in @generations {
     if track.is_written_in(position) and (generation.bits(key) & bit_of(number)) != 0 {
       return true
@@ -246,7 +243,7 @@ fn Stragglers.end_tail(edit self, edit senders: Senders, at: TrackNumber) {
 fn Stragglers.write(edit self, at: TrackNumber, numbers: Run) {
   @tracks[at].written |= u8(1) << @current
   for block in block_of(numbers.first)..=block_of(numbers.last) {
-    key = @key_of(@tracks[at].sender, block)
+    key = Key { block, sender: @tracks[at].sender }
     if @generations[@current].add(key, numbers.bits_in(block)) { @tracks[at].blocks += 1 }
   }
 }
@@ -254,7 +251,7 @@ fn Stragglers.write(edit self, at: TrackNumber, numbers: Run) {
 // Moves the stragglers that continue a sender's run upward into it.
 fn Stragglers.absorb_above(edit self, at: TrackNumber) {
   while @tracks[at].run.last < u64.max_value() {
-    key = @key_of(@tracks[at].sender, block_of(@tracks[at].run.last + 1))
+    key = Key { block: block_of(@tracks[at].run.last + 1), sender: @tracks[at].sender }
     bits = @bits(at, key)
     absorbed = @tracks[at].run.absorb_above(bits)
     if absorbed == 0 { return }
@@ -266,17 +263,13 @@ fn Stragglers.absorb_above(edit self, at: TrackNumber) {
 // Moves the stragglers that continue a sender's run downward into it.
 fn Stragglers.absorb_below(edit self, at: TrackNumber) {
   while @tracks[at].run.first > 0 {
-    key = @key_of(@tracks[at].sender, block_of(@tracks[at].run.first - 1))
+    key = Key { block: block_of(@tracks[at].run.first - 1), sender: @tracks[at].sender }
     bits = @bits(at, key)
     absorbed = @tracks[at].run.absorb_below(bits)
     if absorbed == 0 { return }
     @remove(at, key, absorbed)
     if offset_of(@tracks[at].run.first) != 0 { return }
   }
-}
-
-fn Stragglers.key_of(self, sender: Slot, block: u64) -> Key {
-  Key { block, sender, hash: u32(hashing.mix(block, hashing.mix(sender, @seed)) >> 32) }
 }
 
 // A block's bits from all the generations.
