@@ -1,18 +1,22 @@
 // The numbers that were accepted but don't touch their sender's run, kept in a ring of generations.
 //
 // A number is in just one generation, the one that was current when it arrived, though its block
-// may have an entry in several.
+// may have numbers in several.
 //
 // Most stragglers just follow the one before, since a sender carries on in order behind a gap.
 // Those are the sender's tail, and `receive` accepts them by counting on in the table of senders. A
 // tail takes its room in the current generation as it grows, but isn't written there until it's
 // settled.
 
-import ./blocks { BlockCount, Blocks, Key }
-import ./runs { Run, bit_of, block_of, highest_in, offset_of }
+import ./blocks { BlockCount }
+import ./generation { Form, Generation, Owner, Row, no_row }
+import ./runs { Run, highest_in }
 import ./senders { SenderCount, Senders, Slot, TrackNumber }
 
 pub const generation_count = 4
+
+// A list of stretches pays when it stands for many blocks, so there's a row for this many of them.
+const blocks_per_row = 16
 
 type Position = Int where 0 <= it < generation_count
 
@@ -24,15 +28,15 @@ type Track {
   sender: Slot,
   // How many blocks are written for the sender, in all the generations.
   blocks: u32,
-  // A bit for each generation that may have one of those.
-  written: u8,
+  forms: [Form; generation_count],
+  row: Row,
   // Whether the sender's highest number is a straggler of the current generation. Its tail then
   // ends just before `Senders.next`, and may be empty.
   has_tail: Bool,
 }
 
 pub type Stragglers {
-  generations: [Blocks; generation_count],
+  generations: [Generation; generation_count],
   generation_size: BlockCount,
   current: Position = 0,
   // The blocks that the current generation will gain when every tail is settled.
@@ -40,6 +44,9 @@ pub type Stragglers {
   // The tracks in use are packed at the front, so that a rotation only visits those.
   tracks: List<Track>,
   track_count: Size = 0,
+  // The rows that no track has are at the front.
+  free_rows: List<Row>,
+  free_row_count: Size,
 }
 
 pub fn Stragglers.new(
@@ -47,18 +54,21 @@ pub fn Stragglers.new(
   max_senders: SenderCount,
   seed: u64,
 ) -> Stragglers {
-  unused = Track { run: Run.only(0), top: 0, sender: 0, blocks: 0, written: 0, has_tail: false }
+  rows = min(generation_size.ceil_div(blocks_per_row), min(max_senders, Int(no_row)))
+  unused = Track { ..Track(0, Run.only(0)), row: 0 }
   Stragglers {
     // Repeating one generation would briefly take the memory of a fifth.
     generations: [
-      Blocks(generation_size, seed),
-      Blocks(generation_size, seed),
-      Blocks(generation_size, seed),
-      Blocks(generation_size, seed),
+      Generation(generation_size, rows, seed),
+      Generation(generation_size, rows, seed),
+      Generation(generation_size, rows, seed),
+      Generation(generation_size, rows, seed),
     ],
     generation_size,
     // Each track's sender takes at least one block.
     tracks: List.filled(min(max_senders, generation_count * generation_size), unused),
+    free_rows: List.filled_by(rows, at => Row(rows - 1 - at)),
+    free_row_count: rows,
   }
 }
 
@@ -86,11 +96,9 @@ pub fn Stragglers.has(self, senders: Senders, sender: Slot, number: u64) -> Bool
     return track.has_tail and number <= senders.next(sender) -% 1
   }
 
-  key = Key { block: block_of(number), sender }
-  for position, generation in @generations {
-    if track.is_written_in(position) and (generation.bits(key) & bit_of(number)) != 0 {
-      return true
-    }
+  for age in 0..generation_count {
+    position = (@current + generation_count - age) % generation_count
+    if @generations[position].has(track.owner(), track.forms[position], number) { return true }
   }
 
   false
@@ -118,7 +126,7 @@ pub fn Stragglers.accept(edit self, edit senders: Senders, sender: Slot, number:
       senders.next(sender) = number +% 1
       @tail_blocks += 1
     } else {
-      @write(at, Run.only(number))
+      _ = @write(at, Run.only(number))
     }
 
     return
@@ -136,10 +144,11 @@ pub fn Stragglers.accept(edit self, edit senders: Senders, sender: Slot, number:
     return
   }
 
+  @give_row(at)
   @settle(senders, at)
   if @tracks[at].run.is_just_below(number) {
     @tracks[at].run.last = number
-    @absorb_above(at)
+    @absorb(at, :above)
     if @tracks[at].run.last >= @tracks[at].top {
       @tracks[at].top = @tracks[at].run.last
       @end_tail(edit senders, at)
@@ -147,9 +156,9 @@ pub fn Stragglers.accept(edit self, edit senders: Senders, sender: Slot, number:
   } else if @tracks[at].run.is_just_above(number) {
     // The first message to arrive needn't be the first that was sent, so a run can grow downward.
     @tracks[at].run.first = number
-    @absorb_below(at)
+    @absorb(at, :below)
   } else {
-    @write(at, Run.only(number))
+    _ = @write(at, Run.only(number))
     if number > @tracks[at].top {
       @tracks[at].top = number
       @tracks[at].has_tail = true
@@ -165,50 +174,76 @@ pub fn Stragglers.accept(edit self, edit senders: Senders, sender: Slot, number:
 // A sender's run moves up to the highest of its numbers that's cleared, so whatever is forgotten
 // lies below the run. That's why a number above the run, if it isn't a straggler, is surely new.
 pub fn Stragglers.rotate(edit self, edit senders: Senders) {
-  for at in 0..@track_count {
+  for at in 0..TrackNumber(@track_count) {
     if @tracks[at].has_tail {
-      @settle(senders, TrackNumber(at))
-      @end_tail(edit senders, TrackNumber(at))
+      // A short tail behind a lone gap isn't worth a row.
+      if (senders.next(@tracks[at].sender) -% 1) - @tracks[at].top > 64 { @give_row(at) }
+      @settle(senders, at)
+      @end_tail(edit senders, at)
     }
   }
 
   @current = (@current + 1) % generation_count
 
-  // Every run moves before any absorbs. Otherwise one could take in younger stragglers and then
-  // move again, which would forget them early.
-  for position in 0..@generations[@current].size {
-    (key, bits) = @generations[@current].entry(position)
-    highest = highest_in(key.block, bits)
-    senders.mark_forgotten(key.sender)
-    edit run = @tracks[senders.track(key.sender)].run
-    if highest > run.last { run = Run.only(highest) }
+  // A run moves all the way before it absorbs. Otherwise it could take in younger stragglers and
+  // then move again, which would forget them early.
+  for position in 0..@generations[@current].blocks.size {
+    (key, bits) = @generations[@current].blocks.entry(position)
+    @forget_up_to(edit senders, senders.track(key.sender), highest_in(key.block, bits))
   }
 
-  for at in 0..@track_count {
-    if @tracks[at].is_written_in(@current) {
-      @absorb_above(TrackNumber(at))
-      @absorb_below(TrackNumber(at))
-      @tracks[at].written &= ~(u8(1) << @current)
+  for at in 0..TrackNumber(@track_count) {
+    if @tracks[at].forms[@current] is :absent { continue }
+
+    row = @tracks[at].row
+    if @tracks[at].forms[@current] is :listed {
+      @forget_up_to(edit senders, at, @generations[@current].highest_listed(row))
     }
+
+    @absorb(at, :above)
+    @absorb(at, :below)
+    if @tracks[at].forms[@current] is :listed {
+      @tracks[at].blocks -= u32(@generations[@current].clear_list(row))
+    }
+
+    @tracks[at].forms[@current] = :absent
   }
 
-  for position in 0..@generations[@current].size {
-    (key, _) = @generations[@current].entry(position)
+  for position in 0..@generations[@current].blocks.size {
+    (key, _) = @generations[@current].blocks.entry(position)
     @tracks[senders.track(key.sender)].blocks -= 1
   }
 
-  @generations[@current].clear()
-  for at in reverse 0..@track_count {
-    if @tracks[at].blocks == 0 { @end_track(edit senders, TrackNumber(at)) }
+  @generations[@current].clear_table()
+  for at in reverse 0..TrackNumber(@track_count) {
+    if @tracks[at].blocks == 0 { @end_track(edit senders, at) }
   }
 }
 
-fn Track.is_written_in(self, position: Position) -> Bool { ((@written >> position) & 1) == 1 }
+fn Track.new(sender: Slot, run: Run) -> Track {
+  forms = [Form.absent; generation_count]
+  Track { run, top: run.last, sender, blocks: 0, forms, row: no_row, has_tail: false }
+}
+
+fn Track.owner(self) -> Owner { Owner { slot: @sender, row: @row } }
+
+fn Stragglers.forget_up_to(edit self, edit senders: Senders, at: TrackNumber, highest: u64) {
+  senders.mark_forgotten(@tracks[at].sender)
+  if highest > @tracks[at].run.last { @tracks[at].run = Run.only(highest) }
+}
+
+// Gives a track a row, if it has none and one is free.
+fn Stragglers.give_row(edit self, at: TrackNumber) {
+  if @tracks[at].row == no_row and @free_row_count > 0 {
+    @free_row_count -= 1
+    @tracks[at].row = @free_rows[@free_row_count]
+  }
+}
 
 fn Stragglers.start_track(edit self, edit senders: Senders, sender: Slot, run: Run) -> TrackNumber {
   at = TrackNumber(@track_count)
   @track_count += 1
-  @tracks[at] = Track { run, top: run.last, sender, blocks: 0, written: 0, has_tail: false }
+  @tracks[at] = Track(sender, run)
   senders.set_track(sender, at)
   senders.next(sender) = 0
   at
@@ -217,6 +252,11 @@ fn Stragglers.start_track(edit self, edit senders: Senders, sender: Slot, run: R
 // Gives a sender its run back, and moves the last track into the place of its own.
 fn Stragglers.end_track(edit self, edit senders: Senders, at: TrackNumber) {
   senders.set_run(@tracks[at].sender, @tracks[at].run)
+  if @tracks[at].row != no_row {
+    @free_rows[@free_row_count] = @tracks[at].row
+    @free_row_count += 1
+  }
+
   @track_count -= 1
   if at != @track_count {
     @tracks[at] = @tracks[@track_count]
@@ -229,9 +269,7 @@ fn Stragglers.settle(edit self, senders: Senders, at: TrackNumber) {
   last = senders.next(@tracks[at].sender) -% 1
   if not @tracks[at].has_tail or last == @tracks[at].top { return }
 
-  before = @generations[@current].size
-  @write(at, Run { first: @tracks[at].top + 1, last })
-  @tail_blocks -= @generations[@current].size - before
+  @tail_blocks -= @write(at, Run { first: @tracks[at].top + 1, last })
   @tracks[at].top = last
 }
 
@@ -240,52 +278,36 @@ fn Stragglers.end_tail(edit self, edit senders: Senders, at: TrackNumber) {
   senders.next(@tracks[at].sender) = 0
 }
 
-fn Stragglers.write(edit self, at: TrackNumber, numbers: Run) {
-  @tracks[at].written |= u8(1) << @current
-  for block in block_of(numbers.first)..=block_of(numbers.last) {
-    key = Key { block, sender: @tracks[at].sender }
-    if @generations[@current].add(key, numbers.bits_in(block)) { @tracks[at].blocks += 1 }
-  }
+// Adds numbers to the current generation, and returns how many blocks that took.
+fn Stragglers.write(edit self, at: TrackNumber, numbers: Run) -> Int {
+  edit track = @tracks[at]
+  edit generation = @generations[@current]
+  before = generation.size
+  generation.add(track.owner(), edit track.forms[@current], numbers)
+  track.blocks += u32(generation.size - before)
+  generation.size - before
 }
 
-// Moves the stragglers that continue a sender's run upward into it.
-fn Stragglers.absorb_above(edit self, at: TrackNumber) {
-  while @tracks[at].run.last < u64.max_value() {
-    key = Key { block: block_of(@tracks[at].run.last + 1), sender: @tracks[at].sender }
-    bits = @bits(at, key)
-    absorbed = @tracks[at].run.absorb_above(bits)
-    if absorbed == 0 { return }
-    @remove(at, key, absorbed)
-    if offset_of(@tracks[at].run.last) != 63 { return }
-  }
-}
+type Direction = above | below
 
-// Moves the stragglers that continue a sender's run downward into it.
-fn Stragglers.absorb_below(edit self, at: TrackNumber) {
-  while @tracks[at].run.first > 0 {
-    key = Key { block: block_of(@tracks[at].run.first - 1), sender: @tracks[at].sender }
-    bits = @bits(at, key)
-    absorbed = @tracks[at].run.absorb_below(bits)
-    if absorbed == 0 { return }
-    @remove(at, key, absorbed)
-    if offset_of(@tracks[at].run.first) != 0 { return }
-  }
-}
+// Moves the stragglers that continue a sender's run into it. They may alternate between
+// generations, so it goes around from the oldest until none has any more.
+inline fn Stragglers.absorb(edit self, at: TrackNumber, direction: Direction) {
+  edit track = @tracks[at]
+  var position: Position = @current, left = generation_count
+  while left > 0 {
+    position = (position + 1) % generation_count
+    left -= 1
+    if track.forms[position] is :absent { continue }
 
-// A block's bits from all the generations.
-fn Stragglers.bits(self, at: TrackNumber, key: Key) -> u64 {
-  var bits: u64 = 0
-  for position, generation in @generations {
-    if @tracks[at].is_written_in(position) { bits |= generation.bits(key) }
-  }
-
-  bits
-}
-
-fn Stragglers.remove(edit self, at: TrackNumber, key: Key, bits: u64) {
-  for position in 0..generation_count {
-    if @tracks[at].is_written_in(position) and @generations[position].remove(key, bits) {
-      @tracks[at].blocks -= 1
+    edit generation = @generations[position]
+    (run, size) = (track.run, generation.size)
+    match direction {
+      :above => generation.absorb_above(track.owner(), edit track.forms[position], edit track.run)
+      :below => generation.absorb_below(track.owner(), edit track.forms[position], edit track.run)
     }
+
+    track.blocks -= u32(size - generation.size)
+    if track.run != run { left = generation_count - 1 }
   }
 }

@@ -30,6 +30,16 @@ pub fn Stretches.get(self, index: Int) -> Run {
   Run { first: @base + @edges[2 * index], last: @base + (@edges[2 * index + 1] - 1) }
 }
 
+// How many blocks the list has numbers in.
+pub fn Stretches.block_count(self) -> Int {
+  var blocks = 0
+  for at in 0..@count by 2 {
+    blocks += @blocks_between(at - 1, @count, @edges[at], @edges[at + 1])
+  }
+
+  blocks
+}
+
 pub fn Stretches.has(self, number: u64) -> Bool {
   offset = @offset_of(number) else return false
   @rank(offset) % 2 == 1

@@ -23,7 +23,8 @@ test "a list agrees with a Set" (steps: List<Step>) {
       }
     }
 
-    expect blocks == block_count(model) and list.is_empty() == model.is_empty()
+    expect blocks == block_count(model) and blocks == list.block_count()
+    expect list.is_empty() == model.is_empty()
   }
 
   for number in start..=start + 299 { expect list.has(number) == model.has(number) }

@@ -117,6 +117,10 @@ test "it agrees with the plain version on long lifelike traffic" (seed: u64) {
   _ = compare(traffic.lifelike(seed, 500))
 }
 
+test "it agrees with the plain version on long bursts" (seed: u64) {
+  _ = compare(traffic.bursty(seed, 600))
+}
+
 test "lifelike traffic brings out all three verdicts" {
   var verdicts = Set<Verdict>()
   for seed in 0..10 { verdicts.add_all(compare(traffic.lifelike(u64(seed), 500))) }

@@ -71,3 +71,41 @@ pub fn lifelike(seed: u64, count: Size) -> Scene {
 
   Scene { options: Options { max_senders: 11, window, generation_size, seed }, deliveries }
 }
+
+// Senders send long bursts that are mostly in order, as the fast paths expect. Now and then one
+// leaps ahead, by a block or by about as far as a list of stretches can reach, or a repeat comes
+// from the distant past. There may be more senders than lists.
+pub fn bursty(seed: u64, count: Size) -> Scene {
+  var rng = random.new(seed)
+  sender_count = [1, 2, 5][rng.below(3)]
+  generation_size = [4, 16, 40, 1000][rng.below(4)]
+  lateness = [0.005, 0.03, 0.2][rng.below(3)]
+  max_delay = [10, 150, count][rng.below(3)]
+  tick = [10ms, 60ms, 200ms][rng.below(3)]
+
+  bases = [0, (1 << 62) - 100, u64.max_value() - 200]
+  var next = List.filled_by(sender_count, _ => bases[rng.below(3)])
+  var in_flight = List<(Int, u64, u64)>(), sender = 0
+  for sent_at in 0..count {
+    if rng.chance(0.05) { sender = rng.below(sender_count) }
+    if rng.chance(0.006) {
+      next[sender] +%= u64([1, 1, 64, 32_700, 32_770, 70_000][rng.below(6)])
+    }
+
+    delay = if rng.chance(lateness) { rng.below(max_delay) } else { 0 }
+    in_flight.push((sent_at + delay, u64(sender), next[sender]))
+    if rng.chance(0.1) {
+      in_flight.push((sent_at + rng.below(count), u64(sender), next[sender]))
+    }
+
+    // A sender that passes the largest number starts again from 0.
+    next[sender] +%= 1
+  }
+
+  in_flight.sort_by(((arrival, _, _)) => arrival)
+  deliveries = in_flight.map(((arrival, id, number)) => {
+    Delivery { sender: id, number, now: start() + tick * arrival }
+  })
+
+  Scene { options: Options { max_senders: 5, window, generation_size, seed }, deliveries }
+}
