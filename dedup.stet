@@ -71,20 +71,18 @@ pub fn Detector.straggler_blocks(self) -> Int { @stragglers.block_count() }
 
 // Judges a message, and accepts it if it's new. `now` only decides when stragglers are forgotten,
 // so a wrong time can't make a message new twice.
-pub fn Detector.receive(edit self, sender: u64, number: u64, now: MonotonicTime) -> Verdict
+pub inline fn Detector.receive(edit self, sender: u64, number: u64, now: MonotonicTime) -> Verdict
     fails TooManySenders {
   claim never allocates
 
-  for _ in 0..@schedule.advance(now) { @stragglers.rotate(edit @senders) }
+  if now >= @schedule.due { @pass_time(now) }
+  @senders.visit(sender)
 
-  // A sender's next number needs no lookup, even behind a gap, unless it begins a block.
-  slot = @senders.locate(sender)
-  if number == @senders.next(slot) and offset_of(number) != 0 {
-    @senders.next(slot) = number +% 1
-    return :new
-  }
+  // Nearly every message is its sender's next. Even behind a gap, that takes no more room unless it
+  // begins a block.
+  if offset_of(number) != 0 and @senders.count_on(number) { return :new }
 
-  @receive_other(slot, sender, number, now)
+  @receive_other(sender, number, now)
 }
 
 // Judges a message without accepting it, and without letting any time pass.
@@ -100,7 +98,6 @@ pub fn Detector.peek(self, sender: u64, number: u64) -> Verdict fails TooManySen
   @judge(slot, number)
 }
 
-// A hint that a message from this sender is coming, which changes no answer. With more senders than
 // fit in the processor's cache, call it about eight messages ahead.
 pub fn Detector.prefetch(self, sender: u64) { @senders.prefetch(sender) }
 
@@ -108,16 +105,14 @@ fn Detector.check_room(self) {
   if @senders.size == @senders.capacity { fail TooManySenders { max_senders: @senders.capacity } }
 }
 
-// Receives any message but the next in a block.
-fn Detector.receive_other(
-  edit self,
-  slot: Slot,
-  sender: u64,
-  number: u64,
-  now: MonotonicTime,
-) -> Verdict {
-  if number == @senders.next(slot) and number != 0 {
-    @senders.next(slot) = number + 1
+fn Detector.pass_time(edit self, now: MonotonicTime) {
+  for _ in 0..@schedule.advance(now) { @stragglers.rotate(edit @senders) }
+}
+
+// Receives any other message from the recent sender.
+fn Detector.receive_other(edit self, sender: u64, number: u64, now: MonotonicTime) -> Verdict {
+  slot = Slot(@senders.recent_slot)
+  if number != 0 and @senders.count_on(number) {
     @stragglers.count_tail_blocks(Int(@senders.has_track(slot)))
   } else if @senders.is_vacant(slot) {
     @check_room()

@@ -125,3 +125,13 @@ test "a prefetch is harmless, whether or not the sender is known" (sender: u64) 
   detector.prefetch(sender)
   expect detector.sender_count() == 1 and detector.send([5, 6]) == "duplicate new"
 }
+
+test "sender 0 and number 0 aren't taken for a vacant slot" (seed: u64) {
+  number: u64 = each(0, 1)
+  var detector = Detector(Options { max_senders: 1, window: 30s, seed })
+  expect detector.receive(0, number, at(0s)) == :new and detector.sender_count() == 1
+  expect detector.receive(0, number, at(0s)) == :duplicate
+  for _ in 0..2 {
+    expect detector.receive(9, number, at(0s)) fails TooManySenders { .. }
+  }
+}

@@ -5,14 +5,15 @@ import ./stragglers { generation_count }
 pub type Window = Duration where it > 0s
 
 // `opened` is when the current generation began to take stragglers.
-pub type Schedule { period: Window, opened: MonotonicTime }
+// No rotation is due before `due`, which lets a caller skip `advance` with one comparison.
+pub type Schedule { period: Window, opened: MonotonicTime, pub readonly due: MonotonicTime }
 
 pub fn Schedule.new(window: Window) -> Schedule {
   // A straggler that arrives as its generation closes has only the other generations' periods left.
   claim result.period.micros() * (generation_count - 1) >= window.micros()
 
   period = window.micros().ceil_div(generation_count - 1) * 1us
-  Schedule { period, opened: MonotonicTime.distant_past() }
+  Schedule { period, opened: MonotonicTime.distant_past(), due: MonotonicTime.distant_past() }
 }
 
 // Moves on to `now`, and returns how many rotations that takes. A time in the past takes none.
@@ -29,15 +30,20 @@ pub fn Schedule.advance(edit self, now: MonotonicTime) -> Int {
 
   periods = elapsed / @period
   if periods >= generation_count {
-    @opened = now
+    @open_at(now)
     return generation_count
   }
 
-  @opened += @period * periods
+  @open_at(@opened + @period * periods)
   periods
 }
 
 // Gives a whole period to a generation that was opened early.
 pub fn Schedule.restart(edit self, now: MonotonicTime) {
-  if now > @opened { @opened = now }
+  if now > @opened { @open_at(now) }
+}
+
+fn Schedule.open_at(edit self, time: MonotonicTime) {
+  @opened = time
+  @due = time + @period
 }

@@ -31,3 +31,10 @@ test "the shortest and longest windows work to the end of time" {
   expect shortest.advance(future) == 4 and shortest.advance(future) == 0
   expect longest.advance(future) == 2 and longest.advance(future) == 0
 }
+
+test "a rotation is due just when the schedule says" {
+  var schedule = started()
+  _ = schedule.advance(at(each(0s, 25s, 1h)))
+  if each(false, true) { schedule.restart(at(27s)) }
+  expect schedule.advance(schedule.due - 1us) == 0 and schedule.advance(schedule.due) == 1
+}

@@ -37,6 +37,9 @@ const value_mask: u64 = forgotten_flag - 1
 pub type Senders {
   entries: List<Entry>,
   seed: u64,
+  // The sender that was last visited, and what `locate` says of it.
+  recent_sender: u64,
+  pub readonly recent_slot: Size,
   pub readonly capacity: SenderCount,
   pub readonly size: Size,
 }
@@ -46,20 +49,39 @@ pub fn Senders.new(capacity: SenderCount, seed: u64) -> Senders {
   Senders {
     entries: List.filled(slots, Entry { sender: 0, next: 0, state: 0 }),
     seed,
+    recent_sender: 0,
+    recent_slot: hashing.place(hashing.mix(0, seed), slots),
     capacity,
     size: 0,
   }
 }
 
 // Returns the sender's slot, or else the vacant one that it would take.
-pub inline fn Senders.locate(self, sender: u64) -> Slot {
+pub fn Senders.locate(self, sender: u64) -> Slot { Slot(@search(sender)) }
+
+inline fn Senders.search(self, sender: u64) -> Size {
   var slot = @home_of(sender)
   @prefetch_after(slot)
   while @entries[slot].sender != sender and @entries[slot].state != 0 {
     slot = if slot + 1 == @entries.size { 0 } else { slot + 1 }
   }
 
-  Slot(slot)
+  slot
+}
+
+// Makes a sender the recent one. A burst of its messages then takes only one search.
+pub inline fn Senders.visit(edit self, sender: u64) {
+  if sender != @recent_sender {
+    @recent_slot = @search(sender)
+    @recent_sender = sender
+  }
+}
+
+// Accepts a number if it's the recent sender's next, and says whether it was. It mustn't be 0.
+pub inline fn Senders.count_on(edit self, number: u64) -> Bool {
+  if number != @entries[@recent_slot].next { return false }
+  @entries[@recent_slot].next = number +% 1
+  true
 }
 
 // Starts to load the entries that `locate` will most likely read.
@@ -80,7 +102,9 @@ pub fn Senders.add(edit self, slot: Slot, sender: u64, run: Run) {
   @size += 1
 }
 
-pub fn Senders.next(self, slot: Slot) -> edit u64 { @entries[slot].next }
+pub fn Senders.next(self, slot: Slot) -> u64 { @entries[slot].next }
+
+pub fn Senders.set_next(edit self, slot: Slot, next: u64) { @entries[slot].next = next }
 
 // A sender that has stragglers has a track, which holds its run for it.
 pub fn Senders.has_track(self, slot: Slot) -> Bool { @entries[slot].state < unbroken_flag }

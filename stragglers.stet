@@ -123,7 +123,7 @@ pub fn Stragglers.accept(edit self, edit senders: Senders, sender: Slot, number:
     if number > run.last {
       @tracks[at].top = number - 1
       @tracks[at].has_tail = true
-      senders.next(sender) = number +% 1
+      senders.set_next(sender, number +% 1)
       @tail_blocks += 1
     } else {
       _ = @write(at, Run.only(number))
@@ -162,7 +162,7 @@ pub fn Stragglers.accept(edit self, edit senders: Senders, sender: Slot, number:
     if number > @tracks[at].top {
       @tracks[at].top = number
       @tracks[at].has_tail = true
-      senders.next(sender) = number +% 1
+      senders.set_next(sender, number +% 1)
     }
   }
 
@@ -245,7 +245,7 @@ fn Stragglers.start_track(edit self, edit senders: Senders, sender: Slot, run: R
   @track_count += 1
   @tracks[at] = Track(sender, run)
   senders.set_track(sender, at)
-  senders.next(sender) = 0
+  senders.set_next(sender, 0)
   at
 }
 
@@ -275,7 +275,7 @@ fn Stragglers.settle(edit self, senders: Senders, at: TrackNumber) {
 
 fn Stragglers.end_tail(edit self, edit senders: Senders, at: TrackNumber) {
   @tracks[at].has_tail = false
-  senders.next(@tracks[at].sender) = 0
+  senders.set_next(@tracks[at].sender, 0)
 }
 
 // Adds numbers to the current generation, and returns how many blocks that took.
