@@ -112,7 +112,7 @@ fn Detector.pass_time(edit self, now: MonotonicTime) {
 // Receives any other message from the recent sender.
 fn Detector.receive_other(edit self, sender: u64, number: u64, now: MonotonicTime) -> Verdict {
   slot = Slot(@senders.recent_slot)
-  if number != 0 and @senders.count_on(number) {
+  if number % senders.checkpoint != 0 and @senders.count_on(number) {
     @stragglers.count_tail_blocks(Int(@senders.has_track(slot)))
   } else if @senders.is_vacant(slot) {
     @check_room()
@@ -138,5 +138,5 @@ fn Detector.judge(self, slot: Slot, number: u64) -> Verdict {
   if run.has(number) or @stragglers.has(@senders, slot, number) { return :duplicate }
 
   // Whatever has been forgotten lies below the run.
-  if number < run.first and @senders.has_forgotten(slot) { :too_old } else { :new }
+  if number < run.first and @stragglers.has_forgotten(@senders, slot) { :too_old } else { :new }
 }

@@ -13,29 +13,45 @@ pub type SenderCount = Int where 1 <= it <= 1 << 31
 // A sender's place in the table, which stands for the sender everywhere else.
 pub type Slot = u32
 
+// Where a sender that has stragglers is in the list of tracks.
+pub type TrackNumber = u32 where it < 1 << 31
+
 // There's a spare slot for this many senders, which keeps searches short and makes sure that they
 // end.
 const senders_per_spare = 5
 
-// Where a sender that has stragglers is in the list of tracks.
-pub type TrackNumber = u32
-
-// `next` is a number that's surely new, and is accepted just by counting on from it. It's 0 if
-// there's none. For a sender with no stragglers, it's the number after the run.
+// An entry has three fields, kept as bytes because a record would be padded to 24.
 //
-// `state` has two flags, and below them one more than the sender's track number, or else the low 62
-// bits of its run's first number. The other two follow from `next`, since a run takes a call of
-// `receive` for each of its numbers, and 2^62 calls would take centuries.
-//
-// A vacant entry is all zeros.
-type Entry { sender: u64, next: u64, state: u64 }
+// - The sender's id.
+// - Its next number, which is surely new and is accepted just by counting on, or 0 if there's no
+//   such number. Without a track, it's the number after the run.
+// - Its state. That's 0 in a vacant slot, or `track_flag` and a track's number, or else `run_flag`,
+//   two more flags and the low bits of the run's first number.
+type Entry = [u8; 20]
 
-const unbroken_flag: u64 = 1 << 63
-const forgotten_flag: u64 = 1 << 62
-const value_mask: u64 = forgotten_flag - 1
+const sender_at = 0
+const next_at = 8
+const state_at = 16
+
+const track_flag: u32 = 1 << 31
+const run_flag: u32 = 1 << 30
+const forgotten_flag: u32 = 1 << 29
+const long_flag: u32 = 1 << 28
+
+// The low bits of a run's first number are enough to find it from the last, if the run is shorter
+// than they can count. A long run keeps 32 more. Each number of a run took a call of `receive`, and
+// 2^60 calls would take decades even at one a nanosecond.
+const low_bit_count = 28
+const short_mask: u64 = (1 << low_bit_count) - 1
+const long_mask: u64 = (1 << (low_bit_count + 32)) - 1
+
+// A run is stored again at each multiple of this, before counting on could outgrow its low bits.
+pub const checkpoint: u64 = 1 << (low_bit_count - 1)
 
 pub type Senders {
   entries: List<Entry>,
+  // The further bits of each long run. They're kept apart, since few senders ever need them.
+  long_runs: List<u32>,
   seed: u64,
   // The sender that was last visited, and what `locate` says of it.
   recent_sender: u64,
@@ -47,7 +63,8 @@ pub type Senders {
 pub fn Senders.new(capacity: SenderCount, seed: u64) -> Senders {
   slots = capacity + capacity.ceil_div(senders_per_spare)
   Senders {
-    entries: List.filled(slots, Entry { sender: 0, next: 0, state: 0 }),
+    entries: List.filled(slots, [u8(0); 20]),
+    long_runs: List.filled(slots, u32(0)),
     seed,
     recent_sender: 0,
     recent_slot: hashing.place(hashing.mix(0, seed), slots),
@@ -59,16 +76,6 @@ pub fn Senders.new(capacity: SenderCount, seed: u64) -> Senders {
 // Returns the sender's slot, or else the vacant one that it would take.
 pub fn Senders.locate(self, sender: u64) -> Slot { Slot(@search(sender)) }
 
-inline fn Senders.search(self, sender: u64) -> Size {
-  var slot = @home_of(sender)
-  @prefetch_after(slot)
-  while @entries[slot].sender != sender and @entries[slot].state != 0 {
-    slot = if slot + 1 == @entries.size { 0 } else { slot + 1 }
-  }
-
-  slot
-}
-
 // Makes a sender the recent one. A burst of its messages then takes only one search.
 pub inline fn Senders.visit(edit self, sender: u64) {
   if sender != @recent_sender {
@@ -77,10 +84,12 @@ pub inline fn Senders.visit(edit self, sender: u64) {
   }
 }
 
-// Accepts a number if it's the recent sender's next, and says whether it was. It mustn't be 0.
+// Accepts a number if it's the recent sender's next, and says whether it was.
 pub inline fn Senders.count_on(edit self, number: u64) -> Bool {
-  if number != @entries[@recent_slot].next { return false }
-  @entries[@recent_slot].next = number +% 1
+  require number % checkpoint != 0
+
+  if number != @entries[@recent_slot].load_le64(next_at) { return false }
+  @entries[@recent_slot].store_le64(next_at, number +% 1)
   true
 }
 
@@ -91,53 +100,75 @@ pub fn Senders.prefetch(self, sender: u64) {
   @prefetch_after(home)
 }
 
-pub fn Senders.is_vacant(self, slot: Slot) -> Bool { @entries[slot].state == 0 }
+pub fn Senders.is_vacant(self, slot: Slot) -> Bool { @state(slot) == 0 }
 
 // Puts a sender in the vacant slot that `locate` returned for it.
 pub fn Senders.add(edit self, slot: Slot, sender: u64, run: Run) {
   require @size < @capacity
 
-  @entries[slot].sender = sender
-  @set_run(slot, run)
+  @entries[slot].store_le64(sender_at, sender)
+  @set_run(slot, run, false)
   @size += 1
 }
 
-pub fn Senders.next(self, slot: Slot) -> u64 { @entries[slot].next }
+pub fn Senders.next(self, slot: Slot) -> u64 { @entries[slot].load_le64(next_at) }
 
-pub fn Senders.set_next(edit self, slot: Slot, next: u64) { @entries[slot].next = next }
-
-// A sender that has stragglers has a track, which holds its run for it.
-pub fn Senders.has_track(self, slot: Slot) -> Bool { @entries[slot].state < unbroken_flag }
-
-pub fn Senders.track(self, slot: Slot) -> TrackNumber {
-  TrackNumber((@entries[slot].state & value_mask) - 1)
+pub fn Senders.set_next(edit self, slot: Slot, next: u64) {
+  @entries[slot].store_le64(next_at, next)
 }
 
+// A sender that has stragglers has a track, which holds its run for it.
+pub fn Senders.has_track(self, slot: Slot) -> Bool { @state(slot) >= track_flag }
+
+pub fn Senders.track(self, slot: Slot) -> TrackNumber { @state(slot) - track_flag }
+
 pub fn Senders.set_track(edit self, slot: Slot, track: TrackNumber) {
-  @entries[slot].state = (@entries[slot].state & forgotten_flag) | (u64(track) + 1)
+  @entries[slot].store_le32(state_at, track_flag | track)
 }
 
 // The run of a sender that has no track.
 pub fn Senders.run(self, slot: Slot) -> Run {
-  last = @entries[slot].next -% 1
-  Run { first: last - ((last -% @entries[slot].state) & value_mask), last }
+  last = @next(slot) -% 1
+  low = u64(@state(slot)) & short_mask
+  distance = if (@state(slot) & long_flag) == 0 {
+    (last -% low) & short_mask
+  } else {
+    (last -% (low | (u64(@long_runs[slot]) << low_bit_count))) & long_mask
+  }
+
+  Run { first: last - distance, last }
 }
+
+// Whether any number that was accepted from a sender that has no track has been forgotten.
+pub fn Senders.has_forgotten(self, slot: Slot) -> Bool { (@state(slot) & forgotten_flag) != 0 }
 
 // Sets a sender's run, in place of any track.
-pub fn Senders.set_run(edit self, slot: Slot, run: Run) {
-  require run.last - run.first <= value_mask
+pub fn Senders.set_run(edit self, slot: Slot, run: Run, has_forgotten: Bool) {
+  require run.last - run.first <= long_mask - checkpoint
 
-  edit entry = @entries[slot]
-  entry.next = run.last +% 1
-  entry.state = unbroken_flag | (entry.state & forgotten_flag) | (run.first & value_mask)
+  var state = run_flag | u32(run.first & short_mask)
+  if has_forgotten { state |= forgotten_flag }
+  if run.last - run.first >= checkpoint {
+    state |= long_flag
+    @long_runs[slot] = u32.wrap(run.first >> low_bit_count)
+  }
+
+  @entries[slot].store_le32(state_at, state)
+  @set_next(slot, run.last +% 1)
 }
 
-// Whether any number that was accepted from this sender has been forgotten.
-pub fn Senders.has_forgotten(self, slot: Slot) -> Bool {
-  (@entries[slot].state & forgotten_flag) != 0
-}
+fn Senders.state(self, slot: Size) -> u32 { @entries[slot].load_le32(state_at) }
 
-pub fn Senders.mark_forgotten(edit self, slot: Slot) { @entries[slot].state |= forgotten_flag }
+inline fn Senders.search(self, sender: u64) -> Size {
+  var slot = @home_of(sender)
+  @prefetch_after(slot)
+  while @entries[slot].load_le64(sender_at) != sender and @state(slot) != 0 {
+    slot += 1
+    if slot == @entries.size { slot = 0 }
+  }
+
+  slot
+}
 
 inline fn Senders.home_of(self, sender: u64) -> Size {
   hashing.place(hashing.mix(sender, @seed), @entries.size)
@@ -146,5 +177,5 @@ inline fn Senders.home_of(self, sender: u64) -> Size {
 // A search that leaves its first cache line would otherwise wait for memory again.
 inline fn Senders.prefetch_after(self, home: Size) {
   @entries.prefetch(home + 3)
-  @entries.prefetch(home + 5)
+  @entries.prefetch(home + 6)
 }

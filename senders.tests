@@ -53,32 +53,43 @@ test "evenly spaced ids don't crowd together" {
 test "each slot has its own mark for having forgotten" {
   marked = each(0..16)
   var senders = Senders(14, 0)
-  senders.mark_forgotten(Slot(marked))
+  for slot in 0..16 {
+    senders.set_run(Slot(slot), Run.only(short_mask), slot == marked)
+  }
+
   for slot in 0..16 { expect senders.has_forgotten(Slot(slot)) == (slot == marked) }
 }
 
 test "a run and the mark are kept whole, wherever the run's ends are" {
-  last: u64 = each(0, 5, 1 << 62, (1 << 63) + 1, 3 << 62, u64.max_value())
-  length: u64 = each(0, 1, 5, 1 << 40, value_mask)
+  last: u64 = each(0, 5, 1 << 28, 1 << 60, (1 << 63) + 1, 3 << 62, u64.max_value())
+  length: u64 = each(0, 1, 5, checkpoint - 1, checkpoint, 1 << 28, 1 << 40, long_mask - checkpoint)
+  has_forgotten = each(false, true)
   run = Run { first: last - min(last, length), last }
   var senders = Senders(1, 0)
   senders.insert(0, run)
   slot = senders.locate(0)
-  expect senders.find(0) == run and not senders.has_forgotten(slot)
-  senders.mark_forgotten(slot)
-  senders.set_run(slot, run)
-  expect senders.find(0) == run and senders.has_forgotten(slot)
+  senders.set_run(slot, run, has_forgotten)
+  expect senders.find(0) == run and senders.has_forgotten(slot) == has_forgotten
+  expect not senders.has_track(slot)
+}
+
+test "any run can count on as far as the next checkpoint" {
+  length: u64 = each(0, checkpoint - 1, checkpoint, checkpoint + 1, long_mask - checkpoint)
+  run = Run { first: (1 << 62) - length, last: 1 << 62 }
+  var senders = Senders(1, 0)
+  senders.insert(0, run)
+  expect senders.count_on(run.last + 1) and not senders.count_on(run.last + 1)
+  senders.set_next(senders.locate(0), run.last + checkpoint)
+  expect senders.find(0) == Run { ..run, last: run.last + checkpoint - 1 }
 }
 
 test "a track takes the place of a run, and gives it back" {
-  track: TrackNumber = each(0, 1, u32.max_value())
+  track: TrackNumber = each(0, 1, (1 << 31) - 1)
   var senders = Senders(1, 0)
   senders.insert(0, Run.only(0))
   slot = senders.locate(0)
   senders.set_track(slot, track)
   expect not senders.is_vacant(slot) and senders.has_track(slot) and senders.track(slot) == track
-  senders.mark_forgotten(slot)
-  expect senders.has_track(slot) and senders.track(slot) == track
-  senders.set_run(slot, Run.only(9))
+  senders.set_run(slot, Run.only(9), true)
   expect not senders.has_track(slot) and senders.has_forgotten(slot)
 }

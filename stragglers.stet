@@ -33,6 +33,7 @@ type Track {
   // Whether the sender's highest number is a straggler of the current generation. Its tail then
   // ends just before `Senders.next`, and may be empty.
   has_tail: Bool,
+  has_forgotten: Bool,
 }
 
 pub type Stragglers {
@@ -43,7 +44,7 @@ pub type Stragglers {
   tail_blocks: Int = 0,
   // The tracks in use are packed at the front, so that a rotation only visits those.
   tracks: List<Track>,
-  track_count: Size = 0,
+  track_count: u32 = 0,
   // The rows that no track has are at the front.
   free_rows: List<Row>,
   free_row_count: Size,
@@ -55,7 +56,7 @@ pub fn Stragglers.new(
   seed: u64,
 ) -> Stragglers {
   rows = min(generation_size.ceil_div(blocks_per_row), min(max_senders, Int(no_row)))
-  unused = Track { ..Track(0, Run.only(0)), row: 0 }
+  unused = Track { ..Track(0, Run.only(0), false), row: 0 }
   Stragglers {
     // Repeating one generation would briefly take the memory of a fifth.
     generations: [
@@ -88,6 +89,13 @@ pub fn Stragglers.run_of(self, senders: Senders, sender: Slot) -> Run {
   if senders.has_track(sender) { @tracks[senders.track(sender)].run } else { senders.run(sender) }
 }
 
+// Whether any number that was accepted from this sender has been forgotten.
+pub fn Stragglers.has_forgotten(self, senders: Senders, sender: Slot) -> Bool {
+  if not senders.has_track(sender) { return senders.has_forgotten(sender) }
+
+  @tracks[senders.track(sender)].has_forgotten
+}
+
 pub fn Stragglers.has(self, senders: Senders, sender: Slot, number: u64) -> Bool {
   if not senders.has_track(sender) { return false }
 
@@ -110,12 +118,12 @@ pub fn Stragglers.accept(edit self, edit senders: Senders, sender: Slot, number:
   if not senders.has_track(sender) {
     var run = senders.run(sender)
     if run.is_just_below(number) {
-      senders.set_run(sender, Run { ..run, last: number })
+      senders.set_run(sender, Run { ..run, last: number }, senders.has_forgotten(sender))
       return
     }
 
     if run.is_just_above(number) {
-      senders.set_run(sender, Run { ..run, first: number })
+      senders.set_run(sender, Run { ..run, first: number }, senders.has_forgotten(sender))
       return
     }
 
@@ -174,7 +182,7 @@ pub fn Stragglers.accept(edit self, edit senders: Senders, sender: Slot, number:
 // A sender's run moves up to the highest of its numbers that's cleared, so whatever is forgotten
 // lies below the run. That's why a number above the run, if it isn't a straggler, is surely new.
 pub fn Stragglers.rotate(edit self, edit senders: Senders) {
-  for at in 0..TrackNumber(@track_count) {
+  for at in 0..@track_count {
     if @tracks[at].has_tail {
       // A short tail behind a lone gap isn't worth a row.
       if (senders.next(@tracks[at].sender) -% 1) - @tracks[at].top > 64 { @give_row(at) }
@@ -189,15 +197,15 @@ pub fn Stragglers.rotate(edit self, edit senders: Senders) {
   // then move again, which would forget them early.
   for position in 0..@generations[@current].blocks.size {
     (key, bits) = @generations[@current].blocks.entry(position)
-    @forget_up_to(edit senders, senders.track(key.sender), highest_in(key.block, bits))
+    @forget_up_to(senders.track(key.sender), highest_in(key.block, bits))
   }
 
-  for at in 0..TrackNumber(@track_count) {
+  for at in 0..@track_count {
     if @tracks[at].forms[@current] is :absent { continue }
 
     row = @tracks[at].row
     if @tracks[at].forms[@current] is :listed {
-      @forget_up_to(edit senders, at, @generations[@current].highest_listed(row))
+      @forget_up_to(at, @generations[@current].highest_listed(row))
     }
 
     @absorb(at, :above)
@@ -215,20 +223,29 @@ pub fn Stragglers.rotate(edit self, edit senders: Senders) {
   }
 
   @generations[@current].clear_table()
-  for at in reverse 0..TrackNumber(@track_count) {
+  for at in reverse 0..@track_count {
     if @tracks[at].blocks == 0 { @end_track(edit senders, at) }
   }
 }
 
-fn Track.new(sender: Slot, run: Run) -> Track {
+fn Track.new(sender: Slot, run: Run, has_forgotten: Bool) -> Track {
   forms = [Form.absent; generation_count]
-  Track { run, top: run.last, sender, blocks: 0, forms, row: no_row, has_tail: false }
+  Track {
+    run,
+    top: run.last,
+    sender,
+    blocks: 0,
+    forms,
+    row: no_row,
+    has_tail: false,
+    has_forgotten,
+  }
 }
 
 fn Track.owner(self) -> Owner { Owner { slot: @sender, row: @row } }
 
-fn Stragglers.forget_up_to(edit self, edit senders: Senders, at: TrackNumber, highest: u64) {
-  senders.mark_forgotten(@tracks[at].sender)
+fn Stragglers.forget_up_to(edit self, at: TrackNumber, highest: u64) {
+  @tracks[at].has_forgotten = true
   if highest > @tracks[at].run.last { @tracks[at].run = Run.only(highest) }
 }
 
@@ -241,9 +258,9 @@ fn Stragglers.give_row(edit self, at: TrackNumber) {
 }
 
 fn Stragglers.start_track(edit self, edit senders: Senders, sender: Slot, run: Run) -> TrackNumber {
-  at = TrackNumber(@track_count)
+  at: TrackNumber = @track_count
   @track_count += 1
-  @tracks[at] = Track(sender, run)
+  @tracks[at] = Track(sender, run, senders.has_forgotten(sender))
   senders.set_track(sender, at)
   senders.set_next(sender, 0)
   at
@@ -251,7 +268,7 @@ fn Stragglers.start_track(edit self, edit senders: Senders, sender: Slot, run: R
 
 // Gives a sender its run back, and moves the last track into the place of its own.
 fn Stragglers.end_track(edit self, edit senders: Senders, at: TrackNumber) {
-  senders.set_run(@tracks[at].sender, @tracks[at].run)
+  senders.set_run(@tracks[at].sender, @tracks[at].run, @tracks[at].has_forgotten)
   if @tracks[at].row != no_row {
     @free_rows[@free_row_count] = @tracks[at].row
     @free_row_count += 1

@@ -23,7 +23,7 @@ fn Pair.run(self) -> Run { @stragglers.run_of(@senders, @senders.locate(1)) }
 
 fn Pair.has_track(self) -> Bool { @senders.has_track(@senders.locate(1)) }
 
-fn Pair.has_forgotten(self) -> Bool { @senders.has_forgotten(@senders.locate(1)) }
+fn Pair.has_forgotten(self) -> Bool { @stragglers.has_forgotten(@senders, @senders.locate(1)) }
 
 fn numbers_from(first: u64, count: Size) -> List<u64> { List.filled_by(count, i => first + u64(i)) }
 

@@ -48,9 +48,23 @@ fn one_gap_holds_back_millions(start: MonotonicTime) {
   if detector.peek(7, 9_000_000) is not :duplicate { panic("the run stopped short") }
 }
 
+// The run outgrows the 28 bits that its sender's slot has for it.
+fn one_run_grows_long(start: MonotonicTime) {
+  var detector = Detector(Options { max_senders: 1, window: 30s })
+  first: u64 = 123_456_789_012
+  for number in first..first + 600_000_000 {
+    if detector.receive(7, number, start) is not :new { panic("it was new") }
+    if number % 1_000_000 == 0
+        and (detector.peek(7, first), detector.peek(7, first - 1)) != (:duplicate, :new) {
+      panic("the run lost its first number")
+    }
+  }
+}
+
 fn main() {
   start = Clock.monotonic()
   everyone_has_a_gap(start)
   stragglers_overflow(start)
   one_gap_holds_back_millions(start)
+  one_run_grows_long(start)
 }
