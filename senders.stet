@@ -20,6 +20,10 @@ pub type TrackNumber = u32 where it < 1 << 31
 // end.
 const senders_per_spare = 5
 
+// A small table has one for each sender, up to this many. It's all in the cache, so its time goes
+// on searches of unpredictable length.
+const cheap_spares = 4096
+
 // An entry has three fields, kept as bytes because a record would be padded to 24.
 //
 // - The sender's id.
@@ -61,7 +65,7 @@ pub type Senders {
 }
 
 pub fn Senders.new(capacity: SenderCount, seed: u64) -> Senders {
-  slots = capacity + capacity.ceil_div(senders_per_spare)
+  slots = capacity + max(capacity.ceil_div(senders_per_spare), min(capacity, cheap_spares))
   Senders {
     entries: List.filled(slots, [u8(0); 20]),
     long_runs: List.filled(slots, u32(0)),

@@ -39,15 +39,15 @@ test "senders that all hash to the last slot spill into the first, and are told 
 
 test "evenly spaced ids don't crowd together" {
   shift = each(0, 8, 16, 32, 48)
-  var senders = Senders(7000, 0), steps = 0
-  for n in 0..7000 {
+  var senders = Senders(21_000, 0), steps = 0
+  for n in 0..21_000 {
     id = u64(n) << shift
     senders.insert(id, Run.only(0))
     steps += (Int(senders.locate(id)) - senders.home_of(id)).floor_mod(senders.entries.size)
   }
 
   // With a random hash, a full table takes about 2.5 steps for each sender.
-  expect steps < 7000 * 10 / 3
+  expect steps < 21_000 * 10 / 3
 }
 
 test "each slot has its own mark for having forgotten" {
