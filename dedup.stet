@@ -98,6 +98,7 @@ pub fn Detector.peek(self, sender: u64, number: u64) -> Verdict fails TooManySen
   @judge(slot, number)
 }
 
+// A hint that a message from this sender is coming, which changes no answer. With more senders than
 // fit in the processor's cache, call it about eight messages ahead.
 pub fn Detector.prefetch(self, sender: u64) { @senders.prefetch(sender) }
 
@@ -109,7 +110,7 @@ fn Detector.pass_time(edit self, now: MonotonicTime) {
   for _ in 0..@schedule.advance(now) { @stragglers.rotate(edit @senders) }
 }
 
-// Receives any other message from the recent sender.
+// Receives any other message from the recent sender. If it's the next after all, it begins a block.
 fn Detector.receive_other(edit self, sender: u64, number: u64, now: MonotonicTime) -> Verdict {
   slot = Slot(@senders.recent_slot)
   if number % senders.checkpoint != 0 and @senders.count_on(number) {

@@ -56,6 +56,8 @@ pub fn Stragglers.new(
   seed: u64,
 ) -> Stragglers {
   rows = min(generation_size.ceil_div(blocks_per_row), min(max_senders, Int(no_row)))
+
+  // A list of zeros takes no memory until it's used.
   unused = Track { ..Track(0, Run.only(0), false), row: 0 }
   Stragglers {
     // Repeating one generation would briefly take the memory of a fifth.
@@ -115,37 +117,33 @@ pub fn Stragglers.has(self, senders: Senders, sender: Slot, number: u64) -> Bool
 // Accepts a new number from a known sender, into its run or else as a straggler. The current
 // generation must have room.
 pub fn Stragglers.accept(edit self, edit senders: Senders, sender: Slot, number: u64) {
-  if not senders.has_track(sender) {
-    var run = senders.run(sender)
-    if run.is_just_below(number) {
-      senders.set_run(sender, Run { ..run, last: number }, senders.has_forgotten(sender))
-      return
-    }
-
-    if run.is_just_above(number) {
-      senders.set_run(sender, Run { ..run, first: number }, senders.has_forgotten(sender))
-      return
-    }
-
-    at = @start_track(edit senders, sender, run)
-    if number > run.last {
-      @tracks[at].top = number - 1
-      @tracks[at].has_tail = true
-      senders.set_next(sender, number +% 1)
-      @tail_blocks += 1
-    } else {
-      _ = @write(at, Run.only(number))
-    }
-
+  if senders.has_track(sender) {
+    @accept_tracked(edit senders, senders.track(sender), number)
     return
   }
 
+  run = senders.run(sender)
+  if run.is_just_below(number) {
+    senders.set_run(sender, Run { ..run, last: number }, senders.has_forgotten(sender))
+  } else if run.is_just_above(number) {
+    // The first message to arrive needn't be the first that was sent, so a run can grow downward.
+    senders.set_run(sender, Run { ..run, first: number }, senders.has_forgotten(sender))
+  } else if number > run.last {
+    at = @start_track(edit senders, sender, run)
+    @start_tail(edit senders, at, number - 1, number)
+    @tail_blocks += 1
+  } else {
+    at = @start_track(edit senders, sender, run)
+    _ = @write(at, Run.only(number))
+  }
+}
+
+fn Stragglers.accept_tracked(edit self, edit senders: Senders, at: TrackNumber, number: u64) {
   // A lone gap of one number, which is the usual kind, closes without its tail being written.
-  at = senders.track(sender)
   if @tracks[at].blocks == 0
       and number == @tracks[at].top
       and @tracks[at].run.is_just_below(number) {
-    tail = Run { first: number + 1, last: senders.next(sender) -% 1 }
+    tail = Run { first: number + 1, last: senders.next(@tracks[at].sender) -% 1 }
     @tail_blocks -= tail.block_count()
     @tracks[at].run.last = tail.last
     @end_track(edit senders, at)
@@ -162,16 +160,11 @@ pub fn Stragglers.accept(edit self, edit senders: Senders, sender: Slot, number:
       @end_tail(edit senders, at)
     }
   } else if @tracks[at].run.is_just_above(number) {
-    // The first message to arrive needn't be the first that was sent, so a run can grow downward.
     @tracks[at].run.first = number
     @absorb(at, :below)
   } else {
     _ = @write(at, Run.only(number))
-    if number > @tracks[at].top {
-      @tracks[at].top = number
-      @tracks[at].has_tail = true
-      senders.set_next(sender, number +% 1)
-    }
+    if number > @tracks[at].top { @start_tail(edit senders, at, number, number) }
   }
 
   if @tracks[at].blocks == 0 { @end_track(edit senders, at) }
@@ -288,6 +281,13 @@ fn Stragglers.settle(edit self, senders: Senders, at: TrackNumber) {
 
   @tail_blocks -= @write(at, Run { first: @tracks[at].top + 1, last })
   @tracks[at].top = last
+}
+
+// The tail has the numbers above `top`, up to `last`.
+fn Stragglers.start_tail(edit self, edit senders: Senders, at: TrackNumber, top: u64, last: u64) {
+  @tracks[at].top = top
+  @tracks[at].has_tail = true
+  senders.set_next(@tracks[at].sender, last +% 1)
 }
 
 fn Stragglers.end_tail(edit self, edit senders: Senders, at: TrackNumber) {
