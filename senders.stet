@@ -149,6 +149,8 @@ pub fn Senders.has_forgotten(self, slot: Slot) -> Bool { (@state(slot) & forgott
 // Sets a sender's run, in place of any track.
 pub fn Senders.set_run(edit self, slot: Slot, run: Run, has_forgotten: Bool) {
   require run.last - run.first <= long_mask - checkpoint
+  claim @run(slot) == run and @has_forgotten(slot) == has_forgotten
+  claim not @is_vacant(slot) and not @has_track(slot)
 
   var state = run_flag | u32(run.first & short_mask)
   if has_forgotten { state |= forgotten_flag }
