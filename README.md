@@ -43,6 +43,11 @@ A flat table holds each sender's unbroken run of numbers, which starts at whiche
 A number that doesn't touch the run is a straggler, and goes into the current one of four
 generations. When a gap closes, the run absorbs the stragglers behind it and frees their room.
 
+Nearly every message is its sender's next, and is accepted by counting on in that table. That holds
+behind a gap too, where those numbers are the sender's tail, and are written to the generation later,
+all at once. A generation keeps a busy sender's stragglers as a short list of unbroken stretches, and
+any others in a hash table of blocks. Its size is counted in blocks either way.
+
 The oldest generation is cleared every third of the window, or early when the current one is full.
 Its senders' runs then move up past the gaps that never closed, and what's left behind is too old.
 So a lost message doesn't hold its sender back for long, but a stray number far ahead of the others
@@ -52,29 +57,45 @@ A detector knows only what it has seen itself, so a restart forgets everything. 
 starts its numbers again needs a new id.
 
 ## Memory and speed
-It takes 29 bytes for each of `max_senders`, and 176 to 192 for each unit of `generation_size`. A
-million senders take 29 MB. These times are from bench/main.stet, on one core of a virtual Xeon,
-with each message from a random sender:
+All its memory is allocated when it's made, though the system only provides what gets used.
+
+| For each | Allocated | Usually used |
+|-|-|-|
+| Of `max_senders` | 29 bytes, or up to 48 in a table of under 20,000 | 24 bytes. The rest is for runs of over 134 million numbers |
+| Unit of `generation_size` | Up to 305 bytes | About half. The rest is for very many senders with gaps at once |
+
+bench/busy.stet is a busy consumer's stream: 200 million deliveries from a million senders, in bursts,
+with some repeated, late or lost. It takes **41 ns a delivery**, or about 29 if the caller prefetches
+16 messages ahead. Its detector allocates 36 MB and uses about 29, which varies from 26 to 34 with
+where the system puts huge pages.
+
+These times are from bench/main.stet, with each message from a random sender:
 
 | Traffic | 1,000 senders | 1,000,000 senders | The same, with `prefetch` |
 |-|-:|-:|-:|
-| In order | 16 ns | 60 ns | 40 ns |
-| 10% sent twice | 17 ns | 58 ns | 40 ns |
-| 10% of pairs swapped | 20 ns | 68 ns | 42 ns |
-| 0.1% lost for good | 48 ns | 63 ns | 40 ns |
-| Random numbers | 22 ns | 131 ns | 94 ns |
+| In order | 14 ns | 104 ns | 45 ns |
+| 10% sent twice | 16 ns | 90 ns | 48 ns |
+| 10% of pairs swapped | 16 ns | 101 ns | 52 ns |
+| 0.1% lost for good | 15 ns | 115 ns | 48 ns |
+| Random numbers | 29 ns | 184 ns | 103 ns |
 
-The call that clears a generation also pays for what's in it. Clearing all four at the default size
-takes about a millisecond.
+All are for one core of a shared virtual Xeon, on which a read from memory took over 200 ns. With a
+million senders most of the time is that wait, so it varies a lot between machines and hours.
+
+The call that clears a generation also pays for what's in it, and visits each sender that has a gap
+open. Clearing all four at the default size takes up to a few milliseconds.
 
 ## What's proved
 - `receive` and `peek` never allocate.
-- Given a block of waiting numbers, a run takes in exactly those that continue it.
-- Testing a group of eight slots never misses a matching tag, and never picks a vacant slot.
+- A run that has just been stored in a sender's slot reads back the same. Counting on from it is only
+  tested.
+- Given a block of waiting numbers, a run takes in exactly those that continue it. Taking them in
+  from a tail or a list of stretches, which is the usual way, is only tested.
 - The periods of all the generations but one cover the window, and the schedule counts a rotation
   only for a whole period that has passed.
 
 **The promises at the top are tested, and not proved,** as are the window and the tables themselves.
 Generated traffic with losses, repeats, delays and clock jumps is checked against a complete history
-(tests/rules.tests) and against a plain version (tests/plain.tests), and test/scale.stet runs a
-million senders. Indexes and sums that aren't proved safe are checked at run time.
+(tests/rules.tests) and against a plain version (tests/plain.tests). test/scale.stet runs a million
+senders, and test/busy.stet checks the answers to the start of the benchmark's stream against those
+from before the package was tuned. Indexes and sums that aren't proved safe are checked at run time.
