@@ -8,7 +8,7 @@
 - **Whose time is "the time"?** It's taken to be the consumer's clock when a message arrives, since
   a retry may carry a new timestamp. It only decides when stragglers are forgotten.
 - **How few are "a few bytes"?** A sender's id and both ends of its run are kept exactly. With the
-  table's slack that comes to 29 bytes, of which 24 are used unless the run is very long. A
+  table's slack that comes to 30 bytes, of which 24 are used unless the run is very long. A
   fingerprint of the id would be smaller, but could call a message a duplicate that was never seen.
 
 ## Rules that must always hold
@@ -28,8 +28,6 @@
   that they're too old.
 - When a run moves past a gap, the run that it leaves is too old, even a part that has just arrived.
 - Each early rotation takes up to a third of the window from every gap that's open, whoever's it is.
-- A run has room for just under 2^60 numbers, and one that outgrew that would panic. It would take 36
-  years of a message every nanosecond.
 - Numbers don't wrap: 0 doesn't follow the largest `u64`.
 - A time that's earlier than one already given counts as no time passing. So after a time far in
   the future, generations rotate only when they fill.

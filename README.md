@@ -61,12 +61,12 @@ All its memory is allocated when it's made, though the system only provides what
 
 | For each | Allocated | Usually used |
 |-|-|-|
-| Of `max_senders` | 29 bytes, or up to 48 in a table of under 20,000 | 24 bytes. The rest is for runs of over 134 million numbers |
+| Of `max_senders` | 30 bytes, or up to 50 in a table of under 20,000 | 24 bytes. The rest is for runs of over 134 million numbers |
 | Unit of `generation_size` | Up to 305 bytes | About half. The rest is for very many senders with gaps at once |
 
 bench/busy.stet is a busy consumer's stream: 200 million deliveries from a million senders, in bursts,
 with some repeated, late or lost. It takes **41 ns a delivery**, or about 29 if the caller prefetches
-16 messages ahead. Its detector allocates 36 MB and uses about 29, which varies from 26 to 34 with
+16 messages ahead. Its detector allocates 37 MB and uses about 29, which varies from 26 to 34 with
 where the system puts huge pages.
 
 These times are from bench/main.stet, with each message from a random sender:
@@ -87,8 +87,8 @@ open. Clearing all four at the default size takes up to a few milliseconds.
 
 ## What's proved
 - `receive` and `peek` never allocate.
-- A run that has just been stored in a sender's slot reads back the same. Counting on from it is only
-  tested.
+- A run of any length that has just been stored in a sender's slot reads back the same. Counting on
+  from it is only tested.
 - Given a block of waiting numbers, a run takes in exactly those that continue it. Taking them in
   from a tail or a list of stretches, which is the usual way, is only tested.
 - The periods of all the generations but one cover the window, and the schedule counts a rotation

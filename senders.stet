@@ -43,11 +43,12 @@ const forgotten_flag: u32 = 1 << 29
 const long_flag: u32 = 1 << 28
 
 // The low bits of a run's first number are enough to find it from the last, if the run is shorter
-// than they can count. A long run keeps 32 more. Each number of a run took a call of `receive`, and
-// 2^60 calls would take decades even at one a nanosecond.
+// than they can count. A long run keeps the rest too.
 const low_bit_count = 28
 const short_mask: u64 = (1 << low_bit_count) - 1
-const long_mask: u64 = (1 << (low_bit_count + 32)) - 1
+
+// The other 36 bits of a long run's first number, with the lowest byte first.
+type HighBits = [u8; 5]
 
 // A run is stored again at each multiple of this, before counting on could outgrow its low bits.
 pub const checkpoint: u64 = 1 << (low_bit_count - 1)
@@ -55,7 +56,7 @@ pub const checkpoint: u64 = 1 << (low_bit_count - 1)
 pub type Senders {
   entries: List<Entry>,
   // The further bits of each long run. They're kept apart, since few senders ever need them.
-  long_runs: List<u32>,
+  long_runs: List<HighBits>,
   seed: u64,
   // The sender that was last visited, and what `locate` says of it.
   recent_sender: u64,
@@ -68,7 +69,7 @@ pub fn Senders.new(capacity: SenderCount, seed: u64) -> Senders {
   slots = capacity + max(capacity.ceil_div(senders_per_spare), min(capacity, cheap_spares))
   Senders {
     entries: List.filled(slots, [u8(0); 20]),
-    long_runs: List.filled(slots, u32(0)),
+    long_runs: List.filled(slots, [u8(0); 5]),
     seed,
     recent_sender: 0,
     recent_slot: hashing.place(hashing.mix(0, seed), slots),
@@ -134,13 +135,12 @@ pub fn Senders.set_track(edit self, slot: Slot, track: TrackNumber) {
 pub fn Senders.run(self, slot: Slot) -> Run {
   last = @next(slot) -% 1
   low = u64(@state(slot)) & short_mask
-  distance = if (@state(slot) & long_flag) == 0 {
-    (last -% low) & short_mask
-  } else {
-    (last -% (low | (u64(@long_runs[slot]) << low_bit_count))) & long_mask
+  if (@state(slot) & long_flag) == 0 {
+    return Run { first: last - ((last -% low) & short_mask), last }
   }
 
-  Run { first: last - distance, last }
+  high = u64(@long_runs[slot].load_le32(0)) | (u64(@long_runs[slot][4]) << 32)
+  Run { first: low | (high << low_bit_count), last }
 }
 
 // Whether any number that was accepted from a sender that has no track has been forgotten.
@@ -148,7 +148,7 @@ pub fn Senders.has_forgotten(self, slot: Slot) -> Bool { (@state(slot) & forgott
 
 // Sets a sender's run, in place of any track.
 pub fn Senders.set_run(edit self, slot: Slot, run: Run, has_forgotten: Bool) {
-  require run.last - run.first <= long_mask - checkpoint
+  require run.first <= run.last
   claim @run(slot) == run and @has_forgotten(slot) == has_forgotten
   claim not @is_vacant(slot) and not @has_track(slot)
 
@@ -156,7 +156,9 @@ pub fn Senders.set_run(edit self, slot: Slot, run: Run, has_forgotten: Bool) {
   if has_forgotten { state |= forgotten_flag }
   if run.last - run.first >= checkpoint {
     state |= long_flag
-    @long_runs[slot] = u32.wrap(run.first >> low_bit_count)
+    high = run.first >> low_bit_count
+    @long_runs[slot].store_le32(0, u32.wrap(high))
+    @long_runs[slot][4] = u8(high >> 32)
   }
 
   @entries[slot].store_le32(state_at, state)

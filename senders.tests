@@ -62,7 +62,19 @@ test "each slot has its own mark for having forgotten" {
 
 test "a run and the mark are kept whole, wherever the run's ends are" {
   last: u64 = each(0, 5, 1 << 28, 1 << 60, (1 << 63) + 1, 3 << 62, u64.max_value())
-  length: u64 = each(0, 1, 5, checkpoint - 1, checkpoint, 1 << 28, 1 << 40, long_mask - checkpoint)
+  length: u64 = each(
+    0,
+    1,
+    5,
+    checkpoint - 1,
+    checkpoint,
+    1 << 28,
+    1 << 40,
+    (1 << 60) - checkpoint,
+    1 << 60,
+    1 << 63,
+    u64.max_value(),
+  )
   has_forgotten = each(false, true)
   run = Run { first: last - min(last, length), last }
   var senders = Senders(1, 0)
@@ -74,7 +86,7 @@ test "a run and the mark are kept whole, wherever the run's ends are" {
 }
 
 test "any run can count on as far as the next checkpoint" {
-  length: u64 = each(0, checkpoint - 1, checkpoint, checkpoint + 1, long_mask - checkpoint)
+  length: u64 = each(0, checkpoint - 1, checkpoint, checkpoint + 1, (1 << 60) - checkpoint, 1 << 62)
   run = Run { first: (1 << 62) - length, last: 1 << 62 }
   var senders = Senders(1, 0)
   senders.insert(0, run)
