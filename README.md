@@ -65,22 +65,22 @@ All its memory is allocated when it's made, though the system only provides what
 | Unit of `generation_size` | Up to 305 bytes | About half. The rest is for very many senders with gaps at once |
 
 bench/busy.stet is a busy consumer's stream: 200 million deliveries from a million senders, in bursts,
-with some repeated, late or lost. It takes **41 ns a delivery**, or about 29 if the caller prefetches
-16 messages ahead. Its detector allocates 37 MB and uses about 29, which varies from 26 to 34 with
+with some repeated, late or lost. It takes **22 ns a delivery**, or about 17 if the caller prefetches
+32 messages ahead. Its detector allocates 37 MB and uses about 28, which varies from 26 to 34 with
 where the system puts huge pages.
 
 These times are from bench/main.stet, with each message from a random sender:
 
 | Traffic | 1,000 senders | 1,000,000 senders | The same, with `prefetch` |
 |-|-:|-:|-:|
-| In order | 14 ns | 104 ns | 45 ns |
-| 10% sent twice | 16 ns | 90 ns | 48 ns |
-| 10% of pairs swapped | 16 ns | 101 ns | 52 ns |
-| 0.1% lost for good | 15 ns | 115 ns | 48 ns |
-| Random numbers | 29 ns | 184 ns | 103 ns |
+| In order | 16 ns | 37 ns | 31 ns |
+| 10% sent twice | 14 ns | 40 ns | 32 ns |
+| 10% of pairs swapped | 17 ns | 41 ns | 34 ns |
+| 0.1% lost for good | 17 ns | 38 ns | 28 ns |
+| Random numbers | 34 ns | 87 ns | 63 ns |
 
-All are for one core of a shared virtual Xeon, on which a read from memory took over 200 ns. With a
-million senders most of the time is that wait, so it varies a lot between machines and hours.
+All are medians, on one core of a shared virtual Xeon. With a million senders much of the time is a
+wait for memory, so on a busier machine they've been over twice as long.
 
 The call that clears a generation also pays for what's in it, and visits each sender that has a gap
 open. Clearing all four at the default size takes up to a few milliseconds.

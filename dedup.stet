@@ -99,7 +99,7 @@ pub fn Detector.peek(self, sender: u64, number: u64) -> Verdict fails TooManySen
 }
 
 // A hint that a message from this sender is coming, which changes no answer. With more senders than
-// fit in the processor's cache, call it about eight messages ahead.
+// fit in the processor's cache, call it about 8 messages ahead, or 32 if they come in bursts.
 pub fn Detector.prefetch(self, sender: u64) { @senders.prefetch(sender) }
 
 fn Detector.check_room(self) {
