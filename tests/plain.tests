@@ -60,17 +60,25 @@ fn Plain.pass_time(edit self, now: MonotonicTime) {
 }
 
 // Returns none if there's no room for the sender.
-fn Plain.receive(edit self, delivery: Delivery) -> Verdict? {
-  (id, number) = (delivery.sender, i128(delivery.number))
-  @pass_time(delivery.now)
+fn Plain.peek(self, id: u64, number: i128) -> Verdict? {
   sender = @senders.get(id) else {
-    if @senders.size == @options.max_senders { return none }
-    @senders[id] = Sender { first: number, last: number }
-    return :new
+    return if @senders.size == @options.max_senders { none } else { :new }
   }
 
   if sender.first <= number <= sender.last or @is_waiting((id, number)) { return :duplicate }
-  if number < sender.first and sender.has_forgotten { return :too_old }
+  if number < sender.first and sender.has_forgotten { :too_old } else { :new }
+}
+
+fn Plain.receive(edit self, delivery: Delivery) -> Verdict? {
+  (id, number) = (delivery.sender, i128(delivery.number))
+  @pass_time(delivery.now)
+  verdict = try @peek(id, number)
+  if verdict is not :new { return verdict }
+
+  if not @senders.has(id) {
+    @senders[id] = Sender { first: number, last: number }
+    return :new
+  }
 
   @generations[3].add((id, number))
   @absorb(id)
@@ -88,6 +96,11 @@ fn compare(scene: Scene) -> Set<Verdict> {
   var detector = Detector(scene.options), plain = Plain { options: scene.options }
   var verdicts = Set<Verdict>()
   for delivery in scene.deliveries {
+    for number in [delivery.number -% 1, delivery.number, delivery.number +% 1] {
+      peeked: Verdict? = detector.peek(delivery.sender, number) catch _ { none }
+      expect peeked == plain.peek(delivery.sender, number)
+    }
+
     if plain.receive(delivery) is some(verdict) {
       expect detector.receive(delivery.sender, delivery.number, delivery.now) == verdict
       verdicts.add(verdict)

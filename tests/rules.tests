@@ -1,49 +1,88 @@
 // Checks the package's promises against a complete history, with no knowledge of how it works.
 
-import dedup { Detector, TooManySenders }
-import ./traffic { GenerationSize, Scene, Step }
+import dedup { Detector, Options, TooManySenders, Verdict }
+import ./traffic { Delivery, GenerationSize, Scene, Step }
+
+// The latest time that had been given, and how many early rotations there had been.
+data Stamp { time: MonotonicTime, early_rotations: Int }
 
 // When each of a sender's numbers was accepted.
-type History = Map<u64, MonotonicTime>
+type History = Map<u64, Stamp>
+
+// A detector, with all that it has accepted.
+type Audit {
+  options: Options,
+  detector: Detector,
+  histories: Map<u64, History> = Map(),
+  latest: MonotonicTime = MonotonicTime.distant_past(),
+}
 
 fn is_unbroken(history: History) -> Bool {
   numbers = history.keys()
   (numbers.max() else 0) - (numbers.min() else 0) == u64(numbers.size - 1)
 }
 
+// Only an early rotation since then counts, and only for a third of the window.
+fn Audit.has_window_passed(self, since: Stamp) -> Bool {
+  thirds_left = 3 - (@detector.early_rotations - since.early_rotations)
+  (@latest - since.time) * 3 > @options.window * thirds_left
+}
+
+fn Audit.check_verdict(self, sender: u64, number: u64, verdict: Verdict) {
+  history = @histories.get(sender) else {
+    expect verdict == :new
+    return
+  }
+
+  match verdict {
+    :new => expect not history.has(number)
+    :duplicate => expect history.has(number)
+    :too_old => {
+      expect history.any((other, accepted) => other > number and @has_window_passed(accepted))
+      expect history.any((other, _) => @detector.peek(sender, other) is :too_old)
+    }
+  }
+}
+
+// Peeks and then receives, as a consumer does whose handling can fail.
+fn Audit.deliver(edit self, delivery: Delivery) {
+  Delivery { sender, number, now } = delivery
+  if not @histories.has(sender) and @histories.size == @options.max_senders {
+    expect @detector.peek(sender, number) fails TooManySenders { .. }
+    expect @detector.receive(sender, number, now) fails TooManySenders { .. }
+    @latest = max(@latest, now)
+    return
+  }
+
+  peeked = @detector.peek(sender, number)
+  @check_verdict(sender, number, peeked)
+
+  stamp = Stamp { time: max(@latest, now), early_rotations: @detector.early_rotations }
+  verdict = @detector.receive(sender, number, now)
+  expect verdict == peeked or (verdict is :too_old and now > @latest)
+  @latest = stamp.time
+  @check_verdict(sender, number, verdict)
+  if verdict is :new { @histories.get_or_insert(sender, History())[number] = stamp }
+
+  expect @detector.peek(sender, number) == if verdict is :too_old { :too_old } else { :duplicate }
+  for other in [number -% 1, number +% 1, number +% 64] {
+    @check_verdict(sender, other, @detector.peek(sender, other))
+  }
+
+  expect @detector.straggler_blocks() < 4 * @options.generation_size
+}
+
 fn check_rules(scene: Scene) {
-  var detector = Detector(scene.options), histories = Map<u64, History>()
-  var latest = MonotonicTime.distant_past()
-  for delivery in scene.deliveries {
-    (sender, number) = (delivery.sender, delivery.number)
-    latest = max(latest, delivery.now)
-    if not histories.has(sender) and histories.size == scene.options.max_senders {
-      expect detector.receive(sender, number, delivery.now) fails TooManySenders { .. }
-      continue
-    }
+  var audit = Audit { options: scene.options, detector: Detector(scene.options) }
+  for delivery in scene.deliveries { audit.deliver(delivery) }
 
-    edit history = histories.get_or_insert(sender, History())
-    verdict = detector.receive(sender, number, delivery.now)
-    match verdict {
-      :new => {
-        expect not history.has(number)
-        history[number] = latest
-      }
-      :duplicate => expect history.has(number)
-      :too_old => expect history.any((other, accepted) => {
-        other > number
-          and (latest - accepted > scene.options.window or detector.early_rotations > 0)
-      })
-    }
-
-    expect detector.peek(sender, number) == if verdict is :too_old { :too_old } else { :duplicate }
+  for sender, history in audit.histories {
+    expect history.all((number, _) => audit.detector.peek(sender, number) is not :new)
   }
 
-  for sender, history in histories {
-    expect history.all((number, _) => detector.peek(sender, number) is not :new)
+  if audit.histories.all((_, history) => is_unbroken(history)) {
+    expect audit.detector.straggler_blocks() == 0
   }
-
-  if histories.all((_, history) => is_unbroken(history)) { expect detector.straggler_blocks() == 0 }
 }
 
 test "the rules hold for any steps" (steps: List<Step>, size: GenerationSize, seed: u64) {
