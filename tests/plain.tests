@@ -50,10 +50,11 @@ fn Plain.rotate(edit self) {
 }
 
 fn Plain.pass_time(edit self, now: MonotonicTime) {
+  third = (@options.window + 2us) / 3
   for _ in 0..4 {
-    if now - @opened < @options.window / 3 { return }
+    if now - @opened < third { return }
     @rotate()
-    @opened += @options.window / 3
+    @opened += third
   }
 
   @opened = now
@@ -132,6 +133,10 @@ test "it agrees with the plain version on long lifelike traffic" (seed: u64) {
 
 test "it agrees with the plain version on long bursts" (seed: u64) {
   _ = compare(traffic.bursty(seed, 600))
+}
+
+test "it agrees with the plain version on a crowd of senders" (seed: u64) {
+  _ = compare(traffic.crowded(seed, 800))
 }
 
 test "lifelike traffic brings out all three verdicts" {

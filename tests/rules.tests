@@ -95,6 +95,10 @@ test "the rules hold for long lifelike traffic" (seed: u64) {
 
 test "the rules hold for long bursts" (seed: u64) { check_rules(traffic.bursty(seed, 1000)) }
 
+test "the rules hold for a crowd of senders" (seed: u64) {
+  check_rules(traffic.crowded(seed, 2000))
+}
+
 test "the rules hold for every list of five numbers from six, with the smallest generations" {
   first = each(0..6)
   for choice in 0..6.pow(4) {

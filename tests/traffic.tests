@@ -7,7 +7,17 @@ pub data Delivery { sender: u64, number: u64, now: MonotonicTime }
 
 pub data Scene { options: Options, deliveries: List<Delivery> }
 
-const window = 30s
+// The others don't divide into thirds.
+fn any_window(edit rng: random.Rng) -> dedup.Window {
+  [30s, 30s, 30s, 1us, 2s, 7s + 1us, 1000h + 1us][rng.below(7)]
+}
+
+// Ids that are at the ends of their range, differ only in their high bits, or are random.
+fn any_ids(edit rng: random.Rng, count: Size) -> List<u64> {
+  List.filled_by(count, n => {
+    [u64(n), u64.max_value() - u64(n), u64(n) << 48, rng.next()][rng.below(4)]
+  })
+}
 
 fn start() -> MonotonicTime { MonotonicTime.distant_past() + 1000h }
 
@@ -35,7 +45,7 @@ pub fn scripted(steps: [Step], generation_size: GenerationSize, seed: u64) -> Sc
     }
   }
 
-  Scene { options: Options { max_senders: 2, window, generation_size, seed }, deliveries }
+  Scene { options: Options { max_senders: 2, window: 30s, generation_size, seed }, deliveries }
 }
 
 // Senders count upward, while their messages are lost, delayed and repeated, and the clock now and
@@ -47,6 +57,8 @@ pub fn lifelike(seed: u64, count: Size) -> Scene {
   loss = [0.0, 0.01, 0.3][rng.below(3)]
   max_delay = [3, 40, 400][rng.below(3)]
   tick = [1ms, 100ms, 1s][rng.below(3)]
+  window = any_window(edit rng)
+  ids = any_ids(edit rng, sender_count)
 
   bases = [0, 1 << 32, u64.max_value() - u64(count)]
   var next = List.filled_by(sender_count, _ => bases[rng.below(3)])
@@ -56,7 +68,7 @@ pub fn lifelike(seed: u64, count: Size) -> Scene {
     copies = if rng.chance(loss) { 0 } else if rng.chance(0.3) { 2 } else { 1 }
     for _ in 0..copies {
       delay = if rng.chance(0.3) { rng.below(max_delay) } else { 0 }
-      in_flight.push((sent_at + delay, u64(sender), next[sender]))
+      in_flight.push((sent_at + delay, ids[sender], next[sender]))
     }
 
     next[sender] += 1
@@ -82,6 +94,8 @@ pub fn bursty(seed: u64, count: Size) -> Scene {
   lateness = [0.005, 0.03, 0.2][rng.below(3)]
   max_delay = [10, 150, count][rng.below(3)]
   tick = [10ms, 60ms, 200ms][rng.below(3)]
+  window = any_window(edit rng)
+  ids = any_ids(edit rng, sender_count)
 
   bases = [0, (1 << 62) - 100, u64.max_value() - 200]
   var next = List.filled_by(sender_count, _ => bases[rng.below(3)])
@@ -93,9 +107,9 @@ pub fn bursty(seed: u64, count: Size) -> Scene {
     }
 
     delay = if rng.chance(lateness) { rng.below(max_delay) } else { 0 }
-    in_flight.push((sent_at + delay, u64(sender), next[sender]))
+    in_flight.push((sent_at + delay, ids[sender], next[sender]))
     if rng.chance(0.1) {
-      in_flight.push((sent_at + rng.below(count), u64(sender), next[sender]))
+      in_flight.push((sent_at + rng.below(count), ids[sender], next[sender]))
     }
 
     // A sender that passes the largest number starts again from 0.
@@ -108,4 +122,24 @@ pub fn bursty(seed: u64, count: Size) -> Scene {
   })
 
   Scene { options: Options { max_senders: 5, window, generation_size, seed }, deliveries }
+}
+
+// Up to hundreds of senders each send a few numbers around a block's edge, in any order. They fill
+// the table of senders or overflow it, and most have a gap open at once. The clock moves by a
+// microsecond either side of a third of the window, where a rotation is or isn't due.
+pub fn crowded(seed: u64, count: Size) -> Scene {
+  var rng = random.new(seed)
+  max_senders = [1, 13, 64, 300][rng.below(4)]
+  generation_size = [1, 5, 70, 1000][rng.below(4)]
+  window = any_window(edit rng)
+  ids = any_ids(edit rng, max_senders + rng.below(max_senders))
+
+  var deliveries = List<Delivery>(), now = start()
+  for _ in 0..count {
+    if rng.chance(0.02) { now += window / 3 + rng.between(-1, 1) * 1us }
+    sender = ids[rng.below(ids.size)]
+    deliveries.push(Delivery { sender, number: sender *% 64 +% u64(60 + rng.below(8)), now })
+  }
+
+  Scene { options: Options { max_senders, window, generation_size, seed }, deliveries }
 }
