@@ -13,6 +13,7 @@ pub fn mix(key: u64, seed: u64) -> u64 {
 // Picks one of `count` places by a hash's high bits, so a table's size needn't be a power of two.
 pub fn place(hash: u64, count: Size) -> Size {
   require count > 0
+  claim result < count
 
   Size(hash.mul_high(u64(count)))
 }

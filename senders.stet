@@ -4,6 +4,8 @@
 // in front of the slots, since with many senders it would be a second wait for memory. Senders are
 // never removed or moved.
 
+part proofs/senders
+
 import ./hashing
 import ./runs { Run }
 
@@ -53,19 +55,75 @@ type HighBits = [u8; 5]
 // A run is stored again at each multiple of this, before counting on could outgrow its low bits.
 pub const checkpoint: u64 = 1 << (low_bit_count - 1)
 
+// What a slot holds, unpacked for proofs. Its run and its mark mean nothing while it has a track.
+pub data Seat {
+  is_vacant: Bool = true,
+  sender: u64 = 0,
+  next: u64 = 0,
+  track: TrackNumber? = none,
+  run: Run = Run { first: 0, last: 0 },
+  has_forgotten: Bool = false,
+}
+
 pub type Senders {
   entries: List<Entry>,
   // The further bits of each long run. They're kept apart, since few senders ever need them.
   long_runs: List<HighBits>,
   seed: u64,
   // The sender that was last visited, and what `locate` says of it.
-  recent_sender: u64,
+  pub readonly recent_sender: u64,
   pub readonly recent_slot: Size,
   pub readonly capacity: SenderCount,
   pub readonly size: Size,
+  pub readonly seats: ProofOnly<List<Seat>>,
+}
+  claim @seats.size == @entries.size == @long_runs.size and @capacity < @seats.size < 1 << 32
+  claim every slot, seat in @seats { is_packed(seat, @entries[slot], @long_runs[slot]) }
+  claim every seat in @seats { seat.is_consistent() }
+  claim @size == @seats.count(seat => not seat.is_vacant) and @size <= @capacity
+  claim is_searchable(@seats, @seed)
+  claim is_slot_for(@seats, @recent_slot, @recent_sender)
+  claim is_reachable(@seats, @seed, @recent_slot, @recent_sender)
+
+pub spec fn Seat.is_consistent(self) -> Bool {
+  if @is_vacant { return @next == 0 and @track is none }
+
+  @track is not none or (@run.first <= @run.last and @next == @run.last +% 1)
+}
+
+// The seat once its next number has been accepted.
+pub spec fn Seat.counted_on(self) -> Seat {
+  Seat {
+    ..self,
+    next: @next +% 1,
+    run: if @track is none { Run { ..@run, last: @next } } else { @run },
+  }
+}
+
+pub spec fn Seat.is_held_by(self, sender: u64) -> Bool { not @is_vacant and @sender == sender }
+
+// The slot is the sender's or else vacant, and the sender is in no other.
+pub spec fn is_slot_for(seats: [Seat], slot: Int, sender: u64) -> Bool {
+  0 <= slot < seats.size
+    and (seats[slot].is_vacant or seats[slot].sender == sender)
+    and every other, seat in seats { other == slot or not seat.is_held_by(sender) }
+}
+
+// The same senders are in the same slots, and the same one is recent.
+pub spec fn Senders.has_same_senders(self, earlier: Senders) -> Bool {
+  @size == earlier.size
+    and @capacity == earlier.capacity
+    and @recent_sender == earlier.recent_sender
+    and @seats.size == earlier.seats.size
+    and every slot in 0..@seats.size {
+      @seats[slot].is_vacant == earlier.seats[slot].is_vacant
+        and @seats[slot].sender == earlier.seats[slot].sender
+    }
 }
 
 pub fn Senders.new(capacity: SenderCount, seed: u64) -> Senders {
+  claim result.capacity == capacity and every seat in result.seats { seat.is_vacant }
+
   slots = capacity + max(capacity.ceil_div(senders_per_spare), min(capacity, cheap_spares))
   Senders {
     entries: List.filled(slots, [u8(0); 20]),
@@ -75,14 +133,21 @@ pub fn Senders.new(capacity: SenderCount, seed: u64) -> Senders {
     recent_slot: hashing.place(hashing.mix(0, seed), slots),
     capacity,
     size: 0,
+    seats: proof_only(range_list(0, slots).map(_ => Seat {})),
   }
 }
 
 // Returns the sender's slot, or else the vacant one that it would take.
-pub fn Senders.locate(self, sender: u64) -> Slot { Slot(@search(sender)) }
+pub fn Senders.locate(self, sender: u64) -> Slot {
+  claim is_slot_for(@seats, result, sender)
+
+  Slot(@search(sender))
+}
 
 // Makes a sender the recent one. A burst of its messages then takes only one search.
 pub inline fn Senders.visit(edit self, sender: u64) {
+  claim @recent_sender == sender and @seats == old @seats
+
   if sender != @recent_sender {
     @recent_slot = @search(sender)
     @recent_sender = sender
@@ -92,9 +157,20 @@ pub inline fn Senders.visit(edit self, sender: u64) {
 // Accepts a number if it's the recent sender's next, and says whether it was.
 pub inline fn Senders.count_on(edit self, number: u64) -> Bool {
   require number % checkpoint != 0
+  spec seat = (old @seats)[old @recent_slot]
+
+  claim result == (number == seat.next)
+  claim if result {
+    @seats == (old @seats).with_item_at(@recent_slot, seat.counted_on())
+  } else {
+    @seats == old @seats
+  }
 
   if number != @entries[@recent_slot].load_le64(next_at) { return false }
   @entries[@recent_slot].store_le64(next_at, number +% 1)
+  prove is_packed(seat.counted_on(), @entries[@recent_slot], @long_runs[@recent_slot])
+  proof stays_searchable(@seats, @seed, @recent_slot, seat.counted_on())
+  @seats = proof_only(@seats.with_item_at(@recent_slot, seat.counted_on()))
   true
 }
 
@@ -105,34 +181,66 @@ pub fn Senders.prefetch(self, sender: u64) {
   @prefetch_after(home)
 }
 
-pub fn Senders.is_vacant(self, slot: Slot) -> Bool { @state(slot) == 0 }
+pub fn Senders.is_vacant(self, slot: Slot) -> Bool {
+  claim slot < @seats.size and result == @seats[slot].is_vacant
 
-// Puts a sender in the vacant slot that `locate` returned for it.
-pub fn Senders.add(edit self, slot: Slot, sender: u64, run: Run) {
-  require @size < @capacity
-
-  @entries[slot].store_le64(sender_at, sender)
-  @set_run(slot, run, false)
-  @size += 1
+  @state(slot) == 0
 }
 
-pub fn Senders.next(self, slot: Slot) -> u64 { @entries[slot].load_le64(next_at) }
+// Puts a sender in the vacant slot that `visit` found for it.
+pub fn Senders.add(edit self, slot: Slot, sender: u64, run: Run) {
+  require @size < @capacity, run.first <= run.last
+  proved require slot == @recent_slot and sender == @recent_sender and @seats[slot].is_vacant
+  spec seat = Seat { is_vacant: false, sender, next: run.last +% 1, run }
+
+  claim @seats == (old @seats).with_item_at(slot, seat)
+
+  @entries[slot].store_le64(sender_at, sender)
+  pack(run, false, edit @entries[slot], edit @long_runs[slot])
+  @size += 1
+  @seats = proof_only(@seats.with_item_at(slot, seat))
+}
+
+pub fn Senders.next(self, slot: Slot) -> u64 {
+  claim slot < @seats.size and result == @seats[slot].next
+
+  @entries[slot].load_le64(next_at)
+}
 
 pub fn Senders.set_next(edit self, slot: Slot, next: u64) {
+  proved require slot < @seats.size and @seats[slot].track is not none
+  claim @seats == (old @seats).with_item_at(slot, Seat { ..(old @seats)[slot], next })
+
   @entries[slot].store_le64(next_at, next)
+  @seats = proof_only(@seats.with_item_at(slot, Seat { ..@seats[slot], next }))
 }
 
 // A sender that has stragglers has a track, which holds its run for it.
-pub fn Senders.has_track(self, slot: Slot) -> Bool { @state(slot) >= track_flag }
+pub fn Senders.has_track(self, slot: Slot) -> Bool {
+  claim slot < @seats.size and result == (@seats[slot].track is not none)
 
-pub fn Senders.track(self, slot: Slot) -> TrackNumber { @state(slot) - track_flag }
+  @state(slot) >= track_flag
+}
+
+pub fn Senders.track(self, slot: Slot) -> TrackNumber {
+  claim slot < @seats.size and @seats[slot].track == result
+
+  @state(slot) - track_flag
+}
 
 pub fn Senders.set_track(edit self, slot: Slot, track: TrackNumber) {
+  proved require slot < @seats.size and not @seats[slot].is_vacant
+  claim @seats == (old @seats).with_item_at(slot, Seat { ..(old @seats)[slot], track })
+
   @entries[slot].store_le32(state_at, track_flag | track)
+  @seats = proof_only(@seats.with_item_at(slot, Seat { ..@seats[slot], track }))
 }
 
 // The run of a sender that has no track.
 pub fn Senders.run(self, slot: Slot) -> Run {
+  proved require slot < @seats.size and not @seats[slot].is_vacant and @seats[slot].track is none
+  claim result == @seats[slot].run
+
   last = @next(slot) -% 1
   low = u64(@state(slot)) & short_mask
   if (@state(slot) & long_flag) == 0 {
@@ -144,33 +252,59 @@ pub fn Senders.run(self, slot: Slot) -> Run {
 }
 
 // Whether any number that was accepted from a sender that has no track has been forgotten.
-pub fn Senders.has_forgotten(self, slot: Slot) -> Bool { (@state(slot) & forgotten_flag) != 0 }
+pub fn Senders.has_forgotten(self, slot: Slot) -> Bool {
+  proved require slot < @seats.size and not @seats[slot].is_vacant and @seats[slot].track is none
+  claim result == @seats[slot].has_forgotten
+
+  (@state(slot) & forgotten_flag) != 0
+}
 
 // Sets a sender's run, in place of any track.
 pub fn Senders.set_run(edit self, slot: Slot, run: Run, has_forgotten: Bool) {
   require run.first <= run.last
-  claim @run(slot) == run and @has_forgotten(slot) == has_forgotten
-  claim not @is_vacant(slot) and not @has_track(slot)
+  proved require slot < @seats.size and not @seats[slot].is_vacant
+  spec seat = Seat { ..(old @seats)[slot], next: run.last +% 1, track: none, run, has_forgotten }
+
+  claim @seats == (old @seats).with_item_at(slot, seat)
+
+  pack(run, has_forgotten, edit @entries[slot], edit @long_runs[slot])
+  @seats = proof_only(@seats.with_item_at(slot, seat))
+}
+
+inline fn pack(run: Run, has_forgotten: Bool, edit entry: Entry, edit high_bits: HighBits) {
+  require run.first <= run.last
+  claim holds_run(entry.load_le32(state_at), high_bits, run, has_forgotten)
+  claim entry.load_le64(next_at) == run.last +% 1
+  claim entry.load_le64(sender_at) == (old entry).load_le64(sender_at)
 
   var state = run_flag | u32(run.first & short_mask)
   if has_forgotten { state |= forgotten_flag }
   if run.last - run.first >= checkpoint {
     state |= long_flag
     high = run.first >> low_bit_count
-    @long_runs[slot].store_le32(0, u32.wrap(high))
-    @long_runs[slot][4] = u8(high >> 32)
+    high_bits.store_le32(0, u32.wrap(high))
+    high_bits[4] = u8(high >> 32)
   }
 
-  @entries[slot].store_le32(state_at, state)
-  @set_next(slot, run.last +% 1)
+  entry.store_le32(state_at, state)
+  entry.store_le64(next_at, run.last +% 1)
 }
 
 fn Senders.state(self, slot: Size) -> u32 { @entries[slot].load_le32(state_at) }
 
 inline fn Senders.search(self, sender: u64) -> Size {
+  claim is_slot_for(@seats, result, sender) and is_reachable(@seats, @seed, result, sender)
+
   var slot = @home_of(sender)
   @prefetch_after(slot)
   while @entries[slot].load_le64(sender_at) != sender and @state(slot) != 0 {
+    invariant slot < @seats.size and is_reachable(@seats, @seed, slot, sender)
+    invariant every other, seat in @seats {
+      if seat.is_held_by(sender) {
+        not is_passed(home_in(@seats.size, @seed, sender), other, slot)
+      }
+    }
+
     slot += 1
     if slot == @entries.size { slot = 0 }
   }
