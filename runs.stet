@@ -32,6 +32,11 @@ pub fn Run.is_just_above(self, number: u64) -> Bool { @first > 0 and number == @
 // How many blocks the run has a number in.
 pub fn Run.block_count(self) -> Int { Int(block_of(@last) - block_of(@first)) + 1 }
 
+pub spec fn Run.blocks(self) -> Int { Int(@last) / 64 - Int(@first) / 64 + 1 }
+
+// How many blocks the run has the first number of.
+pub spec fn Run.blocks_begun(self) -> Int { @blocks() - Int(@first % 64 != 0) }
+
 // The bits of the run's numbers in one of those blocks.
 pub fn Run.bits_in(self, block: u64) -> u64 {
   low = if block == block_of(@first) { offset_of(@first) } else { 0 }

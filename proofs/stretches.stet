@@ -1,0 +1,178 @@
+// A list's edges as a plain sequence, and what adding or cutting two of them does.
+
+part of stretches
+
+spec fn is_rising(edges: [Offset]) -> Bool {
+  every j in 0..edges.size {
+    every i in 0..j { edges[i] < edges[j] }
+  }
+}
+
+// The same, except that two stretches may touch.
+spec fn is_ordered(edges: [Offset]) -> Bool {
+  edges.size % 2 == 0 and every j in 1..edges.size { edges[j - 1] + j % 2 <= edges[j] }
+}
+
+// An offset is in a stretch if this is odd.
+spec fn rank_in(edges: [Offset], offset: Int) -> Int {
+  opaque
+
+  edges.count(edge => edge <= offset)
+}
+
+// The blocks of the stretches that the first `count` edges make.
+spec fn blocks_in(edges: [Offset], count: Int) -> Int {
+  if count < 2 or count > edges.size { return 0 }
+
+  blocks_in(edges, count - 2)
+    + blocks_apart(edges, count - 3, edges.size, edges[count - 2], edges[count - 1])
+}
+
+spec fn blocks_apart(edges: [Offset], below: Int, above: Int, start: Int, end: Int) -> Int {
+  shares_below = 0 <= below < edges.size and (edges[below] - 1) / 64 == start / 64
+  shares_above = 0 <= above < edges.size and edges[above] / 64 == (end - 1) / 64
+  max((end - 1) / 64 - start / 64 + 1 - Int(shares_below) - Int(shares_above), 0)
+}
+
+spec fn cut(edges: [Offset], at: Int) -> [Offset] {
+  require 0 <= at, at + 2 <= edges.size
+
+  edges[..at] + edges[at + 2..]
+}
+
+// The offsets from `start` up to `end` lie in the gap before the edge `at`.
+spec fn is_gap(edges: [Offset], at: Int, start: Int, end: Int) -> Bool {
+  0 <= at <= edges.size
+    and at % 2 == 0
+    and start < end
+    and (at == 0 or edges[at - 1] <= start)
+    and (at == edges.size or end <= edges[at])
+}
+
+// Puts a stretch in a gap, and joins it to any that it touches.
+spec fn joined(edges: [Offset], at: Int, start: Offset, end: Offset) -> [Offset] {
+  require 0 <= at <= edges.size
+
+  below = if at > 0 and edges[at - 1] == start { edges[..at - 1] } else { edges[..at] + [start] }
+  above = if at < edges.size and edges[at] == end { edges[at + 1..] } else { [end] + edges[at..] }
+  below + above
+}
+
+proof fn rank_splits(edges: [Offset], offset: Int) {
+  require is_rising(edges)
+
+  spec rank = rank_in(edges, offset)
+
+  claim 0 <= rank <= edges.size
+  claim every at in 0..edges.size { (edges[at] <= offset) == (at < rank) }
+  claim (rank == 0 or edges[rank - 1] <= offset) and (rank == edges.size or offset < edges[rank])
+
+  if edges.size > 0 { rank_splits(edges[..edges.size - 1], offset) }
+}
+
+proof fn takes_blocks(edges: [Offset], count: Int) {
+  require is_rising(edges), 0 <= count <= edges.size, count % 2 == 0
+  claim if count == 0 { blocks_in(edges, count) == 0 } else { blocks_in(edges, count) > 0 }
+
+  if count > 0 { takes_blocks(edges, count - 2) }
+}
+
+pub proof fn numbers_take_blocks(list: Stretches) {
+  claim list.blocks() >= 0
+  claim every n: u64 {
+    if list.holds(n) { list.blocks() > 0 }
+  }
+
+  takes_blocks(list.edges[..list.count], list.count)
+}
+
+proof fn holds_edge(list: Stretches, at: Int) {
+  require 0 <= at < list.count, at % 2 == 0
+  claim list.base + list.edges[at] < 1 << 64 and list.holds(list.base + list.edges[at])
+
+  prove list.edges[at] < list.edges[at + 1]
+
+  rank_splits(list.edges[..list.count], list.edges[at])
+}
+
+proof fn finds_gap(list: Stretches, numbers: Run) {
+  require list.base <= numbers.first <= numbers.last
+  require every n: u64 { not (numbers.has(n) and list.holds(n)) }
+
+  spec edges = list.edges[..list.count]
+  spec start = Int(numbers.first) - list.base
+  spec at = rank_in(edges, start)
+
+  claim is_gap(edges, at, start, Int(numbers.last) + 1 - list.base)
+
+  rank_splits(edges, start)
+  prove not list.holds(numbers.first)
+  if at < list.count { holds_edge(list, at) }
+}
+
+proof fn rank_when_cut(edges: [Offset], at: Int, offset: Int) {
+  require 0 <= at, at + 2 <= edges.size, edges[at] < edges[at + 1]
+  claim (rank_in(cut(edges, at), offset) % 2 == 1)
+    == ((rank_in(edges, offset) % 2 == 1) != (edges[at] <= offset < edges[at + 1]))
+}
+
+proof fn cutting_later(edges: [Offset], at: Int, count: Int) {
+  require 0 <= count <= at, at + 2 <= edges.size
+  claim blocks_in(edges, count) == blocks_in(cut(edges, at), count)
+
+  if count >= 2 { cutting_later(edges, at, count - 2) }
+}
+
+proof fn cutting_stretch(edges: [Offset], at: Int, count: Int) {
+  require is_ordered(edges), 0 <= at, at + 2 <= count <= edges.size, at % 2 == 0, count % 2 == 0
+
+  spec above = if at + 2 < count { at + 2 } else { edges.size }
+
+  claim blocks_in(edges, count)
+    == blocks_in(cut(edges, at), count - 2)
+      + blocks_apart(edges, at - 1, above, edges[at], edges[at + 1])
+
+  if count == at + 2 { cutting_later(edges, at, at) } else { cutting_stretch(edges, at, count - 2) }
+}
+
+proof fn cutting_seam(edges: [Offset], at: Int, count: Int) {
+  require is_ordered(edges), 0 <= at, at + 3 <= count <= edges.size, at % 2 == 1, count % 2 == 0
+  require edges[at] == edges[at + 1]
+  claim blocks_in(edges, count) == blocks_in(cut(edges, at), count - 2)
+
+  if count == at + 3 {
+    cutting_later(edges, at, at - 1)
+  } else {
+    cutting_seam(edges, at, count - 2)
+  }
+}
+
+proof fn joining(edges: [Offset], at: Int, start: Offset, end: Offset) {
+  require is_rising(edges), edges.size % 2 == 0, is_gap(edges, at, start, end)
+
+  spec after = joined(edges, at, start, end)
+
+  claim is_rising(after)
+  claim blocks_in(after, after.size)
+    == blocks_in(edges, edges.size) + blocks_apart(edges, at - 1, at, start, end)
+
+  loose = edges[..at] + [start, end] + edges[at..]
+  prove cut(loose, at) == edges
+  cutting_stretch(loose, at, loose.size)
+
+  joins_above = at < edges.size and edges[at] == end
+  half = if joins_above { cut(loose, at + 1) } else { loose }
+  if joins_above { cutting_seam(loose, at + 1, loose.size) }
+  if at > 0 and edges[at - 1] == start {
+    cutting_seam(half, at - 1, half.size)
+    prove after == cut(half, at - 1)
+  } else {
+    prove after == half
+  }
+}
+
+proof fn rank_when_joined(edges: [Offset], at: Int, start: Offset, end: Offset, offset: Int) {
+  require 0 <= at <= edges.size, start < end
+  claim (rank_in(joined(edges, at, start, end), offset) % 2 == 1)
+    == ((rank_in(edges, offset) % 2 == 1) != (start <= offset < end))
+}
