@@ -4,6 +4,8 @@
 // The entries are packed at the front of one list, and chained from their buckets by position. So
 // emptying the table takes time for what it holds, and not for what it could hold.
 
+part proofs/blocks
+
 import ./hashing
 import ./senders { Slot }
 
@@ -19,25 +21,80 @@ type Link = u32
 
 type Entry { block: u64, bits: u64, sender: Slot, next: Link }
 
-pub type Blocks { buckets: List<Link>, entries: List<Entry>, seed: u64, pub readonly size: Size }
+// The bits of each of one sender's blocks.
+pub type Words = SpecMap<u64, u64>
+
+pub type Blocks {
+  buckets: List<Link>,
+  entries: List<Entry>,
+  seed: u64,
+  pub readonly size: Size,
+  // For proofs: what the table holds, where each key is, and the order of each chain.
+  contents: ProofOnly<SpecMap<Slot, Words>>,
+  positions: ProofOnly<SpecMap<Key, Size>>,
+  heights: ProofOnly<List<Height>>,
+}
+  claim @buckets.size == @entries.size == @heights.size
+  claim 1 <= @entries.size <= 1 << 29 and @size <= @entries.size
+  claim has_contents(@entries, @size, @contents, @positions)
+  claim has_counts(@entries, @size, @contents)
+  claim is_chained(@buckets, @entries, Live { size: @size }, @heights, @seed)
+
+pub spec fn Blocks.words(self, sender: Slot) -> Words { words_in(@contents, sender) }
+
+pub spec fn Blocks.capacity(self) -> Int { @entries.size }
+
+pub spec fn Blocks.position_of(self, key: Key) -> Int { @positions.get(key) else 0 }
+
+// How many of the entries before a position are the sender's.
+pub spec fn Blocks.count_before(self, position: Int, sender: Slot) -> Int {
+  count_in(@entries, position, sender)
+}
+
+// It holds the same for all the other senders.
+pub spec fn Blocks.changed_only(self, earlier: Blocks, sender: Slot) -> Bool {
+  @capacity() == earlier.capacity()
+    and @size - earlier.size == @words(sender).size() - earlier.words(sender).size()
+    and every other: Slot {
+      other == sender or identical(@words(other), earlier.words(other))
+    }
+}
 
 pub fn Blocks.new(capacity: BlockCount, seed: u64) -> Blocks {
+  claim result.size == 0 and result.capacity() == capacity
+  claim every sender: Slot { result.words(sender).size() == 0 }
+
   Blocks {
     buckets: List.filled(capacity, Link(0)),
     entries: List.filled(capacity, Entry { block: 0, bits: 0, sender: 0, next: 0 }),
     seed,
     size: 0,
+    contents: proof_only(SpecMap<Slot, Words>()),
+    positions: proof_only(SpecMap<Key, Size>()),
+    heights: proof_only(range_list(0, capacity).map(_ => Height { value: 0 })),
   }
 }
 
 // Returns the key and the bits of an entry. Removing one moves the last entry into its position.
 pub fn Blocks.entry(self, position: Size) -> (Key, u64) {
   require position < @size
+  claim @words(result.0.sender).get(result.0.block) == result.1
+  claim result.0.block < 1 << 58 and result.1 != 0
+  claim every key: Key {
+    if @words(key.sender).has(key.block) and @position_of(key) == position { key == result.0 }
+  }
+
+  claim every sender: Slot {
+    @count_before(position + 1, sender)
+      == @count_before(position, sender) + Int(sender == result.0.sender)
+  }
 
   (@entries[position].key(), @entries[position].bits)
 }
 
 pub fn Blocks.bits(self, key: Key) -> u64 {
+  claim result == (@words(key.sender).get(key.block) else 0)
+
   position = @find(key) else return 0
   @entries[position].bits
 }
@@ -45,14 +102,33 @@ pub fn Blocks.bits(self, key: Key) -> u64 {
 // Sets some bits of a block. Returns true if that took a new entry, for which there must be room.
 pub fn Blocks.add(edit self, key: Key, bits: u64) -> Bool {
   require bits != 0
+  proved require key.block < 1 << 58 and (@words(key.sender).has(key.block) or @size < @capacity())
+  spec words = (old self).words(key.sender)
+  spec grown = words.with_entry(key.block, (words.get(key.block) else 0) | bits)
+
+  claim identical(@words(key.sender), grown) and @changed_only(old self, key.sender)
+  claim result == not words.has(key.block)
 
   if @find(key) is some(position) {
     @entries[position].bits |= bits
+    @contents = proof_only(@contents.with_entry(key.sender, grown))
     return false
   }
 
-  bucket = @bucket_of(key)
+  bucket = bucket_of(key, @seed, @buckets.size)
+  spec height = Height { value: height_of(@heights, @buckets[bucket]) + 1 }
+  @contents = proof_only(@contents.with_entry(key.sender, grown))
+  @positions = proof_only(@positions.with_entry(key, @size))
+  @heights = proof_only(@heights.with_item_at(@size, height))
+
   @entries[@size] = Entry { block: key.block, bits, sender: key.sender, next: @buckets[bucket] }
+  prove every sender: Slot {
+    count_in(@entries, @size + 1, sender)
+      == count_in(old @entries, @size, sender) + Int(sender == key.sender)
+  } by {
+    counting_change(old @entries, @entries, @size, @size, sender)
+  }
+
   @size += 1
   @buckets[bucket] = Link(@size)
   true
@@ -60,34 +136,93 @@ pub fn Blocks.add(edit self, key: Key, bits: u64) -> Bool {
 
 // Clears some bits of a block. Returns true if they were its last, so that its entry was freed.
 pub fn Blocks.remove(edit self, key: Key, bits: u64) -> Bool {
+  spec words = (old self).words(key.sender)
+  spec left = (words.get(key.block) else 0) & ~bits
+  spec shrunk = if left == 0 { words.without(key.block) } else { words.with_entry(key.block, left) }
+
+  claim identical(@words(key.sender), if words.has(key.block) { shrunk } else { words })
+  claim @changed_only(old self, key.sender) and @size == old @size - Int(result)
+
   position = @find(key) else return false
   @entries[position].bits &= ~bits
+  @contents = proof_only(@contents.with_entry(key.sender, shrunk))
   if @entries[position].bits != 0 { return false }
 
-  @redirect(position + 1, @entries[position].next)
+  spec (all, rest) = (Live { size: @size }, Live { size: @size, hole: position })
+  prove is_chained(@buckets, @entries, all, @heights, @seed)
+  spec (first_buckets, first_entries) = (@buckets, @entries)
+  redirect(
+    edit @buckets,
+    edit @entries,
+    @seed,
+    position + 1,
+    @entries[position].next,
+    proof_only(all),
+    @heights,
+  )
+  proof unlinking(
+    first_buckets, first_entries, @buckets, @entries, @size, position, @heights, @seed,
+  )
   if position + 1 != @size {
-    @redirect(Link(@size), position + 1)
+    spec (buckets, entries) = (@buckets, @entries)
+    redirect(
+      edit @buckets,
+      edit @entries,
+      @seed,
+      Link(@size),
+      position + 1,
+      proof_only(rest),
+      @heights,
+    )
+    proof moving_last(buckets, entries, @buckets, @entries, @size, position, @heights, @seed)
     @entries[position] = @entries[@size - 1]
+    @positions = proof_only(@positions.with_entry(@entries[position].key(), position))
+    @heights = proof_only(@heights.with_item_at(position, @heights[@size - 1]))
   }
 
+  proof counting_removal(old @entries, @entries, @size, position)
   @size -= 1
   true
 }
 
 pub fn Blocks.clear(edit self) {
-  for position in 0..@size { @buckets[@bucket_of(@entries[position].key())] = 0 }
+  claim @size == 0 and @capacity() == (old self).capacity()
+  claim every sender: Slot { @words(sender).size() == 0 }
+
+  for position in 0..@size {
+    invariant @buckets.size == (old @buckets).size
+    invariant every bucket, link in @buckets {
+      link == 0 or link == (old @buckets)[bucket] > position
+    }
+
+    @buckets[bucket_of(@entries[position].key(), @seed, @buckets.size)] = 0
+  }
+
   @size = 0
+  @contents = proof_only(SpecMap<Slot, Words>())
 }
 
 fn Entry.key(self) -> Key { Key { block: @block, sender: @sender } }
 
-fn Blocks.bucket_of(self, key: Key) -> Size {
-  hashing.place(hashing.mix(key.block, hashing.mix(key.sender, @seed)), @buckets.size)
+fn bucket_of(key: Key, seed: u64, count: Size) -> Size {
+  require count > 0
+  claim result == home_of(key, seed, count) and result < count
+
+  hashing.place(hashing.mix(key.block, hashing.mix(key.sender, seed)), count)
 }
 
 fn Blocks.find(self, key: Key) -> u32? {
-  var link = @buckets[@bucket_of(key)]
+  claim (result is not none) == @words(key.sender).has(key.block)
+  claim if result is some(position) { position < @size and @entries[position].key() == key }
+
+  bucket = bucket_of(key, @seed, @buckets.size)
+  var link = @buckets[bucket]
   while link != 0 {
+    invariant is_in_chain(@entries, Live { size: @size }, @seed, bucket, link)
+    invariant if @words(key.sender).has(key.block) {
+      link != 0 and height_of(@heights, link) >= height_of(@heights, @position_of(key) + 1)
+    }
+
     if @entries[link - 1].key() == key { return link - 1 }
     link = @entries[link - 1].next
   }
@@ -96,14 +231,32 @@ fn Blocks.find(self, key: Key) -> u32? {
 }
 
 // Replaces the link `from` with `to`, in the chain that has it.
-fn Blocks.redirect(edit self, from: Link, to: Link) {
-  bucket = @bucket_of(@entries[from - 1].key())
-  var link = @buckets[bucket]
+fn redirect(
+  edit buckets: List<Link>,
+  edit entries: List<Entry>,
+  seed: u64,
+  from: Link,
+  to: Link,
+  live: ProofOnly<Live>,
+  heights: ProofOnly<List<Height>>,
+) {
+  proved require is_chained(buckets, entries, live, heights, seed) and live.has(from - 1)
+  claim is_redirected(old buckets, old entries, buckets, entries, live, from, to)
+
+  proof has_one_link(buckets, entries, live, heights, seed, from)
+  bucket = bucket_of(entries[from - 1].key(), seed, buckets.size)
+  var link = buckets[bucket]
   if link == from {
-    @buckets[bucket] = to
+    buckets[bucket] = to
     return
   }
 
-  while @entries[link - 1].next != from { link = @entries[link - 1].next }
-  @entries[link - 1].next = to
+  while entries[link - 1].next != from {
+    invariant link != 0 and is_in_chain(entries, live, seed, bucket, link)
+    invariant height_of(heights, link) > height_of(heights, from)
+
+    link = entries[link - 1].next
+  }
+
+  entries[link - 1].next = to
 }

@@ -6,11 +6,10 @@ type Step = add(KeyNumber, SomeBits) | remove(KeyNumber, SomeBits) | clear
 const crowded_keys = find_crowded_keys()
 
 fn find_crowded_keys() -> List<Key> {
-  large = Blocks(12, 0)
   var keys = List<Key>(), n = 0
   while keys.size < 12 {
     key = Key { block: u64(n / 4), sender: Slot(n % 4) }
-    if large.bucket_of(key) == if keys.size % 3 == 0 { 0 } else { 11 } { keys.push(key) }
+    if bucket_of(key, 0, 12) == if keys.size % 3 == 0 { 0 } else { 11 } { keys.push(key) }
     n += 1
   }
 

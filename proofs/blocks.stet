@@ -1,0 +1,303 @@
+// Why the table of blocks finds all that was put in it, and nothing else.
+
+part of blocks
+
+// The entries of a chain get lower along it. That says which follow which, with no need to follow
+// the links.
+spec data Height { value: Int }
+
+// The positions that are in a chain. There's a hole among them while an entry is being removed.
+spec data Live { size: Int, hole: Int = -1 }
+
+spec fn Live.has(self, position: Int) -> Bool { 0 <= position < @size and position != @hole }
+
+spec fn height_of(heights: [Height], link: Int) -> Int {
+  if 0 < link <= heights.size { heights[link - 1].value } else { 0 }
+}
+
+spec fn words_in(contents: SpecMap<Slot, Words>, sender: Slot) -> Words {
+  contents.get(sender) else SpecMap<u64, u64>()
+}
+
+spec fn home_of(key: Key, seed: u64, count: Int) -> Int {
+  opaque
+
+  if not 0 < count <= 1 << 56 { return 0 }
+
+  hashing.place(hashing.mix(key.block, hashing.mix(key.sender, seed)), count)
+}
+
+spec fn count_in(entries: [Entry], end: Int, sender: Slot) -> Int {
+  opaque
+
+  if 0 <= end <= entries.size { entries[..end].count(entry => entry.sender == sender) } else { 0 }
+}
+
+spec fn has_contents(
+  entries: [Entry],
+  size: Int,
+  contents: SpecMap<Slot, Words>,
+  positions: SpecMap<Key, Size>,
+) -> Bool {
+  opaque
+
+  size <= entries.size
+    and (every at in 0..size {
+      entry = entries[at]
+      entry.bits != 0
+        and entry.block < 1 << 58
+        and words_in(contents, entry.sender).get(entry.block) == entry.bits
+        and positions.get(entry.key()) is some(position)
+        and position == at
+    })
+    and every sender: Slot {
+      every block: u64 {
+        key = Key { block, sender }
+        if words_in(contents, sender).has(block) {
+          positions.get(key) is some(at) and at < size and entries[at].key() == key
+        }
+      }
+    }
+}
+
+spec fn has_counts(entries: [Entry], size: Int, contents: SpecMap<Slot, Words>) -> Bool {
+  opaque
+
+  every sender: Slot {
+    count_in(entries, size, sender) == words_in(contents, sender).size()
+  }
+}
+
+// The link is the end, or leads to an entry that belongs in this bucket.
+spec fn is_in_chain(entries: [Entry], live: Live, seed: u64, bucket: Int, link: Int) -> Bool {
+  link == 0
+    or (live.has(link - 1)
+      and link <= entries.size
+      and home_of(entries[link - 1].key(), seed, entries.size) == bucket)
+}
+
+// Each bucket links to the highest of its entries, and each of those to the next highest.
+spec fn is_chained(
+  buckets: [Link],
+  entries: [Entry],
+  live: Live,
+  heights: [Height],
+  seed: u64,
+) -> Bool {
+  buckets.size == entries.size == heights.size
+    and 0 <= live.size <= entries.size <= 1 << 29
+    and heads_belong(buckets, entries, live, seed)
+    and heads_are_highest(buckets, entries, live, heights, seed)
+    and links_descend(entries, live, heights, seed)
+    and links_skip_nothing(entries, live, heights, seed)
+}
+
+spec fn heads_belong(buckets: [Link], entries: [Entry], live: Live, seed: u64) -> Bool {
+  opaque
+
+  every bucket, link in buckets { is_in_chain(entries, live, seed, bucket, link) }
+}
+
+spec fn heads_are_highest(
+  buckets: [Link],
+  entries: [Entry],
+  live: Live,
+  heights: [Height],
+  seed: u64,
+) -> Bool {
+  opaque
+
+  every at, entry in entries {
+    if live.has(at) {
+      bucket = home_of(entry.key(), seed, entries.size)
+      0 <= bucket < buckets.size
+        and buckets[bucket] != 0
+        and height_of(heights, buckets[bucket]) >= height_of(heights, at + 1)
+    }
+  }
+}
+
+spec fn links_descend(entries: [Entry], live: Live, heights: [Height], seed: u64) -> Bool {
+  opaque
+
+  every at, entry in entries {
+    if live.has(at) and entry.next != 0 {
+      is_in_chain(entries, live, seed, home_of(entry.key(), seed, entries.size), entry.next)
+        and height_of(heights, entry.next) < height_of(heights, at + 1)
+    }
+  }
+}
+
+spec fn links_skip_nothing(entries: [Entry], live: Live, heights: [Height], seed: u64) -> Bool {
+  opaque
+
+  every at, entry in entries {
+    every other_at, other in entries {
+      if live.has(at)
+          and live.has(other_at)
+          and at != other_at
+          and home_of(entry.key(), seed, entries.size) == home_of(other.key(), seed, entries.size)
+          and height_of(heights, at + 1) >= height_of(heights, other_at + 1) {
+        entry.next != 0 and height_of(heights, entry.next) >= height_of(heights, other_at + 1)
+      }
+    }
+  }
+}
+
+spec fn is_redirected(
+  buckets: [Link],
+  entries: [Entry],
+  new_buckets: [Link],
+  new_entries: [Entry],
+  live: Live,
+  from: Int,
+  to: Int,
+) -> Bool {
+  new_buckets.size == buckets.size
+    and new_entries.size == entries.size
+    and (every at in 0..buckets.size {
+      new_buckets[at] == if buckets[at] == from { to } else { buckets[at] }
+    })
+    and every at in 0..entries.size {
+      (was, now) = (entries[at], new_entries[at])
+      now.block == was.block
+        and now.bits == was.bits
+        and now.sender == was.sender
+        and (not live.has(at) or now.next == if was.next == from { to } else { was.next })
+    }
+}
+
+proof fn has_one_link(
+  buckets: [Link],
+  entries: [Entry],
+  live: Live,
+  heights: [Height],
+  seed: u64,
+  link: Int,
+) {
+  require is_chained(buckets, entries, live, heights, seed), live.has(link - 1)
+
+  spec home = home_of(entries[link - 1].key(), seed, entries.size)
+
+  claim 0 <= home < buckets.size
+  claim every bucket, head in buckets {
+    if head == link { bucket == home }
+  }
+
+  claim every at, entry in entries {
+    if live.has(at) and entry.next == link { buckets[home] != link }
+  }
+
+  claim every at, entry in entries {
+    every other_at, other in entries {
+      if live.has(at) and live.has(other_at) and entry.next == link == other.next { at == other_at }
+    }
+  }
+}
+
+proof fn unlinking(
+  buckets: [Link],
+  entries: [Entry],
+  new_buckets: [Link],
+  new_entries: [Entry],
+  size: Int,
+  hole: Int,
+  heights: [Height],
+  seed: u64,
+) {
+  require is_chained(buckets, entries, Live { size }, heights, seed), 0 <= hole < size
+  require is_redirected(
+    buckets,
+    entries,
+    new_buckets,
+    new_entries,
+    Live { size },
+    hole + 1,
+    entries[hole].next,
+  )
+  claim is_chained(new_buckets, new_entries, Live { size, hole }, heights, seed)
+  claim if hole == size - 1 {
+    is_chained(new_buckets, new_entries, Live { size: size - 1 }, heights, seed)
+  }
+}
+
+proof fn moving_last(
+  buckets: [Link],
+  entries: [Entry],
+  new_buckets: [Link],
+  new_entries: [Entry],
+  size: Int,
+  hole: Int,
+  heights: [Height],
+  seed: u64,
+) {
+  require is_chained(buckets, entries, Live { size, hole }, heights, seed), 0 <= hole < size - 1
+  require is_redirected(
+    buckets,
+    entries,
+    new_buckets,
+    new_entries,
+    Live { size, hole },
+    size,
+    hole + 1,
+  )
+  claim is_chained(
+    new_buckets,
+    new_entries.with_item_at(hole, new_entries[size - 1]),
+    Live { size: size - 1 },
+    heights.with_item_at(hole, heights[size - 1]),
+    seed,
+  )
+}
+
+proof fn counting_removal(entries: [Entry], new_entries: [Entry], size: Int, hole: Int) {
+  require 0 <= hole < size <= entries.size, new_entries.size == entries.size
+  require every at in 0..size {
+    new_entries[at].sender == entries[if at == hole { size - 1 } else { at }].sender
+  }
+
+  claim every sender: Slot {
+    count_in(new_entries, size - 1, sender)
+      == count_in(entries, size, sender) - Int(entries[hole].sender == sender)
+  } by {
+    counting_change(entries, new_entries, size - 1, hole, sender)
+  }
+}
+
+proof fn counting_change(
+  entries: [Entry],
+  new_entries: [Entry],
+  end: Int,
+  changed: Int,
+  sender: Slot,
+) {
+  require 0 <= end <= entries.size, 0 <= changed < entries.size, new_entries.size == entries.size
+  require every at in 0..end {
+    at == changed or new_entries[at].sender == entries[at].sender
+  }
+
+  spec change = Int(new_entries[changed].sender == sender) - Int(entries[changed].sender == sender)
+
+  claim count_in(new_entries, end, sender)
+    == count_in(entries, end, sender) + if changed < end { change } else { 0 }
+
+  if end > 0 {
+    counting_change(entries, new_entries, end - 1, changed, sender)
+  }
+}
+
+pub proof fn no_block_is_empty(table: Blocks, sender: Slot) {
+  claim every block: u64 { table.words(sender).get(block) != 0 }
+}
+
+// A loop over the positions meets each of a sender's blocks once.
+pub proof fn entries_are_complete(table: Blocks) {
+  claim every sender: Slot {
+    table.count_before(0, sender) == 0
+      and table.count_before(table.size, sender) == table.words(sender).size()
+  }
+
+  claim every key: Key {
+    if table.words(key.sender).has(key.block) { table.position_of(key) < table.size }
+  }
+}
