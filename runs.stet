@@ -39,6 +39,10 @@ pub spec fn Run.blocks_begun(self) -> Int { @blocks() - Int(@first % 64 != 0) }
 
 // The bits of the run's numbers in one of those blocks.
 pub fn Run.bits_in(self, block: u64) -> u64 {
+  proved require @first <= @last and @first / 64 <= block <= @last / 64
+  claim result != 0
+    and every i in 0..64 { has_bit(result, i) == (@first <= block * 64 + i <= @last) }
+
   low = if block == block_of(@first) { offset_of(@first) } else { 0 }
   high = if block == block_of(@last) { offset_of(@last) } else { 63 }
   span(low, high + 1 - low)

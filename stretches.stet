@@ -33,6 +33,8 @@ pub spec fn Stretches.holds(self, number: u64) -> Bool {
 pub spec fn Stretches.blocks(self) -> Int {
   opaque
 
+  claim result >= 0
+
   blocks_in(@edges[..@count], @count)
 }
 
@@ -66,16 +68,7 @@ pub fn Stretches.is_empty(self) -> Bool {
   @count == 0
 }
 
-pub fn Stretches.size(self) -> Int {
-  claim @blocks_of_first(result) == @blocks()
-  claim every n: u64 {
-    if @holds(n) { n < @end_of_first(result) }
-  } by {
-    rank_splits(@edges[..@count], Int(n) - @base)
-  }
-
-  @count / 2
-}
+pub fn Stretches.size(self) -> Int { @count / 2 }
 
 // The stretches are in rising order.
 pub fn Stretches.get(self, index: Int) -> Run {
@@ -244,6 +237,8 @@ pub fn Stretches.remove(edit self, number: u64) -> (Run, Int)? {
 }
 
 pub fn Stretches.clear(edit self) {
+  claim @blocks() == 0
+
   @edges = [no_edge; max_edges]
   @count = 0
 }

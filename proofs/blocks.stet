@@ -287,7 +287,9 @@ proof fn counting_change(
 }
 
 pub proof fn no_block_is_empty(table: Blocks, sender: Slot) {
-  claim every block: u64 { table.words(sender).get(block) != 0 }
+  claim every block: u64 {
+    if table.words(sender).get(block) is some(bits) { bits != 0 and block < 1 << 58 }
+  }
 }
 
 // A loop over the positions meets each of a sender's blocks once.

@@ -86,6 +86,27 @@ pub proof fn numbers_take_blocks(list: Stretches) {
   takes_blocks(list.edges[..list.count], list.count)
 }
 
+proof fn blocks_grow(edges: [Offset], fewer: Int, more: Int) {
+  require 0 <= fewer <= more, 2 * more <= edges.size
+  claim blocks_in(edges, 2 * fewer) <= blocks_in(edges, 2 * more)
+
+  if fewer < more { blocks_grow(edges, fewer, more - 1) }
+}
+
+// A loop over the stretches meets all of a list's numbers and blocks.
+pub proof fn stretches_are_complete(list: Stretches) {
+  claim list.blocks_of_first(list.size()) == list.blocks()
+  claim every count in 0..list.size() + 1 { list.blocks_of_first(count) <= list.blocks() } by {
+    blocks_grow(list.edges[..list.count], count, list.size())
+  }
+
+  claim every n: u64 {
+    if list.holds(n) { n < list.end_of_first(list.size()) }
+  } by {
+    rank_splits(list.edges[..list.count], Int(n) - list.base)
+  }
+}
+
 proof fn holds_edge(list: Stretches, at: Int) {
   require 0 <= at < list.count, at % 2 == 0
   claim list.base + list.edges[at] < 1 << 64 and list.holds(list.base + list.edges[at])

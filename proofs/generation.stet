@@ -1,0 +1,89 @@
+// What a change to a block's bits does to the numbers that a sender has in the table.
+
+part of generation
+
+spec fn is_cleared(words: Words, new_words: Words, block: u64, bits: u64) -> Bool {
+  every n: u64 {
+    words_hold(new_words, n)
+      == (words_hold(words, n) and not (n / 64 == block and has_bit(bits, n % 64)))
+  }
+}
+
+proof fn bit_by_bit(a: u64, b: u64) {
+  claim every i in 0..64 { has_bit(a | b, i) == (has_bit(a, i) or has_bit(b, i)) }
+  claim every i in 0..64 { has_bit(a & ~b, i) == (has_bit(a, i) and not has_bit(b, i)) }
+  claim every i in 0..64 { not has_bit(0, i) }
+}
+
+proof fn setting_bits(words: Words, block: u64, bits: u64) {
+  claim every n: u64 {
+    words_hold(words.with_entry(block, (words.get(block) else 0) | bits), n)
+      == (words_hold(words, n) or (n / 64 == block and has_bit(bits, n % 64)))
+  }
+
+  bit_by_bit(words.get(block) else 0, bits)
+}
+
+proof fn clearing_bits(words: Words, block: u64, bits: u64) {
+  spec left = (words.get(block) else 0) & ~bits
+
+  claim is_cleared(words, words.with_entry(block, left), block, bits)
+  claim if left == 0 { is_cleared(words, words.without(block), block, bits) }
+  claim if bits == 0 or not words.has(block) { is_cleared(words, words, block, bits) }
+
+  bit_by_bit(words.get(block) else 0, bits)
+}
+
+proof fn absorbing_bits(
+  share: Share,
+  run: Run,
+  new_share: Share,
+  new_run: Run,
+  block: u64,
+  bits: u64,
+) {
+  require share.list is none, new_share.list is none, new_share.blocks() <= share.blocks()
+  require is_cleared(share.words, new_share.words, block, bits)
+  require (bits & ~(share.words.get(block) else 0)) == 0
+  require new_run.first <= run.first, run.last <= new_run.last
+  require every n: u64 {
+    (new_run.has(n) and not run.has(n)) == (n / 64 == block and has_bit(bits, n % 64))
+  }
+
+  claim is_absorption(share, run, new_share, new_run)
+
+  bit_by_bit(bits, share.words.get(block) else 0)
+}
+
+// The highest number in a block is held, and no other that's held there is higher.
+pub proof fn highest_is_held(words: Words, block: u64, bits: u64, highest: u64) {
+  require words.get(block) == bits, highest / 64 == block, bits >> (highest % 64) == 1
+  claim words_hold(words, highest)
+  claim every n: u64 {
+    if words_hold(words, n) and n / 64 == block { n <= highest }
+  }
+
+  prove every i in 0..64 {
+    if has_bit(bits, i) { i <= highest % 64 }
+  }
+}
+
+proof fn ends_in_block(table: Blocks, sender: Slot, highest: u64) {
+  spec words = table.words(sender)
+
+  require words_hold(words, highest),
+    every n: u64 {
+      if words_hold(words, n) { n <= highest }
+    }
+
+  claim words.has(highest / 64)
+  claim every block: u64 {
+    if words.has(block) { block <= highest / 64 }
+  } by {
+    blocks.no_block_is_empty(table, sender)
+    if words.get(block) is some(bits) {
+      prove has_bit(bits, bits.trailing_zeros())
+      prove words_hold(words, block * 64 + u64(bits.trailing_zeros()))
+    }
+  }
+}
