@@ -1,0 +1,300 @@
+// For proofs only: all that's held about one sender that has stragglers, as a plain value.
+//
+// The lemmas say why each kind of change keeps the package's promises. stragglers.stet proves that
+// it makes only those changes.
+
+import ./generation { Share }
+import ./runs { Run }
+import ./stragglers { generation_count }
+
+// What's remembered of a number.
+pub type Standing =
+  | unseen
+  | seen
+  | unknown  // It may have been seen, and then forgotten.
+
+// Forgetting changes a standing only to unknown.
+pub spec fn Standing.fades_to(self, later: Standing) -> Bool { later == self or later is :unknown }
+
+// The standing of a number that isn't a straggler.
+pub spec fn standing_by(run: Run, has_forgotten: Bool, number: u64) -> Standing {
+  if run.has(number) { return :seen }
+
+  if number < run.first and has_forgotten { :unknown } else { :unseen }
+}
+
+// It has the sender's share of each generation. The rest is from its track and its slot.
+pub spec data Ledger {
+  run: Run,
+  top: u64,
+  has_tail: Bool,
+  has_forgotten: Bool,
+  next: u64,
+  shares: List<Share>,
+}
+
+pub spec fn any_holds(shares: [Share], number: u64) -> Bool {
+  opaque
+
+  any position in 0..shares.size { shares[position].holds(number) }
+}
+
+pub spec fn blocks_in(shares: [Share]) -> Int {
+  opaque
+
+  claim result >= 0
+
+  shares.sum(share => share.blocks())
+}
+
+pub spec fn are_disjoint(shares: [Share]) -> Bool {
+  opaque
+
+  every i in 0..shares.size {
+    every j in 0..shares.size {
+      every n: u64 {
+        if shares[i].holds(n) and shares[j].holds(n) { i == j }
+      }
+    }
+  }
+}
+
+pub spec fn Ledger.tail_end(self) -> u64 {
+  if @has_tail { @next -% 1 } else { @top }
+}
+
+pub spec fn Ledger.standing(self, number: u64) -> Standing {
+  opaque
+
+  if any_holds(@shares, number) or @top < number <= @tail_end() { return :seen }
+
+  standing_by(@run, @has_forgotten, number)
+}
+
+// The blocks that the current generation will gain when the tail is settled.
+pub spec fn Ledger.tail_blocks(self) -> Int {
+  opaque
+
+  claim result >= 0
+
+  if @tail_end() <= @top { return 0 }
+
+  tail = Run { first: @top + 1, last: @tail_end() }
+  if blocks_in(@shares) == 0 { tail.blocks() } else { tail.blocks_begun() }
+}
+
+// No straggler is in the run or touches it, and none is kept twice.
+pub spec fn Ledger.is_absorbed(self) -> Bool {
+  @run.first <= @run.last <= @top
+    and @shares.size == generation_count
+    and are_disjoint(@shares)
+    and every position in 0..@shares.size {
+      every n: u64 {
+        if @shares[position].holds(n) { n + 1 < @run.first or @run.last + 1 < n <= @top }
+      }
+    }
+}
+
+// A tail follows a straggler of the current generation, unless nothing has been written.
+pub spec fn Ledger.is_sound(self, current: Int) -> Bool {
+  opaque
+
+  if not @is_absorbed() or not 0 <= current < @shares.size { return false }
+  if not @has_tail { return @next == 0 }
+
+  @run.last < @top <= @tail_end()
+    and if blocks_in(@shares) == 0 { @top < @tail_end() } else { @shares[current].holds(@top) }
+}
+
+pub spec fn Ledger.has_same_marks(self, earlier: Ledger) -> Bool {
+  @top == earlier.top
+    and @has_tail == earlier.has_tail
+    and @next == earlier.next
+    and @has_forgotten == earlier.has_forgotten
+    and @shares.size == earlier.shares.size
+}
+
+// The numbers have been added to one generation.
+pub spec fn Ledger.has_written(self, earlier: Ledger, current: Int, numbers: Run) -> Bool {
+  @has_same_marks(earlier) and @run == earlier.run and every position in 0..@shares.size {
+    every n: u64 {
+      @shares[position].holds(n)
+        == (earlier.shares[position].holds(n) or (position == current and numbers.has(n)))
+    }
+  }
+}
+
+// No stretch reaches from inside the run to above it, so absorbing one loses none of it.
+pub spec fn Ledger.can_absorb(self) -> Bool {
+  @run.first <= @run.last and are_disjoint(@shares) and every position in 0..@shares.size {
+    not (@shares[position].holds(@run.last) and @shares[position].continues_above(@run))
+  }
+}
+
+// Stragglers have moved into the run, and nothing else has been gained or lost.
+pub spec fn Ledger.has_absorbed(self, earlier: Ledger) -> Bool {
+  opaque
+
+  @has_same_marks(earlier)
+    and @run.first <= earlier.run.first
+    and earlier.run.last <= @run.last
+    and (every n: u64 {
+      if @run.has(n) and not earlier.run.has(n) { any_holds(earlier.shares, n) }
+    })
+    and every position in 0..@shares.size {
+      every n: u64 {
+        (held, holds) = (earlier.shares[position].holds(n), @shares[position].holds(n))
+        if not @run.has(n) { holds == held } else { not holds or (held and earlier.run.has(n)) }
+      }
+    }
+}
+
+pub spec fn Ledger.has_accepted(self, earlier: Ledger, number: u64) -> Bool {
+  every n: u64 {
+    @standing(n) == if n == number { :seen } else { earlier.standing(n) }
+  }
+}
+
+// The run is where it was, or has moved up to a straggler of the oldest generation.
+pub spec fn Ledger.has_moved(self, earlier: Ledger, oldest: Int) -> Bool {
+  identical(self, Ledger { ..earlier, run: @run, has_forgotten: @has_forgotten })
+    and 0 <= oldest < @shares.size
+    and (@has_forgotten or not earlier.has_forgotten)
+    and (@run == earlier.run
+      or (@has_forgotten
+        and @run.first == @run.last
+        and @run.last > earlier.run.last
+        and @shares[oldest].holds(@run.last)))
+}
+
+// The number wouldn't be called new, even if it were dropped from the stragglers.
+pub spec fn Ledger.covers(self, number: u64) -> Bool { @has_forgotten and number <= @run.last }
+
+pub spec fn Ledger.without(self, position: Int) -> Ledger {
+  if not 0 <= position < @shares.size { return self }
+
+  Ledger {
+    ..self,
+    shares: @shares.with_item_at(position, Share { list: none, words: SpecMap<u64, u64>() }),
+  }
+}
+
+pub spec fn Ledger.has_faded(self, earlier: Ledger) -> Bool {
+  opaque
+
+  @is_absorbed() and not @has_tail and every n: u64 { earlier.standing(n).fades_to(@standing(n)) }
+}
+
+pub proof fn stragglers_take_blocks(shares: [Share]) {
+  claim every position in 0..shares.size { shares[position].blocks() <= blocks_in(shares) }
+  claim every n: u64 {
+    if any_holds(shares, n) { blocks_in(shares) > 0 }
+  }
+}
+
+pub proof fn writing(before: Ledger, after: Ledger, current: Int, numbers: Run) {
+  require 0 <= current < before.shares.size, numbers.first <= numbers.last
+  require after.has_written(before, current, numbers), are_disjoint(before.shares)
+  require every n: u64 { not (numbers.has(n) and any_holds(before.shares, n)) }
+  claim are_disjoint(after.shares)
+  claim every n: u64 {
+    any_holds(after.shares, n) == (any_holds(before.shares, n) or numbers.has(n))
+  }
+
+  claim after.shares[current].holds(numbers.last) and blocks_in(after.shares) > 0
+
+  stragglers_take_blocks(after.shares)
+}
+
+pub proof fn absorbing_twice(first: Ledger, second: Ledger, third: Ledger) {
+  require second.has_absorbed(first), third.has_absorbed(second)
+  claim third.has_absorbed(first)
+
+  prove every n: u64 {
+    if any_holds(second.shares, n) { any_holds(first.shares, n) }
+  }
+}
+
+pub proof fn can_absorb_more(before: Ledger, after: Ledger) {
+  require before.can_absorb(), after.has_absorbed(before)
+  claim after.can_absorb() and after.has_same_marks(before)
+}
+
+// A number that touches the run joins it, and the run absorbs all that it then touches.
+pub proof fn closing_gap(before: Ledger, run: Run, after: Ledger, current: Int, number: u64) {
+  require before.is_sound(current), before.tail_end() == before.top
+  require before.standing(number) is :unseen
+  require after.has_absorbed(Ledger { ..before, run })
+  require if before.run.is_just_below(number) {
+    run == Run { ..before.run, last: number }
+      and after.run.first == run.first
+      and every position in 0..after.shares.size {
+        not after.shares[position].continues_above(after.run)
+      }
+  } else {
+    before.run.is_just_above(number)
+      and run == Run { ..before.run, first: number }
+      and after.run.last == run.last
+      and every position in 0..after.shares.size {
+        not after.shares[position].continues_below(after.run)
+      }
+  }
+
+  spec closed = if after.run.last < after.top {
+    after
+  } else {
+    Ledger { ..after, top: after.run.last, has_tail: false, next: 0 }
+  }
+
+  claim closed.is_sound(current) and closed.has_accepted(before, number)
+  claim closed.tail_blocks() == 0 and (blocks_in(closed.shares) > 0 or not closed.has_tail)
+
+  stragglers_take_blocks(after.shares)
+  prove closed.is_absorbed()
+  prove if closed.has_tail { closed.shares[current].holds(closed.top) }
+  prove every n: u64 {
+    after.run.has(n) or any_holds(after.shares, n) == any_holds(before.shares, n)
+  }
+}
+
+// Once the run has moved past all of the oldest generation's stragglers, they can be dropped.
+pub proof fn forgetting(before: Ledger, moved: Ledger, after: Ledger, oldest: Int) {
+  require before.is_absorbed(), not before.has_tail, moved.has_moved(before, oldest)
+  require every n: u64 {
+    if moved.shares[oldest].holds(n) { moved.covers(n) }
+  }
+
+  require after.has_absorbed(moved)
+  require every position in 0..after.shares.size {
+    not after.shares[position].continues_above(after.run)
+      and not after.shares[position].continues_below(after.run)
+  }
+
+  claim after.without(oldest).has_faded(before)
+
+  left = after.without(oldest)
+  prove every position in 0..left.shares.size {
+    every n: u64 {
+      left.shares[position].holds(n) == (position != oldest and after.shares[position].holds(n))
+    }
+  }
+
+  prove after.run.has(after.run.last)
+    and (after.run.last == moved.run.last or any_holds(before.shares, after.run.last))
+  prove after.run.last <= after.top
+  prove are_disjoint(left.shares)
+  prove left.is_absorbed()
+  prove every n: u64 {
+    if any_holds(left.shares, n) { any_holds(before.shares, n) }
+  }
+
+  prove every n: u64 {
+    if any_holds(before.shares, n) {
+      any_holds(left.shares, n) or after.run.has(n) or after.covers(n)
+    }
+  }
+
+  prove every n: u64 {
+    if after.run.has(n) { before.run.has(n) or any_holds(before.shares, n) }
+  }
+}
