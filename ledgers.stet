@@ -3,7 +3,7 @@
 // The lemmas say why each kind of change keeps the package's promises. stragglers.stet proves that
 // it makes only those changes.
 
-import ./generation { Share }
+import ./generation { Share, is_absorption }
 import ./runs { Run }
 import ./stragglers { generation_count }
 
@@ -204,6 +204,15 @@ pub proof fn writing(before: Ledger, after: Ledger, current: Int, numbers: Run) 
   claim after.shares[current].holds(numbers.last) and blocks_in(after.shares) > 0
 
   stragglers_take_blocks(after.shares)
+}
+
+pub proof fn absorbing(before: Ledger, after: Ledger, position: Int) {
+  require 0 <= position < before.shares.size,
+    are_disjoint(before.shares),
+    after.has_same_marks(before)
+  require identical(after.shares, before.shares.with_item_at(position, after.shares[position]))
+  require is_absorption(before.shares[position], before.run, after.shares[position], after.run)
+  claim after.has_absorbed(before)
 }
 
 pub proof fn absorbing_twice(first: Ledger, second: Ledger, third: Ledger) {

@@ -8,8 +8,11 @@
 // tail takes its room in the current generation as it grows, but isn't written there until it's
 // settled.
 
+part proofs/tracks
+
 import ./blocks { BlockCount }
-import ./generation { Form, Generation, Owner, Row, no_row }
+import ./generation { Form, Generation, Owner, Row, Share, no_row }
+import ./ledgers { Ledger, any_holds, blocks_in }
 import ./runs { Run, highest_in }
 import ./senders { SenderCount, Senders, Slot, TrackNumber }
 
@@ -48,13 +51,18 @@ pub type Stragglers {
   // The rows that no track has are at the front.
   free_rows: List<Row>,
   free_row_count: Size,
+  // For proofs: each sender's track.
+  track_numbers: ProofOnly<SpecMap<Slot, TrackNumber>>,
 }
+  claim @track_count <= @tracks.size <= 1 << 31 and @free_row_count <= @free_rows.size <= no_row
 
 pub fn Stragglers.new(
   generation_size: BlockCount,
   max_senders: SenderCount,
   seed: u64,
 ) -> Stragglers {
+  claim result.is_consistent()
+
   rows = min(generation_size.ceil_div(blocks_per_row), min(max_senders, Int(no_row)))
 
   // A list of zeros takes no memory until it's used.
@@ -72,6 +80,7 @@ pub fn Stragglers.new(
     tracks: List.filled(min(max_senders, generation_count * generation_size), unused),
     free_rows: List.filled_by(rows, at => Row(rows - 1 - at)),
     free_row_count: rows,
+    track_numbers: proof_only(SpecMap<Slot, TrackNumber>()),
   }
 }
 
@@ -238,15 +247,27 @@ fn Track.new(sender: Slot, run: Run, has_forgotten: Bool) -> Track {
 fn Track.owner(self) -> Owner { Owner { slot: @sender, row: @row } }
 
 fn Stragglers.forget_up_to(edit self, at: TrackNumber, highest: u64) {
+  spec before = (old self).written(at)
+  spec run = if highest > before.run.last { Run.only(highest) } else { before.run }
+
+  proved require @is_consistent() and at < @track_count
+  claim @changed_only(old self, at)
+  claim identical(@written(at), Ledger { ..before, run, has_forgotten: true })
+
   @tracks[at].has_forgotten = true
   if highest > @tracks[at].run.last { @tracks[at].run = Run.only(highest) }
+  proof marking(old self, self, at)
 }
 
 // Gives a track a row, if it has none and one is free.
 fn Stragglers.give_row(edit self, at: TrackNumber) {
+  proved require @is_consistent() and at < @track_count
+  claim @changed_only(old self, at) and identical(@written(at), (old self).written(at))
+
   if @tracks[at].row == no_row and @free_row_count > 0 {
     @free_row_count -= 1
     @tracks[at].row = @free_rows[@free_row_count]
+    proof giving_row(old self, self, at)
   }
 }
 
@@ -297,12 +318,29 @@ fn Stragglers.end_tail(edit self, edit senders: Senders, at: TrackNumber) {
 
 // Adds numbers to the current generation, and returns how many blocks that took.
 fn Stragglers.write(edit self, at: TrackNumber, numbers: Run) -> Int {
+  spec before = (old self).written(at)
+  spec follows = (old self).share(at, old @current).leads_to(numbers)
+  spec room = if follows { numbers.blocks_begun() } else { numbers.blocks() }
+
+  proved require @is_consistent() and at < @track_count and numbers.first <= numbers.last
+  proved require @generations[@current].size + room <= @generation_size
+  proved require every n: u64 { not (numbers.has(n) and any_holds(before.shares, n)) }
+  claim @changed_only(old self, at) and @written(at).has_written(before, @current, numbers)
+  claim 0 <= result <= room and @used() == (old self).used() + result
+  claim if follows or blocks_in(before.shares) == 0 { result == room }
+
+  proof ledgers.stragglers_take_blocks(before.shares)
+  proof track_is_consistent(self, at)
+  prove every n: u64 { not (numbers.has(n) and before.shares[@current].holds(n)) }
+
   edit track = @tracks[at]
   edit generation = @generations[@current]
-  before = generation.size
+  size = generation.size
   generation.add(track.owner(), edit track.forms[@current], numbers)
-  track.blocks += u32(generation.size - before)
-  generation.size - before
+  added = generation.size - size
+  track.blocks += u32(added)
+  proof changing_share(old self, self, at, @current)
+  added
 }
 
 type Direction = above | below
@@ -310,21 +348,57 @@ type Direction = above | below
 // Moves the stragglers that continue a sender's run into it. They may alternate between
 // generations, so it goes around from the oldest until none has any more.
 inline fn Stragglers.absorb(edit self, at: TrackNumber, direction: Direction) {
-  edit track = @tracks[at]
+  spec before = (old self).written(at)
+
+  proved require @is_consistent() and at < @track_count and before.can_absorb()
+  claim @has_absorbed(old self, at, direction)
+  claim every position in 0..generation_count { not direction.continues(@written(at), position) }
+
   var position: Position = @current, left = generation_count
   while left > 0 {
-    position = (position + 1) % generation_count
-    left -= 1
-    if track.forms[position] is :absent { continue }
-
-    edit generation = @generations[position]
-    (run, size) = (track.run, generation.size)
-    match direction {
-      :above => generation.absorb_above(track.owner(), edit track.forms[position], edit track.run)
-      :below => generation.absorb_below(track.owner(), edit track.forms[position], edit track.run)
+    invariant @has_absorbed(old self, at, direction) and 0 <= left <= generation_count
+    invariant every other in 0..generation_count {
+      ahead = if other > position { other - position } else { other - position + generation_count }
+      ahead <= left or not direction.continues(@written(at), other)
     }
 
-    track.blocks -= u32(size - generation.size)
-    if track.run != run { left = generation_count - 1 }
+    position = (position + 1) % generation_count
+    left -= 1
+    proof track_is_consistent(self, at)
+    if @tracks[at].forms[position] is :absent { continue }
+
+    spec earlier = self
+    proof ledgers.can_absorb_more(before, @written(at))
+    run = @tracks[at].run
+    @absorb_from(at, position, direction)
+    proof ledgers.absorbing_twice(before, earlier.written(at), @written(at))
+    if @tracks[at].run != run { left = generation_count - 1 }
   }
+}
+
+inline fn Stragglers.absorb_from(
+  edit self,
+  at: TrackNumber,
+  position: Position,
+  direction: Direction,
+) {
+  spec before = (old self).written(at)
+
+  proved require @is_consistent() and at < @track_count and before.can_absorb()
+  claim @has_absorbed(old self, at, direction) and not direction.continues(@written(at), position)
+  claim identical(@shares(at), before.shares.with_item_at(position, @share(at, position)))
+
+  proof track_is_consistent(self, at)
+  prove identical(before.shares[position], @share(at, position))
+  edit track = @tracks[at]
+  edit generation = @generations[position]
+  size = generation.size
+  match direction {
+    :above => generation.absorb_above(track.owner(), edit track.forms[position], edit track.run)
+    :below => generation.absorb_below(track.owner(), edit track.forms[position], edit track.run)
+  }
+
+  track.blocks -= u32(size - generation.size)
+  proof changing_share(old self, self, at, position)
+  proof ledgers.absorbing(before, @written(at), position)
 }
