@@ -109,11 +109,20 @@ pub spec fn is_slot_for(seats: [Seat], slot: Int, sender: u64) -> Bool {
     and every other, seat in seats { other == slot or not seat.is_held_by(sender) }
 }
 
+// Nothing has changed but one slot's next number.
+pub spec fn Senders.changed_only_next(self, earlier: Senders, slot: Slot) -> Bool {
+  @has_same_senders(earlier)
+    and slot < @seats.size
+    and @seats
+      == earlier.seats.with_item_at(slot, Seat { ..earlier.seats[slot], next: @seats[slot].next })
+}
+
 // The same senders are in the same slots, and the same one is recent.
 pub spec fn Senders.has_same_senders(self, earlier: Senders) -> Bool {
   @size == earlier.size
     and @capacity == earlier.capacity
     and @recent_sender == earlier.recent_sender
+    and @recent_slot == earlier.recent_slot
     and @seats.size == earlier.seats.size
     and every slot in 0..@seats.size {
       @seats[slot].is_vacant == earlier.seats[slot].is_vacant
@@ -159,7 +168,7 @@ pub inline fn Senders.count_on(edit self, number: u64) -> Bool {
   require number % checkpoint != 0
   spec seat = (old @seats)[old @recent_slot]
 
-  claim result == (number == seat.next)
+  claim result == (number == seat.next) and @has_same_senders(old self)
   claim if result {
     @seats == (old @seats).with_item_at(@recent_slot, seat.counted_on())
   } else {
@@ -209,6 +218,7 @@ pub fn Senders.next(self, slot: Slot) -> u64 {
 
 pub fn Senders.set_next(edit self, slot: Slot, next: u64) {
   proved require slot < @seats.size and @seats[slot].track is not none
+  claim @has_same_senders(old self)
   claim @seats == (old @seats).with_item_at(slot, Seat { ..(old @seats)[slot], next })
 
   @entries[slot].store_le64(next_at, next)
@@ -230,6 +240,7 @@ pub fn Senders.track(self, slot: Slot) -> TrackNumber {
 
 pub fn Senders.set_track(edit self, slot: Slot, track: TrackNumber) {
   proved require slot < @seats.size and not @seats[slot].is_vacant
+  claim @has_same_senders(old self)
   claim @seats == (old @seats).with_item_at(slot, Seat { ..(old @seats)[slot], track })
 
   @entries[slot].store_le32(state_at, track_flag | track)
@@ -265,6 +276,7 @@ pub fn Senders.set_run(edit self, slot: Slot, run: Run, has_forgotten: Bool) {
   proved require slot < @seats.size and not @seats[slot].is_vacant
   spec seat = Seat { ..(old @seats)[slot], next: run.last +% 1, track: none, run, has_forgotten }
 
+  claim @has_same_senders(old self)
   claim @seats == (old @seats).with_item_at(slot, seat)
 
   pack(run, has_forgotten, edit @entries[slot], edit @long_runs[slot])

@@ -8,13 +8,13 @@
 // tail takes its room in the current generation as it grows, but isn't written there until it's
 // settled.
 
-part proofs/tracks
+part proofs/tracks, proofs/standings
 
 import ./blocks { BlockCount }
 import ./generation { Form, Generation, Owner, Row, Share, no_row }
-import ./ledgers { Ledger, any_holds, blocks_in }
+import ./ledgers { Ledger, Standing, any_holds, blocks_in, standing_by }
 import ./runs { Run, highest_in }
-import ./senders { SenderCount, Senders, Slot, TrackNumber }
+import ./senders { Seat, SenderCount, Senders, Slot, TrackNumber, slots_are_counted }
 
 pub const generation_count = 4
 
@@ -41,7 +41,7 @@ type Track {
 
 pub type Stragglers {
   generations: [Generation; generation_count],
-  generation_size: BlockCount,
+  pub readonly generation_size: BlockCount,
   current: Position = 0,
   // The blocks that the current generation will gain when every tail is settled.
   tail_blocks: Int = 0,
@@ -61,7 +61,7 @@ pub fn Stragglers.new(
   max_senders: SenderCount,
   seed: u64,
 ) -> Stragglers {
-  claim result.is_consistent()
+  claim result.is_new(max_senders) and result.generation_size == generation_size
 
   rows = min(generation_size.ceil_div(blocks_per_row), min(max_senders, Int(no_row)))
 
@@ -97,25 +97,43 @@ pub fn Stragglers.is_current_full(self) -> Bool {
 pub fn Stragglers.count_tail_blocks(edit self, count: Int) { @tail_blocks += count }
 
 pub fn Stragglers.run_of(self, senders: Senders, sender: Slot) -> Run {
+  proved require sender < senders.seats.size and not senders.seats[sender].is_vacant
+
   if senders.has_track(sender) { @tracks[senders.track(sender)].run } else { senders.run(sender) }
 }
 
 // Whether any number that was accepted from this sender has been forgotten.
 pub fn Stragglers.has_forgotten(self, senders: Senders, sender: Slot) -> Bool {
+  proved require sender < senders.seats.size and not senders.seats[sender].is_vacant
+
   if not senders.has_track(sender) { return senders.has_forgotten(sender) }
 
   @tracks[senders.track(sender)].has_forgotten
 }
 
 pub fn Stragglers.has(self, senders: Senders, sender: Slot, number: u64) -> Bool {
+  proved require @is_valid(senders)
+  claim result == @holds(senders, sender, number)
+
   if not senders.has_track(sender) { return false }
 
   track = @tracks[senders.track(sender)]
+  proof track_is_valid(self, senders, senders.track(sender))
   if number > track.top {
     return track.has_tail and number <= senders.next(sender) -% 1
   }
 
   for age in 0..generation_count {
+    invariant every other in 0..generation_count {
+      other_age = if other <= @current {
+        @current - other
+      } else {
+        @current + generation_count - other
+      }
+
+      other_age >= age or not @generations[other].share(track.owner()).holds(number)
+    }
+
     position = (@current + generation_count - age) % generation_count
     if @generations[position].has(track.owner(), track.forms[position], number) { return true }
   }
@@ -126,7 +144,14 @@ pub fn Stragglers.has(self, senders: Senders, sender: Slot, number: u64) -> Bool
 // Accepts a new number from a known sender, into its run or else as a straggler. The current
 // generation must have room.
 pub fn Stragglers.accept(edit self, edit senders: Senders, sender: Slot, number: u64) {
+  proved require @is_ready(senders) and @used() < @generation_size
+  proved require sender < senders.seats.size and not senders.seats[sender].is_vacant
+  proved require @standing(senders, sender, number) is :unseen
+  claim @has_accepted(senders, old self, old senders, sender, number)
+  claim senders.has_same_senders(old senders)
+
   if senders.has_track(sender) {
+    proof track_is_valid(self, senders, senders.track(sender))
     @accept_tracked(edit senders, senders.track(sender), number)
     return
   }
@@ -134,49 +159,178 @@ pub fn Stragglers.accept(edit self, edit senders: Senders, sender: Slot, number:
   run = senders.run(sender)
   if run.is_just_below(number) {
     senders.set_run(sender, Run { ..run, last: number }, senders.has_forgotten(sender))
+    proof growing_run(self, old senders, senders, sender, number)
   } else if run.is_just_above(number) {
     // The first message to arrive needn't be the first that was sent, so a run can grow downward.
     senders.set_run(sender, Run { ..run, first: number }, senders.has_forgotten(sender))
-  } else if number > run.last {
-    at = @start_track(edit senders, sender, run)
-    @start_tail(edit senders, at, number - 1, number)
-    @tail_blocks += 1
+    proof growing_run(self, old senders, senders, sender, number)
   } else {
-    at = @start_track(edit senders, sender, run)
-    _ = @write(at, Run.only(number))
+    @open_gap(edit senders, sender, run, number)
   }
 }
 
+// Accepts a sender's first straggler.
+inline fn Stragglers.open_gap(
+  edit self,
+  edit senders: Senders,
+  sender: Slot,
+  run: Run,
+  number: u64,
+) {
+  proved require @is_ready(senders) and @used() < @generation_size
+  proved require sender < senders.seats.size and not senders.seats[sender].is_vacant
+  proved require senders.seats[sender].track is none and senders.seats[sender].run == run
+  proved require number + 1 < run.first or run.last + 1 < number
+  claim @has_accepted(senders, old self, old senders, sender, number)
+  claim senders.has_same_senders(old senders)
+
+  at = @start_track(edit senders, sender, run)
+  spec (started, started_senders) = (self, senders)
+  proof ledgers.stragglers_take_blocks(@shares(at))
+  proof track_is_valid(self, senders, at)
+  if number > run.last {
+    @start_tail(edit senders, at, number - 1, number)
+    @tail_blocks += 1
+    proof marking(started, self, at)
+  } else {
+    _ = @write(at, Run.only(number))
+    proof ledgers.writing(started.written(at), @written(at), @current, Run.only(number))
+  }
+
+  prove @ledger(senders, at).is_sound(@current)
+  prove @ledger(senders, at).has_accepted(started.ledger(started_senders, at), number)
+  proof editing(started, started_senders, self, senders, at)
+}
+
 fn Stragglers.accept_tracked(edit self, edit senders: Senders, at: TrackNumber, number: u64) {
-  // A lone gap of one number, which is the usual kind, closes without its tail being written.
+  proved require @is_ready(senders) and @used() < @generation_size and at < @track_count
+  proved require @ledger(senders, at).standing(number) is :unseen
+  claim @has_accepted(senders, old self, old senders, (old @tracks)[at].sender, number)
+  claim senders.has_same_senders(old senders)
+
+  proof track_is_valid(self, senders, at)
   if @tracks[at].blocks == 0
       and number == @tracks[at].top
       and @tracks[at].run.is_just_below(number) {
-    tail = Run { first: number + 1, last: senders.next(@tracks[at].sender) -% 1 }
-    @tail_blocks -= tail.block_count()
-    @tracks[at].run.last = tail.last
-    @end_track(edit senders, at)
+    @close_lone_gap(edit senders, at, number)
     return
   }
 
   @give_row(at)
+  proof editing(old self, senders, self, senders, at)
   @settle(senders, at)
+  spec settled = self
   if @tracks[at].run.is_just_below(number) {
-    @tracks[at].run.last = number
-    @absorb(at, :above)
-    if @tracks[at].run.last >= @tracks[at].top {
-      @tracks[at].top = @tracks[at].run.last
-      @end_tail(edit senders, at)
-    }
+    @grow_upward(edit senders, at, number)
   } else if @tracks[at].run.is_just_above(number) {
-    @tracks[at].run.first = number
-    @absorb(at, :below)
+    @grow_downward(proof_only(senders), at, number)
   } else {
-    _ = @write(at, Run.only(number))
-    if number > @tracks[at].top { @start_tail(edit senders, at, number, number) }
+    @add_straggler(edit senders, at, number)
   }
 
-  if @tracks[at].blocks == 0 { @end_track(edit senders, at) }
+  prove @has_added(senders, settled, old senders, at, number)
+  prove @ledger(senders, at).has_accepted((old self).ledger(old senders, at), number)
+  proof editing(old self, old senders, self, senders, at)
+  proof track_is_valid(self, senders, at)
+  if @tracks[at].blocks == 0 {
+    proof ledgers.stragglers_take_blocks(@shares(at))
+    @end_track(edit senders, at)
+  }
+}
+
+// A lone gap of one number, which is the usual kind, closes without its tail being written.
+inline fn Stragglers.close_lone_gap(
+  edit self,
+  edit senders: Senders,
+  at: TrackNumber,
+  number: u64,
+) {
+  proved require @is_ready(senders) and at < @track_count and @tracks[at].blocks == 0
+  proved require number == @tracks[at].top and @tracks[at].run.is_just_below(number)
+  claim @has_accepted(senders, old self, old senders, (old @tracks)[at].sender, number)
+  claim senders.has_same_senders(old senders)
+
+  spec before = @ledger(senders, at)
+  proof track_is_valid(self, senders, at)
+  proof ledgers.stragglers_take_blocks(before.shares)
+  tail = Run { first: number + 1, last: senders.next(@tracks[at].sender) -% 1 }
+  prove tail.first <= tail.last and before.tail_blocks() == tail.blocks()
+  @tail_blocks -= tail.block_count()
+  @tracks[at].run.last = tail.last
+  proof marking(old self, self, at)
+  proof editing(old self, senders, self, senders, at)
+  prove every n: u64 {
+    standing_by(@tracks[at].run, before.has_forgotten, n)
+      == if n == number { :seen } else { before.standing(n) }
+  }
+
+  @end_track(edit senders, at)
+}
+
+inline fn Stragglers.grow_upward(edit self, edit senders: Senders, at: TrackNumber, number: u64) {
+  proved require @can_add(senders, at, number) and @tracks[at].run.is_just_below(number)
+  claim @has_added(senders, old self, old senders, at, number)
+
+  spec before = @ledger(senders, at)
+  proof track_is_valid(self, senders, at)
+  @tracks[at].run.last = number
+  proof marking(old self, self, at)
+  @absorb(at, :above)
+  proof ledgers.closing_gap(
+    before,
+    Run { ..before.run, last: number },
+    @ledger(senders, at),
+    @current,
+    number,
+  )
+  if @tracks[at].run.last >= @tracks[at].top {
+    spec absorbed = self
+    @tracks[at].top = @tracks[at].run.last
+    @end_tail(edit senders, at)
+    proof marking(absorbed, self, at)
+  }
+}
+
+inline fn Stragglers.grow_downward(
+  edit self,
+  senders: ProofOnly<Senders>,
+  at: TrackNumber,
+  number: u64,
+) {
+  proved require @can_add(senders, at, number) and @tracks[at].run.is_just_above(number)
+  claim @has_added(senders, old self, senders, at, number)
+
+  spec before = @ledger(senders, at)
+  proof track_is_valid(self, senders, at)
+  @tracks[at].run.first = number
+  proof marking(old self, self, at)
+  @absorb(at, :below)
+  proof ledgers.closing_gap(
+    before,
+    Run { ..before.run, first: number },
+    @ledger(senders, at),
+    @current,
+    number,
+  )
+}
+
+inline fn Stragglers.add_straggler(edit self, edit senders: Senders, at: TrackNumber, number: u64) {
+  proved require @can_add(senders, at, number)
+  proved require not @tracks[at].run.is_just_below(number)
+    and not @tracks[at].run.is_just_above(number)
+  claim @has_added(senders, old self, old senders, at, number)
+
+  proof track_is_valid(self, senders, at)
+  _ = @write(at, Run.only(number))
+  proof ledgers.writing((old self).written(at), @written(at), @current, Run.only(number))
+  if number > @tracks[at].top {
+    spec written = self
+    @start_tail(edit senders, at, number, number)
+    proof marking(written, self, at)
+  }
+
+  prove @ledger(senders, at).is_sound(@current)
+  prove @ledger(senders, at).has_accepted((old self).ledger(old senders, at), number)
 }
 
 // Clears the oldest generation, and makes it the current one.
@@ -272,16 +426,43 @@ fn Stragglers.give_row(edit self, at: TrackNumber) {
 }
 
 fn Stragglers.start_track(edit self, edit senders: Senders, sender: Slot, run: Run) -> TrackNumber {
+  proved require @is_ready(senders) and @used() < @generation_size
+  proved require sender < senders.seats.size and not senders.seats[sender].is_vacant
+  proved require senders.seats[sender].track is none and senders.seats[sender].run == run
+  claim @is_valid(senders) and @knows_the_same(senders, old self, old senders)
+  claim result == old @track_count and @track_count == result + 1
+  claim identical(
+    @tracks,
+    (old @tracks).with_item_at(
+      result,
+      Track(sender, run, (old senders).seats[sender].has_forgotten),
+    ),
+  )
+
+  proof has_room_for_track(self, senders, sender)
+
   at: TrackNumber = @track_count
   @track_count += 1
+  @track_numbers = proof_only(@track_numbers.with_entry(sender, at))
   @tracks[at] = Track(sender, run, senders.has_forgotten(sender))
   senders.set_track(sender, at)
   senders.set_next(sender, 0)
+  proof starting_track(old self, old senders, self, senders, sender)
   at
 }
 
 // Gives a sender its run back, and moves the last track into the place of its own.
 fn Stragglers.end_track(edit self, edit senders: Senders, at: TrackNumber) {
+  spec track = (old self).track(at)
+  spec last = (old self).track(old @track_count - 1)
+
+  proved require at < @track_count and @is_valid_but(senders, at)
+  proved require track.blocks == 0 and track.run.first <= track.run.last
+  claim @has_ended(senders, old self, old senders, at)
+
+  proof has_room_for_row(self, at)
+  proof track_is_linked(self, senders, at)
+  proof track_is_linked(self, senders, @track_count - 1)
   senders.set_run(@tracks[at].sender, @tracks[at].run, @tracks[at].has_forgotten)
   if @tracks[at].row != no_row {
     @free_rows[@free_row_count] = @tracks[at].row
@@ -289,29 +470,57 @@ fn Stragglers.end_track(edit self, edit senders: Senders, at: TrackNumber) {
   }
 
   @track_count -= 1
+  @track_numbers = proof_only(@track_numbers.with_entry(last.sender, at).without(track.sender))
   if at != @track_count {
     @tracks[at] = @tracks[@track_count]
     senders.set_track(@tracks[at].sender, at)
   }
+
+  proof ending_track(old self, old senders, self, senders, at)
 }
 
 // Writes any tail into the current generation, which leaves the tail empty.
 fn Stragglers.settle(edit self, senders: Senders, at: TrackNumber) {
+  spec before = (old self).ledger(senders, at)
+
+  proved require @is_ready(senders) and @used() <= @generation_size and at < @track_count
+  claim @has_edited(senders, old self, senders, at) and @used() == (old self).used()
+  claim @is_ready(senders) and @tracks[at].blocks > 0
+  claim @ledger(senders, at).tail_end() == @tracks[at].top
+  claim every n: u64 { @ledger(senders, at).standing(n) == before.standing(n) }
+
+  proof track_is_valid(self, senders, at)
   last = senders.next(@tracks[at].sender) -% 1
   if not @tracks[at].has_tail or last == @tracks[at].top { return }
 
-  @tail_blocks -= @write(at, Run { first: @tracks[at].top + 1, last })
+  tail = Run { first: @tracks[at].top + 1, last }
+  proof ledgers.stragglers_take_blocks(before.shares)
+  prove identical(before.shares[@current], @share(at, @current))
+  prove @share(at, @current).leads_to(tail) == (blocks_in(before.shares) > 0)
+  blocks = @write(at, tail)
+  prove blocks == before.tail_blocks()
+  proof ledgers.writing((old self).written(at), @written(at), @current, tail)
+  spec written = self
+  @tail_blocks -= blocks
   @tracks[at].top = last
+  proof marking(written, self, at)
+  prove @ledger(senders, at).is_sound(@current)
+  proof editing(old self, senders, self, senders, at)
+  proof track_is_consistent(self, at)
 }
 
 // The tail has the numbers above `top`, up to `last`.
 fn Stragglers.start_tail(edit self, edit senders: Senders, at: TrackNumber, top: u64, last: u64) {
+  proved require senders.seats.get(@track(at).sender) is some(seat) and seat.track is not none
+
   @tracks[at].top = top
   @tracks[at].has_tail = true
   senders.set_next(@tracks[at].sender, last +% 1)
 }
 
 fn Stragglers.end_tail(edit self, edit senders: Senders, at: TrackNumber) {
+  proved require senders.seats.get(@track(at).sender) is some(seat) and seat.track is not none
+
   @tracks[at].has_tail = false
   senders.set_next(@tracks[at].sender, 0)
 }

@@ -69,3 +69,17 @@ proof fn stays_searchable(seats: [Seat], seed: u64, slot: Int, seat: Seat) {
   about is_searchable(seats.with_item_at(slot, seat), seed)
   claim is_searchable(seats.with_item_at(slot, seat), seed)
 }
+
+pub proof fn slots_are_counted(table: Senders, slots: [Slot]) {
+  require slots.all_distinct(slot => Int(slot))
+  require every slot in slots { slot < table.seats.size and not table.seats[slot].is_vacant }
+  claim slots.size <= table.size
+
+  taken = range_list(0, table.seats.size).filter(slot => not table.seats[slot].is_vacant)
+  prove taken.size == table.size
+  prove every slot in slots { taken.has(slot) } by {
+    prove range_list(0, table.seats.size)[slot] == slot
+  }
+
+  pigeonhole(slots, slot => Int(slot), taken)
+}

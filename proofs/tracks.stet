@@ -303,18 +303,26 @@ proof fn giving_row(before: Stragglers, after: Stragglers, at: Int) {
   prove after.has_exact_sizes()
 }
 
+// A sender that had no track has an empty one, at the end.
+spec fn Stragglers.has_appended(self, earlier: Stragglers, track: Track) -> Bool {
+  at = earlier.track_count
+  @has_same_room(earlier)
+    and @track_count == at + 1
+    and identical(@generations, earlier.generations)
+    and @free_rows == earlier.free_rows
+    and @free_row_count == earlier.free_row_count
+    and identical(@tracks, earlier.tracks.with_item_at(at, track))
+    and identical(@track_numbers, earlier.track_numbers.with_entry(track.sender, at))
+    and not earlier.track_numbers.has(track.sender)
+    and track == Track(track.sender, track.run, track.has_forgotten)
+}
+
 proof fn adding_track(before: Stragglers, after: Stragglers, track: Track) {
   spec at = before.track_count
 
-  require before.is_consistent(), after.has_same_room(before), after.track_count == at + 1
-  require identical(after.generations, before.generations)
-  require after.free_rows == before.free_rows, after.free_row_count == before.free_row_count
-  require identical(after.tracks, before.tracks.with_item_at(at, track))
-  require identical(after.track_numbers, before.track_numbers.with_entry(track.sender, at))
-  require not before.track_numbers.has(track.sender),
-    track == Track(track.sender, track.run, track.has_forgotten)
+  require before.is_consistent(), after.has_appended(before, track)
 
-  claim after.is_consistent()
+  claim after.is_consistent() and blocks_in(after.shares(at)) == 0
 
   unfold before.is_consistent()
   prove every position in 0..generation_count { after.shares(at)[position].has_form(:absent) }
@@ -385,4 +393,11 @@ proof fn removing_track(before: Stragglers, after: Stragglers, at: TrackNumber) 
   }
 
   prove after.has_exact_sizes()
+}
+
+proof fn has_room_for_row(stragglers: Stragglers, at: Int) {
+  require stragglers.is_consistent(), 0 <= at < stragglers.track_count
+  claim stragglers.tracks[at].row == no_row or stragglers.free_row_count < stragglers.free_rows.size
+
+  unfold stragglers.is_consistent()
 }
