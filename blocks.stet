@@ -187,7 +187,7 @@ pub fn Blocks.remove(edit self, key: Key, bits: u64) -> Bool {
 
 pub fn Blocks.clear(edit self) {
   claim @size == 0 and @capacity() == (old self).capacity()
-  claim every sender: Slot { @words(sender).size() == 0 }
+  claim every sender: Slot { identical(@words(sender), SpecMap<u64, u64>()) }
 
   for position in 0..@size {
     invariant @buckets.size == (old @buckets).size

@@ -267,7 +267,7 @@ pub fn Generation.clear_list(edit self, row: Row) -> Int {
 pub fn Generation.clear_table(edit self) {
   claim @has_same_room(old self) and @size == old @size - old @blocks.size and @blocks.size == 0
   claim every row: Row { identical(@list_in(row), (old self).list_in(row)) }
-  claim every slot: Slot { @blocks.words(slot).size() == 0 }
+  claim every slot: Slot { identical(@blocks.words(slot), SpecMap<u64, u64>()) }
 
   @size -= @blocks.size
   @blocks.clear()
