@@ -6,11 +6,14 @@
 
 pub module
 
+part proofs/history
+
 import ./blocks
+import ./ledgers { Standing }
 import ./runs { Run, offset_of }
 import ./schedule { Schedule }
-import ./senders { Senders, Slot }
-import ./stragglers { Stragglers }
+import ./senders { Senders, Slot, is_slot_for }
+import ./stragglers { Stragglers, counting_on, growing_run, room_needs_a_gap, starting, visiting }
 
 pub type BlockCount = blocks.BlockCount
 
@@ -52,35 +55,83 @@ pub unique type Detector {
   schedule: Schedule,
   // How often a generation filled up, so that the oldest was cleared before its time.
   pub readonly early_rotations: Int,
+  // For proofs: the sender and number of every message that `receive` has ever called new.
+  accepted: ProofOnly<History>,
+}
+  // It's never wrong about what it has accepted, though it may no longer know.
+  claim is_truthful(@stragglers, @senders, @accepted)
+  // Its counts are exact, and the current generation always has room for another block.
+  claim @stragglers.is_ready(@senders) and @stragglers.used() < @stragglers.generation_size
+  // Nothing is ever struck from the history.
+  claim every pub method { @accepted.has_all(old @accepted) }
+
+type History = SpecSet<(u64, u64)>
+
+// The package's promises. So a number that's higher than all of its sender's is always new.
+spec fn Verdict.is_right(self, accepted: History, sender: u64, number: u64) -> Bool {
+  match self {
+    :new => not accepted.has((sender, number))
+    :duplicate => accepted.has((sender, number))
+    :too_old => any higher: u64 { higher > number and accepted.has((sender, higher)) }
+  }
 }
 
 // Allocates all the memory that the detector will ever use.
 pub fn Detector.new(options: Options) -> Detector {
+  claim result.accepted.is_empty() and result.senders.capacity == options.max_senders
+  claim result.stragglers.generation_size == options.generation_size
+
+  table = Senders(options.max_senders, options.seed)
+  generations = Stragglers(options.generation_size, options.max_senders, options.seed)
+  proof starting(generations, table)
   Detector {
-    senders: Senders(options.max_senders, options.seed),
-    stragglers: Stragglers(options.generation_size, options.max_senders, options.seed),
+    senders: table,
+    stragglers: generations,
     schedule: Schedule(options.window),
     early_rotations: 0,
+    accepted: proof_only(SpecSet<(u64, u64)>()),
   }
 }
 
 pub fn Detector.sender_count(self) -> Size { @senders.size }
 
 // How many blocks of stragglers are held, in all the generations.
-pub fn Detector.straggler_blocks(self) -> Int { @stragglers.block_count() }
+pub fn Detector.straggler_blocks(self) -> Int {
+  // Stragglers only take room while some sender has a gap.
+  claim if every slot: Slot { @stragglers.is_unbroken(@senders, slot) } { result == 0 } by {
+    room_needs_a_gap(@stragglers, @senders)
+  }
+
+  @stragglers.block_count()
+}
 
 // Judges a message, and accepts it if it's new. `now` only decides when stragglers are forgotten,
 // so a wrong time can't make a message new twice.
 pub inline fn Detector.receive(edit self, sender: u64, number: u64, now: MonotonicTime) -> Verdict
     fails TooManySenders {
   claim never allocates
+  claim if succeeds { result.is_right(old @accepted, sender, number) }
+  claim @accepted
+    == if succeeds and result is :new {
+      (old @accepted).with_key((sender, number))
+    } else {
+      old @accepted
+    }
+
+  claim fails == (old self).is_full_for(sender)
+
+  // Unless a generation is cleared, it answers as `peek` would have, and forgets nothing.
+  claim if succeeds and now < old @schedule.due { result == (old self).verdict(sender, number) }
+  claim if now < old @schedule.due and @early_rotations == old @early_rotations {
+    @has_forgotten_nothing(old self)
+  }
 
   if now >= @schedule.due { @pass_time(now) }
-  @senders.visit(sender)
+  @visit(sender)
 
   // Nearly every message is its sender's next. Even behind a gap, that takes no more room unless it
   // begins a block.
-  if offset_of(number) != 0 and @senders.count_on(number) { return :new }
+  if offset_of(number) != 0 and @count_on(number) { return :new }
 
   @receive_other(sender, number, now)
 }
@@ -88,8 +139,14 @@ pub inline fn Detector.receive(edit self, sender: u64, number: u64, now: Monoton
 // Judges a message without accepting it, and without letting any time pass.
 pub fn Detector.peek(self, sender: u64, number: u64) -> Verdict fails TooManySenders {
   claim never allocates
+  claim if succeeds {
+    result.is_right(@accepted, sender, number) and result == @verdict(sender, number)
+  }
+
+  claim fails == @is_full_for(sender)
 
   slot = @senders.locate(sender)
+  proof finding(@stragglers, @senders, slot, sender)
   if @senders.is_vacant(slot) {
     @check_room()
     return :new
@@ -107,26 +164,84 @@ fn Detector.check_room(self) {
 }
 
 fn Detector.pass_time(edit self, now: MonotonicTime) {
-  for _ in 0..@schedule.advance(now) { @stragglers.rotate(edit @senders) }
+  claim @accepted == old @accepted and @senders.has_same_senders(old @senders)
+  claim every sender: u64 { @is_full_for(sender) == (old self).is_full_for(sender) } by {
+    same_slots(old @senders, @senders)
+  }
+
+  for _ in 0..@schedule.advance(now) {
+    invariant is_truthful(@stragglers, @senders, @accepted)
+      and @senders.has_same_senders(old @senders)
+    invariant @stragglers.is_ready(@senders) and @stragglers.used() < @stragglers.generation_size
+
+    spec (before, old_senders) = (@stragglers, @senders)
+    @stragglers.rotate(edit @senders)
+    proof rotating(before, old_senders, @stragglers, @senders, @accepted)
+  }
+}
+
+inline fn Detector.visit(edit self, sender: u64) {
+  claim @senders.recent_sender == sender and @has_same_answers(old self)
+
+  @senders.visit(sender)
+  proof visiting(@stragglers, old @senders, @senders)
+  proof same_answers(@stragglers, old @senders, @senders, @accepted)
+}
+
+// Accepts a number that's inside a block, if it's the recent sender's next.
+inline fn Detector.count_on(edit self, number: u64) -> Bool {
+  require offset_of(number) != 0
+  spec sender = old @senders.recent_sender
+
+  claim if result {
+    @has_received(old self, sender, number, :new)
+  } else {
+    identical(self, old self)
+  }
+
+  if not @senders.count_on(number) { return false }
+
+  proof counting_on(@stragglers, old @senders, @stragglers, @senders, Slot(@senders.recent_slot))
+  proof recording(@stragglers, old @senders, @stragglers, @senders, @accepted, number)
+  @accepted = proof_only(@accepted.with_key((sender, number)))
+  true
 }
 
 // Receives any other message from the recent sender. If it's the next after all, it begins a block.
 fn Detector.receive_other(edit self, sender: u64, number: u64, now: MonotonicTime) -> Verdict {
+  proved require sender == @senders.recent_sender
+  proved require number % 64 == 0 or number != @senders.seats[@senders.recent_slot].next
+  claim if succeeds {
+    @has_received(old self, sender, number, result)
+  } else {
+    identical(self, old self)
+  }
+
+  claim fails == (old self).is_full_for(sender)
+
   slot = Slot(@senders.recent_slot)
+  proof finding(@stragglers, @senders, slot, sender)
   if number % senders.checkpoint != 0 and @senders.count_on(number) {
     @stragglers.count_tail_blocks(Int(@senders.has_track(slot)))
+    proof counting_on(old @stragglers, old @senders, @stragglers, @senders, slot)
   } else if @senders.is_vacant(slot) {
     @check_room()
     @senders.add(slot, sender, Run.only(number))
+    proof growing_run(@stragglers, old @senders, @senders, slot, number)
   } else {
     verdict = @judge(slot, number)
     if verdict is not :new { return verdict }
     @stragglers.accept(edit @senders, slot, number)
   }
 
+  proof recording(old @stragglers, old @senders, @stragglers, @senders, @accepted, number)
+  @accepted = proof_only(@accepted.with_key((sender, number)))
+
   // Making room afterward means that no run moves between judging a number and storing it.
   if @stragglers.is_current_full() {
+    spec (full, full_senders) = (@stragglers, @senders)
     @stragglers.rotate(edit @senders)
+    proof rotating(full, full_senders, @stragglers, @senders, @accepted)
     @schedule.restart(now)
     @early_rotations += 1
   }
@@ -135,7 +250,13 @@ fn Detector.receive_other(edit self, sender: u64, number: u64, now: MonotonicTim
 }
 
 fn Detector.judge(self, slot: Slot, number: u64) -> Verdict {
+  proved require slot < @senders.seats.size and not @senders.seats[slot].is_vacant
+  claim result == verdict_for(@stragglers.standing(@senders, slot, number))
+  claim result.is_right(@accepted, @senders.seats[slot].sender, number)
+
   run = @stragglers.run_of(@senders, slot)
+  proof finding_sender(@stragglers, @senders, slot)
+  prove standing_of(@stragglers, @senders, @senders.seats[slot].sender, run.first) is :seen
   if run.has(number) or @stragglers.has(@senders, slot, number) { return :duplicate }
 
   // Whatever has been forgotten lies below the run.

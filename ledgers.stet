@@ -185,6 +185,38 @@ pub spec fn Ledger.has_faded(self, earlier: Ledger) -> Bool {
   @is_absorbed() and not @has_tail and every n: u64 { earlier.standing(n).fades_to(@standing(n)) }
 }
 
+pub spec fn Ledger.is_unbroken(self) -> Bool {
+  opaque
+
+  every low: u64 {
+    every high: u64 {
+      if @standing(low) is :seen and @standing(high) is :seen {
+        every n: u64 {
+          if low < n < high { @standing(n) is :seen }
+        }
+      }
+    }
+  }
+}
+
+pub proof fn stragglers_need_a_gap(ledger: Ledger, current: Int) {
+  require ledger.is_sound(current), ledger.is_unbroken()
+  claim ledger.tail_end() == ledger.top and every n: u64 { not any_holds(ledger.shares, n) }
+
+  run = ledger.run
+  prove ledger.standing(run.first) is :seen and ledger.standing(run.last) is :seen
+  prove run.first == 0 or ledger.standing(run.first - 1) is not :seen
+  prove run.last == u64.max_value() or ledger.standing(run.last + 1) is not :seen
+  prove every n: u64 {
+    if ledger.standing(n) is :seen { run.has(n) }
+  }
+
+  prove ledger.tail_end() == ledger.top or ledger.standing(ledger.tail_end()) is :seen
+  prove every n: u64 {
+    if any_holds(ledger.shares, n) { ledger.standing(n) is :seen and not run.has(n) }
+  }
+}
+
 pub proof fn stragglers_take_blocks(shares: [Share]) {
   claim every position in 0..shares.size { shares[position].blocks() <= blocks_in(shares) }
   claim every n: u64 {

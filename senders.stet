@@ -172,7 +172,7 @@ pub inline fn Senders.count_on(edit self, number: u64) -> Bool {
   claim if result {
     @seats == (old @seats).with_item_at(@recent_slot, seat.counted_on())
   } else {
-    @seats == old @seats
+    identical(self, old self)
   }
 
   if number != @entries[@recent_slot].load_le64(next_at) { return false }

@@ -11,7 +11,9 @@
 part proofs/tracks, proofs/standings, proofs/rotation
 
 import ./blocks { BlockCount, Key, entries_are_complete }
-import ./generation { Form, Generation, Owner, Row, Share, highest_is_held, no_row, words_hold }
+import ./generation {
+  Form, Generation, Owner, Row, Share, blocks_need_numbers, highest_is_held, no_row, words_hold,
+}
 import ./ledgers { Ledger, Standing, any_holds, blocks_in, standing_by }
 import ./runs { Run, highest_in }
 import ./senders { Seat, SenderCount, Senders, Slot, TrackNumber, slots_are_counted }
@@ -86,6 +88,8 @@ pub fn Stragglers.new(
 
 // The blocks in use, in all the generations.
 pub fn Stragglers.block_count(self) -> Int {
+  claim result == @blocks()
+
   @tail_blocks + @generations.sum(generation => generation.size)
 }
 
@@ -97,8 +101,11 @@ pub fn Stragglers.is_current_full(self) -> Bool {
 pub fn Stragglers.count_tail_blocks(edit self, count: Int) { @tail_blocks += count }
 
 pub fn Stragglers.run_of(self, senders: Senders, sender: Slot) -> Run {
+  proved require @is_valid(senders)
   proved require sender < senders.seats.size and not senders.seats[sender].is_vacant
+  claim @standing(senders, sender, result.first) is :seen
 
+  proof slot_is_valid(self, senders, sender)
   if senders.has_track(sender) { @tracks[senders.track(sender)].run } else { senders.run(sender) }
 }
 

@@ -87,3 +87,22 @@ proof fn ends_in_block(table: Blocks, sender: Slot, highest: u64) {
     }
   }
 }
+
+pub proof fn blocks_need_numbers(generation: Generation, owner: Owner) {
+  spec share = generation.share(owner)
+
+  require every n: u64 { not share.holds(n) }
+
+  claim share.blocks() == 0
+
+  if share.list is some(list) {
+    prove every n: u64 { not list.holds(n) } by { prove not share.holds(n) }
+    stretches.blocks_need_numbers(list)
+  }
+
+  if share.words.keys().first() is some(block) and share.words.get(block) is some(bits) {
+    blocks.no_block_is_empty(generation.blocks, owner.slot)
+    prove has_bit(bits, bits.trailing_zeros())
+    prove share.holds(block * 64 + u64(bits.trailing_zeros()))
+  }
+}

@@ -74,6 +74,30 @@ spec fn Stragglers.tails(self, senders: Senders) -> List<Int> {
   range_list(0, @track_count).map(at => @ledger(senders, at).tail_blocks())
 }
 
+pub spec fn Stragglers.blocks(self) -> Int {
+  @tail_blocks + @generations.sum(generation => generation.size)
+}
+
+// There's no gap between the numbers that the sender is known to have sent.
+pub spec fn Stragglers.is_unbroken(self, senders: Senders, sender: Slot) -> Bool {
+  opaque
+
+  every low: u64 {
+    every high: u64 {
+      if @standing(senders, sender, low) is :seen and @standing(senders, sender, high) is :seen {
+        every n: u64 {
+          if low < n < high { @standing(senders, sender, n) is :seen }
+        }
+      }
+    }
+  }
+}
+
+pub spec fn Stragglers.has_counted(self, earlier: Stragglers, blocks: Int) -> Bool {
+  identical(self, Stragglers { ..earlier, tail_blocks: @tail_blocks })
+    and @tail_blocks == earlier.tail_blocks + blocks
+}
+
 pub spec fn Stragglers.is_new(self, max_senders: Int) -> Bool {
   @is_consistent()
     and @track_count == 0
@@ -236,6 +260,15 @@ proof fn track_is_valid(stragglers: Stragglers, senders: Senders, at: Int) {
   prove stragglers.tails(senders)[at] <= stragglers.tails(senders).sum()
 }
 
+proof fn slot_is_valid(stragglers: Stragglers, senders: Senders, sender: Slot) {
+  require stragglers.is_valid(senders), sender < senders.seats.size
+  claim if senders.seats[sender].track is some(at) { stragglers.written(at).is_absorbed() }
+
+  unfold stragglers.is_valid(senders)
+  slots_are_linked(stragglers, senders)
+  if senders.seats[sender].track is some(at) { track_is_valid(stragglers, senders, at) }
+}
+
 proof fn editing(
   before: Stragglers,
   old_senders: Senders,
@@ -307,6 +340,91 @@ pub proof fn growing_run(
 
   prove stragglers.tails(senders) == stragglers.tails(old_senders)
   prove was.is_vacant or now.run.has(was.run.first)
+}
+
+pub proof fn starting(stragglers: Stragglers, senders: Senders) {
+  require stragglers.is_new(senders.capacity), every seat in senders.seats { seat.is_vacant }
+  claim stragglers.is_ready(senders)
+
+  unfold stragglers.is_consistent()
+  prove stragglers.is_linked(senders)
+}
+
+pub proof fn visiting(stragglers: Stragglers, old_senders: Senders, senders: Senders) {
+  require stragglers.is_ready(old_senders)
+  require senders.seats == old_senders.seats, senders.capacity == old_senders.capacity
+  claim stragglers.is_ready(senders)
+  claim every slot: Slot {
+    every n: u64 {
+      stragglers.standing(senders, slot, n) == stragglers.standing(old_senders, slot, n)
+    }
+  }
+
+  unfold stragglers.is_valid(old_senders)
+  prove stragglers.is_linked(senders)
+  prove stragglers.tails(senders) == stragglers.tails(old_senders)
+}
+
+// A sender's next number is surely new, and counting on adds it to the run or the tail.
+pub proof fn counting_on(
+  before: Stragglers,
+  old_senders: Senders,
+  after: Stragglers,
+  senders: Senders,
+  sender: Slot,
+) {
+  require before.is_ready(old_senders),
+    senders.has_same_senders(old_senders),
+    sender < senders.seats.size
+
+  spec seat = old_senders.seats[sender]
+  spec begun = Int(seat.track is not none and seat.next % 64 == 0)
+
+  require seat.next != 0, senders.seats == old_senders.seats.with_item_at(sender, seat.counted_on())
+  require after.has_counted(before, begun)
+
+  claim before.standing(old_senders, sender, seat.next) is :unseen
+  claim after.has_accepted(senders, before, old_senders, sender, seat.next)
+
+  unfold before.is_valid(old_senders)
+  slots_are_linked(before, old_senders)
+  if seat.track is some(at) {
+    track_is_valid(before, old_senders, at)
+    stays_consistent(before, after)
+    (was, now) = (before.ledger(old_senders, at), after.ledger(senders, at))
+    prove was.has_tail and was.standing(seat.next) is :unseen
+    prove now.is_sound(after.current) and now.has_accepted(was, seat.next)
+    prove now.tail_blocks() == was.tail_blocks() + begun
+    editing(before, old_senders, after, senders, at)
+  } else {
+    growing_run(before, old_senders, senders, sender, seat.next)
+  }
+}
+
+// A track's run is followed or preceded by a gap, and then a straggler. With no track, no room is
+// taken.
+pub proof fn room_needs_a_gap(stragglers: Stragglers, senders: Senders) {
+  require stragglers.is_ready(senders), every slot: Slot { stragglers.is_unbroken(senders, slot) }
+  claim stragglers.blocks() == 0
+
+  if stragglers.track_count > 0 {
+    track_is_valid(stragglers, senders, 0)
+    (sender, ledger) = (stragglers.tracks[0].sender, stragglers.ledger(senders, 0))
+    prove stragglers.is_unbroken(senders, sender)
+    prove ledger.is_unbroken()
+    ledgers.stragglers_need_a_gap(ledger, stragglers.current)
+    prove every position in 0..generation_count { ledger.shares[position].blocks() == 0 } by {
+      prove every n: u64 { not ledger.shares[position].holds(n) }
+      blocks_need_numbers(stragglers.generations[position], stragglers.tracks[0].owner())
+    }
+
+    prove blocks_in(ledger.shares) == 0
+  }
+
+  prove stragglers.track_count == 0
+  unfold stragglers.is_valid(senders)
+  unfold stragglers.is_consistent()
+  prove every generation in stragglers.generations { generation.size == 0 }
 }
 
 proof fn starting_track(

@@ -86,6 +86,13 @@ pub proof fn numbers_take_blocks(list: Stretches) {
   takes_blocks(list.edges[..list.count], list.count)
 }
 
+pub proof fn blocks_need_numbers(list: Stretches) {
+  require every n: u64 { not list.holds(n) }
+  claim list.blocks() == 0
+
+  if list.count > 0 { holds_edge(list, 0) }
+}
+
 proof fn blocks_grow(edges: [Offset], fewer: Int, more: Int) {
   require 0 <= fewer <= more, 2 * more <= edges.size
   claim blocks_in(edges, 2 * fewer) <= blocks_in(edges, 2 * more)

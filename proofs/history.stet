@@ -1,0 +1,198 @@
+// Ties what the detector remembers of each slot to the history of each sender.
+
+part of dedup
+
+// The sender's slot, or one past the last if it has none.
+spec fn slot_of(table: Senders, sender: u64) -> Slot {
+  opaque
+
+  claim if result < table.seats.size {
+    table.seats[result].is_held_by(sender)
+  } else {
+    result == table.seats.size and every seat in table.seats { not seat.is_held_by(sender) }
+  }
+
+  Slot(table.seats.find_where(seat => seat.is_held_by(sender)) else table.seats.size)
+}
+
+spec fn standing_of(stragglers: Stragglers, table: Senders, sender: u64, number: u64) -> Standing {
+  opaque
+
+  stragglers.standing(table, slot_of(table, sender), number)
+}
+
+spec fn is_truthful(stragglers: Stragglers, table: Senders, accepted: History) -> Bool {
+  opaque
+
+  every sender: u64 {
+    every n: u64 {
+      standing_of(stragglers, table, sender, n)
+        != if accepted.has((sender, n)) { :unseen } else { :seen }
+    }
+  }
+}
+
+spec fn verdict_for(standing: Standing) -> Verdict {
+  match standing {
+    :unseen => :new
+    :seen => :duplicate
+    :unknown => :too_old
+  }
+}
+
+spec fn Detector.verdict(self, sender: u64, number: u64) -> Verdict {
+  verdict_for(standing_of(@stragglers, @senders, sender, number))
+}
+
+// The table has all the senders that it can hold, and this isn't one of them.
+spec fn Detector.is_full_for(self, sender: u64) -> Bool {
+  @senders.size == @senders.capacity and slot_of(@senders, sender) == @senders.seats.size
+}
+
+spec fn Detector.has_forgotten_nothing(self, earlier: Detector) -> Bool {
+  every sender: u64 {
+    every n: u64 {
+      if @verdict(sender, n) is :too_old { earlier.verdict(sender, n) is :too_old }
+    }
+  }
+}
+
+spec fn Detector.has_same_answers(self, earlier: Detector) -> Bool {
+  (every sender: u64 { @is_full_for(sender) == earlier.is_full_for(sender) })
+    and every sender: u64 {
+      every n: u64 { @verdict(sender, n) == earlier.verdict(sender, n) }
+    }
+}
+
+// What `receive` does once time has passed.
+spec fn Detector.has_received(
+  self,
+  earlier: Detector,
+  sender: u64,
+  number: u64,
+  verdict: Verdict,
+) -> Bool {
+  verdict == earlier.verdict(sender, number)
+    and verdict.is_right(earlier.accepted, sender, number)
+    and identical(
+      @accepted,
+      if verdict is :new { earlier.accepted.with_key((sender, number)) } else { earlier.accepted },
+    )
+    and (@early_rotations != earlier.early_rotations or @has_forgotten_nothing(earlier))
+}
+
+proof fn finding(stragglers: Stragglers, table: Senders, slot: Slot, sender: u64) {
+  require is_slot_for(table.seats, slot, sender)
+  claim slot_of(table, sender) == if table.seats[slot].is_vacant { table.seats.size } else { slot }
+  claim every n: u64 {
+    standing_of(stragglers, table, sender, n) == stragglers.standing(table, slot, n)
+  }
+}
+
+proof fn finding_sender(stragglers: Stragglers, table: Senders, slot: Slot) {
+  require slot < table.seats.size, not table.seats[slot].is_vacant
+
+  spec sender = table.seats[slot].sender
+
+  claim every n: u64 {
+    standing_of(stragglers, table, sender, n) == stragglers.standing(table, slot, n)
+  }
+
+  senders.senders_are_distinct(table, slot)
+  finding(stragglers, table, slot, sender)
+}
+
+proof fn same_slots(old_table: Senders, table: Senders) {
+  require table.has_same_senders(old_table) or table.seats == old_table.seats
+  claim every sender: u64 { slot_of(table, sender) == slot_of(old_table, sender) } by {
+    if slot_of(table, sender) < table.seats.size {
+      senders.senders_are_distinct(table, slot_of(table, sender))
+    }
+  }
+}
+
+proof fn same_answers(
+  stragglers: Stragglers,
+  old_table: Senders,
+  table: Senders,
+  accepted: History,
+) {
+  require is_truthful(stragglers, old_table, accepted), stragglers.is_ready(old_table)
+  require table.seats == old_table.seats, table.capacity == old_table.capacity
+  claim every sender: u64 { slot_of(table, sender) == slot_of(old_table, sender) }
+  claim every sender: u64 {
+    every n: u64 {
+      standing_of(stragglers, table, sender, n) == standing_of(stragglers, old_table, sender, n)
+    }
+  }
+
+  claim is_truthful(stragglers, table, accepted)
+
+  visiting(stragglers, old_table, table)
+  same_slots(old_table, table)
+}
+
+proof fn rotating(
+  before: Stragglers,
+  old_table: Senders,
+  after: Stragglers,
+  table: Senders,
+  accepted: History,
+) {
+  require is_truthful(before, old_table, accepted)
+  require table.has_same_senders(old_table), after.has_faded(table, before, old_table)
+  claim is_truthful(after, table, accepted)
+
+  same_slots(old_table, table)
+  prove every sender: u64 {
+    every n: u64 {
+      standing_of(before, old_table, sender, n).fades_to(standing_of(after, table, sender, n))
+    }
+  }
+}
+
+// A new number has been accepted from the recent sender.
+proof fn recording(
+  before: Stragglers,
+  old_table: Senders,
+  after: Stragglers,
+  table: Senders,
+  accepted: History,
+  number: u64,
+) {
+  spec (slot, recent) = (Slot(old_table.recent_slot), old_table.recent_sender)
+
+  require is_truthful(before, old_table, accepted),
+    before.standing(old_table, slot, number) is :unseen
+  require after.has_accepted(table, before, old_table, slot, number)
+  require table.seats.size == old_table.seats.size, table.seats[slot].is_held_by(recent)
+  require every other in 0..table.seats.size {
+    (was, now) = (old_table.seats[other], table.seats[other])
+    other == slot or (now.is_vacant == was.is_vacant and now.sender == was.sender)
+  }
+
+  claim standing_of(before, old_table, recent, number) is :unseen
+    and not accepted.has((recent, number))
+  claim every sender: u64 {
+    every n: u64 {
+      standing_of(after, table, sender, n)
+        == if sender == recent and n == number {
+          :seen
+        } else {
+          standing_of(before, old_table, sender, n)
+        }
+    }
+  }
+
+  claim is_truthful(after, table, accepted.with_key((recent, number)))
+
+  finding(before, old_table, slot, recent)
+  finding(after, table, slot, recent)
+  prove every sender: u64 {
+    sender == recent or slot_of(table, sender) == slot_of(old_table, sender)
+  } by {
+    if slot_of(table, sender) < table.seats.size {
+      senders.senders_are_distinct(table, slot_of(table, sender))
+    }
+  }
+}
