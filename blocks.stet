@@ -35,6 +35,7 @@ pub type Blocks {
   heights: ProofOnly<List<Height>>,
 }
   claim @buckets.size == @entries.size == @heights.size
+  claim every height in @heights { height.value > 0 }
   claim 1 <= @entries.size <= 1 << 29 and @size <= @entries.size
   claim has_contents(@entries, @size, @contents, @positions)
   claim has_counts(@entries, @size, @contents)
@@ -71,7 +72,7 @@ pub fn Blocks.new(capacity: BlockCount, seed: u64) -> Blocks {
     size: 0,
     contents: proof_only(SpecMap<Slot, Words>()),
     positions: proof_only(SpecMap<Key, Size>()),
-    heights: proof_only(range_list(0, capacity).map(_ => Height { value: 0 })),
+    heights: proof_only(range_list(0, capacity).map(_ => Height { value: 1 })),
   }
 }
 
@@ -218,6 +219,7 @@ fn Blocks.find(self, key: Key) -> u32? {
   bucket = bucket_of(key, @seed, @buckets.size)
   var link = @buckets[bucket]
   while link != 0 {
+    decreases height_of(@heights, link)
     invariant is_in_chain(@entries, Live { size: @size }, @seed, bucket, link)
     invariant if @words(key.sender).has(key.block) {
       link != 0 and height_of(@heights, link) >= height_of(@heights, @position_of(key) + 1)
@@ -252,6 +254,7 @@ fn redirect(
   }
 
   while entries[link - 1].next != from {
+    decreases height_of(heights, link) - height_of(heights, from)
     invariant link != 0 and is_in_chain(entries, live, seed, bucket, link)
     invariant height_of(heights, link) > height_of(heights, from)
 

@@ -110,6 +110,8 @@ pub fn Detector.straggler_blocks(self) -> Int {
 pub inline fn Detector.receive(edit self, sender: u64, number: u64, now: MonotonicTime) -> Verdict
     fails TooManySenders {
   claim never allocates
+  claim never panics except [counter_is_full]
+  claim terminates
   claim if succeeds { result.is_right(old @accepted, sender, number) }
   claim @accepted
     == if succeeds and result is :new {
@@ -139,6 +141,8 @@ pub inline fn Detector.receive(edit self, sender: u64, number: u64, now: Monoton
 // Judges a message without accepting it, and without letting any time pass.
 pub fn Detector.peek(self, sender: u64, number: u64) -> Verdict fails TooManySenders {
   claim never allocates
+  claim never panics
+  claim terminates
   claim if succeeds {
     result.is_right(@accepted, sender, number) and result == @verdict(sender, number)
   }
@@ -243,11 +247,13 @@ fn Detector.receive_other(edit self, sender: u64, number: u64, now: MonotonicTim
     @stragglers.rotate(edit @senders)
     proof rotating(full, full_senders, @stragglers, @senders, @accepted)
     @schedule.restart(now)
-    @early_rotations += 1
+    @early_rotations = @early_rotations.checked_add(1) else counter_is_full()
   }
 
   :new
 }
+
+fn counter_is_full() -> never { panic("there have been 2^63 early rotations") }
 
 fn Detector.judge(self, slot: Slot, number: u64) -> Verdict {
   proved require slot < @senders.seats.size and not @senders.seats[slot].is_vacant

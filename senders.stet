@@ -191,7 +191,8 @@ pub fn Senders.prefetch(self, sender: u64) {
 }
 
 pub fn Senders.is_vacant(self, slot: Slot) -> Bool {
-  claim slot < @seats.size and result == @seats[slot].is_vacant
+  proved require slot < @seats.size
+  claim result == @seats[slot].is_vacant
 
   @state(slot) == 0
 }
@@ -211,7 +212,8 @@ pub fn Senders.add(edit self, slot: Slot, sender: u64, run: Run) {
 }
 
 pub fn Senders.next(self, slot: Slot) -> u64 {
-  claim slot < @seats.size and result == @seats[slot].next
+  proved require slot < @seats.size
+  claim result == @seats[slot].next
 
   @entries[slot].load_le64(next_at)
 }
@@ -227,13 +229,15 @@ pub fn Senders.set_next(edit self, slot: Slot, next: u64) {
 
 // A sender that has stragglers has a track, which holds its run for it.
 pub fn Senders.has_track(self, slot: Slot) -> Bool {
-  claim slot < @seats.size and result == (@seats[slot].track is not none)
+  proved require slot < @seats.size
+  claim result == (@seats[slot].track is not none)
 
   @state(slot) >= track_flag
 }
 
 pub fn Senders.track(self, slot: Slot) -> TrackNumber {
-  claim slot < @seats.size and @seats[slot].track == result
+  proved require slot < @seats.size and @seats[slot].track is not none
+  claim @seats[slot].track == result
 
   @state(slot) - track_flag
 }
@@ -307,9 +311,12 @@ fn Senders.state(self, slot: Size) -> u32 { @entries[slot].load_le32(state_at) }
 inline fn Senders.search(self, sender: u64) -> Size {
   claim is_slot_for(@seats, result, sender) and is_reachable(@seats, @seed, result, sender)
 
+  spec vacant = @seats.find_where(seat => seat.is_vacant) else 0
+  prove @seats[vacant].is_vacant
   var slot = @home_of(sender)
   @prefetch_after(slot)
   while @entries[slot].load_le64(sender_at) != sender and @state(slot) != 0 {
+    decreases if slot <= vacant { vacant - slot } else { vacant - slot + @seats.size }
     invariant slot < @seats.size and is_reachable(@seats, @seed, slot, sender)
     invariant every other, seat in @seats {
       if seat.is_held_by(sender) {

@@ -98,7 +98,11 @@ pub fn Stragglers.is_current_full(self) -> Bool {
 }
 
 // Takes the room for blocks that a tail has grown into.
-pub fn Stragglers.count_tail_blocks(edit self, count: Int) { @tail_blocks += count }
+pub fn Stragglers.count_tail_blocks(edit self, count: Int) {
+  proved require @used() < @generation_size and 0 <= count <= 1
+
+  @tail_blocks += count
+}
 
 pub fn Stragglers.run_of(self, senders: Senders, sender: Slot) -> Run {
   proved require @is_valid(senders)
@@ -111,15 +115,17 @@ pub fn Stragglers.run_of(self, senders: Senders, sender: Slot) -> Run {
 
 // Whether any number that was accepted from this sender has been forgotten.
 pub fn Stragglers.has_forgotten(self, senders: Senders, sender: Slot) -> Bool {
+  proved require @is_valid(senders)
   proved require sender < senders.seats.size and not senders.seats[sender].is_vacant
 
   if not senders.has_track(sender) { return senders.has_forgotten(sender) }
 
+  proof slot_is_valid(self, senders, sender)
   @tracks[senders.track(sender)].has_forgotten
 }
 
 pub fn Stragglers.has(self, senders: Senders, sender: Slot, number: u64) -> Bool {
-  proved require @is_valid(senders)
+  proved require @is_valid(senders) and sender < senders.seats.size
   claim result == @holds(senders, sender, number)
 
   if not senders.has_track(sender) { return false }
@@ -427,8 +433,8 @@ fn Stragglers.move_past_table(edit self, senders: Senders) {
     invariant every at in 0..Int(@track_count) { is_past_entries(@tracks[at], table, position) }
 
     (key, bits) = @generations[@current].blocks.entry(position)
-    (at, highest) = (senders.track(key.sender), highest_in(key.block, bits))
     proof entry_has_track(old self, senders, key)
+    (at, highest) = (senders.track(key.sender), highest_in(key.block, bits))
     proof highest_is_held(table.words(key.sender), key.block, bits, highest)
     prove @shares(at)[@current].holds(highest)
     spec earlier = self
@@ -510,8 +516,13 @@ fn Stragglers.clear_table(edit self, senders: Senders) {
     }
 
     (key, _) = @generations[@current].blocks.entry(position)
-    at = senders.track(key.sender)
     proof entry_has_track(old self, senders, key)
+    at = senders.track(key.sender)
+    proof track_is_consistent(old self, at)
+    proof ledgers.stragglers_take_blocks((old self).shares(at))
+    proof blocks.counts_are_bounded(table, position + 1, key.sender)
+    prove table.words(key.sender).size() <= (old self).shares(at)[@current].blocks()
+    prove @tracks[at].blocks > 0
     @tracks[at].blocks -= 1
     spec counted = counted.with_item_at(at, counted[at] + 1)
   }
@@ -707,6 +718,7 @@ fn Stragglers.write(edit self, at: TrackNumber, numbers: Run) -> Int {
   size = generation.size
   generation.add(track.owner(), edit track.forms[@current], numbers)
   added = generation.size - size
+  prove track.blocks + added < 1 << 32 by { track_is_bounded(old self, at) }
   track.blocks += u32(added)
   proof changing_share(old self, self, at, @current)
   added
@@ -725,6 +737,7 @@ inline fn Stragglers.absorb(edit self, at: TrackNumber, direction: Direction) {
 
   var position: Position = @current, left = generation_count
   while left > 0 {
+    decreases (u64.max_value() - @tracks[at].run.last, @tracks[at].run.first, left)
     invariant @has_absorbed(old self, at, direction) and 0 <= left <= generation_count
     invariant every other in 0..generation_count {
       ahead = if other > position { other - position } else { other - position + generation_count }

@@ -303,3 +303,8 @@ pub proof fn entries_are_complete(table: Blocks) {
     if table.words(key.sender).has(key.block) { table.position_of(key) < table.size }
   }
 }
+
+pub proof fn counts_are_bounded(table: Blocks, position: Int, sender: Slot) {
+  require 0 <= position <= table.size
+  claim table.count_before(position, sender) <= table.words(sender).size()
+}

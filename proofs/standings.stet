@@ -262,7 +262,9 @@ proof fn track_is_valid(stragglers: Stragglers, senders: Senders, at: Int) {
 
 proof fn slot_is_valid(stragglers: Stragglers, senders: Senders, sender: Slot) {
   require stragglers.is_valid(senders), sender < senders.seats.size
-  claim if senders.seats[sender].track is some(at) { stragglers.written(at).is_absorbed() }
+  claim if senders.seats[sender].track is some(at) {
+    at < stragglers.track_count and stragglers.written(at).is_absorbed()
+  }
 
   unfold stragglers.is_valid(senders)
   slots_are_linked(stragglers, senders)

@@ -212,6 +212,19 @@ proof fn track_is_consistent(stragglers: Stragglers, at: Int) {
   }
 }
 
+proof fn track_is_bounded(stragglers: Stragglers, at: Int) {
+  require stragglers.is_consistent(), 0 <= at < stragglers.track_count
+  claim stragglers.tracks[at].blocks <= generation_count * stragglers.generation_size
+
+  unfold stragglers.is_consistent()
+  track_is_consistent(stragglers, at)
+  prove every position in 0..generation_count {
+    stragglers.shares(at)[position].blocks() <= stragglers.generation_size
+  } by {
+    prove stragglers.sizes(position)[at] <= stragglers.sizes(position).sum()
+  }
+}
+
 // One track has changed, with its share of one generation.
 proof fn changing_share(before: Stragglers, after: Stragglers, at: Int, changed: Position) {
   require before.is_consistent(), 0 <= at < before.track_count, after.has_same_tracks(before)
