@@ -7,6 +7,7 @@ pub type Window = Duration where it > 0s
 // `opened` is when the current generation began to take stragglers.
 // No rotation is due before `due`, which lets a caller skip `advance` with one comparison.
 pub type Schedule { period: Window, opened: MonotonicTime, pub readonly due: MonotonicTime }
+  claim @due - @opened <= @period
 
 pub fn Schedule.new(window: Window) -> Schedule {
   // A straggler that arrives as its generation closes has only the other generations' periods left.
@@ -40,6 +41,8 @@ pub fn Schedule.advance(edit self, now: MonotonicTime) -> Int {
 
 // Gives a whole period to a generation that was opened early.
 pub fn Schedule.restart(edit self, now: MonotonicTime) {
+  claim @opened == max(old @opened, now) and @period == old @period
+
   if now > @opened { @open_at(now) }
 }
 
