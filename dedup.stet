@@ -9,7 +9,7 @@ pub module
 part proofs/history
 
 import ./blocks
-import ./ledgers { Standing }
+import ./proofs/ledgers { Standing }
 import ./runs { Run, offset_of }
 import ./schedule { Schedule }
 import ./senders { Senders, Slot, is_slot_for }

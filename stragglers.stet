@@ -14,7 +14,7 @@ import ./blocks { BlockCount, Key, entries_are_complete }
 import ./generation {
   Form, Generation, Owner, Row, Share, blocks_need_numbers, highest_is_held, no_row, words_hold,
 }
-import ./ledgers { Ledger, Standing, any_holds, blocks_in, standing_by }
+import ./proofs/ledgers { Ledger, Standing, any_holds, blocks_in, standing_by }
 import ./runs { Run, highest_in }
 import ./senders { Seat, SenderCount, Senders, Slot, TrackNumber, slots_are_counted }
 

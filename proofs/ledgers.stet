@@ -3,9 +3,9 @@
 // The lemmas say why each kind of change keeps the package's promises. stragglers.stet proves that
 // it makes only those changes.
 
-import ./generation { Share, is_absorption }
-import ./runs { Run }
-import ./stragglers { generation_count }
+import ../generation { Share, is_absorption }
+import ../runs { Run }
+import ../stragglers { generation_count }
 
 // What's remembered of a number.
 pub type Standing =
