@@ -126,8 +126,6 @@ pub fn Blocks.add(edit self, key: Key, bits: u64) -> Bool {
   prove every sender: Slot {
     count_in(@entries, @size + 1, sender)
       == count_in(old @entries, @size, sender) + Int(sender == key.sender)
-  } by {
-    counting_change(old @entries, @entries, @size, @size, sender)
   }
 
   @size += 1
@@ -191,7 +189,6 @@ pub fn Blocks.clear(edit self) {
   claim every sender: Slot { identical(@words(sender), SpecMap<u64, u64>()) }
 
   for position in 0..@size {
-    invariant @buckets.size == (old @buckets).size
     invariant every bucket, link in @buckets {
       link == 0 or link == (old @buckets)[bucket] > position
     }
@@ -245,7 +242,6 @@ fn redirect(
   proved require is_chained(buckets, entries, live, heights, seed) and live.has(from - 1)
   claim is_redirected(old buckets, old entries, buckets, entries, live, from, to)
 
-  proof has_one_link(buckets, entries, live, heights, seed, from)
   bucket = bucket_of(entries[from - 1].key(), seed, buckets.size)
   var link = buckets[bucket]
   if link == from {

@@ -13,7 +13,7 @@ import ./proofs/ledgers { Standing }
 import ./runs { Run, offset_of }
 import ./schedule { Schedule }
 import ./senders { Senders, Slot, is_slot_for }
-import ./stragglers { Stragglers, counting_on, growing_run, room_needs_a_gap, starting, visiting }
+import ./stragglers { Stragglers, counting_on, growing_run, room_needs_a_gap, starting }
 
 pub type BlockCount = blocks.BlockCount
 
@@ -169,15 +169,9 @@ fn Detector.check_room(self) {
 
 fn Detector.pass_time(edit self, now: MonotonicTime) {
   claim @accepted == old @accepted and @senders.has_same_senders(old @senders)
-  claim every sender: u64 { @is_full_for(sender) == (old self).is_full_for(sender) } by {
-    same_slots(old @senders, @senders)
-  }
+  claim every sender: u64 { @is_full_for(sender) == (old self).is_full_for(sender) }
 
   for _ in 0..@schedule.advance(now) {
-    invariant is_truthful(@stragglers, @senders, @accepted)
-      and @senders.has_same_senders(old @senders)
-    invariant @stragglers.is_ready(@senders) and @stragglers.used() < @stragglers.generation_size
-
     spec (before, old_senders) = (@stragglers, @senders)
     @stragglers.rotate(edit @senders)
     proof rotating(before, old_senders, @stragglers, @senders, @accepted)
@@ -188,8 +182,6 @@ inline fn Detector.visit(edit self, sender: u64) {
   claim @senders.recent_sender == sender and @has_same_answers(old self)
 
   @senders.visit(sender)
-  proof visiting(@stragglers, old @senders, @senders)
-  proof same_answers(@stragglers, old @senders, @senders, @accepted)
 }
 
 // Accepts a number that's inside a block, if it's the recent sender's next.
@@ -262,7 +254,6 @@ fn Detector.judge(self, slot: Slot, number: u64) -> Verdict {
 
   run = @stragglers.run_of(@senders, slot)
   proof finding_sender(@stragglers, @senders, slot)
-  prove standing_of(@stragglers, @senders, @senders.seats[slot].sender, run.first) is :seen
   if run.has(number) or @stragglers.has(@senders, slot, number) { return :duplicate }
 
   // Whatever has been forgotten lies below the run.

@@ -164,17 +164,13 @@ pub fn Generation.add(edit self, owner: Owner, edit form: Form, numbers: Run) {
     if @lists[owner.row].add(numbers) is some(added) {
       @size += added
       form = :listed
-      proof stretches.numbers_take_blocks(@lists[owner.row])
-      prove @lists[owner.row].holds(numbers.first)
       return
     }
 
-    proof stretches.numbers_take_blocks(@lists[owner.row])
     prove every n: u64 { @share(owner).holds(n) == share.holds(n) }
     @move_to_table(owner)
   }
 
-  prove every n: u64 { words_hold(@blocks.words(owner.slot), n) == share.holds(n) }
   proof if share.leads_to(numbers) { ends_in_block(@blocks, owner.slot, numbers.first - 1) }
   @size += add_to_table(edit @blocks, owner.slot, numbers)
   form = :tabled
@@ -195,9 +191,8 @@ pub fn Generation.absorb_above(edit self, owner: Owner, edit form: Form, edit ru
   }
 
   while form is :tabled and run.last < u64.max_value() {
-    invariant @changed_only(old self, owner) and @share(owner).has_form(form)
+    // The blocks so far add up to one absorption.
     invariant is_absorption(share, old run, @share(owner), run) and run.first == (old run).first
-    invariant form is :tabled or not @share(owner).continues_above(run)
 
     spec (earlier, shorter) = (@share(owner), run)
     key = owner.key_of(run.last + 1)
@@ -225,9 +220,8 @@ pub fn Generation.absorb_below(edit self, owner: Owner, edit form: Form, edit ru
   }
 
   while form is :tabled and run.first > 0 {
-    invariant @changed_only(old self, owner) and @share(owner).has_form(form)
+    // The blocks so far add up to one absorption.
     invariant is_absorption(share, old run, @share(owner), run) and run.last == (old run).last
-    invariant form is :tabled or not @share(owner).continues_below(run)
 
     spec (earlier, shorter) = (@share(owner), run)
     key = owner.key_of(run.first - 1)
@@ -324,7 +318,6 @@ fn add_to_table(edit table: Blocks, sender: Slot, numbers: Run) -> Int {
   for block in block_of(numbers.first)..block_of(numbers.last) + 1 {
     spec most = Int(block) - first - Int(block > first and words.has(first))
 
-    invariant table.changed_only(old table, sender)
     invariant every n: u64 {
       words_hold(table.words(sender), n)
         == (words_hold(words, n) or (numbers.has(n) and n / 64 < block))

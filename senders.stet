@@ -178,7 +178,6 @@ pub inline fn Senders.count_on(edit self, number: u64) -> Bool {
   if number != @entries[@recent_slot].load_le64(next_at) { return false }
   @entries[@recent_slot].store_le64(next_at, number +% 1)
   prove is_packed(seat.counted_on(), @entries[@recent_slot], @long_runs[@recent_slot])
-  proof stays_searchable(@seats, @seed, @recent_slot, seat.counted_on())
   @seats = proof_only(@seats.with_item_at(@recent_slot, seat.counted_on()))
   true
 }

@@ -120,7 +120,6 @@ pub fn Stragglers.has_forgotten(self, senders: Senders, sender: Slot) -> Bool {
 
   if not senders.has_track(sender) { return senders.has_forgotten(sender) }
 
-  proof slot_is_valid(self, senders, sender)
   @tracks[senders.track(sender)].has_forgotten
 }
 
@@ -176,7 +175,6 @@ pub fn Stragglers.accept(edit self, edit senders: Senders, sender: Slot, number:
   } else if run.is_just_above(number) {
     // The first message to arrive needn't be the first that was sent, so a run can grow downward.
     senders.set_run(sender, Run { ..run, first: number }, senders.has_forgotten(sender))
-    proof growing_run(self, old senders, senders, sender, number)
   } else {
     @open_gap(edit senders, sender, run, number)
   }
@@ -221,7 +219,6 @@ fn Stragglers.accept_tracked(edit self, edit senders: Senders, at: TrackNumber, 
   claim @has_accepted(senders, old self, old senders, (old @tracks)[at].sender, number)
   claim senders.has_same_senders(old senders)
 
-  proof track_is_valid(self, senders, at)
   if @tracks[at].blocks == 0
       and number == @tracks[at].top
       and @tracks[at].run.is_just_below(number) {
@@ -267,7 +264,6 @@ inline fn Stragglers.close_lone_gap(
   proof track_is_valid(self, senders, at)
   proof ledgers.stragglers_take_blocks(before.shares)
   tail = Run { first: number + 1, last: senders.next(@tracks[at].sender) -% 1 }
-  prove tail.first <= tail.last and before.tail_blocks() == tail.blocks()
   @tail_blocks -= tail.block_count()
   @tracks[at].run.last = tail.last
   proof marking(old self, self, at)
@@ -425,7 +421,6 @@ fn Stragglers.move_past_table(edit self, senders: Senders) {
   spec table = @generations[@current].blocks
   proof entries_are_complete(table)
   for position in 0..@generations[@current].blocks.size {
-    invariant @has_same_owners(old self)
     invariant every at in 0..Int(@track_count) {
       @written(at).has_moved((old self).written(at), @current)
     }
@@ -436,7 +431,6 @@ fn Stragglers.move_past_table(edit self, senders: Senders) {
     proof entry_has_track(old self, senders, key)
     (at, highest) = (senders.track(key.sender), highest_in(key.block, bits))
     proof highest_is_held(table.words(key.sender), key.block, bits, highest)
-    prove @shares(at)[@current].holds(highest)
     spec earlier = self
     @forget_up_to(at, highest)
     prove every other in 0..Int(@track_count) {
@@ -471,7 +465,6 @@ inline fn Stragglers.retire(edit self, at: TrackNumber, before: ProofOnly<Ledger
     if moved.shares[@current].holds(n) { moved.covers(n) }
   }
 
-  prove moved.can_absorb()
   @absorb(at, :above)
   spec grown = @written(at)
   proof ledgers.can_absorb_more(moved, grown)
@@ -521,7 +514,6 @@ fn Stragglers.clear_table(edit self, senders: Senders) {
     proof track_is_consistent(old self, at)
     proof ledgers.stragglers_take_blocks((old self).shares(at))
     proof blocks.counts_are_bounded(table, position + 1, key.sender)
-    prove table.words(key.sender).size() <= (old self).shares(at)[@current].blocks()
     prove @tracks[at].blocks > 0
     @tracks[at].blocks -= 1
     spec counted = counted.with_item_at(at, counted[at] + 1)
@@ -541,8 +533,6 @@ fn Stragglers.end_empty_tracks(edit self, edit senders: Senders) {
     invariant @is_valid(senders)
       and @knows_the_same(senders, old self, old senders)
       and @has_no_tails()
-    invariant at <= @track_count
-      and every other in Int(at)..Int(@track_count) { @tracks[other].blocks > 0 }
 
     spec earlier = self
     @tracks[at].forms[@current] = :absent
@@ -667,7 +657,6 @@ fn Stragglers.settle(edit self, senders: Senders, at: TrackNumber) {
   tail = Run { first: @tracks[at].top + 1, last }
   proof ledgers.stragglers_take_blocks(before.shares)
   prove identical(before.shares[@current], @share(at, @current))
-  prove @share(at, @current).leads_to(tail) == (blocks_in(before.shares) > 0)
   blocks = @write(at, tail)
   prove blocks == before.tail_blocks()
   proof ledgers.writing((old self).written(at), @written(at), @current, tail)
@@ -709,7 +698,6 @@ fn Stragglers.write(edit self, at: TrackNumber, numbers: Run) -> Int {
   claim 0 <= result <= room and @used() == (old self).used() + result
   claim if follows or blocks_in(before.shares) == 0 { result == room }
 
-  proof ledgers.stragglers_take_blocks(before.shares)
   proof track_is_consistent(self, at)
   prove every n: u64 { not (numbers.has(n) and before.shares[@current].holds(n)) }
 
@@ -738,7 +726,6 @@ inline fn Stragglers.absorb(edit self, at: TrackNumber, direction: Direction) {
   var position: Position = @current, left = generation_count
   while left > 0 {
     decreases (u64.max_value() - @tracks[at].run.last, @tracks[at].run.first, left)
-    invariant @has_absorbed(old self, at, direction) and 0 <= left <= generation_count
     invariant every other in 0..generation_count {
       ahead = if other > position { other - position } else { other - position + generation_count }
       ahead <= left or not direction.continues(@written(at), other)

@@ -94,8 +94,6 @@ pub fn Stretches.block_count(self) -> Int {
 
   var blocks = 0
   for at in 0..@count by 2 {
-    invariant blocks == blocks_in(@edges[..@count], at)
-
     blocks += @blocks_between(at - 1, @count, @edges[at], @edges[at + 1])
     prove blocks == blocks_in(@edges[..@count], at + 2)
   }
@@ -104,7 +102,7 @@ pub fn Stretches.block_count(self) -> Int {
 }
 
 pub fn Stretches.has(self, number: u64) -> Bool {
-  claim result == @holds(number) by { rank_splits(@edges[..@count], Int(number) - @base) }
+  claim result == @holds(number)
 
   offset = @offset_of(number) else return false
   @rank(offset) % 2 == 1
@@ -143,10 +141,7 @@ pub fn Stretches.add(edit self, numbers: Run) -> Int? {
 
   at = if @count == 0 or start >= @edges[@count - 1] { @count } else { @rank(start) }
   spec edges = @edges[..@count]
-  prove is_gap(edges, at, start, end) by {
-    rank_splits(edges, start)
-    finds_gap(self, numbers)
-  }
+  prove is_gap(edges, at, start, end) by { finds_gap(self, numbers) }
 
   prove if numbers.first > 0
       and before.holds(numbers.first - 1)
@@ -155,7 +150,6 @@ pub fn Stretches.add(edit self, numbers: Run) -> Int? {
       }) {
     0 < at == @count and edges[at - 1] == start
   } by {
-    rank_splits(edges, start - 1)
     if at < @count { holds_edge(self, at) }
   }
 

@@ -167,34 +167,6 @@ spec fn is_redirected(
     }
 }
 
-proof fn has_one_link(
-  buckets: [Link],
-  entries: [Entry],
-  live: Live,
-  heights: [Height],
-  seed: u64,
-  link: Int,
-) {
-  require is_chained(buckets, entries, live, heights, seed), live.has(link - 1)
-
-  spec home = home_of(entries[link - 1].key(), seed, entries.size)
-
-  claim 0 <= home < buckets.size
-  claim every bucket, head in buckets {
-    if head == link { bucket == home }
-  }
-
-  claim every at, entry in entries {
-    if live.has(at) and entry.next == link { buckets[home] != link }
-  }
-
-  claim every at, entry in entries {
-    every other_at, other in entries {
-      if live.has(at) and live.has(other_at) and entry.next == link == other.next { at == other_at }
-    }
-  }
-}
-
 proof fn unlinking(
   buckets: [Link],
   entries: [Entry],
@@ -259,30 +231,6 @@ proof fn counting_removal(entries: [Entry], new_entries: [Entry], size: Int, hol
   claim every sender: Slot {
     count_in(new_entries, size - 1, sender)
       == count_in(entries, size, sender) - Int(entries[hole].sender == sender)
-  } by {
-    counting_change(entries, new_entries, size - 1, hole, sender)
-  }
-}
-
-proof fn counting_change(
-  entries: [Entry],
-  new_entries: [Entry],
-  end: Int,
-  changed: Int,
-  sender: Slot,
-) {
-  require 0 <= end <= entries.size, 0 <= changed < entries.size, new_entries.size == entries.size
-  require every at in 0..end {
-    at == changed or new_entries[at].sender == entries[at].sender
-  }
-
-  spec change = Int(new_entries[changed].sender == sender) - Int(entries[changed].sender == sender)
-
-  claim count_in(new_entries, end, sender)
-    == count_in(entries, end, sender) + if changed < end { change } else { 0 }
-
-  if end > 0 {
-    counting_change(entries, new_entries, end - 1, changed, sender)
   }
 }
 

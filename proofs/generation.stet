@@ -9,19 +9,11 @@ spec fn is_cleared(words: Words, new_words: Words, block: u64, bits: u64) -> Boo
   }
 }
 
-proof fn bit_by_bit(a: u64, b: u64) {
-  claim every i in 0..64 { has_bit(a | b, i) == (has_bit(a, i) or has_bit(b, i)) }
-  claim every i in 0..64 { has_bit(a & ~b, i) == (has_bit(a, i) and not has_bit(b, i)) }
-  claim every i in 0..64 { not has_bit(0, i) }
-}
-
 proof fn setting_bits(words: Words, block: u64, bits: u64) {
   claim every n: u64 {
     words_hold(words.with_entry(block, (words.get(block) else 0) | bits), n)
       == (words_hold(words, n) or (n / 64 == block and has_bit(bits, n % 64)))
   }
-
-  bit_by_bit(words.get(block) else 0, bits)
 }
 
 proof fn clearing_bits(words: Words, block: u64, bits: u64) {
@@ -30,8 +22,6 @@ proof fn clearing_bits(words: Words, block: u64, bits: u64) {
   claim is_cleared(words, words.with_entry(block, left), block, bits)
   claim if left == 0 { is_cleared(words, words.without(block), block, bits) }
   claim if bits == 0 or not words.has(block) { is_cleared(words, words, block, bits) }
-
-  bit_by_bit(words.get(block) else 0, bits)
 }
 
 proof fn absorbing_bits(
@@ -51,8 +41,6 @@ proof fn absorbing_bits(
   }
 
   claim is_absorption(share, run, new_share, new_run)
-
-  bit_by_bit(bits, share.words.get(block) else 0)
 }
 
 // The highest number in a block is held, and no other that's held there is higher.
@@ -61,10 +49,6 @@ pub proof fn highest_is_held(words: Words, block: u64, bits: u64, highest: u64) 
   claim words_hold(words, highest)
   claim every n: u64 {
     if words_hold(words, n) and n / 64 == block { n <= highest }
-  }
-
-  prove every i in 0..64 {
-    if has_bit(bits, i) { i <= highest % 64 }
   }
 }
 
@@ -80,9 +64,7 @@ proof fn ends_in_block(table: Blocks, sender: Slot, highest: u64) {
   claim every block: u64 {
     if words.has(block) { block <= highest / 64 }
   } by {
-    blocks.no_block_is_empty(table, sender)
     if words.get(block) is some(bits) {
-      prove has_bit(bits, bits.trailing_zeros())
       prove words_hold(words, block * 64 + u64(bits.trailing_zeros()))
     }
   }
@@ -95,14 +77,9 @@ pub proof fn blocks_need_numbers(generation: Generation, owner: Owner) {
 
   claim share.blocks() == 0
 
-  if share.list is some(list) {
-    prove every n: u64 { not list.holds(n) } by { prove not share.holds(n) }
-    stretches.blocks_need_numbers(list)
-  }
+  if share.list is some(list) { stretches.blocks_need_numbers(list) }
 
   if share.words.keys().first() is some(block) and share.words.get(block) is some(bits) {
-    blocks.no_block_is_empty(generation.blocks, owner.slot)
-    prove has_bit(bits, bits.trailing_zeros())
     prove share.holds(block * 64 + u64(bits.trailing_zeros()))
   }
 }

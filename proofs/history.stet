@@ -97,39 +97,11 @@ proof fn finding_sender(stragglers: Stragglers, table: Senders, slot: Slot) {
   claim every n: u64 {
     standing_of(stragglers, table, sender, n) == stragglers.standing(table, slot, n)
   }
-
-  senders.senders_are_distinct(table, slot)
-  finding(stragglers, table, slot, sender)
 }
 
 proof fn same_slots(old_table: Senders, table: Senders) {
   require table.has_same_senders(old_table) or table.seats == old_table.seats
-  claim every sender: u64 { slot_of(table, sender) == slot_of(old_table, sender) } by {
-    if slot_of(table, sender) < table.seats.size {
-      senders.senders_are_distinct(table, slot_of(table, sender))
-    }
-  }
-}
-
-proof fn same_answers(
-  stragglers: Stragglers,
-  old_table: Senders,
-  table: Senders,
-  accepted: History,
-) {
-  require is_truthful(stragglers, old_table, accepted), stragglers.is_ready(old_table)
-  require table.seats == old_table.seats, table.capacity == old_table.capacity
   claim every sender: u64 { slot_of(table, sender) == slot_of(old_table, sender) }
-  claim every sender: u64 {
-    every n: u64 {
-      standing_of(stragglers, table, sender, n) == standing_of(stragglers, old_table, sender, n)
-    }
-  }
-
-  claim is_truthful(stragglers, table, accepted)
-
-  visiting(stragglers, old_table, table)
-  same_slots(old_table, table)
 }
 
 proof fn rotating(
@@ -144,11 +116,6 @@ proof fn rotating(
   claim is_truthful(after, table, accepted)
 
   same_slots(old_table, table)
-  prove every sender: u64 {
-    every n: u64 {
-      standing_of(before, old_table, sender, n).fades_to(standing_of(after, table, sender, n))
-    }
-  }
 }
 
 // A new number has been accepted from the recent sender.
@@ -187,12 +154,7 @@ proof fn recording(
   claim is_truthful(after, table, accepted.with_key((recent, number)))
 
   finding(before, old_table, slot, recent)
-  finding(after, table, slot, recent)
   prove every sender: u64 {
     sender == recent or slot_of(table, sender) == slot_of(old_table, sender)
-  } by {
-    if slot_of(table, sender) < table.seats.size {
-      senders.senders_are_distinct(table, slot_of(table, sender))
-    }
   }
 }

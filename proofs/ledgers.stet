@@ -207,14 +207,8 @@ pub proof fn stragglers_need_a_gap(ledger: Ledger, current: Int) {
   prove ledger.standing(run.first) is :seen and ledger.standing(run.last) is :seen
   prove run.first == 0 or ledger.standing(run.first - 1) is not :seen
   prove run.last == u64.max_value() or ledger.standing(run.last + 1) is not :seen
-  prove every n: u64 {
-    if ledger.standing(n) is :seen { run.has(n) }
-  }
 
   prove ledger.tail_end() == ledger.top or ledger.standing(ledger.tail_end()) is :seen
-  prove every n: u64 {
-    if any_holds(ledger.shares, n) { ledger.standing(n) is :seen and not run.has(n) }
-  }
 }
 
 pub proof fn stragglers_take_blocks(shares: [Share]) {
@@ -234,8 +228,6 @@ pub proof fn writing(before: Ledger, after: Ledger, current: Int, numbers: Run) 
   }
 
   claim after.shares[current].holds(numbers.last) and blocks_in(after.shares) > 0
-
-  stragglers_take_blocks(after.shares)
 }
 
 pub proof fn absorbing(before: Ledger, after: Ledger, position: Int) {
@@ -250,10 +242,6 @@ pub proof fn absorbing(before: Ledger, after: Ledger, position: Int) {
 pub proof fn absorbing_twice(first: Ledger, second: Ledger, third: Ledger) {
   require second.has_absorbed(first), third.has_absorbed(second)
   claim third.has_absorbed(first)
-
-  prove every n: u64 {
-    if any_holds(second.shares, n) { any_holds(first.shares, n) }
-  }
 }
 
 pub proof fn can_absorb_more(before: Ledger, after: Ledger) {
@@ -290,9 +278,6 @@ pub proof fn closing_gap(before: Ledger, run: Run, after: Ledger, current: Int, 
   claim closed.is_sound(current) and closed.has_accepted(before, number)
   claim closed.tail_blocks() == 0 and (blocks_in(closed.shares) > 0 or not closed.has_tail)
 
-  stragglers_take_blocks(after.shares)
-  prove closed.is_absorbed()
-  prove if closed.has_tail { closed.shares[current].holds(closed.top) }
   prove every n: u64 {
     after.run.has(n) or any_holds(after.shares, n) == any_holds(before.shares, n)
   }
@@ -322,20 +307,8 @@ pub proof fn forgetting(before: Ledger, moved: Ledger, after: Ledger, oldest: In
 
   prove after.run.has(after.run.last)
     and (after.run.last == moved.run.last or any_holds(before.shares, after.run.last))
-  prove after.run.last <= after.top
   prove are_disjoint(left.shares)
-  prove left.is_absorbed()
   prove every n: u64 {
     if any_holds(left.shares, n) { any_holds(before.shares, n) }
-  }
-
-  prove every n: u64 {
-    if any_holds(before.shares, n) {
-      any_holds(left.shares, n) or after.run.has(n) or after.covers(n)
-    }
-  }
-
-  prove every n: u64 {
-    if after.run.has(n) { before.run.has(n) or any_holds(before.shares, n) }
   }
 }

@@ -60,8 +60,6 @@ proof fn turning(before: Stragglers, after: Stragglers, senders: Senders) {
   claim after.is_consistent() and after.is_linked(senders) and after.tail_blocks == 0
   claim every at in 0..Int(after.track_count) {
     after.written(at).is_absorbed() and after.ledger(senders, at).next == 0
-  } by {
-    track_is_valid(before, senders, at)
   }
 
   claim every slot: Slot {
@@ -71,7 +69,6 @@ proof fn turning(before: Stragglers, after: Stragglers, senders: Senders) {
   }
 
   unfold before.is_valid(senders)
-  stays_consistent(before, after)
   prove every tail in before.tails(senders) { tail == 0 }
 }
 
@@ -84,14 +81,6 @@ proof fn stays_consistent(before: Stragglers, after: Stragglers) {
   })
 
   claim after.is_consistent()
-
-  unfold before.is_consistent()
-  prove after.has_numbered_tracks()
-  prove after.has_exact_rows()
-  prove after.has_no_strays()
-  prove after.has_exact_tracks()
-  prove every position in 0..generation_count { after.sizes(position) == before.sizes(position) }
-  prove after.has_exact_sizes()
 }
 
 proof fn entry_has_track(stragglers: Stragglers, senders: Senders, key: Key) {
@@ -186,9 +175,7 @@ proof fn marking_absent(before: Stragglers, after: Stragglers, senders: Senders,
   claim after.is_valid(senders) and after.knows_the_same(senders, before, senders)
 
   track_is_valid(before, senders, at)
-  unfold before.is_consistent()
   prove before.sizes(before.current)[at] <= before.sizes(before.current).sum()
-  prove before.share(at, before.current).has_form(:absent)
   changing_share(before, after, at, before.current)
   editing(before, senders, after, senders, at)
 }

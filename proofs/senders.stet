@@ -76,7 +76,6 @@ pub proof fn slots_are_counted(table: Senders, slots: [Slot]) {
   claim slots.size <= table.size
 
   taken = range_list(0, table.seats.size).filter(slot => not table.seats[slot].is_vacant)
-  prove taken.size == table.size
   prove every slot in slots { taken.has(slot) } by {
     prove range_list(0, table.seats.size)[slot] == slot
   }

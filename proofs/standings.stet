@@ -221,8 +221,6 @@ proof fn track_is_linked(stragglers: Stragglers, senders: Senders, at: Int) {
   claim every n: u64 {
     stragglers.standing(senders, sender, n) == stragglers.ledger(senders, at).standing(n)
   }
-
-  track_is_consistent(stragglers, at)
 }
 
 proof fn slots_are_linked(stragglers: Stragglers, senders: Senders) {
@@ -232,8 +230,6 @@ proof fn slots_are_linked(stragglers: Stragglers, senders: Senders) {
       at < stragglers.track_count and stragglers.tracks[at].sender == slot
     }
   }
-
-  unfold stragglers.is_consistent()
 }
 
 proof fn track_is_valid(stragglers: Stragglers, senders: Senders, at: Int) {
@@ -267,8 +263,6 @@ proof fn slot_is_valid(stragglers: Stragglers, senders: Senders, sender: Slot) {
   }
 
   unfold stragglers.is_valid(senders)
-  slots_are_linked(stragglers, senders)
-  if senders.seats[sender].track is some(at) { track_is_valid(stragglers, senders, at) }
 }
 
 proof fn editing(
@@ -331,9 +325,7 @@ pub proof fn growing_run(
 
   claim stragglers.has_accepted(senders, stragglers, old_senders, sender, number)
 
-  unfold stragglers.is_valid(old_senders)
   slots_are_linked(stragglers, old_senders)
-  prove stragglers.is_linked(senders)
   prove every at in 0..Int(stragglers.track_count) {
     identical(stragglers.ledger(senders, at), stragglers.ledger(old_senders, at))
   } by {
@@ -341,30 +333,11 @@ pub proof fn growing_run(
   }
 
   prove stragglers.tails(senders) == stragglers.tails(old_senders)
-  prove was.is_vacant or now.run.has(was.run.first)
 }
 
 pub proof fn starting(stragglers: Stragglers, senders: Senders) {
   require stragglers.is_new(senders.capacity), every seat in senders.seats { seat.is_vacant }
   claim stragglers.is_ready(senders)
-
-  unfold stragglers.is_consistent()
-  prove stragglers.is_linked(senders)
-}
-
-pub proof fn visiting(stragglers: Stragglers, old_senders: Senders, senders: Senders) {
-  require stragglers.is_ready(old_senders)
-  require senders.seats == old_senders.seats, senders.capacity == old_senders.capacity
-  claim stragglers.is_ready(senders)
-  claim every slot: Slot {
-    every n: u64 {
-      stragglers.standing(senders, slot, n) == stragglers.standing(old_senders, slot, n)
-    }
-  }
-
-  unfold stragglers.is_valid(old_senders)
-  prove stragglers.is_linked(senders)
-  prove stragglers.tails(senders) == stragglers.tails(old_senders)
 }
 
 // A sender's next number is surely new, and counting on adds it to the run or the tail.
@@ -388,7 +361,6 @@ pub proof fn counting_on(
   claim before.standing(old_senders, sender, seat.next) is :unseen
   claim after.has_accepted(senders, before, old_senders, sender, seat.next)
 
-  unfold before.is_valid(old_senders)
   slots_are_linked(before, old_senders)
   if seat.track is some(at) {
     track_is_valid(before, old_senders, at)
@@ -413,20 +385,11 @@ pub proof fn room_needs_a_gap(stragglers: Stragglers, senders: Senders) {
     track_is_valid(stragglers, senders, 0)
     (sender, ledger) = (stragglers.tracks[0].sender, stragglers.ledger(senders, 0))
     prove stragglers.is_unbroken(senders, sender)
-    prove ledger.is_unbroken()
     ledgers.stragglers_need_a_gap(ledger, stragglers.current)
     prove every position in 0..generation_count { ledger.shares[position].blocks() == 0 } by {
-      prove every n: u64 { not ledger.shares[position].holds(n) }
       blocks_need_numbers(stragglers.generations[position], stragglers.tracks[0].owner())
     }
-
-    prove blocks_in(ledger.shares) == 0
   }
-
-  prove stragglers.track_count == 0
-  unfold stragglers.is_valid(senders)
-  unfold stragglers.is_consistent()
-  prove every generation in stragglers.generations { generation.size == 0 }
 }
 
 proof fn starting_track(
@@ -449,11 +412,9 @@ proof fn starting_track(
 
   claim after.is_valid(senders) and after.knows_the_same(senders, before, old_senders)
 
-  unfold before.is_valid(old_senders)
   adding_track(before, after, track)
   slots_are_linked(before, old_senders)
   ledgers.stragglers_take_blocks(after.shares(at))
-  prove after.is_linked(senders)
   prove every other in 0..Int(at) {
     identical(after.ledger(senders, other), before.ledger(old_senders, other))
   } by {
@@ -462,7 +423,6 @@ proof fn starting_track(
 
   prove after.ledger(senders, at).is_sound(after.current)
   prove after.tails(senders) == before.tails(old_senders) + [0]
-  prove after.is_valid(senders)
   prove every n: u64 {
     after.ledger(senders, at).standing(n) == standing_by(seat.run, seat.has_forgotten, n)
   }
@@ -525,8 +485,6 @@ proof fn has_room_for_track(stragglers: Stragglers, senders: Senders, sender: Sl
       and not senders.seats[slots[at]].is_vacant
       and senders.seats[slots[at]].track is some(number)
       and number == at
-  } by {
-    track_is_linked(stragglers, senders, at)
   }
 
   slots_are_counted(senders, slots)

@@ -109,16 +109,12 @@ pub proof fn stretches_are_complete(list: Stretches) {
 
   claim every n: u64 {
     if list.holds(n) { n < list.end_of_first(list.size()) }
-  } by {
-    rank_splits(list.edges[..list.count], Int(n) - list.base)
   }
 }
 
 proof fn holds_edge(list: Stretches, at: Int) {
   require 0 <= at < list.count, at % 2 == 0
   claim list.base + list.edges[at] < 1 << 64 and list.holds(list.base + list.edges[at])
-
-  prove list.edges[at] < list.edges[at + 1]
 
   rank_splits(list.edges[..list.count], list.edges[at])
 }
@@ -134,7 +130,6 @@ proof fn finds_gap(list: Stretches, numbers: Run) {
   claim is_gap(edges, at, start, Int(numbers.last) + 1 - list.base)
 
   rank_splits(edges, start)
-  prove not list.holds(numbers.first)
   if at < list.count { holds_edge(list, at) }
 }
 
@@ -142,13 +137,6 @@ proof fn rank_when_cut(edges: [Offset], at: Int, offset: Int) {
   require 0 <= at, at + 2 <= edges.size, edges[at] < edges[at + 1]
   claim (rank_in(cut(edges, at), offset) % 2 == 1)
     == ((rank_in(edges, offset) % 2 == 1) != (edges[at] <= offset < edges[at + 1]))
-}
-
-proof fn cutting_later(edges: [Offset], at: Int, count: Int) {
-  require 0 <= count <= at, at + 2 <= edges.size
-  claim blocks_in(edges, count) == blocks_in(cut(edges, at), count)
-
-  if count >= 2 { cutting_later(edges, at, count - 2) }
 }
 
 proof fn cutting_stretch(edges: [Offset], at: Int, count: Int) {
@@ -160,7 +148,7 @@ proof fn cutting_stretch(edges: [Offset], at: Int, count: Int) {
     == blocks_in(cut(edges, at), count - 2)
       + blocks_apart(edges, at - 1, above, edges[at], edges[at + 1])
 
-  if count == at + 2 { cutting_later(edges, at, at) } else { cutting_stretch(edges, at, count - 2) }
+  if count > at + 2 { cutting_stretch(edges, at, count - 2) }
 }
 
 proof fn cutting_seam(edges: [Offset], at: Int, count: Int) {
@@ -168,11 +156,7 @@ proof fn cutting_seam(edges: [Offset], at: Int, count: Int) {
   require edges[at] == edges[at + 1]
   claim blocks_in(edges, count) == blocks_in(cut(edges, at), count - 2)
 
-  if count == at + 3 {
-    cutting_later(edges, at, at - 1)
-  } else {
-    cutting_seam(edges, at, count - 2)
-  }
+  if count > at + 3 { cutting_seam(edges, at, count - 2) }
 }
 
 proof fn joining(edges: [Offset], at: Int, start: Offset, end: Offset) {
@@ -185,7 +169,6 @@ proof fn joining(edges: [Offset], at: Int, start: Offset, end: Offset) {
     == blocks_in(edges, edges.size) + blocks_apart(edges, at - 1, at, start, end)
 
   loose = edges[..at] + [start, end] + edges[at..]
-  prove cut(loose, at) == edges
   cutting_stretch(loose, at, loose.size)
 
   joins_above = at < edges.size and edges[at] == end

@@ -216,7 +216,6 @@ proof fn track_is_bounded(stragglers: Stragglers, at: Int) {
   require stragglers.is_consistent(), 0 <= at < stragglers.track_count
   claim stragglers.tracks[at].blocks <= generation_count * stragglers.generation_size
 
-  unfold stragglers.is_consistent()
   track_is_consistent(stragglers, at)
   prove every position in 0..generation_count {
     stragglers.shares(at)[position].blocks() <= stragglers.generation_size
@@ -256,16 +255,11 @@ proof fn changing_share(before: Stragglers, after: Stragglers, at: Int, changed:
   )
   prove every other in 0..Int(before.track_count) {
     other == at or identical(after.shares(other), before.shares(other))
-  } by {
-    prove before.tracks[other].sender != was.sender
-    prove was.row == no_row or before.tracks[other].row != was.row
-    prove identical(after.share(other, changed), before.share(other, changed))
   }
 
   prove after.has_numbered_tracks()
   prove after.has_exact_rows()
   prove is_clean(generation, after.track_numbers, after.free_rows, after.free_row_count)
-  prove after.has_no_strays()
   prove describes(now.forms, now.blocks, after.shares(at))
   prove after.has_exact_tracks()
   prove every position in 0..generation_count {
@@ -274,8 +268,6 @@ proof fn changing_share(before: Stragglers, after: Stragglers, at: Int, changed:
     prove after.sizes(position)
       == before.sizes(position).with_item_at(at, after.sizes(position)[at])
   }
-
-  prove after.has_exact_sizes()
 }
 
 // Only a track's run or its marks have changed.
@@ -291,7 +283,6 @@ proof fn marking(before: Stragglers, after: Stragglers, at: Int) {
 
   claim after.changed_only(before, at)
 
-  track_is_consistent(before, at)
   changing_share(before, after, at, 0)
 }
 
@@ -308,12 +299,10 @@ proof fn giving_row(before: Stragglers, after: Stragglers, at: Int) {
 
   unfold before.is_consistent()
   prove identical(after.shares(at), before.shares(at))
-  prove after.has_numbered_tracks()
   prove after.has_exact_rows()
   prove after.has_no_strays()
   prove after.has_exact_tracks()
   prove every position in 0..generation_count { after.sizes(position) == before.sizes(position) }
-  prove after.has_exact_sizes()
 }
 
 // A sender that had no track has an empty one, at the end.
@@ -337,18 +326,12 @@ proof fn adding_track(before: Stragglers, after: Stragglers, track: Track) {
 
   claim after.is_consistent() and blocks_in(after.shares(at)) == 0
 
-  unfold before.is_consistent()
-  prove every position in 0..generation_count { after.shares(at)[position].has_form(:absent) }
-  prove after.has_numbered_tracks()
   prove after.has_exact_rows()
   prove after.has_no_strays()
   prove describes(track.forms, 0, after.shares(at))
-  prove after.has_exact_tracks()
   prove every position in 0..generation_count {
     after.sizes(position) == before.sizes(position) + [0]
   }
-
-  prove after.has_exact_sizes()
 }
 
 // A track that has no blocks has given back its row, and the last has taken its place.
@@ -411,6 +394,4 @@ proof fn removing_track(before: Stragglers, after: Stragglers, at: TrackNumber) 
 proof fn has_room_for_row(stragglers: Stragglers, at: Int) {
   require stragglers.is_consistent(), 0 <= at < stragglers.track_count
   claim stragglers.tracks[at].row == no_row or stragglers.free_row_count < stragglers.free_rows.size
-
-  unfold stragglers.is_consistent()
 }
