@@ -56,7 +56,7 @@ pub unique type Detector {
   // How often a generation filled up, so that the oldest was cleared before its time.
   pub readonly early_rotations: Int,
   // For proofs: the sender and number of every message that `receive` has ever called new.
-  accepted: ProofOnly<History>,
+  internal readonly accepted: ProofOnly<History>,
 }
   // It's never wrong about what it has accepted, though it may no longer know.
   claim is_truthful(@stragglers, @senders, @accepted)
@@ -65,7 +65,7 @@ pub unique type Detector {
   // Nothing is ever struck from the history.
   claim every pub method { @accepted.has_all(old @accepted) }
 
-type History = SpecSet<(u64, u64)>
+internal type History = SpecSet<(u64, u64)>
 
 // The package's promises. So a number that's higher than all of its sender's is always new.
 spec fn Verdict.is_right(self, accepted: History, sender: u64, number: u64) -> Bool {

@@ -234,12 +234,6 @@ proof fn counting_removal(entries: [Entry], new_entries: [Entry], size: Int, hol
   }
 }
 
-pub proof fn no_block_is_empty(table: Blocks, sender: Slot) {
-  claim every block: u64 {
-    if table.words(sender).get(block) is some(bits) { bits != 0 and block < 1 << 58 }
-  }
-}
-
 // A loop over the positions meets each of a sender's blocks once.
 pub proof fn entries_are_complete(table: Blocks) {
   claim every sender: Slot {

@@ -82,8 +82,3 @@ pub proof fn slots_are_counted(table: Senders, slots: [Slot]) {
 
   pigeonhole(slots, slot => Int(slot), taken)
 }
-
-pub proof fn senders_are_distinct(table: Senders, slot: Slot) {
-  require slot < table.seats.size, not table.seats[slot].is_vacant
-  claim is_slot_for(table.seats, slot, table.seats[slot].sender)
-}
