@@ -31,5 +31,7 @@
 - Numbers don't wrap: 0 doesn't follow the largest `u64`.
 - A time that's earlier than one already given counts as no time passing. So after a time far in
   the future, generations rotate only when they fill.
+- After an early rotation, the next period starts at the time given to that call, even if a later
+  one was given before. It never starts before the period that it replaces.
 - Time passes only in `receive`, even one that fails. So what `peek` calls new or a duplicate may be
   too old by the next `receive`.

@@ -86,16 +86,40 @@ The call that clears a generation also pays for what's in it, and visits each se
 open. Clearing all four at the default size takes up to a few milliseconds.
 
 ## What's proved
-- `receive` and `peek` never allocate.
-- A run of any length that has just been stored in a sender's slot reads back the same. Counting on
-  from it is only tested.
-- Given a block of waiting numbers, a run takes in exactly those that continue it. Taking them in
-  from a tail or a list of stretches, which is the usual way, is only tested.
-- The periods of all the generations but one cover the window, and the schedule counts a rotation
-  only for a whole period that has passed.
+These hold for any options, senders, numbers and times, in the code that runs, down to its packed
+slots, tails, lists of stretches and tables of blocks.
 
-**The promises at the top are tested, and not proved,** as are the window and the tables themselves.
-Generated traffic with losses, repeats, delays and clock jumps is checked against a complete history
-(tests/rules.tests) and against a plain version (tests/plain.tests). test/scale.stet runs a million
-senders, and test/busy.stet checks the answers to the start of the benchmark's stream against those
-from before the package was tuned. Indexes and sums that aren't proved safe are checked at run time.
+- **A message that has been accepted is never called new again,** by `receive` or by `peek`.
+- **A message is called a duplicate only if it was accepted before.**
+- A message is too old only if a higher number was accepted from its sender. So a known sender's
+  highest number yet is always new.
+- Unless a rotation is due, `receive` answers as `peek` would have. If it doesn't fill a generation
+  either, it makes no message too old.
+- They fail just when the table of senders is full, and the sender isn't in it. A call that fails
+  accepts nothing.
+- They never allocate, always end, and never panic, except that `early_rotations` is checked for
+  overflow at run time. So no table ever overflows. The counts of blocks, tail blocks, tracks and
+  rows stay exact, and the current generation has room for another block after every call.
+- No straggler touches its sender's run, so closing a gap absorbs all that waited behind it.
+  `straggler_blocks()` is 0 unless some sender has a gap among the numbers that are remembered.
+- The periods of all the generations but one cover the window. The schedule counts a rotation only
+  for a whole period that has passed, and none is due before the time that it gives.
+
+The first two are stated in proved.stet, and most of the others in dedup.stet. The lemmas are in
+proofs/. `stet doc FILE --code` prints a file without its proofs.
+
+## What's only tested
+The proofs say what a rotation may do, but not how much it forgets, or that `receive` rotates just as
+often as the schedule says. So these are only tested:
+
+- A gap stays open for the window, less a third for each early rotation, and is then given up.
+- "Too old" is only said of a sender that has really had a number forgotten, and an unbroken run
+  never expires.
+- `sender_count()` is the number of senders that have been accepted, and no answer depends on `seed`.
+
+Generated traffic is checked against a complete history (tests/rules.tests) and against a plain
+version (tests/plain.tests), with a peek before each message. It has losses, repeats, delays and clock
+jumps, room for up to 300 senders with any ids, and windows from a microsecond to 1,000 hours.
+test/scale.stet runs a million senders, and test/busy.stet checks the answers to the start of the
+benchmark's stream against those from before the package was tuned. The sizes and times above were
+measured by hand.

@@ -1,4 +1,4 @@
-// The spec's two promises, as rules about real calls. They don't mention the detector's own
+// The spec's two promises, as rules about real calls. Their claims don't mention the detector's own
 // history, so they'd catch a mistake in how that's kept.
 
 import ./dedup { Detector, Options, Verdict }
