@@ -12,7 +12,7 @@
   fingerprint of the id would be smaller, but could call a message a duplicate that was never seen.
 
 ## Rules that must always hold
-1. A message that has been accepted is never called new again.
+1. A message that has been accepted, or called too old, is never called new again.
 2. A message is called a duplicate only if it was really accepted before.
 3. "Too old" is only said when something was really forgotten. A number higher than any that its
    sender has used is always new.

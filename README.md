@@ -91,6 +91,8 @@ slots, tails, lists of stretches and tables of blocks.
 
 - **A message that has been accepted is never called new again,** by `receive` or by `peek`.
 - **A message is called a duplicate only if it was accepted before.**
+- A message that was too old never becomes new. So once `receive` has given any answer to a message,
+  that message is never new again.
 - A message is too old only if a higher number was accepted from its sender. So a known sender's
   highest number yet is always new.
 - Unless a rotation is due, `receive` answers as `peek` would have. If it doesn't fill a generation
@@ -105,7 +107,7 @@ slots, tails, lists of stretches and tables of blocks.
 - The periods of all the generations but one cover the window. The schedule counts a rotation only
   for a whole period that has passed, and none is due before the time that it gives.
 
-The first two are stated in proved.stet, and most of the others in dedup.stet. The lemmas are in
+The first three are stated in proved.stet, and most of the others in dedup.stet. The lemmas are in
 proofs/. `stet doc FILE --code` prints a file without its proofs.
 
 ## What's only tested

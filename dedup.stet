@@ -122,6 +122,10 @@ pub inline fn Detector.receive(edit self, sender: u64, number: u64, now: Monoton
 
   claim fails == (old self).is_full_for(sender)
 
+  // A caller may handle a message that's too old in some other way, so it must never become new.
+  claim @has_renewed_nothing(old self)
+  claim if succeeds { @verdict(sender, number) is not :new }
+
   // Unless a generation is cleared, it answers as `peek` would have, and forgets nothing.
   claim if succeeds and now < old @schedule.due { result == (old self).verdict(sender, number) }
   claim if now < old @schedule.due and @early_rotations == old @early_rotations {
@@ -170,6 +174,7 @@ fn Detector.check_room(self) {
 fn Detector.pass_time(edit self, now: MonotonicTime) {
   claim @accepted == old @accepted and @senders.has_same_senders(old @senders)
   claim every sender: u64 { @is_full_for(sender) == (old self).is_full_for(sender) }
+  claim @has_renewed_nothing(old self)
 
   for _ in 0..@schedule.advance(now) {
     spec (before, old_senders) = (@stragglers, @senders)

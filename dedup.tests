@@ -72,6 +72,13 @@ test "peeking accepts nothing" {
   expect detector.send([6]) == "new"
 }
 
+test "a message that turns too old between a peek and its receive isn't handled twice" {
+  var detector = small()
+  expect detector.send([1, 3], 0s) == "new new" and detector.peek(1, 2) == :new
+  expect detector.send([2], 40s) == "too_old"
+  expect detector.send([5, 4], 50s) == "new new" and detector.peek(1, 2) == :too_old
+}
+
 test "a gap stays open for the whole window, even one that opens just before a rotation" {
   var detector = small()
   expect detector.send([1], 0s) == "new" and detector.send([3], 10s - 1us) == "new"

@@ -5,8 +5,9 @@ import ./dedup { Detector, Options, Verdict }
 
 pub data Delivery { sender: u64, number: u64, now: MonotonicTime }
 
-// A message that has been accepted is never called new again, whatever arrives in between.
-pub fn is_new_twice(
+// A message that has been accepted is never called new again, whatever arrives in between. Nor is
+// one that was too old, which the caller may have handled after a peek or in some other way.
+pub fn is_new_again(
   edit detector: Detector,
   message: Delivery,
   between: [Delivery],
@@ -14,8 +15,12 @@ pub fn is_new_twice(
 ) -> Bool {
   claim not result
 
-  if receive(edit detector, message) != :new { return false }
-  for delivery in between { _ = receive(edit detector, delivery) }
+  if receive(edit detector, message) is none { return false }
+  for delivery in between {
+    invariant detector.verdict(message.sender, message.number) is not :new
+
+    _ = receive(edit detector, delivery)
+  }
 
   peek(detector, message) == :new
     or receive(edit detector, Delivery { ..message, now: later }) == :new

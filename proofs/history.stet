@@ -40,7 +40,7 @@ spec fn verdict_for(standing: Standing) -> Verdict {
   }
 }
 
-spec fn Detector.verdict(self, sender: u64, number: u64) -> Verdict {
+internal spec fn Detector.verdict(self, sender: u64, number: u64) -> Verdict {
   verdict_for(standing_of(@stragglers, @senders, sender, number))
 }
 
@@ -53,6 +53,15 @@ spec fn Detector.has_forgotten_nothing(self, earlier: Detector) -> Bool {
   every sender: u64 {
     every n: u64 {
       if @verdict(sender, n) is :too_old { earlier.verdict(sender, n) is :too_old }
+    }
+  }
+}
+
+// Whatever it would call new, it would have called new before.
+spec fn Detector.has_renewed_nothing(self, earlier: Detector) -> Bool {
+  every sender: u64 {
+    every n: u64 {
+      if @verdict(sender, n) is :new { earlier.verdict(sender, n) is :new }
     }
   }
 }
@@ -79,6 +88,8 @@ spec fn Detector.has_received(
       if verdict is :new { earlier.accepted.with_key((sender, number)) } else { earlier.accepted },
     )
     and (@early_rotations != earlier.early_rotations or @has_forgotten_nothing(earlier))
+    and @has_renewed_nothing(earlier)
+    and @verdict(sender, number) is not :new
 }
 
 proof fn finding(stragglers: Stragglers, table: Senders, slot: Slot, sender: u64) {
@@ -114,6 +125,11 @@ proof fn rotating(
   require is_truthful(before, old_table, accepted)
   require table.has_same_senders(old_table), after.has_faded(table, before, old_table)
   claim is_truthful(after, table, accepted)
+  claim every sender: u64 {
+    every n: u64 {
+      standing_of(before, old_table, sender, n).fades_to(standing_of(after, table, sender, n))
+    }
+  }
 
   same_slots(old_table, table)
 }
