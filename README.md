@@ -95,8 +95,8 @@ slots, tails, lists of stretches and tables of blocks.
   that message is never new again.
 - A message is too old only if a higher number was accepted from its sender. So a known sender's
   highest number yet is always new.
-- Unless a rotation is due, `receive` answers as `peek` would have. If it doesn't fill a generation
-  either, it makes no message too old.
+- Unless a rotation is due, `receive` answers as `peek` would have. If the current generation also has
+  room for two more blocks, it makes no message too old.
 - They fail just when the table of senders is full, and the sender isn't in it. A call that fails
   accepts nothing.
 - They never allocate, always end, and never panic, except that `early_rotations` is checked for

@@ -132,6 +132,9 @@ pub inline fn Detector.receive(edit self, sender: u64, number: u64, now: Monoton
     @has_forgotten_nothing(old self)
   }
 
+  // One is only cleared early if this message could take the current one's last block.
+  claim @early_rotations == old @early_rotations or (old self).has_one_block_left()
+
   if now >= @schedule.due { @pass_time(now) }
   @visit(sender)
 
@@ -174,7 +177,7 @@ fn Detector.check_room(self) {
 fn Detector.pass_time(edit self, now: MonotonicTime) {
   claim @accepted == old @accepted and @senders.has_same_senders(old @senders)
   claim every sender: u64 { @is_full_for(sender) == (old self).is_full_for(sender) }
-  claim @has_renewed_nothing(old self)
+  claim @has_renewed_nothing(old self) and @stragglers.used() <= (old @stragglers).used()
 
   for _ in 0..@schedule.advance(now) {
     spec (before, old_senders) = (@stragglers, @senders)

@@ -49,6 +49,10 @@ spec fn Detector.is_full_for(self, sender: u64) -> Bool {
   @senders.size == @senders.capacity and slot_of(@senders, sender) == @senders.seats.size
 }
 
+spec fn Detector.has_one_block_left(self) -> Bool {
+  @stragglers.used() + 1 == @stragglers.generation_size
+}
+
 spec fn Detector.has_forgotten_nothing(self, earlier: Detector) -> Bool {
   every sender: u64 {
     every n: u64 {
@@ -88,6 +92,7 @@ spec fn Detector.has_received(
       if verdict is :new { earlier.accepted.with_key((sender, number)) } else { earlier.accepted },
     )
     and (@early_rotations != earlier.early_rotations or @has_forgotten_nothing(earlier))
+    and (@early_rotations == earlier.early_rotations or earlier.has_one_block_left())
     and @has_renewed_nothing(earlier)
     and @verdict(sender, number) is not :new
 }
