@@ -104,8 +104,9 @@ slots, tails, lists of stretches and tables of blocks.
   rows stay exact, and the current generation has room for another block after every call.
 - No straggler touches its sender's run, so closing a gap absorbs all that waited behind it.
   `straggler_blocks()` is 0 unless some sender has a gap among the numbers that are remembered.
-- The periods of all the generations but one cover the window. The schedule counts a rotation only
-  for a whole period that has passed, and none is due before the time that it gives.
+- A detector keeps the `max_senders` and `generation_size` that it was made with, and its period is
+  a third of `window`, rounded up to a microsecond. The schedule counts a rotation only for a whole
+  period that has passed, and the next is due one period after the current generation was opened.
 
 The first three are stated in proved.stet, and most of the others in dedup.stet. The lemmas are in
 proofs/. `stet doc FILE --code` prints a file without its proofs.

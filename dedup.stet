@@ -64,6 +64,8 @@ pub unique type Detector {
   claim @stragglers.is_ready(@senders) and @stragglers.used() < @stragglers.generation_size
   // Nothing is ever struck from the history.
   claim every pub method { @accepted.has_all(old @accepted) }
+  // It keeps the limits and the window that it was made with.
+  claim every pub method { @has_same_options(old self) }
 
 internal type History = SpecSet<(u64, u64)>
 
@@ -80,6 +82,7 @@ spec fn Verdict.is_right(self, accepted: History, sender: u64, number: u64) -> B
 pub fn Detector.new(options: Options) -> Detector {
   claim result.accepted.is_empty() and result.senders.capacity == options.max_senders
   claim result.stragglers.generation_size == options.generation_size
+  claim result.schedule.is_for(options.window)
 
   table = Senders(options.max_senders, options.seed)
   generations = Stragglers(options.generation_size, options.max_senders, options.seed)

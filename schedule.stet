@@ -5,16 +5,27 @@ import ./stragglers { generation_count }
 pub type Window = Duration where it > 0s
 
 // `opened` is when the current generation began to take stragglers.
-// No rotation is due before `due`, which lets a caller skip `advance` with one comparison.
-pub type Schedule { period: Window, opened: MonotonicTime, pub readonly due: MonotonicTime }
-  claim @due - @opened <= @period
+// The next rotation is due at `due`, which lets a caller skip `advance` with one comparison.
+pub type Schedule {
+  pub readonly period: Window,
+  opened: MonotonicTime,
+  pub readonly due: MonotonicTime,
+}
+  claim @due == @opened + @period
+
+// A straggler that arrives as its generation closes has only the other generations' periods left.
+// Those cover the window, and shorter ones wouldn't.
+pub spec fn Schedule.is_for(self, window: Window) -> Bool {
+  others = generation_count - 1
+  (@period.micros() - 1) * others < window.micros() <= @period.micros() * others
+}
 
 pub fn Schedule.new(window: Window) -> Schedule {
-  // A straggler that arrives as its generation closes has only the other generations' periods left.
-  claim result.period.micros() * (generation_count - 1) >= window.micros()
+  claim result.is_for(window)
 
   period = window.micros().ceil_div(generation_count - 1) * 1us
-  Schedule { period, opened: MonotonicTime.distant_past(), due: MonotonicTime.distant_past() }
+  opened = MonotonicTime.distant_past()
+  Schedule { period, opened, due: opened + period }
 }
 
 // Moves on to `now`, and returns how many rotations that takes. A time in the past takes none.

@@ -49,6 +49,12 @@ spec fn Detector.is_full_for(self, sender: u64) -> Bool {
   @senders.size == @senders.capacity and slot_of(@senders, sender) == @senders.seats.size
 }
 
+spec fn Detector.has_same_options(self, earlier: Detector) -> Bool {
+  @senders.capacity == earlier.senders.capacity
+    and @stragglers.generation_size == earlier.stragglers.generation_size
+    and @schedule.period == earlier.schedule.period
+}
+
 spec fn Detector.has_one_block_left(self) -> Bool {
   @stragglers.used() + 1 == @stragglers.generation_size
 }
