@@ -95,8 +95,10 @@ slots, tails, lists of stretches and tables of blocks.
   that message is never new again.
 - A message is too old only if a higher number was accepted from its sender. So a known sender's
   highest number yet is always new.
-- Unless a rotation is due, `receive` answers as `peek` would have. If the current generation also has
-  room for two more blocks, it makes no message too old.
+- Unless a rotation is due, `receive` answers as `peek` would have. If the current generation also
+  has room for two more blocks, it makes no message too old.
+- If a sender has no gap among the numbers that are remembered, neither time nor other senders'
+  messages make any of its numbers too old. So an unbroken run never expires.
 - They fail just when the table of senders is full, and the sender isn't in it. A call that fails
   accepts nothing.
 - They never allocate, always end, and never panic, except that `early_rotations` is checked for
@@ -112,12 +114,12 @@ The first three are stated in proved.stet, and most of the others in dedup.stet.
 proofs/. `stet doc FILE --code` prints a file without its proofs.
 
 ## What's only tested
-The proofs say what a rotation may do, but not how much it forgets, or that `receive` rotates just as
-often as the schedule says. So these are only tested:
+The proofs say what a rotation may do, but not how much it forgets of a sender with a gap, or that
+`receive` rotates just as often as the schedule says. So these are only tested:
 
 - A gap stays open for the window, less a third for each early rotation, and is then given up.
-- "Too old" is only said of a sender that has really had a number forgotten, and an unbroken run
-  never expires.
+- "Too old" is only said of a sender that has really had a number forgotten.
+- A message that's next in order for a sender with no gap never clears a generation early.
 - `sender_count()` is the number of senders that have been accepted, and no answer depends on `seed`.
 
 Generated traffic is checked against a complete history (tests/rules.tests) and against a plain

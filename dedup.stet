@@ -13,7 +13,9 @@ import ./proofs/ledgers { Standing }
 import ./runs { Run, offset_of }
 import ./schedule { Schedule }
 import ./senders { Senders, Slot, is_slot_for }
-import ./stragglers { Stragglers, counting_on, growing_run, room_needs_a_gap, starting }
+import ./stragglers {
+  Stragglers, counting_on, growing_run, room_needs_a_gap, starting, track_needs_a_gap,
+}
 
 pub type BlockCount = blocks.BlockCount
 
@@ -127,6 +129,7 @@ pub inline fn Detector.receive(edit self, sender: u64, number: u64, now: Monoton
 
   // A caller may handle a message that's too old in some other way, so it must never become new.
   claim @has_renewed_nothing(old self)
+  claim if succeeds and result is :new { (old self).verdict(sender, number) is :new }
   claim if succeeds { @verdict(sender, number) is not :new }
 
   // Unless a generation is cleared, it answers as `peek` would have, and forgets nothing.
@@ -135,7 +138,17 @@ pub inline fn Detector.receive(edit self, sender: u64, number: u64, now: Monoton
     @has_forgotten_nothing(old self)
   }
 
-  // One is only cleared early if this message could take the current one's last block.
+  // Neither time nor other senders' messages take anything from a sender that has no gap.
+  claim every other: u64 { other == sender or @has_spared(old self, other) }
+  claim if succeeds and (old self).has_no_gap(sender) {
+    result == (old self).verdict(sender, number)
+  }
+
+  claim if (old self).has_no_gap(sender) and @early_rotations == old @early_rotations {
+    @has_forgotten_nothing_of(old self, sender)
+  }
+
+  // A generation is only cleared early if this message could take the current one's last block.
   claim @early_rotations == old @early_rotations or (old self).has_one_block_left()
 
   if now >= @schedule.due { @pass_time(now) }
@@ -181,6 +194,7 @@ fn Detector.pass_time(edit self, now: MonotonicTime) {
   claim @accepted == old @accepted and @senders.has_same_senders(old @senders)
   claim every sender: u64 { @is_full_for(sender) == (old self).is_full_for(sender) }
   claim @has_renewed_nothing(old self) and @stragglers.used() <= (old @stragglers).used()
+  claim every sender: u64 { @has_spared(old self, sender) }
 
   for _ in 0..@schedule.advance(now) {
     spec (before, old_senders) = (@stragglers, @senders)

@@ -383,8 +383,15 @@ pub fn Stragglers.rotate(edit self, edit senders: Senders) {
 fn Stragglers.close_tails(edit self, edit senders: Senders) {
   proved require @is_ready(senders) and @used() <= @generation_size
   claim @is_valid(senders) and @knows_the_same(senders, old self, old senders) and @has_no_tails()
+  claim every slot: Slot {
+    has_no_track(senders, slot) == has_no_track(old senders, slot)
+  }
 
   for at in 0..@track_count {
+    invariant every slot: Slot {
+      has_no_track(senders, slot) == has_no_track(old senders, slot)
+    }
+
     invariant @is_ready(senders) and @knows_the_same(senders, old self, old senders)
     invariant @track_count == old @track_count
       and every other in 0..Int(at) { not @tracks[other].has_tail }

@@ -32,6 +32,28 @@ spec fn is_truthful(stragglers: Stragglers, table: Senders, accepted: History) -
   }
 }
 
+// There's no gap between the numbers that it remembers from the sender.
+spec fn is_gapless(stragglers: Stragglers, table: Senders, sender: u64) -> Bool {
+  opaque
+
+  stragglers.is_unbroken(table, slot_of(table, sender))
+}
+
+// If the sender had no gap, it still has none, and just the same is known of it.
+spec fn is_spared(
+  before: Stragglers,
+  old_table: Senders,
+  after: Stragglers,
+  table: Senders,
+  sender: u64,
+) -> Bool {
+  if not is_gapless(before, old_table, sender) { return true }
+
+  is_gapless(after, table, sender) and every n: u64 {
+    standing_of(after, table, sender, n) == standing_of(before, old_table, sender, n)
+  }
+}
+
 spec fn verdict_for(standing: Standing) -> Verdict {
   match standing {
     :unseen => :new
@@ -49,6 +71,12 @@ spec fn Detector.is_full_for(self, sender: u64) -> Bool {
   @senders.size == @senders.capacity and slot_of(@senders, sender) == @senders.seats.size
 }
 
+spec fn Detector.has_no_gap(self, sender: u64) -> Bool { is_gapless(@stragglers, @senders, sender) }
+
+spec fn Detector.has_spared(self, earlier: Detector, sender: u64) -> Bool {
+  is_spared(earlier.stragglers, earlier.senders, @stragglers, @senders, sender)
+}
+
 spec fn Detector.has_same_options(self, earlier: Detector) -> Bool {
   @senders.capacity == earlier.senders.capacity
     and @stragglers.generation_size == earlier.stragglers.generation_size
@@ -60,10 +88,12 @@ spec fn Detector.has_one_block_left(self) -> Bool {
 }
 
 spec fn Detector.has_forgotten_nothing(self, earlier: Detector) -> Bool {
-  every sender: u64 {
-    every n: u64 {
-      if @verdict(sender, n) is :too_old { earlier.verdict(sender, n) is :too_old }
-    }
+  every sender: u64 { @has_forgotten_nothing_of(earlier, sender) }
+}
+
+spec fn Detector.has_forgotten_nothing_of(self, earlier: Detector, sender: u64) -> Bool {
+  every n: u64 {
+    if @verdict(sender, n) is :too_old { earlier.verdict(sender, n) is :too_old }
   }
 }
 
@@ -78,6 +108,7 @@ spec fn Detector.has_renewed_nothing(self, earlier: Detector) -> Bool {
 
 spec fn Detector.has_same_answers(self, earlier: Detector) -> Bool {
   (every sender: u64 { @is_full_for(sender) == earlier.is_full_for(sender) })
+    and (every sender: u64 { @has_spared(earlier, sender) })
     and every sender: u64 {
       every n: u64 { @verdict(sender, n) == earlier.verdict(sender, n) }
     }
@@ -101,6 +132,7 @@ spec fn Detector.has_received(
     and (@early_rotations == earlier.early_rotations or earlier.has_one_block_left())
     and @has_renewed_nothing(earlier)
     and @verdict(sender, number) is not :new
+    and every other: u64 { other == sender or @has_spared(earlier, other) }
 }
 
 proof fn finding(stragglers: Stragglers, table: Senders, slot: Slot, sender: u64) {
@@ -133,13 +165,18 @@ proof fn rotating(
   table: Senders,
   accepted: History,
 ) {
-  require is_truthful(before, old_table, accepted)
+  require is_truthful(before, old_table, accepted), before.is_ready(old_table)
   require table.has_same_senders(old_table), after.has_faded(table, before, old_table)
   claim is_truthful(after, table, accepted)
   claim every sender: u64 {
     every n: u64 {
       standing_of(before, old_table, sender, n).fades_to(standing_of(after, table, sender, n))
     }
+  }
+
+  claim every sender: u64 { is_spared(before, old_table, after, table, sender) } by {
+    same_slots(old_table, table)
+    track_needs_a_gap(before, old_table, slot_of(old_table, sender))
   }
 
   same_slots(old_table, table)
@@ -179,6 +216,9 @@ proof fn recording(
   }
 
   claim is_truthful(after, table, accepted.with_key((recent, number)))
+  claim every sender: u64 {
+    sender == recent or is_spared(before, old_table, after, table, sender)
+  }
 
   finding(before, old_table, slot, recent)
   prove every sender: u64 {

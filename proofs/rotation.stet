@@ -2,7 +2,11 @@
 
 part of stragglers
 
-// No number has become seen or unseen.
+spec fn has_no_track(senders: Senders, slot: Slot) -> Bool {
+  slot >= senders.seats.size or senders.seats[slot].track is none
+}
+
+// No number has become seen or unseen, and only senders that had tracks have lost any.
 pub spec fn Stragglers.has_faded(
   self,
   senders: Senders,
@@ -11,7 +15,8 @@ pub spec fn Stragglers.has_faded(
 ) -> Bool {
   every slot: Slot {
     every n: u64 {
-      earlier.standing(earlier_senders, slot, n).fades_to(@standing(senders, slot, n))
+      (was, now) = (earlier.standing(earlier_senders, slot, n), @standing(senders, slot, n))
+      if has_no_track(earlier_senders, slot) { now == was } else { was.fades_to(now) }
     }
   }
 }

@@ -375,20 +375,32 @@ pub proof fn counting_on(
   }
 }
 
-// A track's run is followed or preceded by a gap, and then a straggler. With no track, no room is
-// taken.
+// A track's run is followed or preceded by a gap, and then a straggler.
+pub proof fn track_needs_a_gap(stragglers: Stragglers, senders: Senders, sender: Slot) {
+  require stragglers.is_ready(senders)
+  claim if stragglers.is_unbroken(senders, sender) { has_no_track(senders, sender) }
+
+  if stragglers.is_unbroken(senders, sender)
+      and sender < senders.seats.size
+      and senders.seats[sender].track is some(at) {
+    slots_are_linked(stragglers, senders)
+    track_is_valid(stragglers, senders, at)
+    ledger = stragglers.ledger(senders, at)
+    ledgers.stragglers_need_a_gap(ledger, stragglers.current)
+    prove every position in 0..generation_count { ledger.shares[position].blocks() == 0 } by {
+      blocks_need_numbers(stragglers.generations[position], stragglers.tracks[at].owner())
+    }
+  }
+}
+
+// With no track, no room is taken.
 pub proof fn room_needs_a_gap(stragglers: Stragglers, senders: Senders) {
   require stragglers.is_ready(senders), every slot: Slot { stragglers.is_unbroken(senders, slot) }
   claim stragglers.blocks() == 0
 
   if stragglers.track_count > 0 {
     track_is_valid(stragglers, senders, 0)
-    (sender, ledger) = (stragglers.tracks[0].sender, stragglers.ledger(senders, 0))
-    prove stragglers.is_unbroken(senders, sender)
-    ledgers.stragglers_need_a_gap(ledger, stragglers.current)
-    prove every position in 0..generation_count { ledger.shares[position].blocks() == 0 } by {
-      blocks_need_numbers(stragglers.generations[position], stragglers.tracks[0].owner())
-    }
+    track_needs_a_gap(stragglers, senders, stragglers.tracks[0].sender)
   }
 }
 
