@@ -102,6 +102,8 @@ pub fn Detector.sender_count(self) -> Size { @senders.size }
 
 // How many blocks of stragglers are held, in all the generations.
 pub fn Detector.straggler_blocks(self) -> Int {
+  claim result == @stragglers.blocks()
+
   // Stragglers only take room while some sender has a gap.
   claim if every slot: Slot { @stragglers.is_unbroken(@senders, slot) } { result == 0 } by {
     room_needs_a_gap(@stragglers, @senders)
