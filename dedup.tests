@@ -54,6 +54,14 @@ test "a flood of stragglers makes the oldest too old, and never new" {
     == "too_old too_old too_old duplicate duplicate new"
 }
 
+test "one sender's flood closes another's gap, but leaves a sender with no gap alone" {
+  var detector = Detector(Options { max_senders: 3, window: 30s, generation_size: 4 })
+  expect detector.send([1, 3]) == "new new" and detector.receive(2, 5, at(0s)) == :new
+  for n in 0..16 { expect detector.receive(3, u64(n * 100), at(0s)) == :new }
+  expect detector.send([2, 4]) == "too_old new"
+  expect detector.peek(2, 4) == :new and detector.peek(2, 5) == :duplicate
+}
+
 test "one sender too many is refused, and the others carry on" {
   var detector = small()
   expect detector.receive(1, 1, at(0s)) == :new and detector.receive(2, 1, at(0s)) == :new
@@ -123,6 +131,21 @@ test "a clock that leaps ahead and back makes nothing new twice" {
   expect detector.send([1, 3]) == "new new"
   expect detector.receive(1, 5, MonotonicTime.distant_future()) == :new
   expect detector.send([1, 3, 5, 4], -1h) == "too_old duplicate duplicate new"
+}
+
+test "after a time far in the future, a gap stays open until the clock catches up" {
+  var detector = small()
+  expect detector.send([1], 1000h) == "new" and detector.send([3, 5], 0s) == "new new"
+  expect detector.send([2], 999h) == "new" and detector.send([4], 1000h + 40s) == "too_old"
+}
+
+test "an early rotation that's given an earlier time still leaves later gaps the whole window" {
+  var detector = small()
+  expect detector.send([1], 0s) == "new" and detector.send([1], 10s - 1us) == "duplicate"
+  earlier = at(each(-1h, 1us))
+  for n in 0..=4 { expect detector.receive(2, u64(n * 100), earlier) == :new }
+  expect detector.early_rotations == 1 and detector.send([3], 10s - 1us) == "new"
+  expect detector.send([2], 40s - 1us) == "new"
 }
 
 test "a prefetch is harmless, whether or not the sender is known" (sender: u64) {

@@ -28,6 +28,14 @@ fn Audit.has_window_passed(self, since: Stamp) -> Bool {
   (@latest - since.time) * 3 > @options.window * thirds_left
 }
 
+// A gap may outlast the window by a third, and each third is rounded up to a microsecond.
+fn Audit.is_in_expired_gap(self, sender: u64, number: u64) -> Bool {
+  history = @histories.get(sender) else return false
+  longest = (@options.window + 2us) / 3 * 4
+  history.any((other, accepted) => other < number and @latest - accepted.time >= longest)
+    and history.any((other, accepted) => other > number and @latest - accepted.time >= longest)
+}
+
 fn Audit.check_verdict(self, sender: u64, number: u64, verdict: Verdict) {
   history = @histories.get(sender) else {
     expect verdict == :new
@@ -62,7 +70,10 @@ fn Audit.deliver(edit self, delivery: Delivery) {
   expect verdict == peeked or (verdict is :too_old and now > @latest)
   @latest = stamp.time
   @check_verdict(sender, number, verdict)
-  if verdict is :new { @histories.get_or_insert(sender, History())[number] = stamp }
+  if verdict is :new {
+    expect not @is_in_expired_gap(sender, number)
+    @histories.get_or_insert(sender, History())[number] = stamp
+  }
 
   expect @detector.peek(sender, number) == if verdict is :too_old { :too_old } else { :duplicate }
   for other in [number -% 1, number +% 1, number +% 64] {
