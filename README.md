@@ -9,7 +9,8 @@ Add this folder to your project with `stet add DIR local/dedup`, and then:
 import local/dedup { Detector, Options }
 
 fn main() {
-  var detector = Detector(Options { max_senders: 10_000, window: 1m })
+  seed = u64(Random.below(1 << 32))
+  var detector = Detector(Options { max_senders: 10_000, window: 1m, seed })
   for (sender, number) in [(7, 1), (7, 3), (7, 3), (7, 2)] {
     match detector.receive(u64(sender), u64(number), Clock.monotonic()) {
       :new => Console.print("handle {number}")
@@ -26,7 +27,7 @@ That handles 1 and 3, drops the second 3, and handles 2. demo/main.stet is a lon
 | Call | What it does |
 |-|-|
 | `receive(sender, number, now)` | Judges a message, and accepts it if it's new. Senders and numbers are any `u64`. |
-| `peek(sender, number)` | Judges it without accepting it. If handling can fail, peek, handle, and then receive. |
+| `peek(sender, number)` | Judges it without accepting it. If handling can fail, peek, handle, and then receive. Until then, a retry is new too. |
 | `prefetch(sender)` | Hints that a sender's message is coming. It helps when there are very many senders. |
 | `sender_count()`, `straggler_blocks()` | How much of the room is in use. |
 | `early_rotations` | How often stragglers filled a generation. If it keeps rising, raise `generation_size`. |
@@ -57,7 +58,8 @@ A detector knows only what it has seen itself, so a restart forgets everything. 
 starts its numbers again needs a new id.
 
 ## Memory and speed
-All its memory is allocated when it's made, though the system only provides what gets used.
+All its memory is allocated when it's made, though the system only provides what gets used. If the
+system refuses that much, the program stops there.
 
 | For each | Allocated | Usually used |
 |-|-|-|
