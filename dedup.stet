@@ -13,9 +13,7 @@ import ./proofs/ledgers { Standing }
 import ./runs { Run, offset_of }
 import ./schedule { Schedule }
 import ./senders { Senders, Slot, is_slot_for }
-import ./stragglers {
-  Stragglers, counting_on, growing_run, room_needs_a_gap, starting, track_needs_a_gap,
-}
+import ./stragglers { Stragglers, counting_on, growing_run, room_needs_a_gap, track_needs_a_gap }
 
 pub type BlockCount = blocks.BlockCount
 
@@ -88,7 +86,6 @@ pub fn Detector.new(options: Options) -> Detector {
 
   table = Senders(options.max_senders, options.seed)
   generations = Stragglers(options.generation_size, options.max_senders, options.seed)
-  proof starting(generations, table)
   Detector {
     senders: table,
     stragglers: generations,
@@ -243,7 +240,6 @@ fn Detector.receive_other(edit self, sender: u64, number: u64, now: MonotonicTim
   claim fails == (old self).is_full_for(sender)
 
   slot = Slot(@senders.recent_slot)
-  proof finding(@stragglers, @senders, slot, sender)
   if number % senders.checkpoint != 0 and @senders.count_on(number) {
     @stragglers.count_tail_blocks(Int(@senders.has_track(slot)))
     proof counting_on(old @stragglers, old @senders, @stragglers, @senders, slot)

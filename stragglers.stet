@@ -662,8 +662,6 @@ fn Stragglers.settle(edit self, senders: Senders, at: TrackNumber) {
   if not @tracks[at].has_tail or last == @tracks[at].top { return }
 
   tail = Run { first: @tracks[at].top + 1, last }
-  proof ledgers.stragglers_take_blocks(before.shares)
-  prove identical(before.shares[@current], @share(at, @current))
   blocks = @write(at, tail)
   prove blocks == before.tail_blocks()
   proof ledgers.writing((old self).written(at), @written(at), @current, tail)

@@ -175,7 +175,6 @@ proof fn rotating(
   }
 
   claim every sender: u64 { is_spared(before, old_table, after, table, sender) } by {
-    same_slots(old_table, table)
     track_needs_a_gap(before, old_table, slot_of(old_table, sender))
   }
 

@@ -308,7 +308,4 @@ pub proof fn forgetting(before: Ledger, moved: Ledger, after: Ledger, oldest: In
   prove after.run.has(after.run.last)
     and (after.run.last == moved.run.last or any_holds(before.shares, after.run.last))
   prove are_disjoint(left.shares)
-  prove every n: u64 {
-    if any_holds(left.shares, n) { any_holds(before.shares, n) }
-  }
 }

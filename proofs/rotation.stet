@@ -180,7 +180,6 @@ proof fn marking_absent(before: Stragglers, after: Stragglers, senders: Senders,
   claim after.is_valid(senders) and after.knows_the_same(senders, before, senders)
 
   track_is_valid(before, senders, at)
-  prove before.sizes(before.current)[at] <= before.sizes(before.current).sum()
   changing_share(before, after, at, before.current)
   editing(before, senders, after, senders, at)
 }

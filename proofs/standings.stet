@@ -335,11 +335,6 @@ pub proof fn growing_run(
   prove stragglers.tails(senders) == stragglers.tails(old_senders)
 }
 
-pub proof fn starting(stragglers: Stragglers, senders: Senders) {
-  require stragglers.is_new(senders.capacity), every seat in senders.seats { seat.is_vacant }
-  claim stragglers.is_ready(senders)
-}
-
 // A sender's next number is surely new, and counting on adds it to the run or the tail.
 pub proof fn counting_on(
   before: Stragglers,
@@ -433,7 +428,6 @@ proof fn starting_track(
     track_is_linked(before, old_senders, other)
   }
 
-  prove after.ledger(senders, at).is_sound(after.current)
   prove after.tails(senders) == before.tails(old_senders) + [0]
   prove every n: u64 {
     after.ledger(senders, at).standing(n) == standing_by(seat.run, seat.has_forgotten, n)

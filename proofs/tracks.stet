@@ -257,7 +257,6 @@ proof fn changing_share(before: Stragglers, after: Stragglers, at: Int, changed:
     other == at or identical(after.shares(other), before.shares(other))
   }
 
-  prove after.has_numbered_tracks()
   prove after.has_exact_rows()
   prove is_clean(generation, after.track_numbers, after.free_rows, after.free_row_count)
   prove describes(now.forms, now.blocks, after.shares(at))
