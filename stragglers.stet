@@ -113,6 +113,20 @@ pub fn Stragglers.run_of(self, senders: Senders, sender: Slot) -> Run {
   if senders.has_track(sender) { @tracks[senders.track(sender)].run } else { senders.run(sender) }
 }
 
+// The highest number that was ever accepted from this sender. That one is never forgotten, since a
+// run moves up to it when its generation is cleared.
+pub fn Stragglers.highest(self, senders: Senders, sender: Slot) -> u64 {
+  proved require @is_valid(senders)
+  proved require sender < senders.seats.size and not senders.seats[sender].is_vacant
+
+  if senders.has_track(sender) {
+    track = @tracks[senders.track(sender)]
+    if not track.has_tail { return track.top }
+  }
+
+  senders.next(sender) -% 1
+}
+
 // Whether any number that was accepted from this sender has been forgotten.
 pub fn Stragglers.has_forgotten(self, senders: Senders, sender: Slot) -> Bool {
   proved require @is_valid(senders)

@@ -21,6 +21,8 @@ fn Pair.has(self, number: u64, sender: u64 = 1) -> Bool {
 
 fn Pair.run(self) -> Run { @stragglers.run_of(@senders, @senders.locate(1)) }
 
+fn Pair.highest(self) -> u64 { @stragglers.highest(@senders, @senders.locate(1)) }
+
 fn Pair.has_track(self) -> Bool { @senders.has_track(@senders.locate(1)) }
 
 fn Pair.has_forgotten(self) -> Bool { @stragglers.has_forgotten(@senders, @senders.locate(1)) }
@@ -97,4 +99,18 @@ test "a younger straggler outlives the cleared one beside it" {
   oldest: List<u64> = each([100, 200], [200, 100])
   pair = after_clearing_oldest(Run.only(1), [oldest, [101]])
   expect pair.run() == Run.only(200) and pair.has(101)
+}
+
+test "the highest number is found in the run, in a tail or written, and outlives its generation" {
+  first: u64 = each(10, u64.max_value() - 9)
+  offsets: List<u64> = each([], [5], [1, 4], [9], [5, 9], [9, 7], [5, 4], [6, 5, 4], [0, 9])
+  numbers = offsets.map(offset => first + offset)
+  run = Run { first: first + 2, last: first + 3 }
+  highest = max(run.last, numbers.max() else 0)
+
+  var pair = holding(run, numbers)
+  for _ in 0..=generation_count {
+    expect pair.highest() == highest
+    pair.stragglers.rotate(edit pair.senders)
+  }
 }
