@@ -21,6 +21,8 @@ pub type Window = schedule.Window
 
 pub type SenderCount = senders.SenderCount
 
+pub type Leap = u64 where it >= 1
+
 pub type Verdict =
   | new        // It was never accepted before.
   | duplicate  // It was certainly accepted before.
@@ -37,6 +39,9 @@ pub data Options {
   // No answer depends on this. Make it random if senders could pick ids or numbers that collide on
   // purpose, to slow the detector down.
   seed: u64 = 0,
+  // How far a number may be above the highest accepted from its sender. No number can be further
+  // than the default, so that's no limit.
+  max_leap: Leap = u64.max_value(),
 }
 
 // The message's sender is unknown, and there's no room for another. The message wasn't accepted.
@@ -48,11 +53,22 @@ TooManySenders is Shown {
   }
 }
 
+// The message's number is more than `max_leap` above `highest`, which is the highest accepted from
+// its sender. The message wasn't accepted.
+pub data TooFarAhead { highest: u64, max_leap: Leap }
+
+TooFarAhead is Shown {
+  fn text(self) -> Text {
+    "too far ahead of its sender's highest number, {@highest}, since max_leap is {@max_leap}"
+  }
+}
+
 // It's unique because a copy would accept the same message a second time.
 pub unique type Detector {
   senders: Senders,
   stragglers: Stragglers,
   schedule: Schedule,
+  max_leap: Leap,
   // How often a generation filled up, so that the oldest was cleared before its time.
   pub readonly early_rotations: Int,
   // For proofs: the sender and number of every message that `receive` has ever called new.
@@ -69,7 +85,7 @@ pub unique type Detector {
 
 internal type History = SpecSet<(u64, u64)>
 
-// The package's promises. So a number that's higher than all of its sender's is always new.
+// The package's promises. So a number that's higher than all of its sender's is never too old.
 spec fn Verdict.is_right(self, accepted: History, sender: u64, number: u64) -> Bool {
   match self {
     :new => not accepted.has((sender, number))
@@ -90,6 +106,7 @@ pub fn Detector.new(options: Options) -> Detector {
     senders: table,
     stragglers: generations,
     schedule: Schedule(options.window),
+    max_leap: options.max_leap,
     early_rotations: 0,
     accepted: proof_only(SpecSet<(u64, u64)>()),
   }
@@ -112,7 +129,7 @@ pub fn Detector.straggler_blocks(self) -> Int {
 // Judges a message, and accepts it if it's new. `now` only decides when stragglers are forgotten,
 // so a wrong time can't make a message new twice.
 pub inline fn Detector.receive(edit self, sender: u64, number: u64, now: MonotonicTime) -> Verdict
-    fails TooManySenders {
+    fails TooManySenders | TooFarAhead {
   claim never allocates
   claim never panics except [counter_is_full]
   claim terminates
@@ -124,7 +141,7 @@ pub inline fn Detector.receive(edit self, sender: u64, number: u64, now: Monoton
       old @accepted
     }
 
-  claim fails == (old self).is_full_for(sender)
+  claim (fails TooManySenders(_)) == (old self).is_full_for(sender)
 
   // A caller may handle a message that's too old in some other way, so it must never become new.
   claim @has_renewed_nothing(old self)
@@ -154,14 +171,14 @@ pub inline fn Detector.receive(edit self, sender: u64, number: u64, now: Monoton
   @visit(sender)
 
   // Nearly every message is its sender's next. Even behind a gap, that takes no more room unless it
-  // begins a block.
+  // begins a block. It's a leap of 1, which every limit allows.
   if offset_of(number) != 0 and @count_on(number) { return :new }
 
   @receive_other(sender, number, now)
 }
 
 // Judges a message without accepting it, and without letting any time pass.
-pub fn Detector.peek(self, sender: u64, number: u64) -> Verdict fails TooManySenders {
+pub fn Detector.peek(self, sender: u64, number: u64) -> Verdict fails TooManySenders | TooFarAhead {
   claim never allocates
   claim never panics
   claim terminates
@@ -169,7 +186,7 @@ pub fn Detector.peek(self, sender: u64, number: u64) -> Verdict fails TooManySen
     result.is_right(@accepted, sender, number) and result == @verdict(sender, number)
   }
 
-  claim fails == @is_full_for(sender)
+  claim (fails TooManySenders(_)) == @is_full_for(sender)
 
   slot = @senders.locate(sender)
   proof finding(@stragglers, @senders, slot, sender)
@@ -237,7 +254,7 @@ fn Detector.receive_other(edit self, sender: u64, number: u64, now: MonotonicTim
     identical(self, old self)
   }
 
-  claim fails == (old self).is_full_for(sender)
+  claim (fails TooManySenders(_)) == (old self).is_full_for(sender)
 
   slot = Slot(@senders.recent_slot)
   if number % senders.checkpoint != 0 and @senders.count_on(number) {
@@ -272,11 +289,22 @@ fn counter_is_full() -> never { panic("there have been 2^63 early rotations") }
 
 fn Detector.judge(self, slot: Slot, number: u64) -> Verdict {
   proved require slot < @senders.seats.size and not @senders.seats[slot].is_vacant
-  claim result == verdict_for(@stragglers.standing(@senders, slot, number))
-  claim result.is_right(@accepted, @senders.seats[slot].sender, number)
+  claim if succeeds {
+    result == verdict_for(@stragglers.standing(@senders, slot, number))
+  }
+
+  claim if succeeds {
+    result.is_right(@accepted, @senders.seats[slot].sender, number)
+  }
+
+  proof finding_sender(@stragglers, @senders, slot)
+  highest = @stragglers.highest(@senders, slot)
+  if number > highest {
+    if number - highest > @max_leap { fail TooFarAhead { highest, max_leap: @max_leap } }
+    return :new
+  }
 
   run = @stragglers.run_of(@senders, slot)
-  proof finding_sender(@stragglers, @senders, slot)
   if run.has(number) or @stragglers.has(@senders, slot, number) { return :duplicate }
 
   // Whatever has been forgotten lies below the run.

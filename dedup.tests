@@ -165,3 +165,94 @@ test "sender 0 and number 0 aren't taken for a vacant slot" (seed: u64) {
     expect detector.receive(9, number, at(0s)) fails TooManySenders { .. }
   }
 }
+
+fn limited(
+  max_leap: Leap = 100,
+  window: Window = 30s,
+  generation_size: BlockCount = 4096,
+) -> Detector {
+  Detector(Options { max_senders: 2, window, generation_size, max_leap })
+}
+
+test "a stray number is refused, and doesn't shut its sender out" {
+  var detector = limited(window: 60s)
+  expect detector.send([0]) == "new"
+  expect detector.send([1 << 40]) fails TooFarAhead { highest: 0, max_leap: 100 }
+  for n in 1..=3600 {
+    expect detector.send([u64(n)], n * 1s) == "new" and detector.straggler_blocks() == 0
+  }
+}
+
+test "a leap is refused until its sender has come near enough" {
+  var detector = limited()
+  expect detector.send([10]) == "new"
+  expect detector.peek(1, 111) fails TooFarAhead { highest: 10, .. }
+  for _ in 0..2 {
+    expect detector.send([111]) fails TooFarAhead { highest: 10, .. }
+  }
+
+  expect detector.send([110]) == "new"
+  expect detector.send([211]) fails TooFarAhead { highest: 110, .. }
+  expect detector.send([210, 111, 111]) == "new new duplicate"
+}
+
+test "a leap is measured from the last of the numbers that wait behind a gap" {
+  var detector = limited(max_leap: 2)
+  expect detector.send([1]) == "new"
+  for n in 3..=200 { expect detector.send([u64(n)]) == "new" }
+  expect detector.send([203]) fails TooFarAhead { highest: 200, .. }
+  expect detector.send([202, 2]) == "new new"
+}
+
+test "time passes in a refused receive" {
+  var detector = limited()
+  expect detector.send([1, 50]) == "new new"
+  expect detector.send([151], 40s) fails TooFarAhead { highest: 50, .. }
+  expect detector.peek(1, 2) == :too_old and detector.peek(1, 50) == :duplicate
+  expect detector.send([150], 40s) == "new"
+}
+
+test "a leap doesn't wrap, and no number below the highest is too far ahead" {
+  top = u64.max_value()
+  var detector = limited()
+  expect detector.send([top - 50, top, 0, top - 1]) == "new new new new"
+  expect detector.receive(2, 0, at(0s)) == :new
+  expect detector.receive(2, top, at(0s)) fails TooFarAhead { highest: 0, .. }
+}
+
+test "each sender has its own highest number, and its first is never too far ahead" {
+  var detector = limited()
+  expect detector.send([5]) == "new" and detector.receive(2, 1 << 40, at(0s)) == :new
+  expect detector.send([(1 << 40) + 1]) fails TooFarAhead { highest: 5, .. }
+  expect detector.receive(3, 1 << 41, at(0s)) fails TooManySenders { max_senders: 2 }
+}
+
+test "a flood of refused messages takes no room" {
+  var detector = limited(generation_size: 4)
+  expect detector.send([1, 3]) == "new new" and detector.receive(2, 0, at(0s)) == :new
+  for n in 1..=20_000 {
+    expect detector.receive(2, u64(n * 1000), at(0s)) fails TooFarAhead { highest: 0, .. }
+  }
+
+  expect detector.early_rotations == 0 and detector.straggler_blocks() == 1
+  expect detector.send([2]) == "new"
+}
+
+test "the smallest limit allows only the next number, and any below" {
+  var detector = limited(max_leap: 1)
+  expect detector.send([5, 6]) == "new new"
+  expect detector.send([8]) fails TooFarAhead { highest: 6, .. }
+  expect detector.send([3, 7, 8]) == "new new new"
+}
+
+test "with no limit or the largest, any leap is new" {
+  top = u64.max_value()
+  options = Options { max_senders: 2, window: 30s }
+  var detector = Detector(each(options, Options { ..options, max_leap: top }))
+  expect detector.send([0, top]) == "new new" and detector.send([1], 40s) == "too_old"
+}
+
+expect Leap.of(0) is none
+
+expect "{TooFarAhead { highest: 7, max_leap: 100 }}"
+  == "too far ahead of its sender's highest number, 7, since max_leap is 100"

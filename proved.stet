@@ -41,7 +41,7 @@ pub fn is_false_duplicate(options: Options, earlier: [Delivery], message: Delive
   peek(detector, message) == :duplicate or receive(edit detector, message) == :duplicate
 }
 
-// These return none if there's no room for the sender.
+// These return none if the message is refused.
 fn receive(edit detector: Detector, delivery: Delivery) -> Verdict? {
   detector.receive(delivery.sender, delivery.number, delivery.now) catch _ { return none }
 }
