@@ -1,12 +1,14 @@
 // A slow, plain detector, made of Maps and Sets. The real one has to give exactly its answers.
 
-import dedup { Detector, Options, TooManySenders, Verdict }
+import dedup { Detector, Options, TooFarAhead, TooManySenders, Verdict }
 import ./traffic { Delivery, GenerationSize, Scene, Step }
 
 // The numbers are i128s so that one past either end is an ordinary number.
-data Sender { first: i128, last: i128, has_forgotten: Bool = false }
+data Sender { first: i128, last: i128, highest: i128, has_forgotten: Bool = false }
 
 type Message = (u64, i128)
+
+type Answer = judged(Verdict) | too_many_senders | too_far_ahead(i128)
 
 type Plain {
   options: Options,
@@ -60,27 +62,31 @@ fn Plain.pass_time(edit self, now: MonotonicTime) {
   @opened = now
 }
 
-// Returns none if there's no room for the sender.
-fn Plain.peek(self, id: u64, number: i128) -> Verdict? {
+fn Plain.peek(self, id: u64, number: i128) -> Answer {
   sender = @senders.get(id) else {
-    return if @senders.size == @options.max_senders { none } else { :new }
+    return if @senders.size == @options.max_senders { :too_many_senders } else { :judged(:new) }
   }
 
-  if sender.first <= number <= sender.last or @is_waiting((id, number)) { return :duplicate }
-  if number < sender.first and sender.has_forgotten { :too_old } else { :new }
+  if number > sender.highest + @options.max_leap { return :too_far_ahead(sender.highest) }
+  if sender.first <= number <= sender.last or @is_waiting((id, number)) {
+    return :judged(:duplicate)
+  }
+
+  :judged(if number < sender.first and sender.has_forgotten { :too_old } else { :new })
 }
 
-fn Plain.receive(edit self, delivery: Delivery) -> Verdict? {
+fn Plain.receive(edit self, delivery: Delivery) -> Answer {
   (id, number) = (delivery.sender, i128(delivery.number))
   @pass_time(delivery.now)
-  verdict = try @peek(id, number)
-  if verdict is not :new { return verdict }
+  answer = @peek(id, number)
+  if answer is not :judged(:new) { return answer }
 
-  if not @senders.has(id) {
-    @senders[id] = Sender { first: number, last: number }
-    return :new
+  sender = @senders.get(id) else {
+    @senders[id] = Sender { first: number, last: number, highest: number }
+    return answer
   }
 
+  @senders[id] = Sender { ..sender, highest: max(sender.highest, number) }
   @generations[3].add((id, number))
   @absorb(id)
   if block_count(@generations[3]) == @options.generation_size {
@@ -89,34 +95,41 @@ fn Plain.receive(edit self, delivery: Delivery) -> Verdict? {
     @early_rotations += 1
   }
 
-  :new
+  answer
 }
 
-// Returns the verdicts that came up.
-fn compare(scene: Scene) -> Set<Verdict> {
+fn answer_of(call: fn() -> Verdict fails TooManySenders | TooFarAhead) -> Answer {
+  verdict = call() catch e {
+    return match e {
+      TooManySenders(_) => :too_many_senders
+      TooFarAhead(refusal) => :too_far_ahead(refusal.highest)
+    }
+  }
+
+  :judged(verdict)
+}
+
+// Returns the answers that came up.
+fn compare(scene: Scene) -> Set<Answer> {
   var detector = Detector(scene.options), plain = Plain { options: scene.options }
-  var verdicts = Set<Verdict>()
+  var answers = Set<Answer>()
   for delivery in scene.deliveries {
     for number in [delivery.number -% 1, delivery.number, delivery.number +% 1] {
-      peeked: Verdict? = detector.peek(delivery.sender, number) catch _ { none }
-      expect peeked == plain.peek(delivery.sender, number)
+      expect answer_of(() => detector.peek(delivery.sender, number))
+        == plain.peek(delivery.sender, number)
     }
 
-    if plain.receive(delivery) is some(verdict) {
-      expect detector.receive(delivery.sender, delivery.number, delivery.now) == verdict
-      verdicts.add(verdict)
-    } else {
-      expect detector.receive(delivery.sender, delivery.number, delivery.now) fails TooManySenders {
-        ..,
-      }
-    }
+    answer = plain.receive(delivery)
+    expect answer_of(() => detector.receive(delivery.sender, delivery.number, delivery.now))
+      == answer
+    answers.add(answer)
 
     expect detector.sender_count() == plain.senders.size
     expect detector.straggler_blocks() == plain.generations.sum(messages => block_count(messages))
     expect detector.early_rotations == plain.early_rotations
   }
 
-  verdicts
+  answers
 }
 
 test "it agrees with the plain version for any steps" (
@@ -139,8 +152,32 @@ test "it agrees with the plain version on a crowd of senders" (seed: u64) {
   _ = compare(traffic.crowded(seed, 800))
 }
 
+test "it agrees with the plain version for any steps, with a limit" (
+  steps: List<Step>,
+  size: GenerationSize,
+  seed: u64,
+) {
+  for max_leap in traffic.scripted_leaps {
+    _ = compare(traffic.scripted(steps, size, seed).limited(max_leap))
+  }
+}
+
+test "it agrees with the plain version on traffic with strays" (seed: u64) {
+  _ = compare(traffic.with_strays(seed, 500))
+}
+
 test "lifelike traffic brings out all three verdicts" {
-  var verdicts = Set<Verdict>()
-  for seed in 0..10 { verdicts.add_all(compare(traffic.lifelike(u64(seed), 500))) }
-  expect verdicts.size == 3
+  var answers = Set<Answer>()
+  for seed in 0..10 { answers.add_all(compare(traffic.lifelike(u64(seed), 500))) }
+  expect Verdict.all.all(verdict => answers.has(:judged(verdict)))
+}
+
+test "traffic with strays brings out all three verdicts, and both refusals" {
+  var answers = Set<Answer>()
+  for seed in 0..10 {
+    answers.add_all(compare(traffic.with_strays(u64(seed), 500)))
+  }
+
+  expect Verdict.all.all(verdict => answers.has(:judged(verdict)))
+  expect answers.has(:too_many_senders) and answers.any(answer => answer is :too_far_ahead(_))
 }

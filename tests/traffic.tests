@@ -1,6 +1,6 @@
 // Makes deliveries for the other tests: short lists of any kind, and long lifelike ones.
 
-import dedup { Options }
+import dedup { Leap, Options }
 import random
 
 pub data Delivery { sender: u64, number: u64, now: MonotonicTime }
@@ -142,4 +142,37 @@ pub fn crowded(seed: u64, count: Size) -> Scene {
   }
 
   Scene { options: Options { max_senders, window, generation_size, seed }, deliveries }
+}
+
+// A scene with a limit on leaps.
+pub fn Scene.limited(self, max_leap: Leap) -> Scene {
+  Scene { ..self, options: Options { ..@options, max_leap } }
+}
+
+// Limits that fall inside a region, between two, and just short of the whole range.
+pub const scripted_leaps: List<Leap> = [1, 2, 5, 56, u64.max_value() - 4]
+
+// Any of the long kinds of traffic, with a limit on leaps. Now and then a corrupt copy follows a
+// message. Its number is anything at all, or is ahead by about the limit.
+pub fn with_strays(seed: u64, count: Size) -> Scene {
+  var rng = random.new(seed)
+  scene = match rng.below(3) {
+    0 => lifelike(rng.next(), count)
+    1 => bursty(rng.next(), count)
+    else => crowded(rng.next(), count)
+  }
+
+  max_leap = Leap([1, 2, 5, 65, 400, 32_771, 1 << 40][rng.below(7)])
+  near_limit = [0.0, 0.01, 0.1][rng.below(3)]
+  var deliveries = List<Delivery>()
+  for delivery in scene.deliveries {
+    deliveries.push(delivery)
+    if rng.chance(0.05) { deliveries.push(Delivery { ..delivery, number: rng.next() }) }
+    if rng.chance(near_limit) {
+      number = delivery.number +% (max_leap - 1 + u64(rng.below(3)))
+      deliveries.push(Delivery { ..delivery, number })
+    }
+  }
+
+  Scene { ..scene, deliveries }.limited(max_leap)
 }
