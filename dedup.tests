@@ -204,6 +204,39 @@ test "a leap is measured from the last of the numbers that wait behind a gap" {
   expect detector.send([202, 2]) == "new new"
 }
 
+test "a refused number that its sender goes past is a gap like any other" {
+  var detector = limited()
+  expect detector.send([10]) == "new"
+  expect detector.send([111]) fails TooFarAhead { highest: 10, .. }
+  expect detector.send([110, 112]) == "new new" and detector.peek(1, 111) == :new
+  expect detector.send([111], 40s) == "too_old"
+}
+
+test "a peek doesn't make a message its sender's first, so its receive may still be refused" {
+  var detector = limited()
+  expect detector.peek(1, 500) == :new and detector.send([0]) == "new"
+  expect detector.send([500]) fails TooFarAhead { highest: 0, .. }
+}
+
+test "the limit doesn't stop a stray that comes first, or one that's within it" {
+  var first = limited()
+  expect first.send([1 << 40, 1], 0s) == "new new" and first.send([2], 40s) == "too_old"
+
+  var near = limited()
+  expect near.send([0, 100, 1], 0s) == "new new new"
+  expect near.send([2, 99, 100, 101], 40s) == "too_old too_old duplicate new"
+}
+
+test "a sender that really leaps past the limit is refused until it takes a new id" {
+  var detector = limited()
+  expect detector.send([0]) == "new"
+  for n in 101..300 {
+    expect detector.send([u64(n)], n * 1m) fails TooFarAhead { highest: 0, .. }
+  }
+
+  expect detector.receive(2, 300, at(300m)) == :new
+}
+
 test "time passes in a refused receive" {
   var detector = limited()
   expect detector.send([1, 50]) == "new new"

@@ -1,6 +1,6 @@
 // Checks the package's promises against a complete history, with no knowledge of how it works.
 
-import dedup { Detector, Options, TooManySenders, Verdict }
+import dedup { Detector, Options, TooFarAhead, TooManySenders, Verdict }
 import ./traffic { Delivery, GenerationSize, Scene, Step }
 
 // The latest time that had been given, and how many early rotations there had been.
@@ -36,6 +36,23 @@ fn Audit.is_in_expired_gap(self, sender: u64, number: u64) -> Bool {
     and history.any((other, accepted) => other > number and @latest - accepted.time >= longest)
 }
 
+// How a message has to be refused, if it's too far ahead of all that was accepted from its sender.
+fn Audit.refusal(self, sender: u64, number: u64) -> TooFarAhead? {
+  history = try @histories.get(sender)
+  max_leap = @options.max_leap
+  if history.any((other, _) => i128(number) - other <= max_leap) { return none }
+
+  TooFarAhead { highest: try history.keys().max(), max_leap }
+}
+
+fn Audit.check_peek(self, sender: u64, number: u64) {
+  if @refusal(sender, number) is some(refusal) {
+    expect @detector.peek(sender, number) fails TooFarAhead(refusal)
+  } else {
+    @check_verdict(sender, number, @detector.peek(sender, number))
+  }
+}
+
 fn Audit.check_verdict(self, sender: u64, number: u64, verdict: Verdict) {
   history = @histories.get(sender) else {
     expect verdict == :new
@@ -62,6 +79,13 @@ fn Audit.deliver(edit self, delivery: Delivery) {
     return
   }
 
+  if @refusal(sender, number) is some(refusal) {
+    expect @detector.peek(sender, number) fails TooFarAhead(refusal)
+    expect @detector.receive(sender, number, now) fails TooFarAhead(refusal)
+    @latest = max(@latest, now)
+    return
+  }
+
   peeked = @detector.peek(sender, number)
   @check_verdict(sender, number, peeked)
 
@@ -76,9 +100,7 @@ fn Audit.deliver(edit self, delivery: Delivery) {
   }
 
   expect @detector.peek(sender, number) == if verdict is :too_old { :too_old } else { :duplicate }
-  for other in [number -% 1, number +% 1, number +% 64] {
-    @check_verdict(sender, other, @detector.peek(sender, other))
-  }
+  for other in [number -% 1, number +% 1, number +% 64] { @check_peek(sender, other) }
 
   expect @detector.straggler_blocks() < 4 * @options.generation_size
 }
@@ -108,6 +130,41 @@ test "the rules hold for long bursts" (seed: u64) { check_rules(traffic.bursty(s
 
 test "the rules hold for a crowd of senders" (seed: u64) {
   check_rules(traffic.crowded(seed, 2000))
+}
+
+test "the rules hold for any steps, with a limit" (
+  steps: List<Step>,
+  size: GenerationSize,
+  seed: u64,
+) {
+  for max_leap in traffic.scripted_leaps {
+    check_rules(traffic.scripted(steps, size, seed).limited(max_leap))
+  }
+}
+
+test "the rules hold for traffic with strays" (seed: u64) {
+  check_rules(traffic.with_strays(seed, 1000))
+}
+
+// The twin has no limit. In place of a refused message it gets a retry, which only passes time.
+test "apart from the time that passes, a refused message changes no later answer" (seed: u64) {
+  scene = traffic.with_strays(seed, 1000)
+  var detector = Detector(scene.options)
+  var twin = Detector(Options { ..scene.options, max_leap: u64.max_value() })
+  for Delivery { sender, number, now } in scene.deliveries {
+    verdict = detector.receive(sender, number, now) catch e {
+      match e {
+        TooFarAhead(refusal) => expect twin.receive(sender, refusal.highest, now) == :duplicate
+        TooManySenders(_) => expect twin.receive(sender, number, now) fails TooManySenders { .. }
+      }
+
+      continue
+    }
+
+    expect twin.receive(sender, number, now) == verdict
+    expect twin.straggler_blocks() == detector.straggler_blocks()
+    expect twin.early_rotations == detector.early_rotations
+  }
 }
 
 test "the rules hold for every list of five numbers from six, with the smallest generations" {
