@@ -1,6 +1,6 @@
 // Runs the built package at a large size, where every answer is known in advance.
 
-import dedup { Detector, Options, Verdict }
+import dedup { Detector, Options, TooFarAhead, Verdict }
 
 const sender_count = 1_000_000
 
@@ -12,6 +12,18 @@ fn send_round(edit detector: Detector, number: u64, now: MonotonicTime, expected
     sender = u64(n) << 40
     found = detector.receive(sender, number, now)
     if found != expected { fail Wrong { sender, number, expected, found } }
+  }
+}
+
+// Sends one number from every sender, which has to be too far ahead.
+fn refuse_round(edit detector: Detector, number: u64, now: MonotonicTime, highest: u64) {
+  for n in 0..sender_count {
+    _ = detector.receive(u64(n) << 40, number, now) catch TooFarAhead(refusal) {
+      if refusal.highest != highest { fail refusal }
+      continue
+    }
+
+    panic("a stray wasn't refused")
   }
 }
 
@@ -35,6 +47,23 @@ fn stragglers_overflow(start: MonotonicTime) {
   send_round(edit detector, 4, start, :new)
   if detector.early_rotations < sender_count / 4096 { panic("full generations weren't counted") }
   send_round(edit detector, 1, start + 1m, :too_old)
+}
+
+// The highest number is in the run, then in a tail, then written, and then in the run again.
+fn everyone_sends_strays(start: MonotonicTime) {
+  var detector = Detector(Options {
+    max_senders: sender_count,
+    window: 30s,
+    generation_size: 2 * sender_count,
+    max_leap: 100,
+  })
+
+  send_round(edit detector, 1, start, :new)
+  refuse_round(edit detector, u64.max_value(), start, highest: 1)
+  if detector.straggler_blocks() != 0 { panic("strays took room") }
+  send_round(edit detector, 101, start, :new)
+  for wait in [0s, 10s, 40s] { refuse_round(edit detector, 202, start + wait, highest: 101) }
+  for number in [102, 202] { send_round(edit detector, u64(number), start + 40s, :new) }
 }
 
 fn one_gap_holds_back_millions(start: MonotonicTime) {
@@ -65,6 +94,7 @@ fn main() {
   start = Clock.monotonic()
   everyone_has_a_gap(start)
   stragglers_overflow(start)
+  everyone_sends_strays(start)
   one_gap_holds_back_millions(start)
   one_run_grows_long(start)
 }
