@@ -94,11 +94,26 @@ spec fn Verdict.is_right(self, accepted: History, sender: u64, number: u64) -> B
   }
 }
 
+// Something was accepted from the sender, and the number is more than `max_leap` above all of it.
+internal spec fn is_too_far(accepted: History, max_leap: Leap, sender: u64, number: u64) -> Bool {
+  opaque
+
+  (any n: u64 { accepted.has((sender, n)) }) and every n: u64 {
+    if accepted.has((sender, n)) { number > n + max_leap }
+  }
+}
+
+spec fn TooFarAhead.is_right(self, accepted: History, max_leap: Leap, sender: u64) -> Bool {
+  @max_leap == max_leap and accepted.has((sender, @highest)) and every n: u64 {
+    if accepted.has((sender, n)) { n <= @highest }
+  }
+}
+
 // Allocates all the memory that the detector will ever use.
 pub fn Detector.new(options: Options) -> Detector {
   claim result.accepted.is_empty() and result.senders.capacity == options.max_senders
   claim result.stragglers.generation_size == options.generation_size
-  claim result.schedule.is_for(options.window)
+  claim result.schedule.is_for(options.window) and result.max_leap == options.max_leap
 
   table = Senders(options.max_senders, options.seed)
   generations = Stragglers(options.generation_size, options.max_senders, options.seed)
@@ -142,6 +157,8 @@ pub inline fn Detector.receive(edit self, sender: u64, number: u64, now: Monoton
     }
 
   claim (fails TooManySenders(_)) == (old self).is_full_for(sender)
+  claim (fails TooFarAhead(_)) == is_too_far(old @accepted, @max_leap, sender, number)
+  claim if fails TooFarAhead(refusal) { refusal.is_right(@accepted, @max_leap, sender) }
 
   // A caller may handle a message that's too old in some other way, so it must never become new.
   claim @has_renewed_nothing(old self)
@@ -187,6 +204,8 @@ pub fn Detector.peek(self, sender: u64, number: u64) -> Verdict fails TooManySen
   }
 
   claim (fails TooManySenders(_)) == @is_full_for(sender)
+  claim (fails TooFarAhead(_)) == is_too_far(@accepted, @max_leap, sender, number)
+  claim if fails TooFarAhead(refusal) { refusal.is_right(@accepted, @max_leap, sender) }
 
   slot = @senders.locate(sender)
   proof finding(@stragglers, @senders, slot, sender)
@@ -232,6 +251,7 @@ inline fn Detector.count_on(edit self, number: u64) -> Bool {
 
   claim if result {
     @has_received(old self, sender, number, :new)
+      and not is_too_far(old @accepted, @max_leap, sender, number)
   } else {
     identical(self, old self)
   }
@@ -239,6 +259,7 @@ inline fn Detector.count_on(edit self, number: u64) -> Bool {
   if not @senders.count_on(number) { return false }
 
   proof counting_on(@stragglers, old @senders, @stragglers, @senders, Slot(@senders.recent_slot))
+  proof stepping(@stragglers, old @senders, @accepted, @max_leap, number)
   proof recording(@stragglers, old @senders, @stragglers, @senders, @accepted, number)
   @accepted = proof_only(@accepted.with_key((sender, number)))
   true
@@ -255,12 +276,16 @@ fn Detector.receive_other(edit self, sender: u64, number: u64, now: MonotonicTim
   }
 
   claim (fails TooManySenders(_)) == (old self).is_full_for(sender)
+  claim (fails TooFarAhead(_)) == is_too_far(old @accepted, @max_leap, sender, number)
+  claim if fails TooFarAhead(refusal) { refusal.is_right(@accepted, @max_leap, sender) }
 
   slot = Slot(@senders.recent_slot)
   if number % senders.checkpoint != 0 and @senders.count_on(number) {
     @stragglers.count_tail_blocks(Int(@senders.has_track(slot)))
     proof counting_on(old @stragglers, old @senders, @stragglers, @senders, slot)
+    proof stepping(old @stragglers, old @senders, @accepted, @max_leap, number)
   } else if @senders.is_vacant(slot) {
+    proof stepping(@stragglers, @senders, @accepted, @max_leap, number)
     @check_room()
     @senders.add(slot, sender, Run.only(number))
     proof growing_run(@stragglers, old @senders, @senders, slot, number)
@@ -289,16 +314,19 @@ fn counter_is_full() -> never { panic("there have been 2^63 early rotations") }
 
 fn Detector.judge(self, slot: Slot, number: u64) -> Verdict {
   proved require slot < @senders.seats.size and not @senders.seats[slot].is_vacant
-  claim if succeeds {
-    result == verdict_for(@stragglers.standing(@senders, slot, number))
-  }
+  spec sender = @senders.seats[slot].sender
 
   claim if succeeds {
-    result.is_right(@accepted, @senders.seats[slot].sender, number)
+    result == verdict_for(@stragglers.standing(@senders, slot, number))
+      and result.is_right(@accepted, sender, number)
   }
+
+  claim fails == is_too_far(@accepted, @max_leap, sender, number)
+  claim if fails TooFarAhead(refusal) { refusal.is_right(@accepted, @max_leap, sender) }
 
   proof finding_sender(@stragglers, @senders, slot)
   highest = @stragglers.highest(@senders, slot)
+  proof measuring(@stragglers, @senders, @accepted, slot, highest, @max_leap, number)
   if number > highest {
     if number - highest > @max_leap { fail TooFarAhead { highest, max_leap: @max_leap } }
     return :new

@@ -118,8 +118,14 @@ pub fn Stragglers.run_of(self, senders: Senders, sender: Slot) -> Run {
 pub fn Stragglers.highest(self, senders: Senders, sender: Slot) -> u64 {
   proved require @is_valid(senders)
   proved require sender < senders.seats.size and not senders.seats[sender].is_vacant
+  claim @standing(senders, sender, result) is :seen
+  claim every n: u64 {
+    if n > result { @standing(senders, sender, n) is :unseen }
+  }
 
+  proof slot_is_valid(self, senders, sender)
   if senders.has_track(sender) {
+    proof track_is_valid(self, senders, senders.track(sender))
     track = @tracks[senders.track(sender)]
     if not track.has_tail { return track.top }
   }
@@ -466,7 +472,7 @@ fn Stragglers.move_past_table(edit self, senders: Senders) {
 // Finishes moving a run, has it absorb what it then touches, and clears its oldest list.
 inline fn Stragglers.retire(edit self, at: TrackNumber, before: ProofOnly<Ledger>) {
   proved require @is_consistent() and at < @track_count and @is_past_table(at, before)
-  proved require before.is_absorbed() and not before.has_tail
+  proved require before.is_absorbed() and before.holds_top() and not before.has_tail
   claim @changed_only(old self, at) and @has_retired(at, before)
 
   proof track_is_consistent(self, at)

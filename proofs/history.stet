@@ -81,6 +81,7 @@ spec fn Detector.has_same_options(self, earlier: Detector) -> Bool {
   @senders.capacity == earlier.senders.capacity
     and @stragglers.generation_size == earlier.stragglers.generation_size
     and @schedule.period == earlier.schedule.period
+    and @max_leap == earlier.max_leap
 }
 
 spec fn Detector.has_one_block_left(self) -> Bool {
@@ -151,6 +152,52 @@ proof fn finding_sender(stragglers: Stragglers, table: Senders, slot: Slot) {
   claim every n: u64 {
     standing_of(stragglers, table, sender, n) == stragglers.standing(table, slot, n)
   }
+}
+
+// The highest number that's remembered is the highest in the history, so leaps are measured from
+// it.
+proof fn measuring(
+  stragglers: Stragglers,
+  table: Senders,
+  accepted: History,
+  slot: Slot,
+  highest: u64,
+  max_leap: Leap,
+  number: u64,
+) {
+  require is_truthful(stragglers, table, accepted)
+  require slot < table.seats.size, not table.seats[slot].is_vacant
+  require stragglers.standing(table, slot, highest) is :seen
+  require every n: u64 {
+    if n > highest { stragglers.standing(table, slot, n) is :unseen }
+  }
+
+  spec sender = table.seats[slot].sender
+
+  claim TooFarAhead { highest, max_leap }.is_right(accepted, max_leap, sender)
+  claim is_too_far(accepted, max_leap, sender, number) == (number > highest + max_leap)
+
+  finding_sender(stragglers, table, slot)
+}
+
+// Neither a sender's first number nor its next is too far ahead.
+proof fn stepping(
+  stragglers: Stragglers,
+  table: Senders,
+  accepted: History,
+  max_leap: Leap,
+  number: u64,
+) {
+  spec (slot, sender) = (Slot(table.recent_slot), table.recent_sender)
+
+  require is_truthful(stragglers, table, accepted)
+  require table.seats[slot].is_vacant
+    or (number > 0 and stragglers.standing(table, slot, number - 1) is :seen)
+
+  claim not is_too_far(accepted, max_leap, sender, number)
+
+  finding(stragglers, table, slot, sender)
+  prove table.seats[slot].is_vacant or accepted.has((sender, number - 1))
 }
 
 proof fn same_slots(old_table: Senders, table: Senders) {

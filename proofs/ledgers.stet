@@ -95,12 +95,15 @@ pub spec fn Ledger.is_absorbed(self) -> Bool {
     }
 }
 
+// The top is a number that's remembered, and not just a bound on them.
+pub spec fn Ledger.holds_top(self) -> Bool { @top == @run.last or any_holds(@shares, @top) }
+
 // A tail follows a straggler of the current generation, unless nothing has been written.
 pub spec fn Ledger.is_sound(self, current: Int) -> Bool {
   opaque
 
   if not @is_absorbed() or not 0 <= current < @shares.size { return false }
-  if not @has_tail { return @next == 0 }
+  if not @has_tail { return @next == 0 and @holds_top() }
 
   @run.last < @top <= @tail_end()
     and if blocks_in(@shares) == 0 { @top < @tail_end() } else { @shares[current].holds(@top) }
@@ -182,7 +185,10 @@ pub spec fn Ledger.without(self, position: Int) -> Ledger {
 pub spec fn Ledger.has_faded(self, earlier: Ledger) -> Bool {
   opaque
 
-  @is_absorbed() and not @has_tail and every n: u64 { earlier.standing(n).fades_to(@standing(n)) }
+  @is_absorbed()
+    and @holds_top()
+    and not @has_tail
+    and every n: u64 { earlier.standing(n).fades_to(@standing(n)) }
 }
 
 pub spec fn Ledger.is_unbroken(self) -> Bool {
@@ -285,7 +291,10 @@ pub proof fn closing_gap(before: Ledger, run: Run, after: Ledger, current: Int, 
 
 // Once the run has moved past all of the oldest generation's stragglers, they can be dropped.
 pub proof fn forgetting(before: Ledger, moved: Ledger, after: Ledger, oldest: Int) {
-  require before.is_absorbed(), not before.has_tail, moved.has_moved(before, oldest)
+  require before.is_absorbed(),
+    before.holds_top(),
+    not before.has_tail,
+    moved.has_moved(before, oldest)
   require every n: u64 {
     if moved.shares[oldest].holds(n) { moved.covers(n) }
   }

@@ -64,7 +64,9 @@ proof fn turning(before: Stragglers, after: Stragglers, senders: Senders) {
   require identical(after, Stragglers { ..before, current: after.current })
   claim after.is_consistent() and after.is_linked(senders) and after.tail_blocks == 0
   claim every at in 0..Int(after.track_count) {
-    after.written(at).is_absorbed() and after.ledger(senders, at).next == 0
+    after.written(at).is_absorbed()
+      and after.written(at).holds_top()
+      and after.ledger(senders, at).next == 0
   }
 
   claim every slot: Slot {

@@ -335,7 +335,8 @@ pub proof fn growing_run(
   prove stragglers.tails(senders) == stragglers.tails(old_senders)
 }
 
-// A sender's next number is surely new, and counting on adds it to the run or the tail.
+// A sender's next number is surely new, and follows one that was seen. Counting on adds it to the
+// run or the tail.
 pub proof fn counting_on(
   before: Stragglers,
   old_senders: Senders,
@@ -354,6 +355,7 @@ pub proof fn counting_on(
   require after.has_counted(before, begun)
 
   claim before.standing(old_senders, sender, seat.next) is :unseen
+  claim before.standing(old_senders, sender, seat.next - 1) is :seen
   claim after.has_accepted(senders, before, old_senders, sender, seat.next)
 
   slots_are_linked(before, old_senders)
