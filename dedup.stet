@@ -68,7 +68,7 @@ pub unique type Detector {
   senders: Senders,
   stragglers: Stragglers,
   schedule: Schedule,
-  max_leap: Leap,
+  internal readonly max_leap: Leap,
   // How often a generation filled up, so that the oldest was cleared before its time.
   pub readonly early_rotations: Int,
   // For proofs: the sender and number of every message that `receive` has ever called new.
@@ -159,6 +159,8 @@ pub inline fn Detector.receive(edit self, sender: u64, number: u64, now: Monoton
   claim (fails TooManySenders(_)) == (old self).is_full_for(sender)
   claim (fails TooFarAhead(_)) == is_too_far(old @accepted, @max_leap, sender, number)
   claim if fails TooFarAhead(refusal) { refusal.is_right(@accepted, @max_leap, sender) }
+
+  // That a refusal does nothing but pass time is `refusal_only_passes_time`, in proofs/history.
 
   // A caller may handle a message that's too old in some other way, so it must never become new.
   claim @has_renewed_nothing(old self)

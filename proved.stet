@@ -1,7 +1,7 @@
-// The spec's two promises, as rules about real calls. Their claims don't mention the detector's own
-// history, so they'd catch a mistake in how that's kept.
+// The spec's two promises and the limit on leaps, as rules about real calls. Their claims don't
+// mention the detector's own history, so they'd catch a mistake in how that's kept.
 
-import ./dedup { Detector, Options, Verdict }
+import ./dedup { Detector, Options, TooFarAhead, Verdict }
 
 pub data Delivery { sender: u64, number: u64, now: MonotonicTime }
 
@@ -39,6 +39,62 @@ pub fn is_false_duplicate(options: Options, earlier: [Delivery], message: Delive
   }
 
   peek(detector, message) == :duplicate or receive(edit detector, message) == :duplicate
+}
+
+// A message is refused as too far ahead just when it's more than `max_leap` above the highest
+// number that was called new for its sender, and the refusal gives that number.
+pub fn is_leap_misjudged(options: Options, earlier: [Delivery], message: Delivery) -> Bool {
+  claim not result
+
+  var detector = Detector(options), highest: u64? = none
+  for delivery in earlier {
+    invariant detector.max_leap == options.max_leap
+    invariant if highest is some(n) { detector.accepted.has((message.sender, n)) }
+    invariant every n: u64 {
+      if detector.accepted.has((message.sender, n)) { highest is some(most) and n <= most }
+    }
+
+    if receive(edit detector, delivery) == :new and delivery.sender == message.sender {
+      highest = max(highest else 0, delivery.number)
+    }
+  }
+
+  is_too_far = highest is some(n) and i128(message.number) - n > options.max_leap
+  refusal(edit detector, message) != if is_too_far { highest } else { none }
+}
+
+// Whatever strays arrive in between, the limit never turns away the retry of a message that was
+// accepted, a late one from before it, or the one that follows it.
+pub fn is_good_message_refused(
+  edit detector: Detector,
+  message: Delivery,
+  between: [Delivery],
+  later: Delivery,
+) -> Bool {
+  claim not result
+
+  if later.sender != message.sender or i128(later.number) > i128(message.number) + 1 {
+    return false
+  }
+
+  if receive(edit detector, message) != :new { return false }
+  for delivery in between {
+    invariant detector.accepted.has((message.sender, message.number))
+
+    _ = receive(edit detector, delivery)
+  }
+
+  refusal(edit detector, later) is not none
+}
+
+// Receives a message, and returns the sender's highest number if it's refused as too far ahead.
+fn refusal(edit detector: Detector, delivery: Delivery) -> u64? {
+  _ = detector.receive(delivery.sender, delivery.number, delivery.now) catch e {
+    if e is TooFarAhead(leap) { return leap.highest }
+    return none
+  }
+
+  none
 }
 
 // These return none if the message is refused.

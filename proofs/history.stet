@@ -115,6 +115,33 @@ spec fn Detector.has_same_answers(self, earlier: Detector) -> Bool {
     }
 }
 
+// Nothing differs but which sender the table has last looked up.
+spec fn Detector.has_same_state(self, other: Detector) -> Bool {
+  identical(@stragglers, other.stragglers)
+    and @senders.seats == other.senders.seats
+    and @schedule == other.schedule
+    and @early_rotations == other.early_rotations
+}
+
+// A refused message leaves just what the time alone leaves in a twin.
+internal fn refusal_only_passes_time(
+  edit detector: Detector,
+  edit twin: Detector,
+  sender: u64,
+  number: u64,
+  now: MonotonicTime,
+) -> ProofOnly<Bool> {
+  proved require identical(detector, twin)
+  claim result
+
+  if now >= twin.schedule.due { twin.pass_time(now) }
+  _ = detector.receive(sender, number, now) catch _ {
+    return proof_only(detector.has_same_state(twin))
+  }
+
+  proof_only(true)
+}
+
 // What `receive` does once time has passed.
 spec fn Detector.has_received(
   self,
