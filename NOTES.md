@@ -18,11 +18,11 @@ None.
 8. Apart from the time that passes, a refused message changes no later answer, for any sender.
 
 ## Other rules
-- `max_leap` is from 1 to the largest `u64`. If it's left out, there's no limit.
-- `receive` and `peek` refuse a leap with `TooFarAhead`, which gives the sender's `highest` number.
-  A sender's first message is never too far ahead.
-- A refused message is new once its sender has come near enough. If the sender goes on past it, it's
-  a gap like any other, and is too old once that's given up.
+- If a sender goes on past a number that was refused, that's a gap like any other, and is too old
+  once it's given up.
+- A sender's first message is the first that `receive` accepts. So what `peek` calls new from an
+  unknown sender may be refused, if another of its messages is received first. A consumer that
+  handled it after the peek has to remember that itself, since the message can be new again.
 - There's no quota of stragglers for each sender. The generations are shared, so 16,384 scattered
   numbers from one sender close every open gap at the default size.
 - The time is the consumer's own clock when a message arrives, and is trusted. One time far in the

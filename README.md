@@ -6,13 +6,18 @@ never new again, a duplicate was really seen, and when it has forgotten too much
 Add this folder to your project with `stet add DIR local/dedup`, and then:
 
 ```stet
-import local/dedup { Detector, Options }
+import local/dedup { Detector, Options, TooFarAhead }
 
 fn main() {
   seed = u64(Random.below(1 << 32))
-  var detector = Detector(Options { max_senders: 10_000, window: 1m, seed })
-  for (sender, number) in [(7, 1), (7, 3), (7, 3), (7, 2)] {
-    match detector.receive(u64(sender), u64(number), Clock.monotonic()) {
+  var detector = Detector(Options { max_senders: 10_000, window: 1m, max_leap: 100_000, seed })
+  for (sender, number) in [(7, 1), (7, 3), (7, 3), (7, 1 << 40), (7, 2)] {
+    verdict = detector.receive(u64(sender), u64(number), Clock.monotonic()) catch TooFarAhead(e) {
+      Console.print("set {number} aside: {e}")
+      continue
+    }
+
+    match verdict {
       :new => Console.print("handle {number}")
       :duplicate => Console.print("drop {number}")
       :too_old => Console.print("check {number} some other way")
@@ -21,8 +26,8 @@ fn main() {
 }
 ```
 
-That handles 1 and 3, drops the second 3, and handles 2. demo/main.stet is a longer example:
-`stet build demo/main.stet -o tmp/demo && tmp/demo`.
+That handles 1 and 3, drops the second 3, sets the stray 2^40 aside, and handles 2. demo/main.stet
+is a longer example: `stet build demo/main.stet -o tmp/demo && tmp/demo`.
 
 | Call | What it does |
 |-|-|
@@ -38,6 +43,28 @@ That handles 1 and 3, drops the second 3, and handles 2. demo/main.stet is a lon
 | `window` | How long a gap stays open for a late message. It may stay open for a third longer. |
 | `generation_size` | How many blocks each generation holds, up to 2^29. A block is up to 64 neighboring numbers from one sender. The default is 4096. |
 | `seed` | Where things go in the tables. No answer depends on it. Make it random if you don't trust the senders. |
+| `max_leap` | How far a number may be above the highest accepted from its sender, from 1 to the largest `u64`. `receive` and `peek` fail with `TooFarAhead` for one that's further. If it's left out, there's no limit. |
+
+## Choosing `max_leap`
+With no limit, one corrupt number far ahead of the others shuts its sender out for good: about a
+window later, every number below it is too old. With a limit, that number is refused instead.
+`TooFarAhead` gives the sender's `highest` accepted number, which may be waiting behind a gap.
+
+A refused message isn't accepted and takes no room. Sending it again doesn't help, but it's new once
+its sender has come near enough. A sender's first message is never too far ahead, and nor is any
+number below its highest.
+
+Set the limit above the most numbers in a row that a sender can ever skip, lose or have overtaken.
+Count those that it uses up during your longest outage, and any that it skips when it restarts. If
+it sends 100 a second and you can miss five minutes of them, that's 30,000, so 100,000 leaves a
+margin. Err on the high side, since a limit that's too low stops a good sender, while one that's too
+high only lets more strays in.
+
+The detector still can't tell a stray from a real leap, so:
+
+- A stray that's a sender's very first message still shuts that sender out.
+- A stray within the limit can still make the numbers that it skipped too old.
+- A sender that really leaps past the limit is refused until it takes a new id.
 
 ## How it works
 A flat table holds each sender's unbroken run of numbers, which starts at whichever arrives first.
@@ -51,8 +78,8 @@ any others in a hash table of blocks. Its size is counted in blocks either way.
 
 The oldest generation is cleared every third of the window, or early when the current one is full.
 Its senders' runs then move up past the gaps that never closed, and what's left behind is too old.
-So a lost message doesn't hold its sender back for long, but a stray number far ahead of the others
-makes all the numbers below it too old, once it's cleared.
+So a lost message doesn't hold its sender back for long, but a stray number that's accepted makes all
+the numbers below it too old, once it's cleared.
 
 A detector knows only what it has seen itself, so a restart forgets everything. A sender that
 starts its numbers again needs a new id.
@@ -82,7 +109,8 @@ These times are from bench/main.stet, with each message from a random sender:
 | Random numbers | 34 ns | 87 ns | 63 ns |
 
 All are medians, on one core of a shared virtual Xeon. With a million senders much of the time is a
-wait for memory, so on a busier machine they've been over twice as long.
+wait for memory, so on a busier machine they've been over twice as long. `max_leap` takes no memory
+for a sender, and no time for a message that's in order.
 
 The call that clears a generation also pays for what's in it, and visits each sender that has a gap
 open. Clearing all four at the default size takes up to a few milliseconds.
@@ -93,27 +121,34 @@ slots, tails, lists of stretches and tables of blocks.
 
 - **A message that has been accepted is never called new again,** by `receive` or by `peek`.
 - **A message is called a duplicate only if it was accepted before.**
-- A message that was too old never becomes new. So once `receive` has given any answer to a message,
-  that message is never new again.
-- A message is too old only if a higher number was accepted from its sender. So a known sender's
-  highest number yet is always new.
+- A message that was too old never becomes new. So once `receive` has given any of its three
+  verdicts on a message, that message is never new again.
+- A message is too old only if a higher number was accepted from its sender. So a number above
+  its sender's highest is new or refused.
+- **`receive` and `peek` fail with `TooFarAhead` just when the number is more than `max_leap` above
+  the highest accepted from its sender,** and the failure gives that number. So the limit never
+  turns away the retry of an accepted message, a late one, or the next in order.
+- **A `receive` that fails leaves just what the time alone would have left:** the same runs,
+  stragglers, schedule and counts, for every sender.
 - Unless a rotation is due, `receive` answers as `peek` would have. If the current generation also
   has room for two more blocks, it makes no message too old.
 - If a sender has no gap among the numbers that are remembered, neither time nor other senders'
   messages make any of its numbers too old. So an unbroken run never expires.
-- They fail just when the table of senders is full, and the sender isn't in it. A call that fails
-  accepts nothing.
+- `receive` and `peek` fail with `TooManySenders` just when the table of senders is full, and the
+  sender isn't in it. They fail in no third way, and a call that fails accepts nothing.
 - They never allocate, always end, and never panic, except that `early_rotations` is checked for
   overflow at run time. So no table ever overflows. The counts of blocks, tail blocks, tracks and
   rows stay exact, and the current generation has room for another block after every call.
 - No straggler touches its sender's run, so closing a gap absorbs all that waited behind it.
   `straggler_blocks()` is 0 unless some sender has a gap among the numbers that are remembered.
-- A detector keeps the `max_senders` and `generation_size` that it was made with, and its period is
-  a third of `window`, rounded up to a microsecond. The schedule counts a rotation only for a whole
-  period that has passed, and the next is due one period after the current generation was opened.
+- A detector keeps the `max_senders`, `generation_size` and `max_leap` that it was made with, and
+  its period is a third of `window`, rounded up to a microsecond. The schedule counts a rotation
+  only for a whole period that has passed, and the next is due one period after the current
+  generation was opened.
 
-The first three are stated in proved.stet, and most of the others in dedup.stet. The lemmas are in
-proofs/. `stet doc FILE --code` prints a file without its proofs.
+The first three and the limit on leaps are stated in proved.stet, what a failure leaves in
+proofs/history.stet, and most of the others in dedup.stet. The lemmas are in proofs/.
+`stet doc FILE --code` prints a file without its proofs.
 
 ## What's only tested
 The proofs say what a rotation may do, but not how much it forgets of a sender with a gap, or that
@@ -123,10 +158,13 @@ The proofs say what a rotation may do, but not how much it forgets of a sender w
 - "Too old" is only said of a sender that has really had a number forgotten.
 - A message that's next in order for a sender with no gap never clears a generation early.
 - `sender_count()` is the number of senders that have been accepted, and no answer depends on `seed`.
+- No later answer depends on which sender was looked up last. That's remembered to save a search,
+  and is the one trace that a refused message leaves.
 
 Generated traffic is checked against a complete history (tests/rules.tests) and against a plain
 version (tests/plain.tests), with a peek before each message. It has losses, repeats, delays and clock
-jumps, room for up to 300 senders with any ids, and windows from a microsecond to 1,000 hours.
+jumps, room for up to 300 senders with any ids, and windows from a microsecond to 1,000 hours. Some
+has strays and a limit on leaps, and is also checked against a twin that never sees what's refused.
 test/scale.stet runs a million senders, and test/busy.stet checks the answers to the start of the
 benchmark's stream against those from before the package was tuned. The sizes and times above were
 measured by hand.
