@@ -48,7 +48,6 @@ pub fn is_leap_misjudged(options: Options, earlier: [Delivery], message: Deliver
 
   var detector = Detector(options), highest: u64? = none
   for delivery in earlier {
-    invariant detector.max_leap == options.max_leap
     invariant if highest is some(n) { detector.accepted.has((message.sender, n)) }
     invariant every n: u64 {
       if detector.accepted.has((message.sender, n)) { highest is some(most) and n <= most }

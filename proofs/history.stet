@@ -203,8 +203,6 @@ proof fn measuring(
 
   claim TooFarAhead { highest, max_leap }.is_right(accepted, max_leap, sender)
   claim is_too_far(accepted, max_leap, sender, number) == (number > highest + max_leap)
-
-  finding_sender(stragglers, table, slot)
 }
 
 // Neither a sender's first number nor its next is too far ahead.
@@ -222,9 +220,6 @@ proof fn stepping(
     or (number > 0 and stragglers.standing(table, slot, number - 1) is :seen)
 
   claim not is_too_far(accepted, max_leap, sender, number)
-
-  finding(stragglers, table, slot, sender)
-  prove table.seats[slot].is_vacant or accepted.has((sender, number - 1))
 }
 
 proof fn same_slots(old_table: Senders, table: Senders) {
