@@ -78,8 +78,8 @@ any others in a hash table of blocks. Its size is counted in blocks either way.
 
 The oldest generation is cleared every third of the window, or early when the current one is full.
 Its senders' runs then move up past the gaps that never closed, and what's left behind is too old.
-So a lost message doesn't hold its sender back for long, but a stray number that's accepted makes all
-the numbers below it too old, once it's cleared.
+So a lost message doesn't hold its sender back for long, but a stray number that's accepted makes
+all the numbers below it too old, once it's cleared.
 
 A detector knows only what it has seen itself, so a restart forgets everything. A sender that
 starts its numbers again needs a new id.

@@ -95,7 +95,7 @@ spec fn Verdict.is_right(self, accepted: History, sender: u64, number: u64) -> B
 }
 
 // Something was accepted from the sender, and the number is more than `max_leap` above all of it.
-internal spec fn is_too_far(accepted: History, max_leap: Leap, sender: u64, number: u64) -> Bool {
+spec fn is_too_far(accepted: History, max_leap: Leap, sender: u64, number: u64) -> Bool {
   opaque
 
   (any n: u64 { accepted.has((sender, n)) }) and every n: u64 {
