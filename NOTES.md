@@ -4,18 +4,28 @@
 None.
 
 ## Rules that must always hold
-1. A message that has been accepted, or called too old, is never called new again.
-2. A message is called a duplicate only if it was really accepted before.
+1. A message that has been accepted, or called too old, is never called new again. That lasts
+   through any saves and restores, with any options, for all that came before the save.
+2. A message is called a duplicate only if it was really accepted before, by this detector or by
+   one that it was restored from.
 3. "Too old" is only said when something was really forgotten. A number higher than any that was
    accepted from its sender is new or refused, and never too old.
 4. A late message is still accepted until the window has passed since it was overtaken, unless
-   stragglers fill a generation.
+   stragglers fill a generation. The time from a save to its restore doesn't count, and if a restore
+   has changed the window since, it's the shortest that it has been.
 5. Memory is fixed when the detector is made, whatever arrives later.
 6. A sender whose numbers come in order takes no room among the stragglers, and closing a gap gives
    back the room of the numbers that waited behind it.
 7. A message is refused as too far ahead just when its number is more than `max_leap` above the
    highest accepted from its sender, whether that's in the run or behind a gap.
 8. Apart from the time that passes, a refused message changes no later answer, for any sender.
+9. Restored with the same options and any seed, a detector gives every answer, failure and count
+   that the saved one would have, with times counted from the restore in place of the save.
+10. A restore never drops anything to fit, and the old options always fit.
+11. A snapshot that's cut short, added to or changed in any one byte is always refused as damaged,
+    whatever the options. No bytes make restoring, or a later call, crash or hang.
+12. A snapshot takes at most 256 bytes, plus 32 for each sender and 32 for each straggler block.
+    Saving and restoring need only a small fixed amount of memory besides it and the detector.
 
 ## Other rules
 - If a sender goes on past a number that was refused, that's a gap like any other, and is too old
@@ -41,3 +51,13 @@ None.
   one was given before. It never starts before the period that it replaces.
 - Time passes only in `receive`, even one that fails. So what `peek` calls new or a duplicate may be
   too old by the next `receive`.
+- The time given to `save` is trusted too. If it's earlier than one already given, the restored
+  detector waits that much longer for its next rotation, as the saved one would have.
+- A restore compares periods, and not windows. Two windows that round up to the same third keep the
+  schedule, and any rotation that's due.
+- A failure to fit gives the least of both options, even if one of them was large enough. Neither is
+  ever below 1.
+- The senders in a snapshot are in an order that depends on the seed, so two detectors that know the
+  same may save different bytes.
+- A snapshot that counts 2^62 early rotations or more is damaged. No detector lives that long, and a
+  forged count could otherwise overflow in a later call.
