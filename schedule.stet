@@ -4,14 +4,22 @@ import ./stragglers { generation_count }
 
 pub type Window = Duration where it > 0s
 
+// This is more than four of the longest periods from any time that a clock can give. So a time
+// that's further off would have just the same rotations.
+const horizon = 1 << 62
+
+// Microseconds after the earliest MonotonicTime. It reaches past both ends of the clock, since a
+// restore can come at a time that has less before it, or after it, than the save did.
+type Instant = Int where -horizon <= it <= horizon
+
 // `opened` is when the current generation began to take stragglers.
 // The next rotation is due at `due`, which lets a caller skip `advance` with one comparison.
-pub type Schedule {
-  pub readonly period: Window,
-  opened: MonotonicTime,
-  pub readonly due: MonotonicTime,
-}
-  claim @due == @opened + @period
+pub type Schedule { pub readonly period: Window, opened: Instant, pub readonly due: MonotonicTime }
+  claim @due == nearest_time(@opened + @period.micros())
+
+// A schedule with its clock stopped, in microseconds. `elapsed` is how long the current generation
+// has been open, and is negative if the clock has gone back to before that.
+pub data Paused { period: Int, elapsed: Int }
 
 // A straggler that arrives as its generation closes has only the other generations' periods left.
 // Those cover the window, and shorter ones wouldn't.
@@ -24,8 +32,22 @@ pub fn Schedule.new(window: Window) -> Schedule {
   claim result.is_for(window)
 
   period = window.micros().ceil_div(generation_count - 1) * 1us
-  opened = MonotonicTime.distant_past()
-  Schedule { period, opened, due: opened + period }
+  Schedule { period, opened: 0, due: nearest_time(period.micros()) }
+}
+
+pub fn Schedule.pause(self, now: MonotonicTime) -> Paused {
+  Paused { period: @period.micros(), elapsed: instant_of(now) - @opened }
+}
+
+// Carries on as if no time had passed since the pause. If the window needs another period, a whole
+// one starts now.
+pub fn Schedule.resume(paused: Paused, window: Window, now: MonotonicTime) -> Schedule {
+  claim result.is_for(window)
+
+  var schedule = Schedule(window)
+  elapsed = if paused.period == schedule.period.micros() { paused.elapsed } else { 0 }
+  schedule.open_at(Instant((i128(instant_of(now)) - elapsed).clamp(-horizon, horizon)))
+  schedule
 }
 
 // Moves on to `now`, and returns how many rotations that takes. A time in the past takes none.
@@ -33,31 +55,35 @@ pub fn Schedule.advance(edit self, now: MonotonicTime) -> Int {
   claim 0 <= result <= generation_count and @period == old @period
 
   // Each rotation uses up a whole period that has really passed, and none is left overdue.
-  claim (@opened - old @opened).micros() >= result * @period.micros()
-  claim @opened <= now or @opened == old @opened
-  claim now - @opened < @period
+  claim @opened - old @opened >= result * @period.micros()
+  claim @opened <= instant_of(now) or @opened == old @opened
+  claim instant_of(now) - @opened < @period.micros()
 
-  elapsed = now - @opened
-  if elapsed < @period { return 0 }
+  (elapsed, period) = (instant_of(now) - @opened, @period.micros())
+  if elapsed < period { return 0 }
 
-  periods = elapsed / @period
+  periods = elapsed / period
   if periods >= generation_count {
-    @open_at(now)
+    @open_at(instant_of(now))
     return generation_count
   }
 
-  @open_at(@opened + @period * periods)
+  @open_at(@opened + period * periods)
   periods
 }
 
 // Gives a whole period to a generation that was opened early.
 pub fn Schedule.restart(edit self, now: MonotonicTime) {
-  claim @opened == max(old @opened, now) and @period == old @period
+  claim @opened == max(old @opened, instant_of(now)) and @period == old @period
 
-  if now > @opened { @open_at(now) }
+  if instant_of(now) > @opened { @open_at(instant_of(now)) }
 }
 
-fn Schedule.open_at(edit self, time: MonotonicTime) {
+fn Schedule.open_at(edit self, time: Instant) {
   @opened = time
-  @due = time + @period
+  @due = nearest_time(time + @period.micros())
 }
+
+fn instant_of(time: MonotonicTime) -> Instant { (time - MonotonicTime.distant_past()).micros() }
+
+fn nearest_time(micros: Int) -> MonotonicTime { MonotonicTime.distant_past() + micros * 1us }

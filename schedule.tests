@@ -38,3 +38,34 @@ test "a rotation is due just when the schedule says" {
   if each(false, true) { schedule.restart(at(27s)) }
   expect schedule.advance(schedule.due - 1us) == 0 and schedule.advance(schedule.due) == 1
 }
+
+test "time stands still from a pause, even if it's resumed at either end of the clock" {
+  now = each(at(1000s), MonotonicTime.distant_past(), MonotonicTime.distant_future() - 5s)
+  var schedule = Schedule.resume(started().pause(at(25s)), 30s, now)
+  expect schedule.due <= now and schedule.advance(now) == 2
+  expect schedule.due == now + 5s and schedule.advance(now + 5s) == 1
+}
+
+test "a pause at a time in the past leaves that much longer to wait" {
+  paused = started().pause(at(-1h))
+  expect Schedule.resume(paused, 30s, at(0s)).due == at(1h + 10s)
+
+  future = MonotonicTime.distant_future()
+  expect Schedule.resume(paused, 30s, future).pause(future) == paused
+}
+
+test "another period starts afresh, but another window with the same period doesn't" {
+  paused = started().pause(at(25s))
+  expect Schedule.resume(paused, 3s, at(1000s)).due == at(1001s)
+  expect Schedule.resume(paused, 30s + 1us, at(1000s)).due == at(1010s + 1us)
+  expect Schedule.resume(paused, 30s - 2us, at(1000s)).due == at(985s)
+}
+
+test "a pause that's beyond the horizon is as good as forever" {
+  (past, future) = (MonotonicTime.distant_past(), MonotonicTime.distant_future())
+  (window, now) = (future - past, each(past, future))
+  period = Schedule(window).period.micros()
+  var overdue = Schedule.resume(Paused { period, elapsed: Int.max_value() }, window, now)
+  var waiting = Schedule.resume(Paused { period, elapsed: Int.min_value() }, window, now)
+  expect overdue.advance(past) == 4 and waiting.advance(future) == 0
+}
