@@ -25,6 +25,9 @@ const blocks_per_row = 16
 
 type Position = Int where 0 <= it < generation_count
 
+// How many rotations there have been since a generation was the current one.
+pub type Age = Int where 0 <= it < generation_count
+
 // What's known about a sender, for as long as it has stragglers.
 type Track {
   run: Run,

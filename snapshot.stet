@@ -1,0 +1,115 @@
+// The bytes of a snapshot. Every number is 8 bytes with the lowest first, on any machine.
+//
+// - The header has the format's mark, the snapshot's size, the paused schedule's period and elapsed
+//   time, and the count of early rotations.
+// - Then there's a record for each sender's run, and after those one for each block of stragglers.
+//   A record is a byte for its kind, the sender's id, and two more numbers.
+// - Last is a CRC-64 of all the rest. It's sure to show a changed byte, as the size is to show any
+//   that are missing or added.
+
+import crc
+import ./runs { Run }
+import ./schedule { Paused }
+import ./stragglers { Age, generation_count }
+
+// The bytes "dedup v1". Any change to the format needs a new version.
+const mark: u64 = 0x3176_2070_7564_6564
+
+const mark_at = 0
+const size_at = 8
+const period_at = 16
+const elapsed_at = 24
+const early_rotations_at = 32
+
+const header_size = 40
+const record_size = 25
+const checksum_size = 8
+
+// A block's kind is its generation's age, and a run's kinds follow those.
+const run_kind: u8 = generation_count
+const forgetful_run_kind: u8 = generation_count + 1
+
+pub data Header { schedule: Paused, early_rotations: Int }
+
+pub data SavedRun { sender: u64, run: Run, has_forgotten: Bool }
+
+pub data SavedBlock { sender: u64, age: Age, block: u64, bits: u64 }
+
+// One that's read may be forged, so its numbers needn't make sense.
+pub type Record = run(SavedRun) | block(SavedBlock)
+
+pub type Writer { bytes: List<u8> }
+  claim @bytes.size >= header_size
+
+// Allocates just the room for this many records.
+pub fn Writer.new(header: Header, record_count: Int) -> Writer {
+  var bytes = List<u8>()
+  bytes.reserve(header_size + record_count * record_size + checksum_size)
+  bytes.grow_to(header_size, 0)
+  bytes.store_le64(mark_at, mark)
+  bytes.store_le64(period_at, u64.wrap(header.schedule.period))
+  bytes.store_le64(elapsed_at, u64.wrap(header.schedule.elapsed))
+  bytes.store_le64(early_rotations_at, u64.wrap(header.early_rotations))
+  Writer { bytes }
+}
+
+pub fn Writer.add(edit self, record: Record) {
+  (kind, sender, first, second) = match record {
+    :run(saved) => {
+      kind = if saved.has_forgotten { forgetful_run_kind } else { run_kind }
+      (kind, saved.sender, saved.run.first, saved.run.last)
+    }
+    :block(saved) => (u8(saved.age), saved.sender, saved.block, saved.bits)
+  }
+
+  @bytes.push(kind)
+  @bytes.put_le64(sender)
+  @bytes.put_le64(first)
+  @bytes.put_le64(second)
+}
+
+pub fn Writer.finish(take self) -> List<u8> {
+  var bytes = take @bytes
+  bytes.store_le64(size_at, u64(bytes.size + checksum_size))
+  bytes.put_le64(crc.crc64(0, bytes))
+  bytes
+}
+
+// Whether the bytes are a whole, unchanged snapshot in this version of the format.
+pub fn is_whole(bytes: [u8]) -> Bool {
+  end = bytes.size - checksum_size
+  end >= header_size
+    and (end - header_size) % record_size == 0
+    and bytes.load_le64(mark_at) == mark
+    and bytes.load_le64(size_at) == u64(bytes.size)
+    and bytes.load_le64(end) == crc.crc64(0, bytes[..end])
+}
+
+pub fn header_of(bytes: [u8]) -> Header {
+  require bytes.size >= header_size
+
+  Header {
+    schedule: Paused {
+      period: Int.wrap(bytes.load_le64(period_at)),
+      elapsed: Int.wrap(bytes.load_le64(elapsed_at)),
+    },
+    early_rotations: Int.wrap(bytes.load_le64(early_rotations_at)),
+  }
+}
+
+pub fn record_count(bytes: [u8]) -> Size {
+  max(bytes.size - header_size - checksum_size, 0) / record_size
+}
+
+pub fn record_at(bytes: [u8], index: Size) -> Record {
+  require index < record_count(bytes)
+
+  at = header_size + index * record_size
+  (kind, sender) = (bytes[at], bytes.load_le64(at + 1))
+  (first, second) = (bytes.load_le64(at + 9), bytes.load_le64(at + 17))
+  if kind < run_kind {
+    return :block(SavedBlock { sender, age: kind, block: first, bits: second })
+  }
+
+  :run(SavedRun { sender, run: Run { first, last: second }, has_forgotten: kind != run_kind })
+}
