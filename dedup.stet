@@ -13,6 +13,7 @@ import ./proofs/ledgers { Standing }
 import ./runs { Run, offset_of }
 import ./schedule { Schedule }
 import ./senders { Senders, Slot, is_slot_for }
+import ./snapshot { Header, Writer }
 import ./stragglers { Stragglers, counting_on, growing_run, room_needs_a_gap, track_needs_a_gap }
 
 pub type BlockCount = blocks.BlockCount
@@ -222,6 +223,15 @@ pub fn Detector.peek(self, sender: u64, number: u64) -> Verdict fails TooManySen
 // A hint that a message from this sender is coming, which changes no answer. With more senders than
 // fit in the processor's cache, call it about 8 messages ahead, or 32 if they come in bursts.
 pub fn Detector.prefetch(self, sender: u64) { @senders.prefetch(sender) }
+
+// Returns a snapshot of all that the detector knows, for `Detector.restore`. No time passes, and
+// `now` only says how long is left until each rotation.
+pub fn Detector.save(self, now: MonotonicTime) -> List<u8> {
+  header = Header { schedule: @schedule.pause(now), early_rotations: @early_rotations }
+  var writer = Writer(header, @sender_count() + @straggler_blocks())
+  @stragglers.save(@senders, edit writer)
+  writer.finish()
+}
 
 fn Detector.check_room(self) {
   if @senders.size == @senders.capacity { fail TooManySenders { max_senders: @senders.capacity } }

@@ -289,3 +289,17 @@ expect Leap.of(0) is none
 
 expect "{TooFarAhead { highest: 7, max_leap: 100 }}"
   == "too far ahead of its sender's highest number, 7, since max_leap is 100"
+
+test "a snapshot takes no room for what's unused" {
+  var detector = Detector(Options { max_senders: 1_000_000, window: 30s })
+  expect detector.save(at(0s)).size == 48
+  expect detector.send([1, 2, 3, 5]) == "new new new new"
+    and detector.save(at(0s)).size == 48 + 2 * 25
+}
+
+test "saving lets no time pass" {
+  var detector = small()
+  expect detector.send([1, 3]) == "new new"
+  _ = detector.save(at(1h))
+  expect detector.send([2]) == "new"
+}

@@ -145,6 +145,17 @@ pub fn Generation.has(self, owner: Owner, form: Form, number: u64) -> Bool {
   }
 }
 
+// The bits of the owner's stragglers in one block.
+pub fn Generation.bits(self, owner: Owner, form: Form, block: u64) -> u64 {
+  match form {
+    :absent => 0
+    :listed => @lists[owner.row].bits(block)
+    :tabled => @blocks.bits(Key { block, sender: owner.slot })
+  }
+}
+
+pub fn Generation.list(self, row: Row) -> read Stretches { @lists[row] }
+
 // Adds numbers that no generation has. There must be room for their blocks.
 pub fn Generation.add(edit self, owner: Owner, edit form: Form, numbers: Run) {
   spec share = (old self).share(owner)

@@ -21,6 +21,12 @@ pub fn highest_in(block: u64, bits: u64) -> u64 {
   block * 64 + u64(63 - bits.leading_zeros())
 }
 
+pub fn lowest_in(block: u64, bits: u64) -> u64 {
+  require bits != 0
+
+  block * 64 + u64(bits.trailing_zeros())
+}
+
 pub fn Run.only(number: u64) -> Run { Run { first: number, last: number } }
 
 pub fn Run.has(self, number: u64) -> Bool { @first <= number <= @last }
@@ -46,6 +52,11 @@ pub fn Run.bits_in(self, block: u64) -> u64 {
   low = if block == block_of(@first) { offset_of(@first) } else { 0 }
   high = if block == block_of(@last) { offset_of(@last) } else { 63 }
   span(low, high + 1 - low)
+}
+
+// The same for any block, so it's 0 if the run has no number there.
+pub fn Run.overlap(self, block: u64) -> u64 {
+  if @first <= @last and block_of(@first) <= block <= block_of(@last) { @bits_in(block) } else { 0 }
 }
 
 // Given the block that holds the number after the run, grows the run over the waiting numbers that

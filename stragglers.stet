@@ -8,15 +8,16 @@
 // tail takes its room in the current generation as it grows, but isn't written there until it's
 // settled.
 
-part proofs/tracks, proofs/standings, proofs/rotation
+part saving, proofs/tracks, proofs/standings, proofs/rotation
 
 import ./blocks { BlockCount, Key, entries_are_complete }
 import ./generation {
   Form, Generation, Owner, Row, Share, blocks_need_numbers, highest_is_held, no_row, words_hold,
 }
 import ./proofs/ledgers { Ledger, Standing, any_holds, blocks_in, standing_by }
-import ./runs { Run, highest_in }
+import ./runs { Run, block_of, highest_in, lowest_in }
 import ./senders { Seat, SenderCount, Senders, Slot, TrackNumber, slots_are_counted }
+import ./snapshot { SavedBlock, SavedRun, Writer }
 
 pub const generation_count = 4
 

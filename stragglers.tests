@@ -1,3 +1,5 @@
+import ./schedule
+
 // Stragglers with the table that they work on, which holds senders 1 and 2.
 type Pair { stragglers: Stragglers, senders: Senders }
 
@@ -113,4 +115,63 @@ test "the highest number is found in the run, in a tail or written, and outlives
     expect pair.highest() == highest
     pair.stragglers.rotate(edit pair.senders)
   }
+}
+
+fn Pair.saved(self) -> List<snapshot.Record> {
+  header = snapshot.Header {
+    schedule: schedule.Paused { period: 1, elapsed: 0 },
+    early_rotations: 0,
+  }
+
+  var writer = Writer(header, 0)
+  @stragglers.save(@senders, edit writer)
+  bytes = writer.finish()
+  List.filled_by(snapshot.record_count(bytes), index => snapshot.record_at(bytes, index))
+}
+
+// The age, block and bits of each block that's saved, in order.
+fn Pair.saved_blocks(self) -> List<(Int, u64, u64)> {
+  @saved()
+    .filter_map(record => if record is :block(saved) {
+      (Int(saved.age), saved.block, saved.bits)
+    } else {
+      none
+    })
+    .sorted()
+}
+
+test "each sender's run is saved, with whether it has forgotten anything" {
+  records = after_clearing_oldest(Run.only(1), [[3, 4]]).saved()
+  expect records.size == 2
+  expect records.has(:run(SavedRun {
+    sender: 1,
+    run: Run { first: 3, last: 4 },
+    has_forgotten: true,
+  }))
+
+  expect records.has(:run(SavedRun { sender: 2, run: Run.only(0), has_forgotten: false }))
+}
+
+test "a block is saved once, though stretches and a tail share it, in a list or in the table" {
+  var pair = holding(Run.only(1 << 20), [])
+
+  // A list can't reach both these numbers.
+  far: List<u64> = each([], [0])
+  pair.accept(far + [2, 4, 6].map(n => (1 << 20) + u64(n)))
+  pair.senders.visit(1)
+  for n in 7..=9 { expect pair.senders.count_on((1 << 20) + u64(n)) }
+  expect pair.saved_blocks() == far.map(_ => (0, u64(0), u64(1))) + [(0, 1 << 14, 0b11_1101_0100)]
+}
+
+test "a block is saved for each generation that it's in, with that one's age" {
+  var pair = holding(Run.only(0), [])
+  for _ in 0..each(0..generation_count) { pair.stragglers.rotate(edit pair.senders) }
+  for number in [2, 4, 63] {
+    pair.accept([u64(number)])
+    pair.stragglers.rotate(edit pair.senders)
+  }
+
+  pair.accept([6, 64])
+  expect pair.saved_blocks()
+    == [(0, 0, 1 << 6), (0, 1, 1), (1, 0, 1 << 63), (2, 0, 1 << 4), (3, 0, 1 << 2)]
 }

@@ -108,6 +108,13 @@ pub fn Stretches.has(self, number: u64) -> Bool {
   @rank(offset) % 2 == 1
 }
 
+// The bits of the list's numbers in one block.
+pub fn Stretches.bits(self, block: u64) -> u64 {
+  var bits: u64 = 0
+  for index in 0..@size() { bits |= @get(index).overlap(block) }
+  bits
+}
+
 // Adds numbers that aren't in the list, and returns how many more blocks it then has numbers in.
 // Returns none if they don't fit.
 pub fn Stretches.add(edit self, numbers: Run) -> Int? {
