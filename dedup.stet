@@ -13,7 +13,7 @@ import ./proofs/ledgers { Standing }
 import ./runs { Run, offset_of }
 import ./schedule { Schedule }
 import ./senders { Senders, Slot, is_slot_for }
-import ./snapshot { Header, Writer }
+import ./snapshot { Counts, Header, Writer }
 import ./stragglers { Stragglers, counting_on, growing_run, room_needs_a_gap, track_needs_a_gap }
 
 pub type BlockCount = blocks.BlockCount
@@ -63,6 +63,29 @@ TooFarAhead is Shown {
     "too far ahead of its sender's highest number, {@highest}, since max_leap is {@max_leap}"
   }
 }
+
+// The bytes aren't a whole, unchanged snapshot in this version of the format.
+pub data DamagedSnapshot {}
+
+DamagedSnapshot is Shown {
+  fn text(self) -> Text {
+    "the snapshot is damaged, or is in another version of the format"
+  }
+}
+
+// The options leave too little room for all that's in a snapshot. These are the least that would
+// do.
+pub data DoesNotFit { max_senders: SenderCount, generation_size: BlockCount }
+
+DoesNotFit is Shown {
+  fn text(self) -> Text {
+    "the snapshot needs max_senders of {@max_senders} and generation_size of {@generation_size}"
+  }
+}
+
+// No detector lives long enough to count this many, and a forged count that's any lower can't
+// overflow either.
+const impossible_rotations = 1 << 62
 
 // It's unique because a copy would accept the same message a second time.
 pub unique type Detector {
@@ -125,6 +148,46 @@ pub fn Detector.new(options: Options) -> Detector {
     max_leap: options.max_leap,
     early_rotations: 0,
     accepted: proof_only(SpecSet<(u64, u64)>()),
+  }
+}
+
+// Makes a detector that knows all that a saved one did, as if no time had passed from the save
+// until `now`. The options needn't be the old ones, so long as everything fits.
+pub fn Detector.restore(bytes: [u8], options: Options, now: MonotonicTime) -> Detector
+    fails DamagedSnapshot | DoesNotFit {
+  if not snapshot.is_whole(bytes) { fail DamagedSnapshot {} }
+  header = snapshot.header_of(bytes)
+  if not 0 <= header.early_rotations < impossible_rotations { fail DamagedSnapshot {} }
+
+  least = least_room(snapshot.count_records(bytes)) else fail DamagedSnapshot {}
+  if options.max_senders < least.max_senders or options.generation_size < least.generation_size {
+    fail least
+  }
+
+  var table = Senders(options.max_senders, options.seed)
+  var generations = Stragglers(options.generation_size, options.max_senders, options.seed)
+  for index in 0..snapshot.record_count(bytes) {
+    if not generations.restore(edit table, snapshot.record_at(bytes, index)) {
+      fail DamagedSnapshot {}
+    }
+  }
+
+  Detector {
+    senders: table,
+    stragglers: generations,
+    schedule: Schedule.resume(header.schedule, options.window, now),
+    max_leap: options.max_leap,
+    early_rotations: header.early_rotations,
+    accepted: proof_only(SpecSet<(u64, u64)>()),
+  }
+}
+
+// The current generation needs room for one more block. Returns none if no options would do.
+fn least_room(counts: Counts) -> DoesNotFit? {
+  [current, second, third, oldest] = counts.blocks
+  DoesNotFit {
+    max_senders: try SenderCount.of(max(counts.runs, 1)),
+    generation_size: try BlockCount.of(max(max(current + 1, second), max(third, oldest))),
   }
 }
 

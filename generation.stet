@@ -187,6 +187,13 @@ pub fn Generation.add(edit self, owner: Owner, edit form: Form, numbers: Run) {
   form = :tabled
 }
 
+// Adds some of a block's numbers to the table, for an owner that has no row. There must be room for
+// another block.
+pub fn Generation.add_bits(edit self, owner: Owner, edit form: Form, block: u64, bits: u64) {
+  @size += Int(@blocks.add(Key { block, sender: owner.slot }, bits))
+  form = :tabled
+}
+
 // Moves the stragglers that continue a run upward into it.
 pub fn Generation.absorb_above(edit self, owner: Owner, edit form: Form, edit run: Run) {
   spec share = (old self).share(owner)

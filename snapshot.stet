@@ -38,6 +38,9 @@ pub data SavedBlock { sender: u64, age: Age, block: u64, bits: u64 }
 // One that's read may be forged, so its numbers needn't make sense.
 pub type Record = run(SavedRun) | block(SavedBlock)
 
+// How many runs there are, and how many blocks of each age.
+pub data Counts { runs: Size = 0, blocks: [Size; generation_count] = [0; generation_count] }
+
 pub type Writer { bytes: List<u8> }
   claim @bytes.size >= header_size
 
@@ -112,4 +115,16 @@ pub fn record_at(bytes: [u8], index: Size) -> Record {
   }
 
   :run(SavedRun { sender, run: Run { first, last: second }, has_forgotten: kind != run_kind })
+}
+
+pub fn count_records(bytes: [u8]) -> Counts {
+  var counts = Counts {}
+  for index in 0..record_count(bytes) {
+    match record_at(bytes, index) {
+      :run(_) => counts.runs += 1
+      :block(saved) => counts.blocks[saved.age] += 1
+    }
+  }
+
+  counts
 }

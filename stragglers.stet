@@ -8,7 +8,7 @@
 // tail takes its room in the current generation as it grows, but isn't written there until it's
 // settled.
 
-part saving, proofs/tracks, proofs/standings, proofs/rotation
+part saving, restoring, proofs/tracks, proofs/standings, proofs/rotation
 
 import ./blocks { BlockCount, Key, entries_are_complete }
 import ./generation {
@@ -17,7 +17,7 @@ import ./generation {
 import ./proofs/ledgers { Ledger, Standing, any_holds, blocks_in, standing_by }
 import ./runs { Run, block_of, highest_in, lowest_in }
 import ./senders { Seat, SenderCount, Senders, Slot, TrackNumber, slots_are_counted }
-import ./snapshot { SavedBlock, SavedRun, Writer }
+import ./snapshot { Record, SavedBlock, SavedRun, Writer }
 
 pub const generation_count = 4
 
