@@ -1,7 +1,7 @@
 // A slow, plain detector, made of Maps and Sets. The real one has to give exactly its answers.
 
-import dedup { Detector, Options, TooFarAhead, TooManySenders, Verdict }
-import ./traffic { Delivery, GenerationSize, Scene, Step }
+import dedup { Detector, DoesNotFit, Options, TooFarAhead, TooManySenders, Verdict }
+import ./traffic { Delivery, GenerationSize, Restart, Scene, Step }
 
 // The numbers are i128s so that one past either end is an ordinary number.
 data Sender { first: i128, last: i128, highest: i128, has_forgotten: Bool = false }
@@ -51,8 +51,10 @@ fn Plain.rotate(edit self) {
   @generations.push(Set())
 }
 
+fn third_of(window: Duration) -> Duration { (window + 2us) / 3 }
+
 fn Plain.pass_time(edit self, now: MonotonicTime) {
-  third = (@options.window + 2us) / 3
+  third = third_of(@options.window)
   for _ in 0..4 {
     if now - @opened < third { return }
     @rotate()
@@ -98,6 +100,43 @@ fn Plain.receive(edit self, delivery: Delivery) -> Answer {
   answer
 }
 
+fn Plain.least_room(self) -> DoesNotFit {
+  var generation_size = block_count(@generations[3]) + 1
+  for messages in @generations {
+    generation_size = max(generation_size, block_count(messages))
+  }
+
+  DoesNotFit { max_senders: max(@senders.size, 1), generation_size }
+}
+
+// It keeps the scene's own time, which stands still over a restart.
+fn Plain.restart(edit self, options: Options, now: MonotonicTime) {
+  if third_of(options.window) != third_of(@options.window) { @opened = now }
+  @options = options
+}
+
+fn restart_both(edit detector: Detector, edit plain: Plain, restart: Restart, old_shift: Duration) {
+  bytes = detector.save(restart.now + old_shift)
+  expect bytes.size <= 256 + 32 * (detector.sender_count() + detector.straggler_blocks())
+
+  (now, least) = (restart.now + restart.shift, plain.least_room())
+  expect traffic.raised(plain.options, least) == plain.options
+  options = traffic.raised(restart.options, least)
+  if options != restart.options {
+    expect Detector.restore(bytes, restart.options, now) fails DoesNotFit(least)
+  }
+
+  detector = Detector.restore(bytes, options, now)
+  plain.restart(options, restart.now)
+  compare_counts(detector, plain)
+}
+
+fn compare_counts(detector: Detector, plain: Plain) {
+  expect detector.sender_count() == plain.senders.size
+  expect detector.straggler_blocks() == plain.generations.sum(messages => block_count(messages))
+  expect detector.early_rotations == plain.early_rotations
+}
+
 fn answer_of(call: fn() -> Verdict fails TooManySenders | TooFarAhead) -> Answer {
   verdict = call() catch e {
     return match e {
@@ -112,21 +151,23 @@ fn answer_of(call: fn() -> Verdict fails TooManySenders | TooFarAhead) -> Answer
 // Returns the answers that came up.
 fn compare(scene: Scene) -> Set<Answer> {
   var detector = Detector(scene.options), plain = Plain { options: scene.options }
-  var answers = Set<Answer>()
-  for delivery in scene.deliveries {
+  var answers = Set<Answer>(), shift = 0s
+  for index, delivery in scene.deliveries {
+    if scene.restarts.get(index) is some(restart) {
+      restart_both(edit detector, edit plain, restart, shift)
+      shift = restart.shift
+    }
+
     for number in [delivery.number -% 1, delivery.number, delivery.number +% 1] {
       expect answer_of(() => detector.peek(delivery.sender, number))
         == plain.peek(delivery.sender, number)
     }
 
     answer = plain.receive(delivery)
-    expect answer_of(() => detector.receive(delivery.sender, delivery.number, delivery.now))
+    expect answer_of(() => detector.receive(delivery.sender, delivery.number, delivery.now + shift))
       == answer
     answers.add(answer)
-
-    expect detector.sender_count() == plain.senders.size
-    expect detector.straggler_blocks() == plain.generations.sum(messages => block_count(messages))
-    expect detector.early_rotations == plain.early_rotations
+    compare_counts(detector, plain)
   }
 
   answers
@@ -164,6 +205,20 @@ test "it agrees with the plain version for any steps, with a limit" (
 
 test "it agrees with the plain version on traffic with strays" (seed: u64) {
   _ = compare(traffic.with_strays(seed, 500))
+}
+
+test "it agrees with the plain version for any steps, with restarts" (
+  steps: List<Step>,
+  size: GenerationSize,
+  seed: u64,
+) {
+  for chance in [0.3, 1.0] {
+    _ = compare(traffic.scripted(steps, size, seed).interrupted(seed, chance))
+  }
+}
+
+test "it agrees with the plain version on long traffic with restarts" (seed: u64) {
+  _ = compare(traffic.with_restarts(seed, 600))
 }
 
 test "lifelike traffic brings out all three verdicts" {

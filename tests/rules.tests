@@ -1,7 +1,7 @@
 // Checks the package's promises against a complete history, with no knowledge of how it works.
 
-import dedup { Detector, Options, TooFarAhead, TooManySenders, Verdict }
-import ./traffic { Delivery, GenerationSize, Scene, Step }
+import dedup { Detector, DoesNotFit, Options, TooFarAhead, TooManySenders, Verdict }
+import ./traffic { Delivery, GenerationSize, Restart, Scene, Step }
 
 // The latest time that had been given, and how many early rotations there had been.
 data Stamp { time: MonotonicTime, early_rotations: Int }
@@ -15,6 +15,11 @@ type Audit {
   detector: Detector,
   histories: Map<u64, History> = Map(),
   latest: MonotonicTime = MonotonicTime.distant_past(),
+  // How far the detector's clock is ahead of the scene's.
+  shift: Duration = 0s,
+  // The shortest window that it has had, and when the window last changed.
+  shortest_window: Duration,
+  window_changed: MonotonicTime = MonotonicTime.distant_past(),
 }
 
 fn is_unbroken(history: History) -> Bool {
@@ -25,14 +30,15 @@ fn is_unbroken(history: History) -> Bool {
 // Only an early rotation since then counts, and only for a third of the window.
 fn Audit.has_window_passed(self, since: Stamp) -> Bool {
   thirds_left = 3 - (@detector.early_rotations - since.early_rotations)
-  (@latest - since.time) * 3 > @options.window * thirds_left
+  (@latest - since.time) * 3 > @shortest_window * thirds_left
 }
 
 // A gap may outlast the window by a third, and each third is rounded up to a microsecond.
 fn Audit.is_in_expired_gap(self, sender: u64, number: u64) -> Bool {
   history = @histories.get(sender) else return false
   longest = (@options.window + 2us) / 3 * 4
-  history.any((other, accepted) => other < number and @latest - accepted.time >= longest)
+  @latest - @window_changed >= longest
+    and history.any((other, accepted) => other < number and @latest - accepted.time >= longest)
     and history.any((other, accepted) => other > number and @latest - accepted.time >= longest)
 }
 
@@ -74,14 +80,14 @@ fn Audit.deliver(edit self, delivery: Delivery) {
   Delivery { sender, number, now } = delivery
   if not @histories.has(sender) and @histories.size == @options.max_senders {
     expect @detector.peek(sender, number) fails TooManySenders { .. }
-    expect @detector.receive(sender, number, now) fails TooManySenders { .. }
+    expect @detector.receive(sender, number, now + @shift) fails TooManySenders { .. }
     @latest = max(@latest, now)
     return
   }
 
   if @refusal(sender, number) is some(refusal) {
     expect @detector.peek(sender, number) fails TooFarAhead(refusal)
-    expect @detector.receive(sender, number, now) fails TooFarAhead(refusal)
+    expect @detector.receive(sender, number, now + @shift) fails TooFarAhead(refusal)
     @latest = max(@latest, now)
     return
   }
@@ -90,7 +96,7 @@ fn Audit.deliver(edit self, delivery: Delivery) {
   @check_verdict(sender, number, peeked)
 
   stamp = Stamp { time: max(@latest, now), early_rotations: @detector.early_rotations }
-  verdict = @detector.receive(sender, number, now)
+  verdict = @detector.receive(sender, number, now + @shift)
   expect verdict == peeked or (verdict is :too_old and now > @latest)
   @latest = stamp.time
   @check_verdict(sender, number, verdict)
@@ -105,9 +111,36 @@ fn Audit.deliver(edit self, delivery: Delivery) {
   expect @detector.straggler_blocks() < 4 * @options.generation_size
 }
 
+// Saves and restores, with more room if it's asked for. No answer to a peek may change.
+fn Audit.restart(edit self, restart: Restart) {
+  now = max(@latest, restart.now)
+  bytes = @detector.save(now + @shift)
+  var options = restart.options
+  restored = Detector.restore(bytes, options, now + restart.shift) catch DoesNotFit(least) {
+    options = traffic.raised(options, least)
+    Detector.restore(bytes, options, now + restart.shift)
+  }
+
+  for sender, history in @histories {
+    for number, _ in history {
+      expect restored.peek(sender, number) == @detector.peek(sender, number)
+      expect number == 0 or restored.peek(sender, number - 1) == @detector.peek(sender, number - 1)
+    }
+  }
+
+  if options.window != @options.window { @window_changed = now }
+  @shortest_window = min(@shortest_window, options.window)
+  @detector = restored
+  (@options, @shift) = (options, restart.shift)
+}
+
 fn check_rules(scene: Scene) {
-  var audit = Audit { options: scene.options, detector: Detector(scene.options) }
-  for delivery in scene.deliveries { audit.deliver(delivery) }
+  options = scene.options
+  var audit = Audit { options, detector: Detector(options), shortest_window: options.window }
+  for index, delivery in scene.deliveries {
+    if scene.restarts.get(index) is some(restart) { audit.restart(restart) }
+    audit.deliver(delivery)
+  }
 
   for sender, history in audit.histories {
     expect history.all((number, _) => audit.detector.peek(sender, number) is not :new)
@@ -144,6 +177,20 @@ test "the rules hold for any steps, with a limit" (
 
 test "the rules hold for traffic with strays" (seed: u64) {
   check_rules(traffic.with_strays(seed, 1000))
+}
+
+test "the rules hold for any steps, with restarts" (
+  steps: List<Step>,
+  size: GenerationSize,
+  seed: u64,
+) {
+  for chance in [0.3, 1.0] {
+    check_rules(traffic.scripted(steps, size, seed).interrupted(seed, chance))
+  }
+}
+
+test "the rules hold for long traffic with restarts" (seed: u64) {
+  check_rules(traffic.with_restarts(seed, 1000))
 }
 
 // The twin has no limit. In place of a refused message it gets a retry, which only passes time.

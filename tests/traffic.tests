@@ -1,11 +1,16 @@
 // Makes deliveries for the other tests: short lists of any kind, and long lifelike ones.
 
-import dedup { Leap, Options }
+import dedup { DoesNotFit, Leap, Options }
 import random
 
 pub data Delivery { sender: u64, number: u64, now: MonotonicTime }
 
-pub data Scene { options: Options, deliveries: List<Delivery> }
+// A save and a restore, at one moment of the scene. From then on, the consumer's clock is ahead of
+// the scene's by `shift`. The options may be too small.
+pub data Restart { now: MonotonicTime, shift: Duration, options: Options }
+
+// Each restart is kept under the index of the delivery that follows it.
+pub data Scene { options: Options, deliveries: List<Delivery>, restarts: Map<Int, Restart> = Map() }
 
 // The others don't divide into thirds.
 fn any_window(edit rng: random.Rng) -> dedup.Window {
@@ -152,16 +157,19 @@ pub fn Scene.limited(self, max_leap: Leap) -> Scene {
 // Limits that fall inside a region, between two, and just short of the whole range.
 pub const scripted_leaps: List<Leap> = [1, 2, 5, 56, u64.max_value() - 4]
 
-// Any of the long kinds of traffic, with a limit on leaps. Now and then a corrupt copy follows a
-// message. Its number is anything at all, or is ahead by about the limit.
-pub fn with_strays(seed: u64, count: Size) -> Scene {
-  var rng = random.new(seed)
-  scene = match rng.below(3) {
+fn any_long_scene(edit rng: random.Rng, count: Size) -> Scene {
+  match rng.below(3) {
     0 => lifelike(rng.next(), count)
     1 => bursty(rng.next(), count)
     else => crowded(rng.next(), count)
   }
+}
 
+// Any of the long kinds of traffic, with a limit on leaps. Now and then a corrupt copy follows a
+// message. Its number is anything at all, or is ahead by about the limit.
+pub fn with_strays(seed: u64, count: Size) -> Scene {
+  var rng = random.new(seed)
+  scene = any_long_scene(edit rng, count)
   max_leap = Leap([1, 2, 5, 65, 400, 32_771, 1 << 40][rng.below(7)])
   near_limit = [0.0, 0.01, 0.1][rng.below(3)]
   var deliveries = List<Delivery>()
@@ -175,4 +183,46 @@ pub fn with_strays(seed: u64, count: Size) -> Scene {
   }
 
   Scene { ..scene, deliveries }.limited(max_leap)
+}
+
+// The scene with a restart before some of its deliveries. Each has a new seed and a new clock, and
+// some have other options too.
+pub fn Scene.interrupted(self, seed: u64, chance: F64) -> Scene {
+  var rng = random.new(seed), options = @options, restarts = Map<Int, Restart>()
+  change = [0.0, 0.1, 0.5][rng.below(3)]
+  for index, delivery in @deliveries {
+    if not rng.chance(chance) { continue }
+
+    options.seed = rng.next()
+    if rng.chance(change) { options.max_senders = [1, 3, 12, 400][rng.below(4)] }
+    if rng.chance(change) { options.generation_size = [1, 4, 70, 1000][rng.below(4)] }
+    if rng.chance(change) { options.window = any_window(edit rng) }
+    if rng.chance(change) { options.max_leap = [1, 65, u64.max_value()][rng.below(3)] }
+
+    now = delivery.now + [0s, 0s, -1us, -25s, 25s][rng.below(5)]
+    restarts[index] = Restart { now, shift: [0s, 1us, -7s, -900h, 9000h][rng.below(5)], options }
+  }
+
+  Scene { ..self, restarts }
+}
+
+// Any of the long kinds of traffic, with or without strays, and with restarts.
+pub fn with_restarts(seed: u64, count: Size) -> Scene {
+  var rng = random.new(seed)
+  scene = if rng.chance(0.3) {
+    with_strays(rng.next(), count)
+  } else {
+    any_long_scene(edit rng, count)
+  }
+
+  scene.interrupted(rng.next(), [0.005, 0.05][rng.below(2)])
+}
+
+// The options that a consumer tries next, when it's told the least that would do.
+pub fn raised(options: Options, least: DoesNotFit) -> Options {
+  Options {
+    ..options,
+    max_senders: max(options.max_senders, least.max_senders),
+    generation_size: max(options.generation_size, least.generation_size),
+  }
 }
