@@ -77,14 +77,21 @@ fn one_gap_holds_back_millions(start: MonotonicTime) {
   if detector.peek(7, 9_000_000) is not :duplicate { panic("the run stopped short") }
 }
 
-// The run outgrows the 28 bits that its sender's slot has for it.
-fn one_run_grows_long(start: MonotonicTime) {
-  var detector = Detector(Options { max_senders: 1, window: 30s })
+// The run outgrows the 28 bits that its sender's slot has for it, and is restored at these lengths,
+// in millions.
+fn one_run_grows_long(start: MonotonicTime, restarts: [u64]) {
+  options = Options { max_senders: 1, window: 30s }
+  var detector = Detector(options)
   first: u64 = 123_456_789_012
   for number in first..first + 600_000_000 {
     if detector.receive(7, number, start) is not :new { panic("it was new") }
-    if number % 1_000_000 == 0
-        and (detector.peek(7, first), detector.peek(7, first - 1)) != (:duplicate, :new) {
+    if number % 1_000_000 != 0 { continue }
+
+    if restarts.has((number - first) / 1_000_000) {
+      detector = Detector.restore(detector.save(start), options, start)
+    }
+
+    if (detector.peek(7, first), detector.peek(7, first - 1)) != (:duplicate, :new) {
       panic("the run lost its first number")
     }
   }
@@ -96,5 +103,6 @@ fn main() {
   stragglers_overflow(start)
   everyone_sends_strays(start)
   one_gap_holds_back_millions(start)
-  one_run_grows_long(start)
+  one_run_grows_long(start, restarts: [])
+  one_run_grows_long(start, restarts: [100, 200, 500])
 }
