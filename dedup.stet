@@ -12,9 +12,12 @@ import ./blocks
 import ./proofs/ledgers { Standing }
 import ./runs { Run, offset_of }
 import ./schedule { Schedule }
-import ./senders { Senders, Slot, is_slot_for }
-import ./snapshot { Counts, Header, Writer }
-import ./stragglers { Stragglers, counting_on, growing_run, room_needs_a_gap, track_needs_a_gap }
+import ./senders { Senders, Slot, same_slots, slot_of }
+import ./snapshot { Counts, Header, Writer, records_in, standing_in }
+import ./stragglers {
+  Stragglers, counting_on, finding, finding_sender, generation_count, growing_run, room_needs_a_gap,
+  standing_of, track_needs_a_gap,
+}
 
 pub type BlockCount = blocks.BlockCount
 
@@ -95,7 +98,8 @@ pub unique type Detector {
   internal readonly max_leap: Leap,
   // How often a generation filled up, so that the oldest was cleared before its time.
   pub readonly early_rotations: Int,
-  // For proofs: the sender and number of every message that `receive` has ever called new.
+  // For proofs: the sender and number of every message that `receive` has ever called new, or that
+  // was a duplicate when the detector was restored.
   internal readonly accepted: ProofOnly<History>,
 }
   // It's never wrong about what it has accepted, though it may no longer know.
@@ -135,9 +139,7 @@ spec fn TooFarAhead.is_right(self, accepted: History, max_leap: Leap, sender: u6
 
 // Allocates all the memory that the detector will ever use.
 pub fn Detector.new(options: Options) -> Detector {
-  claim result.accepted.is_empty() and result.senders.capacity == options.max_senders
-  claim result.stragglers.generation_size == options.generation_size
-  claim result.schedule.is_for(options.window) and result.max_leap == options.max_leap
+  claim result.accepted.is_empty() and result.is_made_with(options)
 
   table = Senders(options.max_senders, options.seed)
   generations = Stragglers(options.generation_size, options.max_senders, options.seed)
@@ -155,30 +157,64 @@ pub fn Detector.new(options: Options) -> Detector {
 // until `now`. The options needn't be the old ones, so long as everything fits.
 pub fn Detector.restore(bytes: [u8], options: Options, now: MonotonicTime) -> Detector
     fails DamagedSnapshot | DoesNotFit {
+  spec records = records_in(bytes)
+
+  claim never panics
+  claim terminates
+  claim if not snapshot.is_whole(bytes) { fails DamagedSnapshot(_) }
+  claim if succeeds { result.is_made_with(options) and result.is_saved_in(bytes) }
+
+  // Its history begins with the messages that it calls duplicates.
+  claim if succeeds {
+    every sender: u64 {
+      every n: u64 {
+        result.accepted.has((sender, n)) == (result.verdict(sender, n) is :duplicate)
+      }
+    }
+  }
+
   if not snapshot.is_whole(bytes) { fail DamagedSnapshot {} }
   header = snapshot.header_of(bytes)
   if not 0 <= header.early_rotations < impossible_rotations { fail DamagedSnapshot {} }
 
-  least = least_room(snapshot.count_records(bytes)) else fail DamagedSnapshot {}
+  counts = snapshot.count_records(bytes)
+  least = least_room(counts) else fail DamagedSnapshot {}
   if options.max_senders < least.max_senders or options.generation_size < least.generation_size {
     fail least
   }
 
   var table = Senders(options.max_senders, options.seed)
   var generations = Stragglers(options.generation_size, options.max_senders, options.seed)
+  proof stragglers.starting_empty(generations, table)
   for index in 0..snapshot.record_count(bytes) {
+    invariant generations.is_restoring(table)
+    invariant table.capacity == options.max_senders
+      and generations.generation_size == options.generation_size
+    invariant table.size == records[..index].count(record => record is :run(_))
+    invariant every age in 0..generation_count {
+      generations.size_at(age) <= records[..index].count(record => record.is_block_of(age))
+    }
+
+    invariant every sender: u64 {
+      every n: u64 {
+        standing_of(generations, table, sender, n) == standing_in(records, index, sender, n)
+      }
+    }
+
+    proof snapshot.counting(records, index)
     if not generations.restore(edit table, snapshot.record_at(bytes, index)) {
       fail DamagedSnapshot {}
     }
   }
 
+  spec seen = all_seen(generations, table)
   Detector {
     senders: table,
     stragglers: generations,
     schedule: Schedule.resume(header.schedule, options.window, now),
     max_leap: options.max_leap,
     early_rotations: header.early_rotations,
-    accepted: proof_only(SpecSet<(u64, u64)>()),
+    accepted: proof_only(seen),
   }
 }
 

@@ -7,7 +7,7 @@
 part proofs/generation
 
 import ./blocks { BlockCount, Blocks, Key, Words }
-import ./runs { Run, bit_of, block_of, offset_of }
+import ./runs { Run, bit_of, block_has, block_of, offset_of }
 import ./senders { Slot }
 import ./stretches { Stretches }
 
@@ -147,6 +147,11 @@ pub fn Generation.has(self, owner: Owner, form: Form, number: u64) -> Bool {
 
 // The bits of the owner's stragglers in one block.
 pub fn Generation.bits(self, owner: Owner, form: Form, block: u64) -> u64 {
+  proved require @share(owner).has_form(form)
+  claim every n: u64 {
+    block_has(block, result, n) == (n / 64 == block and @share(owner).holds(n))
+  }
+
   match form {
     :absent => 0
     :listed => @lists[owner.row].bits(block)
@@ -190,6 +195,20 @@ pub fn Generation.add(edit self, owner: Owner, edit form: Form, numbers: Run) {
 // Adds some of a block's numbers to the table, for an owner that has no row. There must be room for
 // another block.
 pub fn Generation.add_bits(edit self, owner: Owner, edit form: Form, block: u64, bits: u64) {
+  spec share = (old self).share(owner)
+
+  proved require owner.row == no_row
+    and block < 1 << 58
+    and bits != 0
+    and @size < @blocks.capacity()
+  claim @changed_only(old self, owner) and @share(owner).has_form(form)
+  claim every n: u64 {
+    @share(owner).holds(n) == (share.holds(n) or block_has(block, bits, n))
+  }
+
+  claim 0 <= @size - old @size <= 1
+
+  proof setting_bits(share.words, block, bits)
   @size += Int(@blocks.add(Key { block, sender: owner.slot }, bits))
   form = :tabled
 }

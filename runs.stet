@@ -14,6 +14,25 @@ pub fn offset_of(number: u64) -> Offset { Offset(number % 64) }
 
 pub fn bit_of(number: u64) -> u64 { u64(1) << offset_of(number) }
 
+pub spec fn block_has(block: u64, bits: u64, number: u64) -> Bool {
+  opaque
+
+  number / 64 == block and has_bit(bits, number % 64)
+}
+
+pub proof fn joining_bits(block: u64, some_bits: u64, other_bits: u64) {
+  claim every n: u64 {
+    block_has(block, some_bits | other_bits, n)
+      == (block_has(block, some_bits, n) or block_has(block, other_bits, n))
+  }
+
+  claim if (some_bits & other_bits) == 0 {
+    every n: u64 {
+      not (block_has(block, some_bits, n) and block_has(block, other_bits, n))
+    }
+  }
+}
+
 pub fn highest_in(block: u64, bits: u64) -> u64 {
   require bits != 0
   claim block_of(result) == block and (bits >> offset_of(result)) == 1
@@ -56,6 +75,8 @@ pub fn Run.bits_in(self, block: u64) -> u64 {
 
 // The same for any block, so it's 0 if the run has no number there.
 pub fn Run.overlap(self, block: u64) -> u64 {
+  claim every n: u64 { block_has(block, result, n) == (n / 64 == block and @has(n)) }
+
   if @first <= @last and block_of(@first) <= block <= block_of(@last) { @bits_in(block) } else { 0 }
 }
 
@@ -100,4 +121,12 @@ fn span(low: Int, count: Int) -> u64 {
   require 0 <= low, 0 <= count, low + count <= 64
 
   if count == 0 { 0 } else { (u64.max_value() >> (64 - count)) << low }
+}
+
+pub proof fn highest_is_in_block(block: u64, bits: u64, highest: u64) {
+  require highest / 64 == block, bits >> (highest % 64) == 1
+  claim block_has(block, bits, highest)
+  claim every n: u64 {
+    if block_has(block, bits, n) { n <= highest }
+  }
 }

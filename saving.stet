@@ -6,6 +6,8 @@
 part of stragglers
 
 pub fn Stragglers.save(self, senders: Senders, edit writer: Writer) {
+  proved require @is_valid(senders)
+
   @save_runs(senders, edit writer)
   for position in 0..generation_count {
     @save_table(senders, position, edit writer)
@@ -19,6 +21,8 @@ pub fn Stragglers.save(self, senders: Senders, edit writer: Writer) {
 }
 
 fn Stragglers.save_runs(self, senders: Senders, edit writer: Writer) {
+  proved require @is_valid(senders)
+
   for slot in 0..senders.slot_count() {
     if senders.is_vacant(slot) { continue }
 
@@ -31,8 +35,12 @@ fn Stragglers.save_runs(self, senders: Senders, edit writer: Writer) {
 }
 
 fn Stragglers.save_table(self, senders: Senders, position: Position, edit writer: Writer) {
+  proved require @is_valid(senders)
+
+  proof unfold @is_valid(senders)
   for index in 0..@generations[position].blocks.size {
     (key, _) = @generations[position].blocks.entry(index)
+    proof entry_has_track(self, senders, position, key)
     writer.add(:block(@saved_block(senders, senders.track(key.sender), position, key.block)))
   }
 }
@@ -44,6 +52,8 @@ fn Stragglers.save_list(
   position: Position,
   edit writer: Writer,
 ) {
+  proved require @is_valid(senders) and at < @track_count
+
   if @tracks[at].forms[position] is not :listed { return }
 
   list = @generations[position].list(@tracks[at].row)
@@ -61,6 +71,8 @@ fn Stragglers.save_stretch(
   stretch: Run,
   edit writer: Writer,
 ) {
+  proved require @is_valid(senders) and at < @track_count
+
   for block in block_of(stretch.first)..block_of(stretch.last) + 1 {
     saved = @saved_block(senders, at, position, block)
     if stretch.has(lowest_in(block, saved.bits)) { writer.add(:block(saved)) }
@@ -75,6 +87,10 @@ fn Stragglers.saved_block(
   position: Position,
   block: u64,
 ) -> SavedBlock {
+  proved require @is_valid(senders) and at < @track_count
+
+  proof track_is_valid(self, senders, at)
+  proof track_is_consistent(self, at)
   track = @tracks[at]
   var bits = @generations[position].bits(track.owner(), track.forms[position], block)
   if @tail_in(senders, at, position) is some(tail) { bits |= tail.overlap(block) }
@@ -85,6 +101,9 @@ fn Stragglers.saved_block(
 
 // A sender's tail, if it has any numbers and this is the generation that they belong to.
 fn Stragglers.tail_in(self, senders: Senders, at: TrackNumber, position: Position) -> Run? {
+  proved require @is_valid(senders) and at < @track_count
+
+  proof track_is_valid(self, senders, at)
   track = @tracks[at]
   if position != @current or not track.has_tail { return none }
 

@@ -189,9 +189,18 @@ pub fn Senders.prefetch(self, sender: u64) {
   @prefetch_after(home)
 }
 
-pub fn Senders.slot_count(self) -> Slot { Slot(@entries.size) }
+pub fn Senders.slot_count(self) -> Slot {
+  claim result == @seats.size
 
-pub fn Senders.sender(self, slot: Slot) -> u64 { @entries[slot].load_le64(sender_at) }
+  Slot(@entries.size)
+}
+
+pub fn Senders.sender(self, slot: Slot) -> u64 {
+  proved require slot < @seats.size
+  claim result == @seats[slot].sender
+
+  @entries[slot].load_le64(sender_at)
+}
 
 pub fn Senders.is_vacant(self, slot: Slot) -> Bool {
   proved require slot < @seats.size

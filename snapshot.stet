@@ -8,7 +8,8 @@
 //   that are missing or added.
 
 import crc
-import ./runs { Run }
+import ./proofs/ledgers { Standing, standing_by }
+import ./runs { Run, block_has }
 import ./schedule { Paused }
 import ./stragglers { Age, generation_count }
 
@@ -38,8 +39,54 @@ pub data SavedBlock { sender: u64, age: Age, block: u64, bits: u64 }
 // One that's read may be forged, so its numbers needn't make sense.
 pub type Record = run(SavedRun) | block(SavedBlock)
 
+// What's known of a number after this record, given what was known before it.
+pub spec fn Record.standing(self, earlier: Standing, sender: u64, number: u64) -> Standing {
+  match self {
+    :run(saved) if saved.sender == sender => standing_by(saved.run, saved.has_forgotten, number)
+    :block(saved) if saved.sender == sender and block_has(saved.block, saved.bits, number) => :seen
+    else => earlier
+  }
+}
+
+pub spec fn Record.is_block_of(self, age: Int) -> Bool {
+  self is :block(saved) and saved.age == age
+}
+
+// What the first `count` records say of a number.
+pub spec fn standing_in(records: [Record], count: Int, sender: u64, number: u64) -> Standing {
+  if not 0 < count <= records.size { return :unseen }
+
+  records[count - 1].standing(standing_in(records, count - 1, sender, number), sender, number)
+}
+
+pub spec fn records_in(bytes: [u8]) -> List<Record> {
+  opaque
+
+  claim result.size == max(bytes.size - header_size - checksum_size, 0) / record_size
+  claim every index, record in result {
+    record == record_from(bytes, header_size + index * record_size)
+  }
+
+  count = max(bytes.size - header_size - checksum_size, 0) / record_size
+  range_list(0, count).map(index => record_from(bytes, header_size + index * record_size))
+}
+
+spec fn record_from(bytes: [u8], at: Int) -> Record {
+  opaque
+
+  if not 0 <= at <= bytes.size - record_size { return decode(0, 0, 0, 0) }
+
+  decode(bytes[at], bytes.load_le64(at + 1), bytes.load_le64(at + 9), bytes.load_le64(at + 17))
+}
+
 // How many runs there are, and how many blocks of each age.
 pub data Counts { runs: Size = 0, blocks: [Size; generation_count] = [0; generation_count] }
+
+pub spec fn Counts.are_of(self, records: [Record]) -> Bool {
+  @runs == records.count(record => record is :run(_)) and every age in 0..generation_count {
+    @blocks[age] == records.count(record => record.is_block_of(age))
+  }
+}
 
 pub type Writer { bytes: List<u8> }
   claim @bytes.size >= header_size
@@ -106,10 +153,13 @@ pub fn record_count(bytes: [u8]) -> Size {
 
 pub fn record_at(bytes: [u8], index: Size) -> Record {
   require index < record_count(bytes)
+  claim result == records_in(bytes)[index]
 
   at = header_size + index * record_size
-  (kind, sender) = (bytes[at], bytes.load_le64(at + 1))
-  (first, second) = (bytes.load_le64(at + 9), bytes.load_le64(at + 17))
+  decode(bytes[at], bytes.load_le64(at + 1), bytes.load_le64(at + 9), bytes.load_le64(at + 17))
+}
+
+fn decode(kind: u8, sender: u64, first: u64, second: u64) -> Record {
   if kind < run_kind {
     return :block(SavedBlock { sender, age: kind, block: first, bits: second })
   }
@@ -118,8 +168,14 @@ pub fn record_at(bytes: [u8], index: Size) -> Record {
 }
 
 pub fn count_records(bytes: [u8]) -> Counts {
+  spec records = records_in(bytes)
+
+  claim result.are_of(records)
+
   var counts = Counts {}
   for index in 0..record_count(bytes) {
+    invariant counts.are_of(records[..index])
+
     match record_at(bytes, index) {
       :run(_) => counts.runs += 1
       :block(saved) => counts.blocks[saved.age] += 1
@@ -127,4 +183,20 @@ pub fn count_records(bytes: [u8]) -> Counts {
   }
 
   counts
+}
+
+// One more record adds one to its own count, and no count passes the total.
+pub proof fn counting(records: [Record], index: Int) {
+  require 0 <= index < records.size
+
+  spec (done, next) = (records[..index], records[..index + 1])
+
+  claim done.count(record => record is :run(_)) + Int(records[index] is :run(_))
+    == next.count(record => record is :run(_))
+    <= records.count(record => record is :run(_))
+  claim every age in 0..generation_count {
+    done.count(record => record.is_block_of(age)) + Int(records[index].is_block_of(age))
+      == next.count(record => record.is_block_of(age))
+      <= records.count(record => record.is_block_of(age))
+  }
 }

@@ -8,15 +8,18 @@
 // tail takes its room in the current generation as it grows, but isn't written there until it's
 // settled.
 
-part saving, restoring, proofs/tracks, proofs/standings, proofs/rotation
+part saving, restoring, proofs/tracks, proofs/standings, proofs/rotation, proofs/snapshots
 
 import ./blocks { BlockCount, Key, entries_are_complete }
 import ./generation {
   Form, Generation, Owner, Row, Share, blocks_need_numbers, highest_is_held, no_row, words_hold,
 }
 import ./proofs/ledgers { Ledger, Standing, any_holds, blocks_in, standing_by }
-import ./runs { Run, block_of, highest_in, lowest_in }
-import ./senders { Seat, SenderCount, Senders, Slot, TrackNumber, slots_are_counted }
+import ./runs { Run, block_has, block_of, highest_in, lowest_in }
+import ./senders {
+  Seat, SenderCount, Senders, Slot, TrackNumber, is_slot_for, same_slots, slot_of,
+  slots_are_counted,
+}
 import ./snapshot { Record, SavedBlock, SavedRun, Writer }
 
 pub const generation_count = 4
@@ -459,7 +462,7 @@ fn Stragglers.move_past_table(edit self, senders: Senders) {
     invariant every at in 0..Int(@track_count) { is_past_entries(@tracks[at], table, position) }
 
     (key, bits) = @generations[@current].blocks.entry(position)
-    proof entry_has_track(old self, senders, key)
+    proof entry_has_track(old self, senders, @current, key)
     (at, highest) = (senders.track(key.sender), highest_in(key.block, bits))
     proof highest_is_held(table.words(key.sender), key.block, bits, highest)
     spec earlier = self
@@ -540,7 +543,7 @@ fn Stragglers.clear_table(edit self, senders: Senders) {
     }
 
     (key, _) = @generations[@current].blocks.entry(position)
-    proof entry_has_track(old self, senders, key)
+    proof entry_has_track(old self, senders, @current, key)
     at = senders.track(key.sender)
     proof track_is_consistent(old self, at)
     proof ledgers.stragglers_take_blocks((old self).shares(at))

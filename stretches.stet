@@ -5,7 +5,7 @@
 
 part proofs/stretches
 
-import ./runs { Run }
+import ./runs { Run, block_has }
 
 const max_edges = 56
 
@@ -110,8 +110,22 @@ pub fn Stretches.has(self, number: u64) -> Bool {
 
 // The bits of the list's numbers in one block.
 pub fn Stretches.bits(self, block: u64) -> u64 {
+  claim every n: u64 {
+    block_has(block, result, n) == (n / 64 == block and @holds(n))
+  }
+
+  proof stretches_are_complete(self)
   var bits: u64 = 0
-  for index in 0..@size() { bits |= @get(index).overlap(block) }
+  for index in 0..@size() {
+    invariant every n: u64 {
+      block_has(block, bits, n) == (n / 64 == block and @holds(n) and n < @end_of_first(index))
+    }
+
+    more = @get(index).overlap(block)
+    proof runs.joining_bits(block, bits, more)
+    bits |= more
+  }
+
   bits
 }
 

@@ -2,25 +2,6 @@
 
 part of dedup
 
-// The sender's slot, or one past the last if it has none.
-spec fn slot_of(table: Senders, sender: u64) -> Slot {
-  opaque
-
-  claim if result < table.seats.size {
-    table.seats[result].is_held_by(sender)
-  } else {
-    result == table.seats.size and every seat in table.seats { not seat.is_held_by(sender) }
-  }
-
-  Slot(table.seats.find_where(seat => seat.is_held_by(sender)) else table.seats.size)
-}
-
-spec fn standing_of(stragglers: Stragglers, table: Senders, sender: u64, number: u64) -> Standing {
-  opaque
-
-  stragglers.standing(table, slot_of(table, sender), number)
-}
-
 spec fn is_truthful(stragglers: Stragglers, table: Senders, accepted: History) -> Bool {
   opaque
 
@@ -30,6 +11,26 @@ spec fn is_truthful(stragglers: Stragglers, table: Senders, accepted: History) -
         != if accepted.has((sender, n)) { :unseen } else { :seen }
     }
   }
+}
+
+// The messages that are remembered, out of all that there could be.
+spec fn all_seen(stragglers: Stragglers, table: Senders) -> History {
+  opaque
+
+  claim every sender: u64 {
+    every n: u64 {
+      result.has((sender, n)) == (standing_of(stragglers, table, sender, n) is :seen)
+    }
+  } by {
+    prove all_messages()[Int(sender) * (1 << 64) + n] == (sender, n)
+  }
+
+  SpecSet.of(all_messages())
+    .filter(((sender, n)) => standing_of(stragglers, table, sender, n) is :seen)
+}
+
+spec fn all_messages() -> List<(u64, u64)> {
+  range_list(0, 1 << 128).map(at => (u64.wrap(at / (1 << 64)), u64.wrap(at)))
 }
 
 // There's no gap between the numbers that it remembers from the sender.
@@ -75,6 +76,23 @@ spec fn Detector.has_no_gap(self, sender: u64) -> Bool { is_gapless(@stragglers,
 
 spec fn Detector.has_spared(self, earlier: Detector, sender: u64) -> Bool {
   is_spared(earlier.stragglers, earlier.senders, @stragglers, @senders, sender)
+}
+
+spec fn Detector.is_made_with(self, options: Options) -> Bool {
+  @senders.capacity == options.max_senders
+    and @stragglers.generation_size == options.generation_size
+    and @schedule.is_for(options.window)
+    and @max_leap == options.max_leap
+}
+
+// The records in these bytes say just what the detector knows of every message.
+internal spec fn Detector.is_saved_in(self, bytes: [u8]) -> Bool {
+  records = records_in(bytes)
+  every sender: u64 {
+    every n: u64 {
+      standing_of(@stragglers, @senders, sender, n) == standing_in(records, records.size, sender, n)
+    }
+  }
 }
 
 spec fn Detector.has_same_options(self, earlier: Detector) -> Bool {
@@ -163,24 +181,6 @@ spec fn Detector.has_received(
     and every other: u64 { other == sender or @has_spared(earlier, other) }
 }
 
-proof fn finding(stragglers: Stragglers, table: Senders, slot: Slot, sender: u64) {
-  require is_slot_for(table.seats, slot, sender)
-  claim slot_of(table, sender) == if table.seats[slot].is_vacant { table.seats.size } else { slot }
-  claim every n: u64 {
-    standing_of(stragglers, table, sender, n) == stragglers.standing(table, slot, n)
-  }
-}
-
-proof fn finding_sender(stragglers: Stragglers, table: Senders, slot: Slot) {
-  require slot < table.seats.size, not table.seats[slot].is_vacant
-
-  spec sender = table.seats[slot].sender
-
-  claim every n: u64 {
-    standing_of(stragglers, table, sender, n) == stragglers.standing(table, slot, n)
-  }
-}
-
 // The highest number that's remembered is the highest in the history, so leaps are measured from
 // it.
 proof fn measuring(
@@ -220,11 +220,6 @@ proof fn stepping(
     or (number > 0 and stragglers.standing(table, slot, number - 1) is :seen)
 
   claim not is_too_far(accepted, max_leap, sender, number)
-}
-
-proof fn same_slots(old_table: Senders, table: Senders) {
-  require table.has_same_senders(old_table) or table.seats == old_table.seats
-  claim every sender: u64 { slot_of(table, sender) == slot_of(old_table, sender) }
 }
 
 proof fn rotating(

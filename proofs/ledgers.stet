@@ -4,7 +4,7 @@
 // it makes only those changes.
 
 import ../generation { Share, is_absorption }
-import ../runs { Run }
+import ../runs { Run, block_has }
 import ../stragglers { generation_count }
 
 // What's remembered of a number.
@@ -125,6 +125,34 @@ pub spec fn Ledger.has_written(self, earlier: Ledger, current: Int, numbers: Run
         == (earlier.shares[position].holds(n) or (position == current and numbers.has(n)))
     }
   }
+}
+
+// The number isn't written, and neither is in the run nor touches it.
+pub spec fn Ledger.can_straggle(self, number: u64) -> Bool {
+  not any_holds(@shares, number) and (number + 1 < @run.first or @run.last + 1 < number)
+}
+
+// Some of a block's numbers have been added to one generation, and the top has risen to cover them.
+pub spec fn Ledger.has_restored(
+  self,
+  earlier: Ledger,
+  changed: Int,
+  block: u64,
+  bits: u64,
+) -> Bool {
+  identical(self, Ledger { ..earlier, top: @top, shares: @shares })
+    and @shares.size == earlier.shares.size
+    and (@top == earlier.top or (@top > earlier.top and block_has(block, bits, @top)))
+    and (every n: u64 {
+      if block_has(block, bits, n) { n <= @top }
+    })
+    and every position in 0..@shares.size {
+      every n: u64 {
+        @shares[position].holds(n)
+          == (earlier.shares[position].holds(n)
+            or (position == changed and block_has(block, bits, n)))
+      }
+    }
 }
 
 // No stretch reaches from inside the run to above it, so absorbing one loses none of it.
@@ -317,4 +345,33 @@ pub proof fn forgetting(before: Ledger, moved: Ledger, after: Ledger, oldest: In
   prove after.run.has(after.run.last)
     and (after.run.last == moved.run.last or any_holds(before.shares, after.run.last))
   prove are_disjoint(left.shares)
+}
+
+pub proof fn restoring(
+  before: Ledger,
+  after: Ledger,
+  current: Int,
+  changed: Int,
+  block: u64,
+  bits: u64,
+) {
+  require before.is_sound(current), not before.has_tail, 0 <= changed < generation_count
+  require after.has_restored(before, changed, block, bits)
+  require every n: u64 {
+    if block_has(block, bits, n) { before.can_straggle(n) }
+  }
+
+  claim after.is_sound(current)
+  claim every n: u64 {
+    after.standing(n) == if block_has(block, bits, n) { :seen } else { before.standing(n) }
+  }
+
+  prove every n: u64 {
+    any_holds(after.shares, n) == (any_holds(before.shares, n) or block_has(block, bits, n))
+  } by {
+    prove after.shares[changed].holds(n) or not block_has(block, bits, n)
+  }
+
+  prove are_disjoint(after.shares)
+  prove after.is_absorbed()
 }

@@ -90,9 +90,9 @@ proof fn stays_consistent(before: Stragglers, after: Stragglers) {
   claim after.is_consistent()
 }
 
-proof fn entry_has_track(stragglers: Stragglers, senders: Senders, key: Key) {
+proof fn entry_has_track(stragglers: Stragglers, senders: Senders, position: Position, key: Key) {
   require stragglers.is_consistent(), stragglers.is_linked(senders)
-  require stragglers.generations[stragglers.current].blocks.words(key.sender).has(key.block)
+  require stragglers.generations[position].blocks.words(key.sender).has(key.block)
   claim key.sender < senders.seats.size
     and senders.seats[key.sender].track is some(at)
     and at < stragglers.track_count

@@ -82,3 +82,21 @@ pub proof fn slots_are_counted(table: Senders, slots: [Slot]) {
 
   pigeonhole(slots, slot => Int(slot), taken)
 }
+
+// The sender's slot, or one past the last if it has none.
+pub spec fn slot_of(table: Senders, sender: u64) -> Slot {
+  opaque
+
+  claim if result < table.seats.size {
+    table.seats[result].is_held_by(sender)
+  } else {
+    result == table.seats.size and every seat in table.seats { not seat.is_held_by(sender) }
+  }
+
+  Slot(table.seats.find_where(seat => seat.is_held_by(sender)) else table.seats.size)
+}
+
+pub proof fn same_slots(old_table: Senders, table: Senders) {
+  require table.has_same_senders(old_table) or table.seats == old_table.seats
+  claim every sender: u64 { slot_of(table, sender) == slot_of(old_table, sender) }
+}

@@ -23,6 +23,18 @@ pub spec fn Stragglers.standing(self, senders: Senders, sender: Slot, number: u6
   standing_by(seat.run, seat.has_forgotten, number)
 }
 
+// The same, by the sender's id.
+pub spec fn standing_of(
+  stragglers: Stragglers,
+  table: Senders,
+  sender: u64,
+  number: u64,
+) -> Standing {
+  opaque
+
+  stragglers.standing(table, slot_of(table, sender), number)
+}
+
 pub spec fn Stragglers.holds(self, senders: Senders, sender: Slot, number: u64) -> Bool {
   if sender >= senders.seats.size { return false }
 
@@ -523,4 +535,22 @@ proof fn adding_columns(a: [Int], b: [Int], c: [Int], d: [Int], e: [Int]) {
 
   n = a.size - 1
   if n >= 0 { adding_columns(a[..n], b[..n], c[..n], d[..n], e[..n]) }
+}
+
+pub proof fn finding(stragglers: Stragglers, table: Senders, slot: Slot, sender: u64) {
+  require is_slot_for(table.seats, slot, sender)
+  claim slot_of(table, sender) == if table.seats[slot].is_vacant { table.seats.size } else { slot }
+  claim every n: u64 {
+    standing_of(stragglers, table, sender, n) == stragglers.standing(table, slot, n)
+  }
+}
+
+pub proof fn finding_sender(stragglers: Stragglers, table: Senders, slot: Slot) {
+  require slot < table.seats.size, not table.seats[slot].is_vacant
+
+  spec sender = table.seats[slot].sender
+
+  claim every n: u64 {
+    standing_of(stragglers, table, sender, n) == stragglers.standing(table, slot, n)
+  }
 }
