@@ -326,6 +326,10 @@ pub fn Detector.prefetch(self, sender: u64) { @senders.prefetch(sender) }
 // Returns a snapshot of all that the detector knows, for `Detector.restore`. No time passes, and
 // `now` only says how long is left until each rotation.
 pub fn Detector.save(self, now: MonotonicTime) -> List<u8> {
+  claim never panics
+  claim terminates
+  claim snapshot.is_whole(result) and @is_saved_in(result)
+
   header = Header { schedule: @schedule.pause(now), early_rotations: @early_rotations }
   var writer = Writer(header, @sender_count() + @straggler_blocks())
   @stragglers.save(@senders, edit writer)

@@ -159,7 +159,12 @@ pub fn Generation.bits(self, owner: Owner, form: Form, block: u64) -> u64 {
   }
 }
 
-pub fn Generation.list(self, row: Row) -> read Stretches { @lists[row] }
+pub fn Generation.list(self, row: Row) -> read Stretches {
+  proved require @list_in(row) is not none
+  claim identical(@list_in(row), result)
+
+  @lists[row]
+}
 
 // Adds numbers that no generation has. There must be room for their blocks.
 pub fn Generation.add(edit self, owner: Owner, edit form: Form, numbers: Run) {

@@ -42,6 +42,10 @@ pub fn highest_in(block: u64, bits: u64) -> u64 {
 
 pub fn lowest_in(block: u64, bits: u64) -> u64 {
   require bits != 0
+  claim block_has(block, bits, result)
+  claim every n: u64 {
+    if block_has(block, bits, n) { result <= n }
+  }
 
   block * 64 + u64(bits.trailing_zeros())
 }

@@ -88,11 +88,24 @@ pub spec fn Counts.are_of(self, records: [Record]) -> Bool {
   }
 }
 
-pub type Writer { bytes: List<u8> }
-  claim @bytes.size >= header_size
+pub type Writer { bytes: List<u8>, pub readonly records: ProofOnly<List<Record>> }
+  claim @bytes.size == header_size + @records.size * record_size
+    and @bytes.load_le64(mark_at) == mark
+  claim every index, record in @records {
+    record == record_from(@bytes, header_size + index * record_size)
+  }
+
+// What the records so far say of a number.
+pub spec fn Writer.standing(self, sender: u64, number: u64) -> Standing {
+  opaque
+
+  standing_in(@records, @records.size, sender, number)
+}
 
 // Allocates just the room for this many records.
 pub fn Writer.new(header: Header, record_count: Int) -> Writer {
+  claim result.records.is_empty()
+
   var bytes = List<u8>()
   bytes.reserve(header_size + record_count * record_size + checksum_size)
   bytes.grow_to(header_size, 0)
@@ -100,10 +113,18 @@ pub fn Writer.new(header: Header, record_count: Int) -> Writer {
   bytes.store_le64(period_at, u64.wrap(header.schedule.period))
   bytes.store_le64(elapsed_at, u64.wrap(header.schedule.elapsed))
   bytes.store_le64(early_rotations_at, u64.wrap(header.early_rotations))
-  Writer { bytes }
+  Writer { bytes, records: proof_only([]) }
 }
 
 pub fn Writer.add(edit self, record: Record) {
+  claim every sender: u64 {
+    every n: u64 {
+      @standing(sender, n) == record.standing((old self).standing(sender, n), sender, n)
+    }
+  } by {
+    appending(old @records, record, (old @records).size, sender, n)
+  }
+
   (kind, sender, first, second) = match record {
     :run(saved) => {
       kind = if saved.has_forgotten { forgetful_run_kind } else { run_kind }
@@ -116,12 +137,31 @@ pub fn Writer.add(edit self, record: Record) {
   @bytes.put_le64(sender)
   @bytes.put_le64(first)
   @bytes.put_le64(second)
+  prove decode(kind, sender, first, second) == record
+  prove record_from(@bytes, (old @bytes).size) == record
+  prove @bytes[..(old @bytes).size] == old @bytes
+  prove every index, earlier in @records {
+    earlier == record_from(@bytes, header_size + index * record_size)
+  } by {
+    reading_same(old @bytes, @bytes, header_size + index * record_size)
+  }
+
+  @records = proof_only(@records + [record])
 }
 
 pub fn Writer.finish(take self) -> List<u8> {
+  claim is_whole(result) and records_in(result) == old @records
+
+  spec (unfinished, records) = (@bytes, @records)
   var bytes = take @bytes
   bytes.store_le64(size_at, u64(bytes.size + checksum_size))
   bytes.put_le64(crc.crc64(0, bytes))
+  prove every index, record in records {
+    record == record_from(bytes, header_size + index * record_size)
+  } by {
+    reading_same(unfinished, bytes, header_size + index * record_size)
+  }
+
   bytes
 }
 
@@ -199,4 +239,18 @@ pub proof fn counting(records: [Record], index: Int) {
       == next.count(record => record.is_block_of(age))
       <= records.count(record => record.is_block_of(age))
   }
+}
+
+proof fn appending(records: [Record], record: Record, count: Int, sender: u64, number: u64) {
+  require 0 <= count <= records.size
+  claim standing_in(records + [record], count, sender, number)
+    == standing_in(records, count, sender, number)
+
+  if count > 0 { appending(records, record, count - 1, sender, number) }
+}
+
+proof fn reading_same(bytes: [u8], other: [u8], at: Int) {
+  require 0 <= at, at + record_size <= bytes.size <= other.size
+  require every index in at..at + record_size { other[index] == bytes[index] }
+  claim record_from(other, at) == record_from(bytes, at)
 }

@@ -8,7 +8,13 @@
 // tail takes its room in the current generation as it grows, but isn't written there until it's
 // settled.
 
-part saving, restoring, proofs/tracks, proofs/standings, proofs/rotation, proofs/snapshots
+part saving
+part restoring
+part proofs/tracks
+part proofs/standings
+part proofs/rotation
+part proofs/saves
+part proofs/restores
 
 import ./blocks { BlockCount, Key, entries_are_complete }
 import ./generation {
@@ -20,6 +26,7 @@ import ./senders {
   Seat, SenderCount, Senders, Slot, TrackNumber, is_slot_for, same_slots, slot_of,
   slots_are_counted,
 }
+import ./stretches { stretches_are_complete }
 import ./snapshot { Record, SavedBlock, SavedRun, Writer }
 
 pub const generation_count = 4
