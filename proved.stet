@@ -1,25 +1,34 @@
-// The spec's two promises and the limit on leaps, as rules about real calls. Their claims don't
-// mention the detector's own history, so they'd catch a mistake in how that's kept.
+// The spec's two promises, the limit on leaps and what a restart keeps, as rules about real calls.
+// Their claims don't mention the detector's own history, so they'd catch a mistake in how that's
+// kept.
 
-import ./dedup { Detector, Options, TooFarAhead, Verdict }
+import ./dedup { Detector, Options, TooFarAhead, Verdict, keeping_highest, remembering }
 
 pub data Delivery { sender: u64, number: u64, now: MonotonicTime }
 
-// A message that has been accepted is never called new again, whatever arrives in between. Nor is
-// one that was too old, which the caller may have handled after a peek or in some other way.
+pub data Restart { saved_at: MonotonicTime, restored_at: MonotonicTime, options: Options }
+
+pub type Event = delivery(Delivery) | restart(Restart)
+
+// A message that has been accepted is never called new again, whatever arrives in between and
+// however often it's restarted. Nor is one that was too old, which the caller may have handled
+// after a peek or in some other way.
 pub fn is_new_again(
   edit detector: Detector,
   message: Delivery,
-  between: [Delivery],
+  between: [Event],
   later: MonotonicTime,
 ) -> Bool {
   claim not result
 
   if receive(edit detector, message) is none { return false }
-  for delivery in between {
+  for event in between {
     invariant detector.verdict(message.sender, message.number) is not :new
 
-    _ = receive(edit detector, delivery)
+    match event {
+      :delivery(delivery) => _ = receive(edit detector, delivery)
+      :restart(restart) => _ = save_and_restore(edit detector, restart)
+    }
   }
 
   peek(detector, message) == :new
@@ -27,38 +36,53 @@ pub fn is_new_again(
 }
 
 // A message isn't called a duplicate when it first arrives, whatever came before it.
-pub fn is_false_duplicate(options: Options, earlier: [Delivery], message: Delivery) -> Bool {
+pub fn is_false_duplicate(options: Options, earlier: [Event], message: Delivery) -> Bool {
   claim not result
 
   var detector = Detector(options)
-  for delivery in earlier {
+  for event in earlier {
     invariant not detector.accepted.has((message.sender, message.number))
 
-    if (delivery.sender, delivery.number) == (message.sender, message.number) { return false }
-    _ = receive(edit detector, delivery)
+    match event {
+      :delivery(delivery) => {
+        if (delivery.sender, delivery.number) == (message.sender, message.number) { return false }
+        _ = receive(edit detector, delivery)
+      }
+      :restart(restart) => _ = save_and_restore(edit detector, restart)
+    }
   }
 
   peek(detector, message) == :duplicate or receive(edit detector, message) == :duplicate
 }
 
 // A message is refused as too far ahead just when it's more than `max_leap` above the highest
-// number that was called new for its sender, and the refusal gives that number.
-pub fn is_leap_misjudged(options: Options, earlier: [Delivery], message: Delivery) -> Bool {
+// number that was called new for its sender, and the refusal gives that number. After a restart,
+// the limit is the new one.
+pub fn is_leap_misjudged(options: Options, earlier: [Event], message: Delivery) -> Bool {
   claim not result
 
-  var detector = Detector(options), highest: u64? = none
-  for delivery in earlier {
+  var detector = Detector(options), max_leap = options.max_leap, highest: u64? = none
+  for event in earlier {
+    invariant detector.max_leap == max_leap
     invariant if highest is some(n) { detector.accepted.has((message.sender, n)) }
     invariant every n: u64 {
       if detector.accepted.has((message.sender, n)) { highest is some(most) and n <= most }
     }
 
-    if receive(edit detector, delivery) == :new and delivery.sender == message.sender {
-      highest = max(highest else 0, delivery.number)
+    match event {
+      :delivery(delivery) => {
+        if receive(edit detector, delivery) == :new and delivery.sender == message.sender {
+          highest = max(highest else 0, delivery.number)
+        }
+      }
+      :restart(restart) => {
+        proof if highest is some(n) { keeping_highest(detector, message.sender, n) }
+        if save_and_restore(edit detector, restart) { max_leap = restart.options.max_leap }
+      }
     }
   }
 
-  is_too_far = highest is some(n) and i128(message.number) - n > options.max_leap
+  is_too_far = highest is some(n) and i128(message.number) - n > max_leap
   refusal(edit detector, message) != if is_too_far { highest } else { none }
 }
 
@@ -84,6 +108,32 @@ pub fn is_good_message_refused(
   }
 
   refusal(edit detector, later) is not none
+}
+
+// A restored detector calls every message just what the saved one did, unless one of them refuses
+// it.
+pub fn is_changed_by_restart(edit detector: Detector, restart: Restart, message: Delivery) -> Bool {
+  claim not result
+
+  before = peek(detector, message) else return false
+  _ = save_and_restore(edit detector, restart)
+  peek(detector, message) is some(after) and after != before
+}
+
+// Says whether the detector was replaced. It isn't if the restore fails.
+fn save_and_restore(edit detector: Detector, restart: Restart) -> Bool {
+  claim every sender: u64 {
+    every n: u64 {
+      detector.verdict(sender, n) == (old detector).verdict(sender, n)
+        and ((old detector).accepted.has((sender, n)) or not detector.accepted.has((sender, n)))
+    }
+  } by {
+    remembering(old detector, sender, n)
+  }
+
+  bytes = detector.save(restart.saved_at)
+  detector = Detector.restore(bytes, restart.options, restart.restored_at) catch _ { return false }
+  true
 }
 
 // Receives a message, and returns the sender's highest number if it's refused as too far ahead.

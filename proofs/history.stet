@@ -288,3 +288,26 @@ proof fn recording(
     sender == recent or slot_of(table, sender) == slot_of(old_table, sender)
   }
 }
+
+internal proof fn remembering(detector: Detector, sender: u64, number: u64) {
+  claim if detector.verdict(sender, number) is :duplicate {
+    detector.accepted.has((sender, number))
+  }
+}
+
+// A sender's highest number is never forgotten, so it's in every snapshot.
+internal proof fn keeping_highest(detector: Detector, sender: u64, highest: u64) {
+  require detector.accepted.has((sender, highest))
+  require every n: u64 {
+    if detector.accepted.has((sender, n)) { n <= highest }
+  }
+
+  claim detector.verdict(sender, highest) is :duplicate
+
+  slot = slot_of(detector.senders, sender)
+  prove standing_of(detector.stragglers, detector.senders, sender, highest) is not :unseen
+  prove slot < detector.senders.seats.size
+  finding_sender(detector.stragglers, detector.senders, slot)
+  top = detector.stragglers.highest(detector.senders, slot)
+  prove standing_of(detector.stragglers, detector.senders, sender, top) is :seen
+}
