@@ -2,7 +2,10 @@
 // Their claims don't mention the detector's own history, so they'd catch a mistake in how that's
 // kept.
 
-import ./dedup { Detector, Options, TooFarAhead, Verdict, keeping_highest, remembering }
+import ./snapshot { is_damaged_copy }
+import ./dedup {
+  DamagedSnapshot, Detector, Options, TooFarAhead, Verdict, keeping_highest, remembering,
+}
 
 pub data Delivery { sender: u64, number: u64, now: MonotonicTime }
 
@@ -118,6 +121,20 @@ pub fn is_changed_by_restart(edit detector: Detector, restart: Restart, message:
   before = peek(detector, message) else return false
   _ = save_and_restore(edit detector, restart)
   peek(detector, message) is some(after) and after != before
+}
+
+// A snapshot that's cut short, added to or changed in any one byte is refused as damaged, whatever
+// the options.
+pub fn is_damage_missed(detector: Detector, restart: Restart, damaged: [u8]) -> ProofOnly<Bool> {
+  claim not result
+
+  bytes = detector.save(restart.saved_at)
+  proof snapshot.damage_shows(bytes, damaged)
+  _ = Detector.restore(damaged, restart.options, restart.restored_at) catch e {
+    if e is DamagedSnapshot(_) { return proof_only(false) }
+  }
+
+  proof_only(is_damaged_copy(damaged, bytes))
 }
 
 // Says whether the detector was replaced. It isn't if the restore fails.

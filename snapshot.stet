@@ -7,6 +7,8 @@
 // - Last is a CRC-64 of all the rest. It's sure to show a changed byte, as the size is to show any
 //   that are missing or added.
 
+part proofs/snapshot
+
 import crc
 import ./proofs/ledgers { Standing, standing_by }
 import ./runs { Run, block_has }
@@ -175,6 +177,17 @@ pub fn is_whole(bytes: [u8]) -> Bool {
     and bytes.load_le64(end) == crc.crc64(0, bytes[..end])
 }
 
+// The copy is cut short, has bytes added at its end, or differs in just one.
+pub spec fn is_damaged_copy(other: [u8], bytes: [u8]) -> Bool {
+  if other.size != bytes.size {
+    return other.is_prefix_of(bytes) or bytes.is_prefix_of(other)
+  }
+
+  any at in 0..bytes.size {
+    other[at] != bytes[at] and other == bytes.with_item_at(at, other[at])
+  }
+}
+
 pub fn header_of(bytes: [u8]) -> Header {
   require bytes.size >= header_size
 
@@ -223,34 +236,4 @@ pub fn count_records(bytes: [u8]) -> Counts {
   }
 
   counts
-}
-
-// One more record adds one to its own count, and no count passes the total.
-pub proof fn counting(records: [Record], index: Int) {
-  require 0 <= index < records.size
-
-  spec (done, next) = (records[..index], records[..index + 1])
-
-  claim done.count(record => record is :run(_)) + Int(records[index] is :run(_))
-    == next.count(record => record is :run(_))
-    <= records.count(record => record is :run(_))
-  claim every age in 0..generation_count {
-    done.count(record => record.is_block_of(age)) + Int(records[index].is_block_of(age))
-      == next.count(record => record.is_block_of(age))
-      <= records.count(record => record.is_block_of(age))
-  }
-}
-
-proof fn appending(records: [Record], record: Record, count: Int, sender: u64, number: u64) {
-  require 0 <= count <= records.size
-  claim standing_in(records + [record], count, sender, number)
-    == standing_in(records, count, sender, number)
-
-  if count > 0 { appending(records, record, count - 1, sender, number) }
-}
-
-proof fn reading_same(bytes: [u8], other: [u8], at: Int) {
-  require 0 <= at, at + record_size <= bytes.size <= other.size
-  require every index in at..at + record_size { other[index] == bytes[index] }
-  claim record_from(other, at) == record_from(bytes, at)
 }
