@@ -36,6 +36,8 @@ is a longer example: `stet build demo/main.stet -o tmp/demo && tmp/demo`.
 | `prefetch(sender)` | Hints that a sender's message is coming. It helps when there are very many senders. |
 | `sender_count()`, `straggler_blocks()` | How much of the room is in use. |
 | `early_rotations` | How often stragglers filled a generation. If it keeps rising, raise `generation_size`. |
+| `save(now)` | Returns a snapshot as bytes, for you to store. It changes nothing, and lets no time pass. |
+| `Detector.restore(bytes, options, now)` | Makes a new detector from a snapshot, with the same options or others. |
 
 | Option | What it sets |
 |-|-|
@@ -66,6 +68,56 @@ The detector still can't tell a stray from a real leap, so:
 - A stray within the limit can still make the numbers that it skipped too old.
 - A sender that really leaps past the limit is refused until it takes a new id.
 
+## Saving and restoring
+Redeliveries are likeliest just after a restart, so save the detector and restore it:
+
+```stet
+import io
+import local/dedup { Detector, Options }
+
+fn main() {
+  options = Options { max_senders: 10_000, window: 1m, seed: u64(Random.below(1 << 32)) }
+  var detector = load("dedup.snapshot", options)
+  for number in [1, 2, 4] {
+    Console.print("{number} is {detector.receive(7, u64(number), Clock.monotonic()).name}")
+  }
+
+  // This replaces the whole file or none of it, even if the power fails.
+  io.save("dedup.snapshot", detector.save(Clock.monotonic()))
+}
+
+// Only a missing file means a first run. Starting afresh after any other failure would make every
+// redelivery new.
+fn load(file: Path, options: Options) -> Detector {
+  bytes = io.read(file) catch io.Error { reason: :missing, .. } { return Detector(options) }
+  Detector.restore(bytes, options, Clock.monotonic())
+}
+```
+
+The first run calls all three new, and the next calls them duplicates.
+
+**A restored detector knows only what was accepted before the save.** Anything accepted afterward is
+new again, also to a second detector that's restored from the same snapshot. So save at shutdown, or
+along with your own results, in the same transaction or file, so that a crash takes both back to the
+same point.
+
+A snapshot has every run, every straggler in its generation, what's too old, and `early_rotations`.
+It can be restored on any machine. It doesn't include the seed, but its senders are in an order that
+depends on it, so pick a new seed at each start, as above.
+
+Time stands still from the save to the restore. A gap with 15 seconds left at the save has 15 left
+at the restore, and a rotation that was due is still due.
+
+The options that you give `restore` apply from then on, so it's also the way to change one.
+`max_leap` is measured from each sender's saved highest number. If `window` changes the period
+between rotations, a whole new period starts at the restore, and no rotation is due. The sizes may
+be larger or smaller, but nothing is ever dropped to fit.
+
+| `restore` fails with | When |
+|-|-|
+| `DamagedSnapshot` | The bytes aren't a whole, unchanged snapshot in this version of the format. This is reported first. A deliberate forgery may get through, but can't make a call crash or hang. |
+| `DoesNotFit` | `max_senders` doesn't cover the saved senders, or `generation_size` doesn't hold each generation's blocks, with room for one more in the current one. The failure's `max_senders` and `generation_size` are the least that would do. The old options always fit. |
+
 ## How it works
 A flat table holds each sender's unbroken run of numbers, which starts at whichever arrives first.
 A number that doesn't touch the run is a straggler, and goes into the current one of four
@@ -81,8 +133,8 @@ Its senders' runs then move up past the gaps that never closed, and what's left 
 So a lost message doesn't hold its sender back for long, but a stray number that's accepted makes
 all the numbers below it too old, once it's cleared.
 
-A detector knows only what it has seen itself, so a restart forgets everything. A sender that
-starts its numbers again needs a new id.
+A detector knows only what it has seen itself or was restored with. A sender that starts its numbers
+again needs a new id.
 
 ## Memory and speed
 All its memory is allocated when it's made, though the system only provides what gets used. If the
@@ -115,9 +167,14 @@ for a sender, and no time for a message that's in order.
 The call that clears a generation also pays for what's in it, and visits each sender that has a gap
 open. Clearing all four at the default size takes up to a few milliseconds.
 
+A snapshot takes 48 bytes, plus 25 for each sender and 25 for each straggler block. It's all that
+saving allocates, and restoring allocates only the detector. A million senders are saved in about
+20 ms and restored in about 40, however long their runs, or in 200 and 300 if each has a gap open.
+Saving reads the whole table of senders, so its time grows with `max_senders`.
+
 ## What's proved
 These hold for any options, senders, numbers and times, in the code that runs, down to its packed
-slots, tails, lists of stretches and tables of blocks.
+slots, tails, lists of stretches, tables of blocks and the bytes of a snapshot.
 
 - **A message that has been accepted is never called new again,** by `receive` or by `peek`.
 - **A message is called a duplicate only if it was accepted before.**
@@ -145,9 +202,16 @@ slots, tails, lists of stretches and tables of blocks.
   its period is a third of `window`, rounded up to a microsecond. The schedule counts a rotation
   only for a whole period that has passed, and the next is due one period after the current
   generation was opened.
+- **The first three, and the limit on leaps, hold through any saves and restores, with any options,**
+  for all that came before each save. When a restore succeeds, `peek` gives each message the verdict
+  that it did before, unless a limit refuses it.
+- **A snapshot that's cut short, has bytes added at its end, or has any one byte changed is refused
+  as damaged,** whatever the options.
+- `save` and `restore` always end and never panic, whatever the bytes. Any detector that `restore`
+  returns has the options that it was given, and keeps the rules above from then on.
 
-The first three and the limit on leaps are stated in proved.stet, what a failure leaves in
-proofs/history.stet, and most of the others in dedup.stet. The lemmas are in proofs/.
+The first three, the limit on leaps, restarts and damage are stated in proved.stet, what a failure
+leaves in proofs/history.stet, and most of the others in dedup.stet. The lemmas are in proofs/.
 `stet doc FILE --code` prints a file without its proofs.
 
 ## What's only tested
@@ -161,10 +225,21 @@ The proofs say what a rotation may do, but not how much it forgets of a sender w
 - No later answer depends on which sender was looked up last. That's remembered to save a search,
   and is the one trace that a refused message leaves.
 
+Nor do they say when a restore succeeds, or what it keeps besides the verdicts. So these are only
+tested too:
+
+- An undamaged snapshot is restored just when it fits, the old options always fit, and `DoesNotFit`
+  gives the least that would do.
+- Each straggler keeps its generation, and the schedule and the counts carry on. So with the same
+  options, a restored detector gives every later answer that the saved one would have.
+- A snapshot's size, that another version is refused, and that a forged `early_rotations` is never
+  near enough to overflow.
+
 Generated traffic is checked against a complete history (tests/rules.tests) and against a plain
 version (tests/plain.tests), with a peek before each message. It has losses, repeats, delays and clock
 jumps, room for up to 300 senders with any ids, and windows from a microsecond to 1,000 hours. Some
 has strays and a limit on leaps, and is also checked against a twin that never sees what's refused.
-test/scale.stet runs a million senders, and test/busy.stet checks the answers to the start of the
-benchmark's stream against those from before the package was tuned. The sizes and times above were
-measured by hand.
+Some has restarts, with new seeds, clocks and options, and tests/forgeries.tests carries on from
+forged snapshots. test/scale.stet and test/restarts.stet run a million senders. test/busy.stet checks
+the answers to the start of the benchmark's stream, with restarts and without, against those from
+before the package was tuned. The sizes and times above were measured by hand.
