@@ -187,9 +187,8 @@ pub fn Detector.restore(bytes: [u8], options: Options, now: MonotonicTime) -> De
   var generations = Stragglers(options.generation_size, options.max_senders, options.seed)
   proof stragglers.starting_empty(generations, table)
   for index in 0..snapshot.record_count(bytes) {
+    // The records so far have left a sound detector, and have taken no more than their own room.
     invariant generations.is_restoring(table)
-    invariant table.capacity == options.max_senders
-      and generations.generation_size == options.generation_size
     invariant table.size == records[..index].count(record => record is :run(_))
     invariant every age in 0..generation_count {
       generations.size_at(age) <= records[..index].count(record => record.is_block_of(age))
@@ -347,6 +346,9 @@ fn Detector.pass_time(edit self, now: MonotonicTime) {
   claim every sender: u64 { @has_spared(old self, sender) }
 
   for _ in 0..@schedule.advance(now) {
+    // The prover can find this by itself, but only in a long search.
+    invariant @stragglers.used() <= (old @stragglers).used()
+
     spec (before, old_senders) = (@stragglers, @senders)
     @stragglers.rotate(edit @senders)
     proof rotating(before, old_senders, @stragglers, @senders, @accepted)

@@ -43,14 +43,10 @@ fn Stragglers.restore_block(edit self, edit senders: Senders, saved: SavedBlock)
   taken = @taken_bits(senders, slot, saved.block)
   if (saved.bits & taken) != 0 { return false }
 
-  proof runs.joining_bits(saved.block, saved.bits, taken)
   at = @track_for(edit senders, slot)
   @write_bits(proof_only(senders), at, @position_of(saved.age), saved.block, saved.bits)
   proof same_slots(old senders, senders)
   prove slot_of(senders, saved.sender) == slot
-  prove every sender: u64 {
-    (slot_of(senders, sender) == slot) == (sender == saved.sender)
-  }
 
   prove every sender: u64 {
     every n: u64 {
@@ -78,8 +74,6 @@ fn Stragglers.taken_bits(self, senders: Senders, sender: Slot, block: u64) -> u6
 
   track = @tracks[senders.track(sender)]
   spec at = senders.track(sender)
-  proof slot_is_valid(self, senders, sender)
-  proof track_is_valid(self, senders, at)
   proof track_is_consistent(self, at)
   for position in 0..generation_count {
     invariant every n: u64 {
@@ -107,11 +101,7 @@ fn Stragglers.track_for(edit self, edit senders: Senders, sender: Slot) -> Track
     if (old self).can_straggle(old senders, sender, n) { @written(result).can_straggle(n) }
   }
 
-  if senders.has_track(sender) {
-    proof unfold @is_valid(senders)
-    proof slots_are_linked(self, senders)
-    return senders.track(sender)
-  }
+  if senders.has_track(sender) { return senders.track(sender) }
 
   at = @start_track(edit senders, sender, senders.run(sender))
   proof track_is_valid(self, senders, at)
@@ -152,7 +142,6 @@ fn Stragglers.write_bits(
   }
 
   proof track_is_valid(self, senders, at)
-  proof track_is_consistent(self, at)
   proof track_is_bounded(self, at)
   highest = highest_in(block, bits)
   proof runs.highest_is_in_block(block, bits, highest)
@@ -166,14 +155,9 @@ fn Stragglers.write_bits(
 
   proof changing_share(old self, self, at, position)
   spec (before, after) = ((old self).ledger(senders, at), @ledger(senders, at))
-  prove after.has_restored(before, position, block, bits)
   proof ledgers.restoring(before, after, @current, position, block, bits)
-  prove before.tail_blocks() == 0 and after.tail_blocks() == 0
   proof editing(old self, senders, self, senders, at)
   proof track_is_valid(self, senders, at)
-  prove after.shares[position].holds(highest)
-  proof ledgers.stragglers_take_blocks(after.shares)
-  prove @tracks[at].blocks > 0
 }
 
 fn Stragglers.position_of(self, age: Age) -> Position {

@@ -15,12 +15,7 @@ pub fn Stragglers.save(self, senders: Senders, edit writer: Writer) {
 
   @save_runs(senders, edit writer)
   spec with_runs = writer
-  for position in 0..generation_count {
-    invariant @has_saved_more(senders, writer, with_runs)
-    invariant every other in 0..position { @has_saved_generation(senders, writer, other) }
-
-    @save_generation(senders, position, edit writer)
-  }
+  for position in 0..generation_count { @save_generation(senders, position, edit writer) }
 
   proof saving_all(self, senders, with_runs, writer)
 }
@@ -46,10 +41,6 @@ fn Stragglers.save_runs(self, senders: Senders, edit writer: Writer) {
         or @standing(senders, slot, n) == standing_by(saved.run, saved.has_forgotten, n)
     }
 
-    prove every sender: u64 {
-      (slot_of(senders, sender) == slot) == (sender == saved.sender)
-    }
-
     writer.add(:run(saved))
   }
 }
@@ -62,11 +53,6 @@ fn Stragglers.save_generation(self, senders: Senders, position: Position, edit w
   @save_table(senders, position, edit writer)
   spec with_table = writer
   for at in 0..@track_count {
-    invariant @has_saved_more(senders, writer, with_table)
-    invariant every other in 0..Int(at) {
-      every n: u64 { @is_saved(senders, writer, other, position, n) }
-    }
-
     @save_list(senders, at, position, edit writer)
     if @tail_in(senders, at, position) is some(tail) {
       @save_stretch(senders, at, position, tail, edit writer)
@@ -93,10 +79,7 @@ fn Stragglers.save_table(self, senders: Senders, position: Position, edit writer
     }
   }
 
-  proof unfold @is_valid(senders)
-  proof entries_are_complete(table)
   for index in 0..@generations[position].blocks.size {
-    invariant @has_saved_more(senders, writer, old writer)
     invariant every at in 0..Int(@track_count) {
       every n: u64 {
         key = Key { block: n / 64, sender: @tracks[at].sender }
@@ -128,18 +111,12 @@ fn Stragglers.save_list(
     }
   }
 
-  proof track_is_valid(self, senders, at)
   proof track_is_consistent(self, at)
   if @tracks[at].forms[position] is not :listed { return }
 
   list = @generations[position].list(@tracks[at].row)
   proof stretches_are_complete(list)
-  prove every n: u64 {
-    if list.holds(n) { @is_waiting(senders, at, position, n) }
-  }
-
   for index in 0..list.size() {
-    invariant @has_saved_more(senders, writer, old writer)
     invariant every n: u64 {
       first = @first_waiting(senders, at, position, n)
       if list.holds(first) and first < list.end_of_first(index) {
@@ -173,7 +150,6 @@ fn Stragglers.save_stretch(
   }
 
   for block in block_of(stretch.first)..block_of(stretch.last) + 1 {
-    invariant @has_saved_more(senders, writer, old writer)
     invariant every n: u64 {
       if n / 64 < block and stretch.has(@first_waiting(senders, at, position, n)) {
         @is_saved(senders, writer, at, position, n)
@@ -183,12 +159,6 @@ fn Stragglers.save_stretch(
     saved = @saved_block(senders, at, position, block)
     prove block_has(block, saved.bits, max(stretch.first, block * 64))
     lowest = lowest_in(block, saved.bits)
-    prove every n: u64 {
-      if n / 64 == block and @is_waiting(senders, at, position, n) {
-        @first_waiting(senders, at, position, n) == lowest
-      }
-    }
-
     if stretch.has(lowest) { writer.add(:block(saved)) }
   }
 }
@@ -211,8 +181,6 @@ fn Stragglers.saved_block(
     if block_has(block, result.bits, n) { standing_of(self, senders, result.sender, n) is :seen }
   }
 
-  proof track_is_valid(self, senders, at)
-  proof track_is_consistent(self, at)
   proof waiting(self, senders, at, position)
   track = @tracks[at]
   var bits = @generations[position].bits(track.owner(), track.forms[position], block)
@@ -233,7 +201,6 @@ fn Stragglers.tail_in(self, senders: Senders, at: TrackNumber, position: Positio
       == (@share(at, position).holds(n) or (result is some(tail) and tail.has(n)))
   }
 
-  proof track_is_valid(self, senders, at)
   track = @tracks[at]
   if position != @current or not track.has_tail { return none }
 

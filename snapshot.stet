@@ -123,8 +123,6 @@ pub fn Writer.add(edit self, record: Record) {
     every n: u64 {
       @standing(sender, n) == record.standing((old self).standing(sender, n), sender, n)
     }
-  } by {
-    appending(old @records, record, (old @records).size, sender, n)
   }
 
   (kind, sender, first, second) = match record {
@@ -139,15 +137,6 @@ pub fn Writer.add(edit self, record: Record) {
   @bytes.put_le64(sender)
   @bytes.put_le64(first)
   @bytes.put_le64(second)
-  prove decode(kind, sender, first, second) == record
-  prove record_from(@bytes, (old @bytes).size) == record
-  prove @bytes[..(old @bytes).size] == old @bytes
-  prove every index, earlier in @records {
-    earlier == record_from(@bytes, header_size + index * record_size)
-  } by {
-    reading_same(old @bytes, @bytes, header_size + index * record_size)
-  }
-
   @records = proof_only(@records + [record])
 }
 
@@ -227,8 +216,6 @@ pub fn count_records(bytes: [u8]) -> Counts {
 
   var counts = Counts {}
   for index in 0..record_count(bytes) {
-    invariant counts.are_of(records[..index])
-
     match record_at(bytes, index) {
       :run(_) => counts.runs += 1
       :block(saved) => counts.blocks[saved.age] += 1

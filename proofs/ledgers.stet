@@ -368,10 +368,5 @@ pub proof fn restoring(
 
   prove every n: u64 {
     any_holds(after.shares, n) == (any_holds(before.shares, n) or block_has(block, bits, n))
-  } by {
-    prove after.shares[changed].holds(n) or not block_has(block, bits, n)
   }
-
-  prove are_disjoint(after.shares)
-  prove after.is_absorbed()
 }

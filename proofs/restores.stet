@@ -96,7 +96,6 @@ proof fn seating(
     }
   }
 
-  unfold stragglers.is_valid(old_senders)
   slots_are_linked(stragglers, old_senders)
   prove every at in 0..Int(stragglers.track_count) {
     identical(stragglers.ledger(senders, at), stragglers.ledger(old_senders, at))
@@ -105,16 +104,10 @@ proof fn seating(
   }
 
   prove stragglers.tails(senders) == stragglers.tails(old_senders)
-  prove stragglers.is_linked(senders)
   prove every other: Slot {
     every n: u64 {
       other == slot
         or stragglers.standing(senders, other, n) == stragglers.standing(old_senders, other, n)
     }
-  }
-
-  prove every sender: u64 {
-    slot_of(senders, sender)
-      == if sender == saved.sender { slot } else { slot_of(old_senders, sender) }
   }
 }

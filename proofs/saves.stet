@@ -109,8 +109,6 @@ proof fn waiting(stragglers: Stragglers, senders: Senders, at: Int, position: Po
   }
 
   track_is_valid(stragglers, senders, at)
-  finding_sender(stragglers, senders, stragglers.tracks[at].sender)
-  prove identical(stragglers.shares(at)[position], stragglers.share(at, position))
 }
 
 proof fn saving_all(stragglers: Stragglers, senders: Senders, with_runs: Writer, writer: Writer) {

@@ -18,14 +18,6 @@ pub proof fn counting(records: [Record], index: Int) {
   }
 }
 
-proof fn appending(records: [Record], record: Record, count: Int, sender: u64, number: u64) {
-  require 0 <= count <= records.size
-  claim standing_in(records + [record], count, sender, number)
-    == standing_in(records, count, sender, number)
-
-  if count > 0 { appending(records, record, count - 1, sender, number) }
-}
-
 proof fn reading_same(bytes: [u8], other: [u8], at: Int) {
   require 0 <= at, at + record_size <= bytes.size <= other.size
   require every index in at..at + record_size { other[index] == bytes[index] }
@@ -36,6 +28,7 @@ pub proof fn damage_shows(bytes: [u8], other: [u8]) {
   require is_whole(bytes)
   claim if is_damaged_copy(other, bytes) { not is_whole(other) }
 
+  // A copy of another size still has the old size in its header, so only a changed byte needs help.
   end = bytes.size - checksum_size
   if other.size == bytes.size {
     prove every at in 0..bytes.size {
@@ -43,16 +36,7 @@ pub proof fn damage_shows(bytes: [u8], other: [u8]) {
         not is_whole(other)
       }
     } by {
-      if at < end {
-        crc.crc64_shows_change(0, bytes[..end], at, other[at])
-        prove other[..end] == bytes[..end].with_item_at(at, other[at])
-        prove other.load_le64(end) == bytes.load_le64(end)
-      } else {
-        prove other[..end] == bytes[..end]
-        prove other.load_le64(end) != bytes.load_le64(end) by { cases at - end }
-      }
+      if at < end { crc.crc64_shows_change(0, bytes[..end], at, other[at]) }
     }
-  } else if other.size >= header_size and is_damaged_copy(other, bytes) {
-    prove other.load_le64(size_at) == bytes.load_le64(size_at)
   }
 }
