@@ -84,6 +84,14 @@ fn Schedule.open_at(edit self, time: Instant) {
   @due = nearest_time(time + @period.micros())
 }
 
-fn instant_of(time: MonotonicTime) -> Instant { (time - MonotonicTime.distant_past()).micros() }
+fn instant_of(time: MonotonicTime) -> Instant {
+  claim MonotonicTime.distant_past() + result * 1us == time
 
-fn nearest_time(micros: Int) -> MonotonicTime { MonotonicTime.distant_past() + micros * 1us }
+  (time - MonotonicTime.distant_past()).micros()
+}
+
+fn nearest_time(micros: Int) -> MonotonicTime {
+  claim instant_of(result) == micros.clamp(0, instant_of(MonotonicTime.distant_future()))
+
+  MonotonicTime.distant_past() + micros * 1us
+}
