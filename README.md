@@ -202,9 +202,9 @@ slots, tails, lists of stretches, tables of blocks and the bytes of a snapshot.
   its period is a third of `window`, rounded up to a microsecond. The schedule counts a rotation
   only for a whole period that has passed, and the next is due one period after the current
   generation was opened.
-- **The first three, and the limit on leaps, hold through any saves and restores, with any options,**
-  for all that came before each save. When a restore succeeds, `peek` gives each message the verdict
-  that it did before, unless a limit refuses it.
+- **The first three, and the limit on leaps, hold through any saves and restores,** with any
+  options, for all that came before each save. When a restore succeeds, `peek` gives each message
+  the verdict that it did before, unless a limit refuses it.
 - **A snapshot that's cut short, has bytes added at its end, or has any one byte changed is refused
   as damaged,** whatever the options.
 - `save` and `restore` always end and never panic, whatever the bytes. Any detector that `restore`
@@ -236,10 +236,10 @@ tested too:
   near enough to overflow.
 
 Generated traffic is checked against a complete history (tests/rules.tests) and against a plain
-version (tests/plain.tests), with a peek before each message. It has losses, repeats, delays and clock
-jumps, room for up to 300 senders with any ids, and windows from a microsecond to 1,000 hours. Some
-has strays and a limit on leaps, and is also checked against a twin that never sees what's refused.
-Some has restarts, with new seeds, clocks and options, and tests/forgeries.tests carries on from
-forged snapshots. test/scale.stet and test/restarts.stet run a million senders. test/busy.stet checks
-the answers to the start of the benchmark's stream, with restarts and without, against those from
-before the package was tuned. The sizes and times above were measured by hand.
+version (tests/plain.tests), with a peek before each message. It has losses, repeats, delays and
+clock jumps, room for up to 300 senders with any ids, and windows from a microsecond to 1,000 hours.
+Some has strays and a limit on leaps, and is also checked against a twin that never sees what's
+refused. Some has restarts, with new seeds, clocks and options, and tests/forgeries.tests carries on
+from forged snapshots. test/scale.stet and test/restarts.stet run a million senders. test/busy.stet
+checks the answers to the start of the benchmark's stream, with restarts and without, against those
+from before the package was tuned. The sizes and times above were measured by hand.
