@@ -11,13 +11,14 @@ None.
 3. "Too old" is only said when something was really forgotten. A number higher than any that was
    accepted from its sender is new or refused, and never too old.
 4. A late message is still accepted until the window has passed since it was overtaken, unless
-   stragglers fill a generation. The time from a save to its restore doesn't count, and if a restore
-   has changed the window since, it's the shortest that it has been.
+   stragglers fill a generation or its sender skips ahead. The time from a save to its restore
+   doesn't count, and if a restore has changed the window since, it's the shortest that it has been.
 5. Memory is fixed when the detector is made, whatever arrives later.
 6. A sender whose numbers come in order takes no room among the stragglers, and closing a gap gives
    back the room of the numbers that waited behind it.
 7. A message is refused as too far ahead just when its number is more than `max_leap` above the
-   highest accepted from its sender, whether that's in the run or behind a gap.
+   highest accepted from its sender, whether that's in the run or behind a gap. One that's received
+   as a skip never is.
 8. Apart from the time that passes, a refused message changes no later answer, for any sender.
 9. Restored with the same options and any seed, a detector gives every answer, failure and count
    that the saved one would have, with times counted from the restore in place of the save.
@@ -26,13 +27,21 @@ None.
     whatever the options. No bytes make restoring, or a later call, crash or hang.
 12. A snapshot takes at most 256 bytes, plus 32 for each sender and 32 for each straggler block.
     Saving and restoring need only a small fixed amount of memory besides it and the detector.
+13. A skip is an ordinary receive for an unknown sender, a number that isn't above its sender's
+    highest, and the next number of a sender with no stragglers. With any other it's new, and the
+    sender skips ahead. Time passes before that's decided.
+14. Once a sender has skipped ahead, none of its lower numbers is ever new, even after a save and a
+    restore.
+15. Skipping ahead gives back all the room of the sender's stragglers at once, takes none, and never
+    causes an early rotation. Apart from the time that passes, it takes nothing from another sender.
+16. A longer skip takes no more time.
 
 ## Other rules
 - If a sender goes on past a number that was refused, that's a gap like any other, and is too old
   once it's given up.
-- A sender's first message is the first that `receive` accepts. So what `peek` calls new from an
-  unknown sender may be refused, if another of its messages is received first. A consumer that
-  handled it after the peek has to remember that itself, since the message can be new again.
+- A sender's first message is the first that's accepted. So what `peek` calls new from an unknown
+  sender may be refused, if another of its messages is received first. A consumer that handled it
+  after the peek has to remember that itself, since the message can be new again.
 - There's no quota of stragglers for each sender. The generations are shared, so 16,384 scattered
   numbers from one sender close every open gap at the default size.
 - The time is the consumer's own clock when a message arrives, and is trusted. One time far in the
@@ -40,17 +49,18 @@ None.
 - `seed` is optional, and 0 if it's left out. The package reads no random numbers itself.
 - A sender's id is kept whole, and never as a fingerprint, so no two senders are ever confused.
 - An unbroken run never expires, however long its sender is silent.
-- Until one of a sender's stragglers is forgotten, unseen numbers below its run are new. After
-  that they're too old.
+- Until one of a sender's stragglers is forgotten, or it skips ahead, unseen numbers below its run
+  are new. After that they're too old.
 - When a run moves past a gap, the run that it leaves is too old, even a part that has just arrived.
+- Skipping ahead makes every lower number too old, even an accepted one just below the skip's.
 - Each early rotation takes up to a third of the window from every gap that's open, whoever's it is.
 - Numbers don't wrap: 0 doesn't follow the largest `u64`.
 - A time that's earlier than one already given counts as no time passing. So after a time far in
   the future, generations rotate only when they fill.
 - After an early rotation, the next period starts at the time given to that call, even if a later
   one was given before. It never starts before the period that it replaces.
-- Time passes only in `receive`, even one that fails. So what `peek` calls new or a duplicate may be
-  too old by the next `receive`.
+- Time passes only in `receive` and `receive_skip`, even one that fails. So what `peek` calls new or
+  a duplicate may be too old by the next of those.
 - The time given to `save` is trusted too. If it's earlier than one already given, the restored
   detector waits that much longer for its next rotation, as the saved one would have.
 - A restore compares periods, and not windows. Two windows that round up to the same third keep the
