@@ -184,6 +184,15 @@ pub fn Blocks.remove(edit self, key: Key, bits: u64) -> Bool {
   true
 }
 
+// Frees all of one sender's entries. Nothing links those, so it has to read every entry.
+pub fn Blocks.remove_sender(edit self, sender: Slot) {
+  for position in reverse 0..@size {
+    if @entries[position].sender == sender {
+      _ = @remove(@entries[position].key(), u64.max_value())
+    }
+  }
+}
+
 pub fn Blocks.clear(edit self) {
   claim @size == 0 and @capacity() == (old self).capacity()
   claim every sender: Slot { identical(@words(sender), SpecMap<u64, u64>()) }

@@ -1,6 +1,11 @@
 type KeyNumber = u32 where it < 12
 type SomeBits = u64 where 1 <= it <= 7
-type Step = add(KeyNumber, SomeBits) | remove(KeyNumber, SomeBits) | clear
+
+type Step =
+  | add(KeyNumber, SomeBits)
+  | remove(KeyNumber, SomeBits)
+  | remove_sender(KeyNumber)
+  | clear
 
 // Twelve keys that have two buckets between them, the first and the last, so their chains are long.
 const crowded_keys = find_crowded_keys()
@@ -32,6 +37,11 @@ test "the table agrees with a Map" (steps: List<Step>) {
         left = (model.get(key) else 0) & ~bits
         expect blocks.remove(key, bits) == (model.has(key) and left == 0)
         if left == 0 { _ = model.swap_remove(key) } else { model[key] = left }
+      }
+      :remove_sender(n) => {
+        sender = crowded_key(n).sender
+        blocks.remove_sender(sender)
+        model.retain((key, _) => key.sender != sender)
       }
       :clear => {
         blocks.clear()

@@ -309,6 +309,25 @@ pub fn Generation.clear_table(edit self) {
   @blocks.clear()
 }
 
+// Drops all of the owner's stragglers, and returns how many blocks that frees.
+pub fn Generation.drop_share(edit self, owner: Owner, edit form: Form) -> Int {
+  proved require @share(owner).has_form(form)
+
+  before = @size
+  match form {
+    :absent => {}
+    :listed => _ = @clear_list(owner.row)
+    :tabled => {
+      entries = @blocks.size
+      @blocks.remove_sender(owner.slot)
+      @size -= entries - @blocks.size
+    }
+  }
+
+  form = :absent
+  before - @size
+}
+
 fn Owner.key_of(self, number: u64) -> Key { Key { block: block_of(number), sender: @slot } }
 
 // Moving the whole list keeps a block from being counted in both forms.

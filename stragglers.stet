@@ -10,6 +10,7 @@
 
 part saving
 part restoring
+part skipping
 part proofs/tracks
 part proofs/standings
 part proofs/rotation
@@ -21,7 +22,7 @@ import ./generation {
   Form, Generation, Owner, Row, Share, blocks_need_numbers, highest_is_held, no_row, words_hold,
 }
 import ./proofs/ledgers { Ledger, Standing, any_holds, blocks_in, standing_by }
-import ./runs { Run, block_has, block_of, highest_in, lowest_in }
+import ./runs { Run, block_has, block_of, highest_in, lowest_in, offset_of }
 import ./senders {
   Seat, SenderCount, Senders, Slot, TrackNumber, is_slot_for, same_slots, slot_of,
   slots_are_counted,

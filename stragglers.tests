@@ -117,6 +117,42 @@ test "the highest number is found in the run, in a tail or written, and outlives
   }
 }
 
+fn Pair.skip_to(edit self, number: u64) {
+  @stragglers.skip_to(edit @senders, @senders.locate(1), number)
+}
+
+test "a skip drops a sender's stragglers from every generation and form, and no other sender's" {
+  start: u64 = 1 << 20
+
+  // None, a tail, a list, one below the run, and some that are too far apart for a list.
+  numbers: List<u64> = each([], [start + 9], [start + 9, start + 200], [9], [9, start + 9, 1 << 40])
+  var pair = holding(Run.only(start), [])
+  for age in 0..each(1..=generation_count) {
+    if age > 0 { pair.stragglers.rotate(edit pair.senders) }
+    pair.accept(numbers.map(number => number + u64(2 * age)))
+  }
+
+  pair.accept([9, start + 9], sender: 2)
+  pair.skip_to(1 << 50)
+  expect pair.run() == Run.only(1 << 50) and pair.has_forgotten() and not pair.has_track()
+  expect pair.stragglers.block_count() == 2
+  expect pair.has(9, sender: 2) and pair.has(start + 9, sender: 2)
+}
+
+test "a skip gives back just the room that a tail took, wherever in a block it begins" {
+  written: List<u64> = each([], [2])
+  var pair = holding(Run.only(0), written + [each(62, 63, 64)])
+  pair.senders.visit(1)
+  for _ in 0..each(0, 1, 2, 130) {
+    number = pair.highest() + 1
+    expect pair.senders.count_on(number)
+    pair.stragglers.count_tail_blocks(Int(offset_of(number) == 0))
+  }
+
+  pair.skip_to(1000)
+  expect pair.stragglers.block_count() == 0
+}
+
 fn Pair.saved(self) -> List<snapshot.Record> {
   header = snapshot.Header {
     schedule: schedule.Paused { period: 1, elapsed: 0 },
