@@ -98,8 +98,8 @@ pub unique type Detector {
   internal readonly max_leap: Leap,
   // How often a generation filled up, so that the oldest was cleared before its time.
   pub readonly early_rotations: Int,
-  // For proofs: the sender and number of every message that `receive` has ever called new, or that
-  // was a duplicate when the detector was restored.
+  // For proofs: the sender and number of every message that was ever received as new, or that was a
+  // duplicate when the detector was restored.
   internal readonly accepted: ProofOnly<History>,
 }
   // It's never wrong about what it has accepted, though it may no longer know.
@@ -287,12 +287,24 @@ pub inline fn Detector.receive(edit self, sender: u64, number: u64, now: Monoton
 
   if now >= @schedule.due { @pass_time(now) }
   @visit(sender)
+  @receive_recent(sender, number, now)
+}
 
-  // Nearly every message is its sender's next. Even behind a gap, that takes no more room unless it
-  // begins a block. It's a leap of 1, which every limit allows.
-  if offset_of(number) != 0 and @count_on(number) { return :new }
+// Receives a message that its sender has marked as the first after a jump. It's new however far
+// ahead it is, and all of the sender's lower numbers are too old from then on. So it's trusted: a
+// stray that's received this way shuts its sender out at once.
+//
+// It's just an ordinary receive for an unknown sender, a number that isn't above its sender's
+// highest, or the next number of a sender that has no stragglers.
+pub fn Detector.receive_skip(edit self, sender: u64, number: u64, now: MonotonicTime) -> Verdict
+    fails TooManySenders {
+  if now >= @schedule.due { @pass_time(now) }
+  @visit(sender)
+  if @skip_ahead(number) { return :new }
 
-  @receive_other(sender, number, now)
+  @receive_recent(sender, number, now) catch TooFarAhead(_) {
+    panic("a number with nothing to skip is a leap of 1 at most")
+  }
 }
 
 // Judges a message without accepting it, and without letting any time pass.
@@ -359,6 +371,36 @@ inline fn Detector.visit(edit self, sender: u64) {
   claim @senders.recent_sender == sender and @has_same_answers(old self)
 
   @senders.visit(sender)
+}
+
+// Accepts a number as the start of the recent sender's run, if there's anything to skip.
+fn Detector.skip_ahead(edit self, number: u64) -> Bool {
+  spec sender = old @senders.recent_sender
+
+  slot = Slot(@senders.recent_slot)
+  if @senders.is_vacant(slot) { return false }
+
+  highest = @stragglers.highest(@senders, slot)
+  if number <= highest or (number - highest == 1 and not @senders.has_track(slot)) { return false }
+
+  @stragglers.skip_to(edit @senders, slot, number)
+  @accepted = proof_only(@accepted.with_key((sender, number)))
+  true
+}
+
+inline fn Detector.receive_recent(
+  edit self,
+  sender: u64,
+  number: u64,
+  now: MonotonicTime,
+) -> Verdict {
+  proved require sender == @senders.recent_sender
+
+  // Nearly every message is its sender's next. Even behind a gap, that takes no more room unless it
+  // begins a block. It's a leap of 1, which every limit allows.
+  if offset_of(number) != 0 and @count_on(number) { return :new }
+
+  @receive_other(sender, number, now)
 }
 
 // Accepts a number that's inside a block, if it's the recent sender's next.
