@@ -77,9 +77,25 @@ fn Plain.peek(self, id: u64, number: i128) -> Answer {
   :judged(if number < sender.first and sender.has_forgotten { :too_old } else { :new })
 }
 
+fn Plain.has_nothing_to_skip(self, id: u64, number: i128) -> Bool {
+  sender = @senders.get(id) else return true
+  has_stragglers = @generations.any(generation => generation.any(((other, _)) => other == id))
+  number <= sender.highest or (number == sender.highest + 1 and not has_stragglers)
+}
+
+fn Plain.skip_ahead(edit self, id: u64, number: i128) {
+  for edit generation in @generations { generation.retain(((other, _)) => other != id) }
+  @senders[id] = Sender { first: number, last: number, highest: number, has_forgotten: true }
+}
+
 fn Plain.receive(edit self, delivery: Delivery) -> Answer {
   (id, number) = (delivery.sender, i128(delivery.number))
   @pass_time(delivery.now)
+  if delivery.is_skip and not @has_nothing_to_skip(id, number) {
+    @skip_ahead(id, number)
+    return :judged(:new)
+  }
+
   answer = @peek(id, number)
   if answer is not :judged(:new) { return answer }
 
@@ -164,8 +180,7 @@ fn compare(scene: Scene) -> Set<Answer> {
     }
 
     answer = plain.receive(delivery)
-    expect answer_of(() => detector.receive(delivery.sender, delivery.number, delivery.now + shift))
-      == answer
+    expect answer_of(() => delivery.send(edit detector, shift)) == answer
     answers.add(answer)
     compare_counts(detector, plain)
   }
@@ -219,6 +234,22 @@ test "it agrees with the plain version for any steps, with restarts" (
 
 test "it agrees with the plain version on long traffic with restarts" (seed: u64) {
   _ = compare(traffic.with_restarts(seed, 600))
+}
+
+test "it agrees with the plain version for any steps, with skips" (
+  steps: List<Step>,
+  size: GenerationSize,
+  seed: u64,
+) {
+  for chance in [0.2, 0.7] {
+    scene = traffic.scripted(steps, size, seed).marked(seed, chance)
+    _ = compare(scene)
+    _ = compare(scene.limited(2).interrupted(~seed, 0.3))
+  }
+}
+
+test "it agrees with the plain version on long traffic with skips" (seed: u64) {
+  _ = compare(traffic.with_skips(seed, 600))
 }
 
 test "lifelike traffic brings out all three verdicts" {

@@ -77,7 +77,7 @@ fn Audit.check_verdict(self, sender: u64, number: u64, verdict: Verdict) {
 
 // Peeks and then receives, as a consumer does whose handling can fail.
 fn Audit.deliver(edit self, delivery: Delivery) {
-  Delivery { sender, number, now } = delivery
+  Delivery { sender, number, now, .. } = delivery
   if not @histories.has(sender) and @histories.size == @options.max_senders {
     expect @detector.peek(sender, number) fails TooManySenders { .. }
     expect @detector.receive(sender, number, now + @shift) fails TooManySenders { .. }
@@ -198,7 +198,7 @@ test "apart from the time that passes, a refused message changes no later answer
   scene = traffic.with_strays(seed, 1000)
   var detector = Detector(scene.options)
   var twin = Detector(Options { ..scene.options, max_leap: u64.max_value() })
-  for Delivery { sender, number, now } in scene.deliveries {
+  for Delivery { sender, number, now, .. } in scene.deliveries {
     verdict = detector.receive(sender, number, now) catch e {
       match e {
         TooFarAhead(refusal) => expect twin.receive(sender, refusal.highest, now) == :duplicate

@@ -1,9 +1,16 @@
 // Makes deliveries for the other tests: short lists of any kind, and long lifelike ones.
 
-import dedup { DoesNotFit, Leap, Options }
+import dedup { Detector, DoesNotFit, Leap, Options, Verdict }
 import random
 
-pub data Delivery { sender: u64, number: u64, now: MonotonicTime }
+pub data Delivery { sender: u64, number: u64, now: MonotonicTime, is_skip: Bool = false }
+
+// Receives it in the way that it's marked, on a clock that's ahead of the scene's by `shift`.
+pub fn Delivery.send(self, edit detector: Detector, shift: Duration = 0s) -> Verdict {
+  if @is_skip { return detector.receive_skip(@sender, @number, @now + shift) }
+
+  detector.receive(@sender, @number, @now + shift)
+}
 
 // A save and a restore, at one moment of the scene. From then on, the consumer's clock is ahead of
 // the scene's by `shift`. The options may be too small.
@@ -216,6 +223,44 @@ pub fn with_restarts(seed: u64, count: Size) -> Scene {
   }
 
   scene.interrupted(rng.next(), [0.005, 0.05][rng.below(2)])
+}
+
+// The scene with some of its deliveries marked as skips, whether or not there's anything to skip.
+pub fn Scene.marked(self, seed: u64, chance: F64) -> Scene {
+  var rng = random.new(seed), scene = self
+  for edit delivery in scene.deliveries {
+    if rng.chance(chance) { delivery.is_skip = true }
+  }
+
+  scene
+}
+
+// Any of the long kinds of traffic, in which a sender now and then jumps ahead and marks its next
+// message. A few of its later ones are still from the old range. There may be strays, restarts, and
+// marks on other messages too.
+pub fn with_skips(seed: u64, count: Size) -> Scene {
+  var rng = random.new(seed), offsets = Map<u64, (u64, u64)>()
+  var scene = if rng.chance(0.3) {
+    with_strays(rng.next(), count)
+  } else {
+    any_long_scene(edit rng, count)
+  }
+
+  jump_chance = [0.005, 0.05][rng.below(2)]
+  for edit delivery in scene.deliveries {
+    (previous, offset) = offsets.get(delivery.sender) else (0, 0)
+    if rng.chance(jump_chance) {
+      jumped = offset +% u64([1, 64, 1000, 1 << 27, 1 << 50][rng.below(5)])
+      offsets[delivery.sender] = (offset, jumped)
+      delivery.number +%= jumped
+      delivery.is_skip = true
+    } else {
+      delivery.number +%= if rng.chance(0.03) { previous } else { offset }
+    }
+  }
+
+  scene.marked(rng.next(), [0.0, 0.02][rng.below(2)])
+    .interrupted(rng.next(), [0.0, 0.02][rng.below(2)])
 }
 
 // The options that a consumer tries next, when it's told the least that would do.
