@@ -68,7 +68,7 @@ test "the highest count that's restored goes on counting" {
 fn carry_on(take detector: Detector, chosen: Options, deliveries: [Delivery]) {
   var judged = Set<(u64, u64)>()
   for delivery in deliveries {
-    verdict = detector.receive(delivery.sender, delivery.number, delivery.now) catch _ { continue }
+    verdict = delivery.send(edit detector) catch _ { continue }
     expect verdict is not :new or not judged.has((delivery.sender, delivery.number))
     judged.add((delivery.sender, delivery.number))
   }
@@ -99,6 +99,7 @@ test "no records break a later call" (
 ) {
   scene = traffic.scripted(steps, size, 0)
   try_forgery(forged(records), scene.options, scene.deliveries)
+  try_forgery(forged(records), scene.options, scene.marked(0, 0.3).deliveries)
 }
 
 test "no change to a real snapshot breaks a later call" (seed: u64) {
@@ -120,5 +121,6 @@ test "no change to a real snapshot breaks a later call" (seed: u64) {
 
     bytes.store_le64(end, crc.crc64(0, bytes[..end]))
     try_forgery(bytes, scene.options, scene.deliveries)
+    try_forgery(bytes, scene.options, scene.marked(seed, 0.1).deliveries)
   }
 }

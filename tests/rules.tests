@@ -20,6 +20,8 @@ type Audit {
   // The shortest window that it has had, and when the window last changed.
   shortest_window: Duration,
   window_changed: MonotonicTime = MonotonicTime.distant_past(),
+  // The number that each sender last skipped ahead to.
+  skipped_to: Map<u64, u64> = Map(),
 }
 
 fn is_unbroken(history: History) -> Bool {
@@ -65,6 +67,11 @@ fn Audit.check_verdict(self, sender: u64, number: u64, verdict: Verdict) {
     return
   }
 
+  if @skipped_to.get(sender) is some(start) and number < start {
+    expect verdict == :too_old
+    return
+  }
+
   match verdict {
     :new => expect not history.has(number)
     :duplicate => expect history.has(number)
@@ -75,19 +82,51 @@ fn Audit.check_verdict(self, sender: u64, number: u64, verdict: Verdict) {
   }
 }
 
+// The sender's numbers that it still calls duplicates.
+fn Audit.remembered(self, sender: u64) -> History {
+  var history = @histories.get(sender) else History()
+  history.retain((number, _) => @detector.peek(sender, number) is :duplicate)
+  history
+}
+
+// Returns false, with the message not yet received, if there's nothing to skip.
+fn Audit.skip_ahead(edit self, delivery: Delivery) -> Bool {
+  Delivery { sender, number, now, .. } = delivery
+  highest = @histories.get(sender)?.keys().max() else return false
+  if number <= highest { return false }
+
+  // A retry only passes time, so any change after it is the skip's doing.
+  @deliver(Delivery { sender, number: highest, now })
+  if number - highest == 1 and is_unbroken(@remembered(sender)) { return false }
+
+  others = @histories.keys().filter(other => other != sender)
+  remembered = others.map(other => @remembered(other))
+  (blocks, early_rotations) = (@detector.straggler_blocks(), @detector.early_rotations)
+  expect delivery.send(edit @detector, @shift) == :new
+  expect others.map(other => @remembered(other)) == remembered
+  expect @detector.early_rotations == early_rotations and @detector.straggler_blocks() <= blocks
+  expect @detector.straggler_blocks() == 0 or not remembered.all(history => is_unbroken(history))
+
+  @histories.get_or_insert(sender, History())[number] = Stamp { time: @latest, early_rotations }
+  @skipped_to[sender] = number
+  expect @remembered(sender).keys() == [number]
+  for other in [0, highest, number - 1, number +% 1] { @check_peek(sender, other) }
+  true
+}
+
 // Peeks and then receives, as a consumer does whose handling can fail.
 fn Audit.deliver(edit self, delivery: Delivery) {
   Delivery { sender, number, now, .. } = delivery
   if not @histories.has(sender) and @histories.size == @options.max_senders {
     expect @detector.peek(sender, number) fails TooManySenders { .. }
-    expect @detector.receive(sender, number, now + @shift) fails TooManySenders { .. }
+    expect delivery.send(edit @detector, @shift) fails TooManySenders { .. }
     @latest = max(@latest, now)
     return
   }
 
   if @refusal(sender, number) is some(refusal) {
     expect @detector.peek(sender, number) fails TooFarAhead(refusal)
-    expect @detector.receive(sender, number, now + @shift) fails TooFarAhead(refusal)
+    expect delivery.send(edit @detector, @shift) fails TooFarAhead(refusal)
     @latest = max(@latest, now)
     return
   }
@@ -96,7 +135,7 @@ fn Audit.deliver(edit self, delivery: Delivery) {
   @check_verdict(sender, number, peeked)
 
   stamp = Stamp { time: max(@latest, now), early_rotations: @detector.early_rotations }
-  verdict = @detector.receive(sender, number, now + @shift)
+  verdict = delivery.send(edit @detector, @shift)
   expect verdict == peeked or (verdict is :too_old and now > @latest)
   @latest = stamp.time
   @check_verdict(sender, number, verdict)
@@ -139,7 +178,7 @@ fn check_rules(scene: Scene) {
   var audit = Audit { options, detector: Detector(options), shortest_window: options.window }
   for index, delivery in scene.deliveries {
     if scene.restarts.get(index) is some(restart) { audit.restart(restart) }
-    audit.deliver(delivery)
+    if not (delivery.is_skip and audit.skip_ahead(delivery)) { audit.deliver(delivery) }
   }
 
   for sender, history in audit.histories {
@@ -191,6 +230,22 @@ test "the rules hold for any steps, with restarts" (
 
 test "the rules hold for long traffic with restarts" (seed: u64) {
   check_rules(traffic.with_restarts(seed, 1000))
+}
+
+test "the rules hold for any steps, with skips" (
+  steps: List<Step>,
+  size: GenerationSize,
+  seed: u64,
+) {
+  for chance in [0.2, 0.7] {
+    scene = traffic.scripted(steps, size, seed).marked(seed, chance)
+    check_rules(scene)
+    check_rules(scene.limited(2).interrupted(~seed, 0.3))
+  }
+}
+
+test "the rules hold for long traffic with skips" (seed: u64) {
+  check_rules(traffic.with_skips(seed, 1000))
 }
 
 // The twin has no limit. In place of a refused message it gets a retry, which only passes time.
