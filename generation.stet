@@ -328,6 +328,13 @@ pub fn Generation.drop_share(edit self, owner: Owner, edit form: Form) -> Int {
   before - @size
 }
 
+// Drops one of the owner's blocks from the table, and returns how many blocks that frees.
+pub fn Generation.drop_block(edit self, owner: Owner, block: u64) -> Int {
+  freed = Int(@blocks.remove(Key { block, sender: owner.slot }, u64.max_value()))
+  @size -= freed
+  freed
+}
+
 fn Owner.key_of(self, number: u64) -> Key { Key { block: block_of(number), sender: @slot } }
 
 // Moving the whole list keeps a block from being counted in both forms.
