@@ -141,6 +141,10 @@ pub fn Blocks.remove(edit self, key: Key, bits: u64) -> Bool {
 
   claim identical(@words(key.sender), if words.has(key.block) { shrunk } else { words })
   claim @changed_only(old self, key.sender) and @size == old @size - Int(result)
+  claim every at in 0..@size {
+    is_moved = result and at == (old self).position_of(key)
+    @entries[at].sender == (old @entries)[if is_moved { @size } else { at }].sender
+  }
 
   position = @find(key) else return false
   @entries[position].bits &= ~bits
@@ -186,7 +190,12 @@ pub fn Blocks.remove(edit self, key: Key, bits: u64) -> Bool {
 
 // Frees all of one sender's entries. Nothing links those, so it has to read every entry.
 pub fn Blocks.remove_sender(edit self, sender: Slot) {
+  claim @words(sender).size() == 0 and @changed_only(old self, sender)
+
   for position in reverse 0..@size {
+    invariant position <= @size and @changed_only(old self, sender)
+    invariant every at in position..@size { @entries[at].sender != sender }
+
     if @entries[position].sender == sender {
       _ = @remove(@entries[position].key(), u64.max_value())
     }

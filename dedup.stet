@@ -9,7 +9,7 @@ pub module
 part proofs/history
 
 import ./blocks
-import ./proofs/ledgers { Standing }
+import ./proofs/ledgers { Standing, standing_by }
 import ./runs { Run, offset_of }
 import ./schedule { Schedule }
 import ./senders { Senders, Slot, same_slots, slot_of }
@@ -298,6 +298,22 @@ pub inline fn Detector.receive(edit self, sender: u64, number: u64, now: Monoton
 // highest, or the next number of a sender that has no stragglers.
 pub fn Detector.receive_skip(edit self, sender: u64, number: u64, now: MonotonicTime) -> Verdict
     fails TooManySenders {
+  claim never allocates
+  claim never panics except [counter_is_full]
+  claim terminates
+  claim if succeeds { result.is_right(old @accepted, sender, number) }
+  claim @accepted
+    == if succeeds and result is :new {
+      (old @accepted).with_key((sender, number))
+    } else {
+      old @accepted
+    }
+
+  claim fails == (old self).is_full_for(sender)
+  claim @has_renewed_nothing(old self)
+  claim if succeeds { @verdict(sender, number) is not :new }
+  claim every other: u64 { other == sender or @has_spared(old self, other) }
+
   if now >= @schedule.due { @pass_time(now) }
   @visit(sender)
   if @skip_ahead(number) { return :new }
@@ -377,13 +393,27 @@ inline fn Detector.visit(edit self, sender: u64) {
 fn Detector.skip_ahead(edit self, number: u64) -> Bool {
   spec sender = old @senders.recent_sender
 
+  claim result == (old self).has_something_to_skip(sender, number)
+  claim if result {
+    @has_skipped(old self, sender, number) and not (old self).is_full_for(sender)
+  } else {
+    identical(self, old self) and not is_too_far(@accepted, @max_leap, sender, number)
+  }
+
   slot = Slot(@senders.recent_slot)
-  if @senders.is_vacant(slot) { return false }
+  proof finding(@stragglers, @senders, slot, sender)
+  if @senders.is_vacant(slot) {
+    proof stepping(@stragglers, @senders, @accepted, @max_leap, number)
+    return false
+  }
 
   highest = @stragglers.highest(@senders, slot)
+  proof measuring(@stragglers, @senders, @accepted, slot, highest, @max_leap, number)
+  proof having_a_gap(@stragglers, @senders)
   if number <= highest or (number - highest == 1 and not @senders.has_track(slot)) { return false }
 
   @stragglers.skip_to(edit @senders, slot, number)
+  proof skipping(old @stragglers, old @senders, @stragglers, @senders, @accepted, number)
   @accepted = proof_only(@accepted.with_key((sender, number)))
   true
 }
@@ -395,6 +425,15 @@ inline fn Detector.receive_recent(
   now: MonotonicTime,
 ) -> Verdict {
   proved require sender == @senders.recent_sender
+  claim if succeeds {
+    @has_received(old self, sender, number, result)
+  } else {
+    identical(self, old self)
+  }
+
+  claim (fails TooManySenders(_)) == (old self).is_full_for(sender)
+  claim (fails TooFarAhead(_)) == is_too_far(old @accepted, @max_leap, sender, number)
+  claim if fails TooFarAhead(refusal) { refusal.is_right(@accepted, @max_leap, sender) }
 
   // Nearly every message is its sender's next. Even behind a gap, that takes no more room unless it
   // begins a block. It's a leap of 1, which every limit allows.

@@ -312,6 +312,8 @@ pub fn Generation.clear_table(edit self) {
 // Drops all of the owner's stragglers, and returns how many blocks that frees.
 pub fn Generation.drop_share(edit self, owner: Owner, edit form: Form) -> Int {
   proved require @share(owner).has_form(form)
+  claim @changed_only(old self, owner) and @share(owner).has_form(form)
+  claim @share(owner).blocks() == 0 and result == old @size - @size
 
   before = @size
   match form {
@@ -330,6 +332,9 @@ pub fn Generation.drop_share(edit self, owner: Owner, edit form: Form) -> Int {
 
 // Drops one of the owner's blocks from the table, and returns how many blocks that frees.
 pub fn Generation.drop_block(edit self, owner: Owner, block: u64) -> Int {
+  claim @changed_only(old self, owner) and result == old @size - @size >= 0
+  claim identical(@list_in(owner.row), (old self).list_in(owner.row))
+
   freed = Int(@blocks.remove(Key { block, sender: owner.slot }, u64.max_value()))
   @size -= freed
   freed

@@ -9,21 +9,36 @@ const entries_per_step = 256
 pub fn Stragglers.skip_to(edit self, edit senders: Senders, sender: Slot, number: u64) {
   proved require @is_ready(senders)
   proved require sender < senders.seats.size and not senders.seats[sender].is_vacant
+  claim @has_skipped(senders, old self, old senders, sender, number)
 
-  if senders.has_track(sender) {
-    at = senders.track(sender)
-    @tail_blocks -= @tail_block_count(senders, at)
-    @drop_written(at)
-    @end_track(edit senders, at)
-  }
+  if senders.has_track(sender) { @drop_track(edit senders, senders.track(sender)) }
 
+  spec untracked = senders
   senders.set_run(sender, Run.only(number), has_forgotten: true)
+  proof replacing_run(self, untracked, senders, sender)
+}
+
+// Leaves a sender with just its run.
+fn Stragglers.drop_track(edit self, edit senders: Senders, at: TrackNumber) {
+  spec sender = (old @tracks)[at].sender
+
+  proved require @is_ready(senders) and at < @track_count
+  claim @has_shed(senders, old self, old senders, sender)
+
+  proof track_is_valid(self, senders, at)
+  @tail_blocks -= @tail_block_count(senders, at)
+  proof marking(old self, self, at)
+  @drop_written(at)
+  proof editing(old self, senders, self, senders, at)
+  @end_track(edit senders, at)
 }
 
 // The room that a sender's tail has taken. Unless nothing is written, it shares the top's block.
 fn Stragglers.tail_block_count(self, senders: Senders, at: TrackNumber) -> Int {
   proved require @is_valid(senders) and at < @track_count
+  claim result == @ledger(senders, at).tail_blocks()
 
+  proof track_is_valid(self, senders, at)
   tail = @tail_in(senders, at, @current) else return 0
   tail.block_count() - Int(@tracks[at].blocks > 0 and offset_of(tail.first) != 0)
 }
@@ -32,26 +47,38 @@ fn Stragglers.tail_block_count(self, senders: Senders, at: TrackNumber) -> Int {
 // way to find them is to read all of it, and that's left until the quicker ways have been tried.
 fn Stragglers.drop_written(edit self, at: TrackNumber) {
   proved require @is_consistent() and at < @track_count
+  claim @has_dropped(old self, at) and @tracks[at].blocks == 0
 
   for position in 0..generation_count {
+    invariant @has_dropped(old self, at)
+
     if @tracks[at].forms[position] is :listed { @drop_share(at, position) }
   }
 
   @drop_nearby(at)
   for position in 0..generation_count {
+    invariant @has_dropped(old self, at)
+    invariant @tracks[at].blocks == 0
+      or every other in 0..position { @shares(at)[other].blocks() == 0 }
+
     if @tracks[at].blocks > 0 { @drop_share(at, position) }
   }
+
+  proof track_is_consistent(self, at)
 }
 
 // Looks for a sender's blocks where they usually are: on either side of its run, and below its top.
 // It gives up after about as long as reading the tables would take.
 fn Stragglers.drop_nearby(edit self, at: TrackNumber) {
   proved require @is_consistent() and at < @track_count
+  claim @has_dropped(old self, at)
 
   (run, top) = (@tracks[at].run, block_of(@tracks[at].top))
   (first, last) = (block_of(run.first), block_of(run.last))
   entries = @generations.sum(generation => generation.blocks.size)
   for step in 0..u64(entries.ceil_div(entries_per_step)) {
+    invariant @has_dropped(old self, at)
+
     if @tracks[at].blocks == 0 { return }
 
     if step <= first { @drop_block(at, first - step) }
@@ -65,17 +92,29 @@ fn Stragglers.drop_nearby(edit self, at: TrackNumber) {
 // Drops one of a sender's blocks from each table that has it.
 fn Stragglers.drop_block(edit self, at: TrackNumber, block: u64) {
   proved require @is_consistent() and at < @track_count
+  claim @has_dropped(old self, at)
 
   for position in 0..generation_count {
+    invariant @has_dropped(old self, at)
+
     if @tracks[at].forms[position] is not :tabled { continue }
 
+    spec earlier = self
+    proof track_is_consistent(self, at)
+    proof ledgers.stragglers_take_blocks(@shares(at))
     @tracks[at].blocks -= u32(@generations[position].drop_block(@tracks[at].owner(), block))
+    proof changing_share(earlier, self, at, position)
   }
 }
 
 fn Stragglers.drop_share(edit self, at: TrackNumber, position: Position) {
   proved require @is_consistent() and at < @track_count
+  claim @has_dropped(old self, at) and @shares(at)[position].blocks() == 0
+  claim identical(@shares(at), (old self).shares(at).with_item_at(position, @share(at, position)))
 
+  proof track_is_consistent(self, at)
+  proof ledgers.stragglers_take_blocks(@shares(at))
   edit track = @tracks[at]
   track.blocks -= u32(@generations[position].drop_share(track.owner(), edit track.forms[position]))
+  proof changing_share(old self, self, at, position)
 }

@@ -16,6 +16,7 @@ part proofs/standings
 part proofs/rotation
 part proofs/saves
 part proofs/restores
+part proofs/skips
 
 import ./blocks { BlockCount, Key, entries_are_complete }
 import ./generation {

@@ -181,6 +181,37 @@ spec fn Detector.has_received(
     and every other: u64 { other == sender or @has_spared(earlier, other) }
 }
 
+// The number is above all that were accepted from a known sender, and isn't just the next of one
+// that has no gap.
+spec fn Detector.has_something_to_skip(self, sender: u64, number: u64) -> Bool {
+  (any n: u64 { @accepted.has((sender, n)) })
+    and (every n: u64 {
+      if @accepted.has((sender, n)) { n < number }
+    })
+    and not (number > 0 and @accepted.has((sender, number - 1)) and @has_no_gap(sender))
+}
+
+// What skipping ahead does once time has passed.
+spec fn Detector.has_skipped(self, earlier: Detector, sender: u64, number: u64) -> Bool {
+  identical(@accepted, earlier.accepted.with_key((sender, number)))
+    and not earlier.accepted.has((sender, number))
+    and (every n: u64 {
+      @verdict(sender, n)
+        == if n < number { :too_old } else if n == number { :duplicate } else { :new }
+    })
+    and @has_no_gap(sender)
+    and @stragglers.blocks() <= earlier.stragglers.blocks()
+    and @early_rotations == earlier.early_rotations
+    and @schedule == earlier.schedule
+    and @has_renewed_nothing(earlier)
+    and (every other: u64 { other == sender or @has_spared(earlier, other) })
+    and every other: u64 {
+      every n: u64 {
+        other == sender or @verdict(other, n) == earlier.verdict(other, n)
+      }
+    }
+}
+
 // The highest number that's remembered is the highest in the history, so leaps are measured from
 // it.
 proof fn measuring(
@@ -287,6 +318,57 @@ proof fn recording(
   prove every sender: u64 {
     sender == recent or slot_of(table, sender) == slot_of(old_table, sender)
   }
+}
+
+// The recent sender has a track just when it has a gap.
+proof fn having_a_gap(stragglers: Stragglers, table: Senders) {
+  spec (slot, recent) = (Slot(table.recent_slot), table.recent_sender)
+
+  require stragglers.is_ready(table), not table.seats[slot].is_vacant
+
+  claim is_gapless(stragglers, table, recent) == (table.seats[slot].track is none)
+
+  finding(stragglers, table, slot, recent)
+  track_needs_a_gap(stragglers, table, slot)
+}
+
+// The recent sender has skipped ahead, to a number above all of its others.
+proof fn skipping(
+  before: Stragglers,
+  old_table: Senders,
+  after: Stragglers,
+  table: Senders,
+  accepted: History,
+  number: u64,
+) {
+  spec (slot, recent) = (Slot(old_table.recent_slot), old_table.recent_sender)
+
+  require is_truthful(before, old_table, accepted), not old_table.seats[slot].is_vacant
+  require after.has_skipped(table, before, old_table, slot, number)
+  require every n: u64 {
+    if n >= number { before.standing(old_table, slot, n) is :unseen }
+  }
+
+  claim every sender: u64 {
+    every n: u64 {
+      standing_of(after, table, sender, n)
+        == if sender == recent {
+          standing_by(Run.only(number), true, n)
+        } else {
+          standing_of(before, old_table, sender, n)
+        }
+    }
+  }
+
+  claim is_truthful(after, table, accepted.with_key((recent, number)))
+  claim is_gapless(after, table, recent)
+  claim every sender: u64 {
+    sender == recent or is_spared(before, old_table, after, table, sender)
+  }
+
+  finding(before, old_table, slot, recent)
+  same_slots(old_table, table)
+  having_a_gap(after, table)
 }
 
 internal proof fn remembering(detector: Detector, sender: u64, number: u64) {

@@ -1,0 +1,74 @@
+// What a skip takes from its own sender, and why it leaves the others alone.
+
+part of stragglers
+
+// Only this track has changed, by losing blocks that were written.
+spec fn Stragglers.has_dropped(self, earlier: Stragglers, at: Int) -> Bool {
+  @changed_only(earlier, at)
+    and @track(at).run == earlier.track(at).run
+    and @tail_blocks == earlier.tail_blocks
+    and every position in 0..generation_count {
+      @generations[position].size <= earlier.generations[position].size
+    }
+}
+
+// The sender has no track, no room has been taken, and just the same is known of the others.
+pub spec fn Stragglers.has_shed(
+  self,
+  senders: Senders,
+  earlier: Stragglers,
+  earlier_senders: Senders,
+  sender: Slot,
+) -> Bool {
+  @is_ready(senders)
+    and senders.has_same_senders(earlier_senders)
+    and has_no_track(senders, sender)
+    and @used() <= earlier.used()
+    and @blocks() <= earlier.blocks()
+    and every slot: Slot {
+      every n: u64 {
+        slot == sender or @standing(senders, slot, n) == earlier.standing(earlier_senders, slot, n)
+      }
+    }
+}
+
+// The same, and the number is all that's remembered of the sender.
+pub spec fn Stragglers.has_skipped(
+  self,
+  senders: Senders,
+  earlier: Stragglers,
+  earlier_senders: Senders,
+  sender: Slot,
+  number: u64,
+) -> Bool {
+  @has_shed(senders, earlier, earlier_senders, sender) and every n: u64 {
+    @standing(senders, sender, n) == standing_by(Run.only(number), true, n)
+  }
+}
+
+// A sender that has no track has another run.
+proof fn replacing_run(
+  stragglers: Stragglers,
+  old_senders: Senders,
+  senders: Senders,
+  sender: Slot,
+) {
+  require stragglers.is_ready(old_senders), senders.has_same_senders(old_senders)
+  require sender < senders.seats.size
+
+  spec (was, now) = (old_senders.seats[sender], senders.seats[sender])
+
+  require senders.seats == old_senders.seats.with_item_at(sender, now)
+  require was.track is none, now.track is none
+
+  claim stragglers.has_shed(senders, stragglers, old_senders, sender)
+
+  slots_are_linked(stragglers, old_senders)
+  prove every at in 0..Int(stragglers.track_count) {
+    identical(stragglers.ledger(senders, at), stragglers.ledger(old_senders, at))
+  } by {
+    track_is_linked(stragglers, old_senders, at)
+  }
+
+  prove stragglers.tails(senders) == stragglers.tails(old_senders)
+}
