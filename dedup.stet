@@ -311,8 +311,11 @@ pub fn Detector.receive_skip(edit self, sender: u64, number: u64, now: Monotonic
 
   claim fails == (old self).is_full_for(sender)
   claim @has_renewed_nothing(old self)
+  claim if succeeds and result is :new { (old self).verdict(sender, number) is :new }
   claim if succeeds { @verdict(sender, number) is not :new }
   claim every other: u64 { other == sender or @has_spared(old self, other) }
+
+  // The rest is `skip_beside_twin` and `other_skips_are_ordinary`, in proofs/history.
 
   if now >= @schedule.due { @pass_time(now) }
   @visit(sender)

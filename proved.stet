@@ -1,13 +1,14 @@
-// The spec's two promises, the limit on leaps and what a restart keeps, as rules about real calls.
-// Their claims don't mention the detector's own history, so they'd catch a mistake in how that's
-// kept.
+// The spec's two promises, the limit on leaps, and what a skip and a restart keep, as rules about
+// real calls. Only the skip's claim mentions the detector's own history, so the others would catch
+// a mistake in how that's kept.
 
 import ./snapshot { is_damaged_copy }
 import ./dedup {
   DamagedSnapshot, Detector, Options, TooFarAhead, Verdict, keeping_highest, remembering,
+  skip_beside_twin,
 }
 
-pub data Delivery { sender: u64, number: u64, now: MonotonicTime }
+pub data Delivery { sender: u64, number: u64, now: MonotonicTime, is_skip: Bool }
 
 pub data Restart { saved_at: MonotonicTime, restored_at: MonotonicTime, options: Options }
 
@@ -21,6 +22,7 @@ pub fn is_new_again(
   message: Delivery,
   between: [Event],
   later: MonotonicTime,
+  is_later_skip: Bool,
 ) -> Bool {
   claim not result
 
@@ -35,7 +37,7 @@ pub fn is_new_again(
   }
 
   peek(detector, message) == :new
-    or receive(edit detector, Delivery { ..message, now: later }) == :new
+    or receive(edit detector, Delivery { ..message, now: later, is_skip: is_later_skip }) == :new
 }
 
 // A message isn't called a duplicate when it first arrives, whatever came before it.
@@ -113,6 +115,35 @@ pub fn is_good_message_refused(
   refusal(edit detector, later) is not none
 }
 
+// Once a sender has skipped ahead, none of its lower numbers is ever new, whatever arrives in
+// between and however often it's restarted. The twin only says whether there was anything to skip.
+pub fn is_skipped_number_new(
+  edit detector: Detector,
+  edit twin: Detector,
+  skip: Delivery,
+  between: [Event],
+  later: Delivery,
+) -> Bool {
+  proved require identical(detector, twin)
+  claim if twin.has_something_to_skip(skip.sender, skip.number) { not result }
+
+  _ = skip_beside_twin(edit detector, edit twin, skip.sender, skip.number, skip.now)
+  if later.sender != skip.sender or later.number >= skip.number { return false }
+
+  for event in between {
+    invariant if twin.has_something_to_skip(skip.sender, skip.number) {
+      detector.verdict(later.sender, later.number) is not :new
+    }
+
+    match event {
+      :delivery(delivery) => _ = receive(edit detector, delivery)
+      :restart(restart) => _ = save_and_restore(edit detector, restart)
+    }
+  }
+
+  peek(detector, later) == :new or receive(edit detector, later) == :new
+}
+
 // A restored detector calls every message just what the saved one did, unless one of them refuses
 // it.
 pub fn is_changed_by_restart(edit detector: Detector, restart: Restart, message: Delivery) -> Bool {
@@ -153,7 +184,8 @@ fn save_and_restore(edit detector: Detector, restart: Restart) -> Bool {
   true
 }
 
-// Receives a message, and returns the sender's highest number if it's refused as too far ahead.
+// Receives a message in the ordinary way, and returns the sender's highest number if it's refused
+// as too far ahead.
 fn refusal(edit detector: Detector, delivery: Delivery) -> u64? {
   _ = detector.receive(delivery.sender, delivery.number, delivery.now) catch e {
     if e is TooFarAhead(leap) { return leap.highest }
@@ -165,6 +197,12 @@ fn refusal(edit detector: Detector, delivery: Delivery) -> u64? {
 
 // These return none if the message is refused.
 fn receive(edit detector: Detector, delivery: Delivery) -> Verdict? {
+  if delivery.is_skip {
+    return detector.receive_skip(delivery.sender, delivery.number, delivery.now) catch _ {
+      return none
+    }
+  }
+
   detector.receive(delivery.sender, delivery.number, delivery.now) catch _ { return none }
 }
 

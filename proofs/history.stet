@@ -183,7 +183,7 @@ spec fn Detector.has_received(
 
 // The number is above all that were accepted from a known sender, and isn't just the next of one
 // that has no gap.
-spec fn Detector.has_something_to_skip(self, sender: u64, number: u64) -> Bool {
+internal spec fn Detector.has_something_to_skip(self, sender: u64, number: u64) -> Bool {
   (any n: u64 { @accepted.has((sender, n)) })
     and (every n: u64 {
       if @accepted.has((sender, n)) { n < number }
@@ -195,6 +195,7 @@ spec fn Detector.has_something_to_skip(self, sender: u64, number: u64) -> Bool {
 spec fn Detector.has_skipped(self, earlier: Detector, sender: u64, number: u64) -> Bool {
   identical(@accepted, earlier.accepted.with_key((sender, number)))
     and not earlier.accepted.has((sender, number))
+    and earlier.verdict(sender, number) is :new
     and (every n: u64 {
       @verdict(sender, n)
         == if n < number { :too_old } else if n == number { :duplicate } else { :new }
@@ -210,6 +211,43 @@ spec fn Detector.has_skipped(self, earlier: Detector, sender: u64, number: u64) 
         other == sender or @verdict(other, n) == earlier.verdict(other, n)
       }
     }
+}
+
+// Receives a skip, while a twin only lets the time pass and looks the sender up. If there's then
+// something to skip, the message is new, and the sender skips ahead.
+internal fn skip_beside_twin(
+  edit detector: Detector,
+  edit twin: Detector,
+  sender: u64,
+  number: u64,
+  now: MonotonicTime,
+) -> Verdict? {
+  proved require identical(detector, twin)
+  claim if twin.has_something_to_skip(sender, number) {
+    result == :new and detector.has_skipped(twin, sender, number)
+  }
+
+  if now >= twin.schedule.due { twin.pass_time(now) }
+  twin.visit(sender)
+  detector.receive_skip(sender, number, now) catch _ { return none }
+}
+
+// If there's nothing to skip once time has passed, a skip does just what `receive` does to a twin.
+internal fn other_skips_are_ordinary(
+  edit detector: Detector,
+  edit twin: Detector,
+  edit waiting: Detector,
+  sender: u64,
+  number: u64,
+  now: MonotonicTime,
+) -> ProofOnly<Bool> {
+  proved require identical(detector, twin) and identical(detector, waiting)
+  claim waiting.has_something_to_skip(sender, number) or result
+
+  if now >= waiting.schedule.due { waiting.pass_time(now) }
+  skipped: Verdict? = detector.receive_skip(sender, number, now) catch _ { none }
+  received: Verdict? = twin.receive(sender, number, now) catch _ { none }
+  proof_only(skipped == received and identical(detector, twin))
 }
 
 // The highest number that's remembered is the highest in the history, so leaps are measured from
