@@ -405,10 +405,7 @@ fn Detector.skip_ahead(edit self, number: u64) -> Bool {
 
   slot = Slot(@senders.recent_slot)
   proof finding(@stragglers, @senders, slot, sender)
-  if @senders.is_vacant(slot) {
-    proof stepping(@stragglers, @senders, @accepted, @max_leap, number)
-    return false
-  }
+  if @senders.is_vacant(slot) { return false }
 
   highest = @stragglers.highest(@senders, slot)
   proof measuring(@stragglers, @senders, @accepted, slot, highest, @max_leap, number)

@@ -95,13 +95,10 @@ fn Stragglers.drop_block(edit self, at: TrackNumber, block: u64) {
   claim @has_dropped(old self, at)
 
   for position in 0..generation_count {
-    invariant @has_dropped(old self, at)
-
     if @tracks[at].forms[position] is not :tabled { continue }
 
     spec earlier = self
     proof track_is_consistent(self, at)
-    proof ledgers.stragglers_take_blocks(@shares(at))
     @tracks[at].blocks -= u32(@generations[position].drop_block(@tracks[at].owner(), block))
     proof changing_share(earlier, self, at, position)
   }

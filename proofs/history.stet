@@ -366,7 +366,6 @@ proof fn having_a_gap(stragglers: Stragglers, table: Senders) {
 
   claim is_gapless(stragglers, table, recent) == (table.seats[slot].track is none)
 
-  finding(stragglers, table, slot, recent)
   track_needs_a_gap(stragglers, table, slot)
 }
 
