@@ -32,6 +32,7 @@ is a longer example: `stet build demo/main.stet -o tmp/demo && tmp/demo`.
 | Call | What it does |
 |-|-|
 | `receive(sender, number, now)` | Judges a message, and accepts it if it's new. Senders and numbers are any `u64`. |
+| `receive_skip(sender, number, now)` | The same, for the first message after its sender has jumped ahead on purpose. It's trusted, so see [Skipping ahead](#skipping-ahead). |
 | `peek(sender, number)` | Judges it without accepting it. If handling can fail, peek, handle, and then receive. Until then, a retry is new too. |
 | `prefetch(sender)` | Hints that a sender's message is coming. It helps when there are very many senders. |
 | `sender_count()`, `straggler_blocks()` | How much of the room is in use. |
@@ -41,7 +42,7 @@ is a longer example: `stet build demo/main.stet -o tmp/demo && tmp/demo`.
 
 | Option | What it sets |
 |-|-|
-| `max_senders` | How many senders there can ever be, up to 2^31. None is dropped, so `receive` and `peek` fail with `TooManySenders` for one more. |
+| `max_senders` | How many senders there can ever be, up to 2^31. None is dropped, so `receive`, `receive_skip` and `peek` fail with `TooManySenders` for one more. |
 | `window` | How long a gap stays open for a late message. It may stay open for a third longer. |
 | `generation_size` | How many blocks each generation holds, up to 2^29. A block is up to 64 neighboring numbers from one sender. The default is 4096. |
 | `seed` | Where things go in the tables. No answer depends on it. Make it random if you don't trust the senders. |
@@ -57,16 +58,50 @@ its sender has come near enough. A sender's first message is never too far ahead
 number below its highest.
 
 Set the limit above the most numbers in a row that a sender can ever skip, lose or have overtaken.
-Count those that it uses up during your longest outage, and any that it skips when it restarts. If
-it sends 100 a second and you can miss five minutes of them, that's 30,000, so 100,000 leaves a
-margin. Err on the high side, since a limit that's too low stops a good sender, while one that's too
-high only lets more strays in.
+Count those that it uses up during your longest outage, and any that it skips when it restarts,
+unless it marks that jump. If it sends 100 a second and you can miss five minutes of them, that's
+30,000, so 100,000 leaves a margin. Err on the high side, since a limit that's too low stops a good
+sender, while one that's too high only lets more strays in.
 
 The detector still can't tell a stray from a real leap, so:
 
 - A stray that's a sender's very first message still shuts that sender out.
 - A stray within the limit can still make the numbers that it skipped too old.
-- A sender that really leaps past the limit is refused until it takes a new id.
+- A sender that really leaps past the limit is refused until it takes a new id, or you receive one
+  of its messages as a skip.
+
+## Skipping ahead
+Some senders jump to a fresh range of numbers when they restart, and mark the first message after
+the jump. Give that message to `receive_skip`, and all the others to `receive`:
+
+```stet
+verdict = if message.is_first_after_jump {
+  detector.receive_skip(message.sender, message.number, Clock.monotonic())
+} else {
+  detector.receive(message.sender, message.number, Clock.monotonic())
+}
+```
+
+The message is new however far ahead it is, and its sender carries on from there:
+
+- All its lower numbers are too old at once, whatever is left of the window, and even if they were
+  accepted.
+- All the room that its stragglers held is given back. The skip takes none, and nor do the numbers
+  that follow it in order.
+- `max_leap` is measured from the new number.
+
+**A skip is trusted. A stray that's received this way shuts its sender out at once,** since all its
+real numbers are then too old, and nothing undoes that. So go by a mark that you can rely on, and
+never use a skip just because a message was too far ahead.
+
+Time passes first, as in `receive`. If there's then nothing to skip, it's an ordinary receive.
+That's so for an unknown sender, a number that isn't above its sender's highest, and the next number
+of a sender that has no stragglers. So a retry of the marked message does no harm.
+
+A message that overtakes the marked one is refused if it's past the limit, and is new when it's sent
+again after the skip. If it's accepted instead, the marked one has nothing to skip, and the jump is
+a gap like any other. `peek` knows nothing of marks, so if it fails with `TooFarAhead` for a marked
+message, that message is new.
 
 ## Saving and restoring
 Redeliveries are likeliest just after a restart, so save the detector and restore it:
@@ -167,6 +202,11 @@ for a sender, and no time for a message that's in order.
 The call that clears a generation also pays for what's in it, and visits each sender that has a gap
 open. Clearing all four at the default size takes up to a few milliseconds.
 
+A skip's time doesn't depend on how far it goes, but on the stragglers that it drops. A few that are
+near their sender's run or its highest number take about a microsecond, even among a million other
+senders'. To find any that are scattered further, it reads every sender's blocks. With all four
+generations full, that takes about 50 µs at the default size, and 100 ms at a size of two million.
+
 A snapshot takes 48 bytes, plus 25 for each sender and 25 for each straggler block. It's all that
 saving allocates, and restoring allocates only the detector. A million senders are saved in about
 20 ms and restored in about 40, however long their runs, or in 200 and 300 if each has a gap open.
@@ -176,10 +216,11 @@ Saving reads the whole table of senders, so its time grows with `max_senders`.
 These hold for any options, senders, numbers and times, in the code that runs, down to its packed
 slots, tails, lists of stretches, tables of blocks and the bytes of a snapshot.
 
-- **A message that has been accepted is never called new again,** by `receive` or by `peek`.
+- **A message that has been accepted is never called new again,** by `receive`, `receive_skip` or
+  `peek`.
 - **A message is called a duplicate only if it was accepted before.**
-- A message that was too old never becomes new. So once `receive` has given any of its three
-  verdicts on a message, that message is never new again.
+- A message that was too old never becomes new. So once a message has been received with any of the
+  three verdicts, it's never new again.
 - A message is too old only if a higher number was accepted from its sender. So a number above
   its sender's highest is new or refused.
 - **`receive` and `peek` fail with `TooFarAhead` just when the number is more than `max_leap` above
@@ -187,12 +228,20 @@ slots, tails, lists of stretches, tables of blocks and the bytes of a snapshot.
   turns away the retry of an accepted message, a late one, or the next in order.
 - **A `receive` that fails leaves just what the time alone would have left:** the same runs,
   stragglers, schedule and counts, for every sender.
+- **Once a sender has skipped ahead, none of its lower numbers is ever new,** through any later
+  messages, saves and restores.
+- **Skipping ahead causes no early rotation, and takes no room.** Apart from the time that passes,
+  it changes no verdict for another sender. The message is new, and its sender is left with no gap.
+- `receive_skip` skips ahead just when there's something to skip, once time has passed. Otherwise it
+  gives the verdict that `receive` would, and leaves the same detector. It fails only with
+  `TooManySenders`.
 - Unless a rotation is due, `receive` answers as `peek` would have. If the current generation also
   has room for two more blocks, it makes no message too old.
 - If a sender has no gap among the numbers that are remembered, neither time nor other senders'
   messages make any of its numbers too old. So an unbroken run never expires.
-- `receive` and `peek` fail with `TooManySenders` just when the table of senders is full, and the
-  sender isn't in it. They fail in no third way, and a call that fails accepts nothing.
+- `receive`, `receive_skip` and `peek` fail with `TooManySenders` just when the table of senders is
+  full, and the sender isn't in it. They fail in no third way, and a call that fails accepts
+  nothing.
 - They never allocate, always end, and never panic, except that `early_rotations` is checked for
   overflow at run time. So no table ever overflows. The counts of blocks, tail blocks, tracks and
   rows stay exact, and the current generation has room for another block after every call.
@@ -210,16 +259,18 @@ slots, tails, lists of stretches, tables of blocks and the bytes of a snapshot.
 - `save` and `restore` always end and never panic, whatever the bytes. Any detector that `restore`
   returns has the options that it was given, and keeps the rules above from then on.
 
-The first three, the limit on leaps, restarts and damage are stated in proved.stet, what a failure
-leaves in proofs/history.stet, and most of the others in dedup.stet. The lemmas are in proofs/.
-`stet doc FILE --code` prints a file without its proofs.
+The first three, the limit on leaps, skipped numbers, restarts and damage are stated in proved.stet,
+what a failure or a skip leaves in proofs/history.stet, and most of the others in dedup.stet. The
+lemmas are in proofs/. `stet doc FILE --code` prints a file without its proofs.
 
 ## What's only tested
 The proofs say what a rotation may do, but not how much it forgets of a sender with a gap, or that
 `receive` rotates just as often as the schedule says. So these are only tested:
 
-- A gap stays open for the window, less a third for each early rotation, and is then given up.
+- A gap stays open for the window, less a third for each early rotation, and is then given up,
+  unless its sender skips ahead first.
 - "Too old" is only said of a sender that has really had a number forgotten.
+- A skip leaves other senders' stragglers in their generations, so their gaps stay open as long.
 - A message that's next in order for a sender with no gap never clears a generation early.
 - `sender_count()` is the number of senders that have been accepted, and no answer depends on `seed`.
 - No later answer depends on which sender was looked up last. That's remembered to save a search,
@@ -239,7 +290,8 @@ Generated traffic is checked against a complete history (tests/rules.tests) and 
 version (tests/plain.tests), with a peek before each message. It has losses, repeats, delays and
 clock jumps, room for up to 300 senders with any ids, and windows from a microsecond to 1,000 hours.
 Some has strays and a limit on leaps, and is also checked against a twin that never sees what's
-refused. Some has restarts, with new seeds, clocks and options, and tests/forgeries.tests carries on
-from forged snapshots. test/scale.stet and test/restarts.stet run a million senders. test/busy.stet
-checks the answers to the start of the benchmark's stream, with restarts and without, against those
-from before the package was tuned. The sizes and times above were measured by hand.
+refused. Some has jumps and skips. Some has restarts, with new seeds, clocks and options, and
+tests/forgeries.tests carries on from forged snapshots. test/scale.stet, test/restarts.stet and
+test/skips.stet run a million senders. test/busy.stet checks the answers to the start of the
+benchmark's stream, with restarts and without, against those from before the package was tuned. The
+sizes and times above were measured by hand.
