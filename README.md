@@ -213,55 +213,64 @@ saving allocates, and restoring allocates only the detector. A million senders a
 Saving reads the whole table of senders, so its time grows with `max_senders`.
 
 ## What's proved
-These hold for any options, senders, numbers and times, in the code that runs, down to its packed
-slots, tails, lists of stretches, tables of blocks and the bytes of a snapshot.
+These hold for any options, senders, numbers and times, in the code that runs. Here a sender has a
+gap if a number is missing between two of its own that the detector still remembers.
+
+Verdicts:
 
 - **A message that has been accepted is never called new again,** by `receive`, `receive_skip` or
-  `peek`.
+  `peek`. Nor is one that was too old.
 - **A message is called a duplicate only if it was accepted before.**
-- A message that was too old never becomes new. So once a message has been received with any of the
-  three verdicts, it's never new again.
 - A message is too old only if a higher number was accepted from its sender. So a number above
   its sender's highest is new or refused.
+- While a sender has no gap, neither time nor other senders' messages make any of its numbers too
+  old. Once it has one, even its long unbroken run can become too old.
+- Unless it's time to clear a generation, `receive` answers as `peek` would have. If the current
+  generation also has room for two more blocks, it makes no message too old.
+
+Refusals:
+
 - **`receive` and `peek` fail with `TooFarAhead` just when the number is more than `max_leap` above
   the highest accepted from its sender,** and the failure gives that number. So the limit never
   turns away the retry of an accepted message, a late one, or the next in order.
-- **A `receive` that fails leaves just what the time alone would have left:** the same runs,
-  stragglers, schedule and counts, for every sender.
-- **Once a sender has skipped ahead, none of its lower numbers is ever new,** through any later
-  messages, saves and restores.
+- `receive`, `receive_skip` and `peek` fail with `TooManySenders` just when the table of senders is
+  full, and the sender isn't in it. They fail in no third way.
+- **A refused message isn't accepted, and only lets time pass.** It leaves the runs, stragglers,
+  schedule and counts that the time alone would have left.
+
+Skips:
+
+- `receive_skip` skips ahead just when there's [something to skip](#skipping-ahead). Otherwise it
+  does just what `receive` would. It never fails with `TooFarAhead`.
+- **Once a sender has skipped ahead, none of its lower numbers is ever new.**
 - **Skipping ahead causes no early rotation, and takes no room.** Apart from the time that passes,
   it changes no verdict for another sender. The message is new, and its sender is left with no gap.
-- `receive_skip` skips ahead just when there's something to skip, once time has passed. Otherwise it
-  gives the verdict that `receive` would, and leaves the same detector. It fails only with
-  `TooManySenders`.
-- Unless a rotation is due, `receive` answers as `peek` would have. If the current generation also
-  has room for two more blocks, it makes no message too old.
-- If a sender has no gap among the numbers that are remembered, neither time nor other senders'
-  messages make any of its numbers too old. So an unbroken run never expires.
-- `receive`, `receive_skip` and `peek` fail with `TooManySenders` just when the table of senders is
-  full, and the sender isn't in it. They fail in no third way, and a call that fails accepts
-  nothing.
-- They never allocate, always end, and never panic, except that `early_rotations` is checked for
-  overflow at run time. So no table ever overflows. The counts of blocks, tail blocks, tracks and
-  rows stay exact, and the current generation has room for another block after every call.
-- No straggler touches its sender's run, so closing a gap absorbs all that waited behind it.
-  `straggler_blocks()` is 0 unless some sender has a gap among the numbers that are remembered.
-- A detector keeps the `max_senders`, `generation_size` and `max_leap` that it was made with, and
-  its period is a third of `window`, rounded up to a microsecond. The schedule counts a rotation
-  only for a whole period that has passed, and the next is due one period after the current
-  generation was opened.
-- **The first three, and the limit on leaps, hold through any saves and restores,** with any
-  options, for all that came before each save. When a restore succeeds, `peek` gives each message
-  the verdict that it did before, unless a limit refuses it.
+
+Room and limits:
+
+- `receive`, `receive_skip` and `peek` never allocate, always end, and never panic, short of 2^63
+  early rotations. No table ever overflows.
+- Closing a gap absorbs all that waited behind it. `straggler_blocks()` is exact, and is 0 unless
+  some sender has a gap.
+- A detector keeps the `max_senders`, `generation_size` and `max_leap` that it was made or restored
+  with. Its period between rotations is a third of `window`, rounded up to a microsecond, and its
+  schedule never asks for a rotation before a whole period has passed.
+
+Saving and restoring:
+
+- **A restore changes no verdict.** `peek` says of each message what it did at the save, unless a
+  limit refuses it. So the first three rules, the limit on leaps and the rule on skipped numbers
+  hold through any saves and restores, with any options.
 - **A snapshot that's cut short, has bytes added at its end, or has any one byte changed is refused
   as damaged,** whatever the options.
-- `save` and `restore` always end and never panic, whatever the bytes. Any detector that `restore`
-  returns has the options that it was given, and keeps the rules above from then on.
+- `save` and `restore` always end and never panic, whatever the bytes, if the system has the memory.
 
-The first three, the limit on leaps, skipped numbers, restarts and damage are stated in proved.stet,
-what a failure or a skip leaves in proofs/history.stet, and most of the others in dedup.stet. The
-lemmas are in proofs/. `stet doc FILE --code` prints a file without its proofs.
+**A restored detector takes its snapshot's word for what was accepted,** and keeps all these rules
+from there. So a message or a skip that came after the save is forgotten. A snapshot that's forged,
+with a checksum to match, can make an accepted message new or an unseen one a duplicate.
+
+The rules are stated in proved.stet, dedup.stet and proofs/history.stet, and the lemmas are in
+proofs/. `stet doc FILE --code` prints a file without its proofs.
 
 ## What's only tested
 The proofs say what a rotation may do, but not how much it forgets of a sender with a gap, or that
