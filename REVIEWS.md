@@ -51,3 +51,73 @@ the time is 0 s.
 8. **A message can be handled twice after a peek.** For an unknown sender, a peek calls 1,000 new, so
    the consumer handles it. If 1 is received first, 1,000 is then refused, and after a skip to 999
    it's new again. NOTES.md says so, but README.md recommends peeking with no such warning.
+
+## 2027-01-07, second review, at 5e48a12
+**One bug found: a program that uses the package can't be released.** I found no wrong verdict.
+
+### The bug
+**Input.** Make a project with `stet new DIR tool`, and add this folder with
+`stet add … local/dedup`, as README.md says. Put README.md's first program in src/main.stet,
+unchanged. Delete the starter's other sources, its tests and its `limits` block, and run
+`stet release`.
+
+**The right answer** is a released program. SPEC.md asks for "a package that other programs import",
+and `stet release` is how a program ships.
+
+**What it did.** After 85 s with an empty cache, it built nothing, and exited with 1:
+
+```
+deps/local.dedup/stragglers.stet:138: not proved: no proof was found. The search reached its limit …
+release: FAILED: the claim at deps/local.dedup/stragglers.stet:138 isn't proved.
+```
+
+- README.md's program that saves and restores fails in the same way, and so did a caller of my own.
+- `stet prove` and `stet prove --thorough` fail there too, in the user's project.
+- I found no way round it for a user. `stet prove deps` passes, but the release still fails
+  afterward. Copying this package's proofs/found/ into the user's doesn't help.
+- `stet build` works, and the program's answers are right. `stet release` also passes on the package
+  by itself, so nothing here shows the failure.
+- It's older than skips: the package at 3e60e97 fails too.
+
+### What else I tried
+All of it was from other projects that import the package.
+
+- 175 million messages checked against their full history, for both promises and for how long a gap
+  stays open. They had up to 300,000 senders and 1.7 million blocks at once, heavy losses, sparse
+  numbers and skips. A twin was restored 109 times along the way, with other seeds and room. Nothing
+  was wrong, and the twin never differed.
+- Memory while making, saving and restoring, with up to 20 million senders, room for 2^28, and a
+  `generation_size` of 2^29. It's as README.md says. Room for 2^31 senders ran out of memory on a
+  machine with 24 GB, which README.md allows.
+- 42 shapes of a million ids and numbers, such as two packed fields, ASCII digits, addresses with
+  ports and scattered bits, with two seeds. None took over 0.35 s.
+- Four cores giving the same million messages to one locked detector. Just a million were new.
+- The same traffic in a development build and an optimized one. Answers and snapshots matched.
+- Callers build for JavaScript and wasm, but I didn't run those.
+
+### For the owner to decide
+These are besides the first review's. Each follows from a rule in README.md or NOTES.md, and the
+likeliest to hurt is first. Unless it says otherwise, the window is 30 s.
+
+1. **After a crash, an old snapshot can shut good senders out for good.** Take README.md's own
+   figures and advice: 100 messages a second, a `max_leap` of 100,000, and a save at shutdown. Start
+   from a snapshot whose highest number is 1, run for 20 minutes, crash, and restore it a second
+   later. 120,001 is too far ahead of 1, and so are all 360,000 messages of the next hour. With no
+   snapshot, a sender's first message would be new. Losing a skip in a crash does the same. The
+   advice on choosing `max_leap` counts an outage, but not the numbers accepted since the last save.
+2. **With `seed` left out, a crafted snapshot all but hangs a restore.** Pick ids whose hashes with
+   seed 0 begin with eight zero bits, and put a run for each in a snapshot. Restoring took 8 s for
+   100,000 and 32 s for 200,000. I stopped it after 9 minutes for a million, which took 0.1 s with
+   another seed. README.md and rule 11 say that no bytes make a restore hang. I don't count it as a
+   bug, since README.md says to pick a random seed at each start. Should those promises say that
+   they need one?
+3. **Retrying a restore with `DoesNotFit`'s figures can take the window away.** Save two senders that
+   have each sent 1, and restore with room for one. The failure says that it "needs max_senders of 2
+   and generation_size of 1". Restore with those, and send 3, 4, 5, 6 and 2 with no time passing.
+   The 2 is too old, where it's new at the size that the caller first asked for.
+4. **A replay of earlier messages is cut off after a window.** Send 1,000,000, and then 1 to 999,999
+   in order, one a millisecond. Only the first 39,999 are new, though none had been seen. Reading a
+   million newest first, with one lost, also stops at 39,999.
+5. **A prompt retry can be too old.** Send 1 and 4 at 0 s. At 39.999 s, 2 is new, and its retry a
+   millisecond later is too old. Likewise, after 1 to 1,000 and 1,002, all of the first thousand are
+   too old at 40 s. NOTES.md gives that rule, but also says that "an unbroken run never expires".
