@@ -1,6 +1,6 @@
 #!/bin/sh
-# Releases README.md's programs in new projects, as a user would, and runs them. It starts with an
-# empty cache, like a machine that has never proved the package, so it takes a few minutes.
+# Releases programs that use the package in new projects, as a user would, and runs them. It starts
+# with an empty cache, like a machine that has never proved the package, so it takes a few minutes.
 set -eu
 
 package=$(cd "$(dirname "$0")/.." && pwd)
@@ -16,7 +16,7 @@ readme_program() {
     is_inside' "$package/README.md"
 }
 
-# Makes a project with the program on standard input, and moves into it.
+# Makes a project with the program on standard input, moves into it, and adds the package.
 new_project() {
   stet new "$work/$1" tool empty > /dev/null
   cd "$work/$1"
@@ -52,5 +52,30 @@ permit "$(grep -o 'may edit [a-z.]*' "$package/README.md")"
 stet release
 printf '%s is new\n' 1 2 4 | expect_output
 printf '%s is duplicate\n' 1 2 4 | expect_output
+
+# A release only proves what its program reaches, so this one makes every call. It also has a claim
+# that rests on the package's.
+new_project every_call <<'END'
+import local/dedup { Detector, Options }
+
+fn is_new_twice(edit detector: Detector, number: u64, now: MonotonicTime) -> Bool {
+  claim if succeeds { not result }
+
+  detector.receive(7, number, now) is :new and detector.receive_skip(7, number, now) is :new
+}
+
+fn main() {
+  (options, now) = (Options { max_senders: 2, window: 1m }, Clock.monotonic())
+  var saved = Detector(options)
+  saved.prefetch(7)
+  for number in [1, 3] { Console.print("{is_new_twice(edit saved, u64(number), now)}") }
+  detector = Detector.restore(saved.save(now), options, now)
+  Console.print("{detector.peek(7, 3).name} {detector.early_rotations}")
+  Console.print("{detector.sender_count()} {detector.straggler_blocks()}")
+}
+END
+stet release
+printf '%s\n' false false 'duplicate 0' '1 1' | expect_output
+stet prove deps
 
 echo "Every program was released, and ran as it should."
