@@ -35,6 +35,8 @@ None.
 15. Skipping ahead gives back all the room of the sender's stragglers at once, takes none, and never
     causes an early rotation. Apart from the time that passes, it takes nothing from another sender.
 16. A longer skip takes no more time.
+17. A program that uses the package can be released, with no extra step by its author. Its release
+    proves the package's claims again, so none of those proofs may need a long search.
 
 ## Other rules
 - If a sender goes on past a number that was refused, that's a gap like any other, and is too old

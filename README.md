@@ -129,7 +129,8 @@ fn load(file: Path, options: Options) -> Detector {
 }
 ```
 
-The first run calls all three new, and the next calls them duplicates.
+The first run calls all three new, and the next calls them duplicates. The program needs permission
+to edit its snapshot, so add the line `may edit dedup.snapshot` to its `limits` in package.stet.
 
 **A restored detector knows only what was accepted before the save.** Anything accepted afterward is
 new again, also to a second detector that's restored from the same snapshot. So save at shutdown, or

@@ -113,6 +113,8 @@ pub fn Blocks.add(edit self, key: Key, bits: u64) -> Bool {
   if @find(key) is some(position) {
     @entries[position].bits |= bits
     @contents = proof_only(@contents.with_entry(key.sender, grown))
+    proof keeping_chains(@buckets, old @entries, @entries, @size, position, @heights, @seed)
+    proof storing(old @entries, @entries, @size, old @contents, @contents, @positions, position)
     return false
   }
 
@@ -128,6 +130,8 @@ pub fn Blocks.add(edit self, key: Key, bits: u64) -> Bool {
       == count_in(old @entries, @size, sender) + Int(sender == key.sender)
   }
 
+  proof storing(old @entries, @entries, @size, old @contents, @contents, old @positions, @size)
+  proof linking(@buckets, old @entries, @size, @entries[@size], old @heights, @seed)
   @size += 1
   @buckets[bucket] = Link(@size)
   true
@@ -149,10 +153,13 @@ pub fn Blocks.remove(edit self, key: Key, bits: u64) -> Bool {
   position = @find(key) else return false
   @entries[position].bits &= ~bits
   @contents = proof_only(@contents.with_entry(key.sender, shrunk))
-  if @entries[position].bits != 0 { return false }
+  proof keeping_chains(@buckets, old @entries, @entries, @size, position, @heights, @seed)
+  if @entries[position].bits != 0 {
+    proof storing(old @entries, @entries, @size, old @contents, @contents, @positions, position)
+    return false
+  }
 
   spec (all, rest) = (Live { size: @size }, Live { size: @size, hole: position })
-  prove is_chained(@buckets, @entries, all, @heights, @seed)
   spec (first_buckets, first_entries) = (@buckets, @entries)
   redirect(
     edit @buckets,
@@ -183,6 +190,16 @@ pub fn Blocks.remove(edit self, key: Key, bits: u64) -> Bool {
     @heights = proof_only(@heights.with_item_at(position, @heights[@size - 1]))
   }
 
+  proof discarding(
+    old @entries,
+    @entries,
+    @size,
+    old @contents,
+    @contents,
+    old @positions,
+    @positions,
+    position,
+  )
   proof counting_removal(old @entries, @entries, @size, position)
   @size -= 1
   true

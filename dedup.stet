@@ -531,6 +531,8 @@ fn Detector.judge(self, slot: Slot, number: u64) -> Verdict {
   }
 
   run = @stragglers.run_of(@senders, slot)
+  prove verdict_for(@stragglers.standing(@senders, slot, number))
+    .is_right(@accepted, sender, number)
   if run.has(number) or @stragglers.has(@senders, slot, number) { return :duplicate }
 
   // Whatever has been forgotten lies below the run.

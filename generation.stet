@@ -351,7 +351,7 @@ fn Generation.move_to_table(edit self, owner: Owner) {
   }
 
   spec list = @lists[owner.row]
-  proof stretches.numbers_take_blocks(list)
+  proof share_is_list(self, owner)
   proof stretches.stretches_are_complete(list)
   prove @blocks.size + list.blocks() <= @size
   for index in 0..@lists[owner.row].size() {
@@ -367,7 +367,11 @@ fn Generation.move_to_table(edit self, owner: Owner) {
     _ = add_to_table(edit @blocks, owner.slot, @lists[owner.row].get(index))
   }
 
+  prove every n: u64 { words_hold(@blocks.words(owner.slot), n) == list.holds(n) }
   @lists[owner.row].clear()
+  proof changing_list(old self, self, owner.row)
+  prove @list_in(owner.row) is none
+  prove @share(owner).blocks() == list.blocks() == (old self).share(owner).blocks()
 }
 
 // Returns how many entries that took.
@@ -431,9 +435,11 @@ fn Generation.remove_stretch(edit self, owner: Owner, edit form: Form, number: u
     identical(@share(owner), share)
   }
 
+  proof share_is_list(self, owner)
   (stretch, freed) = try @lists[owner.row].remove(number)
-  proof stretches.numbers_take_blocks(@lists[owner.row])
   @size -= freed
+  proof changing_list(old self, self, owner.row)
+  proof share_is_list(self, owner)
   if @lists[owner.row].is_empty() { form = :absent }
   stretch
 }

@@ -116,6 +116,7 @@ pub fn Run.absorb_below(edit self, waiting: u64) -> u64 {
 
   offset = offset_of(@first - 1)
   count = (~(waiting <<% (63 - offset))).leading_zeros()
+  proof counting_down(waiting, offset)
   @first -= u64(count)
   span(offset + 1 - count, count)
 }
@@ -133,4 +134,12 @@ pub proof fn highest_is_in_block(block: u64, bits: u64, highest: u64) {
   claim every n: u64 {
     if block_has(block, bits, n) { n <= highest }
   }
+}
+
+// The set bits from an offset downward end at a clear one, unless they reach the block's start.
+proof fn counting_down(bits: u64, offset: Offset) {
+  spec count = (~(bits <<% (63 - offset))).leading_zeros()
+
+  claim count <= offset + 1 by bits
+  claim count > offset or ((bits >> (offset - count)) & 1) == 0 by bits
 }

@@ -326,20 +326,23 @@ inline fn Senders.search(self, sender: u64) -> Size {
   spec vacant = @seats.find_where(seat => seat.is_vacant) else 0
   prove @seats[vacant].is_vacant
   var slot = @home_of(sender)
+  spec home = home_in(@seats.size, @seed, sender)
+  prove slot == home
+  proof searching(@seats, @seed, sender)
   @prefetch_after(slot)
   while @entries[slot].load_le64(sender_at) != sender and @state(slot) != 0 {
     decreases if slot <= vacant { vacant - slot } else { vacant - slot + @seats.size }
     invariant slot < @seats.size and is_reachable(@seats, @seed, slot, sender)
     invariant every other, seat in @seats {
-      if seat.is_held_by(sender) {
-        not is_passed(home_in(@seats.size, @seed, sender), other, slot)
-      }
+      if seat.is_held_by(sender) { not is_passed(home, other, slot) }
     }
 
+    prove not @seats[slot].is_vacant and @seats[slot].sender != sender
     slot += 1
     if slot == @entries.size { slot = 0 }
   }
 
+  prove @seats[slot].is_vacant or @seats[slot].sender == sender
   slot
 }
 

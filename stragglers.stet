@@ -124,6 +124,14 @@ pub fn Stragglers.run_of(self, senders: Senders, sender: Slot) -> Run {
   proved require @is_valid(senders)
   proved require sender < senders.seats.size and not senders.seats[sender].is_vacant
   claim @standing(senders, sender, result.first) is :seen
+  claim every n: u64 {
+    @standing(senders, sender, n)
+      == if @holds(senders, sender, n) {
+        :seen
+      } else {
+        standing_by(result, @has_forgotten(senders, sender), n)
+      }
+  }
 
   proof slot_is_valid(self, senders, sender)
   if senders.has_track(sender) { @tracks[senders.track(sender)].run } else { senders.run(sender) }
@@ -142,6 +150,7 @@ pub fn Stragglers.highest(self, senders: Senders, sender: Slot) -> u64 {
   proof slot_is_valid(self, senders, sender)
   if senders.has_track(sender) {
     proof track_is_valid(self, senders, senders.track(sender))
+    proof ledgers.tail_end_is_highest(@ledger(senders, senders.track(sender)), @current)
     track = @tracks[senders.track(sender)]
     if not track.has_tail { return track.top }
   }
@@ -274,14 +283,31 @@ fn Stragglers.accept_tracked(edit self, edit senders: Senders, at: TrackNumber, 
     @add_straggler(edit senders, at, number)
   }
 
+  prove senders.changed_only_next(old senders, (old @tracks)[at].sender)
   prove @has_added(senders, settled, old senders, at, number)
   prove @ledger(senders, at).has_accepted((old self).ledger(old senders, at), number)
   proof editing(old self, old senders, self, senders, at)
-  proof track_is_valid(self, senders, at)
-  if @tracks[at].blocks == 0 {
-    proof ledgers.stragglers_take_blocks(@shares(at))
-    @end_track(edit senders, at)
+  @end_track_if_empty(edit senders, at)
+}
+
+inline fn Stragglers.end_track_if_empty(edit self, edit senders: Senders, at: TrackNumber) {
+  proved require @is_valid(senders) and at < @track_count
+  proved require @ledger(senders, at).tail_end() == @tracks[at].top
+  proved require every other in 0..Int(@track_count) {
+    other == at or @tracks[other].blocks > 0 or @tracks[other].has_tail
   }
+
+  claim @is_ready(senders) and @knows_the_same(senders, old self, old senders)
+
+  proof track_is_valid(self, senders, at)
+  if @tracks[at].blocks > 0 { return }
+
+  proof ledgers.stragglers_take_blocks(@shares(at))
+  prove every n: u64 {
+    @ledger(senders, at).standing(n) == standing_by(@tracks[at].run, @tracks[at].has_forgotten, n)
+  }
+
+  @end_track(edit senders, at)
 }
 
 // A lone gap of one number, which is the usual kind, closes without its tail being written.
@@ -432,27 +458,37 @@ fn Stragglers.close_tails(edit self, edit senders: Senders) {
     invariant @track_count == old @track_count
       and every other in 0..Int(at) { not @tracks[other].has_tail }
 
-    if not @tracks[at].has_tail { continue }
-
-    spec (open, open_senders) = (self, senders)
-    proof track_is_valid(self, senders, at)
-
-    // A short tail behind a lone gap isn't worth a row.
-    if (senders.next(@tracks[at].sender) -% 1) - @tracks[at].top > 64 { @give_row(at) }
-    proof editing(open, senders, self, senders, at)
-    prove @is_ready(senders)
-    @settle(senders, at)
-    spec settled = self
-    proof track_is_valid(self, senders, at)
-    @end_tail(edit senders, at)
-    proof marking(settled, self, at)
-    prove @ledger(senders, at).is_sound(@current)
-    prove every n: u64 {
-      @ledger(senders, at).standing(n) == settled.ledger(open_senders, at).standing(n)
-    }
-
-    proof editing(open, open_senders, self, senders, at)
+    if @tracks[at].has_tail { @close_tail(edit senders, at) }
   }
+}
+
+inline fn Stragglers.close_tail(edit self, edit senders: Senders, at: TrackNumber) {
+  proved require @is_ready(senders) and @used() <= @generation_size
+  proved require at < @track_count and @tracks[at].has_tail
+  claim @is_ready(senders) and @knows_the_same(senders, old self, old senders)
+  claim @changed_only(old self, at) and not @tracks[at].has_tail
+  claim every slot: Slot {
+    has_no_track(senders, slot) == has_no_track(old senders, slot)
+  }
+
+  proof track_is_valid(self, senders, at)
+
+  // A short tail behind a lone gap isn't worth a row.
+  if (senders.next(@tracks[at].sender) -% 1) - @tracks[at].top > 64 { @give_row(at) }
+  proof editing(old self, senders, self, senders, at)
+  prove @is_ready(senders)
+  @settle(senders, at)
+  spec settled = self
+  proof track_is_valid(self, senders, at)
+  @end_tail(edit senders, at)
+  proof marking(settled, self, at)
+  prove @ledger(senders, at).is_sound(@current)
+  prove every n: u64 {
+    @ledger(senders, at).standing(n) == settled.ledger(old senders, at).standing(n)
+  }
+
+  proof editing(old self, old senders, self, senders, at)
+  prove @is_valid(senders)
 }
 
 // Moves each run up to the highest number that the oldest generation's table has for it.

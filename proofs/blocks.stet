@@ -167,6 +167,109 @@ spec fn is_redirected(
     }
 }
 
+// An entry has new bits, or else is a new key's and comes after all the others.
+proof fn storing(
+  entries: [Entry],
+  new_entries: [Entry],
+  size: Int,
+  contents: SpecMap<Slot, Words>,
+  new_contents: SpecMap<Slot, Words>,
+  positions: SpecMap<Key, Size>,
+  at: Size,
+) {
+  require has_contents(entries, size, contents, positions), at <= size, at < new_entries.size
+
+  spec entry = new_entries[at]
+  spec words = words_in(contents, entry.sender)
+
+  require new_entries.size == entries.size, new_entries == entries.with_item_at(at, entry)
+  require identical(
+    new_contents,
+    contents.with_entry(entry.sender, words.with_entry(entry.block, entry.bits)),
+  )
+  require entry.bits != 0, entry.block < 1 << 58
+  require if at < size { entries[at].key() == entry.key() } else { not words.has(entry.block) }
+
+  claim if at < size {
+    has_contents(new_entries, size, new_contents, positions)
+  } else {
+    has_contents(new_entries, size + 1, new_contents, positions.with_entry(entry.key(), at))
+  }
+}
+
+// An entry is gone, and the last has taken its position.
+proof fn discarding(
+  entries: [Entry],
+  new_entries: [Entry],
+  size: Int,
+  contents: SpecMap<Slot, Words>,
+  new_contents: SpecMap<Slot, Words>,
+  positions: SpecMap<Key, Size>,
+  new_positions: SpecMap<Key, Size>,
+  hole: Size,
+) {
+  require has_contents(entries, size, contents, positions)
+  require hole < size <= entries.size, new_entries.size == entries.size
+  require every at in 0..size - 1 {
+    was = entries[if at == hole { size - 1 } else { at }]
+    new_entries[at].key() == was.key() and new_entries[at].bits == was.bits
+  }
+
+  spec gone = entries[hole]
+
+  require identical(
+    new_contents,
+    contents.with_entry(gone.sender, words_in(contents, gone.sender).without(gone.block)),
+  )
+  require identical(
+    new_positions,
+    if hole == size - 1 { positions } else { positions.with_entry(entries[size - 1].key(), hole) },
+  )
+
+  claim has_contents(new_entries, size - 1, new_contents, new_positions)
+}
+
+// Only an entry's bits have changed.
+proof fn keeping_chains(
+  buckets: [Link],
+  entries: [Entry],
+  new_entries: [Entry],
+  size: Int,
+  at: Int,
+  heights: [Height],
+  seed: u64,
+) {
+  require is_chained(buckets, entries, Live { size }, heights, seed)
+  require 0 <= at < size, new_entries.size == entries.size
+  require new_entries
+    == entries.with_item_at(at, Entry { ..entries[at], bits: new_entries[at].bits })
+
+  claim is_chained(buckets, new_entries, Live { size }, heights, seed)
+}
+
+// A new entry goes at the top of its bucket's chain.
+proof fn linking(
+  buckets: [Link],
+  entries: [Entry],
+  size: Int,
+  entry: Entry,
+  heights: [Height],
+  seed: u64,
+) {
+  spec bucket = home_of(entry.key(), seed, entries.size)
+
+  require is_chained(buckets, entries, Live { size }, heights, seed), size < entries.size
+  require 0 <= bucket < buckets.size, entry.next == buckets[bucket]
+
+  claim is_chained(
+    buckets.with_item_at(bucket, Link(size + 1)),
+    entries.with_item_at(size, entry),
+    Live { size: size + 1 },
+    heights.with_item_at(size, Height { value: height_of(heights, entry.next) + 1 }),
+    seed,
+  )
+}
+
 proof fn unlinking(
   buckets: [Link],
   entries: [Entry],

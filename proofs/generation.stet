@@ -83,3 +83,24 @@ pub proof fn blocks_need_numbers(generation: Generation, owner: Owner) {
     prove share.holds(block * 64 + u64(bits.trailing_zeros()))
   }
 }
+
+// Only one row's list has changed.
+proof fn changing_list(before: Generation, after: Generation, row: Row) {
+  require row < after.lists.size, after.lists.size == before.lists.size
+  require identical(after.lists, before.lists.with_item_at(row, after.lists[row]))
+  claim every other: Row {
+    other == row or identical(after.list_in(other), before.list_in(other))
+  }
+}
+
+// An owner that has nothing in the table has just what's in its list.
+proof fn share_is_list(generation: Generation, owner: Owner) {
+  require owner.row < generation.lists.size, generation.blocks.words(owner.slot).size() == 0
+
+  spec (share, list) = (generation.share(owner), generation.lists[owner.row])
+
+  claim share.blocks() == list.blocks() and every n: u64 { share.holds(n) == list.holds(n) }
+
+  stretches.numbers_take_blocks(list)
+  prove every n: u64 { not words_hold(share.words, n) }
+}

@@ -245,6 +245,7 @@ internal fn other_skips_are_ordinary(
   claim waiting.has_something_to_skip(sender, number) or result
 
   if now >= waiting.schedule.due { waiting.pass_time(now) }
+  waiting.visit(sender)
   skipped: Verdict? = detector.receive_skip(sender, number, now) catch _ { none }
   received: Verdict? = twin.receive(sender, number, now) catch _ { none }
   proof_only(skipped == received and identical(detector, twin))

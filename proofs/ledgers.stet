@@ -245,6 +245,14 @@ pub proof fn stragglers_need_a_gap(ledger: Ledger, current: Int) {
   prove ledger.tail_end() == ledger.top or ledger.standing(ledger.tail_end()) is :seen
 }
 
+pub proof fn tail_end_is_highest(ledger: Ledger, current: Int) {
+  require ledger.is_sound(current)
+  claim ledger.standing(ledger.tail_end()) is :seen
+  claim every n: u64 {
+    if n > ledger.tail_end() { ledger.standing(n) is :unseen }
+  }
+}
+
 pub proof fn stragglers_take_blocks(shares: [Share]) {
   claim every position in 0..shares.size { shares[position].blocks() <= blocks_in(shares) }
   claim every n: u64 {

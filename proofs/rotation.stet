@@ -138,6 +138,19 @@ proof fn clearing_table(before: Stragglers, after: Stragglers) {
   prove after.has_exact_rows()
   prove is_clean(now, after.track_numbers, after.free_rows, after.free_row_count)
   prove after.has_no_strays()
+  prove every at in 0..Int(after.track_count) {
+    describes(after.tracks[at].forms, after.tracks[at].blocks, after.shares(at))
+  } by {
+    replacing_share(
+      before.tracks[at].forms,
+      before.tracks[at].blocks,
+      before.shares(at),
+      after.tracks[at].forms,
+      oldest,
+      Share { list: none, words: SpecMap<u64, u64>() },
+    )
+  }
+
   prove after.has_exact_tracks()
   prove every position in 0..generation_count {
     position == oldest or after.sizes(position) == before.sizes(position)
@@ -162,6 +175,14 @@ proof fn fading(before: Stragglers, after: Stragglers, senders: Senders) {
   prove after.has_no_tails()
   prove every at in 0..Int(after.track_count) { after.ledger(senders, at).is_sound(after.current) }
   prove every tail in after.tails(senders) { tail == 0 }
+  prove every at in 0..Int(after.track_count) {
+    every n: u64 {
+      before.ledger(senders, at).standing(n).fades_to(after.ledger(senders, at).standing(n))
+    }
+  } by {
+    prove identical(before.ledger(senders, at), before.written(at))
+    prove identical(after.ledger(senders, at), after.written(at))
+  }
 }
 
 proof fn marking_absent(before: Stragglers, after: Stragglers, senders: Senders, at: Int) {

@@ -131,6 +131,12 @@ proof fn saving_all(stragglers: Stragglers, senders: Senders, with_runs: Writer,
       prove any position in 0..generation_count {
         stragglers.is_waiting(senders, at, position, n)
       } by {
+        prove every position in 0..generation_count {
+          if stragglers.shares(at)[position].holds(n) {
+            stragglers.is_waiting(senders, at, position, n)
+          }
+        }
+
         prove stragglers.is_waiting(senders, at, stragglers.current, n)
           or any_holds(stragglers.shares(at), n)
       }

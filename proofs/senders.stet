@@ -62,6 +62,15 @@ spec fn is_searchable(seats: [Seat], seed: u64) -> Bool {
   }
 }
 
+proof fn searching(seats: [Seat], seed: u64, sender: u64) {
+  require is_searchable(seats, seed)
+  claim every slot, seat in seats {
+    if seat.is_held_by(sender) {
+      is_slot_for(seats, slot, sender) and is_reachable(seats, seed, slot, sender)
+    }
+  }
+}
+
 proof fn stays_searchable(seats: [Seat], seed: u64, slot: Int, seat: Seat) {
   require is_searchable(seats, seed), 0 <= slot < seats.size
   require seat.is_vacant == seats[slot].is_vacant, seat.sender == seats[slot].sender

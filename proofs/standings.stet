@@ -526,6 +526,10 @@ proof fn tracks_take_blocks(stragglers: Stragglers, senders: Senders) {
   }
 
   adding_columns(a, b, c, d, tails)
+  prove every position in 0..generation_count {
+    stragglers.sizes(position).sum() == stragglers.generations[position].size
+      and stragglers.generations[position].size <= stragglers.generation_size
+  }
 }
 
 proof fn adding_columns(a: [Int], b: [Int], c: [Int], d: [Int], e: [Int]) {

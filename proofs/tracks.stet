@@ -224,6 +224,27 @@ proof fn track_is_bounded(stragglers: Stragglers, at: Int) {
   }
 }
 
+proof fn replacing_share(
+  forms: [Form; generation_count],
+  blocks: Int,
+  shares: [Share],
+  new_forms: [Form; generation_count],
+  changed: Position,
+  share: Share,
+) {
+  require describes(forms, blocks, shares), shares.size == generation_count
+  require share.has_form(new_forms[changed])
+  require every position in 0..generation_count {
+    position == changed or new_forms[position] == forms[position]
+  }
+
+  claim describes(
+    new_forms,
+    blocks - shares[changed].blocks() + share.blocks(),
+    shares.with_item_at(changed, share),
+  )
+}
+
 // One track has changed, with its share of one generation.
 proof fn changing_share(before: Stragglers, after: Stragglers, at: Int, changed: Position) {
   require before.is_consistent(), 0 <= at < before.track_count, after.has_same_tracks(before)
@@ -259,6 +280,14 @@ proof fn changing_share(before: Stragglers, after: Stragglers, at: Int, changed:
 
   prove after.has_exact_rows()
   prove is_clean(generation, after.track_numbers, after.free_rows, after.free_row_count)
+  replacing_share(
+    was.forms,
+    was.blocks,
+    before.shares(at),
+    now.forms,
+    changed,
+    after.share(at, changed),
+  )
   prove describes(now.forms, now.blocks, after.shares(at))
   prove after.has_exact_tracks()
   prove every position in 0..generation_count {
@@ -331,6 +360,10 @@ proof fn adding_track(before: Stragglers, after: Stragglers, track: Track) {
   prove every position in 0..generation_count {
     after.sizes(position) == before.sizes(position) + [0]
   }
+
+  prove after.has_numbered_tracks()
+  prove after.has_exact_tracks()
+  prove after.has_exact_sizes()
 }
 
 // A track that has no blocks has given back its row, and the last has taken its place.
