@@ -59,16 +59,27 @@ number below its highest.
 
 Set the limit above the most numbers in a row that a sender can ever skip, lose or have overtaken.
 Count those that it uses up during your longest outage, and any that it skips when it restarts,
-unless it marks that jump. If it sends 100 a second and you can miss five minutes of them, that's
-30,000, so 100,000 leaves a margin. Err on the high side, since a limit that's too low stops a good
-sender, while one that's too high only lets more strays in.
+unless it marks that jump. Err on the high side, since a limit that's too low stops a good sender,
+while one that's too high only lets more strays in.
+
+**If you restore snapshots, the limit must also cover all the numbers used since the last save.** A
+crash takes each sender's highest number back to the snapshot's. Say that a sender sends 100 a
+second, you save every five minutes, and you can be down for five more. That's 60,000, so 100,000
+leaves a margin. If you only save at shutdown, the limit has to cover your longest run, at 8,640,000
+for each day. Any skip since the last save is forgotten too, so save just after one that goes past
+the limit.
 
 The detector still can't tell a stray from a real leap, so:
 
 - A stray that's a sender's very first message still shuts that sender out.
 - A stray within the limit can still make the numbers that it skipped too old.
 - A sender that really leaps past the limit is refused until it takes a new id, or you receive one
-  of its messages as a skip.
+  of its messages as a skip, or you raise the limit.
+
+**To let senders back in after a crash,** restore with a `max_leap` that covers all that they've
+used or skipped since that snapshot, including what has been refused, or leave it out. Once each of
+them has had a message accepted, save, and restore that with your usual limit. Until then, more
+strays can get in.
 
 ## Skipping ahead
 Some senders jump to a fresh range of numbers when they restart, and mark the first message after
@@ -133,7 +144,8 @@ The first run calls all three new, and the next calls them duplicates. The progr
 to edit its snapshot, so add the line `may edit dedup.snapshot` to its `limits` in package.stet.
 
 **A restored detector knows only what was accepted before the save.** Anything accepted afterward is
-new again, also to a second detector that's restored from the same snapshot. So save at shutdown, or
+new again, also to a second detector that's restored from the same snapshot. So save regularly as
+well as at shutdown, and [often enough for your `max_leap`](#choosing-max_leap). It's best to save
 along with your own results, in the same transaction or file, so that a crash takes both back to the
 same point.
 
@@ -300,8 +312,8 @@ Generated traffic is checked against a complete history (tests/rules.tests) and 
 version (tests/plain.tests), with a peek before each message. It has losses, repeats, delays and
 clock jumps, room for up to 300 senders with any ids, and windows from a microsecond to 1,000 hours.
 Some has strays and a limit on leaps, and is also checked against a twin that never sees what's
-refused. Some has jumps and skips. Some has restarts, with new seeds, clocks and options, and
-tests/forgeries.tests carries on from forged snapshots. test/scale.stet, test/restarts.stet and
-test/skips.stet run a million senders. test/busy.stet checks the answers to the start of the
-benchmark's stream, with restarts and without, against those from before the package was tuned. The
-sizes and times above were measured by hand.
+refused. Some has jumps and skips. Some has restarts, with new seeds, clocks and options.
+tests/forgeries.tests carries on from forged snapshots, and tests/crashes.tests from old ones.
+test/scale.stet, test/restarts.stet and test/skips.stet run a million senders. test/busy.stet checks
+the answers to the start of the benchmark's stream, with restarts and without, against those from
+before the package was tuned. The sizes and times above were measured by hand.

@@ -44,7 +44,8 @@ pub data Options {
   // purpose, to slow the detector down.
   seed: u64 = 0,
   // How far a number may be above the highest accepted from its sender. No number can be further
-  // than the default, so that's no limit.
+  // than the default, so that's no limit. After a restore it counts from the saved highest, so it
+  // has to cover all the numbers that can be used between a save and a crash, and in the outage.
   max_leap: Leap = u64.max_value(),
 }
 

@@ -2,10 +2,10 @@
 
 import dedup { Detector, Options, TooFarAhead }
 
-// README.md's figures. It saves at shutdown, so the snapshot is as old as the run that crashed.
+// README.md's figures.
 const options = Options { max_senders: 1, window: 30s, max_leap: 100_000 }
 const messages_per_second = 100
-const longest_unsaved = 20m
+const longest_unsaved = 5m
 const longest_outage = 5m
 
 const now = MonotonicTime.distant_past() + 24h
