@@ -80,6 +80,37 @@ test "options that are too small are refused, with the least that would do" {
   expect restored(crowded_snapshot(), small) fails DoesNotFit { max_senders: 2, generation_size: 4 }
 }
 
+// The options that a failure to fit offers in place of these.
+fn offered(bytes: [u8], given: Options) -> Options {
+  _ = restored(bytes, given) catch DoesNotFit { max_senders, generation_size } {
+    return Options { ..given, max_senders, generation_size }
+  }
+
+  panic("the given options fit")
+}
+
+test "a retry with a failure's figures keeps the window that was asked for" {
+  var saved = after([1])
+  expect send(edit saved, [1], 0s, sender: 2) == "new"
+  bytes = saved.save(at(0s))
+  retry = offered(bytes, Options { ..options, max_senders: 1 })
+
+  var detector = restored(bytes, retry)
+  expect send(edit detector, [3, 4, 5, 6, 2], 1000s) == "new new new new new"
+  expect (retry.max_senders, retry.generation_size, detector.early_rotations) == (2, 4096, 0)
+}
+
+test "a failure keeps each option that was enough, and raises the other to the least" {
+  var saved = after([1, 70, 140])
+  expect send(edit saved, [1], 0s, sender: 2) == "new"
+  bytes = saved.save(at(0s))
+  roomy = offered(bytes, Options { ..options, max_senders: 10, generation_size: 2 })
+  tight = offered(bytes, Options { ..options, max_senders: 1, generation_size: 1 })
+  expect (roomy.max_senders, roomy.generation_size) == (10, 3)
+  expect (tight.max_senders, tight.generation_size) == (2, 3)
+  expect restored(bytes, each(roomy, tight)).straggler_blocks() == 2
+}
+
 test "the new sizes apply from the restore, and an older generation may be full" {
   resized = Options { ..options, max_senders: 3, generation_size: 4 }
   var detector = restored(crowded_snapshot(), resized)
