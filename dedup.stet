@@ -13,7 +13,7 @@ import ./proofs/ledgers { Standing, standing_by }
 import ./runs { Run, offset_of }
 import ./schedule { Schedule }
 import ./senders { Senders, Slot, same_slots, slot_of }
-import ./snapshot { Counts, Header, Writer, records_in, standing_in }
+import ./snapshot { Counts, Header, Record, Writer, records_in, standing_in }
 import ./stragglers {
   Stragglers, counting_on, finding, finding_sender, generation_count, growing_run, room_needs_a_gap,
   standing_of, track_needs_a_gap,
@@ -138,6 +138,24 @@ spec fn TooFarAhead.is_right(self, accepted: History, max_leap: Leap, sender: u6
   }
 }
 
+// There's room for every record, and for one more block in the current generation.
+spec fn fits(records: [Record], max_senders: Int, generation_size: Int) -> Bool {
+  records.count(record => record is :run(_)) <= max_senders and every age in 0..generation_count {
+    records.count(record => record.is_block_of(age)) + Int(age == 0) <= generation_size
+  }
+}
+
+// The given options don't fit, and these do. Neither is lowered, or raised further than it must be.
+spec fn DoesNotFit.is_right(self, records: [Record], given: Options) -> Bool {
+  not fits(records, given.max_senders, given.generation_size)
+    and fits(records, @max_senders, @generation_size)
+    and @max_senders >= given.max_senders
+    and @generation_size >= given.generation_size
+    and (@max_senders == given.max_senders or not fits(records, @max_senders - 1, @generation_size))
+    and (@generation_size == given.generation_size
+      or not fits(records, @max_senders, @generation_size - 1))
+}
+
 // Allocates all the memory that the detector will ever use.
 pub fn Detector.new(options: Options) -> Detector {
   claim result.accepted.is_empty() and result.is_made_with(options)
@@ -164,6 +182,7 @@ pub fn Detector.restore(bytes: [u8], options: Options, now: MonotonicTime) -> De
   claim terminates
   claim if not snapshot.is_whole(bytes) { fails DamagedSnapshot(_) }
   claim if succeeds { result.is_made_with(options) and result.is_saved_in(bytes) }
+  claim if fails DoesNotFit(offer) { offer.is_right(records, options) }
 
   // Its history begins with the messages that it calls duplicates.
   claim if succeeds {

@@ -4,8 +4,8 @@
 
 import ./snapshot { is_damaged_copy }
 import ./dedup {
-  DamagedSnapshot, Detector, Options, TooFarAhead, Verdict, keeping_highest, remembering,
-  skip_beside_twin,
+  DamagedSnapshot, Detector, DoesNotFit, Options, TooFarAhead, Verdict, keeping_highest,
+  remembering, skip_beside_twin,
 }
 
 pub data Delivery { sender: u64, number: u64, now: MonotonicTime, is_skip: Bool }
@@ -166,6 +166,21 @@ pub fn is_damage_missed(detector: Detector, restart: Restart, damaged: [u8]) -> 
   }
 
   proof_only(is_damaged_copy(damaged, bytes))
+}
+
+// A restore that's retried with a failure's figures always fits, and never has less room than was
+// first asked for.
+pub fn is_retry_short_of_room(bytes: [u8], options: Options, now: MonotonicTime) -> Bool {
+  claim not result
+
+  _ = Detector.restore(bytes, options, now) catch e {
+    DoesNotFit { max_senders, generation_size } = e else return false
+    retry = Options { ..options, max_senders, generation_size }
+    _ = Detector.restore(bytes, retry, now) catch again { return again is DoesNotFit(_) }
+    return max_senders < options.max_senders or generation_size < options.generation_size
+  }
+
+  false
 }
 
 // Says whether the detector was replaced. It isn't if the restore fails.

@@ -80,8 +80,8 @@ fn carry_on(take detector: Detector, chosen: Options, deliveries: [Delivery]) {
 fn try_forgery(bytes: [u8], given: Options, deliveries: [Delivery]) {
   var chosen = given
   detector = Detector.restore(bytes, chosen, now) catch e {
-    DoesNotFit(least) = e else return
-    chosen = traffic.raised(chosen, least)
+    DoesNotFit(offer) = e else return
+    chosen = traffic.retried(chosen, offer)
     Detector.restore(bytes, chosen, now) catch DamagedSnapshot(_) { return }
   }
 

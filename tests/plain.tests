@@ -116,13 +116,16 @@ fn Plain.receive(edit self, delivery: Delivery) -> Answer {
   answer
 }
 
-fn Plain.least_room(self) -> DoesNotFit {
-  var generation_size = block_count(@generations[3]) + 1
-  for messages in @generations {
-    generation_size = max(generation_size, block_count(messages))
+// Each option as it's given if that's enough, and otherwise the least that would do.
+fn Plain.fitted(self, given: Options) -> Options {
+  var options = given
+  while options.max_senders < @senders.size { options.max_senders += 1 }
+  while options.generation_size <= block_count(@generations[3])
+      or @generations.any(messages => options.generation_size < block_count(messages)) {
+    options.generation_size += 1
   }
 
-  DoesNotFit { max_senders: max(@senders.size, 1), generation_size }
+  options
 }
 
 // It keeps the scene's own time, which stands still over a restart.
@@ -135,11 +138,12 @@ fn restart_both(edit detector: Detector, edit plain: Plain, restart: Restart, ol
   bytes = detector.save(restart.now + old_shift)
   expect bytes.size <= 256 + 32 * (detector.sender_count() + detector.straggler_blocks())
 
-  (now, least) = (restart.now + restart.shift, plain.least_room())
-  expect traffic.raised(plain.options, least) == plain.options
-  options = traffic.raised(restart.options, least)
+  (now, options) = (restart.now + restart.shift, plain.fitted(restart.options))
+  expect plain.fitted(plain.options) == plain.options
   if options != restart.options {
-    expect Detector.restore(bytes, restart.options, now) fails DoesNotFit(least)
+    (max_senders, generation_size) = (options.max_senders, options.generation_size)
+    offer = DoesNotFit { max_senders, generation_size }
+    expect Detector.restore(bytes, restart.options, now) fails DoesNotFit(offer)
   }
 
   detector = Detector.restore(bytes, options, now)

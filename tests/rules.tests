@@ -155,8 +155,8 @@ fn Audit.restart(edit self, restart: Restart) {
   now = max(@latest, restart.now)
   bytes = @detector.save(now + @shift)
   var options = restart.options
-  restored = Detector.restore(bytes, options, now + restart.shift) catch DoesNotFit(least) {
-    options = traffic.raised(options, least)
+  restored = Detector.restore(bytes, options, now + restart.shift) catch DoesNotFit(offer) {
+    options = traffic.retried(options, offer)
     Detector.restore(bytes, options, now + restart.shift)
   }
 

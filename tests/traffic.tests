@@ -263,11 +263,7 @@ pub fn with_skips(seed: u64, count: Size) -> Scene {
     .interrupted(rng.next(), [0.0, 0.02][rng.below(2)])
 }
 
-// The options that a consumer tries next, when it's told the least that would do.
-pub fn raised(options: Options, least: DoesNotFit) -> Options {
-  Options {
-    ..options,
-    max_senders: max(options.max_senders, least.max_senders),
-    generation_size: max(options.generation_size, least.generation_size),
-  }
+// The options that a consumer tries next, when it takes a failure's figures as they are.
+pub fn retried(options: Options, offer: DoesNotFit) -> Options {
+  Options { ..options, max_senders: offer.max_senders, generation_size: offer.generation_size }
 }
