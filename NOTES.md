@@ -22,7 +22,8 @@ None.
 8. Apart from the time that passes, a refused message changes no later answer, for any sender.
 9. Restored with the same options and any seed, a detector gives every answer, failure and count
    that the saved one would have, with times counted from the restore in place of the save.
-10. A restore never drops anything to fit, and the old options always fit.
+10. A restore never drops anything to fit, and the old options always fit. One that's retried with a
+    failure's figures always fits, and never has less room than was first asked for.
 11. A snapshot that's cut short, added to or changed in any one byte is always refused as damaged,
     whatever the options. No bytes make restoring, or a later call, crash or hang.
 12. A snapshot takes at most 256 bytes, plus 32 for each sender and 32 for each straggler block.
@@ -67,8 +68,6 @@ None.
   detector waits that much longer for its next rotation, as the saved one would have.
 - A restore compares periods, and not windows. Two windows that round up to the same third keep the
   schedule, and any rotation that's due.
-- A failure to fit gives the least of both options, even if one of them was large enough. Neither is
-  ever below 1.
 - The senders in a snapshot are in an order that depends on the seed, so two detectors that know the
   same may save different bytes.
 - A snapshot that counts 2^62 early rotations or more is damaged. No detector lives that long, and a

@@ -164,7 +164,7 @@ be larger or smaller, but nothing is ever dropped to fit.
 | `restore` fails with | When |
 |-|-|
 | `DamagedSnapshot` | The bytes aren't a whole, unchanged snapshot in this version of the format. This is reported first. A deliberate forgery may get through, but can't make a call crash or hang. |
-| `DoesNotFit` | `max_senders` doesn't cover the saved senders, or `generation_size` doesn't hold each generation's blocks, with room for one more in the current one. The failure's `max_senders` and `generation_size` are the least that would do. The old options always fit. |
+| `DoesNotFit` | `max_senders` doesn't cover the saved senders, or `generation_size` doesn't hold each generation's blocks, with room for one more in the current one. The failure's `max_senders` and `generation_size` would fit, so you can retry with them. Each is the one that you gave if that was enough, and otherwise the least that would do. The old options always fit. |
 
 ## How it works
 A flat table holds each sender's unbroken run of numbers, which starts at whichever arrives first.
@@ -276,6 +276,9 @@ Saving and restoring:
   hold through any saves and restores, with any options.
 - **A snapshot that's cut short, has bytes added at its end, or has any one byte changed is refused
   as damaged,** whatever the options.
+- **A restore that's retried with `DoesNotFit`'s figures never fails to fit, and never has less room
+  than was first asked for.** That failure only comes when the snapshot's records don't fit, and
+  raises neither option further than they need.
 - `save` and `restore` always end and never panic, whatever the bytes, if the system has the memory.
 
 **A restored detector takes its snapshot's word for what was accepted,** and keeps all these rules
@@ -301,8 +304,7 @@ The proofs say what a rotation may do, but not how much it forgets of a sender w
 Nor do they say when a restore succeeds, or what it keeps besides the verdicts. So these are only
 tested too:
 
-- An undamaged snapshot is restored just when it fits, the old options always fit, and `DoesNotFit`
-  gives the least that would do.
+- A snapshot that `save` wrote is never called damaged, and the old options always fit.
 - Each straggler keeps its generation, and the schedule and the counts carry on. So with the same
   options, a restored detector gives every later answer that the saved one would have.
 - A snapshot's size, that another version is refused, and that a forged `early_rotations` is never

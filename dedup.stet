@@ -77,13 +77,14 @@ DamagedSnapshot is Shown {
   }
 }
 
-// The options leave too little room for all that's in a snapshot. These are the least that would
-// do.
+// The options leave too little room for all that's in a snapshot. These would fit. Each is the one
+// that was given if that was enough, and otherwise the least that would do.
 pub data DoesNotFit { max_senders: SenderCount, generation_size: BlockCount }
 
 DoesNotFit is Shown {
   fn text(self) -> Text {
-    "the snapshot needs max_senders of {@max_senders} and generation_size of {@generation_size}"
+    sizes = "max_senders of {@max_senders} and generation_size of {@generation_size}"
+    "too little room for the snapshot, but it would fit with {sizes}"
   }
 }
 
@@ -198,9 +199,9 @@ pub fn Detector.restore(bytes: [u8], options: Options, now: MonotonicTime) -> De
   if not 0 <= header.early_rotations < impossible_rotations { fail DamagedSnapshot {} }
 
   counts = snapshot.count_records(bytes)
-  least = least_room(counts) else fail DamagedSnapshot {}
-  if options.max_senders < least.max_senders or options.generation_size < least.generation_size {
-    fail least
+  room = room_for(counts, options) else fail DamagedSnapshot {}
+  if options.max_senders < room.max_senders or options.generation_size < room.generation_size {
+    fail room
   }
 
   var table = Senders(options.max_senders, options.seed)
@@ -237,12 +238,14 @@ pub fn Detector.restore(bytes: [u8], options: Options, now: MonotonicTime) -> De
   }
 }
 
-// The current generation needs room for one more block. Returns none if no options would do.
-fn least_room(counts: Counts) -> DoesNotFit? {
+// Raises each of the given sizes that's too small. The current generation needs room for one more
+// block. Returns none if no options would do.
+fn room_for(counts: Counts, given: Options) -> DoesNotFit? {
   [current, second, third, oldest] = counts.blocks
+  least_size = max(max(current + 1, second), max(third, oldest))
   DoesNotFit {
-    max_senders: try SenderCount.of(max(counts.runs, 1)),
-    generation_size: try BlockCount.of(max(max(current + 1, second), max(third, oldest))),
+    max_senders: try SenderCount.of(max(counts.runs, given.max_senders)),
+    generation_size: try BlockCount.of(max(least_size, given.generation_size)),
   }
 }
 

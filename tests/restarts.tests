@@ -75,9 +75,16 @@ fn crowded_snapshot() -> List<u8> {
   saved.save(at(0s))
 }
 
-test "options that are too small are refused, with the least that would do" {
-  small = each(Options { ..options, max_senders: 1 }, Options { ..options, generation_size: 3 })
-  expect restored(crowded_snapshot(), small) fails DoesNotFit { max_senders: 2, generation_size: 4 }
+test "options that are too small are refused, with others that would fit" {
+  expect restored(crowded_snapshot(), Options { ..options, max_senders: 1 }) fails DoesNotFit {
+    max_senders: 2,
+    generation_size: 4096,
+  }
+
+  expect restored(crowded_snapshot(), Options { ..options, generation_size: 3 }) fails DoesNotFit {
+    max_senders: 2,
+    generation_size: 4,
+  }
 }
 
 // The options that a failure to fit offers in place of these.
@@ -189,4 +196,4 @@ test "a snapshot doesn't include the seed" {
 expect "{DamagedSnapshot {}}" == "the snapshot is damaged, or is in another version of the format"
 
 expect "{DoesNotFit { max_senders: 2, generation_size: 4 }}"
-  == "the snapshot needs max_senders of 2 and generation_size of 4"
+  == "too little room for the snapshot, but it would fit with max_senders of 2 and generation_size of 4"
