@@ -78,4 +78,10 @@ stet release
 printf '%s\n' false false 'duplicate 0' '1 1' | expect_output
 stet prove deps
 
+# A proof that took a long search here could fail for the next caller.
+if ls "$work"/*/proofs/found/* 2> /dev/null; then
+  echo "Those proofs need more steps."
+  exit 1
+fi
+
 echo "Every program was released, and ran as it should."
