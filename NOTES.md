@@ -25,7 +25,8 @@ None.
 10. A restore never drops anything to fit, and the old options always fit. One that's retried with a
     failure's figures always fits, and never has less room than was first asked for.
 11. A snapshot that's cut short, added to or changed in any one byte is always refused as damaged,
-    whatever the options. No bytes make restoring, or a later call, crash or hang.
+    whatever the options. No bytes make restoring, or a later call, crash. A restore always ends,
+    but is only sure to be quick with a seed that the snapshot's forger doesn't know.
 12. A snapshot takes at most 256 bytes, plus 32 for each sender and 32 for each straggler block.
     Saving and restoring need only a small fixed amount of memory besides it and the detector.
 13. A skip is an ordinary receive for an unknown sender, a number that isn't above its sender's

@@ -1,7 +1,8 @@
 # dedup
 Recognizes redelivered messages, in a fixed amount of memory. Give it a sender, a sequence number
 and the time, and it answers `:new`, `:duplicate` or `:too_old`. A message that was accepted is
-never new again, a duplicate was really seen, and when it has forgotten too much to tell, it says so.
+never new again, a duplicate was really seen, and when it has forgotten too much to tell, it says
+so.
 
 Add this folder to your project with `stet add DIR local/dedup`, and then:
 
@@ -45,7 +46,7 @@ is a longer example: `stet build demo/main.stet -o tmp/demo && tmp/demo`.
 | `max_senders` | How many senders there can ever be, up to 2^31. None is dropped, so `receive`, `receive_skip` and `peek` fail with `TooManySenders` for one more. |
 | `window` | How long a gap stays open for a late message. It may stay open for a third longer. |
 | `generation_size` | How many blocks each generation holds, up to 2^29. A block is up to 64 neighboring numbers from one sender. The default is 4096. |
-| `seed` | Where things go in the tables. No answer depends on it. Make it random if you don't trust the senders. |
+| `seed` | Where things go in the tables. No answer depends on it. Make it random if you don't trust the senders or the snapshots. It's 0 if it's left out. |
 | `max_leap` | How far a number may be above the highest accepted from its sender, from 1 to the largest `u64`. `receive` and `peek` fail with `TooFarAhead` for one that's further. If it's left out, there's no limit. |
 
 ## Choosing `max_leap`
@@ -163,8 +164,12 @@ be larger or smaller, but nothing is ever dropped to fit.
 
 | `restore` fails with | When |
 |-|-|
-| `DamagedSnapshot` | The bytes aren't a whole, unchanged snapshot in this version of the format. This is reported first. A deliberate forgery may get through, but can't make a call crash or hang. |
+| `DamagedSnapshot` | The bytes aren't a whole, unchanged snapshot in this version of the format. This is reported first. A deliberate forgery may get through, but can't make a call crash. |
 | `DoesNotFit` | `max_senders` doesn't cover the saved senders, or `generation_size` doesn't hold each generation's blocks, with room for one more in the current one. The failure's `max_senders` and `generation_size` would fit, so you can retry with them. Each is the one that you gave if that was enough, and otherwise the least that would do. The old options always fit. |
+
+A restore always ends, but it's only sure to be quick with a `seed` that a forger doesn't know. If
+`seed` is left out, a forged snapshot of ids that were chosen to collide can take seconds for
+100,000 senders, and many minutes for a million. Later calls for those senders are slow too.
 
 ## How it works
 A flat table holds each sender's unbroken run of numbers, which starts at whichever arrives first.
@@ -172,9 +177,9 @@ A number that doesn't touch the run is a straggler, and goes into the current on
 generations. When a gap closes, the run absorbs the stragglers behind it and frees their room.
 
 Nearly every message is its sender's next, and is accepted by counting on in that table. That holds
-behind a gap too, where those numbers are the sender's tail, and are written to the generation later,
-all at once. A generation keeps a busy sender's stragglers as a short list of unbroken stretches, and
-any others in a hash table of blocks. Its size is counted in blocks either way.
+behind a gap too, where those numbers are the sender's tail, and are written to the generation
+later, all at once. A generation keeps a busy sender's stragglers as a short list of unbroken
+stretches, and any others in a hash table of blocks. Its size is counted in blocks either way.
 
 The oldest generation is cleared every third of the window, or early when the current one is full.
 Its senders' runs then move up past the gaps that never closed, and what's left behind is too old.
@@ -193,10 +198,10 @@ system refuses that much, the program stops there.
 | Of `max_senders` | 30 bytes, or up to 50 in a table of under 20,000 | 24 bytes. The rest is for runs of over 134 million numbers |
 | Unit of `generation_size` | Up to 305 bytes | About half. The rest is for very many senders with gaps at once |
 
-bench/busy.stet is a busy consumer's stream: 200 million deliveries from a million senders, in bursts,
-with some repeated, late or lost. It takes **22 ns a delivery**, or about 17 if the caller prefetches
-32 messages ahead. Its detector allocates 37 MB and uses about 28, which varies from 26 to 34 with
-where the system puts huge pages.
+bench/busy.stet is a busy consumer's stream: 200 million deliveries from a million senders, in
+bursts, with some repeated, late or lost. It takes **22 ns a delivery**, or about 17 if the caller
+prefetches 32 messages ahead. Its detector allocates 37 MB and uses about 28, which varies from 26
+to 34 with where the system puts huge pages.
 
 These times are from bench/main.stet, with each message from a random sender:
 
@@ -297,7 +302,8 @@ The proofs say what a rotation may do, but not how much it forgets of a sender w
 - "Too old" is only said of a sender that has really had a number forgotten.
 - A skip leaves other senders' stragglers in their generations, so their gaps stay open as long.
 - A message that's next in order for a sender with no gap never clears a generation early.
-- `sender_count()` is the number of senders that have been accepted, and no answer depends on `seed`.
+- `sender_count()` is the number of senders that have been accepted, and no answer depends on
+  `seed`.
 - No later answer depends on which sender was looked up last. That's remembered to save a search,
   and is the one trace that a refused message leaves.
 

@@ -40,8 +40,8 @@ pub data Options {
   // How many blocks of stragglers each generation holds. A block is up to 64 neighboring numbers
   // from one sender.
   generation_size: BlockCount = 4096,
-  // No answer depends on this. Make it random if senders could pick ids or numbers that collide on
-  // purpose, to slow the detector down.
+  // No answer depends on this. Make it random if senders, or a snapshot's forger, could pick ids or
+  // numbers that collide on purpose, to slow the detector down.
   seed: u64 = 0,
   // How far a number may be above the highest accepted from its sender. No number can be further
   // than the default, so that's no limit. After a restore it counts from the saved highest, so it

@@ -37,17 +37,33 @@ test "senders that all hash to the last slot spill into the first, and are told 
   expect senders.find(ids[21]) is none
 }
 
-test "evenly spaced ids don't crowd together" {
-  shift = each(0, 8, 16, 32, 48)
-  var senders = Senders(21_000, 0), steps = 0
-  for n in 0..21_000 {
-    id = u64(n) << shift
+// How many slots are passed over, while a table is filled with these senders.
+fn steps_to_fill(ids: [u64], seed: u64) -> Int {
+  var senders = Senders(SenderCount(ids.size), seed), steps = 0
+  for id in ids {
     senders.insert(id, Run.only(0))
     steps += (Int(senders.locate(id)) - senders.home_of(id)).floor_mod(senders.entries.size)
   }
 
+  steps
+}
+
+test "evenly spaced ids don't crowd together" {
+  shift = each(0, 8, 16, 32, 48)
+
   // With a random hash, a full table takes about 2.5 steps for each sender.
-  expect steps < 21_000 * 10 / 3
+  expect steps_to_fill(List.filled_by(21_000, n => u64(n) << shift), 0) < 21_000 * 10 / 3
+}
+
+test "ids that were chosen to collide only crowd together with the seed they were chosen for" {
+  var ids = List<u64>(), id: u64 = 0
+  while ids.size < 1000 {
+    if hashing.mix(id, 0) >> 56 == 0 { ids.push(id) }
+    id += 1
+  }
+
+  expect steps_to_fill(ids, 0) > 400 * ids.size
+  expect steps_to_fill(ids, each(0x5eed_1234, 0xc0ff_ee00, 0x0123_4567_89ab_cdef)) < ids.size
 }
 
 test "each slot has its own mark for having forgotten" {
