@@ -1,6 +1,7 @@
 // Times the skips of a whole fleet that restarts, in the built package.
 
-import dedup { Detector, Options, Verdict }
+import dedup { Detector, Options }
+import random
 
 const start = MonotonicTime.distant_past() + 24h
 
@@ -55,7 +56,41 @@ fn even_senders_skip() {
   check(detector.receive(2, 2_000_001, now) is :too_old, "an even sender's straggler is dropped")
 }
 
+// Some senders skip, and others stay. Each kind holds 200,000 stragglers, among few senders or
+// many. They lie on both sides of the runs, near or far, in one generation or several.
+fn drawn_fleet_skips(seed: u64) {
+  var rng = random.new(seed)
+  (skipping, staying) = (any_fleet_size(edit rng), any_fleet_size(edit rng))
+  reach = [1 << 16, 1 << 30, 1 << 50][rng.below(3)]
+  pause = [0s, 100us, 150us][rng.below(3)]
+  options = Options { max_senders: 200_000, window: 30s, generation_size: 500_000, seed }
+  var detector = Detector(options), now = start
+  for sender in 0..skipping + staying { _ = detector.receive(u64(sender), 1 << 55, now) }
+  for n in 0..200_000 {
+    for sender in [n % skipping, skipping + n % staying] {
+      _ = detector.receive(u64(sender), u64((1 << 55) + rng.between(-reach, reach)), now)
+    }
+
+    now += pause
+  }
+
+  if rng.chance(0.3) {
+    detector = Detector.restore(detector.save(now), options, now)
+  }
+
+  var senders = List.filled_by(skipping, n => u64(n))
+  rng.shuffle(edit senders)
+
+  // Only a few may skip, so that they can't hide what the others' stragglers cost them.
+  senders.truncate([skipping, skipping.ceil_div(20)][rng.below(2)])
+  stragglers = 200_000 / skipping * senders.size
+  skip_all(edit detector, senders, now, allowed: 200ms + stragglers * 5us)
+}
+
+fn any_fleet_size(edit rng: random.Rng) -> Size { [1, 100, 5000, 50_000][rng.below(4)] }
+
 fn main() {
+  for seed in 0..24 { drawn_fleet_skips(u64(seed)) }
   every_sender_skips()
   even_senders_skip()
 }
