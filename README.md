@@ -196,7 +196,7 @@ system refuses that much, the program stops there.
 | For each | Allocated | Usually used |
 |-|-|-|
 | Of `max_senders` | 30 bytes, or up to 50 in a table of under 20,000 | 24 bytes. The rest is for runs of over 134 million numbers |
-| Unit of `generation_size` | Up to 305 bytes | About half. The rest is for very many senders with gaps at once |
+| Unit of `generation_size` | Up to 417 bytes | About half. The rest is for very many senders with gaps at once |
 
 bench/busy.stet is a busy consumer's stream: 200 million deliveries from a million senders, in
 bursts, with some repeated, late or lost. It takes **22 ns a delivery**, or about 17 if the caller
@@ -220,10 +220,9 @@ for a sender, and no time for a message that's in order.
 The call that clears a generation also pays for what's in it, and visits each sender that has a gap
 open. Clearing all four at the default size takes up to a few milliseconds.
 
-A skip's time doesn't depend on how far it goes, but on the stragglers that it drops. A few that are
-near their sender's run or its highest number take about a microsecond, even among a million other
-senders'. To find any that are scattered further, it reads every sender's blocks. With all four
-generations full, that takes about 50 µs at the default size, and 100 ms at a size of two million.
+A skip's time grows with the straggler blocks that it drops, and not with how far it goes, how
+scattered they are or what other senders hold. Each takes 0.1 to 0.6 µs, so 200,000 senders with
+three each all skip in about a quarter of a second.
 
 A snapshot takes 48 bytes, plus 25 for each sender and 25 for each straggler block. It's all that
 saving allocates, and restoring allocates only the detector. A million senders are saved in about

@@ -6,18 +6,16 @@
 
 part proofs/blocks
 
+import ./chains { Link }
 import ./hashing
 import ./senders { Slot }
+import ./siblings { Siblings, nobody }
 
 // The upper limit lets 32 bits count the entries of all the generations.
 pub type BlockCount = Int where 1 <= it <= 1 << 29
 
 // Names the numbers from block * 64 to block * 64 + 63 of one sender.
 pub data Key { block: u64, sender: Slot }
-
-// One more than an entry's position, or 0 at the end of a chain. So a new table is all zeros, and
-// the system needn't provide its memory until it's used.
-type Link = u32
 
 type Entry { block: u64, bits: u64, sender: Slot, next: Link }
 
@@ -27,6 +25,7 @@ pub type Words = SpecMap<u64, u64>
 pub type Blocks {
   buckets: List<Link>,
   entries: List<Entry>,
+  siblings: Siblings,
   seed: u64,
   pub readonly size: Size,
   // For proofs: what the table holds, where each key is, and the order of each chain.
@@ -40,6 +39,7 @@ pub type Blocks {
   claim has_contents(@entries, @size, @contents, @positions)
   claim has_counts(@entries, @size, @contents)
   claim is_chained(@buckets, @entries, Live { size: @size }, @heights, @seed)
+  claim @siblings.capacity() == @entries.size and has_siblings(@entries, @size, @siblings)
 
 pub spec fn Blocks.words(self, sender: Slot) -> Words { words_in(@contents, sender) }
 
@@ -68,6 +68,7 @@ pub fn Blocks.new(capacity: BlockCount, seed: u64) -> Blocks {
   Blocks {
     buckets: List.filled(capacity, Link(0)),
     entries: List.filled(capacity, Entry { block: 0, bits: 0, sender: 0, next: 0 }),
+    siblings: Siblings(capacity, seed),
     seed,
     size: 0,
     contents: proof_only(SpecMap<Slot, Words>()),
@@ -132,6 +133,7 @@ pub fn Blocks.add(edit self, key: Key, bits: u64) -> Bool {
 
   proof storing(old @entries, @entries, @size, old @contents, @contents, old @positions, @size)
   proof linking(@buckets, old @entries, @size, @entries[@size], old @heights, @seed)
+  @siblings.add(@size, key.sender)
   @size += 1
   @buckets[bucket] = Link(@size)
   true
@@ -145,10 +147,6 @@ pub fn Blocks.remove(edit self, key: Key, bits: u64) -> Bool {
 
   claim identical(@words(key.sender), if words.has(key.block) { shrunk } else { words })
   claim @changed_only(old self, key.sender) and @size == old @size - Int(result)
-  claim every at in 0..@size {
-    is_moved = result and at == (old self).position_of(key)
-    @entries[at].sender == (old @entries)[if is_moved { @size } else { at }].sender
-  }
 
   position = @find(key) else return false
   @entries[position].bits &= ~bits
@@ -173,6 +171,7 @@ pub fn Blocks.remove(edit self, key: Key, bits: u64) -> Bool {
   proof unlinking(
     first_buckets, first_entries, @buckets, @entries, @size, position, @heights, @seed,
   )
+  @siblings.remove(position)
   if position + 1 != @size {
     spec (buckets, entries) = (@buckets, @entries)
     redirect(
@@ -186,6 +185,8 @@ pub fn Blocks.remove(edit self, key: Key, bits: u64) -> Bool {
     )
     proof moving_last(buckets, entries, @buckets, @entries, @size, position, @heights, @seed)
     @entries[position] = @entries[@size - 1]
+    @siblings.remove(@size - 1)
+    @siblings.add(position, @entries[position].sender)
     @positions = proof_only(@positions.with_entry(@entries[position].key(), position))
     @heights = proof_only(@heights.with_item_at(position, @heights[@size - 1]))
   }
@@ -205,18 +206,20 @@ pub fn Blocks.remove(edit self, key: Key, bits: u64) -> Bool {
   true
 }
 
-// Frees all of one sender's entries. Nothing links those, so it has to read every entry.
+// Frees all of one sender's entries, in a time that doesn't depend on the others'.
 pub fn Blocks.remove_sender(edit self, sender: Slot) {
   claim @words(sender).size() == 0 and @changed_only(old self, sender)
 
-  for position in reverse 0..@size {
-    invariant position <= @size and @changed_only(old self, sender)
-    invariant every at in position..@size { @entries[at].sender != sender }
+  while @siblings.find(sender) is some(position) {
+    decreases @size
+    invariant @changed_only(old self, sender)
 
-    if @entries[position].sender == sender {
-      _ = @remove(@entries[position].key(), u64.max_value())
-    }
+    _ = @remove(@entries[position].key(), u64.max_value())
   }
+
+  prove every at in 0..@size { @siblings.sender_at(at) == @entries[at].sender }
+  prove every at in 0..@size { @entries[at].sender != sender }
+  prove count_in(@entries, @size, sender) == 0
 }
 
 pub fn Blocks.clear(edit self) {
@@ -231,6 +234,7 @@ pub fn Blocks.clear(edit self) {
     @buckets[bucket_of(@entries[position].key(), @seed, @buckets.size)] = 0
   }
 
+  @siblings.clear(@size)
   @size = 0
   @contents = proof_only(SpecMap<Slot, Words>())
 }

@@ -15,8 +15,8 @@ import ./schedule { Schedule }
 import ./senders { Senders, Slot, same_slots, slot_of }
 import ./snapshot { Counts, Header, Record, Writer, records_in, standing_in }
 import ./stragglers {
-  Stragglers, counting_on, finding, finding_sender, generation_count, growing_run, room_needs_a_gap,
-  standing_of, track_needs_a_gap,
+  Stragglers, counting_on, finding, finding_sender, generation_count, growing_run, room_is_bounded,
+  room_needs_a_gap, standing_of, track_needs_a_gap,
 }
 
 pub type BlockCount = blocks.BlockCount
@@ -384,6 +384,7 @@ pub fn Detector.save(self, now: MonotonicTime) -> List<u8> {
   claim snapshot.is_whole(result) and @is_saved_in(result)
 
   header = Header { schedule: @schedule.pause(now), early_rotations: @early_rotations }
+  proof room_is_bounded(@stragglers, @senders)
   var writer = Writer(header, @sender_count() + @straggler_blocks())
   @stragglers.save(@senders, edit writer)
   writer.finish()
@@ -399,6 +400,7 @@ fn Detector.pass_time(edit self, now: MonotonicTime) {
   claim @has_renewed_nothing(old self) and @stragglers.used() <= (old @stragglers).used()
   claim every sender: u64 { @has_spared(old self, sender) }
 
+  proof room_is_bounded(@stragglers, @senders)
   for _ in 0..@schedule.advance(now) {
     // The prover can find this by itself, but only in a long search.
     invariant @stragglers.used() <= (old @stragglers).used()

@@ -180,18 +180,24 @@ pub fn Generation.add(edit self, owner: Owner, edit form: Form, numbers: Run) {
   claim if share.blocks() == 0 or share.leads_to(numbers) { @size - old @size == room }
 
   if owner.row != no_row and form is not :tabled {
-    proof stretches.numbers_take_blocks(@lists[owner.row])
-    prove every n: u64 { share.holds(n) == @lists[owner.row].holds(n) }
+    proof share_is_list(self, owner)
     if @lists[owner.row].add(numbers) is some(added) {
       @size += added
+      proof changing_list(old self, self, owner.row)
+      proof share_is_list(self, owner)
+      prove @share(owner).holds(numbers.first)
       form = :listed
       return
     }
 
+    proof changing_list(old self, self, owner.row)
+    proof share_is_list(self, owner)
     prove every n: u64 { @share(owner).holds(n) == share.holds(n) }
     @move_to_table(owner)
   }
 
+  prove @changed_only(old self, owner) and @size == old @size and @list_in(owner.row) is none
+  prove every n: u64 { words_hold(@blocks.words(owner.slot), n) == share.holds(n) }
   proof if share.leads_to(numbers) { ends_in_block(@blocks, owner.slot, numbers.first - 1) }
   @size += add_to_table(edit @blocks, owner.slot, numbers)
   form = :tabled
@@ -330,16 +336,6 @@ pub fn Generation.drop_share(edit self, owner: Owner, edit form: Form) -> Int {
   before - @size
 }
 
-// Drops one of the owner's blocks from the table, and returns how many blocks that frees.
-pub fn Generation.drop_block(edit self, owner: Owner, block: u64) -> Int {
-  claim @changed_only(old self, owner) and result == old @size - @size >= 0
-  claim identical(@list_in(owner.row), (old self).list_in(owner.row))
-
-  freed = Int(@blocks.remove(Key { block, sender: owner.slot }, u64.max_value()))
-  @size -= freed
-  freed
-}
-
 fn Owner.key_of(self, number: u64) -> Key { Key { block: block_of(number), sender: @slot } }
 
 // Moving the whole list keeps a block from being counted in both forms.
@@ -364,14 +360,28 @@ fn Generation.move_to_table(edit self, owner: Owner) {
     invariant index == 0 or (0 < end <= 1 << 64 and list.holds(u64(end - 1)))
 
     proof if index > 0 { ends_in_block(@blocks, owner.slot, u64(end - 1)) }
-    _ = add_to_table(edit @blocks, owner.slot, @lists[owner.row].get(index))
+    stretch = @lists[owner.row].get(index)
+    spec shared = Int(index > 0 and (end - 1) / 64 == stretch.first / 64)
+    prove every block: u64 {
+      if words.has(block) { block <= stretch.first / 64 }
+    }
+
+    prove Int(words.has(stretch.first / 64)) == shared
+    prove list.blocks_of_first(index + 1) <= list.blocks()
+    _ = add_to_table(edit @blocks, owner.slot, stretch)
+    prove @blocks.words(owner.slot).size() == words.size() + stretch.blocks() - shared
+    prove list.holds(stretch.last)
   }
 
+  prove @blocks.size == old @blocks.size + list.blocks()
   prove every n: u64 { words_hold(@blocks.words(owner.slot), n) == list.holds(n) }
   @lists[owner.row].clear()
   proof changing_list(old self, self, owner.row)
   prove @list_in(owner.row) is none
   prove @share(owner).blocks() == list.blocks() == (old self).share(owner).blocks()
+  prove every n: u64 {
+    @share(owner).holds(n) == words_hold(@blocks.words(owner.slot), n)
+  }
 }
 
 // Returns how many entries that took.

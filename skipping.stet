@@ -2,9 +2,6 @@
 
 part of stragglers
 
-// A step of `drop_nearby` takes about as long as reading this many entries of a table in order.
-const entries_per_step = 256
-
 // The number becomes the sender's whole run, and all that was below it is forgotten.
 pub fn Stragglers.skip_to(edit self, edit senders: Senders, sender: Slot, number: u64) {
   proved require @is_ready(senders)
@@ -52,65 +49,18 @@ fn Stragglers.tail_block_count(self, senders: Senders, at: TrackNumber) -> Int {
   tail.block_count() - Int(@tracks[at].blocks > 0 and offset_of(tail.first) != 0)
 }
 
-// A table doesn't link a sender's blocks, which would slow every straggler down. So the only sure
-// way to find them is to read all of it, and that's left until the quicker ways have been tried.
 fn Stragglers.drop_written(edit self, at: TrackNumber) {
   proved require @is_consistent() and at < @track_count
   claim @has_dropped(old self, at) and @tracks[at].blocks == 0
 
   for position in 0..generation_count {
     invariant @has_dropped(old self, at)
+    invariant every other in 0..position { @shares(at)[other].blocks() == 0 }
 
-    if @tracks[at].forms[position] is :listed { @drop_share(at, position) }
-  }
-
-  @drop_nearby(at)
-  for position in 0..generation_count {
-    invariant @has_dropped(old self, at)
-    invariant @tracks[at].blocks == 0
-      or every other in 0..position { @shares(at)[other].blocks() == 0 }
-
-    if @tracks[at].blocks > 0 { @drop_share(at, position) }
+    @drop_share(at, position)
   }
 
   proof track_is_consistent(self, at)
-}
-
-// Looks for a sender's blocks where they usually are: on either side of its run, and below its top.
-// It gives up after about as long as reading the tables would take.
-fn Stragglers.drop_nearby(edit self, at: TrackNumber) {
-  proved require @is_consistent() and at < @track_count
-  claim @has_dropped(old self, at)
-
-  (run, top) = (@tracks[at].run, block_of(@tracks[at].top))
-  (first, last) = (block_of(run.first), block_of(run.last))
-  entries = @generations.sum(generation => generation.blocks.size)
-  for step in 0..u64(entries.ceil_div(entries_per_step)) {
-    invariant @has_dropped(old self, at)
-
-    if @tracks[at].blocks == 0 { return }
-
-    if step <= first { @drop_block(at, first - step) }
-    if last + 2 * step <= top {
-      @drop_block(at, last + step)
-      @drop_block(at, top - step)
-    }
-  }
-}
-
-// Drops one of a sender's blocks from each table that has it.
-fn Stragglers.drop_block(edit self, at: TrackNumber, block: u64) {
-  proved require @is_consistent() and at < @track_count
-  claim @has_dropped(old self, at)
-
-  for position in 0..generation_count {
-    if @tracks[at].forms[position] is not :tabled { continue }
-
-    spec earlier = self
-    proof track_is_consistent(self, at)
-    @tracks[at].blocks -= u32(@generations[position].drop_block(@tracks[at].owner(), block))
-    proof changing_share(earlier, self, at, position)
-  }
 }
 
 fn Stragglers.drop_share(edit self, at: TrackNumber, position: Position) {

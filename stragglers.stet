@@ -242,20 +242,50 @@ inline fn Stragglers.open_gap(
 
   at = @start_track(edit senders, sender, run)
   spec (started, started_senders) = (self, senders)
+  @add_first_straggler(edit senders, at, number)
+  proof editing(started, started_senders, self, senders, at)
+  prove @is_valid(senders)
+}
+
+inline fn Stragglers.add_first_straggler(
+  edit self,
+  edit senders: Senders,
+  at: TrackNumber,
+  number: u64,
+) {
+  spec track = (old self).track(at)
+  spec before = (old self).ledger(old senders, at)
+
+  proved require @is_valid(senders) and @used() < @generation_size and at < @track_count
+  proved require track.blocks == 0 and not track.has_tail and track.top == track.run.last
+  proved require number + 1 < track.run.first or track.run.last + 1 < number
+  claim @has_edited(senders, old self, old senders, at) and @used() <= (old self).used() + 1
+  claim @ledger(senders, at).is_sound(@current)
+    and @ledger(senders, at).has_accepted(before, number)
+  claim @tracks[at].blocks > 0 or @tracks[at].has_tail
+
   proof ledgers.stragglers_take_blocks(@shares(at))
   proof track_is_valid(self, senders, at)
-  if number > run.last {
+  if number > @tracks[at].run.last {
     @start_tail(edit senders, at, number - 1, number)
     @tail_blocks += 1
-    proof marking(started, self, at)
+    proof marking(old self, self, at)
+    prove senders.changed_only_next(old senders, track.sender)
+    prove identical(@ledger(senders, at), Ledger {
+      ..before,
+      top: number - 1,
+      has_tail: true,
+      next: number +% 1,
+    })
+
+    proof ledgers.opening_gap(before, @ledger(senders, at), @current, number)
   } else {
     _ = @write(at, Run.only(number))
-    proof ledgers.writing(started.written(at), @written(at), @current, Run.only(number))
+    proof ledgers.writing((old self).written(at), @written(at), @current, Run.only(number))
+    proof track_is_consistent(self, at)
+    prove @ledger(senders, at).is_sound(@current)
+    prove @ledger(senders, at).has_accepted(before, number)
   }
-
-  prove @ledger(senders, at).is_sound(@current)
-  prove @ledger(senders, at).has_accepted(started.ledger(started_senders, at), number)
-  proof editing(started, started_senders, self, senders, at)
 }
 
 fn Stragglers.accept_tracked(edit self, edit senders: Senders, at: TrackNumber, number: u64) {

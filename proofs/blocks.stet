@@ -68,6 +68,14 @@ spec fn has_counts(entries: [Entry], size: Int, contents: SpecMap<Slot, Words>) 
   }
 }
 
+spec fn has_siblings(entries: [Entry], size: Int, siblings: Siblings) -> Bool {
+  opaque
+
+  size <= entries.size and every at: Int {
+    siblings.sender_at(at) == if 0 <= at < size { Int(entries[at].sender) } else { nobody }
+  }
+}
+
 // The link is the end, or leads to an entry that belongs in this bucket.
 spec fn is_in_chain(entries: [Entry], live: Live, seed: u64, bucket: Int, link: Int) -> Bool {
   link == 0

@@ -111,7 +111,7 @@ proof fn adding(
   new_places: [Place],
   new_firsts: Firsts,
   chain: Int,
-  link: Int,
+  link: Link,
 ) {
   spec first = first_in(firsts, chain)
   spec next = node_of(nodes, first).next
@@ -131,15 +131,12 @@ proof fn adding(
     }
   }
 
-  require every other: Int {
-    first_in(new_firsts, other)
-      == if other == chain and first == 0 { link } else { first_in(firsts, other) }
-  }
+  require identical(new_firsts, if first == 0 { firsts.with_entry(chain, link) } else { firsts })
 
   claim is_linked(new_nodes, new_places, new_firsts)
 
   prove firsts_belong(new_nodes, new_places, new_firsts)
-  prove firsts_are_highest(new_nodes, new_places, new_firsts)
+  prove firsts_are_highest(new_nodes, new_places, new_firsts) by { cases first == 0 }
   prove links_descend(new_nodes, new_places)
   prove links_return(new_nodes, new_places)
   prove links_skip_nothing(new_nodes, new_places)
@@ -165,10 +162,10 @@ proof fn removing(
       and now.next == (if at + 1 == gone.previous { gone.next } else { was.next })
   }
 
-  require every other: Int {
-    first_in(new_firsts, other)
-      == if other == chain and gone.previous == 0 { gone.next } else { first_in(firsts, other) }
-  }
+  require identical(
+    new_firsts,
+    if gone.previous == 0 { firsts.with_entry(chain, gone.next) } else { firsts },
+  )
 
   claim is_linked(new_nodes, new_places, new_firsts)
 

@@ -272,6 +272,17 @@ pub proof fn writing(before: Ledger, after: Ledger, current: Int, numbers: Run) 
   claim after.shares[current].holds(numbers.last) and blocks_in(after.shares) > 0
 }
 
+// A sender's first straggler is above its run, and is a tail by itself.
+pub proof fn opening_gap(before: Ledger, after: Ledger, current: Int, number: u64) {
+  require before.is_sound(current), not before.has_tail, blocks_in(before.shares) == 0
+  require before.top == before.run.last, before.run.last + 1 < number
+  require identical(after, Ledger { ..before, top: number - 1, has_tail: true, next: number +% 1 })
+  claim after.is_sound(current) and after.has_accepted(before, number) and after.tail_blocks() == 1
+
+  stragglers_take_blocks(before.shares)
+  prove after.tail_end() == number
+}
+
 pub proof fn absorbing(before: Ledger, after: Ledger, position: Int) {
   require 0 <= position < before.shares.size,
     are_disjoint(before.shares),

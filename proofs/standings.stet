@@ -402,6 +402,22 @@ pub proof fn track_needs_a_gap(stragglers: Stragglers, senders: Senders, sender:
   }
 }
 
+pub proof fn room_is_bounded(stragglers: Stragglers, senders: Senders) {
+  require stragglers.is_valid(senders), stragglers.used() <= stragglers.generation_size
+  claim 0
+    <= stragglers.used()
+    <= stragglers.blocks()
+    <= generation_count * stragglers.generation_size
+
+  unfold stragglers.is_valid(senders)
+  unfold stragglers.is_consistent()
+  prove every tail in stragglers.tails(senders) { tail >= 0 }
+  prove stragglers.tail_blocks >= 0
+  prove every position in 0..generation_count {
+    0 <= stragglers.generations[position].size <= stragglers.generation_size
+  }
+}
+
 // With no track, no room is taken.
 pub proof fn room_needs_a_gap(stragglers: Stragglers, senders: Senders) {
   require stragglers.is_ready(senders), every slot: Slot { stragglers.is_unbroken(senders, slot) }
