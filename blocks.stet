@@ -217,8 +217,6 @@ pub fn Blocks.remove_sender(edit self, sender: Slot) {
     _ = @remove(@entries[position].key(), u64.max_value())
   }
 
-  prove every at in 0..@size { @siblings.sender_at(at) == @entries[at].sender }
-  prove every at in 0..@size { @entries[at].sender != sender }
   prove count_in(@entries, @size, sender) == 0
 }
 

@@ -184,15 +184,12 @@ pub fn Generation.add(edit self, owner: Owner, edit form: Form, numbers: Run) {
     if @lists[owner.row].add(numbers) is some(added) {
       @size += added
       proof changing_list(old self, self, owner.row)
-      proof share_is_list(self, owner)
-      prove @share(owner).holds(numbers.first)
       form = :listed
       return
     }
 
     proof changing_list(old self, self, owner.row)
     proof share_is_list(self, owner)
-    prove every n: u64 { @share(owner).holds(n) == share.holds(n) }
     @move_to_table(owner)
   }
 
@@ -373,15 +370,9 @@ fn Generation.move_to_table(edit self, owner: Owner) {
     prove list.holds(stretch.last)
   }
 
-  prove @blocks.size == old @blocks.size + list.blocks()
-  prove every n: u64 { words_hold(@blocks.words(owner.slot), n) == list.holds(n) }
   @lists[owner.row].clear()
   proof changing_list(old self, self, owner.row)
   prove @list_in(owner.row) is none
-  prove @share(owner).blocks() == list.blocks() == (old self).share(owner).blocks()
-  prove every n: u64 {
-    @share(owner).holds(n) == words_hold(@blocks.words(owner.slot), n)
-  }
 }
 
 // Returns how many entries that took.
@@ -449,7 +440,6 @@ fn Generation.remove_stretch(edit self, owner: Owner, edit form: Form, number: u
   (stretch, freed) = try @lists[owner.row].remove(number)
   @size -= freed
   proof changing_list(old self, self, owner.row)
-  proof share_is_list(self, owner)
   if @lists[owner.row].is_empty() { form = :absent }
   stretch
 }

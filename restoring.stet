@@ -46,7 +46,6 @@ fn Stragglers.restore_block(edit self, edit senders: Senders, saved: SavedBlock)
   at = @track_for(edit senders, slot)
   @write_bits(proof_only(senders), at, @position_of(saved.age), saved.block, saved.bits)
   proof same_slots(old senders, senders)
-  prove slot_of(senders, saved.sender) == slot
 
   prove every sender: u64 {
     every n: u64 {

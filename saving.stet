@@ -35,12 +35,6 @@ fn Stragglers.save_runs(self, senders: Senders, edit writer: Writer) {
       has_forgotten: @has_forgotten(senders, slot),
     }
 
-    proof slot_is_valid(self, senders, slot)
-    prove every n: u64 {
-      @holds(senders, slot, n)
-        or @standing(senders, slot, n) == standing_by(saved.run, saved.has_forgotten, n)
-    }
-
     writer.add(:run(saved))
   }
 }
@@ -184,10 +178,7 @@ fn Stragglers.saved_block(
   proof waiting(self, senders, at, position)
   track = @tracks[at]
   var bits = @generations[position].bits(track.owner(), track.forms[position], block)
-  if @tail_in(senders, at, position) is some(tail) {
-    proof runs.joining_bits(block, bits, tail.overlap(block))
-    bits |= tail.overlap(block)
-  }
+  if @tail_in(senders, at, position) is some(tail) { bits |= tail.overlap(block) }
 
   age = (@current + generation_count - position) % generation_count
   SavedBlock { sender: senders.sender(track.sender), age, block, bits }

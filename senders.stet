@@ -327,7 +327,6 @@ inline fn Senders.search(self, sender: u64) -> Size {
   prove @seats[vacant].is_vacant
   var slot = @home_of(sender)
   spec home = home_in(@seats.size, @seed, sender)
-  prove slot == home
   proof searching(@seats, @seed, sender)
   @prefetch_after(slot)
   while @entries[slot].load_le64(sender_at) != sender and @state(slot) != 0 {

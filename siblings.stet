@@ -44,7 +44,6 @@ pub fn Siblings.find(self, sender: Slot) -> Size? {
     every position: Int { @sender_at(position) != sender }
   }
 
-  proof firsts_are_members(@by_sender)
   first = @first_of(sender)
   if first == 0 { none } else { Size(first - 1) }
 }
@@ -57,7 +56,6 @@ pub fn Siblings.add(edit self, position: Size, sender: Slot) {
     @sender_at(at) == if at == position { Int(sender) } else { (old self).sender_at(at) }
   }
 
-  proof firsts_are_members(@by_sender)
   first = @first_of(sender)
   @by_sender.add(proof_only(sender), first, position, sender)
   if first == 0 { @firsts.add(position, sender) }
@@ -70,7 +68,6 @@ pub fn Siblings.remove(edit self, position: Size) {
     @sender_at(at) == if at == position { nobody } else { (old self).sender_at(at) }
   }
 
-  proof firsts_are_members(@by_sender)
   sender = @by_sender.label(position)
   new_first = @by_sender.remove(position) else return
   proof firsts_are_members(@by_sender)
@@ -141,7 +138,6 @@ fn Firsts.remove(edit self, position: Size) {
     @sender_at(at) == if at == position { nobody } else { (old self).sender_at(at) }
   }
 
-  proof firsts_are_members(@by_bucket)
   bucket = bucket_of(@by_bucket.label(position), @seed, @buckets.size)
   if @by_bucket.remove(position) is some(new_first) { @buckets[bucket] = new_first }
 }

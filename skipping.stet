@@ -11,8 +11,6 @@ pub fn Stragglers.skip_to(edit self, edit senders: Senders, sender: Slot, number
   proof slots_are_linked(self, senders)
   if senders.has_track(sender) { @drop_track(edit senders, senders.track(sender)) }
 
-  prove @is_ready(senders)
-  prove @has_shed(senders, old self, old senders, sender)
   spec untracked = senders
   senders.set_run(sender, Run.only(number), has_forgotten: true)
   proof replacing_run(self, untracked, senders, sender)
@@ -33,10 +31,8 @@ fn Stragglers.drop_track(edit self, edit senders: Senders, at: TrackNumber) {
   proof marking(old self, self, at)
   @drop_written(at)
   proof editing(old self, senders, self, senders, at)
-  prove @blocks() <= (old self).blocks()
   @end_track(edit senders, at)
   prove @is_ready(senders)
-  prove has_no_track(senders, sender)
 }
 
 // The room that a sender's tail has taken. Unless nothing is written, it shares the top's block.

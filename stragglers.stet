@@ -147,8 +147,10 @@ pub fn Stragglers.highest(self, senders: Senders, sender: Slot) -> u64 {
     if n > result { @standing(senders, sender, n) is :unseen }
   }
 
+  // The slot leads to a sound ledger, whose tail ends at its highest number.
   proof slot_is_valid(self, senders, sender)
   if senders.has_track(sender) {
+    // Without this, the prover has to search all that makes the stragglers valid.
     proof track_is_valid(self, senders, senders.track(sender))
     proof ledgers.tail_end_is_highest(@ledger(senders, senders.track(sender)), @current)
     track = @tracks[senders.track(sender)]
@@ -270,19 +272,10 @@ inline fn Stragglers.add_first_straggler(
     @start_tail(edit senders, at, number - 1, number)
     @tail_blocks += 1
     proof marking(old self, self, at)
-    prove senders.changed_only_next(old senders, track.sender)
-    prove identical(@ledger(senders, at), Ledger {
-      ..before,
-      top: number - 1,
-      has_tail: true,
-      next: number +% 1,
-    })
-
     proof ledgers.opening_gap(before, @ledger(senders, at), @current, number)
   } else {
     _ = @write(at, Run.only(number))
     proof ledgers.writing((old self).written(at), @written(at), @current, Run.only(number))
-    proof track_is_consistent(self, at)
     prove @ledger(senders, at).is_sound(@current)
     prove @ledger(senders, at).has_accepted(before, number)
   }
@@ -313,7 +306,6 @@ fn Stragglers.accept_tracked(edit self, edit senders: Senders, at: TrackNumber, 
     @add_straggler(edit senders, at, number)
   }
 
-  prove senders.changed_only_next(old senders, (old @tracks)[at].sender)
   prove @has_added(senders, settled, old senders, at, number)
   prove @ledger(senders, at).has_accepted((old self).ledger(old senders, at), number)
   proof editing(old self, old senders, self, senders, at)
@@ -480,11 +472,9 @@ fn Stragglers.close_tails(edit self, edit senders: Senders) {
   }
 
   for at in 0..@track_count {
-    invariant every slot: Slot {
-      has_no_track(senders, slot) == has_no_track(old senders, slot)
-    }
-
     invariant @is_ready(senders) and @knows_the_same(senders, old self, old senders)
+
+    // No track ends, and those that have been visited have no tail.
     invariant @track_count == old @track_count
       and every other in 0..Int(at) { not @tracks[other].has_tail }
 
@@ -506,7 +496,6 @@ inline fn Stragglers.close_tail(edit self, edit senders: Senders, at: TrackNumbe
   // A short tail behind a lone gap isn't worth a row.
   if (senders.next(@tracks[at].sender) -% 1) - @tracks[at].top > 64 { @give_row(at) }
   proof editing(old self, senders, self, senders, at)
-  prove @is_ready(senders)
   @settle(senders, at)
   spec settled = self
   proof track_is_valid(self, senders, at)
@@ -728,7 +717,7 @@ fn Stragglers.end_track(edit self, edit senders: Senders, at: TrackNumber) {
 
   proved require at < @track_count and @is_valid_but(senders, at)
   proved require track.blocks == 0 and track.run.first <= track.run.last
-  claim @has_ended(senders, old self, old senders, at)
+  claim @has_ended(senders, old self, old senders, at) and has_no_track(senders, track.sender)
 
   proof has_room_for_row(self, at)
   proof track_is_linked(self, senders, at)

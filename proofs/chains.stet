@@ -135,8 +135,9 @@ proof fn adding(
 
   claim is_linked(new_nodes, new_places, new_firsts)
 
+  // The five parts are quicker to prove one at a time.
   prove firsts_belong(new_nodes, new_places, new_firsts)
-  prove firsts_are_highest(new_nodes, new_places, new_firsts) by { cases first == 0 }
+  prove firsts_are_highest(new_nodes, new_places, new_firsts)
   prove links_descend(new_nodes, new_places)
   prove links_return(new_nodes, new_places)
   prove links_skip_nothing(new_nodes, new_places)
@@ -169,6 +170,7 @@ proof fn removing(
 
   claim is_linked(new_nodes, new_places, new_firsts)
 
+  // The five parts are quicker to prove one at a time.
   prove firsts_belong(new_nodes, new_places, new_firsts)
   prove firsts_are_highest(new_nodes, new_places, new_firsts)
   prove links_descend(new_nodes, new_places)

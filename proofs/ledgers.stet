@@ -278,9 +278,6 @@ pub proof fn opening_gap(before: Ledger, after: Ledger, current: Int, number: u6
   require before.top == before.run.last, before.run.last + 1 < number
   require identical(after, Ledger { ..before, top: number - 1, has_tail: true, next: number +% 1 })
   claim after.is_sound(current) and after.has_accepted(before, number) and after.tail_blocks() == 1
-
-  stragglers_take_blocks(before.shares)
-  prove after.tail_end() == number
 }
 
 pub proof fn absorbing(before: Ledger, after: Ledger, position: Int) {

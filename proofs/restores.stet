@@ -104,10 +104,4 @@ proof fn seating(
   }
 
   prove stragglers.tails(senders) == stragglers.tails(old_senders)
-  prove every other: Slot {
-    every n: u64 {
-      other == slot
-        or stragglers.standing(senders, other, n) == stragglers.standing(old_senders, other, n)
-    }
-  }
 }

@@ -169,8 +169,6 @@ proof fn fading(before: Stragglers, after: Stragglers, senders: Senders) {
     and after.has_no_tails()
     and after.has_faded(senders, before, senders)
 
-  prove after.is_linked(senders)
-
   slots_are_linked(after, senders)
   prove after.has_no_tails()
   prove every at in 0..Int(after.track_count) { after.ledger(senders, at).is_sound(after.current) }
@@ -181,7 +179,6 @@ proof fn fading(before: Stragglers, after: Stragglers, senders: Senders) {
     }
   } by {
     prove identical(before.ledger(senders, at), before.written(at))
-    prove identical(after.ledger(senders, at), after.written(at))
   }
 }
 

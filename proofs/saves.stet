@@ -126,7 +126,6 @@ proof fn saving_all(stragglers: Stragglers, senders: Senders, with_runs: Writer,
   } by {
     slot = slot_of(senders, sender)
     if stragglers.holds(senders, slot, n) and senders.seats[slot].track is some(at) {
-      unfold stragglers.is_valid(senders)
       slots_are_linked(stragglers, senders)
       prove any position in 0..generation_count {
         stragglers.is_waiting(senders, at, position, n)

@@ -531,14 +531,12 @@ proof fn tracks_take_blocks(stragglers: Stragglers, senders: Senders) {
   claim stragglers.track_count
     <= stragglers.used() + (generation_count - 1) * stragglers.generation_size
 
-  unfold stragglers.is_valid(senders)
   unfold stragglers.is_consistent()
   (a, b, c, d) =
     (stragglers.sizes(0), stragglers.sizes(1), stragglers.sizes(2), stragglers.sizes(3))
   tails = stragglers.tails(senders)
   prove every at in 0..tails.size { a[at] + b[at] + c[at] + d[at] + tails[at] > 0 } by {
     track_is_valid(stragglers, senders, at)
-    prove blocks_in(stragglers.shares(at)) == a[at] + b[at] + c[at] + d[at]
   }
 
   adding_columns(a, b, c, d, tails)
