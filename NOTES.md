@@ -36,7 +36,8 @@ None.
     restore.
 15. Skipping ahead gives back all the room of the sender's stragglers at once, takes none, and never
     causes an early rotation. Apart from the time that passes, it takes nothing from another sender.
-16. A longer skip takes no more time.
+16. The total time of skips grows in step with the stragglers that they drop, however scattered
+    those are, and whatever other senders hold. A longer skip takes no more time.
 17. A program that uses the package can be released, with no extra step by its author. Its release
     proves the package's claims again, so none of those proofs may need a long search.
 

@@ -179,7 +179,8 @@ generations. When a gap closes, the run absorbs the stragglers behind it and fre
 Nearly every message is its sender's next, and is accepted by counting on in that table. That holds
 behind a gap too, where those numbers are the sender's tail, and are written to the generation
 later, all at once. A generation keeps a busy sender's stragglers as a short list of unbroken
-stretches, and any others in a hash table of blocks. Its size is counted in blocks either way.
+stretches, and any others in a hash table of blocks, where each sender's are linked so that a skip
+can find them. Its size is counted in blocks either way.
 
 The oldest generation is cleared every third of the window, or early when the current one is full.
 Its senders' runs then move up past the gaps that never closed, and what's left behind is too old.
@@ -200,8 +201,8 @@ system refuses that much, the program stops there.
 
 bench/busy.stet is a busy consumer's stream: 200 million deliveries from a million senders, in
 bursts, with some repeated, late or lost. It takes **22 ns a delivery**, or about 17 if the caller
-prefetches 32 messages ahead. Its detector allocates 37 MB and uses about 28, which varies from 26
-to 34 with where the system puts huge pages.
+prefetches 32 messages ahead. Its detector allocates 40 MB and uses about 30, which varies by a few
+MB with where the system puts huge pages.
 
 These times are from bench/main.stet, with each message from a random sender:
 
@@ -226,7 +227,7 @@ three each all skip in about a quarter of a second.
 
 A snapshot takes 48 bytes, plus 25 for each sender and 25 for each straggler block. It's all that
 saving allocates, and restoring allocates only the detector. A million senders are saved in about
-20 ms and restored in about 40, however long their runs, or in 200 and 300 if each has a gap open.
+20 ms and restored in about 40, however long their runs, or in 200 and 400 if each has a gap open.
 Saving reads the whole table of senders, so its time grows with `max_senders`.
 
 ## What's proved
@@ -300,6 +301,7 @@ The proofs say what a rotation may do, but not how much it forgets of a sender w
   unless its sender skips ahead first.
 - "Too old" is only said of a sender that has really had a number forgotten.
 - A skip leaves other senders' stragglers in their generations, so their gaps stay open as long.
+- The time of many skips grows in step with the stragglers that they drop.
 - A message that's next in order for a sender with no gap never clears a generation early.
 - `sender_count()` is the number of senders that have been accepted, and no answer depends on
   `seed`.
@@ -309,7 +311,7 @@ The proofs say what a rotation may do, but not how much it forgets of a sender w
 Nor do they say when a restore succeeds, or what it keeps besides the verdicts. So these are only
 tested too:
 
-- A snapshot that `save` wrote is never called damaged, and the old options always fit.
+- An undamaged snapshot is restored just when it fits, and the old options always fit.
 - Each straggler keeps its generation, and the schedule and the counts carry on. So with the same
   options, a restored detector gives every later answer that the saved one would have.
 - A snapshot's size, that another version is refused, and that a forged `early_rotations` is never
@@ -321,6 +323,12 @@ clock jumps, room for up to 300 senders with any ids, and windows from a microse
 Some has strays and a limit on leaps, and is also checked against a twin that never sees what's
 refused. Some has jumps and skips. Some has restarts, with new seeds, clocks and options.
 tests/forgeries.tests carries on from forged snapshots, and tests/crashes.tests from old ones.
-test/scale.stet, test/restarts.stet and test/skips.stet run a million senders. test/busy.stet checks
-the answers to the start of the benchmark's stream, with restarts and without, against those from
-before the package was tuned. The sizes and times above were measured by hand.
+test/scale.stet, test/restarts.stet and test/skips.stet run a million senders, and test/fleets.stet
+times the skips of whole fleets. test/busy.stet checks the answers to the start of the benchmark's
+stream, with restarts and without, against those from before the package was tuned. The sizes and
+times above were measured by hand.
+
+A user's release proves the package's claims again. slow/release.sh releases this page's two
+programs, and one that makes every call, in new projects with an empty cache. It takes a few
+minutes, so run it by hand after changing the code or its proofs. test/proofs.sh checks that no
+proof has had to be saved from a long search, since a user's project doesn't get those.
