@@ -4,18 +4,23 @@
 None.
 
 ## Rules that must always hold
-1. A message that has been accepted, or called too old, is never called new again. That lasts
-   through any saves and restores, with any options, for all that came before the save.
+1. A message is never called new once it has been accepted or called too old, or its sender has
+   skipped past it. That lasts through any saves and restores, with any options, for all that came
+   before the save.
 2. A message is called a duplicate only if it was really accepted before, by this detector or by
-   one that it was restored from.
+   one that it was restored from. So no two senders are ever confused.
 3. "Too old" is only said when something was really forgotten. A number higher than any that was
-   accepted from its sender is new or refused, and never too old.
+   accepted from its sender is new or refused, and never too old. A sender's run never expires
+   while that sender has no gap.
 4. A late message is still accepted until the window has passed since it was overtaken, unless
    stragglers fill a generation or its sender skips ahead. The time from a save to its restore
    doesn't count, and if a restore has changed the window since, it's the shortest that it has been.
-5. Memory is fixed when the detector is made, whatever arrives later.
-6. A sender whose numbers come in order takes no room among the stragglers, and closing a gap gives
-   back the room of the numbers that waited behind it.
+5. Memory is fixed when the detector is made, whatever arrives later. Saving and restoring need only
+   a small fixed amount more, besides the snapshot. That takes at most 256 bytes, plus 32 for each
+   sender and 32 for each straggler block.
+6. A sender whose numbers come in order takes no room among the stragglers. Closing a gap gives back
+   the room of the numbers that waited behind it, and skipping ahead at once gives back all of its
+   sender's.
 7. A message is refused as too far ahead just when its number is more than `max_leap` above the
    highest accepted from its sender, whether that's in the run or behind a gap. One that's received
    as a skip never is.
@@ -27,18 +32,14 @@ None.
 11. A snapshot that's cut short, added to or changed in any one byte is always refused as damaged,
     whatever the options. No bytes make restoring, or a later call, crash. A restore always ends,
     but is only sure to be quick with a seed that the snapshot's forger doesn't know.
-12. A snapshot takes at most 256 bytes, plus 32 for each sender and 32 for each straggler block.
-    Saving and restoring need only a small fixed amount of memory besides it and the detector.
-13. A skip is an ordinary receive for an unknown sender, a number that isn't above its sender's
+12. A skip is an ordinary receive for an unknown sender, a number that isn't above its sender's
     highest, and the next number of a sender with no stragglers. With any other it's new, and the
     sender skips ahead. Time passes before that's decided.
-14. Once a sender has skipped ahead, none of its lower numbers is ever new, even after a save and a
-    restore.
-15. Skipping ahead gives back all the room of the sender's stragglers at once, takes none, and never
-    causes an early rotation. Apart from the time that passes, it takes nothing from another sender.
-16. The total time of skips grows in step with the stragglers that they drop, however scattered
+13. Skipping ahead takes no room, and never causes an early rotation. Apart from the time that
+    passes, it takes nothing from another sender.
+14. The total time of skips grows in step with the stragglers that they drop, however scattered
     those are, and whatever other senders hold. A longer skip takes no more time.
-17. A program that uses the package can be released, with no extra step by its author. Its release
+15. A program that uses the package can be released, with no extra step by its author. Its release
     proves the package's claims again, so none of those proofs may need a long search.
 
 ## Other rules
@@ -49,28 +50,16 @@ None.
   after the peek has to remember that itself, since the message can be new again.
 - There's no quota of stragglers for each sender. The generations are shared, so 16,384 scattered
   numbers from one sender close every open gap at the default size.
-- The time is the consumer's own clock when a message arrives, and is trusted. One time far in the
-  future closes every gap.
-- `seed` is optional, and 0 if it's left out. The package reads no random numbers itself.
-- A sender's id is kept whole, and never as a fingerprint, so no two senders are ever confused.
-- An unbroken run never expires, however long its sender is silent.
 - Until one of a sender's stragglers is forgotten, or it skips ahead, unseen numbers below its run
   are new. After that they're too old.
-- When a run moves past a gap, the run that it leaves is too old, even a part that has just arrived.
-- Skipping ahead makes every lower number too old, even an accepted one just below the skip's.
-- Each early rotation takes up to a third of the window from every gap that's open, whoever's it is.
 - Numbers don't wrap: 0 doesn't follow the largest `u64`.
-- A time that's earlier than one already given counts as no time passing. So after a time far in
-  the future, generations rotate only when they fill.
-- After an early rotation, the next period starts at the time given to that call, even if a later
-  one was given before. It never starts before the period that it replaces.
 - Time passes only in `receive` and `receive_skip`, even one that fails. So what `peek` calls new or
   a duplicate may be too old by the next of those.
-- The time given to `save` is trusted too. If it's earlier than one already given, the restored
-  detector waits that much longer for its next rotation, as the saved one would have.
-- A restore compares periods, and not windows. Two windows that round up to the same third keep the
-  schedule, and any rotation that's due.
-- The senders in a snapshot are in an order that depends on the seed, so two detectors that know the
-  same may save different bytes.
+- Times are trusted, and one that's earlier than a time already given counts as no time passing. So
+  one time far in the future closes every gap, and generations then rotate only when they fill. If
+  `save` is given an earlier time, the restored detector waits that much longer for its next
+  rotation, as the saved one would have.
+- After an early rotation, the next period starts at the time given to that call, even if a later
+  one was given before. It never starts before the period that it replaces.
 - A snapshot that counts 2^62 early rotations or more is damaged. No detector lives that long, and a
   forged count could otherwise overflow in a later call.

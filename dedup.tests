@@ -112,7 +112,7 @@ test "a forgotten straggler below the run closes only what's below the run" {
   expect detector.send([5, 9, 10, 12, 11], 40s) == "too_old too_old duplicate new new"
 }
 
-test "an unbroken run never expires, even when another sender's stragglers do" {
+test "a run never expires while its sender has no gap, even when another sender's stragglers do" {
   var detector = small()
   expect detector.send([5, 6]) == "new new"
   expect detector.receive(2, 1, at(0s)) == :new and detector.receive(2, 9, at(0s)) == :new

@@ -14,7 +14,7 @@ const deliveries: List<(Duration, Payment)> = [
   (4s, Payment { till: 9, receipt: 801, cents: 990 }),
   (5s, Payment { till: 9, receipt: 803, cents: 150 }),
   (300s, Payment { till: 9, receipt: 802, cents: 700 }),  // Its gap was given up long ago.
-  (301s, Payment { till: 7, receipt: 3, cents: 1200 }),   // An unbroken run never expires.
+  (301s, Payment { till: 7, receipt: 3, cents: 1200 }),   // With no gap, a run never expires.
 ]
 
 fn main() {
