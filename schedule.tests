@@ -1,4 +1,4 @@
-fn at(time: Duration) -> MonotonicTime { MonotonicTime.distant_past() + 24h + time }
+import ./tests/helpers { at }
 
 fn started() -> Schedule {
   var schedule = Schedule(30s)

@@ -1,6 +1,7 @@
 // What a consumer with a limit on leaps sees when it crashes, and restores its last snapshot.
 
 import dedup { Detector, Options, TooFarAhead }
+import ./helpers { after, at }
 
 // README.md's figures.
 const options = Options { max_senders: 1, window: 30s, max_leap: 100_000 }
@@ -8,17 +9,10 @@ const messages_per_second = 100
 const longest_unsaved = 5m
 const longest_outage = 5m
 
-const now = MonotonicTime.distant_past() + 24h
-
-// A detector that has accepted 1 from sender 1.
-fn started(chosen: Options) -> Detector {
-  var detector = Detector(chosen)
-  expect detector.receive(1, 1, now) == :new
-  detector
-}
+const now = at(0s)
 
 test "with README.md's figures, a good sender carries on after the worst crash" {
-  var detector = Detector.restore(started(options).save(now), options, now)
+  var detector = Detector.restore(after([1], options).save(now), options, now)
   used = messages_per_second * (longest_unsaved + longest_outage).seconds()
   expect detector.receive(1, u64(1 + used + 1), now) == :new
 }
@@ -31,7 +25,7 @@ test "a good sender is refused just when it has outrun the last snapshot's highe
   limit: u8,
 ) {
   chosen = Options { ..options, max_leap: u64(limit) + 1 }
-  var detector = started(chosen), bytes = detector.save(now)
+  var detector = after([1], chosen), bytes = detector.save(now)
   var used: u64 = 1, highest: u64 = 1, saved_highest: u64 = 1
   for event in events {
     match event {
@@ -54,7 +48,7 @@ test "a good sender is refused just when it has outrun the last snapshot's highe
 }
 
 test "a higher limit lets a sender back in, and can then be lowered again" {
-  bytes = started(options).save(now)
+  bytes = after([1], options).save(now)
   var same = Detector.restore(bytes, options, now)
   expect same.receive(1, 120_001, now) fails TooFarAhead { highest: 1, .. }
 
@@ -67,7 +61,7 @@ test "a higher limit lets a sender back in, and can then be lowered again" {
 }
 
 test "a skip since the save is forgotten, and its sender is let back in with no limit" {
-  var crashed = started(options)
+  var crashed = after([1], options)
   bytes = crashed.save(now)
   target: u64 = 1 << 60
   expect crashed.receive_skip(1, target, now) == :new

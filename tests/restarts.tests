@@ -1,29 +1,17 @@
 // What a consumer sees when it saves a detector and restores it.
 
 import dedup { DamagedSnapshot, Detector, DoesNotFit, Options, TooFarAhead, TooManySenders }
+import ./helpers { after, at, send }
+import ./traffic
 
 const options = Options { max_senders: 2, window: 30s }
-
-fn at(time: Duration) -> MonotonicTime { MonotonicTime.distant_past() + 24h + time }
-
-// Returns the verdicts' names.
-fn send(edit detector: Detector, numbers: [u64], time: Duration, sender: u64 = 1) -> Text {
-  numbers.map(number => detector.receive(sender, number, at(time)).name).join(" ")
-}
-
-// A detector that has accepted these numbers from sender 1.
-fn after(numbers: [u64], chosen: Options = options) -> Detector {
-  var detector = Detector(chosen)
-  for number in numbers { expect detector.receive(1, number, at(0s)) == :new }
-  detector
-}
 
 fn restored(bytes: [u8], chosen: Options = options, time: Duration = 1000s) -> Detector {
   Detector.restore(bytes, Options { ..chosen, seed: 99 }, at(time))
 }
 
 test "a restored detector has the run and the stragglers, and the saved one is as it was" {
-  saved = after([1, 2, 3, 5])
+  saved = after([1, 2, 3, 5], options)
   var detector = restored(saved.save(at(0s)))
   expect detector.sender_count() == 1 and detector.straggler_blocks() == 1
   expect send(edit detector, [2, 5, 4], 1000s) == "duplicate duplicate new"
@@ -31,7 +19,7 @@ test "a restored detector has the run and the stragglers, and the saved one is a
 }
 
 test "a gap has as long left at the restore as it had at the save" {
-  bytes = after([1, 3]).save(at(25s))
+  bytes = after([1, 3], options).save(at(25s))
 
   // The last of these is the earliest time that there is.
   time = each(1s, 1000s, -24h)
@@ -42,12 +30,12 @@ test "a gap has as long left at the restore as it had at the save" {
 
 test "a rotation that was due is still due" {
   time = each(1000s, -24h)
-  var detector = restored(after([1, 3]).save(at(45s)), time: time)
+  var detector = restored(after([1, 3], options).save(at(45s)), time: time)
   expect detector.peek(1, 2) == :new and send(edit detector, [2], time) == "too_old"
 }
 
 test "what was too old still is, and only for its own sender" {
-  var saved = after([10, 12])
+  var saved = after([10, 12], options)
   expect send(edit saved, [10], 40s, sender: 2) == "new"
   var detector = restored(saved.save(at(40s)))
   expect send(edit detector, [9, 10, 11, 12, 13], 1000s) == "too_old too_old too_old duplicate new"
@@ -55,7 +43,7 @@ test "what was too old still is, and only for its own sender" {
 }
 
 test "each straggler stays in its generation, through a second restore too" {
-  var saved = after([1, 3])
+  var saved = after([1, 3], options)
   for n in 1..=3 { expect send(edit saved, [u64(3 + 2 * n)], n * 10s) == "new" }
 
   var first = restored(saved.save(at(35s)))
@@ -69,7 +57,7 @@ test "each straggler stays in its generation, through a second restore too" {
 
 // It has two senders, and three blocks in the current generation.
 fn crowded_snapshot() -> List<u8> {
-  var saved = after([0, 100, 200, 300])
+  var saved = after([0, 100, 200, 300], options)
   expect send(edit saved, [0], 0s, sender: 2) == "new"
   expect send(edit saved, [0], 0s, sender: 3) fails TooManySenders { .. }
   saved.save(at(0s))
@@ -89,15 +77,12 @@ test "options that are too small are refused, with others that would fit" {
 
 // The options that a failure to fit offers in place of these.
 fn offered(bytes: [u8], given: Options) -> Options {
-  _ = restored(bytes, given) catch DoesNotFit { max_senders, generation_size } {
-    return Options { ..given, max_senders, generation_size }
-  }
-
+  _ = restored(bytes, given) catch DoesNotFit(offer) { return traffic.retried(given, offer) }
   panic("the given options fit")
 }
 
 test "a retry with a failure's figures keeps the window that was asked for" {
-  var saved = after([1])
+  var saved = after([1], options)
   expect send(edit saved, [1], 0s, sender: 2) == "new"
   bytes = saved.save(at(0s))
   retry = offered(bytes, Options { ..options, max_senders: 1 })
@@ -108,7 +93,7 @@ test "a retry with a failure's figures keeps the window that was asked for" {
 }
 
 test "a failure keeps each option that was enough, and raises the other to the least" {
-  var saved = after([1, 70, 140])
+  var saved = after([1, 70, 140], options)
   expect send(edit saved, [1], 0s, sender: 2) == "new"
   bytes = saved.save(at(0s))
   roomy = offered(bytes, Options { ..options, max_senders: 10, generation_size: 2 })
@@ -180,7 +165,7 @@ test "a large detector that has received nothing restores as the smallest" {
 }
 
 test "what's accepted after the save is new again to each detector that's restored from it" {
-  var saved = after([1])
+  var saved = after([1], options)
   bytes = saved.save(at(0s))
   var first = restored(bytes), second = restored(bytes)
   expect send(edit saved, [2], 0s) == "new" and send(edit first, [1, 2], 1000s) == "duplicate new"
@@ -190,7 +175,7 @@ test "what's accepted after the save is new again to each detector that's restor
 test "a snapshot doesn't include the seed" {
   seed: u64 = 0x0123_4567_89ab_cdef
   bytes = after([1, 3], Options { ..options, seed }).save(at(0s))
-  expect bytes == after([1, 3]).save(at(0s))
+  expect bytes == after([1, 3], options).save(at(0s))
 }
 
 expect "{DamagedSnapshot {}}" == "the snapshot is damaged, or is in another version of the format"
