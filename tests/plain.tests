@@ -1,14 +1,14 @@
 // A slow, plain detector, made of Maps and Sets. The real one has to give exactly its answers.
 
 import dedup { Detector, DoesNotFit, Options, TooFarAhead, TooManySenders, Verdict }
-import ./traffic { Delivery, GenerationSize, Restart, Scene, Step }
+import ./traffic { Delivery, Restart, Scene }
 
 // The numbers are i128s so that one past either end is an ordinary number.
 data Sender { first: i128, last: i128, highest: i128, has_forgotten: Bool = false }
 
 type Message = (u64, i128)
 
-type Answer = judged(Verdict) | too_many_senders | too_far_ahead(i128)
+pub type Answer = judged(Verdict) | too_many_senders | too_far_ahead(i128)
 
 type Plain {
   options: Options,
@@ -169,7 +169,7 @@ fn answer_of(call: fn() -> Verdict fails TooManySenders | TooFarAhead) -> Answer
 }
 
 // Returns the answers that came up.
-fn compare(scene: Scene) -> Set<Answer> {
+pub fn compare(scene: Scene) -> Set<Answer> {
   var detector = Detector(scene.options), plain = Plain { options: scene.options }
   var answers = Set<Answer>(), shift = 0s
   for index, delivery in scene.deliveries {
@@ -190,70 +190,6 @@ fn compare(scene: Scene) -> Set<Answer> {
   }
 
   answers
-}
-
-test "it agrees with the plain version for any steps" (
-  steps: List<Step>,
-  size: GenerationSize,
-  seed: u64,
-) {
-  _ = compare(traffic.scripted(steps, size, seed))
-}
-
-test "it agrees with the plain version on long lifelike traffic" (seed: u64) {
-  _ = compare(traffic.lifelike(seed, 500))
-}
-
-test "it agrees with the plain version on long bursts" (seed: u64) {
-  _ = compare(traffic.bursty(seed, 600))
-}
-
-test "it agrees with the plain version on a crowd of senders" (seed: u64) {
-  _ = compare(traffic.crowded(seed, 800))
-}
-
-test "it agrees with the plain version for any steps, with a limit" (
-  steps: List<Step>,
-  size: GenerationSize,
-  seed: u64,
-) {
-  for max_leap in traffic.scripted_leaps {
-    _ = compare(traffic.scripted(steps, size, seed).limited(max_leap))
-  }
-}
-
-test "it agrees with the plain version on traffic with strays" (seed: u64) {
-  _ = compare(traffic.with_strays(seed, 500))
-}
-
-test "it agrees with the plain version for any steps, with restarts" (
-  steps: List<Step>,
-  size: GenerationSize,
-  seed: u64,
-) {
-  for chance in [0.3, 1.0] {
-    _ = compare(traffic.scripted(steps, size, seed).interrupted(seed, chance))
-  }
-}
-
-test "it agrees with the plain version on long traffic with restarts" (seed: u64) {
-  _ = compare(traffic.with_restarts(seed, 600))
-}
-
-test "it agrees with the plain version for any steps, with skips" (
-  steps: List<Step>,
-  size: GenerationSize,
-  seed: u64,
-) {
-  for chance in [0.2, 0.7] {
-    scene = traffic.scripted(steps, size, seed).marked(seed, chance)
-    _ = compare(scene)
-    _ = compare(scene.limited(2).interrupted(~seed, 0.3))
-  }
-}
-
-test "it agrees with the plain version on long traffic with skips" (seed: u64) {
-  _ = compare(traffic.with_skips(seed, 600))
 }
 
 test "lifelike traffic brings out all three verdicts" {

@@ -1,7 +1,7 @@
 // Checks the package's promises against a complete history, with no knowledge of how it works.
 
 import dedup { Detector, DoesNotFit, Options, TooFarAhead, TooManySenders, Verdict }
-import ./traffic { Delivery, GenerationSize, Restart, Scene, Step }
+import ./traffic { Delivery, Restart, Scene, Step }
 
 // The latest time that had been given, and how many early rotations there had been.
 data Stamp { time: MonotonicTime, early_rotations: Int }
@@ -173,7 +173,7 @@ fn Audit.restart(edit self, restart: Restart) {
   (@options, @shift) = (options, restart.shift)
 }
 
-fn check_rules(scene: Scene) {
+pub fn check_rules(scene: Scene) {
   options = scene.options
   var audit = Audit { options, detector: Detector(options), shortest_window: options.window }
   for index, delivery in scene.deliveries {
@@ -188,64 +188,6 @@ fn check_rules(scene: Scene) {
   if audit.histories.all((_, history) => is_unbroken(history)) {
     expect audit.detector.straggler_blocks() == 0
   }
-}
-
-test "the rules hold for any steps" (steps: List<Step>, size: GenerationSize, seed: u64) {
-  check_rules(traffic.scripted(steps, size, seed))
-}
-
-test "the rules hold for long lifelike traffic" (seed: u64) {
-  check_rules(traffic.lifelike(seed, 1000))
-}
-
-test "the rules hold for long bursts" (seed: u64) { check_rules(traffic.bursty(seed, 1000)) }
-
-test "the rules hold for a crowd of senders" (seed: u64) {
-  check_rules(traffic.crowded(seed, 2000))
-}
-
-test "the rules hold for any steps, with a limit" (
-  steps: List<Step>,
-  size: GenerationSize,
-  seed: u64,
-) {
-  for max_leap in traffic.scripted_leaps {
-    check_rules(traffic.scripted(steps, size, seed).limited(max_leap))
-  }
-}
-
-test "the rules hold for traffic with strays" (seed: u64) {
-  check_rules(traffic.with_strays(seed, 1000))
-}
-
-test "the rules hold for any steps, with restarts" (
-  steps: List<Step>,
-  size: GenerationSize,
-  seed: u64,
-) {
-  for chance in [0.3, 1.0] {
-    check_rules(traffic.scripted(steps, size, seed).interrupted(seed, chance))
-  }
-}
-
-test "the rules hold for long traffic with restarts" (seed: u64) {
-  check_rules(traffic.with_restarts(seed, 1000))
-}
-
-test "the rules hold for any steps, with skips" (
-  steps: List<Step>,
-  size: GenerationSize,
-  seed: u64,
-) {
-  for chance in [0.2, 0.7] {
-    scene = traffic.scripted(steps, size, seed).marked(seed, chance)
-    check_rules(scene)
-    check_rules(scene.limited(2).interrupted(~seed, 0.3))
-  }
-}
-
-test "the rules hold for long traffic with skips" (seed: u64) {
-  check_rules(traffic.with_skips(seed, 1000))
 }
 
 // The twin has no limit. In place of a refused message it gets a retry, which only passes time.
