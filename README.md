@@ -323,7 +323,7 @@ clock jumps, room for up to 300 senders with any ids, and windows from a microse
 Some has strays and a limit on leaps, and is also checked against a twin that never sees what's
 refused. Some has jumps and skips. Some has restarts, with new seeds, clocks and options.
 tests/forgeries.tests carries on from forged snapshots, and tests/crashes.tests from old ones.
-test/scale.stet, test/restarts.stet and test/skips.stet run a million senders, and test/fleets.stet
+test/scale.stet, test/restarts.stet and test/skips.stet run a million senders, and the last also
 times the skips of whole fleets. test/busy.stet checks the answers to the start of the benchmark's
 stream, with restarts and without, against those from before the package was tuned. The sizes and
 times above were measured by hand.

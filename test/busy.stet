@@ -4,6 +4,7 @@
 
 import dedup { Detector, Options }
 import ../bench/stream { Stream }
+import ./helpers { start }
 
 data Changed { window: Duration, generation_size: Int, restart_every: Int, digest: u64 }
 
@@ -18,7 +19,7 @@ fn check(window: Duration, generation_size: dedup.BlockCount, expected: u64) {
 
 fn digest_of(options: Options, restart_every: Int) -> u64 {
   var detector = Detector(options)
-  var stream = Stream(1_000_000, MonotonicTime.distant_past() + 24h), digest: u64 = 0
+  var stream = Stream(1_000_000, start), digest: u64 = 0
   for count in 1..=15_000_000 {
     delivery = stream.next()
     if count % restart_every == 0 {

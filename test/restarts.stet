@@ -1,35 +1,19 @@
 // Saves and restores the built package at large sizes, where every answer is known in advance.
+// The clock never moves, so no gap is given up.
 
-import dedup { Detector, Options, TooManySenders, Verdict }
+import dedup { Detector, Options, TooManySenders }
+import ./helpers { send, send_round, start, time_since }
 
 const million: u64 = 1_000_000
 
-data Wrong { sender: u64, number: u64, expected: Verdict, found: Verdict }
-
-data TooSlow { saving: Duration, restoring: Duration }
-
-// The clock never moves, so no gap is given up.
-const now = MonotonicTime.distant_past() + 24h
-
-fn send(edit detector: Detector, sender: u64, number: u64, expected: Verdict) {
-  found = detector.receive(sender, number, now)
-  if found != expected { fail Wrong { sender, number, expected, found } }
-}
-
-// Sends one number from each of the senders from 1 to a million.
-fn send_round(edit detector: Detector, number: u64, expected: Verdict) {
-  for sender in 1..=million { send(edit detector, sender, number, expected) }
-}
-
 fn restarted(saved: Detector, options: Options) -> Detector {
-  start = Clock.monotonic()
-  bytes = saved.save(now)
-  middle = Clock.monotonic()
-  restored = Detector.restore(bytes, Options { ..options, seed: 99 }, now)
-  (saving, restoring) = (middle - start, Clock.monotonic() - middle)
+  began = Clock.monotonic()
+  bytes = saved.save(start)
+  saving = time_since(began, allowed: 1s)
+  restored = Detector.restore(bytes, Options { ..options, seed: 99 }, start)
+  restoring = time_since(began + saving, allowed: 1s)
   Log.line("{bytes.size} bytes, saved in {saving} and restored in {restoring}")
 
-  if max(saving, restoring) >= 1s { fail TooSlow { saving, restoring } }
   if bytes.size > 256 + 32 * (saved.sender_count() + saved.straggler_blocks()) {
     panic("the snapshot is too large")
   }
@@ -41,18 +25,19 @@ fn restarted(saved: Detector, options: Options) -> Detector {
 fn a_million_senders() {
   top = u64.max_value()
   options = Options { max_senders: 1_000_002, window: 30s }
+  senders = List.filled_by(Size(million), n => u64(n + 1))
   extremes = [(top, u64(0)), (top, top), (u64(0), top)]
   var saved = Detector(options)
   for (sender, number) in extremes { send(edit saved, sender, number, :new) }
-  for number in 1..=3 { send_round(edit saved, u64(number), :new) }
+  for number in 1..=3 { send_round(edit saved, senders, u64(number), :new) }
 
   var detector = restarted(saved, options)
   for (sender, number) in extremes { send(edit detector, sender, number, :duplicate) }
-  for number in 1..=3 { send_round(edit detector, u64(number), :duplicate) }
+  for number in 1..=3 { send_round(edit detector, senders, u64(number), :duplicate) }
   send(edit detector, top, top - 1, :new)
   send(edit detector, 0, 0, :new)
-  send_round(edit detector, 4, :new)
-  _ = detector.receive(million + 1, 1, now) catch TooManySenders(_) { return }
+  send_round(edit detector, senders, 4, :new)
+  _ = detector.receive(million + 1, 1, start) catch TooManySenders(_) { return }
   panic("one sender too many wasn't refused")
 }
 
@@ -73,16 +58,17 @@ fn a_gap_for_each_of_many_senders() {
 }
 
 // Most of the numbers are in older generations that filled, and the rest are a tail.
-fn one_gap_holds_back_millions() {
+fn one_gap_holds_back_millions(is_restarted: Bool) {
   options = Options { max_senders: 1, window: 30s, generation_size: 50_000 }
-  var saved = Detector(options)
+  var detector = Detector(options)
   for number in 0..=9 * million {
-    if number != 1 { send(edit saved, 7, number, :new) }
+    if number != 1 { send(edit detector, 7, number, :new) }
   }
 
-  var detector = restarted(saved, options)
+  if is_restarted { detector = restarted(detector, options) }
   send(edit detector, 7, 1, :new)
   if detector.straggler_blocks() != 0 { panic("closing the gap didn't absorb everything") }
+  if detector.peek(7, 9 * million) is not :duplicate { panic("the run stopped short") }
   send(edit detector, 7, 9 * million, :duplicate)
   send(edit detector, 7, 9 * million + 1, :new)
 }
@@ -90,5 +76,5 @@ fn one_gap_holds_back_millions() {
 fn main() {
   a_million_senders()
   a_gap_for_each_of_many_senders()
-  one_gap_holds_back_millions()
+  for is_restarted in [false, true] { one_gap_holds_back_millions(is_restarted) }
 }
