@@ -15,9 +15,9 @@ import ./siblings { Siblings, nobody }
 pub type BlockCount = Int where 1 <= it <= 1 << 29
 
 // Names the numbers from block * 64 to block * 64 + 63 of one sender.
-pub data Key { block: u64, sender: Slot }
+pub data Key { block: u64, slot: Slot }
 
-type Entry { block: u64, bits: u64, sender: Slot, next: Link }
+type Entry { block: u64, bits: u64, slot: Slot, next: Link }
 
 // The bits of each of one sender's blocks.
 pub type Words = SpecMap<u64, u64>
@@ -41,33 +41,33 @@ pub type Blocks {
   claim is_chained(@buckets, @entries, Live { size: @size }, @heights, @seed)
   claim @siblings.capacity() == @entries.size and has_siblings(@entries, @size, @siblings)
 
-pub spec fn Blocks.words(self, sender: Slot) -> Words { words_in(@contents, sender) }
+pub spec fn Blocks.words(self, slot: Slot) -> Words { words_in(@contents, slot) }
 
 pub spec fn Blocks.capacity(self) -> Int { @entries.size }
 
 pub spec fn Blocks.position_of(self, key: Key) -> Int { @positions.get(key) else 0 }
 
 // How many of the entries before a position are the sender's.
-pub spec fn Blocks.count_before(self, position: Int, sender: Slot) -> Int {
-  count_in(@entries, position, sender)
+pub spec fn Blocks.count_before(self, position: Int, slot: Slot) -> Int {
+  count_in(@entries, position, slot)
 }
 
 // It holds the same for all the other senders.
-pub spec fn Blocks.changed_only(self, earlier: Blocks, sender: Slot) -> Bool {
+pub spec fn Blocks.changed_only(self, earlier: Blocks, slot: Slot) -> Bool {
   @capacity() == earlier.capacity()
-    and @size - earlier.size == @words(sender).size() - earlier.words(sender).size()
+    and @size - earlier.size == @words(slot).size() - earlier.words(slot).size()
     and every other: Slot {
-      other == sender or identical(@words(other), earlier.words(other))
+      other == slot or identical(@words(other), earlier.words(other))
     }
 }
 
 pub fn Blocks.new(capacity: BlockCount, seed: u64) -> Blocks {
   claim result.size == 0 and result.capacity() == capacity
-  claim every sender: Slot { result.words(sender).size() == 0 }
+  claim every slot: Slot { result.words(slot).size() == 0 }
 
   Blocks {
     buckets: List.filled(capacity, Link(0)),
-    entries: List.filled(capacity, Entry { block: 0, bits: 0, sender: 0, next: 0 }),
+    entries: List.filled(capacity, Entry { block: 0, bits: 0, slot: 0, next: 0 }),
     siblings: Siblings(capacity, seed),
     seed,
     size: 0,
@@ -80,22 +80,21 @@ pub fn Blocks.new(capacity: BlockCount, seed: u64) -> Blocks {
 // Returns the key and the bits of an entry. Removing one moves the last entry into its position.
 pub fn Blocks.entry(self, position: Size) -> (Key, u64) {
   require position < @size
-  claim @words(result.0.sender).get(result.0.block) == result.1
+  claim @words(result.0.slot).get(result.0.block) == result.1
   claim result.0.block < 1 << 58 and result.1 != 0
   claim every key: Key {
-    if @words(key.sender).has(key.block) and @position_of(key) == position { key == result.0 }
+    if @words(key.slot).has(key.block) and @position_of(key) == position { key == result.0 }
   }
 
-  claim every sender: Slot {
-    @count_before(position + 1, sender)
-      == @count_before(position, sender) + Int(sender == result.0.sender)
+  claim every slot: Slot {
+    @count_before(position + 1, slot) == @count_before(position, slot) + Int(slot == result.0.slot)
   }
 
   (@entries[position].key(), @entries[position].bits)
 }
 
 pub fn Blocks.bits(self, key: Key) -> u64 {
-  claim result == (@words(key.sender).get(key.block) else 0)
+  claim result == (@words(key.slot).get(key.block) else 0)
 
   position = @find(key) else return 0
   @entries[position].bits
@@ -104,16 +103,16 @@ pub fn Blocks.bits(self, key: Key) -> u64 {
 // Sets some bits of a block. Returns true if that took a new entry, for which there must be room.
 pub fn Blocks.add(edit self, key: Key, bits: u64) -> Bool {
   require bits != 0
-  proved require key.block < 1 << 58 and (@words(key.sender).has(key.block) or @size < @capacity())
-  spec words = (old self).words(key.sender)
+  proved require key.block < 1 << 58 and (@words(key.slot).has(key.block) or @size < @capacity())
+  spec words = (old self).words(key.slot)
   spec grown = words.with_entry(key.block, (words.get(key.block) else 0) | bits)
 
-  claim identical(@words(key.sender), grown) and @changed_only(old self, key.sender)
+  claim identical(@words(key.slot), grown) and @changed_only(old self, key.slot)
   claim result == not words.has(key.block)
 
   if @find(key) is some(position) {
     @entries[position].bits |= bits
-    @contents = proof_only(@contents.with_entry(key.sender, grown))
+    @contents = proof_only(@contents.with_entry(key.slot, grown))
     proof keeping_chains(@buckets, old @entries, @entries, @size, position, @heights, @seed)
     proof storing(old @entries, @entries, @size, old @contents, @contents, @positions, position)
     return false
@@ -121,19 +120,19 @@ pub fn Blocks.add(edit self, key: Key, bits: u64) -> Bool {
 
   bucket = bucket_of(key, @seed, @buckets.size)
   spec height = Height { value: height_of(@heights, @buckets[bucket]) + 1 }
-  @contents = proof_only(@contents.with_entry(key.sender, grown))
+  @contents = proof_only(@contents.with_entry(key.slot, grown))
   @positions = proof_only(@positions.with_entry(key, @size))
   @heights = proof_only(@heights.with_item_at(@size, height))
 
-  @entries[@size] = Entry { block: key.block, bits, sender: key.sender, next: @buckets[bucket] }
-  prove every sender: Slot {
-    count_in(@entries, @size + 1, sender)
-      == count_in(old @entries, @size, sender) + Int(sender == key.sender)
+  @entries[@size] = Entry { block: key.block, bits, slot: key.slot, next: @buckets[bucket] }
+  prove every slot: Slot {
+    count_in(@entries, @size + 1, slot)
+      == count_in(old @entries, @size, slot) + Int(slot == key.slot)
   }
 
   proof storing(old @entries, @entries, @size, old @contents, @contents, old @positions, @size)
   proof linking(@buckets, old @entries, @size, @entries[@size], old @heights, @seed)
-  @siblings.add(@size, key.sender)
+  @siblings.add(@size, key.slot)
   @size += 1
   @buckets[bucket] = Link(@size)
   true
@@ -141,16 +140,16 @@ pub fn Blocks.add(edit self, key: Key, bits: u64) -> Bool {
 
 // Clears some bits of a block. Returns true if they were its last, so that its entry was freed.
 pub fn Blocks.remove(edit self, key: Key, bits: u64) -> Bool {
-  spec words = (old self).words(key.sender)
+  spec words = (old self).words(key.slot)
   spec left = (words.get(key.block) else 0) & ~bits
   spec shrunk = if left == 0 { words.without(key.block) } else { words.with_entry(key.block, left) }
 
-  claim identical(@words(key.sender), if words.has(key.block) { shrunk } else { words })
-  claim @changed_only(old self, key.sender) and @size == old @size - Int(result)
+  claim identical(@words(key.slot), if words.has(key.block) { shrunk } else { words })
+  claim @changed_only(old self, key.slot) and @size == old @size - Int(result)
 
   position = @find(key) else return false
   @entries[position].bits &= ~bits
-  @contents = proof_only(@contents.with_entry(key.sender, shrunk))
+  @contents = proof_only(@contents.with_entry(key.slot, shrunk))
   proof keeping_chains(@buckets, old @entries, @entries, @size, position, @heights, @seed)
   if @entries[position].bits != 0 {
     proof storing(old @entries, @entries, @size, old @contents, @contents, @positions, position)
@@ -186,7 +185,7 @@ pub fn Blocks.remove(edit self, key: Key, bits: u64) -> Bool {
     proof moving_last(buckets, entries, @buckets, @entries, @size, position, @heights, @seed)
     @entries[position] = @entries[@size - 1]
     @siblings.remove(@size - 1)
-    @siblings.add(position, @entries[position].sender)
+    @siblings.add(position, @entries[position].slot)
     @positions = proof_only(@positions.with_entry(@entries[position].key(), position))
     @heights = proof_only(@heights.with_item_at(position, @heights[@size - 1]))
   }
@@ -207,22 +206,22 @@ pub fn Blocks.remove(edit self, key: Key, bits: u64) -> Bool {
 }
 
 // Frees all of one sender's entries, in a time that doesn't depend on the others'.
-pub fn Blocks.remove_sender(edit self, sender: Slot) {
-  claim @words(sender).size() == 0 and @changed_only(old self, sender)
+pub fn Blocks.remove_sender(edit self, slot: Slot) {
+  claim @words(slot).size() == 0 and @changed_only(old self, slot)
 
-  while @siblings.find(sender) is some(position) {
+  while @siblings.find(slot) is some(position) {
     decreases @size
-    invariant @changed_only(old self, sender)
+    invariant @changed_only(old self, slot)
 
     _ = @remove(@entries[position].key(), u64.max_value())
   }
 
-  prove count_in(@entries, @size, sender) == 0
+  prove count_in(@entries, @size, slot) == 0
 }
 
 pub fn Blocks.clear(edit self) {
   claim @size == 0 and @capacity() == (old self).capacity()
-  claim every sender: Slot { identical(@words(sender), SpecMap<u64, u64>()) }
+  claim every slot: Slot { identical(@words(slot), SpecMap<u64, u64>()) }
 
   for position in 0..@size {
     invariant every bucket, link in @buckets {
@@ -237,17 +236,17 @@ pub fn Blocks.clear(edit self) {
   @contents = proof_only(SpecMap<Slot, Words>())
 }
 
-fn Entry.key(self) -> Key { Key { block: @block, sender: @sender } }
+fn Entry.key(self) -> Key { Key { block: @block, slot: @slot } }
 
 fn bucket_of(key: Key, seed: u64, count: Size) -> Size {
   require count > 0
   claim result == home_of(key, seed, count) and result < count
 
-  hashing.place(hashing.mix(key.block, hashing.mix(key.sender, seed)), count)
+  hashing.place(hashing.mix(key.block, hashing.mix(key.slot, seed)), count)
 }
 
 fn Blocks.find(self, key: Key) -> u32? {
-  claim (result is not none) == @words(key.sender).has(key.block)
+  claim (result is not none) == @words(key.slot).has(key.block)
   claim if result is some(position) { position < @size and @entries[position].key() == key }
 
   bucket = bucket_of(key, @seed, @buckets.size)
@@ -255,7 +254,7 @@ fn Blocks.find(self, key: Key) -> u32? {
   while link != 0 {
     decreases height_of(@heights, link)
     invariant is_in_chain(@entries, Live { size: @size }, @seed, bucket, link)
-    invariant if @words(key.sender).has(key.block) {
+    invariant if @words(key.slot).has(key.block) {
       link != 0 and height_of(@heights, link) >= height_of(@heights, @position_of(key) + 1)
     }
 

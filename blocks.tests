@@ -13,7 +13,7 @@ const crowded_keys = find_crowded_keys()
 fn find_crowded_keys() -> List<Key> {
   var keys = List<Key>(), n = 0
   while keys.size < 12 {
-    key = Key { block: u64(n / 4), sender: Slot(n % 4) }
+    key = Key { block: u64(n / 4), slot: Slot(n % 4) }
     if bucket_of(key, 0, 12) == if keys.size % 3 == 0 { 0 } else { 11 } { keys.push(key) }
     n += 1
   }
@@ -39,9 +39,9 @@ test "the table agrees with a Map" (steps: List<Step>) {
         if left == 0 { _ = model.swap_remove(key) } else { model[key] = left }
       }
       :remove_sender(n) => {
-        sender = crowded_key(n).sender
-        blocks.remove_sender(sender)
-        model.retain((key, _) => key.sender != sender)
+        slot = crowded_key(n).slot
+        blocks.remove_sender(slot)
+        model.retain((key, _) => key.slot != slot)
       }
       :clear => {
         blocks.clear()

@@ -1,6 +1,7 @@
 // Links positions into chains, in both directions, so that any one can be taken out at once.
 //
-// Each position is labeled with a sender. The caller keeps the link to each chain's first position.
+// Each position is labeled with a sender's slot. The caller keeps the link to each chain's first
+// position.
 
 part proofs/chains
 
@@ -10,7 +11,7 @@ import ./senders { Slot }
 // needn't provide their memory until it's used.
 pub type Link = u32
 
-type Node { sender: Slot, previous: Link, next: Link }
+type Node { slot: Slot, previous: Link, next: Link }
 
 pub type Chains {
   nodes: List<Node>,
@@ -31,7 +32,7 @@ pub spec fn Chains.chain_of(self, position: Int) -> Int { place_of(@places, posi
 pub spec fn Chains.first_of(self, chain: Int) -> Link { first_in(@firsts, chain) }
 
 pub spec fn Chains.label_of(self, position: Int) -> Slot {
-  if 0 <= position < @nodes.size { @nodes[position].sender } else { 0 }
+  if 0 <= position < @nodes.size { @nodes[position].slot } else { 0 }
 }
 
 // Only this position has joined or left a chain, and only that chain may begin somewhere else.
@@ -57,7 +58,7 @@ pub fn Chains.new(capacity: Size) -> Chains {
   claim result.capacity() == capacity and result.is_empty()
 
   Chains {
-    nodes: List.filled(capacity, Node { sender: 0, previous: 0, next: 0 }),
+    nodes: List.filled(capacity, Node { slot: 0, previous: 0, next: 0 }),
     places: proof_only(range_list(0, capacity).map(_ => Place {})),
     firsts: proof_only(Firsts()),
   }
@@ -67,15 +68,15 @@ pub fn Chains.label(self, position: Size) -> Slot {
   proved require position < @capacity()
   claim result == @label_of(position)
 
-  @nodes[position].sender
+  @nodes[position].slot
 }
 
 // Returns the link to a position in the chain that has this label, or 0 if there's none.
-pub fn Chains.find(self, chain: ProofOnly<Int>, first: Link, sender: Slot) -> Link {
+pub fn Chains.find(self, chain: ProofOnly<Int>, first: Link, slot: Slot) -> Link {
   proved require chain != no_chain and first == @first_of(chain)
-  claim result == 0 or (@chain_of(result - 1) == chain and @label_of(result - 1) == sender)
+  claim result == 0 or (@chain_of(result - 1) == chain and @label_of(result - 1) == slot)
   claim every position: Int {
-    if @chain_of(position) == chain and @label_of(position) == sender { result != 0 }
+    if @chain_of(position) == chain and @label_of(position) == slot { result != 0 }
   }
 
   var link = first
@@ -83,12 +84,12 @@ pub fn Chains.find(self, chain: ProofOnly<Int>, first: Link, sender: Slot) -> Li
     decreases place_of(@places, link).height
     invariant link == 0 or @chain_of(link - 1) == chain
     invariant every position: Int {
-      if @chain_of(position) == chain and @label_of(position) == sender {
+      if @chain_of(position) == chain and @label_of(position) == slot {
         link != 0 and place_of(@places, link).height >= place_of(@places, position + 1).height
       }
     }
 
-    if @nodes[link - 1].sender == sender { return link }
+    if @nodes[link - 1].slot == slot { return link }
     link = @nodes[link - 1].next
   }
 
@@ -96,17 +97,17 @@ pub fn Chains.find(self, chain: ProofOnly<Int>, first: Link, sender: Slot) -> Li
 }
 
 // Adds a position to a chain. It goes second, so it only becomes the first of an empty one.
-pub fn Chains.add(edit self, chain: ProofOnly<Int>, first: Link, position: Size, sender: Slot) {
+pub fn Chains.add(edit self, chain: ProofOnly<Int>, first: Link, position: Size, slot: Slot) {
   proved require chain != no_chain and first == @first_of(chain)
   proved require position < @capacity() and @chain_of(position) == no_chain
   claim @changed_only(old self, position, chain)
-  claim @chain_of(position) == chain and @label_of(position) == sender
+  claim @chain_of(position) == chain and @label_of(position) == slot
   claim @first_of(chain) == if first == 0 { position + 1 } else { first }
 
   link = Link(position + 1)
   next = if first == 0 { 0 } else { replace(edit @nodes[first - 1].next, link) }
   if next != 0 { @nodes[next - 1].previous = link }
-  @nodes[position] = Node { sender, previous: first, next }
+  @nodes[position] = Node { slot, previous: first, next }
 
   @places = proof_only(with_second(@places, chain, first, position))
   @firsts = proof_only(if first == 0 { @firsts.with_entry(chain, link) } else { @firsts })

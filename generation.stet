@@ -155,7 +155,7 @@ pub fn Generation.bits(self, owner: Owner, form: Form, block: u64) -> u64 {
   match form {
     :absent => 0
     :listed => @lists[owner.row].bits(block)
-    :tabled => @blocks.bits(Key { block, sender: owner.slot })
+    :tabled => @blocks.bits(Key { block, slot: owner.slot })
   }
 }
 
@@ -217,7 +217,7 @@ pub fn Generation.add_bits(edit self, owner: Owner, edit form: Form, block: u64,
   claim 0 <= @size - old @size <= 1
 
   proof setting_bits(share.words, block, bits)
-  @size += Int(@blocks.add(Key { block, sender: owner.slot }, bits))
+  @size += Int(@blocks.add(Key { block, slot: owner.slot }, bits))
   form = :tabled
 }
 
@@ -333,7 +333,7 @@ pub fn Generation.drop_share(edit self, owner: Owner, edit form: Form) -> Int {
   before - @size
 }
 
-fn Owner.key_of(self, number: u64) -> Key { Key { block: block_of(number), sender: @slot } }
+fn Owner.key_of(self, number: u64) -> Key { Key { block: block_of(number), slot: @slot } }
 
 // Moving the whole list keeps a block from being counted in both forms.
 fn Generation.move_to_table(edit self, owner: Owner) {
@@ -376,8 +376,8 @@ fn Generation.move_to_table(edit self, owner: Owner) {
 }
 
 // Returns how many entries that took.
-fn add_to_table(edit table: Blocks, sender: Slot, numbers: Run) -> Int {
-  spec words = (old table).words(sender)
+fn add_to_table(edit table: Blocks, slot: Slot, numbers: Run) -> Int {
+  spec words = (old table).words(slot)
   spec first = numbers.first / 64
   spec room = numbers.blocks() - Int(words.has(first))
   spec is_highest = every block: u64 {
@@ -385,9 +385,9 @@ fn add_to_table(edit table: Blocks, sender: Slot, numbers: Run) -> Int {
   }
 
   proved require numbers.first <= numbers.last and table.size + room <= table.capacity()
-  claim table.changed_only(old table, sender) and result == table.size - old table.size
+  claim table.changed_only(old table, slot) and result == table.size - old table.size
   claim every n: u64 {
-    words_hold(table.words(sender), n) == (words_hold(words, n) or numbers.has(n))
+    words_hold(table.words(slot), n) == (words_hold(words, n) or numbers.has(n))
   }
 
   claim 0 <= result <= room and (result == room or not is_highest)
@@ -397,19 +397,19 @@ fn add_to_table(edit table: Blocks, sender: Slot, numbers: Run) -> Int {
     spec most = Int(block) - first - Int(block > first and words.has(first))
 
     invariant every n: u64 {
-      words_hold(table.words(sender), n)
+      words_hold(table.words(slot), n)
         == (words_hold(words, n) or (numbers.has(n) and n / 64 < block))
     }
 
     invariant every later: u64 {
-      if later >= block { table.words(sender).has(later) == words.has(later) }
+      if later >= block { table.words(slot).has(later) == words.has(later) }
     }
 
     invariant 0 <= table.size - before <= most and (table.size - before == most or not is_highest)
 
     bits = numbers.bits_in(block)
-    proof setting_bits(table.words(sender), block, bits)
-    _ = table.add(Key { block, sender }, bits)
+    proof setting_bits(table.words(slot), block, bits)
+    _ = table.add(Key { block, slot }, bits)
   }
 
   table.size - before
@@ -445,11 +445,11 @@ fn Generation.remove_stretch(edit self, owner: Owner, edit form: Form, number: u
 }
 
 fn Generation.remove_bits(edit self, key: Key, bits: u64) {
-  spec words = (old @blocks).words(key.sender)
+  spec words = (old @blocks).words(key.slot)
 
-  claim @blocks.changed_only(old @blocks, key.sender) and @size <= old @size
+  claim @blocks.changed_only(old @blocks, key.slot) and @size <= old @size
   claim every row: Row { identical(@list_in(row), (old self).list_in(row)) }
-  claim is_cleared(words, @blocks.words(key.sender), key.block, bits)
+  claim is_cleared(words, @blocks.words(key.slot), key.block, bits)
 
   proof clearing_bits(words, key.block, bits)
 

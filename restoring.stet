@@ -59,20 +59,20 @@ fn Stragglers.restore_block(edit self, edit senders: Senders, saved: SavedBlock)
 
 // The numbers in a block that can't become stragglers, since they're in the sender's run, touch it,
 // or are stragglers already.
-fn Stragglers.taken_bits(self, senders: Senders, sender: Slot, block: u64) -> u64 {
+fn Stragglers.taken_bits(self, senders: Senders, slot: Slot, block: u64) -> u64 {
   proved require @is_restoring(senders)
-  proved require sender < senders.seats.size and not senders.seats[sender].is_vacant
+  proved require slot < senders.seats.size and not senders.seats[slot].is_vacant
   claim every n: u64 {
-    if n / 64 == block and not block_has(block, result, n) { @can_straggle(senders, sender, n) }
+    if n / 64 == block and not block_has(block, result, n) { @can_straggle(senders, slot, n) }
   }
 
-  run = @run_of(senders, sender)
+  run = @run_of(senders, slot)
   near = Run { first: run.first.saturating_sub(1), last: run.last.saturating_add(1) }
   var bits = near.overlap(block)
-  if not senders.has_track(sender) { return bits }
+  if not senders.has_track(slot) { return bits }
 
-  track = @tracks[senders.track(sender)]
-  spec at = senders.track(sender)
+  track = @tracks[senders.track(slot)]
+  spec at = senders.track(slot)
   proof track_is_consistent(self, at)
   for position in 0..generation_count {
     invariant every n: u64 {
@@ -90,19 +90,19 @@ fn Stragglers.taken_bits(self, senders: Senders, sender: Slot, block: u64) -> u6
 }
 
 // Returns a sender's track, and starts one if it has none.
-fn Stragglers.track_for(edit self, edit senders: Senders, sender: Slot) -> TrackNumber {
+fn Stragglers.track_for(edit self, edit senders: Senders, slot: Slot) -> TrackNumber {
   proved require @is_restoring(senders)
-  proved require sender < senders.seats.size and not senders.seats[sender].is_vacant
-  claim @is_restoring_but(senders, result) and @tracks[result].sender == sender
+  proved require slot < senders.seats.size and not senders.seats[slot].is_vacant
+  claim @is_restoring_but(senders, result) and @tracks[result].slot == slot
   claim @knows_the_same(senders, old self, old senders) and @current == old @current
   claim identical(@generations, old @generations)
   claim every n: u64 {
-    if (old self).can_straggle(old senders, sender, n) { @written(result).can_straggle(n) }
+    if (old self).can_straggle(old senders, slot, n) { @written(result).can_straggle(n) }
   }
 
-  if senders.has_track(sender) { return senders.track(sender) }
+  if senders.has_track(slot) { return senders.track(slot) }
 
-  at = @start_track(edit senders, sender, senders.run(sender))
+  at = @start_track(edit senders, slot, senders.run(slot))
   proof track_is_valid(self, senders, at)
   proof ledgers.stragglers_take_blocks(@shares(at))
   at
@@ -116,7 +116,7 @@ fn Stragglers.write_bits(
   block: u64,
   bits: u64,
 ) {
-  spec sender = (old @tracks)[at].sender
+  spec slot = (old @tracks)[at].slot
 
   proved require @is_restoring_but(senders, at) and block < 1 << 58 and bits != 0
   proved require @generations[position].size + Int(position == @current) < @generation_size
@@ -129,13 +129,13 @@ fn Stragglers.write_bits(
     @generations[other].size <= (old @generations)[other].size + Int(other == position)
   }
 
-  claim every slot: Slot {
+  claim every other_slot: Slot {
     every n: u64 {
-      @standing(senders, slot, n)
-        == if slot == sender and block_has(block, bits, n) {
+      @standing(senders, other_slot, n)
+        == if other_slot == slot and block_has(block, bits, n) {
           :seen
         } else {
-          (old self).standing(senders, slot, n)
+          (old self).standing(senders, other_slot, n)
         }
     }
   }

@@ -69,15 +69,15 @@ fn Stragglers.save_table(self, senders: Senders, position: Position, edit writer
   claim @has_saved_more(senders, writer, old writer)
   claim every at in 0..Int(@track_count) {
     every n: u64 {
-      if table.words(@tracks[at].sender).has(n / 64) { @is_saved(senders, writer, at, position, n) }
+      if table.words(@tracks[at].slot).has(n / 64) { @is_saved(senders, writer, at, position, n) }
     }
   }
 
   for index in 0..@generations[position].blocks.size {
     invariant every at in 0..Int(@track_count) {
       every n: u64 {
-        key = Key { block: n / 64, sender: @tracks[at].sender }
-        if table.words(key.sender).has(key.block) and table.position_of(key) < index {
+        key = Key { block: n / 64, slot: @tracks[at].slot }
+        if table.words(key.slot).has(key.block) and table.position_of(key) < index {
           @is_saved(senders, writer, at, position, n)
         }
       }
@@ -85,7 +85,7 @@ fn Stragglers.save_table(self, senders: Senders, position: Position, edit writer
 
     (key, _) = @generations[position].blocks.entry(index)
     proof entry_has_track(self, senders, position, key)
-    writer.add(:block(@saved_block(senders, senders.track(key.sender), position, key.block)))
+    writer.add(:block(@saved_block(senders, senders.track(key.slot), position, key.block)))
   }
 }
 
@@ -181,7 +181,7 @@ fn Stragglers.saved_block(
   if @tail_in(senders, at, position) is some(tail) { bits |= tail.overlap(block) }
 
   age = (@current + generation_count - position) % generation_count
-  SavedBlock { sender: senders.sender(track.sender), age, block, bits }
+  SavedBlock { sender: senders.sender(track.slot), age, block, bits }
 }
 
 // A sender's tail, if it has any numbers and this is the generation that they belong to.
@@ -195,6 +195,6 @@ fn Stragglers.tail_in(self, senders: Senders, at: TrackNumber, position: Positio
   track = @tracks[at]
   if position != @current or not track.has_tail { return none }
 
-  last = senders.next(track.sender) -% 1
+  last = senders.next(track.slot) -% 1
   if last > track.top { Run { first: track.top + 1, last } } else { none }
 }

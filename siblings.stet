@@ -7,9 +7,9 @@ import ./chains { Chains, Link, firsts_are_members, no_chain }
 import ./hashing
 import ./senders { Slot }
 
-pub type Siblings { by_sender: Chains, firsts: Firsts }
-  claim @firsts.capacity() == @by_sender.capacity()
-  claim has_exact_firsts(@by_sender, @firsts)
+pub type Siblings { by_slot: Chains, firsts: Firsts }
+  claim @firsts.capacity() == @by_slot.capacity()
+  claim has_exact_firsts(@by_slot, @firsts)
 
 // A hash table from a sender to the first position in its chain.
 type Firsts { buckets: List<Link>, by_bucket: Chains, seed: u64 }
@@ -20,122 +20,122 @@ type Firsts { buckets: List<Link>, by_bucket: Chains, seed: u64 }
     bucket == no_chain or bucket == home_of(@by_bucket.label_of(position), @seed, @buckets.size)
   }
 
-// What `sender_at` gives for a position that's free.
+// What `slot_at` gives for a position that's free.
 pub const nobody = no_chain
 
-pub spec fn Siblings.capacity(self) -> Int { @by_sender.capacity() }
+pub spec fn Siblings.capacity(self) -> Int { @by_slot.capacity() }
 
-pub spec fn Siblings.sender_at(self, position: Int) -> Int { @by_sender.chain_of(position) }
+pub spec fn Siblings.slot_at(self, position: Int) -> Int { @by_slot.chain_of(position) }
 
 pub fn Siblings.new(capacity: Size, seed: u64) -> Siblings {
   proved require 1 <= capacity <= 1 << 29
   claim result.capacity() == capacity
-  claim every position: Int { result.sender_at(position) == nobody }
+  claim every position: Int { result.slot_at(position) == nobody }
 
   firsts = Firsts { buckets: List.filled(capacity, Link(0)), by_bucket: Chains(capacity), seed }
-  Siblings { by_sender: Chains(capacity), firsts }
+  Siblings { by_slot: Chains(capacity), firsts }
 }
 
 // Returns one of a sender's positions, if it has any.
-pub fn Siblings.find(self, sender: Slot) -> Size? {
+pub fn Siblings.find(self, slot: Slot) -> Size? {
   claim if result is some(position) {
-    position < @capacity() and @sender_at(position) == sender
+    position < @capacity() and @slot_at(position) == slot
   } else {
-    every position: Int { @sender_at(position) != sender }
+    every position: Int { @slot_at(position) != slot }
   }
 
-  first = @first_of(sender)
+  first = @first_of(slot)
   if first == 0 { none } else { Size(first - 1) }
 }
 
 // Gives a free position to a sender.
-pub fn Siblings.add(edit self, position: Size, sender: Slot) {
-  proved require position < @capacity() and @sender_at(position) == nobody
+pub fn Siblings.add(edit self, position: Size, slot: Slot) {
+  proved require position < @capacity() and @slot_at(position) == nobody
   claim @capacity() == (old self).capacity()
   claim every at: Int {
-    @sender_at(at) == if at == position { Int(sender) } else { (old self).sender_at(at) }
+    @slot_at(at) == if at == position { Int(slot) } else { (old self).slot_at(at) }
   }
 
-  first = @first_of(sender)
-  @by_sender.add(proof_only(sender), first, position, sender)
-  if first == 0 { @firsts.add(position, sender) }
+  first = @first_of(slot)
+  @by_slot.add(proof_only(slot), first, position, slot)
+  if first == 0 { @firsts.add(position, slot) }
 }
 
 pub fn Siblings.remove(edit self, position: Size) {
-  proved require @sender_at(position) != nobody
+  proved require @slot_at(position) != nobody
   claim @capacity() == (old self).capacity()
   claim every at: Int {
-    @sender_at(at) == if at == position { nobody } else { (old self).sender_at(at) }
+    @slot_at(at) == if at == position { nobody } else { (old self).slot_at(at) }
   }
 
-  sender = @by_sender.label(position)
-  new_first = @by_sender.remove(position) else return
-  proof firsts_are_members(@by_sender)
+  slot = @by_slot.label(position)
+  new_first = @by_slot.remove(position) else return
+  proof firsts_are_members(@by_slot)
   @firsts.remove(position)
-  if new_first != 0 { @firsts.add(new_first - 1, sender) }
+  if new_first != 0 { @firsts.add(new_first - 1, slot) }
 }
 
 // Frees every position. None from `end` on may be in use.
 pub fn Siblings.clear(edit self, end: Size) {
   proved require end <= @capacity()
-  proved require every position: Int { position < end or @sender_at(position) == nobody }
+  proved require every position: Int { position < end or @slot_at(position) == nobody }
   claim @capacity() == (old self).capacity()
-  claim every position: Int { @sender_at(position) == nobody }
+  claim every position: Int { @slot_at(position) == nobody }
 
-  @by_sender.clear()
+  @by_slot.clear()
   @firsts.clear(end)
 }
 
-fn Siblings.first_of(self, sender: Slot) -> Link {
-  claim result == @by_sender.first_of(sender)
+fn Siblings.first_of(self, slot: Slot) -> Link {
+  claim result == @by_slot.first_of(slot)
 
-  proof firsts_are_members(@by_sender)
-  @firsts.find(sender)
+  proof firsts_are_members(@by_slot)
+  @firsts.find(slot)
 }
 
-// Each position is labeled with its own chain's sender, and just the first of each can be found.
-spec fn has_exact_firsts(by_sender: Chains, firsts: Firsts) -> Bool {
+// Each position is labeled with its own chain's slot, and just the first of each can be found.
+spec fn has_exact_firsts(by_slot: Chains, firsts: Firsts) -> Bool {
   opaque
 
   every position: Int {
-    sender = by_sender.chain_of(position)
-    is_first = sender != nobody and by_sender.first_of(sender) == position + 1
-    (sender == nobody or sender == by_sender.label_of(position))
-      and firsts.sender_at(position) == if is_first { sender } else { nobody }
+    slot = by_slot.chain_of(position)
+    is_first = slot != nobody and by_slot.first_of(slot) == position + 1
+    (slot == nobody or slot == by_slot.label_of(position))
+      and firsts.slot_at(position) == if is_first { slot } else { nobody }
   }
 }
 
 spec fn Firsts.capacity(self) -> Int { @buckets.size }
 
-spec fn Firsts.sender_at(self, position: Int) -> Int {
+spec fn Firsts.slot_at(self, position: Int) -> Int {
   if @by_bucket.chain_of(position) == no_chain { nobody } else { @by_bucket.label_of(position) }
 }
 
-fn Firsts.find(self, sender: Slot) -> Link {
-  claim result == 0 or @sender_at(result - 1) == sender
-  claim every position: Int { @sender_at(position) != sender or result != 0 }
+fn Firsts.find(self, slot: Slot) -> Link {
+  claim result == 0 or @slot_at(result - 1) == slot
+  claim every position: Int { @slot_at(position) != slot or result != 0 }
 
-  bucket = bucket_of(sender, @seed, @buckets.size)
-  @by_bucket.find(proof_only(bucket), @buckets[bucket], sender)
+  bucket = bucket_of(slot, @seed, @buckets.size)
+  @by_bucket.find(proof_only(bucket), @buckets[bucket], slot)
 }
 
-fn Firsts.add(edit self, position: Size, sender: Slot) {
-  proved require position < @capacity() and @sender_at(position) == nobody
+fn Firsts.add(edit self, position: Size, slot: Slot) {
+  proved require position < @capacity() and @slot_at(position) == nobody
   claim @capacity() == (old self).capacity()
   claim every at: Int {
-    @sender_at(at) == if at == position { Int(sender) } else { (old self).sender_at(at) }
+    @slot_at(at) == if at == position { Int(slot) } else { (old self).slot_at(at) }
   }
 
-  bucket = bucket_of(sender, @seed, @buckets.size)
-  @by_bucket.add(proof_only(bucket), @buckets[bucket], position, sender)
+  bucket = bucket_of(slot, @seed, @buckets.size)
+  @by_bucket.add(proof_only(bucket), @buckets[bucket], position, slot)
   if @buckets[bucket] == 0 { @buckets[bucket] = Link(position + 1) }
 }
 
 fn Firsts.remove(edit self, position: Size) {
-  proved require @sender_at(position) != nobody
+  proved require @slot_at(position) != nobody
   claim @capacity() == (old self).capacity()
   claim every at: Int {
-    @sender_at(at) == if at == position { nobody } else { (old self).sender_at(at) }
+    @slot_at(at) == if at == position { nobody } else { (old self).slot_at(at) }
   }
 
   bucket = bucket_of(@by_bucket.label(position), @seed, @buckets.size)
@@ -144,9 +144,9 @@ fn Firsts.remove(edit self, position: Size) {
 
 fn Firsts.clear(edit self, end: Size) {
   proved require end <= @capacity()
-  proved require every position: Int { position < end or @sender_at(position) == nobody }
+  proved require every position: Int { position < end or @slot_at(position) == nobody }
   claim @capacity() == (old self).capacity()
-  claim every position: Int { @sender_at(position) == nobody }
+  claim every position: Int { @slot_at(position) == nobody }
 
   // A position that's in no chain still has some label, and emptying that bucket does no harm.
   proof firsts_are_members(@by_bucket)
@@ -161,15 +161,15 @@ fn Firsts.clear(edit self, end: Size) {
   @by_bucket.clear()
 }
 
-fn bucket_of(sender: Slot, seed: u64, count: Size) -> Size {
+fn bucket_of(slot: Slot, seed: u64, count: Size) -> Size {
   require count > 0
-  claim result == home_of(sender, seed, count) and result < count
+  claim result == home_of(slot, seed, count) and result < count
 
-  hashing.place(hashing.mix(sender, seed), count)
+  hashing.place(hashing.mix(slot, seed), count)
 }
 
-spec fn home_of(sender: Slot, seed: u64, count: Int) -> Int {
+spec fn home_of(slot: Slot, seed: u64, count: Int) -> Int {
   opaque
 
-  if 0 < count <= 1 << 56 { hashing.place(hashing.mix(sender, seed), count) } else { 0 }
+  if 0 < count <= 1 << 56 { hashing.place(hashing.mix(slot, seed), count) } else { 0 }
 }

@@ -3,28 +3,28 @@
 part of stragglers
 
 // The number becomes the sender's whole run, and all that was below it is forgotten.
-pub fn Stragglers.skip_to(edit self, edit senders: Senders, sender: Slot, number: u64) {
+pub fn Stragglers.skip_to(edit self, edit senders: Senders, slot: Slot, number: u64) {
   proved require @is_ready(senders)
-  proved require sender < senders.seats.size and not senders.seats[sender].is_vacant
-  claim @has_skipped(senders, old self, old senders, sender, number)
+  proved require slot < senders.seats.size and not senders.seats[slot].is_vacant
+  claim @has_skipped(senders, old self, old senders, slot, number)
 
   proof slots_are_linked(self, senders)
-  if senders.has_track(sender) { @drop_track(edit senders, senders.track(sender)) }
+  if senders.has_track(slot) { @drop_track(edit senders, senders.track(slot)) }
 
   spec untracked = senders
-  senders.set_run(sender, Run.only(number), has_forgotten: true)
-  proof replacing_run(self, untracked, senders, sender)
+  senders.set_run(slot, Run.only(number), has_forgotten: true)
+  proof replacing_run(self, untracked, senders, slot)
   prove every n: u64 {
-    @standing(senders, sender, n) == standing_by(Run.only(number), true, n)
+    @standing(senders, slot, n) == standing_by(Run.only(number), true, n)
   }
 }
 
 // Leaves a sender with just its run.
 fn Stragglers.drop_track(edit self, edit senders: Senders, at: TrackNumber) {
-  spec sender = (old @tracks)[at].sender
+  spec slot = (old @tracks)[at].slot
 
   proved require @is_ready(senders) and at < @track_count
-  claim @has_shed(senders, old self, old senders, sender)
+  claim @has_shed(senders, old self, old senders, slot)
 
   proof track_is_valid(self, senders, at)
   @tail_blocks -= @tail_block_count(senders, at)

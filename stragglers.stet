@@ -46,7 +46,7 @@ type Track {
   run: Run,
   // Nothing above this is in the run or written in a generation. The tail begins just above it.
   top: u64,
-  sender: Slot,
+  slot: Slot,
   // How many blocks are written for the sender, in all the generations.
   blocks: u32,
   forms: [Form; generation_count],
@@ -120,67 +120,65 @@ pub fn Stragglers.count_tail_blocks(edit self, count: Int) {
   @tail_blocks += count
 }
 
-pub fn Stragglers.run_of(self, senders: Senders, sender: Slot) -> Run {
+pub fn Stragglers.run_of(self, senders: Senders, slot: Slot) -> Run {
   proved require @is_valid(senders)
-  proved require sender < senders.seats.size and not senders.seats[sender].is_vacant
-  claim @standing(senders, sender, result.first) is :seen
+  proved require slot < senders.seats.size and not senders.seats[slot].is_vacant
+  claim @standing(senders, slot, result.first) is :seen
   claim every n: u64 {
-    @standing(senders, sender, n)
-      == if @holds(senders, sender, n) {
+    @standing(senders, slot, n)
+      == if @holds(senders, slot, n) {
         :seen
       } else {
-        standing_by(result, @has_forgotten(senders, sender), n)
+        standing_by(result, @has_forgotten(senders, slot), n)
       }
   }
 
-  proof slot_is_valid(self, senders, sender)
-  if senders.has_track(sender) { @tracks[senders.track(sender)].run } else { senders.run(sender) }
+  proof slot_is_valid(self, senders, slot)
+  if senders.has_track(slot) { @tracks[senders.track(slot)].run } else { senders.run(slot) }
 }
 
 // The highest number that was ever accepted from this sender. That one is never forgotten, since a
 // run moves up to it when its generation is cleared.
-pub fn Stragglers.highest(self, senders: Senders, sender: Slot) -> u64 {
+pub fn Stragglers.highest(self, senders: Senders, slot: Slot) -> u64 {
   proved require @is_valid(senders)
-  proved require sender < senders.seats.size and not senders.seats[sender].is_vacant
-  claim @standing(senders, sender, result) is :seen
+  proved require slot < senders.seats.size and not senders.seats[slot].is_vacant
+  claim @standing(senders, slot, result) is :seen
   claim every n: u64 {
-    if n > result { @standing(senders, sender, n) is :unseen }
+    if n > result { @standing(senders, slot, n) is :unseen }
   }
 
   // The slot leads to a sound ledger, whose tail ends at its highest number.
-  proof slot_is_valid(self, senders, sender)
-  if senders.has_track(sender) {
+  proof slot_is_valid(self, senders, slot)
+  if senders.has_track(slot) {
     // Without this, the prover has to search all that makes the stragglers valid.
-    proof track_is_valid(self, senders, senders.track(sender))
-    proof ledgers.tail_end_is_highest(@ledger(senders, senders.track(sender)), @current)
-    track = @tracks[senders.track(sender)]
+    proof track_is_valid(self, senders, senders.track(slot))
+    proof ledgers.tail_end_is_highest(@ledger(senders, senders.track(slot)), @current)
+    track = @tracks[senders.track(slot)]
     if not track.has_tail { return track.top }
   }
 
-  senders.next(sender) -% 1
+  senders.next(slot) -% 1
 }
 
 // Whether any number that was accepted from this sender has been forgotten.
-pub fn Stragglers.has_forgotten(self, senders: Senders, sender: Slot) -> Bool {
+pub fn Stragglers.has_forgotten(self, senders: Senders, slot: Slot) -> Bool {
   proved require @is_valid(senders)
-  proved require sender < senders.seats.size and not senders.seats[sender].is_vacant
+  proved require slot < senders.seats.size and not senders.seats[slot].is_vacant
 
-  if not senders.has_track(sender) { return senders.has_forgotten(sender) }
+  if not senders.has_track(slot) { return senders.has_forgotten(slot) }
 
-  @tracks[senders.track(sender)].has_forgotten
+  @tracks[senders.track(slot)].has_forgotten
 }
 
-pub fn Stragglers.has(self, senders: Senders, sender: Slot, number: u64) -> Bool {
-  proved require @is_valid(senders) and sender < senders.seats.size
-  claim result == @holds(senders, sender, number)
+pub fn Stragglers.has(self, senders: Senders, slot: Slot, number: u64) -> Bool {
+  proved require @is_valid(senders) and slot < senders.seats.size
+  claim result == @holds(senders, slot, number)
 
-  if not senders.has_track(sender) { return false }
+  if not senders.has_track(slot) { return false }
 
-  track = @tracks[senders.track(sender)]
-  proof track_is_valid(self, senders, senders.track(sender))
-  if number > track.top {
-    return track.has_tail and number <= senders.next(sender) -% 1
-  }
+  track = @tracks[senders.track(slot)]
+  proof track_is_valid(self, senders, senders.track(slot))
+  if number > track.top { return track.has_tail and number <= senders.next(slot) -% 1 }
 
   for age in 0..generation_count {
     invariant every other in 0..generation_count {
@@ -202,47 +200,41 @@ pub fn Stragglers.has(self, senders: Senders, sender: Slot, number: u64) -> Bool
 
 // Accepts a new number from a known sender, into its run or else as a straggler. The current
 // generation must have room.
-pub fn Stragglers.accept(edit self, edit senders: Senders, sender: Slot, number: u64) {
+pub fn Stragglers.accept(edit self, edit senders: Senders, slot: Slot, number: u64) {
   proved require @is_ready(senders) and @used() < @generation_size
-  proved require sender < senders.seats.size and not senders.seats[sender].is_vacant
-  proved require @standing(senders, sender, number) is :unseen
-  claim @has_accepted(senders, old self, old senders, sender, number)
+  proved require slot < senders.seats.size and not senders.seats[slot].is_vacant
+  proved require @standing(senders, slot, number) is :unseen
+  claim @has_accepted(senders, old self, old senders, slot, number)
   claim senders.has_same_senders(old senders)
 
-  if senders.has_track(sender) {
-    proof track_is_valid(self, senders, senders.track(sender))
-    @accept_tracked(edit senders, senders.track(sender), number)
+  if senders.has_track(slot) {
+    proof track_is_valid(self, senders, senders.track(slot))
+    @accept_tracked(edit senders, senders.track(slot), number)
     return
   }
 
-  run = senders.run(sender)
+  run = senders.run(slot)
   if run.is_just_below(number) {
-    senders.set_run(sender, Run { ..run, last: number }, senders.has_forgotten(sender))
-    proof growing_run(self, old senders, senders, sender, number)
+    senders.set_run(slot, Run { ..run, last: number }, senders.has_forgotten(slot))
+    proof growing_run(self, old senders, senders, slot, number)
   } else if run.is_just_above(number) {
     // The first message to arrive needn't be the first that was sent, so a run can grow downward.
-    senders.set_run(sender, Run { ..run, first: number }, senders.has_forgotten(sender))
+    senders.set_run(slot, Run { ..run, first: number }, senders.has_forgotten(slot))
   } else {
-    @open_gap(edit senders, sender, run, number)
+    @open_gap(edit senders, slot, run, number)
   }
 }
 
 // Accepts a sender's first straggler.
-inline fn Stragglers.open_gap(
-  edit self,
-  edit senders: Senders,
-  sender: Slot,
-  run: Run,
-  number: u64,
-) {
+inline fn Stragglers.open_gap(edit self, edit senders: Senders, slot: Slot, run: Run, number: u64) {
   proved require @is_ready(senders) and @used() < @generation_size
-  proved require sender < senders.seats.size and not senders.seats[sender].is_vacant
-  proved require senders.seats[sender].track is none and senders.seats[sender].run == run
+  proved require slot < senders.seats.size and not senders.seats[slot].is_vacant
+  proved require senders.seats[slot].track is none and senders.seats[slot].run == run
   proved require number + 1 < run.first or run.last + 1 < number
-  claim @has_accepted(senders, old self, old senders, sender, number)
+  claim @has_accepted(senders, old self, old senders, slot, number)
   claim senders.has_same_senders(old senders)
 
-  at = @start_track(edit senders, sender, run)
+  at = @start_track(edit senders, slot, run)
   spec (started, started_senders) = (self, senders)
   @add_first_straggler(edit senders, at, number)
   proof editing(started, started_senders, self, senders, at)
@@ -284,7 +276,7 @@ inline fn Stragglers.add_first_straggler(
 fn Stragglers.accept_tracked(edit self, edit senders: Senders, at: TrackNumber, number: u64) {
   proved require @is_ready(senders) and @used() < @generation_size and at < @track_count
   proved require @ledger(senders, at).standing(number) is :unseen
-  claim @has_accepted(senders, old self, old senders, (old @tracks)[at].sender, number)
+  claim @has_accepted(senders, old self, old senders, (old @tracks)[at].slot, number)
   claim senders.has_same_senders(old senders)
 
   if @tracks[at].blocks == 0
@@ -341,13 +333,13 @@ inline fn Stragglers.close_lone_gap(
 ) {
   proved require @is_ready(senders) and at < @track_count and @tracks[at].blocks == 0
   proved require number == @tracks[at].top and @tracks[at].run.is_just_below(number)
-  claim @has_accepted(senders, old self, old senders, (old @tracks)[at].sender, number)
+  claim @has_accepted(senders, old self, old senders, (old @tracks)[at].slot, number)
   claim senders.has_same_senders(old senders)
 
   spec before = @ledger(senders, at)
   proof track_is_valid(self, senders, at)
   proof ledgers.stragglers_take_blocks(before.shares)
-  tail = Run { first: number + 1, last: senders.next(@tracks[at].sender) -% 1 }
+  tail = Run { first: number + 1, last: senders.next(@tracks[at].slot) -% 1 }
   @tail_blocks -= tail.block_count()
   @tracks[at].run.last = tail.last
   proof marking(old self, self, at)
@@ -494,7 +486,7 @@ inline fn Stragglers.close_tail(edit self, edit senders: Senders, at: TrackNumbe
   proof track_is_valid(self, senders, at)
 
   // A short tail behind a lone gap isn't worth a row.
-  if (senders.next(@tracks[at].sender) -% 1) - @tracks[at].top > 64 { @give_row(at) }
+  if (senders.next(@tracks[at].slot) -% 1) - @tracks[at].top > 64 { @give_row(at) }
   proof editing(old self, senders, self, senders, at)
   @settle(senders, at)
   spec settled = self
@@ -527,8 +519,8 @@ fn Stragglers.move_past_table(edit self, senders: Senders) {
 
     (key, bits) = @generations[@current].blocks.entry(position)
     proof entry_has_track(old self, senders, @current, key)
-    (at, highest) = (senders.track(key.sender), highest_in(key.block, bits))
-    proof highest_is_held(table.words(key.sender), key.block, bits, highest)
+    (at, highest) = (senders.track(key.slot), highest_in(key.block, bits))
+    proof highest_is_held(table.words(key.slot), key.block, bits, highest)
     spec earlier = self
     @forget_up_to(at, highest)
     prove every other in 0..Int(@track_count) {
@@ -602,16 +594,16 @@ fn Stragglers.clear_table(edit self, senders: Senders) {
       and counted.size == @track_count
       and counted.sum() == position
     invariant every at in 0..Int(@track_count) {
-      counted[at] == table.count_before(position, (old @tracks)[at].sender)
+      counted[at] == table.count_before(position, (old @tracks)[at].slot)
         and @tracks[at].has_lost((old @tracks)[at], counted[at])
     }
 
     (key, _) = @generations[@current].blocks.entry(position)
     proof entry_has_track(old self, senders, @current, key)
-    at = senders.track(key.sender)
+    at = senders.track(key.slot)
     proof track_is_consistent(old self, at)
     proof ledgers.stragglers_take_blocks((old self).shares(at))
-    proof blocks.counts_are_bounded(table, position + 1, key.sender)
+    proof blocks.counts_are_bounded(table, position + 1, key.slot)
     prove @tracks[at].blocks > 0
     @tracks[at].blocks -= 1
     spec counted = counted.with_item_at(at, counted[at] + 1)
@@ -643,21 +635,12 @@ fn Stragglers.end_empty_tracks(edit self, edit senders: Senders) {
   }
 }
 
-fn Track.new(sender: Slot, run: Run, has_forgotten: Bool) -> Track {
+fn Track.new(slot: Slot, run: Run, has_forgotten: Bool) -> Track {
   forms = [Form.absent; generation_count]
-  Track {
-    run,
-    top: run.last,
-    sender,
-    blocks: 0,
-    forms,
-    row: no_row,
-    has_tail: false,
-    has_forgotten,
-  }
+  Track { run, top: run.last, slot, blocks: 0, forms, row: no_row, has_tail: false, has_forgotten }
 }
 
-fn Track.owner(self) -> Owner { Owner { slot: @sender, row: @row } }
+fn Track.owner(self) -> Owner { Owner { slot: @slot, row: @row } }
 
 fn Stragglers.forget_up_to(edit self, at: TrackNumber, highest: u64) {
   spec before = (old self).written(at)
@@ -684,29 +667,26 @@ fn Stragglers.give_row(edit self, at: TrackNumber) {
   }
 }
 
-fn Stragglers.start_track(edit self, edit senders: Senders, sender: Slot, run: Run) -> TrackNumber {
+fn Stragglers.start_track(edit self, edit senders: Senders, slot: Slot, run: Run) -> TrackNumber {
   proved require @is_ready(senders) and @used() < @generation_size
-  proved require sender < senders.seats.size and not senders.seats[sender].is_vacant
-  proved require senders.seats[sender].track is none and senders.seats[sender].run == run
+  proved require slot < senders.seats.size and not senders.seats[slot].is_vacant
+  proved require senders.seats[slot].track is none and senders.seats[slot].run == run
   claim @is_valid(senders) and @knows_the_same(senders, old self, old senders)
   claim result == old @track_count and @track_count == result + 1
   claim identical(
     @tracks,
-    (old @tracks).with_item_at(
-      result,
-      Track(sender, run, (old senders).seats[sender].has_forgotten),
-    ),
+    (old @tracks).with_item_at(result, Track(slot, run, (old senders).seats[slot].has_forgotten)),
   )
 
-  proof has_room_for_track(self, senders, sender)
+  proof has_room_for_track(self, senders, slot)
 
   at: TrackNumber = @track_count
   @track_count += 1
-  @track_numbers = proof_only(@track_numbers.with_entry(sender, at))
-  @tracks[at] = Track(sender, run, senders.has_forgotten(sender))
-  senders.set_track(sender, at)
-  senders.set_next(sender, 0)
-  proof starting_track(old self, old senders, self, senders, sender)
+  @track_numbers = proof_only(@track_numbers.with_entry(slot, at))
+  @tracks[at] = Track(slot, run, senders.has_forgotten(slot))
+  senders.set_track(slot, at)
+  senders.set_next(slot, 0)
+  proof starting_track(old self, old senders, self, senders, slot)
   at
 }
 
@@ -717,22 +697,22 @@ fn Stragglers.end_track(edit self, edit senders: Senders, at: TrackNumber) {
 
   proved require at < @track_count and @is_valid_but(senders, at)
   proved require track.blocks == 0 and track.run.first <= track.run.last
-  claim @has_ended(senders, old self, old senders, at) and has_no_track(senders, track.sender)
+  claim @has_ended(senders, old self, old senders, at) and has_no_track(senders, track.slot)
 
   proof has_room_for_row(self, at)
   proof track_is_linked(self, senders, at)
   proof track_is_linked(self, senders, @track_count - 1)
-  senders.set_run(@tracks[at].sender, @tracks[at].run, @tracks[at].has_forgotten)
+  senders.set_run(@tracks[at].slot, @tracks[at].run, @tracks[at].has_forgotten)
   if @tracks[at].row != no_row {
     @free_rows[@free_row_count] = @tracks[at].row
     @free_row_count += 1
   }
 
   @track_count -= 1
-  @track_numbers = proof_only(@track_numbers.with_entry(last.sender, at).without(track.sender))
+  @track_numbers = proof_only(@track_numbers.with_entry(last.slot, at).without(track.slot))
   if at != @track_count {
     @tracks[at] = @tracks[@track_count]
-    senders.set_track(@tracks[at].sender, at)
+    senders.set_track(@tracks[at].slot, at)
   }
 
   proof ending_track(old self, old senders, self, senders, at)
@@ -749,7 +729,7 @@ fn Stragglers.settle(edit self, senders: Senders, at: TrackNumber) {
   claim every n: u64 { @ledger(senders, at).standing(n) == before.standing(n) }
 
   proof track_is_valid(self, senders, at)
-  last = senders.next(@tracks[at].sender) -% 1
+  last = senders.next(@tracks[at].slot) -% 1
   if not @tracks[at].has_tail or last == @tracks[at].top { return }
 
   tail = Run { first: @tracks[at].top + 1, last }
@@ -767,18 +747,18 @@ fn Stragglers.settle(edit self, senders: Senders, at: TrackNumber) {
 
 // The tail has the numbers above `top`, up to `last`.
 fn Stragglers.start_tail(edit self, edit senders: Senders, at: TrackNumber, top: u64, last: u64) {
-  proved require senders.seats.get(@track(at).sender) is some(seat) and seat.track is not none
+  proved require senders.seats.get(@track(at).slot) is some(seat) and seat.track is not none
 
   @tracks[at].top = top
   @tracks[at].has_tail = true
-  senders.set_next(@tracks[at].sender, last +% 1)
+  senders.set_next(@tracks[at].slot, last +% 1)
 }
 
 fn Stragglers.end_tail(edit self, edit senders: Senders, at: TrackNumber) {
-  proved require senders.seats.get(@track(at).sender) is some(seat) and seat.track is not none
+  proved require senders.seats.get(@track(at).slot) is some(seat) and seat.track is not none
 
   @tracks[at].has_tail = false
-  senders.set_next(@tracks[at].sender, 0)
+  senders.set_next(@tracks[at].slot, 0)
 }
 
 // Adds numbers to the current generation, and returns how many blocks that took.

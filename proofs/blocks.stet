@@ -15,8 +15,8 @@ spec fn height_of(heights: [Height], link: Int) -> Int {
   if 0 < link <= heights.size { heights[link - 1].value } else { 0 }
 }
 
-spec fn words_in(contents: SpecMap<Slot, Words>, sender: Slot) -> Words {
-  contents.get(sender) else SpecMap<u64, u64>()
+spec fn words_in(contents: SpecMap<Slot, Words>, slot: Slot) -> Words {
+  contents.get(slot) else SpecMap<u64, u64>()
 }
 
 spec fn home_of(key: Key, seed: u64, count: Int) -> Int {
@@ -24,13 +24,13 @@ spec fn home_of(key: Key, seed: u64, count: Int) -> Int {
 
   if not 0 < count <= 1 << 56 { return 0 }
 
-  hashing.place(hashing.mix(key.block, hashing.mix(key.sender, seed)), count)
+  hashing.place(hashing.mix(key.block, hashing.mix(key.slot, seed)), count)
 }
 
-spec fn count_in(entries: [Entry], end: Int, sender: Slot) -> Int {
+spec fn count_in(entries: [Entry], end: Int, slot: Slot) -> Int {
   opaque
 
-  if 0 <= end <= entries.size { entries[..end].count(entry => entry.sender == sender) } else { 0 }
+  if 0 <= end <= entries.size { entries[..end].count(entry => entry.slot == slot) } else { 0 }
 }
 
 spec fn has_contents(
@@ -46,14 +46,14 @@ spec fn has_contents(
       entry = entries[at]
       entry.bits != 0
         and entry.block < 1 << 58
-        and words_in(contents, entry.sender).get(entry.block) == entry.bits
+        and words_in(contents, entry.slot).get(entry.block) == entry.bits
         and positions.get(entry.key()) is some(position)
         and position == at
     })
-    and every sender: Slot {
+    and every slot: Slot {
       every block: u64 {
-        key = Key { block, sender }
-        if words_in(contents, sender).has(block) {
+        key = Key { block, slot }
+        if words_in(contents, slot).has(block) {
           positions.get(key) is some(at) and at < size and entries[at].key() == key
         }
       }
@@ -63,8 +63,8 @@ spec fn has_contents(
 spec fn has_counts(entries: [Entry], size: Int, contents: SpecMap<Slot, Words>) -> Bool {
   opaque
 
-  every sender: Slot {
-    count_in(entries, size, sender) == words_in(contents, sender).size()
+  every slot: Slot {
+    count_in(entries, size, slot) == words_in(contents, slot).size()
   }
 }
 
@@ -72,7 +72,7 @@ spec fn has_siblings(entries: [Entry], size: Int, siblings: Siblings) -> Bool {
   opaque
 
   size <= entries.size and every at: Int {
-    siblings.sender_at(at) == if 0 <= at < size { Int(entries[at].sender) } else { nobody }
+    siblings.slot_at(at) == if 0 <= at < size { Int(entries[at].slot) } else { nobody }
   }
 }
 
@@ -170,7 +170,7 @@ spec fn is_redirected(
       (was, now) = (entries[at], new_entries[at])
       now.block == was.block
         and now.bits == was.bits
-        and now.sender == was.sender
+        and now.slot == was.slot
         and (not live.has(at) or now.next == if was.next == from { to } else { was.next })
     }
 }
@@ -188,12 +188,12 @@ proof fn storing(
   require has_contents(entries, size, contents, positions), at <= size, at < new_entries.size
 
   spec entry = new_entries[at]
-  spec words = words_in(contents, entry.sender)
+  spec words = words_in(contents, entry.slot)
 
   require new_entries.size == entries.size, new_entries == entries.with_item_at(at, entry)
   require identical(
     new_contents,
-    contents.with_entry(entry.sender, words.with_entry(entry.block, entry.bits)),
+    contents.with_entry(entry.slot, words.with_entry(entry.block, entry.bits)),
   )
   require entry.bits != 0, entry.block < 1 << 58
   require if at < size { entries[at].key() == entry.key() } else { not words.has(entry.block) }
@@ -227,7 +227,7 @@ proof fn discarding(
 
   require identical(
     new_contents,
-    contents.with_entry(gone.sender, words_in(contents, gone.sender).without(gone.block)),
+    contents.with_entry(gone.slot, words_in(contents, gone.slot).without(gone.block)),
   )
   require identical(
     new_positions,
@@ -336,28 +336,28 @@ proof fn moving_last(
 proof fn counting_removal(entries: [Entry], new_entries: [Entry], size: Int, hole: Int) {
   require 0 <= hole < size <= entries.size, new_entries.size == entries.size
   require every at in 0..size {
-    new_entries[at].sender == entries[if at == hole { size - 1 } else { at }].sender
+    new_entries[at].slot == entries[if at == hole { size - 1 } else { at }].slot
   }
 
-  claim every sender: Slot {
-    count_in(new_entries, size - 1, sender)
-      == count_in(entries, size, sender) - Int(entries[hole].sender == sender)
+  claim every slot: Slot {
+    count_in(new_entries, size - 1, slot)
+      == count_in(entries, size, slot) - Int(entries[hole].slot == slot)
   }
 }
 
 // A loop over the positions meets each of a sender's blocks once.
 pub proof fn entries_are_complete(table: Blocks) {
-  claim every sender: Slot {
-    table.count_before(0, sender) == 0
-      and table.count_before(table.size, sender) == table.words(sender).size()
+  claim every slot: Slot {
+    table.count_before(0, slot) == 0
+      and table.count_before(table.size, slot) == table.words(slot).size()
   }
 
   claim every key: Key {
-    if table.words(key.sender).has(key.block) { table.position_of(key) < table.size }
+    if table.words(key.slot).has(key.block) { table.position_of(key) < table.size }
   }
 }
 
-pub proof fn counts_are_bounded(table: Blocks, position: Int, sender: Slot) {
+pub proof fn counts_are_bounded(table: Blocks, position: Int, slot: Slot) {
   require 0 <= position <= table.size
-  claim table.count_before(position, sender) <= table.words(sender).size()
+  claim table.count_before(position, slot) <= table.words(slot).size()
 }

@@ -13,7 +13,7 @@ spec fn place_of(places: [Place], link: Int) -> Place {
 }
 
 spec fn node_of(nodes: [Node], link: Int) -> Node {
-  if 0 < link <= nodes.size { nodes[link - 1] } else { Node { sender: 0, previous: 0, next: 0 } }
+  if 0 < link <= nodes.size { nodes[link - 1] } else { Node { slot: 0, previous: 0, next: 0 } }
 }
 
 spec fn first_in(firsts: Firsts, chain: Int) -> Link {

@@ -52,8 +52,8 @@ pub proof fn highest_is_held(words: Words, block: u64, bits: u64, highest: u64) 
   }
 }
 
-proof fn ends_in_block(table: Blocks, sender: Slot, highest: u64) {
-  spec words = table.words(sender)
+proof fn ends_in_block(table: Blocks, slot: Slot, highest: u64) {
+  spec words = table.words(slot)
 
   require words_hold(words, highest),
     every n: u64 {

@@ -31,10 +31,10 @@ pub spec fn Stragglers.has_room_for(self, senders: Senders, record: Record) -> B
   }
 }
 
-spec fn Stragglers.can_straggle(self, senders: Senders, sender: Slot, number: u64) -> Bool {
-  if sender >= senders.seats.size { return false }
+spec fn Stragglers.can_straggle(self, senders: Senders, slot: Slot, number: u64) -> Bool {
+  if slot >= senders.seats.size { return false }
 
-  seat = senders.seats[sender]
+  seat = senders.seats[slot]
   if seat.track is some(at) { return @written(at).can_straggle(number) }
 
   number + 1 < seat.run.first or seat.run.last + 1 < number

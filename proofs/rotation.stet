@@ -29,15 +29,15 @@ spec fn Stragglers.has_same_owners(self, earlier: Stragglers) -> Bool {
   @is_consistent()
     and @has_same_tracks(earlier)
     and @tail_blocks == earlier.tail_blocks
-    and every at in 0..Int(@track_count) { @tracks[at].sender == earlier.tracks[at].sender }
+    and every at in 0..Int(@track_count) { @tracks[at].slot == earlier.tracks[at].slot }
 }
 
 spec fn is_past_entries(track: Track, table: blocks.Blocks, end: Int) -> Bool {
   opaque
 
   every n: u64 {
-    if words_hold(table.words(track.sender), n)
-        and table.position_of(Key { block: n / 64, sender: track.sender }) < end {
+    if words_hold(table.words(track.slot), n)
+        and table.position_of(Key { block: n / 64, slot: track.slot }) < end {
       track.has_forgotten and n <= track.run.last
     }
   }
@@ -92,17 +92,17 @@ proof fn stays_consistent(before: Stragglers, after: Stragglers) {
 
 proof fn entry_has_track(stragglers: Stragglers, senders: Senders, position: Position, key: Key) {
   require stragglers.is_consistent(), stragglers.is_linked(senders)
-  require stragglers.generations[position].blocks.words(key.sender).has(key.block)
-  claim key.sender < senders.seats.size
-    and senders.seats[key.sender].track is some(at)
+  require stragglers.generations[position].blocks.words(key.slot).has(key.block)
+  claim key.slot < senders.seats.size
+    and senders.seats[key.slot].track is some(at)
     and at < stragglers.track_count
-    and stragglers.tracks[at].sender == key.sender
+    and stragglers.tracks[at].slot == key.slot
     and every other in 0..Int(stragglers.track_count) {
-      other == at or stragglers.tracks[other].sender != key.sender
+      other == at or stragglers.tracks[other].slot != key.slot
     }
 
   unfold stragglers.is_consistent()
-  prove stragglers.track_numbers.has(key.sender)
+  prove stragglers.track_numbers.has(key.slot)
 }
 
 proof fn clearing_table(before: Stragglers, after: Stragglers) {

@@ -3,7 +3,7 @@
 part of stragglers
 
 spec fn Stragglers.id_of(self, senders: Senders, at: Int) -> u64 {
-  slot = @track(at).sender
+  slot = @track(at).slot
   if slot < senders.seats.size { senders.seats[slot].sender } else { 0 }
 }
 

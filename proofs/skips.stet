@@ -18,16 +18,16 @@ pub spec fn Stragglers.has_shed(
   senders: Senders,
   earlier: Stragglers,
   earlier_senders: Senders,
-  sender: Slot,
+  slot: Slot,
 ) -> Bool {
   @is_ready(senders)
     and senders.has_same_senders(earlier_senders)
-    and has_no_track(senders, sender)
+    and has_no_track(senders, slot)
     and @used() <= earlier.used()
     and @blocks() <= earlier.blocks()
-    and every slot: Slot {
+    and every other: Slot {
       every n: u64 {
-        slot == sender or @standing(senders, slot, n) == earlier.standing(earlier_senders, slot, n)
+        other == slot or @standing(senders, other, n) == earlier.standing(earlier_senders, other, n)
       }
     }
 }
@@ -38,30 +38,25 @@ pub spec fn Stragglers.has_skipped(
   senders: Senders,
   earlier: Stragglers,
   earlier_senders: Senders,
-  sender: Slot,
+  slot: Slot,
   number: u64,
 ) -> Bool {
-  @has_shed(senders, earlier, earlier_senders, sender) and every n: u64 {
-    @standing(senders, sender, n) == standing_by(Run.only(number), true, n)
+  @has_shed(senders, earlier, earlier_senders, slot) and every n: u64 {
+    @standing(senders, slot, n) == standing_by(Run.only(number), true, n)
   }
 }
 
 // A sender that has no track has another run.
-proof fn replacing_run(
-  stragglers: Stragglers,
-  old_senders: Senders,
-  senders: Senders,
-  sender: Slot,
-) {
+proof fn replacing_run(stragglers: Stragglers, old_senders: Senders, senders: Senders, slot: Slot) {
   require stragglers.is_ready(old_senders), senders.has_same_senders(old_senders)
-  require sender < senders.seats.size
+  require slot < senders.seats.size
 
-  spec (was, now) = (old_senders.seats[sender], senders.seats[sender])
+  spec (was, now) = (old_senders.seats[slot], senders.seats[slot])
 
-  require senders.seats == old_senders.seats.with_item_at(sender, now)
+  require senders.seats == old_senders.seats.with_item_at(slot, now)
   require was.track is none, now.track is none
 
-  claim stragglers.has_shed(senders, stragglers, old_senders, sender)
+  claim stragglers.has_shed(senders, stragglers, old_senders, slot)
 
   slots_are_linked(stragglers, old_senders)
   prove every at in 0..Int(stragglers.track_count) {

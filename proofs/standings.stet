@@ -4,20 +4,20 @@
 part of stragglers
 
 spec fn Stragglers.ledger(self, senders: Senders, at: Int) -> Ledger {
-  sender = @track(at).sender
+  slot = @track(at).slot
   Ledger {
     ..@written(at),
-    next: if sender < senders.seats.size { senders.seats[sender].next } else { 0 },
+    next: if slot < senders.seats.size { senders.seats[slot].next } else { 0 },
   }
 }
 
 // What's remembered of a sender's number.
-pub spec fn Stragglers.standing(self, senders: Senders, sender: Slot, number: u64) -> Standing {
+pub spec fn Stragglers.standing(self, senders: Senders, slot: Slot, number: u64) -> Standing {
   opaque
 
-  if sender >= senders.seats.size or senders.seats[sender].is_vacant { return :unseen }
+  if slot >= senders.seats.size or senders.seats[slot].is_vacant { return :unseen }
 
-  seat = senders.seats[sender]
+  seat = senders.seats[slot]
   if seat.track is some(at) { return @ledger(senders, at).standing(number) }
 
   standing_by(seat.run, seat.has_forgotten, number)
@@ -35,10 +35,10 @@ pub spec fn standing_of(
   stragglers.standing(table, slot_of(table, sender), number)
 }
 
-pub spec fn Stragglers.holds(self, senders: Senders, sender: Slot, number: u64) -> Bool {
-  if sender >= senders.seats.size { return false }
+pub spec fn Stragglers.holds(self, senders: Senders, slot: Slot, number: u64) -> Bool {
+  if slot >= senders.seats.size { return false }
 
-  at = senders.seats[sender].track else return false
+  at = senders.seats[slot].track else return false
   ledger = @ledger(senders, at)
   any_holds(ledger.shares, number) or ledger.top < number <= ledger.tail_end()
 }
@@ -71,7 +71,7 @@ spec fn Stragglers.is_linked(self, senders: Senders) -> Bool {
   opaque
 
   @tracks.size == min(senders.capacity, generation_count * @generation_size)
-    and (every at in 0..Int(@track_count) { @tracks[at].sender < senders.seats.size })
+    and (every at in 0..Int(@track_count) { @tracks[at].slot < senders.seats.size })
     and every slot: Slot {
       if slot < senders.seats.size { senders.seats[slot].track == @track_numbers.get(slot) }
     }
@@ -91,14 +91,14 @@ pub spec fn Stragglers.blocks(self) -> Int {
 }
 
 // There's no gap between the numbers that the sender is known to have sent.
-pub spec fn Stragglers.is_unbroken(self, senders: Senders, sender: Slot) -> Bool {
+pub spec fn Stragglers.is_unbroken(self, senders: Senders, slot: Slot) -> Bool {
   opaque
 
   every low: u64 {
     every high: u64 {
-      if @standing(senders, sender, low) is :seen and @standing(senders, sender, high) is :seen {
+      if @standing(senders, slot, low) is :seen and @standing(senders, slot, high) is :seen {
         every n: u64 {
-          if low < n < high { @standing(senders, sender, n) is :seen }
+          if low < n < high { @standing(senders, slot, n) is :seen }
         }
       }
     }
@@ -124,16 +124,16 @@ pub spec fn Stragglers.has_accepted(
   senders: Senders,
   earlier: Stragglers,
   earlier_senders: Senders,
-  sender: Slot,
+  slot: Slot,
   number: u64,
 ) -> Bool {
-  @is_ready(senders) and @used() <= earlier.used() + 1 and every slot: Slot {
+  @is_ready(senders) and @used() <= earlier.used() + 1 and every other: Slot {
     every n: u64 {
-      @standing(senders, slot, n)
-        == if slot == sender and n == number {
+      @standing(senders, other, n)
+        == if other == slot and n == number {
           :seen
         } else {
-          earlier.standing(earlier_senders, slot, n)
+          earlier.standing(earlier_senders, other, n)
         }
     }
   }
@@ -161,7 +161,7 @@ spec fn Stragglers.has_edited(
   at: Int,
 ) -> Bool {
   @changed_only(earlier, at)
-    and senders.changed_only_next(earlier_senders, @track(at).sender)
+    and senders.changed_only_next(earlier_senders, @track(at).slot)
     and @tail_blocks - earlier.tail_blocks
       == @ledger(senders, at).tail_blocks() - earlier.ledger(earlier_senders, at).tail_blocks()
 }
@@ -210,7 +210,7 @@ spec fn Stragglers.has_ended(
     and every slot: Slot {
       every n: u64 {
         @standing(senders, slot, n)
-          == if slot == track.sender {
+          == if slot == track.slot {
             standing_by(track.run, track.has_forgotten, n)
           } else {
             earlier.standing(earlier_senders, slot, n)
@@ -224,14 +224,14 @@ proof fn track_is_linked(stragglers: Stragglers, senders: Senders, at: Int) {
     stragglers.is_linked(senders),
     0 <= at < stragglers.track_count
 
-  spec sender = stragglers.tracks[at].sender
+  spec slot = stragglers.tracks[at].slot
 
-  claim sender < senders.seats.size
-    and not senders.seats[sender].is_vacant
-    and senders.seats[sender].track is some(number)
+  claim slot < senders.seats.size
+    and not senders.seats[slot].is_vacant
+    and senders.seats[slot].track is some(number)
     and number == at
   claim every n: u64 {
-    stragglers.standing(senders, sender, n) == stragglers.ledger(senders, at).standing(n)
+    stragglers.standing(senders, slot, n) == stragglers.ledger(senders, at).standing(n)
   }
 }
 
@@ -239,7 +239,7 @@ proof fn slots_are_linked(stragglers: Stragglers, senders: Senders) {
   require stragglers.is_consistent(), stragglers.is_linked(senders)
   claim every slot: Slot {
     if slot < senders.seats.size and senders.seats[slot].track is some(at) {
-      at < stragglers.track_count and stragglers.tracks[at].sender == slot
+      at < stragglers.track_count and stragglers.tracks[at].slot == slot
     }
   }
 }
@@ -247,14 +247,12 @@ proof fn slots_are_linked(stragglers: Stragglers, senders: Senders) {
 proof fn track_is_valid(stragglers: Stragglers, senders: Senders, at: Int) {
   require stragglers.is_valid(senders), 0 <= at < stragglers.track_count
 
-  spec sender = stragglers.tracks[at].sender
+  spec slot = stragglers.tracks[at].slot
   spec ledger = stragglers.ledger(senders, at)
 
   claim stragglers.is_consistent() and ledger.is_sound(stragglers.current) and ledger.is_absorbed()
-  claim sender < senders.seats.size and senders.seats[sender].track is not none
-  claim every n: u64 {
-    stragglers.standing(senders, sender, n) == ledger.standing(n)
-  }
+  claim slot < senders.seats.size and senders.seats[slot].track is not none
+  claim every n: u64 { stragglers.standing(senders, slot, n) == ledger.standing(n) }
 
   claim stragglers.tracks[at].blocks == blocks_in(ledger.shares)
   claim ledger.tail_blocks() <= stragglers.tail_blocks
@@ -268,9 +266,9 @@ proof fn track_is_valid(stragglers: Stragglers, senders: Senders, at: Int) {
   prove stragglers.tails(senders)[at] <= stragglers.tails(senders).sum()
 }
 
-proof fn slot_is_valid(stragglers: Stragglers, senders: Senders, sender: Slot) {
-  require stragglers.is_valid(senders), sender < senders.seats.size
-  claim if senders.seats[sender].track is some(at) {
+proof fn slot_is_valid(stragglers: Stragglers, senders: Senders, slot: Slot) {
+  require stragglers.is_valid(senders), slot < senders.seats.size
+  claim if senders.seats[slot].track is some(at) {
     at < stragglers.track_count and stragglers.written(at).is_absorbed()
   }
 
@@ -286,19 +284,23 @@ proof fn editing(
 ) {
   require before.is_valid(old_senders), 0 <= at < before.track_count, after.changed_only(before, at)
 
-  spec sender = before.tracks[at].sender
+  spec slot = before.tracks[at].slot
   spec (was, now) = (before.ledger(old_senders, at), after.ledger(senders, at))
   spec counted = after.tail_blocks - before.tail_blocks + was.tail_blocks()
 
-  require senders.changed_only_next(old_senders, sender)
+  require senders.changed_only_next(old_senders, slot)
 
   claim if counted == now.tail_blocks() and now.is_sound(after.current) { after.is_valid(senders) }
   claim if counted == 0 { after.is_valid_but(senders, at) }
-  claim every n: u64 { before.standing(old_senders, sender, n) == was.standing(n) }
-  claim every slot: Slot {
+  claim every n: u64 { before.standing(old_senders, slot, n) == was.standing(n) }
+  claim every other_slot: Slot {
     every n: u64 {
-      after.standing(senders, slot, n)
-        == if slot == sender { now.standing(n) } else { before.standing(old_senders, slot, n) }
+      after.standing(senders, other_slot, n)
+        == if other_slot == slot {
+          now.standing(n)
+        } else {
+          before.standing(old_senders, other_slot, n)
+        }
     }
   }
 
@@ -320,22 +322,22 @@ pub proof fn growing_run(
   stragglers: Stragglers,
   old_senders: Senders,
   senders: Senders,
-  sender: Slot,
+  slot: Slot,
   number: u64,
 ) {
   require stragglers.is_ready(old_senders), senders.capacity == old_senders.capacity
-  require sender < senders.seats.size, senders.seats.size == old_senders.seats.size
+  require slot < senders.seats.size, senders.seats.size == old_senders.seats.size
 
-  spec (was, now) = (old_senders.seats[sender], senders.seats[sender])
+  spec (was, now) = (old_senders.seats[slot], senders.seats[slot])
 
-  require senders.seats == old_senders.seats.with_item_at(sender, now)
+  require senders.seats == old_senders.seats.with_item_at(slot, now)
   require was.track is none, now.track is none, not now.is_vacant
   require now.has_forgotten == (was.has_forgotten and not was.is_vacant)
   require every n: u64 {
     now.run.has(n) == (n == number or (was.run.has(n) and not was.is_vacant))
   }
 
-  claim stragglers.has_accepted(senders, stragglers, old_senders, sender, number)
+  claim stragglers.has_accepted(senders, stragglers, old_senders, slot, number)
 
   slots_are_linked(stragglers, old_senders)
   prove every at in 0..Int(stragglers.track_count) {
@@ -354,21 +356,21 @@ pub proof fn counting_on(
   old_senders: Senders,
   after: Stragglers,
   senders: Senders,
-  sender: Slot,
+  slot: Slot,
 ) {
   require before.is_ready(old_senders),
     senders.has_same_senders(old_senders),
-    sender < senders.seats.size
+    slot < senders.seats.size
 
-  spec seat = old_senders.seats[sender]
+  spec seat = old_senders.seats[slot]
   spec begun = Int(seat.track is not none and seat.next % 64 == 0)
 
-  require seat.next != 0, senders.seats == old_senders.seats.with_item_at(sender, seat.counted_on())
+  require seat.next != 0, senders.seats == old_senders.seats.with_item_at(slot, seat.counted_on())
   require after.has_counted(before, begun)
 
-  claim before.standing(old_senders, sender, seat.next) is :unseen
-  claim before.standing(old_senders, sender, seat.next - 1) is :seen
-  claim after.has_accepted(senders, before, old_senders, sender, seat.next)
+  claim before.standing(old_senders, slot, seat.next) is :unseen
+  claim before.standing(old_senders, slot, seat.next - 1) is :seen
+  claim after.has_accepted(senders, before, old_senders, slot, seat.next)
 
   slots_are_linked(before, old_senders)
   if seat.track is some(at) {
@@ -380,18 +382,18 @@ pub proof fn counting_on(
     prove now.tail_blocks() == was.tail_blocks() + begun
     editing(before, old_senders, after, senders, at)
   } else {
-    growing_run(before, old_senders, senders, sender, seat.next)
+    growing_run(before, old_senders, senders, slot, seat.next)
   }
 }
 
 // A track's run is followed or preceded by a gap, and then a straggler.
-pub proof fn track_needs_a_gap(stragglers: Stragglers, senders: Senders, sender: Slot) {
+pub proof fn track_needs_a_gap(stragglers: Stragglers, senders: Senders, slot: Slot) {
   require stragglers.is_ready(senders)
-  claim if stragglers.is_unbroken(senders, sender) { has_no_track(senders, sender) }
+  claim if stragglers.is_unbroken(senders, slot) { has_no_track(senders, slot) }
 
-  if stragglers.is_unbroken(senders, sender)
-      and sender < senders.seats.size
-      and senders.seats[sender].track is some(at) {
+  if stragglers.is_unbroken(senders, slot)
+      and slot < senders.seats.size
+      and senders.seats[slot].track is some(at) {
     slots_are_linked(stragglers, senders)
     track_is_valid(stragglers, senders, at)
     ledger = stragglers.ledger(senders, at)
@@ -425,7 +427,7 @@ pub proof fn room_needs_a_gap(stragglers: Stragglers, senders: Senders) {
 
   if stragglers.track_count > 0 {
     track_is_valid(stragglers, senders, 0)
-    track_needs_a_gap(stragglers, senders, stragglers.tracks[0].sender)
+    track_needs_a_gap(stragglers, senders, stragglers.tracks[0].slot)
   }
 }
 
@@ -434,18 +436,17 @@ proof fn starting_track(
   old_senders: Senders,
   after: Stragglers,
   senders: Senders,
-  sender: Slot,
+  slot: Slot,
 ) {
-  require before.is_valid(old_senders), sender < old_senders.seats.size
+  require before.is_valid(old_senders), slot < old_senders.seats.size
 
-  spec (at, seat) = (before.track_count, old_senders.seats[sender])
-  spec track = Track(sender, seat.run, seat.has_forgotten)
+  spec (at, seat) = (before.track_count, old_senders.seats[slot])
+  spec track = Track(slot, seat.run, seat.has_forgotten)
 
   require not seat.is_vacant, seat.track is none, after.has_appended(before, track)
   require after.current == before.current, after.tail_blocks == before.tail_blocks
   require senders.has_same_senders(old_senders)
-  require senders.seats
-    == old_senders.seats.with_item_at(sender, Seat { ..seat, track: at, next: 0 })
+  require senders.seats == old_senders.seats.with_item_at(slot, Seat { ..seat, track: at, next: 0 })
 
   claim after.is_valid(senders) and after.knows_the_same(senders, before, old_senders)
 
@@ -478,10 +479,10 @@ proof fn ending_track(
   require senders.has_same_senders(old_senders)
   require every slot in 0..senders.seats.size {
     (was, now) = (old_senders.seats[slot], senders.seats[slot])
-    if slot == gone.sender {
+    if slot == gone.slot {
       now.track is none and now.run == gone.run and now.has_forgotten == gone.has_forgotten
     } else {
-      now == if slot == last.sender { Seat { ..was, track: at } } else { was }
+      now == if slot == last.slot { Seat { ..was, track: at } } else { was }
     }
   }
 
@@ -506,16 +507,16 @@ proof fn ending_track(
 }
 
 // Each track has a sender of its own, and takes at least one block.
-proof fn has_room_for_track(stragglers: Stragglers, senders: Senders, sender: Slot) {
+proof fn has_room_for_track(stragglers: Stragglers, senders: Senders, slot: Slot) {
   require stragglers.is_ready(senders), stragglers.used() < stragglers.generation_size
-  require sender < senders.seats.size,
-    not senders.seats[sender].is_vacant,
-    senders.seats[sender].track is none
-  claim stragglers.track_count < stragglers.tracks.size and not stragglers.track_numbers.has(sender)
+  require slot < senders.seats.size,
+    not senders.seats[slot].is_vacant,
+    senders.seats[slot].track is none
+  claim stragglers.track_count < stragglers.tracks.size and not stragglers.track_numbers.has(slot)
 
   unfold stragglers.is_valid(senders)
   tracks_take_blocks(stragglers, senders)
-  slots = stragglers.tracks[..stragglers.track_count].map(track => track.sender) + [sender]
+  slots = stragglers.tracks[..stragglers.track_count].map(track => track.slot) + [slot]
   prove every at in 0..Int(stragglers.track_count) {
     slots[at] < senders.seats.size
       and not senders.seats[slots[at]].is_vacant

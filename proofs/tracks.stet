@@ -55,12 +55,10 @@ spec fn Stragglers.has_numbered_tracks(self) -> Bool {
   opaque
 
   (every at in 0..Int(@track_count) {
-    @track_numbers.get(@tracks[at].sender) is some(number) and number == at
+    @track_numbers.get(@tracks[at].slot) is some(number) and number == at
   })
-    and every sender: Slot {
-      if @track_numbers.get(sender) is some(at) {
-        at < @track_count and @tracks[at].sender == sender
-      }
+    and every slot: Slot {
+      if @track_numbers.get(slot) is some(at) { at < @track_count and @tracks[at].slot == slot }
     }
 }
 
@@ -119,8 +117,8 @@ spec fn is_clean(
 
   free_count <= rows.size == generation.row_count()
     and (every free in 0..free_count { generation.list_in(rows[free]) is none })
-    and every sender: Slot {
-      track_numbers.has(sender) or generation.blocks.words(sender).size() == 0
+    and every slot: Slot {
+      track_numbers.has(slot) or generation.blocks.words(slot).size() == 0
     }
 }
 
@@ -171,7 +169,7 @@ spec fn Stragglers.has_same_tracks(self, earlier: Stragglers) -> Bool {
 spec fn Stragglers.changed_only(self, earlier: Stragglers, at: Int) -> Bool {
   @is_consistent()
     and @has_same_tracks(earlier)
-    and @track(at).sender == earlier.track(at).sender
+    and @track(at).slot == earlier.track(at).slot
     and every other in 0..Int(@track_count) {
       other == at
         or (identical(@tracks[other], earlier.tracks[other])
@@ -202,7 +200,7 @@ proof fn track_is_consistent(stragglers: Stragglers, at: Int) {
 
   spec track = stragglers.tracks[at]
 
-  claim stragglers.track_numbers.get(track.sender) is some(number) and number == at
+  claim stragglers.track_numbers.get(track.slot) is some(number) and number == at
   claim track.blocks == blocks_in(stragglers.shares(at))
   claim every position in 0..generation_count {
     generation = stragglers.generations[position]
@@ -342,9 +340,9 @@ spec fn Stragglers.has_appended(self, earlier: Stragglers, track: Track) -> Bool
     and @free_rows == earlier.free_rows
     and @free_row_count == earlier.free_row_count
     and identical(@tracks, earlier.tracks.with_item_at(at, track))
-    and identical(@track_numbers, earlier.track_numbers.with_entry(track.sender, at))
-    and not earlier.track_numbers.has(track.sender)
-    and track == Track(track.sender, track.run, track.has_forgotten)
+    and identical(@track_numbers, earlier.track_numbers.with_entry(track.slot, at))
+    and not earlier.track_numbers.has(track.slot)
+    and track == Track(track.slot, track.run, track.has_forgotten)
 }
 
 proof fn adding_track(before: Stragglers, after: Stragglers, track: Track) {
@@ -377,7 +375,7 @@ spec fn Stragglers.has_removed(self, earlier: Stragglers, at: TrackNumber) -> Bo
     and identical(@tracks, earlier.tracks.with_item_at(at, last))
     and identical(
       @track_numbers,
-      earlier.track_numbers.with_entry(last.sender, at).without(gone.sender),
+      earlier.track_numbers.with_entry(last.slot, at).without(gone.slot),
     )
     and @free_row_count == earlier.free_row_count + Int(gone.row != no_row)
     and @free_rows.size == earlier.free_rows.size
