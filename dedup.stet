@@ -16,7 +16,7 @@ import ./senders { Senders, Slot, same_slots, slot_of }
 import ./snapshot { Counts, Header, Record, Writer, records_in, standing_in }
 import ./stragglers {
   Stragglers, counting_on, finding, finding_sender, generation_count, growing_run, room_is_bounded,
-  room_needs_a_gap, standing_of, track_needs_a_gap,
+  room_needs_a_gap, standing_of, starting_empty, track_needs_a_gap,
 }
 
 pub type BlockCount = blocks.BlockCount
@@ -161,11 +161,11 @@ spec fn DoesNotFit.is_right(self, records: [Record], given: Options) -> Bool {
 pub fn Detector.new(options: Options) -> Detector {
   claim result.accepted.is_empty() and result.is_made_with(options)
 
-  table = Senders(options.max_senders, options.seed)
-  generations = Stragglers(options.generation_size, options.max_senders, options.seed)
+  senders = Senders(options.max_senders, options.seed)
+  stragglers = Stragglers(options.generation_size, options.max_senders, options.seed)
   Detector {
-    senders: table,
-    stragglers: generations,
+    senders,
+    stragglers,
     schedule: Schedule(options.window),
     max_leap: options.max_leap,
     early_rotations: 0,
@@ -204,33 +204,33 @@ pub fn Detector.restore(bytes: [u8], options: Options, now: MonotonicTime) -> De
     fail room
   }
 
-  var table = Senders(options.max_senders, options.seed)
-  var generations = Stragglers(options.generation_size, options.max_senders, options.seed)
-  proof stragglers.starting_empty(generations, table)
+  var senders = Senders(options.max_senders, options.seed)
+  var stragglers = Stragglers(options.generation_size, options.max_senders, options.seed)
+  proof starting_empty(stragglers, senders)
   for index in 0..snapshot.record_count(bytes) {
     // The records so far have left a sound detector, and have taken no more than their own room.
-    invariant generations.is_restoring(table)
-    invariant table.size == records[..index].count(record => record is :run(_))
+    invariant stragglers.is_restoring(senders)
+    invariant senders.size == records[..index].count(record => record is :run(_))
     invariant every age in 0..generation_count {
-      generations.size_at(age) <= records[..index].count(record => record.is_block_of(age))
+      stragglers.size_at(age) <= records[..index].count(record => record.is_block_of(age))
     }
 
     invariant every sender: u64 {
       every n: u64 {
-        standing_of(generations, table, sender, n) == standing_in(records, index, sender, n)
+        standing_of(stragglers, senders, sender, n) == standing_in(records, index, sender, n)
       }
     }
 
     proof snapshot.counting(records, index)
-    if not generations.restore(edit table, snapshot.record_at(bytes, index)) {
+    if not stragglers.restore(edit senders, snapshot.record_at(bytes, index)) {
       fail DamagedSnapshot {}
     }
   }
 
-  spec seen = all_seen(generations, table)
+  spec seen = all_seen(stragglers, senders)
   Detector {
-    senders: table,
-    stragglers: generations,
+    senders,
+    stragglers,
     schedule: Schedule.resume(header.schedule, options.window, now),
     max_leap: options.max_leap,
     early_rotations: header.early_rotations,
@@ -526,7 +526,7 @@ fn Detector.receive_other(edit self, sender: u64, number: u64, now: MonotonicTim
     spec (full, full_senders) = (@stragglers, @senders)
     @stragglers.rotate(edit @senders)
     proof rotating(full, full_senders, @stragglers, @senders, @accepted)
-    @schedule.restart(now)
+    @schedule.open_early(now)
     @early_rotations = @early_rotations.checked_add(1) else counter_is_full()
   }
 

@@ -73,7 +73,7 @@ pub fn Schedule.advance(edit self, now: MonotonicTime) -> Int {
 }
 
 // Gives a whole period to a generation that was opened early.
-pub fn Schedule.restart(edit self, now: MonotonicTime) {
+pub fn Schedule.open_early(edit self, now: MonotonicTime) {
   claim @opened == max(old @opened, instant_of(now)) and @period == old @period
 
   if instant_of(now) > @opened { @open_at(instant_of(now)) }

@@ -15,13 +15,13 @@ test "a rotation is due every third of the window, however late the calls come" 
 test "a time in the past doesn't bring the next rotation nearer" {
   var schedule = started()
   expect schedule.advance(at(-1h)) == 0
-  schedule.restart(at(-1h))
+  schedule.open_early(at(-1h))
   expect schedule.advance(at(9s)) == 0 and schedule.advance(at(10s)) == 1
 }
 
-test "a restart begins a whole period" {
+test "a generation that's opened early gets a whole period" {
   var schedule = started()
-  schedule.restart(at(7s))
+  schedule.open_early(at(7s))
   expect schedule.advance(at(16s)) == 0 and schedule.advance(at(17s)) == 1
 }
 
@@ -35,7 +35,7 @@ test "the shortest and longest windows work to the end of time" {
 test "a rotation is due just when the schedule says" {
   var schedule = started()
   _ = schedule.advance(at(each(0s, 25s, 1h)))
-  if each(false, true) { schedule.restart(at(27s)) }
+  if each(false, true) { schedule.open_early(at(27s)) }
   expect schedule.advance(schedule.due - 1us) == 0 and schedule.advance(schedule.due) == 1
 }
 

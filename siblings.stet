@@ -7,12 +7,12 @@ import ./chains { Chains, Link, firsts_are_members, no_chain }
 import ./hashing
 import ./senders { Slot }
 
-pub type Siblings { by_slot: Chains, firsts: Firsts }
-  claim @firsts.capacity() == @by_slot.capacity()
-  claim has_exact_firsts(@by_slot, @firsts)
+pub type Siblings { by_slot: Chains, directory: Directory }
+  claim @directory.capacity() == @by_slot.capacity()
+  claim has_exact_directory(@by_slot, @directory)
 
 // A hash table from a sender to the first position in its chain.
-type Firsts { buckets: List<Link>, by_bucket: Chains, seed: u64 }
+type Directory { buckets: List<Link>, by_bucket: Chains, seed: u64 }
   claim 1 <= @buckets.size <= 1 << 29 and @buckets.size == @by_bucket.capacity()
   claim every bucket, link in @buckets { link == @by_bucket.first_of(bucket) }
   claim every position: Int {
@@ -32,8 +32,13 @@ pub fn Siblings.new(capacity: Size, seed: u64) -> Siblings {
   claim result.capacity() == capacity
   claim every position: Int { result.slot_at(position) == nobody }
 
-  firsts = Firsts { buckets: List.filled(capacity, Link(0)), by_bucket: Chains(capacity), seed }
-  Siblings { by_slot: Chains(capacity), firsts }
+  directory = Directory {
+    buckets: List.filled(capacity, Link(0)),
+    by_bucket: Chains(capacity),
+    seed,
+  }
+
+  Siblings { by_slot: Chains(capacity), directory }
 }
 
 // Returns one of a sender's positions, if it has any.
@@ -58,7 +63,7 @@ pub fn Siblings.add(edit self, position: Size, slot: Slot) {
 
   first = @first_of(slot)
   @by_slot.add(proof_only(slot), first, position, slot)
-  if first == 0 { @firsts.add(position, slot) }
+  if first == 0 { @directory.add(position, slot) }
 }
 
 pub fn Siblings.remove(edit self, position: Size) {
@@ -71,8 +76,8 @@ pub fn Siblings.remove(edit self, position: Size) {
   slot = @by_slot.label(position)
   new_first = @by_slot.remove(position) else return
   proof firsts_are_members(@by_slot)
-  @firsts.remove(position)
-  if new_first != 0 { @firsts.add(new_first - 1, slot) }
+  @directory.remove(position)
+  if new_first != 0 { @directory.add(new_first - 1, slot) }
 }
 
 // Frees every position. None from `end` on may be in use.
@@ -83,35 +88,35 @@ pub fn Siblings.clear(edit self, end: Size) {
   claim every position: Int { @slot_at(position) == nobody }
 
   @by_slot.clear()
-  @firsts.clear(end)
+  @directory.clear(end)
 }
 
 fn Siblings.first_of(self, slot: Slot) -> Link {
   claim result == @by_slot.first_of(slot)
 
   proof firsts_are_members(@by_slot)
-  @firsts.find(slot)
+  @directory.find(slot)
 }
 
 // Each position is labeled with its own chain's slot, and just the first of each can be found.
-spec fn has_exact_firsts(by_slot: Chains, firsts: Firsts) -> Bool {
+spec fn has_exact_directory(by_slot: Chains, directory: Directory) -> Bool {
   opaque
 
   every position: Int {
     slot = by_slot.chain_of(position)
     is_first = slot != nobody and by_slot.first_of(slot) == position + 1
     (slot == nobody or slot == by_slot.label_of(position))
-      and firsts.slot_at(position) == if is_first { slot } else { nobody }
+      and directory.slot_at(position) == if is_first { slot } else { nobody }
   }
 }
 
-spec fn Firsts.capacity(self) -> Int { @buckets.size }
+spec fn Directory.capacity(self) -> Int { @buckets.size }
 
-spec fn Firsts.slot_at(self, position: Int) -> Int {
+spec fn Directory.slot_at(self, position: Int) -> Int {
   if @by_bucket.chain_of(position) == no_chain { nobody } else { @by_bucket.label_of(position) }
 }
 
-fn Firsts.find(self, slot: Slot) -> Link {
+fn Directory.find(self, slot: Slot) -> Link {
   claim result == 0 or @slot_at(result - 1) == slot
   claim every position: Int { @slot_at(position) != slot or result != 0 }
 
@@ -119,7 +124,7 @@ fn Firsts.find(self, slot: Slot) -> Link {
   @by_bucket.find(proof_only(bucket), @buckets[bucket], slot)
 }
 
-fn Firsts.add(edit self, position: Size, slot: Slot) {
+fn Directory.add(edit self, position: Size, slot: Slot) {
   proved require position < @capacity() and @slot_at(position) == nobody
   claim @capacity() == (old self).capacity()
   claim every at: Int {
@@ -131,7 +136,7 @@ fn Firsts.add(edit self, position: Size, slot: Slot) {
   if @buckets[bucket] == 0 { @buckets[bucket] = Link(position + 1) }
 }
 
-fn Firsts.remove(edit self, position: Size) {
+fn Directory.remove(edit self, position: Size) {
   proved require @slot_at(position) != nobody
   claim @capacity() == (old self).capacity()
   claim every at: Int {
@@ -142,7 +147,7 @@ fn Firsts.remove(edit self, position: Size) {
   if @by_bucket.remove(position) is some(new_first) { @buckets[bucket] = new_first }
 }
 
-fn Firsts.clear(edit self, end: Size) {
+fn Directory.clear(edit self, end: Size) {
   proved require end <= @capacity()
   proved require every position: Int { position < end or @slot_at(position) == nobody }
   claim @capacity() == (old self).capacity()

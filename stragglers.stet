@@ -510,24 +510,24 @@ fn Stragglers.move_past_table(edit self, senders: Senders) {
 
   spec table = @generations[@current].blocks
   proof entries_are_complete(table)
-  for position in 0..@generations[@current].blocks.size {
+  for index in 0..@generations[@current].blocks.size {
     invariant every at in 0..Int(@track_count) {
       @written(at).has_moved((old self).written(at), @current)
     }
 
-    invariant every at in 0..Int(@track_count) { is_past_entries(@tracks[at], table, position) }
+    invariant every at in 0..Int(@track_count) { is_past_entries(@tracks[at], table, index) }
 
-    (key, bits) = @generations[@current].blocks.entry(position)
+    (key, bits) = @generations[@current].blocks.entry(index)
     proof entry_has_track(old self, senders, @current, key)
     (at, highest) = (senders.track(key.slot), highest_in(key.block, bits))
     proof highest_is_held(table.words(key.slot), key.block, bits, highest)
     spec earlier = self
     @forget_up_to(at, highest)
     prove every other in 0..Int(@track_count) {
-      is_past_entries(@tracks[other], table, position + 1)
+      is_past_entries(@tracks[other], table, index + 1)
     } by {
       track_is_linked(old self, senders, other)
-      prove is_past_entries(earlier.tracks[other], table, position)
+      prove is_past_entries(earlier.tracks[other], table, index)
     }
   }
 }
@@ -589,21 +589,21 @@ fn Stragglers.clear_table(edit self, senders: Senders) {
   spec table = @generations[@current].blocks
   spec var counted = range_list(0, @track_count).map(_ => 0)
   proof entries_are_complete(table)
-  for position in 0..@generations[@current].blocks.size {
+  for index in 0..@generations[@current].blocks.size {
     invariant @tracks.size == (old @tracks).size
       and counted.size == @track_count
-      and counted.sum() == position
+      and counted.sum() == index
     invariant every at in 0..Int(@track_count) {
-      counted[at] == table.count_before(position, (old @tracks)[at].slot)
+      counted[at] == table.count_before(index, (old @tracks)[at].slot)
         and @tracks[at].has_lost((old @tracks)[at], counted[at])
     }
 
-    (key, _) = @generations[@current].blocks.entry(position)
+    (key, _) = @generations[@current].blocks.entry(index)
     proof entry_has_track(old self, senders, @current, key)
     at = senders.track(key.slot)
     proof track_is_consistent(old self, at)
     proof ledgers.stragglers_take_blocks((old self).shares(at))
-    proof blocks.counts_are_bounded(table, position + 1, key.slot)
+    proof blocks.counts_are_bounded(table, index + 1, key.slot)
     prove @tracks[at].blocks > 0
     @tracks[at].blocks -= 1
     spec counted = counted.with_item_at(at, counted[at] + 1)

@@ -10,14 +10,14 @@ import ./runs { Run, block_has }
 const max_edges = 56
 
 // A number's distance from the list's base.
-type Offset = u16
+type Distance = u16
 
 // It's above every edge that's in use.
-const no_edge: Offset = 0xffff
+const no_edge: Distance = 0xffff
 
-// The edges come in pairs: a stretch's first offset, and the one after its last. The base begins a
-// block, so an offset's block is as good as its number's.
-pub type Stretches { base: u64, count: Int, edges: [Offset; max_edges] }
+// The edges come in pairs: a stretch's first distance, and the one after its last. The base begins
+// a block, so a distance's block is as good as its number's.
+pub type Stretches { base: u64, count: Int, edges: [Distance; max_edges] }
   claim 0 <= @count <= max_edges and @count % 2 == 0 and @base % 64 == 0
   claim is_rising(@edges[..@count])
   claim every at in 0..@count { @edges[at] < no_edge and @base + @edges[at] <= 1 << 64 }
@@ -104,8 +104,8 @@ pub fn Stretches.block_count(self) -> Int {
 pub fn Stretches.has(self, number: u64) -> Bool {
   claim result == @holds(number)
 
-  offset = @offset_of(number) else return false
-  @rank(offset) % 2 == 1
+  distance = @distance_of(number) else return false
+  @rank(distance) % 2 == 1
 }
 
 // The bits of the list's numbers in one block.
@@ -157,8 +157,8 @@ pub fn Stretches.add(edit self, numbers: Run) -> Int? {
     @base = numbers.first.saturating_sub(no_edge / 2).round_down(64)
   }
 
-  start = try @offset_of(numbers.first)
-  end = try @offset_of(numbers.last) + 1
+  start = try @distance_of(numbers.first)
+  end = try @distance_of(numbers.last) + 1
 
   at = if @count == 0 or start >= @edges[@count - 1] { @count } else { @rank(start) }
   spec edges = @edges[..@count]
@@ -227,11 +227,11 @@ pub fn Stretches.remove(edit self, number: u64) -> (Run, Int)? {
   spec edges = @edges[..@count]
   proof rank_splits(edges, Int(number) - @base)
 
-  offset = try @offset_of(number)
+  distance = try @distance_of(number)
 
   // The number is usually just above its sender's run, and so no higher than the first stretch.
-  if offset < @edges[0] { return none }
-  after = if offset < @edges[1] { 1 } else { @rank(offset) }
+  if distance < @edges[0] { return none }
+  after = if distance < @edges[1] { 1 } else { @rank(distance) }
   if after % 2 == 0 { return none }
 
   stretch = @get(after / 2)
@@ -259,22 +259,22 @@ pub fn Stretches.clear(edit self) {
 }
 
 // Returns none for a number that's out of the list's reach.
-fn Stretches.offset_of(self, number: u64) -> Offset? {
-  if number >= @base and number - @base < no_edge - 1 { Offset(number - @base) } else { none }
+fn Stretches.distance_of(self, number: u64) -> Distance? {
+  if number >= @base and number - @base < no_edge - 1 { Distance(number - @base) } else { none }
 }
 
-// Counts the edges up to an offset. It reads them all, which takes vectors and no branches.
-fn Stretches.rank(self, offset: Offset) -> Int {
-  proved require offset < no_edge
-  claim result == rank_in(@edges[..@count], offset)
+// Counts the edges up to a distance. It reads them all, which takes vectors and no branches.
+fn Stretches.rank(self, distance: Distance) -> Int {
+  proved require distance < no_edge
+  claim result == rank_in(@edges[..@count], distance)
 
-  proof rank_splits(@edges[..@count], offset)
+  proof rank_splits(@edges[..@count], distance)
 
   var rank: u16 = 0
   for k in 0..max_edges {
-    invariant rank == min(k, rank_in(@edges[..@count], offset))
+    invariant rank == min(k, rank_in(@edges[..@count], distance))
 
-    rank +%= u16(@edges[k] <= offset)
+    rank +%= u16(@edges[k] <= distance)
   }
 
   rank
@@ -282,7 +282,7 @@ fn Stretches.rank(self, offset: Offset) -> Int {
 
 // Counts the blocks of a stretch that it doesn't share with its neighbors, whose nearest edges are
 // at `below` and `above` if they exist.
-fn Stretches.blocks_between(self, below: Int, above: Int, start: Offset, end: Offset) -> Int {
+fn Stretches.blocks_between(self, below: Int, above: Int, start: Distance, end: Distance) -> Int {
   proved require below < @count and above >= 0
   claim result == blocks_apart(@edges[..@count], below, above, start, end)
 

@@ -2,31 +2,31 @@
 
 part of dedup
 
-spec fn is_truthful(stragglers: Stragglers, table: Senders, accepted: History) -> Bool {
+spec fn is_truthful(stragglers: Stragglers, senders: Senders, accepted: History) -> Bool {
   opaque
 
   every sender: u64 {
     every n: u64 {
-      standing_of(stragglers, table, sender, n)
+      standing_of(stragglers, senders, sender, n)
         != if accepted.has((sender, n)) { :unseen } else { :seen }
     }
   }
 }
 
 // The messages that are remembered, out of all that there could be.
-spec fn all_seen(stragglers: Stragglers, table: Senders) -> History {
+spec fn all_seen(stragglers: Stragglers, senders: Senders) -> History {
   opaque
 
   claim every sender: u64 {
     every n: u64 {
-      result.has((sender, n)) == (standing_of(stragglers, table, sender, n) is :seen)
+      result.has((sender, n)) == (standing_of(stragglers, senders, sender, n) is :seen)
     }
   } by {
     prove all_messages()[Int(sender) * (1 << 64) + n] == (sender, n)
   }
 
   SpecSet.of(all_messages())
-    .filter(((sender, n)) => standing_of(stragglers, table, sender, n) is :seen)
+    .filter(((sender, n)) => standing_of(stragglers, senders, sender, n) is :seen)
 }
 
 spec fn all_messages() -> List<(u64, u64)> {
@@ -34,24 +34,24 @@ spec fn all_messages() -> List<(u64, u64)> {
 }
 
 // There's no gap between the numbers that it remembers from the sender.
-spec fn is_gapless(stragglers: Stragglers, table: Senders, sender: u64) -> Bool {
+spec fn is_gapless(stragglers: Stragglers, senders: Senders, sender: u64) -> Bool {
   opaque
 
-  stragglers.is_unbroken(table, slot_of(table, sender))
+  stragglers.is_unbroken(senders, slot_of(senders, sender))
 }
 
 // If the sender had no gap, it still has none, and just the same is known of it.
 spec fn is_spared(
   before: Stragglers,
-  old_table: Senders,
+  old_senders: Senders,
   after: Stragglers,
-  table: Senders,
+  senders: Senders,
   sender: u64,
 ) -> Bool {
-  if not is_gapless(before, old_table, sender) { return true }
+  if not is_gapless(before, old_senders, sender) { return true }
 
-  is_gapless(after, table, sender) and every n: u64 {
-    standing_of(after, table, sender, n) == standing_of(before, old_table, sender, n)
+  is_gapless(after, senders, sender) and every n: u64 {
+    standing_of(after, senders, sender, n) == standing_of(before, old_senders, sender, n)
   }
 }
 
@@ -255,21 +255,21 @@ internal fn other_skips_are_ordinary(
 // it.
 proof fn measuring(
   stragglers: Stragglers,
-  table: Senders,
+  senders: Senders,
   accepted: History,
   slot: Slot,
   highest: u64,
   max_leap: Leap,
   number: u64,
 ) {
-  require is_truthful(stragglers, table, accepted)
-  require slot < table.seats.size, not table.seats[slot].is_vacant
-  require stragglers.standing(table, slot, highest) is :seen
+  require is_truthful(stragglers, senders, accepted)
+  require slot < senders.seats.size, not senders.seats[slot].is_vacant
+  require stragglers.standing(senders, slot, highest) is :seen
   require every n: u64 {
-    if n > highest { stragglers.standing(table, slot, n) is :unseen }
+    if n > highest { stragglers.standing(senders, slot, n) is :unseen }
   }
 
-  spec sender = table.seats[slot].sender
+  spec sender = senders.seats[slot].sender
 
   claim TooFarAhead { highest, max_leap }.is_right(accepted, max_leap, sender)
   claim is_too_far(accepted, max_leap, sender, number) == (number > highest + max_leap)
@@ -278,135 +278,135 @@ proof fn measuring(
 // Neither a sender's first number nor its next is too far ahead.
 proof fn stepping(
   stragglers: Stragglers,
-  table: Senders,
+  senders: Senders,
   accepted: History,
   max_leap: Leap,
   number: u64,
 ) {
-  spec (slot, sender) = (Slot(table.recent_slot), table.recent_sender)
+  spec (slot, sender) = (Slot(senders.recent_slot), senders.recent_sender)
 
-  require is_truthful(stragglers, table, accepted)
-  require table.seats[slot].is_vacant
-    or (number > 0 and stragglers.standing(table, slot, number - 1) is :seen)
+  require is_truthful(stragglers, senders, accepted)
+  require senders.seats[slot].is_vacant
+    or (number > 0 and stragglers.standing(senders, slot, number - 1) is :seen)
 
   claim not is_too_far(accepted, max_leap, sender, number)
 }
 
 proof fn rotating(
   before: Stragglers,
-  old_table: Senders,
+  old_senders: Senders,
   after: Stragglers,
-  table: Senders,
+  senders: Senders,
   accepted: History,
 ) {
-  require is_truthful(before, old_table, accepted), before.is_ready(old_table)
-  require table.has_same_senders(old_table), after.has_faded(table, before, old_table)
-  claim is_truthful(after, table, accepted)
+  require is_truthful(before, old_senders, accepted), before.is_ready(old_senders)
+  require senders.has_same_senders(old_senders), after.has_faded(senders, before, old_senders)
+  claim is_truthful(after, senders, accepted)
   claim every sender: u64 {
     every n: u64 {
-      standing_of(before, old_table, sender, n).fades_to(standing_of(after, table, sender, n))
+      standing_of(before, old_senders, sender, n).fades_to(standing_of(after, senders, sender, n))
     }
   }
 
-  claim every sender: u64 { is_spared(before, old_table, after, table, sender) } by {
-    track_needs_a_gap(before, old_table, slot_of(old_table, sender))
+  claim every sender: u64 { is_spared(before, old_senders, after, senders, sender) } by {
+    track_needs_a_gap(before, old_senders, slot_of(old_senders, sender))
   }
 
-  same_slots(old_table, table)
+  same_slots(old_senders, senders)
 }
 
 // A new number has been accepted from the recent sender.
 proof fn recording(
   before: Stragglers,
-  old_table: Senders,
+  old_senders: Senders,
   after: Stragglers,
-  table: Senders,
+  senders: Senders,
   accepted: History,
   number: u64,
 ) {
-  spec (slot, recent) = (Slot(old_table.recent_slot), old_table.recent_sender)
+  spec (slot, recent) = (Slot(old_senders.recent_slot), old_senders.recent_sender)
 
-  require is_truthful(before, old_table, accepted),
-    before.standing(old_table, slot, number) is :unseen
-  require after.has_accepted(table, before, old_table, slot, number)
-  require table.seats.size == old_table.seats.size, table.seats[slot].is_held_by(recent)
-  require every other in 0..table.seats.size {
-    (was, now) = (old_table.seats[other], table.seats[other])
+  require is_truthful(before, old_senders, accepted),
+    before.standing(old_senders, slot, number) is :unseen
+  require after.has_accepted(senders, before, old_senders, slot, number)
+  require senders.seats.size == old_senders.seats.size, senders.seats[slot].is_held_by(recent)
+  require every other in 0..senders.seats.size {
+    (was, now) = (old_senders.seats[other], senders.seats[other])
     other == slot or (now.is_vacant == was.is_vacant and now.sender == was.sender)
   }
 
-  claim standing_of(before, old_table, recent, number) is :unseen
+  claim standing_of(before, old_senders, recent, number) is :unseen
     and not accepted.has((recent, number))
   claim every sender: u64 {
     every n: u64 {
-      standing_of(after, table, sender, n)
+      standing_of(after, senders, sender, n)
         == if sender == recent and n == number {
           :seen
         } else {
-          standing_of(before, old_table, sender, n)
+          standing_of(before, old_senders, sender, n)
         }
     }
   }
 
-  claim is_truthful(after, table, accepted.with_key((recent, number)))
+  claim is_truthful(after, senders, accepted.with_key((recent, number)))
   claim every sender: u64 {
-    sender == recent or is_spared(before, old_table, after, table, sender)
+    sender == recent or is_spared(before, old_senders, after, senders, sender)
   }
 
-  finding(before, old_table, slot, recent)
+  finding(before, old_senders, slot, recent)
   prove every sender: u64 {
-    sender == recent or slot_of(table, sender) == slot_of(old_table, sender)
+    sender == recent or slot_of(senders, sender) == slot_of(old_senders, sender)
   }
 }
 
 // The recent sender has a track just when it has a gap.
-proof fn having_a_gap(stragglers: Stragglers, table: Senders) {
-  spec (slot, recent) = (Slot(table.recent_slot), table.recent_sender)
+proof fn having_a_gap(stragglers: Stragglers, senders: Senders) {
+  spec (slot, recent) = (Slot(senders.recent_slot), senders.recent_sender)
 
-  require stragglers.is_ready(table), not table.seats[slot].is_vacant
+  require stragglers.is_ready(senders), not senders.seats[slot].is_vacant
 
-  claim is_gapless(stragglers, table, recent) == (table.seats[slot].track is none)
+  claim is_gapless(stragglers, senders, recent) == (senders.seats[slot].track is none)
 
-  track_needs_a_gap(stragglers, table, slot)
+  track_needs_a_gap(stragglers, senders, slot)
 }
 
 // The recent sender has skipped ahead, to a number above all of its others.
 proof fn skipping(
   before: Stragglers,
-  old_table: Senders,
+  old_senders: Senders,
   after: Stragglers,
-  table: Senders,
+  senders: Senders,
   accepted: History,
   number: u64,
 ) {
-  spec (slot, recent) = (Slot(old_table.recent_slot), old_table.recent_sender)
+  spec (slot, recent) = (Slot(old_senders.recent_slot), old_senders.recent_sender)
 
-  require is_truthful(before, old_table, accepted), not old_table.seats[slot].is_vacant
-  require after.has_skipped(table, before, old_table, slot, number)
+  require is_truthful(before, old_senders, accepted), not old_senders.seats[slot].is_vacant
+  require after.has_skipped(senders, before, old_senders, slot, number)
   require every n: u64 {
-    if n >= number { before.standing(old_table, slot, n) is :unseen }
+    if n >= number { before.standing(old_senders, slot, n) is :unseen }
   }
 
   claim every sender: u64 {
     every n: u64 {
-      standing_of(after, table, sender, n)
+      standing_of(after, senders, sender, n)
         == if sender == recent {
           standing_by(Run.only(number), true, n)
         } else {
-          standing_of(before, old_table, sender, n)
+          standing_of(before, old_senders, sender, n)
         }
     }
   }
 
-  claim is_truthful(after, table, accepted.with_key((recent, number)))
-  claim is_gapless(after, table, recent)
+  claim is_truthful(after, senders, accepted.with_key((recent, number)))
+  claim is_gapless(after, senders, recent)
   claim every sender: u64 {
-    sender == recent or is_spared(before, old_table, after, table, sender)
+    sender == recent or is_spared(before, old_senders, after, senders, sender)
   }
 
-  finding(before, old_table, slot, recent)
-  same_slots(old_table, table)
-  having_a_gap(after, table)
+  finding(before, old_senders, slot, recent)
+  same_slots(old_senders, senders)
+  having_a_gap(after, senders)
 }
 
 internal proof fn remembering(detector: Detector, sender: u64, number: u64) {

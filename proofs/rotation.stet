@@ -137,7 +137,7 @@ proof fn clearing_table(before: Stragglers, after: Stragglers) {
   prove after.rows_in_use() == before.rows_in_use()
   prove after.has_exact_rows()
   prove is_clean(now, after.track_numbers, after.free_rows, after.free_row_count)
-  prove after.has_no_strays()
+  prove after.has_no_orphans()
   prove every at in 0..Int(after.track_count) {
     describes(after.tracks[at].forms, after.tracks[at].blocks, after.shares(at))
   } by {

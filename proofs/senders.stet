@@ -79,33 +79,36 @@ proof fn stays_searchable(seats: [Seat], seed: u64, slot: Int, seat: Seat) {
   claim is_searchable(seats.with_item_at(slot, seat), seed)
 }
 
-pub proof fn slots_are_counted(table: Senders, slots: [Slot]) {
+pub proof fn slots_are_counted(senders: Senders, slots: [Slot]) {
   require slots.all_distinct(slot => Int(slot))
-  require every slot in slots { slot < table.seats.size and not table.seats[slot].is_vacant }
-  claim slots.size <= table.size
+  require every slot in slots {
+    slot < senders.seats.size and not senders.seats[slot].is_vacant
+  }
 
-  taken = range_list(0, table.seats.size).filter(slot => not table.seats[slot].is_vacant)
+  claim slots.size <= senders.size
+
+  taken = range_list(0, senders.seats.size).filter(slot => not senders.seats[slot].is_vacant)
   prove every slot in slots { taken.has(slot) } by {
-    prove range_list(0, table.seats.size)[slot] == slot
+    prove range_list(0, senders.seats.size)[slot] == slot
   }
 
   pigeonhole(slots, slot => Int(slot), taken)
 }
 
 // The sender's slot, or one past the last if it has none.
-pub spec fn slot_of(table: Senders, sender: u64) -> Slot {
+pub spec fn slot_of(senders: Senders, sender: u64) -> Slot {
   opaque
 
-  claim if result < table.seats.size {
-    table.seats[result].is_held_by(sender)
+  claim if result < senders.seats.size {
+    senders.seats[result].is_held_by(sender)
   } else {
-    result == table.seats.size and every seat in table.seats { not seat.is_held_by(sender) }
+    result == senders.seats.size and every seat in senders.seats { not seat.is_held_by(sender) }
   }
 
-  Slot(table.seats.find_where(seat => seat.is_held_by(sender)) else table.seats.size)
+  Slot(senders.seats.find_where(seat => seat.is_held_by(sender)) else senders.seats.size)
 }
 
-pub proof fn same_slots(old_table: Senders, table: Senders) {
-  require table.has_same_senders(old_table) or table.seats == old_table.seats
-  claim every sender: u64 { slot_of(table, sender) == slot_of(old_table, sender) }
+pub proof fn same_slots(old_senders: Senders, senders: Senders) {
+  require senders.has_same_senders(old_senders) or senders.seats == old_senders.seats
+  claim every sender: u64 { slot_of(senders, sender) == slot_of(old_senders, sender) }
 }

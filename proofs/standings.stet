@@ -26,13 +26,13 @@ pub spec fn Stragglers.standing(self, senders: Senders, slot: Slot, number: u64)
 // The same, by the sender's id.
 pub spec fn standing_of(
   stragglers: Stragglers,
-  table: Senders,
+  senders: Senders,
   sender: u64,
   number: u64,
 ) -> Standing {
   opaque
 
-  stragglers.standing(table, slot_of(table, sender), number)
+  stragglers.standing(senders, slot_of(senders, sender), number)
 }
 
 pub spec fn Stragglers.holds(self, senders: Senders, slot: Slot, number: u64) -> Bool {
@@ -556,20 +556,21 @@ proof fn adding_columns(a: [Int], b: [Int], c: [Int], d: [Int], e: [Int]) {
   if n >= 0 { adding_columns(a[..n], b[..n], c[..n], d[..n], e[..n]) }
 }
 
-pub proof fn finding(stragglers: Stragglers, table: Senders, slot: Slot, sender: u64) {
-  require is_slot_for(table.seats, slot, sender)
-  claim slot_of(table, sender) == if table.seats[slot].is_vacant { table.seats.size } else { slot }
+pub proof fn finding(stragglers: Stragglers, senders: Senders, slot: Slot, sender: u64) {
+  require is_slot_for(senders.seats, slot, sender)
+  claim slot_of(senders, sender)
+    == if senders.seats[slot].is_vacant { senders.seats.size } else { slot }
   claim every n: u64 {
-    standing_of(stragglers, table, sender, n) == stragglers.standing(table, slot, n)
+    standing_of(stragglers, senders, sender, n) == stragglers.standing(senders, slot, n)
   }
 }
 
-pub proof fn finding_sender(stragglers: Stragglers, table: Senders, slot: Slot) {
-  require slot < table.seats.size, not table.seats[slot].is_vacant
+pub proof fn finding_sender(stragglers: Stragglers, senders: Senders, slot: Slot) {
+  require slot < senders.seats.size, not senders.seats[slot].is_vacant
 
-  spec sender = table.seats[slot].sender
+  spec sender = senders.seats[slot].sender
 
   claim every n: u64 {
-    standing_of(stragglers, table, sender, n) == stragglers.standing(table, slot, n)
+    standing_of(stragglers, senders, sender, n) == stragglers.standing(senders, slot, n)
   }
 }

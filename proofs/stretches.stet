@@ -2,46 +2,46 @@
 
 part of stretches
 
-spec fn is_rising(edges: [Offset]) -> Bool {
+spec fn is_rising(edges: [Distance]) -> Bool {
   every j in 0..edges.size {
     every i in 0..j { edges[i] < edges[j] }
   }
 }
 
 // The same, except that two stretches may touch.
-spec fn is_ordered(edges: [Offset]) -> Bool {
+spec fn is_ordered(edges: [Distance]) -> Bool {
   edges.size % 2 == 0 and every j in 1..edges.size { edges[j - 1] + j % 2 <= edges[j] }
 }
 
-// An offset is in a stretch if this is odd.
-spec fn rank_in(edges: [Offset], offset: Int) -> Int {
+// A distance is in a stretch if this is odd.
+spec fn rank_in(edges: [Distance], distance: Int) -> Int {
   opaque
 
-  edges.count(edge => edge <= offset)
+  edges.count(edge => edge <= distance)
 }
 
 // The blocks of the stretches that the first `count` edges make.
-spec fn blocks_in(edges: [Offset], count: Int) -> Int {
+spec fn blocks_in(edges: [Distance], count: Int) -> Int {
   if count < 2 or count > edges.size { return 0 }
 
   blocks_in(edges, count - 2)
     + blocks_apart(edges, count - 3, edges.size, edges[count - 2], edges[count - 1])
 }
 
-spec fn blocks_apart(edges: [Offset], below: Int, above: Int, start: Int, end: Int) -> Int {
+spec fn blocks_apart(edges: [Distance], below: Int, above: Int, start: Int, end: Int) -> Int {
   shares_below = 0 <= below < edges.size and (edges[below] - 1) / 64 == start / 64
   shares_above = 0 <= above < edges.size and edges[above] / 64 == (end - 1) / 64
   max((end - 1) / 64 - start / 64 + 1 - Int(shares_below) - Int(shares_above), 0)
 }
 
-spec fn cut(edges: [Offset], at: Int) -> [Offset] {
+spec fn cut(edges: [Distance], at: Int) -> [Distance] {
   require 0 <= at, at + 2 <= edges.size
 
   edges[..at] + edges[at + 2..]
 }
 
-// The offsets from `start` up to `end` lie in the gap before the edge `at`.
-spec fn is_gap(edges: [Offset], at: Int, start: Int, end: Int) -> Bool {
+// The distances from `start` up to `end` lie in the gap before the edge `at`.
+spec fn is_gap(edges: [Distance], at: Int, start: Int, end: Int) -> Bool {
   0 <= at <= edges.size
     and at % 2 == 0
     and start < end
@@ -50,7 +50,7 @@ spec fn is_gap(edges: [Offset], at: Int, start: Int, end: Int) -> Bool {
 }
 
 // Puts a stretch in a gap, and joins it to any that it touches.
-spec fn joined(edges: [Offset], at: Int, start: Offset, end: Offset) -> [Offset] {
+spec fn joined(edges: [Distance], at: Int, start: Distance, end: Distance) -> [Distance] {
   require 0 <= at <= edges.size
 
   below = if at > 0 and edges[at - 1] == start { edges[..at - 1] } else { edges[..at] + [start] }
@@ -58,19 +58,20 @@ spec fn joined(edges: [Offset], at: Int, start: Offset, end: Offset) -> [Offset]
   below + above
 }
 
-proof fn rank_splits(edges: [Offset], offset: Int) {
+proof fn rank_splits(edges: [Distance], distance: Int) {
   require is_rising(edges)
 
-  spec rank = rank_in(edges, offset)
+  spec rank = rank_in(edges, distance)
 
   claim 0 <= rank <= edges.size
-  claim every at in 0..edges.size { (edges[at] <= offset) == (at < rank) }
-  claim (rank == 0 or edges[rank - 1] <= offset) and (rank == edges.size or offset < edges[rank])
+  claim every at in 0..edges.size { (edges[at] <= distance) == (at < rank) }
+  claim (rank == 0 or edges[rank - 1] <= distance)
+    and (rank == edges.size or distance < edges[rank])
 
-  if edges.size > 0 { rank_splits(edges[..edges.size - 1], offset) }
+  if edges.size > 0 { rank_splits(edges[..edges.size - 1], distance) }
 }
 
-proof fn takes_blocks(edges: [Offset], count: Int) {
+proof fn takes_blocks(edges: [Distance], count: Int) {
   require is_rising(edges), 0 <= count <= edges.size, count % 2 == 0
   claim if count == 0 { blocks_in(edges, count) == 0 } else { blocks_in(edges, count) > 0 }
 
@@ -93,7 +94,7 @@ pub proof fn blocks_need_numbers(list: Stretches) {
   if list.count > 0 { holds_edge(list, 0) }
 }
 
-proof fn blocks_grow(edges: [Offset], fewer: Int, more: Int) {
+proof fn blocks_grow(edges: [Distance], fewer: Int, more: Int) {
   require 0 <= fewer <= more, 2 * more <= edges.size
   claim blocks_in(edges, 2 * fewer) <= blocks_in(edges, 2 * more)
 
@@ -133,13 +134,13 @@ proof fn finds_gap(list: Stretches, numbers: Run) {
   if at < list.count { holds_edge(list, at) }
 }
 
-proof fn rank_when_cut(edges: [Offset], at: Int, offset: Int) {
+proof fn rank_when_cut(edges: [Distance], at: Int, distance: Int) {
   require 0 <= at, at + 2 <= edges.size, edges[at] < edges[at + 1]
-  claim (rank_in(cut(edges, at), offset) % 2 == 1)
-    == ((rank_in(edges, offset) % 2 == 1) != (edges[at] <= offset < edges[at + 1]))
+  claim (rank_in(cut(edges, at), distance) % 2 == 1)
+    == ((rank_in(edges, distance) % 2 == 1) != (edges[at] <= distance < edges[at + 1]))
 }
 
-proof fn cutting_stretch(edges: [Offset], at: Int, count: Int) {
+proof fn cutting_stretch(edges: [Distance], at: Int, count: Int) {
   require is_ordered(edges), 0 <= at, at + 2 <= count <= edges.size, at % 2 == 0, count % 2 == 0
 
   spec above = if at + 2 < count { at + 2 } else { edges.size }
@@ -151,7 +152,7 @@ proof fn cutting_stretch(edges: [Offset], at: Int, count: Int) {
   if count > at + 2 { cutting_stretch(edges, at, count - 2) }
 }
 
-proof fn cutting_seam(edges: [Offset], at: Int, count: Int) {
+proof fn cutting_seam(edges: [Distance], at: Int, count: Int) {
   require is_ordered(edges), 0 <= at, at + 3 <= count <= edges.size, at % 2 == 1, count % 2 == 0
   require edges[at] == edges[at + 1]
   claim blocks_in(edges, count) == blocks_in(cut(edges, at), count - 2)
@@ -159,7 +160,7 @@ proof fn cutting_seam(edges: [Offset], at: Int, count: Int) {
   if count > at + 3 { cutting_seam(edges, at, count - 2) }
 }
 
-proof fn joining(edges: [Offset], at: Int, start: Offset, end: Offset) {
+proof fn joining(edges: [Distance], at: Int, start: Distance, end: Distance) {
   require is_rising(edges), edges.size % 2 == 0, is_gap(edges, at, start, end)
 
   spec after = joined(edges, at, start, end)
@@ -182,8 +183,14 @@ proof fn joining(edges: [Offset], at: Int, start: Offset, end: Offset) {
   }
 }
 
-proof fn rank_when_joined(edges: [Offset], at: Int, start: Offset, end: Offset, offset: Int) {
+proof fn rank_when_joined(
+  edges: [Distance],
+  at: Int,
+  start: Distance,
+  end: Distance,
+  distance: Int,
+) {
   require 0 <= at <= edges.size, start < end
-  claim (rank_in(joined(edges, at, start, end), offset) % 2 == 1)
-    == ((rank_in(edges, offset) % 2 == 1) != (start <= offset < end))
+  claim (rank_in(joined(edges, at, start, end), distance) % 2 == 1)
+    == ((rank_in(edges, distance) % 2 == 1) != (start <= distance < end))
 }

@@ -46,7 +46,7 @@ spec fn Stragglers.is_consistent(self) -> Bool {
 
   @has_numbered_tracks()
     and @has_exact_rows()
-    and @has_no_strays()
+    and @has_no_orphans()
     and @has_exact_tracks()
     and @has_exact_sizes()
 }
@@ -98,7 +98,7 @@ spec fn Stragglers.has_unused_free_rows(self) -> Bool {
 }
 
 // No generation has anything in a free row, or for a sender that has no track.
-spec fn Stragglers.has_no_strays(self) -> Bool {
+spec fn Stragglers.has_no_orphans(self) -> Bool {
   opaque
 
   every position in 0..generation_count {
@@ -326,7 +326,7 @@ proof fn giving_row(before: Stragglers, after: Stragglers, at: Int) {
   unfold before.is_consistent()
   prove identical(after.shares(at), before.shares(at))
   prove after.has_exact_rows()
-  prove after.has_no_strays()
+  prove after.has_no_orphans()
   prove after.has_exact_tracks()
   prove every position in 0..generation_count { after.sizes(position) == before.sizes(position) }
 }
@@ -353,7 +353,7 @@ proof fn adding_track(before: Stragglers, after: Stragglers, track: Track) {
   claim after.is_consistent() and blocks_in(after.shares(at)) == 0
 
   prove after.has_exact_rows()
-  prove after.has_no_strays()
+  prove after.has_no_orphans()
   prove describes(track.forms, 0, after.shares(at))
   prove every position in 0..generation_count {
     after.sizes(position) == before.sizes(position) + [0]
@@ -410,7 +410,7 @@ proof fn removing_track(before: Stragglers, after: Stragglers, at: TrackNumber) 
     prove before.shares(at)[position].has_form(:absent)
   }
 
-  prove after.has_no_strays()
+  prove after.has_no_orphans()
   prove after.has_exact_tracks()
   prove every position in 0..generation_count {
     after.sizes(position).sum() == before.sizes(position).sum()
