@@ -9,6 +9,8 @@
 // settled.
 
 part tracks
+part accepting
+part absorbing
 part saving
 part restoring
 part skipping
@@ -181,206 +183,6 @@ pub fn Stragglers.has(self, senders: Senders, slot: Slot, number: u64) -> Bool {
   }
 
   false
-}
-
-// Accepts a new number from a known sender, into its run or else as a straggler. The current
-// generation must have room.
-pub fn Stragglers.accept(edit self, edit senders: Senders, slot: Slot, number: u64) {
-  proved require @is_ready(senders) and @used() < @generation_size
-  proved require slot < senders.seats.size and not senders.seats[slot].is_vacant
-  proved require @standing(senders, slot, number) is :unseen
-  claim @has_accepted(senders, old self, old senders, slot, number)
-  claim senders.has_same_senders(old senders)
-
-  if senders.has_track(slot) {
-    proof track_is_valid(self, senders, senders.track(slot))
-    @accept_tracked(edit senders, senders.track(slot), number)
-    return
-  }
-
-  run = senders.run(slot)
-  if run.is_just_below(number) {
-    senders.set_run(slot, Run { ..run, last: number }, senders.has_forgotten(slot))
-    proof growing_run(self, old senders, senders, slot, number)
-  } else if run.is_just_above(number) {
-    // The first message to arrive needn't be the first that was sent, so a run can grow downward.
-    senders.set_run(slot, Run { ..run, first: number }, senders.has_forgotten(slot))
-  } else {
-    @open_gap(edit senders, slot, run, number)
-  }
-}
-
-// Accepts a sender's first straggler.
-inline fn Stragglers.open_gap(edit self, edit senders: Senders, slot: Slot, run: Run, number: u64) {
-  proved require @is_ready(senders) and @used() < @generation_size
-  proved require slot < senders.seats.size and not senders.seats[slot].is_vacant
-  proved require senders.seats[slot].track is none and senders.seats[slot].run == run
-  proved require number + 1 < run.first or run.last + 1 < number
-  claim @has_accepted(senders, old self, old senders, slot, number)
-  claim senders.has_same_senders(old senders)
-
-  at = @start_track(edit senders, slot, run)
-  spec (started, started_senders) = (self, senders)
-  @add_first_straggler(edit senders, at, number)
-  proof editing(started, started_senders, self, senders, at)
-  prove @is_valid(senders)
-}
-
-inline fn Stragglers.add_first_straggler(
-  edit self,
-  edit senders: Senders,
-  at: TrackNumber,
-  number: u64,
-) {
-  spec track = (old self).track(at)
-  spec before = (old self).ledger(old senders, at)
-
-  proved require @is_valid(senders) and @used() < @generation_size and at < @track_count
-  proved require track.blocks == 0 and not track.has_tail and track.top == track.run.last
-  proved require number + 1 < track.run.first or track.run.last + 1 < number
-  claim @has_edited(senders, old self, old senders, at) and @used() <= (old self).used() + 1
-  claim @ledger(senders, at).is_sound(@current)
-    and @ledger(senders, at).has_accepted(before, number)
-  claim @tracks[at].blocks > 0 or @tracks[at].has_tail
-
-  proof ledgers.stragglers_take_blocks(@shares(at))
-  proof track_is_valid(self, senders, at)
-  if number > @tracks[at].run.last {
-    @start_tail(edit senders, at, number - 1, number)
-    @tail_blocks += 1
-    proof marking(old self, self, at)
-    proof ledgers.opening_gap(before, @ledger(senders, at), @current, number)
-  } else {
-    _ = @write(at, Run.only(number))
-    proof ledgers.writing((old self).written(at), @written(at), @current, Run.only(number))
-    prove @ledger(senders, at).is_sound(@current)
-    prove @ledger(senders, at).has_accepted(before, number)
-  }
-}
-
-fn Stragglers.accept_tracked(edit self, edit senders: Senders, at: TrackNumber, number: u64) {
-  proved require @is_ready(senders) and @used() < @generation_size and at < @track_count
-  proved require @ledger(senders, at).standing(number) is :unseen
-  claim @has_accepted(senders, old self, old senders, (old @tracks)[at].slot, number)
-  claim senders.has_same_senders(old senders)
-
-  if @tracks[at].blocks == 0
-      and number == @tracks[at].top
-      and @tracks[at].run.is_just_below(number) {
-    @close_lone_gap(edit senders, at, number)
-    return
-  }
-
-  @give_row(at)
-  proof editing(old self, senders, self, senders, at)
-  @settle(senders, at)
-  spec settled = self
-  if @tracks[at].run.is_just_below(number) {
-    @grow_upward(edit senders, at, number)
-  } else if @tracks[at].run.is_just_above(number) {
-    @grow_downward(proof_only(senders), at, number)
-  } else {
-    @add_straggler(edit senders, at, number)
-  }
-
-  prove @has_added(senders, settled, old senders, at, number)
-  prove @ledger(senders, at).has_accepted((old self).ledger(old senders, at), number)
-  proof editing(old self, old senders, self, senders, at)
-  @end_track_if_empty(edit senders, at)
-}
-
-// A lone gap of one number, which is the usual kind, closes without its tail being written.
-inline fn Stragglers.close_lone_gap(
-  edit self,
-  edit senders: Senders,
-  at: TrackNumber,
-  number: u64,
-) {
-  proved require @is_ready(senders) and at < @track_count and @tracks[at].blocks == 0
-  proved require number == @tracks[at].top and @tracks[at].run.is_just_below(number)
-  claim @has_accepted(senders, old self, old senders, (old @tracks)[at].slot, number)
-  claim senders.has_same_senders(old senders)
-
-  spec before = @ledger(senders, at)
-  proof track_is_valid(self, senders, at)
-  proof ledgers.stragglers_take_blocks(before.shares)
-  tail = Run { first: number + 1, last: senders.next(@tracks[at].slot) -% 1 }
-  @tail_blocks -= tail.block_count()
-  @tracks[at].run.last = tail.last
-  proof marking(old self, self, at)
-  proof editing(old self, senders, self, senders, at)
-  prove every n: u64 {
-    standing_by(@tracks[at].run, before.has_forgotten, n)
-      == if n == number { :seen } else { before.standing(n) }
-  }
-
-  @end_track(edit senders, at)
-}
-
-inline fn Stragglers.grow_upward(edit self, edit senders: Senders, at: TrackNumber, number: u64) {
-  proved require @can_add(senders, at, number) and @tracks[at].run.is_just_below(number)
-  claim @has_added(senders, old self, old senders, at, number)
-
-  spec before = @ledger(senders, at)
-  proof track_is_valid(self, senders, at)
-  @tracks[at].run.last = number
-  proof marking(old self, self, at)
-  @absorb(at, :above)
-  proof ledgers.closing_gap(
-    before,
-    Run { ..before.run, last: number },
-    @ledger(senders, at),
-    @current,
-    number,
-  )
-  if @tracks[at].run.last >= @tracks[at].top {
-    spec absorbed = self
-    @tracks[at].top = @tracks[at].run.last
-    @end_tail(edit senders, at)
-    proof marking(absorbed, self, at)
-  }
-}
-
-inline fn Stragglers.grow_downward(
-  edit self,
-  senders: ProofOnly<Senders>,
-  at: TrackNumber,
-  number: u64,
-) {
-  proved require @can_add(senders, at, number) and @tracks[at].run.is_just_above(number)
-  claim @has_added(senders, old self, senders, at, number)
-
-  spec before = @ledger(senders, at)
-  proof track_is_valid(self, senders, at)
-  @tracks[at].run.first = number
-  proof marking(old self, self, at)
-  @absorb(at, :below)
-  proof ledgers.closing_gap(
-    before,
-    Run { ..before.run, first: number },
-    @ledger(senders, at),
-    @current,
-    number,
-  )
-}
-
-inline fn Stragglers.add_straggler(edit self, edit senders: Senders, at: TrackNumber, number: u64) {
-  proved require @can_add(senders, at, number)
-  proved require not @tracks[at].run.is_just_below(number)
-    and not @tracks[at].run.is_just_above(number)
-  claim @has_added(senders, old self, old senders, at, number)
-
-  proof track_is_valid(self, senders, at)
-  _ = @write(at, Run.only(number))
-  proof ledgers.writing((old self).written(at), @written(at), @current, Run.only(number))
-  if number > @tracks[at].top {
-    spec written = self
-    @start_tail(edit senders, at, number, number)
-    proof marking(written, self, at)
-  }
-
-  prove @ledger(senders, at).is_sound(@current)
-  prove @ledger(senders, at).has_accepted((old self).ledger(old senders, at), number)
 }
 
 // Clears the oldest generation, and makes it the current one.
@@ -654,64 +456,4 @@ fn Stragglers.end_tail(edit self, edit senders: Senders, at: TrackNumber) {
 
   @tracks[at].has_tail = false
   senders.set_next(@tracks[at].slot, 0)
-}
-
-type Direction = above | below
-
-// Moves the stragglers that continue a sender's run into it. They may alternate between
-// generations, so it goes around from the oldest until none has any more.
-inline fn Stragglers.absorb(edit self, at: TrackNumber, direction: Direction) {
-  spec before = (old self).written(at)
-
-  proved require @is_consistent() and at < @track_count and before.can_absorb()
-  claim @has_absorbed(old self, at, direction)
-  claim every position in 0..generation_count { not direction.continues(@written(at), position) }
-
-  var position: Position = @current, left = generation_count
-  while left > 0 {
-    decreases (u64.max_value() - @tracks[at].run.last, @tracks[at].run.first, left)
-    invariant every other in 0..generation_count {
-      ahead = if other > position { other - position } else { other - position + generation_count }
-      ahead <= left or not direction.continues(@written(at), other)
-    }
-
-    position = (position + 1) % generation_count
-    left -= 1
-    proof track_is_consistent(self, at)
-    if @tracks[at].forms[position] is :absent { continue }
-
-    spec earlier = self
-    proof ledgers.can_absorb_more(before, @written(at))
-    run = @tracks[at].run
-    @absorb_from(at, position, direction)
-    proof ledgers.absorbing_twice(before, earlier.written(at), @written(at))
-    if @tracks[at].run != run { left = generation_count - 1 }
-  }
-}
-
-inline fn Stragglers.absorb_from(
-  edit self,
-  at: TrackNumber,
-  position: Position,
-  direction: Direction,
-) {
-  spec before = (old self).written(at)
-
-  proved require @is_consistent() and at < @track_count and before.can_absorb()
-  claim @has_absorbed(old self, at, direction) and not direction.continues(@written(at), position)
-  claim identical(@shares(at), before.shares.with_item_at(position, @share(at, position)))
-
-  proof track_is_consistent(self, at)
-  prove identical(before.shares[position], @share(at, position))
-  edit track = @tracks[at]
-  edit generation = @generations[position]
-  size = generation.size
-  match direction {
-    :above => generation.absorb_above(track.owner(), edit track.forms[position], edit track.run)
-    :below => generation.absorb_below(track.owner(), edit track.forms[position], edit track.run)
-  }
-
-  track.blocks -= u32(size - generation.size)
-  proof changing_share(old self, self, at, position)
-  proof ledgers.absorbing(before, @written(at), position)
 }
