@@ -124,9 +124,8 @@ inline fn Stragglers.close_lone_gap(
   spec before = @ledger(senders, at)
   proof track_is_valid(self, senders, at)
   proof ledgers.stragglers_take_blocks(before.shares)
-  tail = Run { first: number + 1, last: senders.next(@tracks[at].slot) -% 1 }
-  @tail_blocks -= tail.block_count()
-  @tracks[at].run.last = tail.last
+  @tail_blocks -= @tail_block_count(senders, at)
+  @tracks[at].run.last = @tracks[at].tail_end(senders)
   proof marking(old self, self, at)
   proof editing(old self, senders, self, senders, at)
   prove every n: u64 {

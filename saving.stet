@@ -183,18 +183,3 @@ fn Stragglers.saved_block(
   age = (@current + generation_count - position) % generation_count
   SavedBlock { sender: senders.sender(track.slot), age, block, bits }
 }
-
-// A sender's tail, if it has any numbers and this is the generation that they belong to.
-fn Stragglers.tail_in(self, senders: Senders, at: TrackNumber, position: Position) -> Run? {
-  proved require @is_valid(senders) and at < @track_count
-  claim every n: u64 {
-    @is_waiting(senders, at, position, n)
-      == (@share(at, position).holds(n) or (result is some(tail) and tail.has(n)))
-  }
-
-  track = @tracks[at]
-  if position != @current or not track.has_tail { return none }
-
-  last = senders.next(track.slot) -% 1
-  if last > track.top { Run { first: track.top + 1, last } } else { none }
-}

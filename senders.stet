@@ -223,11 +223,12 @@ pub fn Senders.add(edit self, slot: Slot, sender: u64, run: Run) {
   @seats = proof_only(@seats.with_item_at(slot, seat))
 }
 
-pub fn Senders.next(self, slot: Slot) -> u64 {
+// The number before a sender's next. It's the end of its run, or of its tail if it has one.
+pub fn Senders.last(self, slot: Slot) -> u64 {
   proved require slot < @seats.size
-  claim result == @seats[slot].next
+  claim result == @seats[slot].next -% 1
 
-  @entries[slot].load_le64(next_at)
+  @entries[slot].load_le64(next_at) -% 1
 }
 
 pub fn Senders.set_next(edit self, slot: Slot, next: u64) {
@@ -268,7 +269,7 @@ pub fn Senders.run(self, slot: Slot) -> Run {
   proved require slot < @seats.size and not @seats[slot].is_vacant and @seats[slot].track is none
   claim result == @seats[slot].run
 
-  last = @next(slot) -% 1
+  last = @last(slot)
   low = u64(@state(slot)) & short_mask
   if (@state(slot) & long_flag) == 0 {
     return Run { first: last - ((last -% low) & short_mask), last }

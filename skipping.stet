@@ -35,16 +35,6 @@ fn Stragglers.drop_track(edit self, edit senders: Senders, at: TrackNumber) {
   prove @is_ready(senders)
 }
 
-// The room that a sender's tail has taken. Unless nothing is written, it shares the top's block.
-fn Stragglers.tail_block_count(self, senders: Senders, at: TrackNumber) -> Int {
-  proved require @is_valid(senders) and at < @track_count
-  claim result == @ledger(senders, at).tail_blocks()
-
-  proof track_is_valid(self, senders, at)
-  tail = @tail_in(senders, at, @current) else return 0
-  tail.block_count() - Int(@tracks[at].blocks > 0 and offset_of(tail.first) != 0)
-}
-
 fn Stragglers.drop_written(edit self, at: TrackNumber) {
   proved require @is_consistent() and at < @track_count
   claim @has_dropped(old self, at) and @tracks[at].blocks == 0

@@ -3,18 +3,16 @@
 // A number is in just one generation, the one that was current when it arrived, though its block
 // may have numbers in several.
 //
-// Most stragglers just follow the one before, since a sender carries on in order behind a gap.
-// Those are the sender's tail, and `receive` accepts them by counting on in the table of senders. A
-// tail takes its room in the current generation as it grows, but isn't written there until it's
-// settled.
+// This file has the ring, and the questions that can be asked of it. Each job has its own part.
 
 part tracks
+part tails
 part accepting
 part absorbing
 part rotating
+part skipping
 part saving
 part restoring
-part skipping
 part proofs/tracks
 part proofs/standings
 part proofs/rotation
@@ -101,13 +99,6 @@ pub fn Stragglers.is_current_full(self) -> Bool {
   @generations[@current].size + @tail_blocks == @generation_size
 }
 
-// Takes the room for blocks that a tail has grown into.
-pub fn Stragglers.count_tail_blocks(edit self, count: Int) {
-  proved require @used() < @generation_size and 0 <= count <= 1
-
-  @tail_blocks += count
-}
-
 pub fn Stragglers.run_of(self, senders: Senders, slot: Slot) -> Run {
   proved require @is_valid(senders)
   proved require slot < senders.seats.size and not senders.seats[slot].is_vacant
@@ -137,15 +128,12 @@ pub fn Stragglers.highest(self, senders: Senders, slot: Slot) -> u64 {
 
   // The slot leads to a sound ledger, whose tail ends at its highest number.
   proof slot_is_valid(self, senders, slot)
-  if senders.has_track(slot) {
-    // Without this, the prover has to search all that makes the stragglers valid.
-    proof track_is_valid(self, senders, senders.track(slot))
-    proof ledgers.tail_end_is_highest(@ledger(senders, senders.track(slot)), @current)
-    track = @tracks[senders.track(slot)]
-    if not track.has_tail { return track.top }
-  }
+  if not senders.has_track(slot) { return senders.last(slot) }
 
-  senders.next(slot) -% 1
+  // Without this, the prover has to search all that makes the stragglers valid.
+  proof track_is_valid(self, senders, senders.track(slot))
+  proof ledgers.tail_end_is_highest(@ledger(senders, senders.track(slot)), @current)
+  @tracks[senders.track(slot)].tail_end(senders)
 }
 
 // Whether any number that was accepted from this sender has been forgotten.
@@ -166,7 +154,7 @@ pub fn Stragglers.has(self, senders: Senders, slot: Slot, number: u64) -> Bool {
 
   track = @tracks[senders.track(slot)]
   proof track_is_valid(self, senders, senders.track(slot))
-  if number > track.top { return track.has_tail and number <= senders.next(slot) -% 1 }
+  if number > track.top { return number <= track.tail_end(senders) }
 
   for age in 0..generation_count {
     invariant every other in 0..generation_count {
@@ -184,94 +172,4 @@ pub fn Stragglers.has(self, senders: Senders, slot: Slot, number: u64) -> Bool {
   }
 
   false
-}
-
-// Writes every tail into the current generation, and ends it.
-fn Stragglers.close_tails(edit self, edit senders: Senders) {
-  proved require @is_ready(senders) and @used() <= @generation_size
-  claim @is_valid(senders) and @knows_the_same(senders, old self, old senders) and @has_no_tails()
-  claim every slot: Slot {
-    has_no_track(senders, slot) == has_no_track(old senders, slot)
-  }
-
-  for at in 0..@track_count {
-    invariant @is_ready(senders) and @knows_the_same(senders, old self, old senders)
-
-    // No track ends, and those that have been visited have no tail.
-    invariant @track_count == old @track_count
-      and every other in 0..Int(at) { not @tracks[other].has_tail }
-
-    if @tracks[at].has_tail { @close_tail(edit senders, at) }
-  }
-}
-
-inline fn Stragglers.close_tail(edit self, edit senders: Senders, at: TrackNumber) {
-  proved require @is_ready(senders) and @used() <= @generation_size
-  proved require at < @track_count and @tracks[at].has_tail
-  claim @is_ready(senders) and @knows_the_same(senders, old self, old senders)
-  claim @changed_only(old self, at) and not @tracks[at].has_tail
-  claim every slot: Slot {
-    has_no_track(senders, slot) == has_no_track(old senders, slot)
-  }
-
-  proof track_is_valid(self, senders, at)
-
-  // A short tail behind a lone gap isn't worth a row.
-  if (senders.next(@tracks[at].slot) -% 1) - @tracks[at].top > 64 { @give_row(at) }
-  proof editing(old self, senders, self, senders, at)
-  @settle(senders, at)
-  spec settled = self
-  proof track_is_valid(self, senders, at)
-  @end_tail(edit senders, at)
-  proof marking(settled, self, at)
-  prove @ledger(senders, at).is_sound(@current)
-  prove every n: u64 {
-    @ledger(senders, at).standing(n) == settled.ledger(old senders, at).standing(n)
-  }
-
-  proof editing(old self, old senders, self, senders, at)
-  prove @is_valid(senders)
-}
-
-// Writes any tail into the current generation, which leaves the tail empty.
-fn Stragglers.settle(edit self, senders: Senders, at: TrackNumber) {
-  spec before = (old self).ledger(senders, at)
-
-  proved require @is_ready(senders) and @used() <= @generation_size and at < @track_count
-  claim @has_edited(senders, old self, senders, at) and @used() == (old self).used()
-  claim @is_ready(senders) and @tracks[at].blocks > 0
-  claim @ledger(senders, at).tail_end() == @tracks[at].top
-  claim every n: u64 { @ledger(senders, at).standing(n) == before.standing(n) }
-
-  proof track_is_valid(self, senders, at)
-  last = senders.next(@tracks[at].slot) -% 1
-  if not @tracks[at].has_tail or last == @tracks[at].top { return }
-
-  tail = Run { first: @tracks[at].top + 1, last }
-  blocks = @write(at, tail)
-  prove blocks == before.tail_blocks()
-  proof ledgers.writing((old self).written(at), @written(at), @current, tail)
-  spec written = self
-  @tail_blocks -= blocks
-  @tracks[at].top = last
-  proof marking(written, self, at)
-  prove @ledger(senders, at).is_sound(@current)
-  proof editing(old self, senders, self, senders, at)
-  proof track_is_consistent(self, at)
-}
-
-// The tail has the numbers above `top`, up to `last`.
-fn Stragglers.start_tail(edit self, edit senders: Senders, at: TrackNumber, top: u64, last: u64) {
-  proved require senders.seats.get(@track(at).slot) is some(seat) and seat.track is not none
-
-  @tracks[at].top = top
-  @tracks[at].has_tail = true
-  senders.set_next(@tracks[at].slot, last +% 1)
-}
-
-fn Stragglers.end_tail(edit self, edit senders: Senders, at: TrackNumber) {
-  proved require senders.seats.get(@track(at).slot) is some(seat) and seat.track is not none
-
-  @tracks[at].has_tail = false
-  senders.set_next(@tracks[at].slot, 0)
 }

@@ -14,7 +14,7 @@ type Track {
   forms: [Form; generation_count],
   row: Row,
   // Whether the sender's highest number is a straggler of the current generation. Its tail then
-  // ends just before `Senders.next`, and may be empty.
+  // ends at `Senders.last`, and may be empty.
   has_tail: Bool,
   has_forgotten: Bool,
 }
