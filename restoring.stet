@@ -158,7 +158,3 @@ fn Stragglers.write_bits(
   proof editing(old self, senders, self, senders, at)
   proof track_is_valid(self, senders, at)
 }
-
-fn Stragglers.position_of(self, age: Age) -> Position {
-  (@current + generation_count - age) % generation_count
-}

@@ -180,6 +180,5 @@ fn Stragglers.saved_block(
   var bits = @generations[position].bits(track.owner(), track.forms[position], block)
   if @tail_in(senders, at, position) is some(tail) { bits |= tail.overlap(block) }
 
-  age = (@current + generation_count - position) % generation_count
-  SavedBlock { sender: senders.sender(track.slot), age, block, bits }
+  SavedBlock { sender: senders.sender(track.slot), age: @age_of(position), block, bits }
 }

@@ -38,6 +38,7 @@ pub const generation_count = 4
 // A list of stretches pays when it stands for many blocks, so there's a row for this many of them.
 const blocks_per_row = 16
 
+// A generation's place in the ring, which it keeps as it ages.
 type Position = Int where 0 <= it < generation_count
 
 // How many rotations there have been since a generation was the current one.
@@ -158,18 +159,20 @@ pub fn Stragglers.has(self, senders: Senders, slot: Slot, number: u64) -> Bool {
 
   for age in 0..generation_count {
     invariant every other in 0..generation_count {
-      other_age = if other <= @current {
-        @current - other
-      } else {
-        @current + generation_count - other
-      }
-
-      other_age >= age or not @generations[other].share(track.owner()).holds(number)
+      @age_of(other) >= age or not @generations[other].share(track.owner()).holds(number)
     }
 
-    position = (@current + generation_count - age) % generation_count
+    position = @position_of(age)
     if @generations[position].has(track.owner(), track.forms[position], number) { return true }
   }
 
   false
 }
+
+// Where the generation of this age is in the ring.
+fn Stragglers.position_of(self, age: Age) -> Position {
+  (@current + generation_count - age) % generation_count
+}
+
+// Ages count backward from the current position, so the same sum leads from each to the other.
+fn Stragglers.age_of(self, position: Position) -> Age { @position_of(position) }
