@@ -2,7 +2,13 @@
 // bit for each of them.
 //
 // The entries are packed at the front of one list, and chained from their buckets by position. So
-// emptying the table takes time for what it holds, and not for what it could hold.
+// emptying the table takes time for what it holds, and not for what it could hold. Each sender's
+// entries are also linked as siblings (siblings.stet), so that a skip finds them without a search.
+//
+// The buckets are linked by hand, and not with chains.stet, for speed and memory. Their chains are
+// short, so a link in one direction is enough, and it fits in what would be an entry's padding. A
+// lookup then finds the key, the bits and the link together. Chains would take 4 more bytes for
+// each entry, and keep part of it in a second list, which is another wait for memory.
 
 part proofs/blocks
 
@@ -111,10 +117,7 @@ pub fn Blocks.add(edit self, key: Key, bits: u64) -> Bool {
   claim result == not words.has(key.block)
 
   if @find(key) is some(position) {
-    @entries[position].bits |= bits
-    @contents = proof_only(@contents.with_entry(key.slot, grown))
-    proof keeping_chains(@buckets, old @entries, @entries, @size, position, @heights, @seed)
-    proof storing(old @entries, @entries, @size, old @contents, @contents, @positions, position)
+    @set_bits(position, @entries[position].bits | bits)
     return false
   }
 
@@ -148,61 +151,9 @@ pub fn Blocks.remove(edit self, key: Key, bits: u64) -> Bool {
   claim @changed_only(old self, key.slot) and @size == old @size - Int(result)
 
   position = @find(key) else return false
-  @entries[position].bits &= ~bits
-  @contents = proof_only(@contents.with_entry(key.slot, shrunk))
-  proof keeping_chains(@buckets, old @entries, @entries, @size, position, @heights, @seed)
-  if @entries[position].bits != 0 {
-    proof storing(old @entries, @entries, @size, old @contents, @contents, @positions, position)
-    return false
-  }
-
-  spec (all, rest) = (Live { size: @size }, Live { size: @size, hole: position })
-  spec (first_buckets, first_entries) = (@buckets, @entries)
-  redirect(
-    edit @buckets,
-    edit @entries,
-    @seed,
-    position + 1,
-    @entries[position].next,
-    proof_only(all),
-    @heights,
-  )
-  proof unlinking(
-    first_buckets, first_entries, @buckets, @entries, @size, position, @heights, @seed,
-  )
-  @siblings.remove(position)
-  if position + 1 != @size {
-    spec (buckets, entries) = (@buckets, @entries)
-    redirect(
-      edit @buckets,
-      edit @entries,
-      @seed,
-      Link(@size),
-      position + 1,
-      proof_only(rest),
-      @heights,
-    )
-    proof moving_last(buckets, entries, @buckets, @entries, @size, position, @heights, @seed)
-    @entries[position] = @entries[@size - 1]
-    @siblings.remove(@size - 1)
-    @siblings.add(position, @entries[position].slot)
-    @positions = proof_only(@positions.with_entry(@entries[position].key(), position))
-    @heights = proof_only(@heights.with_item_at(position, @heights[@size - 1]))
-  }
-
-  proof discarding(
-    old @entries,
-    @entries,
-    @size,
-    old @contents,
-    @contents,
-    old @positions,
-    @positions,
-    position,
-  )
-  proof counting_removal(old @entries, @entries, @size, position)
-  @size -= 1
-  true
+  kept = @entries[position].bits & ~bits
+  if kept == 0 { @free(position) } else { @set_bits(position, kept) }
+  kept == 0
 }
 
 // Frees all of one sender's entries, in a time that doesn't depend on the others'.
@@ -213,7 +164,7 @@ pub fn Blocks.remove_sender(edit self, slot: Slot) {
     decreases @size
     invariant @changed_only(old self, slot)
 
-    _ = @remove(@entries[position].key(), u64.max_value())
+    @free(position)
   }
 
   prove count_in(@entries, @size, slot) == 0
@@ -263,6 +214,109 @@ fn Blocks.find(self, key: Key) -> u32? {
   }
 
   none
+}
+
+inline fn Blocks.set_bits(edit self, position: Size, bits: u64) {
+  proved require position < @size and bits != 0
+  spec key = (old @entries)[position].key()
+  spec words = (old self).words(key.slot).with_entry(key.block, bits)
+
+  claim identical(@words(key.slot), words) and @changed_only(old self, key.slot)
+  claim @size == old @size
+
+  @entries[position].bits = bits
+  @contents = proof_only(@contents.with_entry(key.slot, words))
+  proof keeping_chains(@buckets, old @entries, @entries, @size, position, @heights, @seed)
+  proof storing(old @entries, @entries, @size, old @contents, @contents, @positions, position)
+}
+
+// Frees an entry, and keeps the others packed by moving the last into its position.
+fn Blocks.free(edit self, position: Size) {
+  proved require position < @size
+  spec key = (old @entries)[position].key()
+  spec words = (old self).words(key.slot).without(key.block)
+
+  claim identical(@words(key.slot), words) and @changed_only(old self, key.slot)
+  claim @size == old @size - 1
+
+  last = @size - 1
+  unlink(edit @buckets, edit @entries, @seed, position, @size, @heights)
+  if position != last {
+    move_last(edit @buckets, edit @entries, @seed, position, @size, @heights)
+    @positions = proof_only(@positions.with_entry(@entries[position].key(), position))
+    @heights = proof_only(@heights.with_item_at(position, @heights[last]))
+  }
+
+  @siblings.swap_remove(position, last)
+  @contents = proof_only(@contents.with_entry(key.slot, words))
+  proof discarding(
+    old @entries,
+    @entries,
+    @size,
+    old @contents,
+    @contents,
+    old @positions,
+    @positions,
+    position,
+  )
+  proof counting_removal(old @entries, @entries, @size, position)
+  @size = last
+}
+
+// Takes an entry out of its bucket's chain, which leaves a hole among the positions.
+inline fn unlink(
+  edit buckets: List<Link>,
+  edit entries: List<Entry>,
+  seed: u64,
+  hole: Size,
+  size: Size,
+  heights: ProofOnly<List<Height>>,
+) {
+  proved require is_chained(buckets, entries, Live { size }, heights, seed) and hole < size
+  claim is_chained(buckets, entries, Live { size, hole }, heights, seed)
+  claim if hole == size - 1 {
+    is_chained(buckets, entries, Live { size: hole }, heights, seed)
+  }
+
+  claim entries.size == (old entries).size
+  claim every at, entry in entries { entry.holds_the_same((old entries)[at]) }
+
+  spec live = Live { size }
+  redirect(
+    edit buckets,
+    edit entries,
+    seed,
+    Link(hole + 1),
+    entries[hole].next,
+    proof_only(live),
+    heights,
+  )
+  proof unlinking(old buckets, old entries, buckets, entries, size, hole, heights, seed)
+}
+
+// Fills the hole with the last entry, which keeps its place in its chain.
+inline fn move_last(
+  edit buckets: List<Link>,
+  edit entries: List<Entry>,
+  seed: u64,
+  hole: Size,
+  size: Size,
+  heights: ProofOnly<List<Height>>,
+) {
+  proved require is_chained(buckets, entries, Live { size, hole }, heights, seed)
+    and hole < size - 1
+  spec new_heights = heights.with_item_at(hole, heights[size - 1])
+
+  claim is_chained(buckets, entries, Live { size: size - 1 }, new_heights, seed)
+  claim entries.size == (old entries).size
+  claim every at, entry in entries {
+    entry.holds_the_same((old entries)[if at == hole { size - 1 } else { at }])
+  }
+
+  spec live = Live { size, hole }
+  redirect(edit buckets, edit entries, seed, Link(size), Link(hole + 1), proof_only(live), heights)
+  proof moving_last(old buckets, old entries, buckets, entries, size, hole, heights, seed)
+  entries[hole] = entries[size - 1]
 }
 
 // Replaces the link `from` with `to`, in the chain that has it.

@@ -2,6 +2,9 @@
 //
 // Each position is labeled with a sender's slot. The caller keeps the link to each chain's first
 // position.
+//
+// blocks.stet links its buckets in one direction, which is smaller, but has to walk a chain to take
+// an entry out. That wouldn't do here, since one sender's chain can fill a whole table.
 
 part proofs/chains
 

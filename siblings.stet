@@ -80,6 +80,27 @@ pub fn Siblings.remove(edit self, position: Size) {
   if new_first != 0 { @directory.add(new_first - 1, slot) }
 }
 
+// Frees a position, and then has the last one's sender move there, as the table's entries do.
+pub inline fn Siblings.swap_remove(edit self, position: Size, last: Size) {
+  proved require @slot_at(position) != nobody and @slot_at(last) != nobody
+  claim @capacity() == (old self).capacity()
+  claim every at: Int {
+    @slot_at(at)
+      == if at == last {
+        nobody
+      } else {
+        (old self).slot_at(if at == position { last } else { at })
+      }
+  }
+
+  @remove(position)
+  if position == last { return }
+
+  slot = @by_slot.label(last)
+  @remove(last)
+  @add(position, slot)
+}
+
 // Frees every position. None from `end` on may be in use.
 pub fn Siblings.clear(edit self, end: Size) {
   proved require end <= @capacity()

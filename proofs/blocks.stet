@@ -1,4 +1,7 @@
 // Why the table of blocks finds all that was put in it, and nothing else.
+//
+// proofs/chains.stet makes a like argument about heights, but of another shape. Here the links go
+// one way, a key's hash says which chain it's in, and entries move. blocks.stet says why.
 
 part of blocks
 
@@ -152,6 +155,11 @@ spec fn links_skip_nothing(entries: [Entry], live: Live, heights: [Height], seed
   }
 }
 
+// Only the link may differ.
+spec fn Entry.holds_the_same(self, other: Entry) -> Bool {
+  @block == other.block and @bits == other.bits and @slot == other.slot
+}
+
 spec fn is_redirected(
   buckets: [Link],
   entries: [Entry],
@@ -168,9 +176,7 @@ spec fn is_redirected(
     })
     and every at in 0..entries.size {
       (was, now) = (entries[at], new_entries[at])
-      now.block == was.block
-        and now.bits == was.bits
-        and now.slot == was.slot
+      now.holds_the_same(was)
         and (not live.has(at) or now.next == if was.next == from { to } else { was.next })
     }
 }

@@ -1,4 +1,7 @@
 // Why a chain's links lead to all of its positions, and no others.
+//
+// proofs/blocks.stet makes a like argument about heights, but of another shape. Here the links go
+// both ways, the caller says which chain a position is in, and none moves. chains.stet says why.
 
 part of chains
 
