@@ -12,7 +12,7 @@ import ./blocks
 import ./proofs/ledgers { Standing, standing_by }
 import ./runs { Run, offset_of }
 import ./schedule { Schedule }
-import ./senders { Senders, Slot, same_slots, slot_of }
+import ./senders { Senders, Slot, checkpoint, same_slots, slot_of }
 import ./snapshot { Counts, Header, Record, Writer, records_in, standing_in }
 import ./stragglers {
   Stragglers, counting_on, finding, finding_sender, generation_count, growing_run, room_is_bounded,
@@ -460,8 +460,9 @@ inline fn Detector.receive_recent(
   claim (fails TooFarAhead(_)) == is_too_far(old @accepted, @max_leap, sender, number)
   claim if fails TooFarAhead(refusal) { refusal.is_right(@accepted, @max_leap, sender) }
 
-  // Nearly every message is its sender's next. Even behind a gap, that takes no more room unless it
-  // begins a block. It's a leap of 1, which every limit allows.
+  // Nearly every message is its sender's next, which is a leap of 1 that every limit allows. Inside
+  // a block it takes no more room, even behind a gap, so this is all that's inlined into callers.
+  // One that begins a block may fill the generation, and is left to `count_into_block`.
   if offset_of(number) != 0 and @count_on(number) { return :new }
 
   @receive_other(sender, number, now)
@@ -488,7 +489,7 @@ inline fn Detector.count_on(edit self, number: u64) -> Bool {
   true
 }
 
-// Receives any other message from the recent sender. If it's the next after all, it begins a block.
+// Receives any message from the recent sender that `count_on` didn't accept.
 fn Detector.receive_other(edit self, sender: u64, number: u64, now: MonotonicTime) -> Verdict {
   proved require sender == @senders.recent_sender
   proved require number % 64 == 0 or number != @senders.seats[@senders.recent_slot].next
@@ -503,15 +504,13 @@ fn Detector.receive_other(edit self, sender: u64, number: u64, now: MonotonicTim
   claim if fails TooFarAhead(refusal) { refusal.is_right(@accepted, @max_leap, sender) }
 
   slot = Slot(@senders.recent_slot)
-  if number % senders.checkpoint != 0 and @senders.count_on(number) {
-    @stragglers.count_tail_blocks(Int(@senders.has_track(slot)))
-    proof counting_on(old @stragglers, old @senders, @stragglers, @senders, slot)
+  if @senders.is_vacant(slot) {
+    @add_sender(sender, number)
+    return :new
+  }
+
+  if count_into_block(edit @stragglers, edit @senders, number) {
     proof stepping(old @stragglers, old @senders, @accepted, @max_leap, number)
-  } else if @senders.is_vacant(slot) {
-    proof stepping(@stragglers, @senders, @accepted, @max_leap, number)
-    @check_room()
-    @senders.add(slot, sender, Run.only(number))
-    proof growing_run(@stragglers, old @senders, @senders, slot, number)
   } else {
     verdict = @judge(slot, number)
     if verdict is not :new { return verdict }
@@ -521,7 +520,8 @@ fn Detector.receive_other(edit self, sender: u64, number: u64, now: MonotonicTim
   proof recording(old @stragglers, old @senders, @stragglers, @senders, @accepted, number)
   @accepted = proof_only(@accepted.with_key((sender, number)))
 
-  // Making room afterward means that no run moves between judging a number and storing it.
+  // The next message may need a block, so a generation that's full is rotated early. Doing that
+  // afterward means that no run moves between judging a number and storing it.
   if @stragglers.is_current_full() {
     spec (full, full_senders) = (@stragglers, @senders)
     @stragglers.rotate(edit @senders)
@@ -531,6 +531,57 @@ fn Detector.receive_other(edit self, sender: u64, number: u64, now: MonotonicTim
   }
 
   :new
+}
+
+// Accepts the recent sender's first message, as a run of its own. That takes no block.
+inline fn Detector.add_sender(edit self, sender: u64, number: u64) {
+  proved require sender == @senders.recent_sender and @senders.seats[@senders.recent_slot].is_vacant
+  claim if succeeds {
+    @has_received(old self, sender, number, :new)
+  } else {
+    identical(self, old self)
+  }
+
+  claim fails == (old self).is_full_for(sender)
+  claim not is_too_far(old @accepted, @max_leap, sender, number)
+
+  slot = Slot(@senders.recent_slot)
+  proof stepping(@stragglers, @senders, @accepted, @max_leap, number)
+  @check_room()
+  @senders.add(slot, sender, Run.only(number))
+  proof growing_run(@stragglers, old @senders, @senders, slot, number)
+  proof recording(@stragglers, old @senders, @stragglers, @senders, @accepted, number)
+  @accepted = proof_only(@accepted.with_key((sender, number)))
+}
+
+// Accepts a number that begins a block, if it's the recent sender's next. Behind a gap, its tail
+// then takes the room for that block.
+inline fn count_into_block(
+  edit stragglers: Stragglers,
+  edit senders: Senders,
+  number: u64,
+) -> Bool {
+  spec slot = Slot(old senders.recent_slot)
+
+  proved require stragglers.is_ready(senders) and stragglers.used() < stragglers.generation_size
+  proved require number % 64 == 0 or number != senders.seats[slot].next
+  claim if result {
+    stragglers.has_accepted(senders, old stragglers, old senders, slot, number)
+      and senders.has_same_senders(old senders)
+      and (old stragglers).standing(old senders, slot, number) is :unseen
+      and number > 0
+      and (old stragglers).standing(old senders, slot, number - 1) is :seen
+  } else {
+    identical(stragglers, old stragglers) and identical(senders, old senders)
+  }
+
+  // A slot has only the low bits of its run's first number, so at each checkpoint the run has to go
+  // through `accept`, which stores it again. 0 is one too, since a slot's 0 means "no next number".
+  if number % checkpoint == 0 or not senders.count_on(number) { return false }
+
+  stragglers.count_tail_blocks(Int(senders.has_track(Slot(senders.recent_slot))))
+  proof counting_on(old stragglers, old senders, stragglers, senders, slot)
+  true
 }
 
 fn counter_is_full() -> never { panic("there have been 2^63 early rotations") }
