@@ -198,11 +198,7 @@ pub fn Detector.restore(bytes: [u8], options: Options, now: MonotonicTime) -> De
   header = snapshot.header_of(bytes)
   if not 0 <= header.early_rotations < impossible_rotations { fail DamagedSnapshot {} }
 
-  counts = snapshot.count_records(bytes)
-  room = room_for(counts, options) else fail DamagedSnapshot {}
-  if options.max_senders < room.max_senders or options.generation_size < room.generation_size {
-    fail room
-  }
+  check_fit(snapshot.count_records(bytes), options)
 
   var senders = Senders(options.max_senders, options.seed)
   var stragglers = Stragglers(options.generation_size, options.max_senders, options.seed)
@@ -238,15 +234,18 @@ pub fn Detector.restore(bytes: [u8], options: Options, now: MonotonicTime) -> De
   }
 }
 
-// Raises each of the given sizes that's too small. The current generation needs room for one more
-// block. Returns none if no options would do.
-fn room_for(counts: Counts, given: Options) -> DoesNotFit? {
+// If the given sizes are too small for the records, fails with ones that aren't. The current
+// generation needs room for one more block.
+fn check_fit(counts: Counts, given: Options) fails DamagedSnapshot | DoesNotFit {
   [current, second, third, oldest] = counts.blocks
   least_size = max(max(current + 1, second), max(third, oldest))
-  DoesNotFit {
-    max_senders: try SenderCount.of(max(counts.runs, given.max_senders)),
-    generation_size: try BlockCount.of(max(least_size, given.generation_size)),
-  }
+  if counts.runs <= given.max_senders and least_size <= given.generation_size { return }
+
+  // No detector could have saved more than the largest options hold.
+  max_senders = SenderCount.of(max(counts.runs, given.max_senders)) else fail DamagedSnapshot {}
+  generation_size = BlockCount.of(max(least_size, given.generation_size))
+    else fail DamagedSnapshot {}
+  fail DoesNotFit { max_senders, generation_size }
 }
 
 pub fn Detector.sender_count(self) -> Size { @senders.size }
