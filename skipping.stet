@@ -13,7 +13,7 @@ pub fn Stragglers.skip_to(edit self, edit senders: Senders, slot: Slot, number: 
 
   spec untracked = senders
   senders.set_run(slot, Run.only(number), has_forgotten: true)
-  proof replacing_run(self, untracked, senders, slot)
+  proof changing_untracked_slot(self, untracked, senders, slot)
   prove every n: u64 {
     @standing(senders, slot, n) == standing_by(Run.only(number), true, n)
   }

@@ -96,12 +96,5 @@ proof fn seating(
     }
   }
 
-  slots_are_linked(stragglers, old_senders)
-  prove every at in 0..Int(stragglers.track_count) {
-    identical(stragglers.ledger(senders, at), stragglers.ledger(old_senders, at))
-  } by {
-    track_is_linked(stragglers, old_senders, at)
-  }
-
-  prove stragglers.tails(senders) == stragglers.tails(old_senders)
+  changing_untracked_slot(stragglers, old_senders, senders, slot)
 }

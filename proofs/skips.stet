@@ -45,25 +45,3 @@ pub spec fn Stragglers.has_skipped(
     @standing(senders, slot, n) == standing_by(Run.only(number), true, n)
   }
 }
-
-// A sender that has no track has another run.
-proof fn replacing_run(stragglers: Stragglers, old_senders: Senders, senders: Senders, slot: Slot) {
-  require stragglers.is_ready(old_senders), senders.has_same_senders(old_senders)
-  require slot < senders.seats.size
-
-  spec (was, now) = (old_senders.seats[slot], senders.seats[slot])
-
-  require senders.seats == old_senders.seats.with_item_at(slot, now)
-  require was.track is none, now.track is none
-
-  claim stragglers.has_shed(senders, stragglers, old_senders, slot)
-
-  slots_are_linked(stragglers, old_senders)
-  prove every at in 0..Int(stragglers.track_count) {
-    identical(stragglers.ledger(senders, at), stragglers.ledger(old_senders, at))
-  } by {
-    track_is_linked(stragglers, old_senders, at)
-  }
-
-  prove stragglers.tails(senders) == stragglers.tails(old_senders)
-}

@@ -317,6 +317,35 @@ proof fn editing(
   prove after.tails(senders) == before.tails(old_senders).with_item_at(at, now.tail_blocks())
 }
 
+// A change to a slot that has no track, before or after, leaves every track and other slot alone.
+proof fn changing_untracked_slot(
+  stragglers: Stragglers,
+  old_senders: Senders,
+  senders: Senders,
+  slot: Slot,
+) {
+  require stragglers.is_valid(old_senders), senders.capacity == old_senders.capacity
+  require slot < senders.seats.size, senders.seats.size == old_senders.seats.size
+  require senders.seats == old_senders.seats.with_item_at(slot, senders.seats[slot])
+  require has_no_track(old_senders, slot), has_no_track(senders, slot)
+  claim stragglers.is_valid(senders)
+  claim every other: Slot {
+    every n: u64 {
+      other == slot
+        or stragglers.standing(senders, other, n) == stragglers.standing(old_senders, other, n)
+    }
+  }
+
+  slots_are_linked(stragglers, old_senders)
+  prove every at in 0..Int(stragglers.track_count) {
+    identical(stragglers.ledger(senders, at), stragglers.ledger(old_senders, at))
+  } by {
+    track_is_linked(stragglers, old_senders, at)
+  }
+
+  prove stragglers.tails(senders) == stragglers.tails(old_senders)
+}
+
 // A sender that has no track, or is new, has one more number in its run.
 pub proof fn growing_run(
   stragglers: Stragglers,
@@ -339,14 +368,7 @@ pub proof fn growing_run(
 
   claim stragglers.has_accepted(senders, stragglers, old_senders, slot, number)
 
-  slots_are_linked(stragglers, old_senders)
-  prove every at in 0..Int(stragglers.track_count) {
-    identical(stragglers.ledger(senders, at), stragglers.ledger(old_senders, at))
-  } by {
-    track_is_linked(stragglers, old_senders, at)
-  }
-
-  prove stragglers.tails(senders) == stragglers.tails(old_senders)
+  changing_untracked_slot(stragglers, old_senders, senders, slot)
 }
 
 // A sender's next number is surely new, and follows one that was seen. Counting on adds it to the
