@@ -255,7 +255,7 @@ pub fn Detector.straggler_blocks(self) -> Int {
   claim result == @stragglers.blocks()
 
   // Stragglers only take room while some sender has a gap.
-  claim if every slot: Slot { @stragglers.is_unbroken(@senders, slot) } { result == 0 } by {
+  claim if every slot: Slot { @stragglers.has_no_gap(@senders, slot) } { result == 0 } by {
     room_needs_a_gap(@stragglers, @senders)
   }
 

@@ -33,11 +33,11 @@ spec fn all_messages() -> List<(u64, u64)> {
   range_list(0, 1 << 128).map(at => (u64.wrap(at / (1 << 64)), u64.wrap(at)))
 }
 
-// There's no gap between the numbers that it remembers from the sender.
-spec fn is_gapless(stragglers: Stragglers, senders: Senders, sender: u64) -> Bool {
+// `Stragglers.has_no_gap`, by the sender's id.
+spec fn has_no_gap(stragglers: Stragglers, senders: Senders, sender: u64) -> Bool {
   opaque
 
-  stragglers.is_unbroken(senders, slot_of(senders, sender))
+  stragglers.has_no_gap(senders, slot_of(senders, sender))
 }
 
 // If the sender had no gap, it still has none, and just the same is known of it.
@@ -48,9 +48,9 @@ spec fn is_spared(
   senders: Senders,
   sender: u64,
 ) -> Bool {
-  if not is_gapless(before, old_senders, sender) { return true }
+  if not has_no_gap(before, old_senders, sender) { return true }
 
-  is_gapless(after, senders, sender) and every n: u64 {
+  has_no_gap(after, senders, sender) and every n: u64 {
     standing_of(after, senders, sender, n) == standing_of(before, old_senders, sender, n)
   }
 }
@@ -72,7 +72,7 @@ spec fn Detector.is_full_for(self, sender: u64) -> Bool {
   @senders.size == @senders.capacity and slot_of(@senders, sender) == @senders.seats.size
 }
 
-spec fn Detector.has_no_gap(self, sender: u64) -> Bool { is_gapless(@stragglers, @senders, sender) }
+spec fn Detector.has_no_gap(self, sender: u64) -> Bool { has_no_gap(@stragglers, @senders, sender) }
 
 spec fn Detector.has_spared(self, earlier: Detector, sender: u64) -> Bool {
   is_spared(earlier.stragglers, earlier.senders, @stragglers, @senders, sender)
@@ -365,7 +365,7 @@ proof fn having_a_gap(stragglers: Stragglers, senders: Senders) {
 
   require stragglers.is_ready(senders), not senders.seats[slot].is_vacant
 
-  claim is_gapless(stragglers, senders, recent) == (senders.seats[slot].track is none)
+  claim has_no_gap(stragglers, senders, recent) == (senders.seats[slot].track is none)
 
   track_needs_a_gap(stragglers, senders, slot)
 }
@@ -399,7 +399,7 @@ proof fn skipping(
   }
 
   claim is_truthful(after, senders, accepted.with_key((recent, number)))
-  claim is_gapless(after, senders, recent)
+  claim has_no_gap(after, senders, recent)
   claim every sender: u64 {
     sender == recent or is_spared(before, old_senders, after, senders, sender)
   }

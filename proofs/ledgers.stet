@@ -219,7 +219,7 @@ pub spec fn Ledger.has_faded(self, earlier: Ledger) -> Bool {
     and every n: u64 { earlier.standing(n).fades_to(@standing(n)) }
 }
 
-pub spec fn Ledger.is_unbroken(self) -> Bool {
+pub spec fn Ledger.has_no_gap(self) -> Bool {
   opaque
 
   every low: u64 {
@@ -234,7 +234,7 @@ pub spec fn Ledger.is_unbroken(self) -> Bool {
 }
 
 pub proof fn stragglers_need_a_gap(ledger: Ledger, current: Int) {
-  require ledger.is_sound(current), ledger.is_unbroken()
+  require ledger.is_sound(current), ledger.has_no_gap()
   claim ledger.tail_end() == ledger.top and every n: u64 { not any_holds(ledger.shares, n) }
 
   run = ledger.run

@@ -2,10 +2,6 @@
 
 part of stragglers
 
-spec fn has_no_track(senders: Senders, slot: Slot) -> Bool {
-  slot >= senders.seats.size or senders.seats[slot].track is none
-}
-
 // No number has become seen or unseen, and only senders that had tracks have lost any.
 pub spec fn Stragglers.has_faded(
   self,
@@ -19,10 +15,6 @@ pub spec fn Stragglers.has_faded(
       if has_no_track(earlier_senders, slot) { now == was } else { was.fades_to(now) }
     }
   }
-}
-
-spec fn Stragglers.has_no_tails(self) -> Bool {
-  every at in 0..Int(@track_count) { not @tracks[at].has_tail }
 }
 
 spec fn Stragglers.has_same_owners(self, earlier: Stragglers) -> Bool {
@@ -77,32 +69,6 @@ proof fn turning(before: Stragglers, after: Stragglers, senders: Senders) {
 
   unfold before.is_valid(senders)
   prove every tail in before.tails(senders) { tail == 0 }
-}
-
-proof fn stays_consistent(before: Stragglers, after: Stragglers) {
-  require before.is_consistent()
-  require identical(after, Stragglers {
-    ..before,
-    current: after.current,
-    tail_blocks: after.tail_blocks,
-  })
-
-  claim after.is_consistent()
-}
-
-proof fn entry_has_track(stragglers: Stragglers, senders: Senders, position: Position, key: Key) {
-  require stragglers.is_consistent(), stragglers.is_linked(senders)
-  require stragglers.generations[position].blocks.words(key.slot).has(key.block)
-  claim key.slot < senders.seats.size
-    and senders.seats[key.slot].track is some(at)
-    and at < stragglers.track_count
-    and stragglers.tracks[at].slot == key.slot
-    and every other in 0..Int(stragglers.track_count) {
-      other == at or stragglers.tracks[other].slot != key.slot
-    }
-
-  unfold stragglers.is_consistent()
-  prove stragglers.track_numbers.has(key.slot)
 }
 
 proof fn clearing_table(before: Stragglers, after: Stragglers) {

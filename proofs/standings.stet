@@ -3,6 +3,10 @@
 
 part of stragglers
 
+spec fn has_no_track(senders: Senders, slot: Slot) -> Bool {
+  slot >= senders.seats.size or senders.seats[slot].track is none
+}
+
 spec fn Stragglers.ledger(self, senders: Senders, at: Int) -> Ledger {
   slot = @track(at).slot
   Ledger {
@@ -91,7 +95,7 @@ pub spec fn Stragglers.blocks(self) -> Int {
 }
 
 // There's no gap between the numbers that the sender is known to have sent.
-pub spec fn Stragglers.is_unbroken(self, senders: Senders, slot: Slot) -> Bool {
+pub spec fn Stragglers.has_no_gap(self, senders: Senders, slot: Slot) -> Bool {
   opaque
 
   every low: u64 {
@@ -242,6 +246,21 @@ proof fn slots_are_linked(stragglers: Stragglers, senders: Senders) {
       at < stragglers.track_count and stragglers.tracks[at].slot == slot
     }
   }
+}
+
+proof fn entry_has_track(stragglers: Stragglers, senders: Senders, position: Position, key: Key) {
+  require stragglers.is_consistent(), stragglers.is_linked(senders)
+  require stragglers.generations[position].blocks.words(key.slot).has(key.block)
+  claim key.slot < senders.seats.size
+    and senders.seats[key.slot].track is some(at)
+    and at < stragglers.track_count
+    and stragglers.tracks[at].slot == key.slot
+    and every other in 0..Int(stragglers.track_count) {
+      other == at or stragglers.tracks[other].slot != key.slot
+    }
+
+  unfold stragglers.is_consistent()
+  prove stragglers.track_numbers.has(key.slot)
 }
 
 proof fn track_is_valid(stragglers: Stragglers, senders: Senders, at: Int) {
@@ -411,9 +430,9 @@ pub proof fn counting_on(
 // A track's run is followed or preceded by a gap, and then a straggler.
 pub proof fn track_needs_a_gap(stragglers: Stragglers, senders: Senders, slot: Slot) {
   require stragglers.is_ready(senders)
-  claim if stragglers.is_unbroken(senders, slot) { has_no_track(senders, slot) }
+  claim if stragglers.has_no_gap(senders, slot) { has_no_track(senders, slot) }
 
-  if stragglers.is_unbroken(senders, slot)
+  if stragglers.has_no_gap(senders, slot)
       and slot < senders.seats.size
       and senders.seats[slot].track is some(at) {
     slots_are_linked(stragglers, senders)
@@ -444,7 +463,7 @@ pub proof fn room_is_bounded(stragglers: Stragglers, senders: Senders) {
 
 // With no track, no room is taken.
 pub proof fn room_needs_a_gap(stragglers: Stragglers, senders: Senders) {
-  require stragglers.is_ready(senders), every slot: Slot { stragglers.is_unbroken(senders, slot) }
+  require stragglers.is_ready(senders), every slot: Slot { stragglers.has_no_gap(senders, slot) }
   claim stragglers.blocks() == 0
 
   if stragglers.track_count > 0 {

@@ -154,6 +154,10 @@ spec fn Stragglers.has_exact_sizes(self) -> Bool {
   every position in 0..generation_count { @generations[position].size == @sizes(position).sum() }
 }
 
+spec fn Stragglers.has_no_tails(self) -> Bool {
+  every at in 0..Int(@track_count) { not @tracks[at].has_tail }
+}
+
 spec fn Stragglers.has_same_room(self, earlier: Stragglers) -> Bool {
   @generation_size == earlier.generation_size and @tracks.size == earlier.tracks.size
 }
@@ -220,6 +224,18 @@ proof fn track_is_bounded(stragglers: Stragglers, at: Int) {
   } by {
     prove stragglers.sizes(position)[at] <= stragglers.sizes(position).sum()
   }
+}
+
+// Being consistent doesn't depend on which generation is current, or on the tails' room.
+proof fn stays_consistent(before: Stragglers, after: Stragglers) {
+  require before.is_consistent()
+  require identical(after, Stragglers {
+    ..before,
+    current: after.current,
+    tail_blocks: after.tail_blocks,
+  })
+
+  claim after.is_consistent()
 }
 
 proof fn replacing_share(

@@ -24,7 +24,7 @@ type Audit {
   skipped_to: Map<u64, u64> = Map(),
 }
 
-fn is_unbroken(history: History) -> Bool {
+fn has_no_gap(history: History) -> Bool {
   numbers = history.keys()
   (numbers.max() else 0) - (numbers.min() else 0) == u64(numbers.size - 1)
 }
@@ -97,7 +97,7 @@ fn Audit.skip_ahead(edit self, delivery: Delivery) -> Bool {
 
   // A retry only passes time, so any change after it is the skip's doing.
   @deliver(Delivery { sender, number: highest, now })
-  if number - highest == 1 and is_unbroken(@remembered(sender)) { return false }
+  if number - highest == 1 and has_no_gap(@remembered(sender)) { return false }
 
   others = @histories.keys().filter(other => other != sender)
   remembered = others.map(other => @remembered(other))
@@ -105,7 +105,7 @@ fn Audit.skip_ahead(edit self, delivery: Delivery) -> Bool {
   expect delivery.send(edit @detector, @shift) == :new
   expect others.map(other => @remembered(other)) == remembered
   expect @detector.early_rotations == early_rotations and @detector.straggler_blocks() <= blocks
-  expect @detector.straggler_blocks() == 0 or not remembered.all(history => is_unbroken(history))
+  expect @detector.straggler_blocks() == 0 or not remembered.all(history => has_no_gap(history))
 
   @histories.get_or_insert(sender, History())[number] = Stamp { time: @latest, early_rotations }
   @skipped_to[sender] = number
@@ -185,7 +185,7 @@ pub fn check_rules(scene: Scene) {
     expect history.all((number, _) => audit.detector.peek(sender, number) is not :new)
   }
 
-  if audit.histories.all((_, history) => is_unbroken(history)) {
+  if audit.histories.all((_, history) => has_no_gap(history)) {
     expect audit.detector.straggler_blocks() == 0
   }
 }
