@@ -248,8 +248,9 @@ pub fn Generation.absorb_above(edit self, owner: Owner, edit form: Form, edit ru
   }
 }
 
-// Moves the stragglers that continue a run downward into it.
-pub fn Generation.absorb_below(edit self, owner: Owner, edit form: Form, edit run: Run) {
+// Moves the stragglers that continue a run downward into it. It's inline since a rotation asks this
+// of every track, and there's seldom anything to move.
+pub inline fn Generation.absorb_below(edit self, owner: Owner, edit form: Form, edit run: Run) {
   spec share = (old self).share(owner)
 
   proved require share.has_form(form) and run.first <= run.last

@@ -18,6 +18,8 @@ inline fn Track.tail_end(self, senders: Senders) -> u64 {
 inline fn Track.tail(self, senders: Senders) -> Run? {
   proved require @slot < senders.seats.size
 
+  if not @has_tail { return none }
+
   last = @tail_end(senders)
   if last > @top { Run { first: @top + 1, last } } else { none }
 }

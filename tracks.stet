@@ -49,8 +49,9 @@ fn Stragglers.start_track(edit self, edit senders: Senders, slot: Slot, run: Run
   at
 }
 
-// Gives a sender its run back, and moves the last track into the place of its own.
-fn Stragglers.end_track(edit self, edit senders: Senders, at: TrackNumber) {
+// Gives a sender its run back, and moves the last track into the place of its own. It's inline
+// since it's much of the work of closing a gap.
+inline fn Stragglers.end_track(edit self, edit senders: Senders, at: TrackNumber) {
   spec track = (old self).track(at)
   spec last = (old self).track(old @track_count - 1)
 
