@@ -45,11 +45,6 @@ None.
 ## Other rules
 - If a sender goes on past a number that was refused, that's a gap like any other, and is too old
   once it's given up.
-- A sender's first message is the first that's accepted. So what `peek` calls new from an unknown
-  sender may be refused, if another of its messages is received first. A consumer that handled it
-  after the peek has to remember that itself, since the message can be new again.
-- There's no quota of stragglers for each sender. The generations are shared, so 16,384 scattered
-  numbers from one sender close every open gap at the default size.
 - Until one of a sender's stragglers is forgotten, or it skips ahead, unseen numbers below its run
   are new. After that they're too old.
 - Numbers don't wrap: 0 doesn't follow the largest `u64`.
@@ -59,6 +54,8 @@ None.
   one time far in the future closes every gap, and generations then rotate only when they fill. If
   `save` is given an earlier time, the restored detector waits that much longer for its next
   rotation, as the saved one would have.
+- The period between rotations is a third of the window, rounded up to a microsecond. So a restore
+  with another window that has the same period keeps the schedule, and any rotation that's due.
 - After an early rotation, the next period starts at the time given to that call, even if a later
   one was given before. It never starts before the period that it replaces.
 - A snapshot that counts 2^62 early rotations or more is damaged. No detector lives that long, and a

@@ -38,13 +38,7 @@ expect_output() {
 readme_program 1 > "$work/program"
 new_project first < "$work/program"
 stet release
-expect_output <<END
-handle 1
-handle 3
-drop 3
-set 1099511627776 aside: too far ahead of its sender's highest number, 3, since max_leap is 100000
-handle 2
-END
+awk '/^```/ { is_inside = /text/; next } is_inside' "$package/README.md" | expect_output
 
 readme_program 2 > "$work/program"
 new_project saving < "$work/program"
