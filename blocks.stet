@@ -291,7 +291,6 @@ inline fn unlink(
     proof_only(live),
     heights,
   )
-  proof unlinking(old buckets, old entries, buckets, entries, size, hole, heights, seed)
 }
 
 // Fills the hole with the last entry, which keeps its place in its chain.
@@ -315,7 +314,6 @@ inline fn move_last(
 
   spec live = Live { size, hole }
   redirect(edit buckets, edit entries, seed, Link(size), Link(hole + 1), proof_only(live), heights)
-  proof moving_last(old buckets, old entries, buckets, entries, size, hole, heights, seed)
   entries[hole] = entries[size - 1]
 }
 

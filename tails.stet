@@ -32,7 +32,6 @@ fn Stragglers.tail_in(self, senders: Senders, at: TrackNumber, position: Positio
       == (@share(at, position).holds(n) or (result is some(tail) and tail.has(n)))
   }
 
-  proof track_is_valid(self, senders, at)
   if position == @current { @tracks[at].tail(senders) } else { none }
 }
 

@@ -284,61 +284,6 @@ proof fn linking(
   )
 }
 
-proof fn unlinking(
-  buckets: [Link],
-  entries: [Entry],
-  new_buckets: [Link],
-  new_entries: [Entry],
-  size: Int,
-  hole: Int,
-  heights: [Height],
-  seed: u64,
-) {
-  require is_chained(buckets, entries, Live { size }, heights, seed), 0 <= hole < size
-  require is_redirected(
-    buckets,
-    entries,
-    new_buckets,
-    new_entries,
-    Live { size },
-    hole + 1,
-    entries[hole].next,
-  )
-  claim is_chained(new_buckets, new_entries, Live { size, hole }, heights, seed)
-  claim if hole == size - 1 {
-    is_chained(new_buckets, new_entries, Live { size: size - 1 }, heights, seed)
-  }
-}
-
-proof fn moving_last(
-  buckets: [Link],
-  entries: [Entry],
-  new_buckets: [Link],
-  new_entries: [Entry],
-  size: Int,
-  hole: Int,
-  heights: [Height],
-  seed: u64,
-) {
-  require is_chained(buckets, entries, Live { size, hole }, heights, seed), 0 <= hole < size - 1
-  require is_redirected(
-    buckets,
-    entries,
-    new_buckets,
-    new_entries,
-    Live { size, hole },
-    size,
-    hole + 1,
-  )
-  claim is_chained(
-    new_buckets,
-    new_entries.with_item_at(hole, new_entries[size - 1]),
-    Live { size: size - 1 },
-    heights.with_item_at(hole, heights[size - 1]),
-    seed,
-  )
-}
-
 proof fn counting_removal(entries: [Entry], new_entries: [Entry], size: Int, hole: Int) {
   require 0 <= hole < size <= entries.size, new_entries.size == entries.size
   require every at in 0..size {
